@@ -1,11 +1,18 @@
 // The stored data, and the rules that every change to it follows.
 import server/saved_state { Tx }
 import server/store
-import ./words { Title }
+import ./words { Name, Title }
 
 pub data Archive { name: Title }
 
-pub type State { pub archives: store.Table<Text, Archive> = store.Table() }
+// What an account may see if it isn't staff. A reader is a member of the community, who is cleared
+// for some restrictions. The other kind belongs to an outside archive, whose id it holds.
+pub type Grant = reader(List<Name>) | archive(Text)
+
+pub type State {
+  pub archives: store.Table<Text, Archive> = store.Table(),
+  pub grants: store.Table<Text, Grant> = store.Table(),  // by account
+}
 
 pub State is store.Tables
 
@@ -20,11 +27,16 @@ pub State is saved_state.Stored {
 
   fn rules(before: State, after: State, edit tx: Tx) {
     // A new table won't compile until it's listed here.
-    State { archives } = after
+    State { archives, grants } = after
 
     tx.guard_rule(
       "an archive is never removed",
       archives.all_changes(before.archives, (_, _, archive) => archive is not none),
+    )
+
+    tx.guard_rule(
+      "only an admin decides what an account may see",
+      tx.role >= admin_role or grants.all_changes(before.grants, (_, _, _) => false),
     )
   }
 }

@@ -2,3 +2,8 @@
 
 pub type Title = Text
   where not it.is_blank() and it.size <= 1_000, "must have 1 to 1,000 bytes, and not be blank"
+
+// A restriction's name, or an archive's reference for an item or a volume. These are compared, so a
+// stray space is refused.
+pub type Name = Text
+  where 1 <= it.size <= 300 and it == it.trim(), "must have 1 to 300 bytes, and no space around it"
