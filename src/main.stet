@@ -4,6 +4,7 @@
 import cores
 import settings
 import system
+import server/attachments
 import server/auth
 import server/config
 import server/http
@@ -11,11 +12,13 @@ import server/members
 import server/saved_state
 import ./accounts
 import ./archives
+import ./scans
 import ./state { admin_role, database, staff_role }
 
 fn add_routes(edit router: http.Router<Text>) {
   accounts.add_routes(edit router)
   archives.add_routes(edit router)
+  scans.add_routes(edit router)
   router.health("/healthz", () => true)
 }
 
@@ -29,9 +32,15 @@ pub fn main() {
   port = settings.port("PORT") else 8080
   http_config = http.Config { max_body: 262_144, staff_role, logged_params: ["id"] }
 
+  // Only staff upload, so the size of the disk is the office's quota.
+  files = attachments.Options {
+    max_bytes_per_owner: system.no_limit,
+    max_files_per_owner: 10_000_000,
+  }
+
   // Check the settings first, since opening the data may upgrade it, and that can't be undone.
   http_config.validate(host)
-  with saved_state.Store = database.open() {
+  with saved_state.Store = database.open(saved_state.Options { files }) {
     members.add_admin_from_env("ADMIN_NAME", "ADMIN_PASSWORD", database, role: admin_role)
     cores.each(config.core_count(port), _ => {
       http.serve(

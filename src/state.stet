@@ -1,4 +1,5 @@
 // The stored data, and the rules that every change to it follows.
+import server/attachments
 import server/saved_state { Tx }
 import server/store
 import ./words { Name, Title }
@@ -9,9 +10,12 @@ pub data Archive { name: Title }
 // for some restrictions. The other kind belongs to an outside archive, whose id it holds.
 pub type Grant = reader(List<Name>) | archive(Text)
 
+pub data Scan { file: attachments.File, media_type: Text }
+
 pub type State {
   pub archives: store.Table<Text, Archive> = store.Table(),
   pub grants: store.Table<Text, Grant> = store.Table(),  // by account
+  pub scans: store.Table<Text, Scan> = store.Table(),    // by SHA-256
 }
 
 pub State is store.Tables
@@ -24,10 +28,11 @@ pub const admin_role = 2
 
 pub State is saved_state.Stored {
   keeps_members = true
+  keeps_files = true
 
   fn rules(before: State, after: State, edit tx: Tx) {
     // A new table won't compile until it's listed here.
-    State { archives, grants } = after
+    State { archives, grants, scans } = after
 
     tx.guard_rule(
       "an archive is never removed",
@@ -38,5 +43,7 @@ pub State is saved_state.Stored {
       "only an admin decides what an account may see",
       tx.role >= admin_role or grants.all_changes(before.grants, (_, _, _) => false),
     )
+
+    tx.guard_rule("a scan is kept as it came", scans.all_old_rows(before.scans, _ => false))
   }
 }

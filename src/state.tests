@@ -13,6 +13,11 @@ fn broken_rule(make_edit: fn(edit State)) -> Text? {
 fn sample() -> State {
   var state = State {}
   state.archives.insert("mission", Archive { name: "Mission" })
+  state.scans.insert("scan", Scan {
+    file: attachments.fake_file("bytes"),
+    media_type: "image/tiff",
+  })
+
   state
 }
 
@@ -24,4 +29,8 @@ test "an archive is never removed" {
 test "only an admin decides what an account may see" {
   expect broken_rule(state => state.grants.put("rae", :reader(["ceremony"])))
     == "only an admin decides what an account may see"
+}
+
+test "a scan is kept as it came" {
+  expect broken_rule(state => state.scans.remove("scan")) == "a scan is kept as it came"
 }

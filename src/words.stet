@@ -7,3 +7,8 @@ pub type Title = Text
 // stray space is refused.
 pub type Name = Text
   where 1 <= it.size <= 300 and it == it.trim(), "must have 1 to 300 bytes, and no space around it"
+
+// A scan is named by the hash of its bytes.
+pub type Sha256 = Text
+  where it.size == 64 and it.bytes.all(b => b is '0'..='9' | 'a'..='f'),
+    "must be a SHA-256 hash in lower-case hex"
