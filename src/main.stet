@@ -12,6 +12,8 @@ import server/members
 import server/saved_state
 import ./accounts
 import ./archives
+import ./deliveries
+import ./items
 import ./scans
 import ./state { admin_role, database, staff_role }
 
@@ -19,6 +21,8 @@ fn add_routes(edit router: http.Router<Text>) {
   accounts.add_routes(edit router)
   archives.add_routes(edit router)
   scans.add_routes(edit router)
+  deliveries.add_routes(edit router)
+  items.add_routes(edit router)
   router.health("/healthz", () => true)
 }
 

@@ -1,7 +1,11 @@
 // Helpers for scenes, which run the real server on a simulated network, disk and clock.
+import codec
 import json
+import sha256
 import server/scenarios { Reply, TestClient, anonymous, as_user }
 import ./main
+import ./pages { Page, Pages }
+import ./state { Entry }
 
 pub fn with_server(scene: fn()) {
   scenarios.run(main.main, settings: ["ADMIN_NAME=admin", "ADMIN_PASSWORD=admin password"], scene)
@@ -31,3 +35,48 @@ pub fn add_account(admin: TestClient, name: Str, kind: Str, archive: Str? = none
 pub fn add_archive(staff: TestClient, name: Str) -> Text {
   created(staff.post("/archives", json.object().put("name", name).finish()))
 }
+
+pub fn hash_of(contents: Str) -> Text { codec.hex(sha256.sha256(contents)) }
+
+// Returns an entry whose scan's bytes are `contents`.
+pub fn entry(reference: Str, contents: Str) -> Entry {
+  Entry { reference, title: "Archive's title", scan: hash_of(contents) }
+}
+
+pub fn span(first: Page, last: Page, volume: Str = "Vol 1") -> Pages {
+  Pages { volume, first, last }
+}
+
+pub fn paged(
+  reference: Str,
+  contents: Str,
+  first: Page,
+  last: Page,
+  volume: Str = "Vol 1",
+) -> Entry {
+  Entry { ..entry(reference, contents), pages: span(first, last, volume) }
+}
+
+// An office with one archive, which has sent the scans "a" to "f".
+pub data Office { staff: TestClient, archive: Text }
+
+pub fn open_office() -> Office {
+  staff = signed_in("admin")
+  for contents in ["a", "b", "c", "d", "e", "f"] { _ = staff.post("/scans", contents, :text) }
+  Office { staff, archive: add_archive(staff, "Mission") }
+}
+
+pub fn Office.send(self, entries: [Entry]) -> Reply {
+  body = json.object().put("label", "A box").put("entries", copy entries).finish()
+  @staff.post("/archives/{@archive}/deliveries", body)
+}
+
+// Delivers these entries, expects each to have this outcome, and returns their items' ids.
+pub fn Office.deliver(self, outcome: Str, entries: [Entry]) -> List<Text> {
+  reply = @send(entries)
+  expect reply.status() == 201
+  for i in 0..entries.size { expect reply.text_at("entries.{i}.outcome") == outcome }
+  List.filled_by(entries.size, i => reply.text_at("entries.{i}.item"))
+}
+
+pub fn Office.item(self, id: Str) -> Reply { @staff.get("/items/{id}") }

@@ -1,8 +1,10 @@
 // The stored data, and the rules that every change to it follows.
+import json { Json }
 import server/attachments
 import server/saved_state { Tx }
 import server/store
-import ./words { Name, Title }
+import ./pages { Pages }
+import ./words { Name, Prose, Sha256, Title }
 
 pub data Archive { name: Title }
 
@@ -12,10 +14,61 @@ pub type Grant = reader(List<Name>) | archive(Text)
 
 pub data Scan { file: attachments.File, media_type: Text }
 
+// Which account did something, and when.
+pub data Stamp { by: Text, at: Moment }
+pub Stamp is Json
+
+pub fn Stamp.new(tx: Tx) -> Stamp { Stamp { by: tx.user_id, at: tx.now } }
+
+// ## What archives deliver
+
+// One line of a delivery, in the archive's words.
+pub data Entry {
+  reference: Name,
+  former_references: List<Name> = [],
+  title: Title,
+  description: Prose? = none,
+  scan: Sha256,
+  pages: Pages? = none,
+  restrictions: List<Name> = [],
+}
+
+pub Entry is Json
+
+pub type Status = current
+pub Status is Json
+
+// A redelivery never edits an item's entry. It makes another item.
+pub data Item { archive: Text, delivery: Text, entry: Entry, status: Status }
+
+pub data ItemIndexes { reference: store.Index<(Text, Text)> }
+
+pub ItemIndexes is store.Indexes<Text, Item> {
+  fn add_keys(edit self, _id: Text, item: Item) {
+    @reference.add((item.archive, words.reference_key(item.entry.reference)))
+  }
+}
+
+// What became of an entry when it arrived.
+pub type Outcome = new | unchanged
+pub data Receipt { reference: Name, item: Text, outcome: Outcome }
+pub Receipt is Json
+
+pub data Delivery { archive: Text, label: Title, entered: Stamp, receipts: List<Receipt> }
+pub data DeliveryIndexes { archive: store.Index<Text> }
+
+pub DeliveryIndexes is store.Indexes<Text, Delivery> {
+  fn add_keys(edit self, _id: Text, delivery: Delivery) { @archive.add(delivery.archive) }
+}
+
+// ## The store
+
 pub type State {
   pub archives: store.Table<Text, Archive> = store.Table(),
   pub grants: store.Table<Text, Grant> = store.Table(),  // by account
   pub scans: store.Table<Text, Scan> = store.Table(),    // by SHA-256
+  pub deliveries: store.Table<Text, Delivery, store.InMemory, DeliveryIndexes> = store.Table(),
+  pub items: store.Table<Text, Item, store.InMemory, ItemIndexes> = store.Table(),
 }
 
 pub State is store.Tables
@@ -32,7 +85,7 @@ pub State is saved_state.Stored {
 
   fn rules(before: State, after: State, edit tx: Tx) {
     // A new table won't compile until it's listed here.
-    State { archives, grants, scans } = after
+    State { archives, grants, scans, deliveries, items } = after
 
     tx.guard_rule(
       "an archive is never removed",
@@ -44,6 +97,13 @@ pub State is saved_state.Stored {
       tx.role >= admin_role or grants.all_changes(before.grants, (_, _, _) => false),
     )
 
-    tx.guard_rule("a scan is kept as it came", scans.all_old_rows(before.scans, _ => false))
+    as_it_came = scans.all_old_rows(before.scans, _ => false)
+      and deliveries.all_old_rows(before.deliveries, _ => false)
+      and items.all_changes(before.items, (_, old_item, new_item) => {
+        was = old_item else return true
+        new_item is some(now) and now.entry == was.entry and now.archive == was.archive
+      })
+
+    tx.guard_rule("what was delivered is kept as it came", as_it_came)
   }
 }

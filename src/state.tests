@@ -18,7 +18,16 @@ fn sample() -> State {
     media_type: "image/tiff",
   })
 
+  entry = Entry { reference: "A", title: "Letter", scan: "0".repeat(64) }
+  state.items.insert("a", Item { archive: "mission", delivery: "first", entry, status: :current })
+  state.deliveries.insert("first", sample_delivery())
   state
+}
+
+fn sample_stamp() -> Stamp { Stamp { by: "sam", at: Moment.epoch() } }
+
+fn sample_delivery() -> Delivery {
+  Delivery { archive: "mission", label: "Box", entered: sample_stamp(), receipts: [] }
 }
 
 test "an archive is never removed" {
@@ -31,6 +40,12 @@ test "only an admin decides what an account may see" {
     == "only an admin decides what an account may see"
 }
 
-test "a scan is kept as it came" {
-  expect broken_rule(state => state.scans.remove("scan")) == "a scan is kept as it came"
+test "what was delivered is kept as it came" {
+  rule = "what was delivered is kept as it came"
+  expect broken_rule(state => state.scans.remove("scan")) == rule
+  expect broken_rule(state => state.deliveries.remove("first")) == rule
+  expect broken_rule(state => state.items.remove("a")) == rule
+  expect broken_rule(state => {
+    _ = state.items.update("a", item => { item.entry.title = "Note" })
+  }) == rule
 }

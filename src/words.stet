@@ -12,3 +12,12 @@ pub type Name = Text
 pub type Sha256 = Text
   where it.size == 64 and it.bytes.all(b => b is '0'..='9' | 'a'..='f'),
     "must be a SHA-256 hash in lower-case hex"
+
+pub type Prose = Text
+  where not it.is_blank() and it.size <= 50_000, "must have 1 to 50,000 bytes, and not be blank"
+
+// Archives aren't consistent about capitals in their references.
+pub fn is_same_reference(a: Str, b: Str) -> Bool { a.equals_no_case_ascii(b) }
+
+// What a reference is indexed by. Two have the same key just if `is_same_reference` accepts them.
+pub fn reference_key(reference: Str) -> Text { reference.lower_ascii() }
