@@ -4,6 +4,7 @@ import json { Json }
 import server/http { Created, Reply, Request, Response, Staff }
 import server/saved_state { Tx }
 import server/verbs { Verbs }
+import ./local { Local }
 import ./paging { Listing, Wanted }
 import ./state { Delivery, Entry, Item, Receipt, Stamp, State, database }
 import ./words { Title }
@@ -67,6 +68,9 @@ pub fn receive(edit state: State, edit tx: Tx, archive: Str, manifest: Manifest)
 
     item = tx.new_id()
     state.items.insert(item, Item { archive, delivery, entry, status: :current })
+    var local = Local {}
+    local.restrict(entry.restrictions)
+    state.locals.insert(item, local)
     receipts.push(Receipt { reference: entry.reference, item, outcome: :new })
   }
 

@@ -4,26 +4,41 @@ import json { Json }
 import server/http { Request, Staff }
 import server/verbs { Verbs }
 import ./paging { Listing, Wanted }
-import ./state { Entry, Item, State, Status, database }
-import ./words
+import ./state { Entry, Lift, State, Status, database }
+import ./words { Name }
 
 pub fn add_routes(edit router: http.Router<Text>) {
   router.read("GET /items/:id", show)
   router.read("GET /archives/:id/items", list)
 }
 
-pub data ItemView { id: Text, archive: Text, delivery: Text, status: Status, delivered: Entry }
+pub data ItemView {
+  id: Text,
+  archive: Text,
+  delivery: Text,
+  status: Status,
+  delivered: Entry,
+  restrictions: List<Name>,
+  lifts: List<Lift>,
+}
 
 pub ItemView is Json
 
+pub fn require_exists(state: State, id: Str) {
+  if not state.items.has(id) { fail error.not_found() }
+}
+
 pub fn view(state: State, id: Str) -> ItemView {
   item = error.found(state.items.get(id))
+  local = state.local(id)
   ItemView {
     id,
     archive: item.archive,
     delivery: item.delivery,
     status: item.status,
     delivered: item.entry,
+    restrictions: local.restrictions,
+    lifts: state.lifts.all().under(id).values(),
   }
 }
 

@@ -14,6 +14,7 @@ import ./accounts
 import ./archives
 import ./deliveries
 import ./items
+import ./restrictions
 import ./scans
 import ./state { admin_role, database, staff_role }
 
@@ -23,6 +24,7 @@ fn add_routes(edit router: http.Router<Text>) {
   scans.add_routes(edit router)
   deliveries.add_routes(edit router)
   items.add_routes(edit router)
+  restrictions.add_routes(edit router)
   router.health("/healthz", () => true)
 }
 

@@ -80,3 +80,22 @@ pub fn Office.deliver(self, outcome: Str, entries: [Entry]) -> List<Text> {
 }
 
 pub fn Office.item(self, id: Str) -> Reply { @staff.get("/items/{id}") }
+
+pub fn Office.restrict(self, id: Str, label: Str) {
+  body = json.object().put("restriction", label).finish()
+  expect @staff.post("/items/{id}/restrictions", body).status() == 200
+}
+
+pub fn Office.lift(self, id: Str, label: Str) -> Reply {
+  body = json.object().put("restriction", label).put("reason", "The family agreed").finish()
+  @staff.post("/items/{id}/lifts", body)
+}
+
+// Returns an item's restrictions, sorted and joined by commas.
+pub fn Office.restrictions(self, id: Str) -> Text {
+  item = @item(id)
+  List
+    .filled_by(item.int_at("restrictions.size"), i => item.text_at("restrictions.{i}"))
+    .sorted()
+    .join(",")
+}

@@ -3,6 +3,7 @@ import json { Json }
 import server/attachments
 import server/saved_state { Tx }
 import server/store
+import ./local { Local }
 import ./pages { Pages }
 import ./words { Name, Prose, Sha256, Title }
 
@@ -61,6 +62,11 @@ pub DeliveryIndexes is store.Indexes<Text, Delivery> {
   fn add_keys(edit self, _id: Text, delivery: Delivery) { @archive.add(delivery.archive) }
 }
 
+// ## What the office adds
+
+pub data Lift { restriction: Name, reason: Prose, lifted: Stamp }
+pub Lift is Json
+
 // ## The store
 
 pub type State {
@@ -69,11 +75,21 @@ pub type State {
   pub scans: store.Table<Text, Scan> = store.Table(),    // by SHA-256
   pub deliveries: store.Table<Text, Delivery, store.InMemory, DeliveryIndexes> = store.Table(),
   pub items: store.Table<Text, Item, store.InMemory, ItemIndexes> = store.Table(),
+  pub locals: store.Table<Text, Local> = store.Table(),        // one for each item, by its id
+  pub lifts: store.Table<(Text, Text), Lift> = store.Table(),  // by item, and then in order
 }
 
 pub State is store.Tables
 
 pub const database = saved_state.Database<State>.new()
+
+// These take the id of an item that exists.
+pub fn State.item(self, id: Str) -> Item { @items.get(id) else panic("no item is ever removed") }
+pub fn State.local(self, id: Str) -> Local { @locals.get(id) else panic("each item has a Local") }
+
+pub fn State.edit_local(edit self, id: Str, change: fn(edit Local)) {
+  if not @locals.update(id, change) { panic("each item has a Local") }
+}
 
 // The roles that accounts have in server/members.
 pub const staff_role = 1
@@ -85,7 +101,7 @@ pub State is saved_state.Stored {
 
   fn rules(before: State, after: State, edit tx: Tx) {
     // A new table won't compile until it's listed here.
-    State { archives, grants, scans, deliveries, items } = after
+    State { archives, grants, scans, deliveries, items, locals, lifts } = after
 
     tx.guard_rule(
       "an archive is never removed",
@@ -105,5 +121,19 @@ pub State is saved_state.Stored {
       })
 
     tx.guard_rule("what was delivered is kept as it came", as_it_came)
+
+    is_delivery = deliveries.size() != before.deliveries.size()
+    left_alone = not is_delivery or locals.all_old_rows(before.locals, _ => false)
+    tx.guard_rule("a delivery changes nothing that the office has kept about an item", left_alone)
+
+    lifted_openly = lifts.all_old_rows(before.lifts, _ => false)
+      and locals.all_changes(before.locals, (id, old_local, new_local) => {
+        was = old_local else return true
+        now = new_local else return false
+        was.restrictions.all(label => now.restrictions.has(label))
+          or lifts.count_under(id) > before.lifts.count_under(id)
+      })
+
+    tx.guard_rule("a restriction ends only by a lift that's kept", lifted_openly)
   }
 }

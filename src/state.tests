@@ -20,6 +20,7 @@ fn sample() -> State {
 
   entry = Entry { reference: "A", title: "Letter", scan: "0".repeat(64) }
   state.items.insert("a", Item { archive: "mission", delivery: "first", entry, status: :current })
+  state.locals.insert("a", Local { restrictions: ["ceremony"] })
   state.deliveries.insert("first", sample_delivery())
   state
 }
@@ -48,4 +49,26 @@ test "what was delivered is kept as it came" {
   expect broken_rule(state => {
     _ = state.items.update("a", item => { item.entry.title = "Note" })
   }) == rule
+}
+
+test "a delivery changes nothing that the office has kept about an item" {
+  expect broken_rule(state => state.edit_local("a", local => local.restrict(["family"]))) is none
+  expect broken_rule(state => {
+    state.deliveries.insert("second", sample_delivery())
+    state.edit_local("a", local => local.restrict(["family"]))
+  }) == "a delivery changes nothing that the office has kept about an item"
+}
+
+test "a restriction ends only by a lift that's kept" {
+  rule = "a restriction ends only by a lift that's kept"
+  expect broken_rule(state => state.locals.put("a", Local {})) == rule
+  expect broken_rule(state => state.locals.remove("a")) == rule
+  expect broken_rule(state => {
+    state.locals.put("a", Local {})
+    state.lifts.insert(("a", "1"), Lift {
+      restriction: "ceremony",
+      reason: "Asked",
+      lifted: sample_stamp(),
+    })
+  }) is none
 }

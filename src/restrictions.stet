@@ -1,0 +1,48 @@
+// Restricting an item, and lifting a restriction.
+import error
+import json { Json }
+import server/http { Request, Response, Staff }
+import server/saved_state { Tx }
+import server/verbs { Verbs }
+import ./items
+import ./state { Lift, Stamp, State, database }
+import ./words { Name, Prose }
+
+pub fn add_routes(edit router: http.Router<Text>) {
+  router.write("POST /items/:id/restrictions", add)
+  router.write("POST /items/:id/lifts", add_lift)
+}
+
+pub fn restrict(edit state: State, id: Str, label: Name) {
+  items.require_exists(state, id)
+  state.edit_local(id, local => local.restrict([label]))
+}
+
+pub fn lift(edit state: State, edit tx: Tx, id: Str, label: Name, reason: Prose) {
+  items.require_exists(state, id)
+  var local = state.local(id)
+  if not local.lift(label) {
+    fail error.conflict("The item has no such restriction.", code: "not_restricted")
+  }
+
+  state.locals.put(id, local)
+  state.lifts.insert((id, tx.new_id()), Lift { restriction: label, reason, lifted: Stamp(tx) })
+}
+
+data NewRestriction is Json { restriction: Name }
+
+fn add(staff: Staff<Text>, request: Request, id: Str, new: NewRestriction) -> Response {
+  database.write(request, staff, (state, _) => {
+    restrict(edit state, id, new.restriction)
+    http.json_of(200, items.view(state, id))
+  })
+}
+
+data NewLift is Json { restriction: Name, reason: Prose }
+
+fn add_lift(staff: Staff<Text>, request: Request, id: Str, new: NewLift) -> Response {
+  database.write(request, staff, (state, tx) => {
+    lift(edit state, edit tx, id, new.restriction, new.reason)
+    http.json_of(200, items.view(state, id))
+  })
+}
