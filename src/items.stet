@@ -1,15 +1,23 @@
 // Items as staff see them.
 import error
+import format
 import json { Json }
 import server/http { Request, Staff }
 import server/verbs { Verbs }
 import ./paging { Listing, Wanted }
-import ./state { Entry, Lift, State, Status, database }
+import ./state { Description, Entry, Lift, State, Status, database }
 import ./words { Name }
 
 pub fn add_routes(edit router: http.Router<Text>) {
   router.read("GET /items/:id", show)
   router.read("GET /archives/:id/items", list)
+}
+
+pub data DescriptionView { id: Text, description: format.Flat<Description> }
+pub DescriptionView is Json
+
+pub fn description_view(state: State, id: Str) -> DescriptionView {
+  DescriptionView { id, description: format.Flat { value: state.description(id) } }
 }
 
 pub data ItemView {
@@ -18,6 +26,7 @@ pub data ItemView {
   delivery: Text,
   status: Status,
   delivered: Entry,
+  descriptions: List<DescriptionView>,
   restrictions: List<Name>,
   lifts: List<Lift>,
 }
@@ -37,6 +46,7 @@ pub fn view(state: State, id: Str) -> ItemView {
     delivery: item.delivery,
     status: item.status,
     delivered: item.entry,
+    descriptions: local.descriptions.map(each => description_view(state, each)),
     restrictions: local.restrictions,
     lifts: state.lifts.all().under(id).values(),
   }

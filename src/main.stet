@@ -13,6 +13,7 @@ import server/saved_state
 import ./accounts
 import ./archives
 import ./deliveries
+import ./descriptions
 import ./items
 import ./restrictions
 import ./scans
@@ -25,6 +26,7 @@ fn add_routes(edit router: http.Router<Text>) {
   deliveries.add_routes(edit router)
   items.add_routes(edit router)
   restrictions.add_routes(edit router)
+  descriptions.add_routes(edit router)
   router.health("/healthz", () => true)
 }
 

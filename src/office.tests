@@ -3,6 +3,7 @@ import codec
 import json
 import sha256
 import server/scenarios { Reply, TestClient, anonymous, as_user }
+import ./descriptions { PageRange, Wording }
 import ./main
 import ./pages { Page, Pages }
 import ./state { Entry }
@@ -97,5 +98,19 @@ pub fn Office.restrictions(self, id: Str) -> Text {
   List
     .filled_by(item.int_at("restrictions.size"), i => item.text_at("restrictions.{i}"))
     .sorted()
+    .join(",")
+}
+
+// Adds a name, which is about one page if that's given, and returns its id.
+pub fn Office.describe(self, id: Str, text: Str, page: Page? = none) -> Text {
+  wording = Wording { kind: :name, text, pages: page.map(n => PageRange { first: n, last: n }) }
+  created(@staff.post("/items/{id}/descriptions", json.encode(wording)))
+}
+
+// Returns the texts of an item's descriptions, joined by commas.
+pub fn Office.wording(self, id: Str) -> Text {
+  item = @item(id)
+  List
+    .filled_by(item.int_at("descriptions.size"), i => item.text_at("descriptions.{i}.text"))
     .join(",")
 }

@@ -64,6 +64,21 @@ pub DeliveryIndexes is store.Indexes<Text, Delivery> {
 
 // ## What the office adds
 
+pub type DescriptionKind = title | name | note
+
+// One piece of the community's wording. It's never edited: rewording saves another, whose `rewords`
+// is this one's id. `corrects` quotes the archive's words, if it puts them right.
+pub data Description {
+  kind: DescriptionKind,
+  text: Prose,
+  corrects: Prose?,
+  pages: Pages?,
+  rewords: Text?,
+  written: Stamp,
+}
+
+pub Description is Json
+
 pub data Lift { restriction: Name, reason: Prose, lifted: Stamp }
 pub Lift is Json
 
@@ -75,7 +90,8 @@ pub type State {
   pub scans: store.Table<Text, Scan> = store.Table(),    // by SHA-256
   pub deliveries: store.Table<Text, Delivery, store.InMemory, DeliveryIndexes> = store.Table(),
   pub items: store.Table<Text, Item, store.InMemory, ItemIndexes> = store.Table(),
-  pub locals: store.Table<Text, Local> = store.Table(),        // one for each item, by its id
+  pub locals: store.Table<Text, Local> = store.Table(),  // one for each item, by its id
+  pub descriptions: store.Table<Text, Description> = store.Table(),
   pub lifts: store.Table<(Text, Text), Lift> = store.Table(),  // by item, and then in order
 }
 
@@ -83,9 +99,13 @@ pub State is store.Tables
 
 pub const database = saved_state.Database<State>.new()
 
-// These take the id of an item that exists.
+// These take an id that's known to exist.
 pub fn State.item(self, id: Str) -> Item { @items.get(id) else panic("no item is ever removed") }
 pub fn State.local(self, id: Str) -> Local { @locals.get(id) else panic("each item has a Local") }
+
+pub fn State.description(self, id: Str) -> Description {
+  @descriptions.get(id) else panic("no description is ever removed")
+}
 
 pub fn State.edit_local(edit self, id: Str, change: fn(edit Local)) {
   if not @locals.update(id, change) { panic("each item has a Local") }
@@ -101,7 +121,7 @@ pub State is saved_state.Stored {
 
   fn rules(before: State, after: State, edit tx: Tx) {
     // A new table won't compile until it's listed here.
-    State { archives, grants, scans, deliveries, items, locals, lifts } = after
+    State { archives, grants, scans, deliveries, items, locals, descriptions, lifts } = after
 
     tx.guard_rule(
       "an archive is never removed",
@@ -121,6 +141,9 @@ pub State is saved_state.Stored {
       })
 
     tx.guard_rule("what was delivered is kept as it came", as_it_came)
+
+    wording_is_fixed = descriptions.all_old_rows(before.descriptions, _ => false)
+    tx.guard_rule("the community's wording is never overwritten", wording_is_fixed)
 
     is_delivery = deliveries.size() != before.deliveries.size()
     left_alone = not is_delivery or locals.all_old_rows(before.locals, _ => false)

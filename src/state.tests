@@ -21,6 +21,15 @@ fn sample() -> State {
   entry = Entry { reference: "A", title: "Letter", scan: "0".repeat(64) }
   state.items.insert("a", Item { archive: "mission", delivery: "first", entry, status: :current })
   state.locals.insert("a", Local { restrictions: ["ceremony"] })
+  state.descriptions.insert("d", Description {
+    kind: :name,
+    text: "Siyam",
+    corrects: none,
+    pages: none,
+    rewords: none,
+    written: sample_stamp(),
+  })
+
   state.deliveries.insert("first", sample_delivery())
   state
 }
@@ -71,4 +80,12 @@ test "a restriction ends only by a lift that's kept" {
       lifted: sample_stamp(),
     })
   }) is none
+}
+
+test "the community's wording is never overwritten" {
+  rule = "the community's wording is never overwritten"
+  expect broken_rule(state => state.descriptions.remove("d")) == rule
+  expect broken_rule(state => {
+    _ = state.descriptions.update("d", row => { row.text = "Simon" })
+  }) == rule
 }
