@@ -20,6 +20,8 @@ pub fn description_view(state: State, id: Str) -> DescriptionView {
   DescriptionView { id, description: format.Flat { value: state.description(id) } }
 }
 
+pub data PlaceView { collection: Text, position: Int }
+
 pub data ItemView {
   id: Text,
   archive: Text,
@@ -27,6 +29,7 @@ pub data ItemView {
   status: Status,
   delivered: Entry,
   descriptions: List<DescriptionView>,
+  places: List<PlaceView>,
   restrictions: List<Name>,
   lifts: List<Lift>,
 }
@@ -47,6 +50,10 @@ pub fn view(state: State, id: Str) -> ItemView {
     status: item.status,
     delivered: item.entry,
     descriptions: local.descriptions.map(each => description_view(state, each)),
+    places: local.places.map(place => PlaceView {
+      collection: place.collection,
+      position: place.position,
+    }),
     restrictions: local.restrictions,
     lifts: state.lifts.all().under(id).values(),
   }

@@ -12,6 +12,7 @@ import server/members
 import server/saved_state
 import ./accounts
 import ./archives
+import ./collections
 import ./deliveries
 import ./descriptions
 import ./items
@@ -27,6 +28,7 @@ fn add_routes(edit router: http.Router<Text>) {
   items.add_routes(edit router)
   restrictions.add_routes(edit router)
   descriptions.add_routes(edit router)
+  collections.add_routes(edit router)
   router.health("/healthz", () => true)
 }
 

@@ -114,3 +114,20 @@ pub fn Office.wording(self, id: Str) -> Text {
     .filled_by(item.int_at("descriptions.size"), i => item.text_at("descriptions.{i}.text"))
     .join(",")
 }
+
+pub fn Office.add_collection(self, title: Str) -> Text {
+  created(@staff.post("/collections", json.object().put("title", title).finish()))
+}
+
+pub fn Office.place(self, id: Str, collection: Str, position: Int) {
+  body = json.object().put("position", position).finish()
+  expect @staff.put("/items/{id}/places/{collection}", body).status() == 200
+}
+
+pub fn ids_in(listing: Reply) -> List<Text> {
+  List.filled_by(listing.int_at("results.size"), i => listing.text_at("results.{i}.id"))
+}
+
+pub fn Office.arranged(self, collection: Str) -> List<Text> {
+  ids_in(@staff.get("/collections/{collection}/items"))
+}

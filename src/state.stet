@@ -79,6 +79,26 @@ pub data Description {
 
 pub Description is Json
 
+pub data Collection { title: Title, parent: Text?, position: Int }
+
+pub data CollectionIndexes { order: store.Index<(Text, Int)> }
+
+pub CollectionIndexes is store.Indexes<Text, Collection> {
+  fn add_keys(edit self, _id: Text, collection: Collection) {
+    @order.add((collection.parent else "", collection.position))
+  }
+}
+
+pub data LocalIndexes { place: store.Index<(Text, Int, Text)> }
+
+pub LocalIndexes is store.Indexes<Text, Local> {
+  fn add_keys(edit self, _id: Text, local: Local) {
+    for place in local.places {
+      @place.add((place.collection, place.position, place.tiebreak))
+    }
+  }
+}
+
 pub data Lift { restriction: Name, reason: Prose, lifted: Stamp }
 pub Lift is Json
 
@@ -90,7 +110,9 @@ pub type State {
   pub scans: store.Table<Text, Scan> = store.Table(),    // by SHA-256
   pub deliveries: store.Table<Text, Delivery, store.InMemory, DeliveryIndexes> = store.Table(),
   pub items: store.Table<Text, Item, store.InMemory, ItemIndexes> = store.Table(),
-  pub locals: store.Table<Text, Local> = store.Table(),  // one for each item, by its id
+  pub collections: store.Table<Text, Collection, store.InMemory, CollectionIndexes> = store.Table(),
+  // There's one for each item, under the item's id.
+  pub locals: store.Table<Text, Local, store.InMemory, LocalIndexes> = store.Table(),
   pub descriptions: store.Table<Text, Description> = store.Table(),
   pub lifts: store.Table<(Text, Text), Lift> = store.Table(),  // by item, and then in order
 }
@@ -121,7 +143,17 @@ pub State is saved_state.Stored {
 
   fn rules(before: State, after: State, edit tx: Tx) {
     // A new table won't compile until it's listed here.
-    State { archives, grants, scans, deliveries, items, locals, descriptions, lifts } = after
+    State {
+      archives,
+      grants,
+      scans,
+      deliveries,
+      items,
+      collections: _,
+      locals,
+      descriptions,
+      lifts,
+    } = after
 
     tx.guard_rule(
       "an archive is never removed",
