@@ -4,6 +4,7 @@ import format
 import json { Json }
 import server/http { Request, Staff }
 import server/verbs { Verbs }
+import ./lineage
 import ./paging { Listing, Wanted }
 import ./state { Description, Entry, Lift, State, Status, database }
 import ./words { Name }
@@ -28,6 +29,8 @@ pub data ItemView {
   delivery: Text,
   status: Status,
   delivered: Entry,
+  continues: List<Text>,
+  continued_by: List<Text>,
   descriptions: List<DescriptionView>,
   places: List<PlaceView>,
   restrictions: List<Name>,
@@ -49,6 +52,8 @@ pub fn view(state: State, id: Str) -> ItemView {
     delivery: item.delivery,
     status: item.status,
     delivered: item.entry,
+    continues: lineage.continues(state, id),
+    continued_by: lineage.continued_by(state, id),
     descriptions: local.descriptions.map(each => description_view(state, each)),
     places: local.places.map(place => PlaceView {
       collection: place.collection,

@@ -42,3 +42,15 @@ pub fn Local.put_place(edit self, take place: Place) {
   @take_out(place.collection)
   @places.push(place)
 }
+
+// Adds what an earlier item has, and keeps all that this one has. `order` goes on the end of each
+// tiebreak, so that the parts of a split stay together, just where the whole was.
+pub fn Local.inherit(edit self, earlier: Local, order: Str) {
+  @restrict(earlier.restrictions)
+  for description in earlier.descriptions { @describe(description) }
+  for place in earlier.places {
+    if not @is_in(place.collection) {
+      @places.push(Place { ..place, tiebreak: "{place.tiebreak}{order}" })
+    }
+  }
+}

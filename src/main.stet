@@ -16,6 +16,7 @@ import ./collections
 import ./deliveries
 import ./descriptions
 import ./items
+import ./links
 import ./restrictions
 import ./scans
 import ./state { admin_role, database, staff_role }
@@ -29,6 +30,7 @@ fn add_routes(edit router: http.Router<Text>) {
   restrictions.add_routes(edit router)
   descriptions.add_routes(edit router)
   collections.add_routes(edit router)
+  links.add_routes(edit router)
   router.health("/healthz", () => true)
 }
 

@@ -131,3 +131,10 @@ pub fn ids_in(listing: Reply) -> List<Text> {
 pub fn Office.arranged(self, collection: Str) -> List<Text> {
   ids_in(@staff.get("/collections/{collection}/items"))
 }
+
+pub fn Office.link(self, id: Str, earlier: [Text], replacing: Str = "by_pages") -> Reply {
+  body = json.object().put("earlier", copy earlier).put("replacing", replacing).finish()
+  @staff.post("/items/{id}/continues", body)
+}
+
+pub fn Office.status(self, id: Str) -> Text { @item(id).text_at("status") }

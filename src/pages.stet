@@ -7,3 +7,22 @@ pub type Page = Int where 1 <= it <= 1_000_000
 // Both ends are included.
 pub data Pages { volume: Name, first: Page, last: Page } where first <= last
 pub Pages is Json
+
+// Whether the two are known to have a page in common.
+pub fn overlap(a: Pages?, b: Pages?) -> Bool {
+  a is some(x)
+    and b is some(y)
+    and words.is_same_reference(x.volume, y.volume)
+    and x.first <= y.last
+    and y.first <= x.last
+}
+
+// Whether each page number of `whole` is in one of `parts`, which are from the same volume.
+pub fn cover(parts: [Pages], whole: Pages) -> Bool {
+  var missing: Int = whole.first
+  for range in parts.sorted_by(range => range.first) {
+    if range.first <= missing { missing = max(missing, range.last + 1) }
+  }
+
+  missing > whole.last
+}

@@ -36,7 +36,8 @@ pub data Entry {
 
 pub Entry is Json
 
-pub type Status = current
+// An item is replaced once later ones have taken the place of all of it.
+pub type Status = current | replaced
 pub Status is Json
 
 // A redelivery never edits an item's entry. It makes another item.
@@ -48,6 +49,16 @@ pub ItemIndexes is store.Indexes<Text, Item> {
   fn add_keys(edit self, _id: Text, item: Item) {
     @reference.add((item.archive, words.reference_key(item.entry.reference)))
   }
+}
+
+// Says that a later item continues an earlier one. `pages` are the later item's, if they line up
+// with the earlier one's, and otherwise the link is about all of the earlier item. An extract,
+// which leaves the earlier item as it is, has `replaces` false.
+pub data Link { pages: Pages?, replaces: Bool, made: Stamp }
+pub data LinkIndexes { later: store.Index<Text> }
+
+pub LinkIndexes is store.Indexes<(Text, Text), Link> {
+  fn add_keys(edit self, key: (Text, Text), _link: Link) { @later.add(key.1) }
 }
 
 // What became of an entry when it arrived.
@@ -94,7 +105,8 @@ pub data LocalIndexes { place: store.Index<(Text, Int, Text)> }
 pub LocalIndexes is store.Indexes<Text, Local> {
   fn add_keys(edit self, _id: Text, local: Local) {
     for place in local.places {
-      @place.add((place.collection, place.position, place.tiebreak))
+      // A tiebreak grows with each redelivery, and an index's key has a limit.
+      @place.add((place.collection, place.position, place.tiebreak.first_bytes(30_000)))
     }
   }
 }
@@ -110,6 +122,8 @@ pub type State {
   pub scans: store.Table<Text, Scan> = store.Table(),    // by SHA-256
   pub deliveries: store.Table<Text, Delivery, store.InMemory, DeliveryIndexes> = store.Table(),
   pub items: store.Table<Text, Item, store.InMemory, ItemIndexes> = store.Table(),
+  // By the earlier item's id, and then the later one's.
+  pub links: store.Table<(Text, Text), Link, store.InMemory, LinkIndexes> = store.Table(),
   pub collections: store.Table<Text, Collection, store.InMemory, CollectionIndexes> = store.Table(),
   // There's one for each item, under the item's id.
   pub locals: store.Table<Text, Local, store.InMemory, LocalIndexes> = store.Table(),
@@ -149,6 +163,7 @@ pub State is saved_state.Stored {
       scans,
       deliveries,
       items,
+      links,
       collections: _,
       locals,
       descriptions,
@@ -190,5 +205,14 @@ pub State is saved_state.Stored {
       })
 
     tx.guard_rule("a restriction ends only by a lift that's kept", lifted_openly)
+
+    inherits = links.all_changes(before.links, ((earlier, later), _, link) => {
+      link is none
+        or (before.locals.get(earlier) is some(source)
+          and locals.get(later) is some(heir)
+          and source.restrictions.all(label => heir.restrictions.has(label)))
+    })
+
+    tx.guard_rule("an item inherits every restriction of those it continues", inherits)
   }
 }

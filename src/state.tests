@@ -89,3 +89,14 @@ test "the community's wording is never overwritten" {
     _ = state.descriptions.update("d", row => { row.text = "Simon" })
   }) == rule
 }
+
+test "an item inherits every restriction of those it continues" {
+  for label in ["ceremony", "medical"] {
+    broken = broken_rule(state => {
+      state.locals.insert("b", Local { restrictions: ["family", label] })
+      state.links.insert(("a", "b"), Link { pages: none, replaces: true, made: sample_stamp() })
+    })
+
+    expect (broken is none) == (label == "ceremony")
+  }
+}

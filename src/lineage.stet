@@ -1,0 +1,100 @@
+// Which items continue which, and what passes from an earlier item to a later one.
+//
+// A link always leads to an item of a later delivery, so there are no cycles.
+import ./local { Local }
+import ./pages { Pages }
+import ./state { Link, Stamp, State }
+
+pub fn continued_by(state: State, id: Str) -> List<Text> {
+  state.links.all().under(id).keys().map(((_, later)) => later)
+}
+
+pub fn continues(state: State, id: Str) -> List<Text> {
+  state.links.all_with_key(it => it.later, id).keys().map(((earlier, _)) => earlier)
+}
+
+// Returns `start`, and then everything that can be reached from it.
+fn reachable(start: Str, next: fn(Str) -> List<Text>) -> List<Text> {
+  var found: List<Text> = [start], seen = Set.of(found), done = 0
+  while done < found.size {
+    for id in next(found[done]) {
+      if seen.has(id) { continue }
+      seen.add(id)
+      found.push(id)
+    }
+
+    done += 1
+  }
+
+  found
+}
+
+pub fn with_later_versions(state: State, id: Str) -> List<Text> {
+  reachable(id, each => continued_by(state, each))
+}
+
+// How much of an earlier item a later one takes the place of. `by_pages` is all of it if their page
+// numbers don't line up.
+pub type Replacing = by_pages | wholly | nothing
+
+pub fn new_link(earlier: Pages?, later: Pages?, replacing: Replacing, made: Stamp) -> Link {
+  lines_up = replacing is not :wholly and pages.overlap(earlier, later)
+  Link { pages: if lines_up { later } else { none }, replaces: replacing is not :nothing, made }
+}
+
+// Whether a description of the pages `about` passes along a link, from an item that has the pages
+// `earlier`. It stays behind only if it's known to be about some other part of that item.
+fn carries(link: Link, earlier: Pages?, about: Pages?) -> Bool {
+  link.pages is none or not pages.overlap(about, earlier) or pages.overlap(about, link.pages)
+}
+
+// Whether these links from an item leave none of its pages unaccounted for.
+fn is_replaced(item_pages: Pages?, links: [Link]) -> Bool {
+  if links.any(link => link.replaces and link.pages is none) { return true }
+  whole = item_pages else return false
+  pages.cover(links.filter_map(link => if link.replaces { link.pages } else { none }), whole)
+}
+
+// Call this after changing the links from an item.
+pub fn update_status(edit state: State, id: Str) {
+  var item = state.item(id)
+  links = state.links.all().under(id).values()
+  item.status = if is_replaced(item.entry.pages, links) { :replaced } else { :current }
+  state.items.put(id, item)
+}
+
+// Returns what the item `earlier` passes along a link.
+pub fn bequest(state: State, earlier: Str, link: Link) -> Local {
+  var local = state.local(earlier)
+  earlier_pages = state.item(earlier).entry.pages
+  local.descriptions.retain(id => carries(link, earlier_pages, state.description(id).pages))
+  local
+}
+
+// Sorts the parts of a split by their pages, and then as they were delivered.
+pub fn order_among_parts(id: Str, item_pages: Pages?) -> Text {
+  "/{(item_pages?.first else 0).zero_pad(7)}{id}"
+}
+
+// Gives an item, and each of its later versions, what an earlier item has passed on.
+pub fn hand_down(edit state: State, id: Str, bequest: Local) {
+  for each in with_later_versions(state, id) {
+    order = order_among_parts(each, state.item(each).entry.pages)
+    state.edit_local(each, local => local.inherit(Local { ..bequest, descriptions: [] }, order))
+  }
+
+  for description in bequest.descriptions { add_description(edit state, id, description) }
+}
+
+// Adds a description to an item, and to those of its later versions that it's about.
+pub fn add_description(edit state: State, id: Str, description: Str) {
+  about = state.description(description).pages
+  holders = reachable(id, earlier => {
+    earlier_pages = state.item(earlier).entry.pages
+    state.links.all().under(earlier).to_list().filter_map((((_, later), link)) => {
+      if carries(link, earlier_pages, about) { later } else { none }
+    })
+  })
+
+  for each in holders { state.edit_local(each, local => local.describe(description)) }
+}

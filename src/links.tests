@@ -1,0 +1,52 @@
+import server/scenarios
+import ./office { entry, open_office, with_server }
+
+test "an item that staff say combines two inherits from both, and keeps its own" with scenarios {
+  with_server(() => {
+    desk = open_office()
+    olds = desk.deliver("new", [entry("1", "a"), entry("2", "b")])
+    for i, id in olds {
+      desk.restrict(id, "family {i}")
+      _ = desk.describe(id, "Name {i}")
+    }
+
+    bound = desk.deliver("new", [entry("3", "c")])[0]
+    _ = desk.describe(bound, "Its own")
+    expect desk.link(bound, olds).int_at("continues.size") == 2
+    expect desk.restrictions(bound) == "family 0,family 1"
+    expect desk.wording(bound) == "Its own,Name 0,Name 1"
+    expect desk.status(olds[0]) == "replaced" and desk.wording(olds[0]) == "Name 0"
+  })
+}
+
+test "a link that's made late reaches the item's later versions" with scenarios {
+  with_server(() => {
+    desk = open_office()
+    ids = ["a", "b", "c"].map(name => desk.deliver("new", [entry(name, name)])[0])
+    desk.restrict(ids[0], "ceremony")
+    _ = desk.describe(ids[0], "Siyam")
+    expect desk.link(ids[2], [ids[1]]).status() == 200
+    expect desk.link(ids[1], [ids[0]]).status() == 200
+    expect desk.restrictions(ids[2]) == "ceremony" and desk.wording(ids[2]) == "Siyam"
+  })
+}
+
+test "a link only leads forward, and undoing one lifts nothing" with scenarios {
+  with_server(() => {
+    desk = open_office()
+    ids = ["a", "b"].map(name => desk.deliver("new", [entry(name, name)])[0])
+    desk.restrict(ids[0], "ceremony")
+    expect desk.link(ids[0], [ids[1]]).text_at("error") == "not_earlier"
+    expect desk.link(ids[0], [ids[0]]).text_at("error") == "not_earlier"
+    expect desk.link(ids[1], [ids[0], "nothing"]).text_at("error") == "unknown_item"
+    expect desk.status(ids[0]) == "current"
+
+    expect desk.link(ids[1], [ids[0]]).status() == 200
+    expect desk.link(ids[1], [ids[0]]).status() == 409
+    expect desk.staff.delete("/items/{ids[1]}/continues/{ids[0]}").status() == 204
+    expect desk.status(ids[0]) == "current" and desk.restrictions(ids[1]) == "ceremony"
+
+    expect desk.link(ids[1], [ids[0]], "nothing").status() == 200
+    expect desk.status(ids[0]) == "current"
+  })
+}
