@@ -5,6 +5,7 @@ import server/http { Created, Reply, Request, Response, Staff }
 import server/saved_state { Tx }
 import server/verbs { Verbs }
 import ./items { ItemView }
+import ./lineage
 import ./local { Place }
 import ./paging { Listing, Wanted }
 import ./state { Collection, State, database }
@@ -82,7 +83,9 @@ fn list_items(_: Staff<Text>, request: Request, id: Str, wanted: Wanted) -> List
   database.read(request, state => {
     _ = error.found(state.collections.get(id))
     rows = state.locals.all_by(it => it.place).under(id)
-    paging.listing(rows.page(wanted.from, wanted.limit, (item, _) => items.view(state, item)))
+    paging.listing(rows.page(wanted.from, wanted.limit, (item, _) => {
+      if state.item(item).status is :replaced { none } else { some(items.view(state, item)) }
+    }))
   })
 }
 
@@ -90,13 +93,15 @@ fn list_items(_: Staff<Text>, request: Request, id: Str, wanted: Wanted) -> List
 pub fn place(edit state: State, edit tx: Tx, id: Str, collection: Str, position: Int) {
   items.require_exists(state, id)
   _ = error.found(state.collections.get(collection))
-  spot = Place { collection, position, tiebreak: tx.new_id() }
-  state.edit_local(id, local => local.put_place(spot))
+  tiebreak = tx.new_id()
+  lineage.edit_with_later_versions(edit state, id, (local, order) => {
+    local.put_place(Place { collection, position, tiebreak: "{tiebreak}{order}" })
+  })
 }
 
 pub fn take_out(edit state: State, id: Str, collection: Str) {
   if not error.found(state.locals.get(id)).is_in(collection) { fail error.not_found() }
-  state.edit_local(id, local => local.take_out(collection))
+  lineage.edit_with_later_versions(edit state, id, (local, _) => local.take_out(collection))
 }
 
 data Position is Json { position: Int }

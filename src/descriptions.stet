@@ -5,6 +5,7 @@ import server/http { Created, Reply, Request, Response, Staff }
 import server/saved_state { Tx }
 import server/verbs { Verbs }
 import ./items { DescriptionView }
+import ./lineage
 import ./pages { Page, Pages }
 import ./state { Description, DescriptionKind, Stamp, State, database }
 import ./words { Prose }
@@ -58,7 +59,7 @@ fn save(edit state: State, edit tx: Tx, id: Str, wording: Wording, rewords: Text
 // Returns the new description's id.
 pub fn describe(edit state: State, edit tx: Tx, id: Str, wording: Wording) -> Text {
   description = save(edit state, edit tx, id, wording, none)
-  state.edit_local(id, local => local.describe(description))
+  lineage.add_description(edit state, id, description)
   description
 }
 
@@ -73,13 +74,22 @@ fn require_description(state: State, id: Str, description: Str) {
 pub fn reword(edit state: State, edit tx: Tx, id: Str, description: Str, wording: Wording) -> Text {
   require_description(state, id, description)
   reworded = save(edit state, edit tx, id, wording, description)
-  state.edit_local(id, local => local.reword(description, reworded))
+  lineage.edit_with_later_versions(
+    edit state,
+    id,
+    (local, _) => local.reword(description, reworded),
+  )
+  lineage.add_description(edit state, id, reworded)  // It may be about other pages now.
   reworded
 }
 
 pub fn remove(edit state: State, id: Str, description: Str) {
   require_description(state, id, description)
-  state.edit_local(id, local => local.descriptions.retain(each => each != description))
+  lineage.edit_with_later_versions(
+    edit state,
+    id,
+    (local, _) => local.descriptions.retain(each => each != description),
+  )
 }
 
 fn add(staff: Staff<Text>, request: Request, id: Str, wording: Wording) -> Response {

@@ -76,12 +76,23 @@ pub fn order_among_parts(id: Str, item_pages: Pages?) -> Text {
   "/{(item_pages?.first else 0).zero_pad(7)}{id}"
 }
 
+// Changes an item, and each of its later versions. Staff may be working on a volume that's only
+// partly replaced, or on an item that a delivery has just replaced, and their work mustn't be left
+// behind. `change` is also given what to add to the tiebreak of one of the item's places.
+pub fn edit_with_later_versions(edit state: State, id: Str, change: fn(edit Local, Str)) {
+  for each in with_later_versions(state, id) {
+    order = if each == id { "" } else { order_among_parts(each, state.item(each).entry.pages) }
+    state.edit_local(each, local => change(edit local, order))
+  }
+}
+
 // Gives an item, and each of its later versions, what an earlier item has passed on.
 pub fn hand_down(edit state: State, id: Str, bequest: Local) {
-  for each in with_later_versions(state, id) {
-    order = order_among_parts(each, state.item(each).entry.pages)
-    state.edit_local(each, local => local.inherit(Local { ..bequest, descriptions: [] }, order))
-  }
+  own_order = order_among_parts(id, state.item(id).entry.pages)
+  without_wording = Local { ..bequest, descriptions: [] }
+  edit_with_later_versions(edit state, id, (local, order) => {
+    local.inherit(without_wording, "{own_order}{order}")
+  })
 
   for description in bequest.descriptions { add_description(edit state, id, description) }
 }

@@ -50,3 +50,27 @@ test "a link only leads forward, and undoing one lifts nothing" with scenarios {
     expect desk.status(ids[0]) == "current"
   })
 }
+
+test "work on an item that has been replaced reaches what replaced it, but a lift doesn't"
+    with scenarios {
+  with_server(() => {
+    desk = open_office()
+    earlier = desk.deliver("new", [entry("1", "a")])[0]
+    later = desk.deliver("new", [entry("2", "b")])[0]
+    expect desk.link(later, [earlier]).status() == 200
+
+    fishing = desk.add_collection("Fishing")
+    desk.place(earlier, fishing, 1)
+    desk.restrict(earlier, "ceremony")
+    draft = desk.describe(earlier, "Draft")
+    path = "/items/{earlier}/descriptions"
+    reworded = desk.staff.put("{path}/{draft}", `{"kind":"name","text":"Siyam"}`).text_at("id")
+    expect desk.lift(earlier, "ceremony").status() == 200
+    expect desk.arranged(fishing) == [later]
+    expect desk.restrictions(later) == "ceremony" and desk.wording(later) == "Siyam"
+
+    expect desk.staff.delete("{path}/{reworded}").status() == 204
+    expect desk.staff.delete("/items/{earlier}/places/{fishing}").status() == 204
+    expect desk.arranged(fishing).is_empty() and desk.wording(later) == ""
+  })
+}

@@ -5,6 +5,7 @@ import server/http { Request, Response, Staff }
 import server/saved_state { Tx }
 import server/verbs { Verbs }
 import ./items
+import ./lineage
 import ./state { Lift, Stamp, State, database }
 import ./words { Name, Prose }
 
@@ -15,9 +16,11 @@ pub fn add_routes(edit router: http.Router<Text>) {
 
 pub fn restrict(edit state: State, id: Str, label: Name) {
   items.require_exists(state, id)
-  state.edit_local(id, local => local.restrict([label]))
+  lineage.edit_with_later_versions(edit state, id, (local, _) => local.restrict([label]))
 }
 
+// This leaves the item's later versions restricted, since one may have the same restriction from
+// another item too.
 pub fn lift(edit state: State, edit tx: Tx, id: Str, label: Name, reason: Prose) {
   items.require_exists(state, id)
   var local = state.local(id)
