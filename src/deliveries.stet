@@ -4,9 +4,10 @@ import json { Json }
 import server/http { Created, Reply, Request, Response, Staff }
 import server/saved_state { Tx }
 import server/verbs { Verbs }
+import ./candidates
 import ./local { Local }
 import ./paging { Listing, Wanted }
-import ./state { Delivery, Entry, Item, Receipt, Stamp, State, database }
+import ./state { Candidate, Delivery, Entry, Item, Question, Receipt, Stamp, State, database }
 import ./words { Title }
 
 pub fn add_routes(edit router: http.Router<Text>) {
@@ -43,11 +44,12 @@ fn check_entries(state: State, entries: [Entry]) {
   }
 }
 
-// Returns the item that this very entry has made already, if there is one.
+// Returns the item that this very entry has made already, unless it has been replaced.
 fn unchanged_item(state: State, archive: Str, entry: Entry) -> Text? {
   key = (archive, words.reference_key(entry.reference))
   for row in state.items.all_with_key(it => it.reference, key) {
-    if row.value().entry == entry { return row.key() }
+    item = row.value()
+    if item.entry == entry and item.status is not :replaced { return row.key() }
   }
 
   none
@@ -58,20 +60,38 @@ pub fn receive(edit state: State, edit tx: Tx, archive: Str, manifest: Manifest)
   _ = error.found(state.archives.get(archive))
   check_entries(state, manifest.entries)
 
+  // Entries are compared with what was here before, and not with each other.
+  doubts = manifest.entries.map(entry => candidates.find(state, archive, entry))
+
   delivery = tx.new_id()
   var receipts = List<Receipt>()
-  for entry in manifest.entries {
+  for index, entry in manifest.entries {
     if unchanged_item(state, archive, entry) is some(item) {
       receipts.push(Receipt { reference: entry.reference, item, outcome: :unchanged })
       continue
     }
 
     item = tx.new_id()
-    state.items.insert(item, Item { archive, delivery, entry, status: :current })
+    is_doubtful = not doubts[index].is_empty()
+    state.items.insert(item, Item {
+      archive,
+      delivery,
+      entry,
+      status: if is_doubtful { :waiting } else { :current },
+    })
+
+    if is_doubtful {
+      state.questions.insert(item, Question { candidates: doubts[index] })
+    }
+
     var local = Local {}
     local.restrict(entry.restrictions)
     state.locals.insert(item, local)
-    receipts.push(Receipt { reference: entry.reference, item, outcome: :new })
+    receipts.push(Receipt {
+      reference: entry.reference,
+      item,
+      outcome: if is_doubtful { :doubtful } else { :new },
+    })
   }
 
   state.deliveries.insert(delivery, Delivery {

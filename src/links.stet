@@ -1,12 +1,15 @@
-// Staff say which earlier items an item continues.
+// Staff say which earlier items an item continues, to answer a question or to put a match right.
 import error
 import json { Json }
 import server/http { Request, Response, Staff }
 import server/saved_state { Tx }
 import server/verbs { Verbs }
+import ./evidence
 import ./items
 import ./lineage { Replacing }
-import ./state { Stamp, State, database }
+import ./local { Local }
+import ./state { Item, Stamp, State, database }
+import ./words { Name }
 
 pub fn add_routes(edit router: http.Router<Text>) {
   router.write("POST /items/:id/continues", add)
@@ -15,6 +18,31 @@ pub fn add_routes(edit router: http.Router<Text>) {
 
 pub data Match { earlier: List<Text>, replacing: Replacing = :by_pages }
 pub Match is Json
+
+// What a waiting item will inherit isn't known yet, so nothing can be decided from it.
+fn require_settled(state: State, id: Str) {
+  if state.item(id).status is :waiting {
+    fail error.conflict(
+      "Answer the question about the earlier item first.",
+      code: "earlier_question",
+    )
+  }
+}
+
+// An item may have been continued by another delivery while this one waited, and then restricted.
+// Returns the restrictions of those of its later versions that may hold the same pages as `item`.
+fn restrictions_since(state: State, earlier: Str, item: Item) -> List<Name> {
+  var since = Local {}
+  for id in lineage.with_later_versions(state, earlier) {
+    version = state.item(id)
+    likeness = evidence.compare(item.entry, version.entry, item.archive == version.archive)
+    if version.delivery != item.delivery and likeness.pages is not :apart {
+      since.restrict(state.local(id).restrictions)
+    }
+  }
+
+  since.restrictions
+}
 
 fn link(edit state: State, tx: Tx, earlier: Str, id: Str, replacing: Replacing) {
   item = state.item(id)
@@ -26,19 +54,35 @@ fn link(edit state: State, tx: Tx, earlier: Str, id: Str, replacing: Replacing) 
     code: "not_earlier",
   )
 
+  require_settled(state, earlier)
   if state.links.has((earlier, id)) {
     fail error.conflict("It continues that item already.", code: "already_linked")
   }
 
   new = lineage.new_link(earlier_item.entry.pages, item.entry.pages, replacing, Stamp(tx))
-  bequest = lineage.bequest(state, earlier, new)
+  var bequest = lineage.bequest(state, earlier, new)
+  bequest.restrict(restrictions_since(state, earlier, item))
   state.links.insert((earlier, id), new)
   lineage.hand_down(edit state, id, bequest)
   lineage.update_status(edit state, earlier)
 }
 
+fn close_question(edit state: State, tx: Tx, id: Str) {
+  var question = state.questions.get(id) else panic("a waiting item has a question")
+  for candidate in question.candidates { require_settled(state, candidate.item) }
+  question.answered = Stamp(tx)
+  state.questions.put(id, question)
+  state.items.put(id, Item { ..state.item(id), status: :current })
+}
+
+// An empty list says that a waiting item is new.
 pub fn decide(edit state: State, tx: Tx, id: Str, decision: Match) {
-  items.require_exists(state, id)
+  if error.found(state.items.get(id)).status is :waiting {
+    close_question(edit state, tx, id)
+  } else if decision.earlier.is_empty() {
+    fail error.conflict("There's no open question about this item.", code: "no_question")
+  }
+
   for earlier in decision.earlier { link(edit state, tx, earlier, id, decision.replacing) }
 }
 

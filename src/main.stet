@@ -17,6 +17,7 @@ import ./deliveries
 import ./descriptions
 import ./items
 import ./links
+import ./questions
 import ./restrictions
 import ./scans
 import ./state { admin_role, database, staff_role }
@@ -31,6 +32,7 @@ fn add_routes(edit router: http.Router<Text>) {
   descriptions.add_routes(edit router)
   collections.add_routes(edit router)
   links.add_routes(edit router)
+  questions.add_routes(edit router)
   router.health("/healthz", () => true)
 }
 

@@ -26,3 +26,14 @@ pub fn cover(parts: [Pages], whole: Pages) -> Bool {
 
   missing > whole.last
 }
+
+pub const max_size_class = 20
+
+// Returns the least n for which the range has at most `1 << n` pages.
+pub fn Pages.size_class(self) -> Int {
+  for class in 0..max_size_class {
+    if @last - @first < (1 << class) { return class }
+  }
+
+  max_size_class
+}

@@ -19,7 +19,7 @@ fn sample() -> State {
   })
 
   entry = Entry { reference: "A", title: "Letter", scan: "0".repeat(64) }
-  state.items.insert("a", Item { archive: "mission", delivery: "first", entry, status: :current })
+  state.items.insert("a", Item { archive: "mission", delivery: "first", entry, status: :waiting })
   state.locals.insert("a", Local { restrictions: ["ceremony"] })
   state.descriptions.insert("d", Description {
     kind: :name,
@@ -99,4 +99,16 @@ test "an item inherits every restriction of those it continues" {
 
     expect (broken is none) == (label == "ceremony")
   }
+}
+
+fn settle(edit state: State) {
+  state.items.put("a", Item { ..state.item("a"), status: :current })
+}
+
+test "a doubtful item waits until staff have answered" {
+  expect broken_rule(settle) == "a doubtful item waits until staff have answered"
+  expect broken_rule(state => {
+    settle(edit state)
+    state.questions.put("a", Question { candidates: [], answered: sample_stamp() })
+  }) is none
 }

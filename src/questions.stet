@@ -1,0 +1,57 @@
+// The doubtful matches that staff have yet to decide. links.stet takes their answers.
+import json { Json }
+import server/http { Request, Staff }
+import server/verbs { Verbs }
+import ./evidence { Evidence }
+import ./lineage
+import ./paging { Listing, Wanted }
+import ./state { Candidate, Entry, Question, State, Status, database }
+import ./words { Name }
+
+pub fn add_routes(edit router: http.Router<Text>) { router.read("GET /questions", list) }
+
+data CandidateView {
+  item: Text,
+  reference: Text,
+  title: Text,
+  evidence: Evidence,
+  status: Status,
+  continued_by: List<Text>,
+  restrictions: List<Name>,
+}
+
+data QuestionView is Json {
+  item: Text,
+  archive: Text,
+  delivered: Entry,
+  candidates: List<CandidateView>,
+}
+
+fn candidate_view(state: State, candidate: Candidate) -> CandidateView {
+  item = state.item(candidate.item)
+  CandidateView {
+    item: candidate.item,
+    reference: item.entry.reference,
+    title: item.entry.title,
+    evidence: candidate.evidence,
+    status: item.status,
+    continued_by: lineage.continued_by(state, candidate.item),
+    restrictions: state.local(candidate.item).restrictions,
+  }
+}
+
+fn view(state: State, id: Str, question: Question) -> QuestionView {
+  item = state.item(id)
+  candidates = question.candidates.map(candidate => candidate_view(state, candidate))
+  QuestionView { item: id, archive: item.archive, delivered: item.entry, candidates }
+}
+
+// The oldest come first, which is an order that they can be answered in.
+fn list(_: Staff<Text>, request: Request, wanted: Wanted) -> Listing<QuestionView> {
+  database.read(request, state => {
+    rows = state.questions.all_by(it => it.open)
+    paging.listing(
+      rows.page(wanted.from, wanted.limit, (id, question) => view(state, id, question))
+    )
+  })
+}

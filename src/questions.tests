@@ -1,0 +1,68 @@
+import server/scenarios
+import ./office { entry, open_office, paged, with_server }
+
+test "staff are asked whether a reused reference is a better scan" with scenarios {
+  with_server(() => {
+    desk = open_office()
+    olds = desk.deliver("new", [entry("1", "a"), entry("2", "b")])
+    for id in olds { _ = desk.describe(id, "Siyam") }
+    news = desk.deliver("doubtful", [entry("1", "c"), entry("2", "d")])
+    expect desk.status(olds[0]) == "current" and desk.status(news[0]) == "waiting"
+    expect desk.wording(news[0]) == ""
+
+    asked = desk.staff.get("/questions")
+    expect asked.text_at("results.0.item") == news[0]
+    expect asked.text_at("results.0.candidates.0.item") == olds[0]
+    expect asked.text_at("results.0.candidates.0.evidence.reference") == "same"
+
+    expect desk.link(news[0], [olds[0]]).text_at("status") == "current"
+    expect desk.link(news[1], []).text_at("status") == "current"
+    expect desk.link(news[1], []).text_at("error") == "no_question"
+    expect desk.wording(news[0]) == "Siyam" and desk.wording(news[1]) == ""
+    expect desk.status(olds[0]) == "replaced" and desk.status(olds[1]) == "current"
+    expect desk.staff.get("/questions").int_at("results.size") == 0
+  })
+}
+
+test "a doubtful item that's redelivered can't slip past its question" with scenarios {
+  with_server(() => {
+    desk = open_office()
+    first = desk.deliver("new", [entry("1", "a")])[0]
+    desk.restrict(first, "ceremony")
+    second = desk.deliver("doubtful", [entry("1", "b")])[0]
+    third = desk.deliver("doubtful", [entry("7", "b")])[0]
+    expect desk.link(third, []).text_at("error") == "earlier_question"
+    expect desk.link(third, [second]).text_at("error") == "earlier_question"
+
+    expect desk.link(second, [first]).status() == 200
+    expect desk.link(third, [second]).status() == 200
+    expect desk.restrictions(third) == "ceremony"
+  })
+}
+
+test "an answer brings the restrictions that another version gained meanwhile" with scenarios {
+  with_server(() => {
+    desk = open_office()
+    first = desk.deliver("new", [entry("1", "a")])[0]
+    waiting = desk.deliver("doubtful", [entry("1", "b")])[0]
+    other = desk.deliver("new", [entry("9", "c")])[0]
+    expect desk.link(other, [first]).status() == 200
+    desk.restrict(other, "ceremony")
+    expect desk.link(waiting, [first]).status() == 200
+    expect desk.restrictions(waiting) == "ceremony"
+  })
+}
+
+test "pages that have shifted stay open, unless staff replace the item wholly" with scenarios {
+  with_server(() => {
+    desk = open_office()
+    olds = desk.deliver("new", [paged("1", "a", 1, 10), paged("2", "b", 21, 30)])
+    for i, id in olds { _ = desk.describe(id, "On the first page", 1 + 20 * i) }
+    news = desk.deliver("doubtful", [paged("1", "c", 2, 11), paged("2", "d", 22, 31)])
+
+    expect desk.link(news[0], [olds[0]]).status() == 200
+    expect desk.status(olds[0]) == "current" and desk.wording(news[0]) == ""
+    expect desk.link(news[1], [olds[1]], "wholly").status() == 200
+    expect desk.status(olds[1]) == "replaced" and desk.wording(news[1]) == "On the first page"
+  })
+}
