@@ -84,7 +84,7 @@ fn list_items(_: Staff<Text>, request: Request, id: Str, wanted: Wanted) -> List
     _ = error.found(state.collections.get(id))
     rows = state.locals.all_by(it => it.place).under(id)
     paging.listing(rows.page(wanted.from, wanted.limit, (item, _) => {
-      if state.item(item).status is :replaced { none } else { some(items.view(state, item)) }
+      if state.status(item) is :replaced { none } else { some(items.view(state, item)) }
     }))
   })
 }

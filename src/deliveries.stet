@@ -4,10 +4,11 @@ import json { Json }
 import server/http { Created, Reply, Request, Response, Staff }
 import server/saved_state { Tx }
 import server/verbs { Verbs }
-import ./candidates
+import ./lineage { Replacing }
 import ./local { Local }
+import ./matching { Verdict }
 import ./paging { Listing, Wanted }
-import ./state { Candidate, Delivery, Entry, Item, Question, Receipt, Stamp, State, database }
+import ./state { Delivery, Entry, Item, Outcome, Question, Receipt, Stamp, State, database }
 import ./words { Title }
 
 pub fn add_routes(edit router: http.Router<Text>) {
@@ -44,15 +45,56 @@ fn check_entries(state: State, entries: [Entry]) {
   }
 }
 
-// Returns the item that this very entry has made already, unless it has been replaced.
-fn unchanged_item(state: State, archive: Str, entry: Entry) -> Text? {
-  key = (archive, words.reference_key(entry.reference))
-  for row in state.items.all_with_key(it => it.reference, key) {
-    item = row.value()
-    if item.entry == entry and item.status is not :replaced { return row.key() }
+// Saves a new item, with the archive's restrictions and all that the earlier items pass on. Those
+// in `kept` have been delivered again too, so it doesn't replace them.
+fn add_item(
+  edit state: State,
+  tx: Tx,
+  id: Str,
+  take item: Item,
+  earlier_ids: [Text],
+  kept: Set<Text>,
+) {
+  var local = Local {}
+  local.restrict(item.entry.restrictions)
+  for earlier in earlier_ids {
+    replacing: Replacing = if kept.has(earlier) { :nothing } else { :by_pages }
+    link = lineage.new_link(state.item(earlier).entry.pages, item.entry.pages, replacing, Stamp(tx))
+    local.inherit(
+      lineage.bequest(state, earlier, link),
+      lineage.order_among_parts(id, item.entry.pages),
+    )
+    state.links.insert((earlier, id), link)
   }
 
-  none
+  state.items.insert(id, item)
+  state.locals.insert(id, local)
+}
+
+fn save_verdict(
+  edit state: State,
+  edit tx: Tx,
+  take item: Item,
+  verdict: Verdict,
+  kept: Set<Text>,
+) -> (Text, Outcome) {
+  id = tx.new_id()
+  match verdict {
+    :unchanged(existing) => (existing, :unchanged)
+    :new => {
+      add_item(edit state, tx, id, item, [], kept)
+      (id, :new)
+    }
+    :continues(earlier_ids) => {
+      add_item(edit state, tx, id, item, earlier_ids, kept)
+      (id, :matched)
+    }
+    :doubtful(candidates) => {
+      add_item(edit state, tx, id, Item { ..item, status: :waiting }, [], kept)
+      state.questions.insert(id, Question { candidates })
+      (id, :doubtful)
+    }
+  }
 }
 
 // Saves a delivery, and returns its id.
@@ -60,40 +102,22 @@ pub fn receive(edit state: State, edit tx: Tx, archive: Str, manifest: Manifest)
   _ = error.found(state.archives.get(archive))
   check_entries(state, manifest.entries)
 
-  // Entries are compared with what was here before, and not with each other.
-  doubts = manifest.entries.map(entry => candidates.find(state, archive, entry))
+  verdicts = matching.decide(state, archive, manifest.entries)
+  var kept = Set<Text>(), continued = Set<Text>()
+  for verdict in verdicts {
+    if verdict is :unchanged(id) { kept.add(id) }
+    if verdict is :continues(ids) { continued.extend(ids) }
+  }
 
   delivery = tx.new_id()
   var receipts = List<Receipt>()
   for index, entry in manifest.entries {
-    if unchanged_item(state, archive, entry) is some(item) {
-      receipts.push(Receipt { reference: entry.reference, item, outcome: :unchanged })
-      continue
-    }
-
-    item = tx.new_id()
-    is_doubtful = not doubts[index].is_empty()
-    state.items.insert(item, Item {
-      archive,
-      delivery,
-      entry,
-      status: if is_doubtful { :waiting } else { :current },
-    })
-
-    if is_doubtful {
-      state.questions.insert(item, Question { candidates: doubts[index] })
-    }
-
-    var local = Local {}
-    local.restrict(entry.restrictions)
-    state.locals.insert(item, local)
-    receipts.push(Receipt {
-      reference: entry.reference,
-      item,
-      outcome: if is_doubtful { :doubtful } else { :new },
-    })
+    item = Item { archive, delivery, entry, status: :current }
+    (id, outcome) = save_verdict(edit state, edit tx, item, verdicts[index], kept)
+    receipts.push(Receipt { reference: entry.reference, item: id, outcome })
   }
 
+  for id in continued { lineage.update_status(edit state, id) }
   state.deliveries.insert(delivery, Delivery {
     archive,
     label: manifest.label,

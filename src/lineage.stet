@@ -33,6 +33,10 @@ pub fn with_later_versions(state: State, id: Str) -> List<Text> {
   reachable(id, each => continued_by(state, each))
 }
 
+pub fn with_earlier_versions(state: State, id: Str) -> List<Text> {
+  reachable(id, each => continues(state, each))
+}
+
 // How much of an earlier item a later one takes the place of. `by_pages` is all of it if their page
 // numbers don't line up.
 pub type Replacing = by_pages | wholly | nothing

@@ -21,7 +21,7 @@ pub Match is Json
 
 // What a waiting item will inherit isn't known yet, so nothing can be decided from it.
 fn require_settled(state: State, id: Str) {
-  if state.item(id).status is :waiting {
+  if state.status(id) is :waiting {
     fail error.conflict(
       "Answer the question about the earlier item first.",
       code: "earlier_question",

@@ -82,7 +82,7 @@ pub QuestionIndexes is store.Indexes<Text, Question> {
 }
 
 // What became of an entry when it arrived.
-pub type Outcome = new | unchanged | doubtful
+pub type Outcome = new | unchanged | matched | doubtful
 pub data Receipt { reference: Name, item: Text, outcome: Outcome }
 pub Receipt is Json
 
@@ -160,6 +160,10 @@ pub const database = saved_state.Database<State>.new()
 // These take an id that's known to exist.
 pub fn State.item(self, id: Str) -> Item { @items.get(id) else panic("no item is ever removed") }
 pub fn State.local(self, id: Str) -> Local { @locals.get(id) else panic("each item has a Local") }
+
+pub fn State.status(self, id: Str) -> Status {
+  @items.read(id, item => item.status) else panic("no item is ever removed")
+}
 
 pub fn State.description(self, id: Str) -> Description {
   @descriptions.get(id) else panic("no description is ever removed")

@@ -1,0 +1,123 @@
+// Decides what each entry of a delivery is. It settles only what the evidence leaves in no doubt.
+import ./candidates
+import ./lineage
+import ./pages
+import ./state { Candidate, Entry, State }
+import ./words { reference_key }
+
+pub type Verdict = unchanged(Text) | new | continues(List<Text>) | doubtful(List<Candidate>)
+
+// Returns the item that this very entry has made already, unless it has been replaced.
+fn unchanged_item(state: State, archive: Str, entry: Entry) -> Text? {
+  for row in state.items.all_with_key(
+    it => it.reference,
+    (archive, reference_key(entry.reference)),
+  ) {
+    item = row.value()
+    if item.entry == entry and item.status is not :replaced { return row.key() }
+  }
+
+  none
+}
+
+fn is_sure(state: State, candidate: Candidate) -> Bool {
+  candidate.evidence.strength() is :sure and state.status(candidate.item) is :current
+}
+
+// Returns, for each earlier version of any of these candidates, the ones that descend from it.
+fn by_earlier_version(state: State, sure: [Candidate]) -> Map<Text, List<Candidate>> {
+  var heirs = Map<Text, List<Candidate>>()
+  for candidate in sure {
+    for id in lineage.with_earlier_versions(state, candidate.item)[1..] {
+      heirs.get_or_insert(id, []).push(candidate)
+    }
+  }
+
+  heirs
+}
+
+// Whether the entry resembles `older` only because it continues `heirs`, which are later versions
+// of that. They have what it had, less what staff have since changed, so it needn't be consulted.
+fn is_superseded(state: State, entry: Entry, older: Candidate, heirs: [Candidate]) -> Bool {
+  // A scan that was replaced has come back.
+  if older.evidence.same_bytes and not heirs.any(heir => heir.evidence.same_bytes) { return false }
+  if heirs.any(heir => heir.evidence.same_bytes and heir.evidence.pages is :absent | :renamed) {
+    return true
+  }
+
+  ranges = heirs.filter_map(heir => state.item(heir.item).entry.pages)
+  if entry.pages is some(range)
+      and pages.cover(ranges.filter(each => pages.overlap(each, range)), range) {
+    return true
+  }
+
+  heir_ids = Set.of(heirs.map(heir => heir.item))
+  lineage.with_later_versions(state, older.item)
+    .all(id => heir_ids.has(id) or state.status(id) is :replaced)
+}
+
+// Drops the candidates whose likeness has an innocent explanation. `spoken_for` has the items that
+// some entry of this delivery surely continues.
+fn unexplained(
+  state: State,
+  entry: Entry,
+  found: [Candidate],
+  spoken_for: Set<Text>,
+) -> List<Candidate> {
+  sure = found.filter(candidate => is_sure(state, candidate))
+  if sure.is_empty() { return copy found }
+  heirs = by_earlier_version(state, sure)
+  found.filter(candidate => {
+    is_chance = candidate.evidence.strength() is :weak
+      and (spoken_for.has(candidate.item) or state.status(candidate.item) is :replaced)
+    is_older =
+      heirs.get(candidate.item) is some(later) and is_superseded(state, entry, candidate, later)
+    not is_chance and not is_older
+  })
+}
+
+// Several sure candidates may be rivals, as when two items have the same "missing page" scan.
+// They're combined only if the entry's pages hold them all, or the archive names each one.
+fn can_combine(state: State, sure: [Candidate]) -> Bool {
+  if sure.size == 1 or sure.all(candidate => candidate.evidence.pages is :around) { return true }
+  references =
+    Set.of(sure.map(candidate => reference_key(state.item(candidate.item).entry.reference)))
+  references.size == sure.size and sure.all(candidate => candidate.evidence.reference is :former)
+}
+
+fn verdict(state: State, take left: List<Candidate>) -> Verdict {
+  if left.is_empty() { return :new }
+  if left.all(candidate => is_sure(state, candidate)) and can_combine(state, left) {
+    :continues(left.map(candidate => candidate.item))
+  } else {
+    :doubtful(left)
+  }
+}
+
+// Returns a verdict for each entry. They're compared with the items that are here already, and not
+// with each other, so their order makes no difference.
+pub fn decide(state: State, archive: Str, entries: [Entry]) -> List<Verdict> {
+  var spoken_for = Set<Text>(), verdicts = List<Verdict>()
+  for entry in entries {
+    if unchanged_item(state, archive, entry) is some(id) {
+      spoken_for.add(id)
+      verdicts.push(:unchanged(id))
+      continue
+    }
+
+    found = candidates.find(state, archive, entry)
+    for candidate in found {
+      if is_sure(state, candidate) { spoken_for.add(candidate.item) }
+    }
+
+    verdicts.push(:doubtful(found))
+  }
+
+  for index, entry in entries {
+    if verdicts[index] is :doubtful(found) {
+      verdicts[index] = verdict(state, unexplained(state, entry, found, spoken_for))
+    }
+  }
+
+  verdicts
+}

@@ -1,0 +1,114 @@
+import server/scenarios
+import ./office { Office, add_archive, entry, open_office, paged, with_server }
+
+fn formerly(take renamed: Entry, references: List<words.Name>) -> Entry {
+  Entry { ..renamed, former_references: references }
+}
+
+test "when every number shifts by one, wording and restrictions follow the bytes" with scenarios {
+  with_server(() => {
+    desk = open_office()
+    olds = desk.deliver("new", [entry("1", "a"), entry("2", "b")])
+    _ = desk.describe(olds[0], "Siyam")
+    desk.restrict(olds[1], "ceremony")
+    for shift in 1..=3 {
+      news = desk.deliver("matched", [entry("{1 + shift}", "a"), entry("{2 + shift}", "b")])
+      expect desk.wording(news[0]) == "Siyam" and desk.restrictions(news[0]) == ""
+      expect desk.wording(news[1]) == "" and desk.restrictions(news[1]) == "ceremony"
+    }
+
+    expect desk.status(olds[0]) == "replaced"
+  })
+}
+
+test "a volume is split over two deliveries, and each name goes with its page" with scenarios {
+  with_server(() => {
+    desk = open_office()
+    volume = desk.deliver("new", [paged("V", "a", 1, 100)])[0]
+    _ = desk.describe(volume, "All")
+    _ = desk.describe(volume, "Early", 50)
+    late = desk.deliver("matched", [paged("V/2", "c", 51, 100)])[0]
+    expect desk.status(volume) == "current"
+
+    _ = desk.describe(volume, "Late", 51)
+    desk.restrict(volume, "ceremony")
+    early = desk.deliver("matched", [paged("V/1", "b", 1, 50)])[0]
+    expect desk.status(volume) == "replaced"
+    expect desk.wording(early) == "All,Early" and desk.wording(late) == "All,Late"
+    expect desk.restrictions(early) == "ceremony" and desk.restrictions(late) == "ceremony"
+  })
+}
+
+test "a combined item has the restrictions of all its parts, and the archive's" with scenarios {
+  with_server(() => {
+    desk = open_office()
+    first = Entry { ..paged("1", "a", 1, 5), restrictions: ["medical"] }
+    olds = desk.deliver("new", [first, paged("2", "b", 6, 9), entry("3", "c"), entry("4", "d")])
+    for i in 1..4 { desk.restrict(olds[i], "family {i}") }
+    by_pages = Entry { ..paged("5", "e", 1, 9), restrictions: ["copyright"] }
+    news = desk.deliver("matched", [by_pages, formerly(entry("6", "f"), ["3", "4"])])
+    expect desk.restrictions(news[0]) == "copyright,family 1,medical"
+    expect desk.restrictions(news[1]) == "family 2,family 3"
+  })
+}
+
+test "a part that was opened is restricted again when the volume is rejoined" with scenarios {
+  with_server(() => {
+    desk = open_office()
+    desk.restrict(desk.deliver("new", [paged("V", "a", 1, 9)])[0], "ceremony")
+    parts = desk.deliver("matched", [paged("V/1", "b", 1, 4), paged("V/2", "c", 5, 9)])
+    expect desk.lift(parts[0], "ceremony").status() == 200
+    expect desk.restrictions(desk.deliver("matched", [paged("V/1", "d", 1, 4)])[0]) == ""
+    expect desk.restrictions(desk.deliver("matched", [paged("W", "e", 1, 9)])[0]) == "ceremony"
+  })
+}
+
+test "a better scan doesn't bring back wording that staff have changed" with scenarios {
+  with_server(() => {
+    desk = open_office()
+    volume = desk.deliver("new", [paged("V", "a", 1, 9)])[0]
+    draft = desk.describe(volume, "Draft")
+    half = desk.deliver("matched", [paged("V/1", "b", 1, 4)])[0]
+    _ = desk.staff.put("/items/{half}/descriptions/{draft}", `{"kind":"name","text":"Siyam"}`)
+    expect desk.wording(desk.deliver("matched", [paged("V/1", "c", 1, 4)])[0]) == "Siyam"
+  })
+}
+
+test "the arrangement keeps its order through splits and rescans, even among ties" with scenarios {
+  with_server(() => {
+    desk = open_office()
+    fishing = desk.add_collection("Fishing")
+    olds = desk.deliver("new", [paged("V", "a", 1, 20), entry("Photo", "b")])
+    for id in olds { desk.place(id, fishing, 1) }
+    parts = desk.deliver("matched", [paged("V/2", "a", 10, 20), paged("V/1", "a", 1, 9)])
+    expect desk.arranged(fishing) == [parts[1], parts[0], olds[1]]
+    better = desk.deliver("matched", [paged("V/1", "c", 1, 9)])[0]
+    expect desk.arranged(fishing) == [better, parts[0], olds[1]]
+  })
+}
+
+test "an extract doesn't replace a volume that's delivered beside it" with scenarios {
+  with_server(() => {
+    desk = open_office()
+    volume = desk.deliver("new", [paged("V", "a", 1, 9)])[0]
+    reply = desk.send([paged("V/1", "b", 1, 4), paged("V/2", "c", 5, 9), paged("V", "a", 1, 9)])
+    expect reply.text_at("entries.0.outcome") == "matched" and desk.status(volume) == "current"
+  })
+}
+
+test "staff are asked when the evidence conflicts" with scenarios {
+  with_server(() => {
+    desk = open_office()
+    _ = desk.deliver("new", [entry("1", "a"), entry("2", "b"), entry("3", "c"), entry("4", "c")])
+    _ = desk.deliver("doubtful", [entry("2", "a")])  // One's bytes, and another's reference.
+    _ = desk.deliver("doubtful", [entry("5", "c")])  // The bytes of two.
+
+    _ = desk.deliver("new", [paged("6", "d", 1, 9)])
+    _ = desk.deliver("matched", [paged("6", "e", 1, 9)])
+    _ = desk.deliver("doubtful", [paged("6", "d", 1, 9)])  // The poor scan again.
+
+    museum = Office { ..desk, archive: add_archive(desk.staff, "Museum") }
+    _ = museum.deliver("doubtful", [entry("M1", "b")])
+    _ = museum.deliver("new", [entry("1", "f")])
+  })
+}
