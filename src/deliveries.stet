@@ -8,7 +8,7 @@ import ./lineage { Replacing }
 import ./local { Local }
 import ./matching { Verdict }
 import ./paging { Listing, Wanted }
-import ./state { Delivery, Entry, Item, Outcome, Question, Receipt, Stamp, State, database }
+import ./state { Delivery, Entry, Item, Link, Outcome, Question, Receipt, Stamp, State, database }
 import ./words { Title }
 
 pub fn add_routes(edit router: http.Router<Text>) {
@@ -45,56 +45,59 @@ fn check_entries(state: State, entries: [Entry]) {
   }
 }
 
-// Saves a new item, with the archive's restrictions and all that the earlier items pass on. Those
-// in `kept` have been delivered again too, so it doesn't replace them.
-fn add_item(
-  edit state: State,
-  tx: Tx,
+// A new item that's yet to be saved. `links` are from the earlier items that it continues.
+data Arrival { id: Text, item: Item, local: Local, links: List<(Text, Link)>, question: Question? }
+
+// Gives a new item the archive's restrictions, and all that the earlier items pass on. Those in
+// `kept` have been delivered again too, so it doesn't replace them.
+fn prepare(
+  state: State,
   id: Str,
-  take item: Item,
-  earlier_ids: [Text],
-  kept: Set<Text>,
-) {
-  var local = Local {}
-  local.restrict(item.entry.restrictions)
-  for earlier in earlier_ids {
-    replacing: Replacing = if kept.has(earlier) { :nothing } else { :by_pages }
-    link = lineage.new_link(state.item(earlier).entry.pages, item.entry.pages, replacing, Stamp(tx))
-    local.inherit(
-      lineage.bequest(state, earlier, link),
-      lineage.order_among_parts(id, item.entry.pages),
-    )
-    state.links.insert((earlier, id), link)
-  }
-
-  state.items.insert(id, item)
-  state.locals.insert(id, local)
-}
-
-fn save_verdict(
-  edit state: State,
-  edit tx: Tx,
   take item: Item,
   verdict: Verdict,
   kept: Set<Text>,
-) -> (Text, Outcome) {
-  id = tx.new_id()
-  match verdict {
-    :unchanged(existing) => (existing, :unchanged)
-    :new => {
-      add_item(edit state, tx, id, item, [], kept)
-      (id, :new)
-    }
-    :continues(earlier_ids) => {
-      add_item(edit state, tx, id, item, earlier_ids, kept)
-      (id, :matched)
-    }
-    :doubtful(candidates) => {
-      add_item(edit state, tx, id, Item { ..item, status: :waiting }, [], kept)
-      state.questions.insert(id, Question { candidates })
-      (id, :doubtful)
+  stamp: Stamp,
+) -> Arrival {
+  var arrival = Arrival { id, item, local: Local {}, links: [], question: none }
+  arrival.local.restrict(item.entry.restrictions)
+  if verdict is :doubtful(candidates) {
+    arrival.item.status = :waiting
+    arrival.question = Question { candidates }
+  }
+
+  if verdict is :continues(earlier_ids) {
+    order = lineage.order_among_parts(id, item.entry.pages)
+    for earlier in earlier_ids {
+      replacing: Replacing = if kept.has(earlier) { :nothing } else { :by_pages }
+      link = lineage.new_link(state.item(earlier).entry.pages, item.entry.pages, replacing, stamp)
+      arrival.local.inherit(lineage.bequest(state, earlier, link, item), order)
+      arrival.links.push((earlier, link))
     }
   }
+
+  arrival
+}
+
+fn save(edit state: State, arrivals: [Arrival]) {
+  var continued = Set<Text>()
+  for arrival in arrivals {
+    state.items.insert(arrival.id, arrival.item)
+    state.locals.insert(arrival.id, arrival.local)
+    if arrival.question is some(question) { state.questions.insert(arrival.id, question) }
+    for (earlier, link) in arrival.links {
+      state.links.insert((earlier, arrival.id), link)
+      continued.add(earlier)
+    }
+  }
+
+  for id in continued { lineage.update_status(edit state, id) }
+}
+
+table outcome_of(verdict: Verdict) -> Outcome {
+  :unchanged(_) => :unchanged
+  :new          => :new
+  :continues(_) => :matched
+  :doubtful(_)  => :doubtful
 }
 
 // Saves a delivery, and returns its id.
@@ -103,21 +106,24 @@ pub fn receive(edit state: State, edit tx: Tx, archive: Str, manifest: Manifest)
   check_entries(state, manifest.entries)
 
   verdicts = matching.decide(state, archive, manifest.entries)
-  var kept = Set<Text>(), continued = Set<Text>()
+  var kept = Set<Text>()
   for verdict in verdicts {
     if verdict is :unchanged(id) { kept.add(id) }
-    if verdict is :continues(ids) { continued.extend(ids) }
   }
 
   delivery = tx.new_id()
-  var receipts = List<Receipt>()
+  var receipts = List<Receipt>(), arrivals = List<Arrival>()
   for index, entry in manifest.entries {
-    item = Item { archive, delivery, entry, status: :current }
-    (id, outcome) = save_verdict(edit state, edit tx, item, verdicts[index], kept)
-    receipts.push(Receipt { reference: entry.reference, item: id, outcome })
+    verdict = verdicts[index]
+    id: Text = if verdict is :unchanged(existing) { existing } else { tx.new_id() }
+    receipts.push(Receipt { reference: entry.reference, item: id, outcome: outcome_of(verdict) })
+    if verdict is not :unchanged(_) {
+      item = Item { archive, delivery, entry, status: :current }
+      arrivals.push(prepare(state, id, item, verdict, kept, Stamp(tx)))
+    }
   }
 
-  for id in continued { lineage.update_status(edit state, id) }
+  save(edit state, arrivals)
   state.deliveries.insert(delivery, Delivery {
     archive,
     label: manifest.label,

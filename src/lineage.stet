@@ -1,9 +1,10 @@
 // Which items continue which, and what passes from an earlier item to a later one.
 //
 // A link always leads to an item of a later delivery, so there are no cycles.
+import ./evidence
 import ./local { Local }
 import ./pages { Pages }
-import ./state { Link, Stamp, State }
+import ./state { Item, Link, Stamp, State }
 
 pub fn continued_by(state: State, id: Str) -> List<Text> {
   state.links.all().under(id).keys().map(((_, later)) => later)
@@ -67,11 +68,25 @@ pub fn update_status(edit state: State, id: Str) {
   state.items.put(id, item)
 }
 
-// Returns what the item `earlier` passes along a link.
-pub fn bequest(state: State, earlier: Str, link: Link) -> Local {
+// Whether another version of an earlier item may hold some of the same pages as `heir`. Items that
+// came in one delivery are parts of a split, which don't answer for each other.
+fn may_share_pages(version: Item, heir: Item) -> Bool {
+  version.status is not :replaced
+    and version.delivery != heir.delivery
+    and evidence.compare(heir.entry, version.entry, heir.archive == version.archive).pages
+      is not :apart
+}
+
+// Returns what the item `earlier` passes to `heir` along a link. That includes the restrictions of
+// its other later versions, such as an extract that staff have restricted since it was made.
+pub fn bequest(state: State, earlier: Str, link: Link, heir: Item) -> Local {
   var local = state.local(earlier)
   earlier_pages = state.item(earlier).entry.pages
   local.descriptions.retain(id => carries(link, earlier_pages, state.description(id).pages))
+  for id in with_later_versions(state, earlier)[1..] {
+    if may_share_pages(state.item(id), heir) { local.restrict(state.local(id).restrictions) }
+  }
+
   local
 }
 

@@ -4,12 +4,9 @@ import json { Json }
 import server/http { Request, Response, Staff }
 import server/saved_state { Tx }
 import server/verbs { Verbs }
-import ./evidence
 import ./items
 import ./lineage { Replacing }
-import ./local { Local }
 import ./state { Item, Stamp, State, database }
-import ./words { Name }
 
 pub fn add_routes(edit router: http.Router<Text>) {
   router.write("POST /items/:id/continues", add)
@@ -29,21 +26,6 @@ fn require_settled(state: State, id: Str) {
   }
 }
 
-// An item may have been continued by another delivery while this one waited, and then restricted.
-// Returns the restrictions of those of its later versions that may hold the same pages as `item`.
-fn restrictions_since(state: State, earlier: Str, item: Item) -> List<Name> {
-  var since = Local {}
-  for id in lineage.with_later_versions(state, earlier) {
-    version = state.item(id)
-    likeness = evidence.compare(item.entry, version.entry, item.archive == version.archive)
-    if version.delivery != item.delivery and likeness.pages is not :apart {
-      since.restrict(state.local(id).restrictions)
-    }
-  }
-
-  since.restrictions
-}
-
 fn link(edit state: State, tx: Tx, earlier: Str, id: Str, replacing: Replacing) {
   item = state.item(id)
   earlier_item = state.items.get(earlier)
@@ -60,8 +42,7 @@ fn link(edit state: State, tx: Tx, earlier: Str, id: Str, replacing: Replacing) 
   }
 
   new = lineage.new_link(earlier_item.entry.pages, item.entry.pages, replacing, Stamp(tx))
-  var bequest = lineage.bequest(state, earlier, new)
-  bequest.restrict(restrictions_since(state, earlier, item))
+  bequest = lineage.bequest(state, earlier, new, item)
   state.links.insert((earlier, id), new)
   lineage.hand_down(edit state, id, bequest)
   lineage.update_status(edit state, earlier)

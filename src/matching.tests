@@ -112,3 +112,14 @@ test "staff are asked when the evidence conflicts" with scenarios {
     _ = museum.deliver("new", [entry("1", "f")])
   })
 }
+
+test "a renumbered volume gets the restriction that was put on an extract from it" with scenarios {
+  with_server(() => {
+    desk = open_office()
+    volume = desk.deliver("new", [entry("V", "a")])[0]
+    extract = desk.deliver("new", [entry("Letter", "b")])[0]
+    expect desk.link(extract, [volume], "nothing").status() == 200
+    desk.restrict(extract, "family")
+    expect desk.restrictions(desk.deliver("matched", [entry("W", "a")])[0]) == "family"
+  })
+}
