@@ -1,9 +1,56 @@
 // Who may do what. Most routes take `Staff`, which the library checks. Every other test of the
 // caller is here.
 import error
-import server/http { Staff }
-import ./state { admin_role }
+import server/http { SignedIn, Staff }
+import ./lineage
+import ./state { Scan, State, admin_role, staff_role }
+import ./words { Name }
 
 pub fn require_admin(staff: Staff<Text>) {
   if staff.role < admin_role { fail error.forbidden("Only an admin manages accounts.") }
+}
+
+// Someone who may use the catalog. The fields are private, so that a handler can't make one up.
+pub check Viewer { is_staff: Bool, clearances: List<Name> }
+
+pub fn viewer_for(state: State, caller: SignedIn<Text>) -> Viewer {
+  if caller.role >= staff_role { return Viewer { is_staff: true, clearances: [] } }
+  match state.grants.get(caller.id) {
+    some(:reader(clearances)) => Viewer { is_staff: false, clearances }
+    some(:archive(_)) | none => fail error.forbidden("The catalog is for the community.")
+  }
+}
+
+// A volume that's only partly replaced still holds its parts' pages, so their restrictions count
+// too.
+fn Viewer.is_cleared_for(self, state: State, id: Str) -> Bool {
+  lineage.restrictions_in_force(state, id).all(label => @clearances.has(label))
+}
+
+// An item that was wrongly taken for new has none of its restrictions. It has no place either, so
+// readers see nothing until staff have placed it, or an item that it continues.
+pub fn Viewer.may_read(self, state: State, id: Str) -> Bool {
+  if @is_staff { return state.items.has(id) }
+  state.items.has(id)
+    and state.status(id) is :current
+    and not state.local(id).places.is_empty()
+    and @is_cleared_for(state, id)
+}
+
+// A hidden item gets the same 404 as one that doesn't exist.
+pub fn Viewer.require_readable(self, state: State, id: Str) {
+  if not @may_read(state, id) { fail error.not_found() }
+}
+
+// Several items can share one file, as when a volume is split by page numbers alone. The file shows
+// them all, so the viewer has to be cleared for them all.
+pub fn Viewer.scan(self, state: State, id: Str) -> Scan {
+  @require_readable(state, id)
+  sha256 = state.item(id).entry.scan
+  sharing = state.items.all_with_key(it => it.scan, sha256).keys()
+  if not @is_staff and not sharing.all(each => @is_cleared_for(state, each)) {
+    fail error.forbidden("Ask the records office for this scan.", code: "scan_restricted")
+  }
+
+  state.scans.get(sha256) else panic("an item's scan is kept")
 }

@@ -4,25 +4,23 @@ import json { Json }
 import server/http { Created, Reply, Request, Response, Staff }
 import server/saved_state { Tx }
 import server/verbs { Verbs }
-import ./items { ItemView }
+import ./items
 import ./lineage
 import ./local { Place }
-import ./paging { Listing, Wanted }
 import ./state { Collection, State, database }
 import ./words { Title }
 
 pub fn add_routes(edit router: http.Router<Text>) {
   router.write("POST /collections", add)
   router.write("PUT /collections/:id", change)
-  router.read("GET /collections", list)
-  router.read("GET /collections/:id/items", list_items)
   router.write("PUT /items/:id/places/:collection", put_place)
   router.write("DELETE /items/:id/places/:collection", delete_place)
 }
 
-data CollectionView is Json { id: Text, title: Text, parent: Text?, position: Int }
+pub data CollectionView { id: Text, title: Text, parent: Text?, position: Int }
+pub CollectionView is Json
 
-fn view(id: Str, collection: Collection) -> CollectionView {
+pub fn view(id: Str, collection: Collection) -> CollectionView {
   CollectionView {
     id,
     title: collection.title,
@@ -61,31 +59,6 @@ fn change(staff: Staff<Text>, request: Request, id: Str, new: NewCollection) -> 
   database.write(request, staff, (state, _) => {
     _ = error.found(state.collections.get(id))
     http.json_of(200, save(edit state, id, new))
-  })
-}
-
-// With no parent, this asks for the top of the tree.
-data Inside is http.Query { parent: Text = "" }
-
-fn list(
-  _: Staff<Text>,
-  request: Request,
-  inside: Inside,
-  wanted: Wanted,
-) -> Listing<CollectionView> {
-  database.read(request, state => {
-    rows = state.collections.all_by(it => it.order).under(inside.parent)
-    paging.listing(rows.page(wanted.from, wanted.limit, view))
-  })
-}
-
-fn list_items(_: Staff<Text>, request: Request, id: Str, wanted: Wanted) -> Listing<ItemView> {
-  database.read(request, state => {
-    _ = error.found(state.collections.get(id))
-    rows = state.locals.all_by(it => it.place).under(id)
-    paging.listing(rows.page(wanted.from, wanted.limit, (item, _) => {
-      if state.status(item) is :replaced { none } else { some(items.view(state, item)) }
-    }))
   })
 }
 

@@ -5,6 +5,7 @@ import ./evidence
 import ./local { Local }
 import ./pages { Pages }
 import ./state { Item, Link, Stamp, State }
+import ./words { Name }
 
 pub fn continued_by(state: State, id: Str) -> List<Text> {
   state.links.all().under(id).keys().map(((_, later)) => later)
@@ -36,6 +37,17 @@ pub fn with_later_versions(state: State, id: Str) -> List<Text> {
 
 pub fn with_earlier_versions(state: State, id: Str) -> List<Text> {
   reachable(id, each => continues(state, each))
+}
+
+// Returns the restrictions of an item and of its later versions. A replaced one has passed its own
+// on, and staff may have lifted them since, so those don't count.
+pub fn restrictions_in_force(state: State, id: Str) -> List<Name> {
+  var in_force = Local {}
+  for each in with_later_versions(state, id) {
+    if state.status(each) is not :replaced { in_force.restrict(state.local(each).restrictions) }
+  }
+
+  in_force.restrictions
 }
 
 // How much of an earlier item a later one takes the place of. `by_pages` is all of it if their page

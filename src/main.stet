@@ -12,6 +12,7 @@ import server/members
 import server/saved_state
 import ./accounts
 import ./archives
+import ./catalog
 import ./collections
 import ./deliveries
 import ./descriptions
@@ -33,6 +34,7 @@ fn add_routes(edit router: http.Router<Text>) {
   collections.add_routes(edit router)
   links.add_routes(edit router)
   questions.add_routes(edit router)
+  catalog.add_routes(edit router)
   router.health("/healthz", () => true)
 }
 

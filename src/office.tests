@@ -7,6 +7,7 @@ import ./descriptions { PageRange, Wording }
 import ./main
 import ./pages { Page, Pages }
 import ./state { Entry }
+import ./words { Name }
 
 pub fn with_server(scene: fn()) {
   scenarios.run(main.main, settings: ["ADMIN_NAME=admin", "ADMIN_PASSWORD=admin password"], scene)
@@ -138,3 +139,16 @@ pub fn Office.link(self, id: Str, earlier: [Text], replacing: Str = "by_pages") 
 }
 
 pub fn Office.status(self, id: Str) -> Text { @item(id).text_at("status") }
+
+pub fn Office.add_reader(self, name: Str, clearances: List<Name>) -> TestClient {
+  id = created(add_account(@staff, name, "reader"))
+  body = json.object().put("clearances", clearances).finish()
+  expect @staff.put("/accounts/{id}/clearances", body).status() == 204
+  signed_in(name)
+}
+
+// Returns a client who works at the office's archive.
+pub fn Office.add_archivist(self, name: Str) -> TestClient {
+  _ = created(add_account(@staff, name, "archive", @archive))
+  signed_in(name)
+}

@@ -1,0 +1,93 @@
+// The arrangement as the community's readers browse it. Staff can use these routes too.
+import error
+import json { Json }
+import server/http { Request, SignedIn }
+import server/verbs { Verbs }
+import ./access
+import ./collections { CollectionView }
+import ./pages { Pages }
+import ./paging { Listing, Wanted }
+import ./scans
+import ./state { DescriptionKind, State, database }
+import ./words { Name, Prose }
+
+pub fn add_routes(edit router: http.Router<Text>) {
+  router.read("GET /collections", list_collections)
+  router.read("GET /collections/:id/items", list_items)
+  router.read("GET /catalog/:id", show)
+  router.stream("GET /catalog/:id/scan", download)
+}
+
+data OurWords { kind: DescriptionKind, text: Text, pages: Pages? }
+data TheirWords { name: Text, reference: Text, title: Text, description: Prose?, pages: Pages? }
+
+data Record is Json {
+  id: Text,
+  descriptions: List<OurWords>,
+  restrictions: List<Name>,
+  archive: TheirWords,
+}
+
+fn view(state: State, id: Str) -> Record {
+  (item, local) = (state.item(id), state.local(id))
+  descriptions = local.descriptions.map(each => {
+    description = state.description(each)
+    OurWords { kind: description.kind, text: description.text, pages: description.pages }
+  })
+
+  source = state.archives.get(item.archive) else panic("no archive is ever removed")
+  archive = TheirWords {
+    name: source.name,
+    reference: item.entry.reference,
+    title: item.entry.title,
+    description: item.entry.description,
+    pages: item.entry.pages,
+  }
+
+  Record { id, descriptions, restrictions: local.restrictions, archive }
+}
+
+// With no parent, this asks for the top of the tree.
+data Inside is http.Query { parent: Text = "" }
+
+fn list_collections(
+  caller: SignedIn<Text>,
+  request: Request,
+  inside: Inside,
+  wanted: Wanted,
+) -> Listing<CollectionView> {
+  database.read(request, state => {
+    _ = access.viewer_for(state, caller)
+    rows = state.collections.all_by(it => it.order).under(inside.parent)
+    paging.listing(rows.page(wanted.from, wanted.limit, collections.view))
+  })
+}
+
+fn list_items(
+  caller: SignedIn<Text>,
+  request: Request,
+  id: Str,
+  wanted: Wanted,
+) -> Listing<Record> {
+  database.read(request, state => {
+    viewer = access.viewer_for(state, caller)
+    _ = error.found(state.collections.get(id))
+    rows = state.locals.all_by(it => it.place).under(id)
+    paging.listing(rows.page(wanted.from, wanted.limit, (item, _) => {
+      is_listed = state.status(item) is not :replaced and viewer.may_read(state, item)
+      if is_listed { some(view(state, item)) } else { none }
+    }))
+  })
+}
+
+fn show(caller: SignedIn<Text>, request: Request, id: Str) -> Record {
+  database.read(request, state => {
+    access.viewer_for(state, caller).require_readable(state, id)
+    view(state, id)
+  })
+}
+
+fn download(caller: SignedIn<Text>, edit out: http.Stream, request: Request, id: Str) {
+  scan = database.read(request, state => access.viewer_for(state, caller).scan(state, id))
+  scans.send(request, scan, edit out)
+}
