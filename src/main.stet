@@ -14,6 +14,7 @@ import ./accounts
 import ./archives
 import ./catalog
 import ./collections
+import ./corrections
 import ./deliveries
 import ./descriptions
 import ./items
@@ -35,6 +36,7 @@ fn add_routes(edit router: http.Router<Text>) {
   links.add_routes(edit router)
   questions.add_routes(edit router)
   catalog.add_routes(edit router)
+  corrections.add_routes(edit router)
   router.health("/healthz", () => true)
 }
 

@@ -6,7 +6,7 @@ import server/scenarios { Reply, TestClient, anonymous, as_user }
 import ./descriptions { PageRange, Wording }
 import ./main
 import ./pages { Page, Pages }
-import ./state { Entry }
+import ./state { Choice, Entry }
 import ./words { Name }
 
 pub fn with_server(scene: fn()) {
@@ -152,3 +152,11 @@ pub fn Office.add_archivist(self, name: Str) -> TestClient {
   _ = created(add_account(@staff, name, "archive", @archive))
   signed_in(name)
 }
+
+// Prepares a list of one correction.
+pub fn Office.choose(self, item: Str, description: Str, despite: List<Name> = []) -> Reply {
+  choices: List<Choice> = [Choice { item, description, despite }]
+  @staff.post("/archives/{@archive}/lists", json.object().put("choices", choices).finish())
+}
+
+pub fn Office.send_list(self, id: Str) -> Reply { @staff.post("/lists/{id}/send", "") }

@@ -134,6 +134,43 @@ pub LocalIndexes is store.Indexes<Text, Local> {
 pub data Lift { restriction: Name, reason: Prose, lifted: Stamp }
 pub Lift is Json
 
+// ## What's sent back
+
+// One description that staff choose to share. `despite` has to name each of the item's
+// restrictions.
+pub data Choice { item: Text, description: Text, despite: List<Name> = [] }
+pub Choice is Json
+
+// All that an archive is told of one choice.
+pub data Correction {
+  reference: Name,
+  kind: DescriptionKind,
+  corrects: Prose?,
+  text: Prose,
+  pages: Pages?,
+}
+
+// The office's record of a list. It has a correction for each choice.
+pub data CorrectionList {
+  archive: Text,
+  choices: List<Choice>,
+  corrections: List<Correction>,
+  prepared: Stamp,
+  sent: Stamp? = none,
+  withdrawn: Stamp? = none,
+}
+
+pub CorrectionList is Json
+
+pub data ListIndexes { archive: store.Index<Text> }
+
+pub ListIndexes is store.Indexes<Text, CorrectionList> {
+  fn add_keys(edit self, _id: Text, list: CorrectionList) { @archive.add(list.archive) }
+}
+
+// The archive's copy of a list that has been sent. It's the only kind of row that an archive reads.
+pub data Letter { sent_at: Moment, corrections: List<Correction> }
+
 // ## The store
 
 pub type State {
@@ -151,6 +188,8 @@ pub type State {
   pub locals: store.Table<Text, Local, store.InMemory, LocalIndexes> = store.Table(),
   pub descriptions: store.Table<Text, Description> = store.Table(),
   pub lifts: store.Table<(Text, Text), Lift> = store.Table(),  // by item, and then in order
+  pub lists: store.Table<Text, CorrectionList, store.InMemory, ListIndexes> = store.Table(),
+  pub letters: store.Table<(Text, Text), Letter> = store.Table(),  // by archive and list
 }
 
 pub State is store.Tables
@@ -195,6 +234,8 @@ pub State is saved_state.Stored {
       locals,
       descriptions,
       lifts,
+      lists,
+      letters,
     } = after
 
     tx.guard_rule(
@@ -251,5 +292,24 @@ pub State is saved_state.Stored {
     })
 
     tx.guard_rule("a doubtful item waits until staff have answered", staff_decide)
+
+    lists_are_fixed = lists.all_changes(before.lists, (_, old_list, new_list) => {
+      was = old_list else return true
+      new_list is some(now) and now.archive == was.archive and now.corrections == was.corrections
+    })
+
+    only_chosen = letters.all_changes(before.letters, ((archive, id), _, new_letter) => {
+      letter = new_letter else return true
+      lists.get(id) is some(list)
+        and list.sent is not none
+        and list.withdrawn is none
+        and list.archive == archive
+        and list.corrections == letter.corrections
+    })
+
+    tx.guard_rule(
+      "an archive gets only a list that was sent to it, as it was prepared",
+      lists_are_fixed and only_chosen,
+    )
   }
 }

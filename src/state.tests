@@ -30,6 +30,13 @@ fn sample() -> State {
     written: sample_stamp(),
   })
 
+  state.lists.insert("list", CorrectionList {
+    archive: "mission",
+    choices: [],
+    corrections: [],
+    prepared: sample_stamp(),
+  })
+
   state.deliveries.insert("first", sample_delivery())
   state
 }
@@ -111,4 +118,24 @@ test "a doubtful item waits until staff have answered" {
     settle(edit state)
     state.questions.put("a", Question { candidates: [], answered: sample_stamp() })
   }) is none
+}
+
+fn post_letter(edit state: State, archive: Str, take corrections: List<Correction>, is_sent: Bool) {
+  if is_sent {
+    _ = state.lists.update("list", list => { list.sent = sample_stamp() })
+  }
+
+  state.letters.put((archive, "list"), Letter { sent_at: Moment.epoch(), corrections })
+}
+
+test "an archive gets only a list that was sent to it, as it was prepared" {
+  rule = "an archive gets only a list that was sent to it, as it was prepared"
+  extra = Correction { reference: "A", kind: :name, corrects: none, text: "Siyam", pages: none }
+  expect broken_rule(state => post_letter(edit state, "mission", [], true)) is none
+  expect broken_rule(state => post_letter(edit state, "mission", [], false)) == rule
+  expect broken_rule(state => post_letter(edit state, "museum", [], true)) == rule
+  expect broken_rule(state => post_letter(edit state, "mission", [extra], true)) == rule
+  expect broken_rule(state => {
+    _ = state.lists.update("list", list => list.corrections.push(extra))
+  }) == rule
 }

@@ -1,0 +1,135 @@
+// Lists of the corrections that staff choose to send back. A list is a draft until it's sent, and
+// holds a copy of the chosen words, so nothing that's written later gets into it.
+import error
+import format
+import json { Json }
+import server/http { Created, Reply, Request, Response, Staff }
+import server/saved_state { Tx }
+import server/verbs { Verbs }
+import ./lineage
+import ./paging { Listing, Wanted }
+import ./state { Choice, Correction, CorrectionList, Letter, Stamp, State, database }
+
+pub fn add_routes(edit router: http.Router<Text>) {
+  router.write("POST /archives/:id/lists", add)
+  router.read("GET /archives/:id/lists", list_all)
+  router.read("GET /lists/:id", show)
+  router.write("POST /lists/:id/send", send_list)
+  router.write("POST /lists/:id/withdraw", withdraw_list)
+}
+
+type Refusal = unknown_item | other_archive | not_current | unknown_description | restricted
+
+fn refusal(state: State, archive: Str, choice: Choice) -> Refusal? {
+  item = state.items.get(choice.item) else return :unknown_item
+  if item.archive != archive { return :other_archive }
+  if item.status is not :current { return :not_current }
+  if not state.local(choice.item).descriptions.has(choice.description) {
+    return :unknown_description
+  }
+
+  if not lineage.restrictions_in_force(state, choice.item).all(label => choice.despite.has(label)) {
+    return :restricted
+  }
+
+  none
+}
+
+fn check_choices(state: State, archive: Str, choices: [Choice]) {
+  for index, choice in choices {
+    if refusal(state, archive, choice) is some(reason) {
+      fail error.conflict("choices[{index}] can't be shared: {reason}.", code: "{reason}")
+    }
+  }
+}
+
+fn correction(state: State, choice: Choice) -> Correction {
+  description = state.description(choice.description)
+  Correction {
+    reference: state.item(choice.item).entry.reference,
+    kind: description.kind,
+    corrects: description.corrects,
+    text: description.text,
+    pages: description.pages,
+  }
+}
+
+// Saves a draft, and returns its id.
+pub fn prepare(edit state: State, edit tx: Tx, archive: Str, choices: [Choice]) -> Text {
+  _ = error.found(state.archives.get(archive))
+  check_choices(state, archive, choices)
+  id = tx.new_id()
+  corrections = choices.map(choice => correction(state, choice))
+  state.lists.insert(id, CorrectionList {
+    archive,
+    choices: copy choices,
+    corrections,
+    prepared: Stamp(tx),
+  })
+
+  id
+}
+
+pub fn send(edit state: State, tx: Tx, id: Str) {
+  var list = error.found(state.lists.get(id))
+  if list.sent is not none or list.withdrawn is not none {
+    fail error.conflict("Only a draft can be sent.", code: "not_a_draft")
+  }
+
+  // An item may have been restricted, reworded or renumbered since the draft was made.
+  check_choices(state, list.archive, list.choices)
+  list.sent = Stamp(tx)
+  state.letters.put((list.archive, id), Letter { sent_at: tx.now, corrections: list.corrections })
+  state.lists.put(id, list)
+}
+
+// The office keeps its own record of the list.
+pub fn withdraw(edit state: State, tx: Tx, id: Str) {
+  var list = error.found(state.lists.get(id))
+  if list.withdrawn is not none { return }
+  list.withdrawn = Stamp(tx)
+  state.letters.remove((list.archive, id))
+  state.lists.put(id, list)
+}
+
+data ListView is Json { id: Text, list: format.Flat<CorrectionList> }
+
+fn view(state: State, id: Str) -> ListView {
+  ListView { id, list: format.Flat { value: error.found(state.lists.get(id)) } }
+}
+
+type Choices = List<Choice> where 1 <= it.size <= 1_000, "must have 1 to 1,000 choices"
+data NewList is Json { choices: Choices }
+
+fn add(staff: Staff<Text>, request: Request, id: Str, new: NewList) -> Response {
+  database.write(request, staff, (state, tx) => {
+    list = prepare(edit state, edit tx, id, new.choices)
+    Created(view(state, list)).respond()
+  })
+}
+
+fn show(_: Staff<Text>, request: Request, id: Str) -> ListView {
+  database.read(request, state => view(state, id))
+}
+
+fn list_all(_: Staff<Text>, request: Request, id: Str, wanted: Wanted) -> Listing<ListView> {
+  database.read(request, state => {
+    _ = error.found(state.archives.get(id))
+    rows = state.lists.all_with_key(it => it.archive, id)
+    paging.listing(rows.page(wanted.from, wanted.limit, (list, _) => view(state, list)))
+  })
+}
+
+fn send_list(staff: Staff<Text>, request: Request, id: Str) -> Response {
+  database.write(request, staff, (state, tx) => {
+    send(edit state, tx, id)
+    http.json_of(200, view(state, id))
+  })
+}
+
+fn withdraw_list(staff: Staff<Text>, request: Request, id: Str) -> Response {
+  database.write(request, staff, (state, tx) => {
+    withdraw(edit state, tx, id)
+    http.json_of(200, view(state, id))
+  })
+}
