@@ -7,5 +7,5 @@ limits src/main.stet
   // `including` lets an operator link a subfolder to another disk, which they name in MORE_DATA.
   may edit ($DATA or data) including $MORE_DATA
   // Every other route is for staff.
-  only src/accounts, src/catalog may use http.SignedIn.admit
+  only src/accounts, src/catalog, src/letters may use http.SignedIn.admit
   only src/accounts may use http.Anyone.admit

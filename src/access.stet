@@ -10,6 +10,14 @@ pub fn require_admin(staff: Staff<Text>) {
   if staff.role < admin_role { fail error.forbidden("Only an admin manages accounts.") }
 }
 
+// Returns the id of the archive that the caller works for.
+pub fn archive_of(state: State, caller: SignedIn<Text>) -> Text {
+  match state.grants.get(caller.id) {
+    some(:archive(id)) => id
+    some(:reader(_)) | none => fail error.forbidden("This is for an outside archive's account.")
+  }
+}
+
 // Someone who may use the catalog. The fields are private, so that a handler can't make one up.
 pub check Viewer { is_staff: Bool, clearances: List<Name> }
 

@@ -18,6 +18,7 @@ import ./corrections
 import ./deliveries
 import ./descriptions
 import ./items
+import ./letters
 import ./links
 import ./questions
 import ./restrictions
@@ -37,6 +38,7 @@ fn add_routes(edit router: http.Router<Text>) {
   questions.add_routes(edit router)
   catalog.add_routes(edit router)
   corrections.add_routes(edit router)
+  letters.add_routes(edit router)
   router.health("/healthz", () => true)
 }
 
