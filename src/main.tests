@@ -1,0 +1,133 @@
+// Tests of the whole server: faults, races, and searches over every route.
+import tasks
+import server/access_test { Customer }
+import server/request_search
+import server/scenarios { Reply, anonymous }
+import server/two_worlds
+import ./office {
+  Office, add_account, add_archive, created, entry, open_office, paged, signed_in, with_server,
+}
+
+// This runs many times, each with a different crash, power loss or disk fault.
+test "whatever fails, a split is saved whole or not at all, and a retry finishes it"
+    with scenarios {
+  set_time_limit(5m)
+  with_server(() => {
+    desk = open_office()
+    volume = desk.deliver("new", [paged("V", "a", 1, 9)])[0]
+    desk.restrict(volume, "ceremony")
+    _ = desk.describe(volume, "Siyam")
+    parts = [paged("V/1", "b", 1, 4), paged("V/2", "c", 5, 9)]
+    reply = simulate(() => desk.send(parts))
+
+    is_saved = desk.status(volume) == "replaced"
+    if reply.end is :status(201) { expect is_saved }
+    expect desk.item(volume).int_at("continued_by.size") == if is_saved { 2 } else { 0 }
+    for id in desk.deliver(if is_saved { "unchanged" } else { "matched" }, parts) {
+      expect desk.restrictions(id) == "ceremony" and desk.wording(id) == "Siyam"
+    }
+  })
+}
+
+test "work that's done while a delivery arrives ends up on the new item" with scenarios {
+  set_time_limit(5m)
+  with_server(() => {
+    desk = open_office()
+    first = desk.deliver("new", [entry("1", "a")])[0]
+    replies = simulate(only: [], () => tasks.map_index(4, i => match i {
+      0 => desk.staff.post("/items/{first}/restrictions", `{"restriction":"ceremony"}`)
+      1 => desk.staff.post("/items/{first}/descriptions", `{"kind":"name","text":"Siyam"}`)
+      else => desk.send([entry("2", "a")])
+    }))
+
+    renumbered = replies[2].text_at("entries.0.item")
+    expect replies[3].text_at("entries.0.item") == renumbered
+    expect desk.restrictions(renumbered) == "ceremony" and desk.wording(renumbered) == "Siyam"
+  })
+}
+
+// Here a customer is an outside archive. This passes through each of the office's routes.
+fn set_up_archive(name: Str) -> Customer {
+  staff = signed_in("admin")
+  for contents in ["a", "b", "c", "d"] { _ = staff.post("/scans", "{name} {contents}", :text) }
+  desk = Office { staff, archive: add_archive(staff, "{name} archive") }
+  volume = desk.deliver("new", [paged("{name} V", "{name} a", 1, 9)])[0]
+  desk.place(volume, desk.add_collection("{name} fishing"), 1)
+  desk.restrict(volume, "ceremony")
+  wording = desk.describe(volume, "{name} name", 2)
+  half = desk.deliver("matched", [paged("{name} V/1", "{name} b", 1, 4)])[0]
+  rest = desk.deliver("doubtful", [paged("{name} V/2", "{name} c", 4, 10)])[0]
+  expect desk.link(rest, [volume]).status() == 200
+  _ = desk.deliver("doubtful", [entry("{name} V/2", "{name} a")])
+  expect desk.lift(rest, "ceremony").status() == 200
+  expect desk.send_list(created(desk.choose(half, wording, ["ceremony"]))).status() == 200
+  _ = created(desk.choose(half, wording, ["ceremony"]))
+
+  joined = desk.deliver("new", [entry("{name} bound", "{name} d")])[0]
+  expect desk.link(joined, [half, rest], "nothing").status() == 200
+
+  _ = created(add_account(staff, "{name}-staff", "staff"))
+  _ = desk.add_reader("{name}-reader", ["ceremony"])
+  archivist = desk.add_archivist(name)
+  spare = created(add_account(staff, "{name}-spare", "archive", desk.archive))
+  Customer {
+    people: [archivist],
+    staff: [staff],
+    staff_only: [
+      "/accounts/*", "/archives/*", "/catalog/*", "/collections/*", "/deliveries/*",
+      "/descriptions/*", "/items/*", "/lists/*", "/questions", "/scans/*",
+    ],
+    leavers: [
+      (
+        signed_in("{name}-spare"),
+        staff.new_request("PUT", "/accounts/{spare}/disabled", `{"disabled":true}`),
+      ),
+    ],
+  }
+}
+
+test "no route shows an archive the office's work, or another archive's lists" with scenarios {
+  set_time_limit(10m)
+  access_test.run(with_server, set_up_archive)
+}
+
+// This fails if a generated request breaks a rule in state.stet, causes a panic or gets a 500.
+test "no sequence of requests breaks a rule" (seed: request_search.Seed) with scenarios {
+  set_time_limit(10m)
+  request_search.run(with_server, seed, set_up_archive)
+}
+
+// These run in two worlds, and fail if an outsider can tell them apart by any route.
+test "an archive can't tell that there's wording or a draft that it wasn't sent" with scenarios {
+  set_time_limit(5m)
+  two_worlds.run(with_server, worlds => {
+    desk = open_office()
+    mia = desk.add_archivist("mia")
+    id = desk.deliver("new", [entry("1", "a")])[0]
+    expect desk.send_list(created(desk.choose(id, desk.describe(id, "Shared")))).status() == 200
+    _ = worlds.secretly(owner: desk.staff, outsiders: [mia, anonymous()], () => {
+      desk.choose(id, desk.describe(id, "Ours alone"))
+    })
+
+    expect Office { ..desk, staff: mia }.link(id, [id]).status() == 403
+  })
+}
+
+test "a reader can't tell that a restricted item is in a collection" with scenarios {
+  set_time_limit(5m)
+  two_worlds.run(with_server, worlds => {
+    desk = open_office()
+    (rae, fishing) = (desk.add_reader("rae", ["family"]), desk.add_collection("Fishing"))
+    ids = desk.deliver("new", [entry("1", "a"), entry("2", "b")])
+    desk.place(ids[0], fishing, 1)
+    desk.restrict(ids[1], "ceremony")
+    _ = worlds.secretly(owner: desk.staff, outsiders: [rae], () => {
+      desk.staff.put("/items/{ids[1]}/places/{fishing}", `{"position":2}`)
+    })
+
+    posing = Office { ..desk, staff: rae }
+    expect posing.link(ids[0], [ids[1]]).status() == 403
+      and posing.lift(ids[1], "ceremony").status() == 403
+    worlds.also_get(["/collections/{fishing}/items?limit=1"])
+  })
+}
