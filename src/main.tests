@@ -1,4 +1,5 @@
 // Tests of the whole server: faults, races, and searches over every route.
+import json
 import tasks
 import server/access_test { Customer }
 import server/request_search
@@ -52,7 +53,8 @@ fn set_up_archive(name: Str) -> Customer {
   for contents in ["a", "b", "c", "d"] { _ = staff.post("/scans", "{name} {contents}", :text) }
   desk = Office { staff, archive: add_archive(staff, "{name} archive") }
   volume = desk.deliver("new", [paged("{name} V", "{name} a", 1, 9)])[0]
-  desk.place(volume, desk.add_collection("{name} fishing"), 1)
+  fishing = desk.add_collection("{name} fishing")
+  desk.place(volume, fishing, 1)
   desk.restrict(volume, "ceremony")
   wording = desk.describe(volume, "{name} name", 2)
   half = desk.deliver("matched", [paged("{name} V/1", "{name} b", 1, 4)])[0]
@@ -64,14 +66,18 @@ fn set_up_archive(name: Str) -> Customer {
   _ = created(desk.choose(half, wording, ["ceremony"]))
 
   joined = desk.deliver("new", [entry("{name} bound", "{name} d")])[0]
-  expect desk.link(joined, [half, rest], "nothing").status() == 200
+  series = json.object().put("title", "{name} series").put("parent", fishing).finish()
+  expect staff.put("/collections/{desk.add_collection("{name} series")}", series).status() == 200
 
   _ = created(add_account(staff, "{name}-staff", "staff"))
   _ = desk.add_reader("{name}-reader", ["ceremony"])
-  archivist = desk.add_archivist(name)
+  password = "{name} password"
+  change = json.object().put("old_password", password).put("password", password).finish()
+  expect desk.add_archivist(name).put("/me/password", change).status() == 200
   spare = created(add_account(staff, "{name}-spare", "archive", desk.archive))
+  expect desk.link(joined, [half, rest], "nothing").status() == 200
   Customer {
-    people: [archivist],
+    people: [signed_in(name)],
     staff: [staff],
     staff_only: [
       "/accounts/*", "/archives/*", "/catalog/*", "/collections/*", "/deliveries/*",
