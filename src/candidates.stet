@@ -1,8 +1,10 @@
 // Finds the earlier items that a new entry has anything in common with.
-import ./evidence
+import ./evidence { Evidence }
 import ./pages { Pages }
-import ./state { Candidate, Entry, State }
+import ./state { Entry, Item, State }
 import ./words { reference_key }
+
+pub data Candidate { item: Text, evidence: Evidence }
 
 // Returns at least the items whose pages overlap `range`. No range of a size class is longer than
 // `1 << class`, which says how far back one can start and still reach it.
@@ -55,4 +57,12 @@ pub fn find(state: State, archive: Str, entry: Entry) -> List<Candidate> {
 
   found.sort_by(candidate => candidate.item[..])
   found
+}
+
+// Returns the candidates that a saved item had when it arrived. They aren't stored, since a
+// thousand entries that share a file may each have thousands.
+pub fn of_item(state: State, item: Item) -> List<Candidate> {
+  find(state, item.archive, item.entry).filter(candidate => {
+    state.items.read(candidate.item, other => other.delivery < item.delivery) == true
+  })
 }

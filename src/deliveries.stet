@@ -8,7 +8,7 @@ import ./lineage { Replacing }
 import ./local { Local }
 import ./matching { Verdict }
 import ./paging { Listing, Wanted }
-import ./state { Delivery, Entry, Item, Link, Outcome, Question, Receipt, Stamp, State, database }
+import ./state { Delivery, Entry, Item, Link, Outcome, Receipt, Stamp, State, database }
 import ./words { Title }
 
 pub fn add_routes(edit router: http.Router<Text>) {
@@ -46,7 +46,7 @@ fn check_entries(state: State, entries: [Entry]) {
 }
 
 // A new item that's yet to be saved. `links` are from the earlier items that it continues.
-data Arrival { id: Text, item: Item, local: Local, links: List<(Text, Link)>, question: Question? }
+data Arrival { id: Text, item: Item, local: Local, links: List<(Text, Link)> }
 
 // Gives a new item the archive's restrictions, and all that the earlier items pass on. Those in
 // `kept` have been delivered again too, so it doesn't replace them.
@@ -58,13 +58,9 @@ fn prepare(
   kept: Set<Text>,
   stamp: Stamp,
 ) -> Arrival {
-  var arrival = Arrival { id, item, local: Local {}, links: [], question: none }
+  var arrival = Arrival { id, item, local: Local {}, links: [] }
   arrival.local.restrict(item.entry.restrictions)
-  if verdict is :doubtful(candidates) {
-    arrival.item.status = :waiting
-    arrival.question = Question { candidates }
-  }
-
+  if verdict is :doubtful { arrival.item.status = :waiting }
   if verdict is :continues(earlier_ids) {
     order = lineage.order_among_parts(id, item.entry.pages)
     for earlier in earlier_ids {
@@ -83,7 +79,6 @@ fn save(edit state: State, arrivals: [Arrival]) {
   for arrival in arrivals {
     state.items.insert(arrival.id, arrival.item)
     state.locals.insert(arrival.id, arrival.local)
-    if arrival.question is some(question) { state.questions.insert(arrival.id, question) }
     for (earlier, link) in arrival.links {
       state.links.insert((earlier, arrival.id), link)
       continued.add(earlier)
@@ -97,7 +92,7 @@ table outcome_of(verdict: Verdict) -> Outcome {
   :unchanged(_) => :unchanged
   :new          => :new
   :continues(_) => :matched
-  :doubtful(_)  => :doubtful
+  :doubtful     => :doubtful
 }
 
 // Saves a delivery, and returns its id.

@@ -6,7 +6,7 @@ import server/http { Request, Staff }
 import server/verbs { Verbs }
 import ./lineage
 import ./paging { Listing, Wanted }
-import ./state { Description, Entry, Lift, State, Status, database }
+import ./state { Description, Entry, Lift, Stamp, State, Status, database }
 import ./words { Name }
 
 pub fn add_routes(edit router: http.Router<Text>) {
@@ -28,6 +28,7 @@ pub data ItemView {
   archive: Text,
   delivery: Text,
   status: Status,
+  answered: Stamp?,
   delivered: Entry,
   continues: List<Text>,
   continued_by: List<Text>,
@@ -51,6 +52,7 @@ pub fn view(state: State, id: Str) -> ItemView {
     archive: item.archive,
     delivery: item.delivery,
     status: item.status,
+    answered: item.answered,
     delivered: item.entry,
     continues: lineage.continues(state, id),
     continued_by: lineage.continued_by(state, id),

@@ -2,6 +2,7 @@
 // rules out. It doesn't say how anything should be matched.
 import server/attachments
 import server/saved_state { Tx }
+import ./candidates
 import ./collections
 import ./deliveries { Manifest }
 import ./descriptions { PageRange, Wording }
@@ -62,8 +63,8 @@ fn take_step(edit state: State, edit tx: Tx, step: Step, edit lifted: Set<Text>)
       _ = deliveries.receive(edit state, edit tx, "mission", Manifest { label: "Box", entries })
     }
     :answer(replacing) => {
-      (id, question) = state.questions.all_by(it => it.open).to_list().first() else return
-      earlier = question.candidates.map(candidate => candidate.item)
+      (id, item) = state.items.all_by(it => it.waiting).to_list().first() else return
+      earlier = candidates.of_item(state, item).map(candidate => candidate.item)
       links.decide(edit state, tx, id, Match { earlier, replacing })
     }
     :restrict(pick, n) => restrictions.restrict(edit state, ids[pick % ids.size], "label {n}")

@@ -4,6 +4,7 @@ import json { Json }
 import server/http { Request, Response, Staff }
 import server/saved_state { Tx }
 import server/verbs { Verbs }
+import ./candidates
 import ./items
 import ./lineage { Replacing }
 import ./state { Item, Stamp, State, database }
@@ -49,11 +50,9 @@ fn link(edit state: State, tx: Tx, earlier: Str, id: Str, replacing: Replacing) 
 }
 
 fn close_question(edit state: State, tx: Tx, id: Str) {
-  var question = state.questions.get(id) else panic("a waiting item has a question")
-  for candidate in question.candidates { require_settled(state, candidate.item) }
-  question.answered = Stamp(tx)
-  state.questions.put(id, question)
-  state.items.put(id, Item { ..state.item(id), status: :current })
+  item = state.item(id)
+  for candidate in candidates.of_item(state, item) { require_settled(state, candidate.item) }
+  state.items.put(id, Item { ..item, status: :current, answered: Stamp(tx) })
 }
 
 // An empty list says that a waiting item is new.

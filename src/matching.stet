@@ -1,11 +1,11 @@
 // Decides what each entry of a delivery is. It settles only what the evidence leaves in no doubt.
-import ./candidates
+import ./candidates { Candidate }
 import ./lineage
 import ./pages
-import ./state { Candidate, Entry, State }
+import ./state { Entry, State }
 import ./words { reference_key }
 
-pub type Verdict = unchanged(Text) | new | continues(List<Text>) | doubtful(List<Candidate>)
+pub type Verdict = unchanged(Text) | new | continues(List<Text>) | doubtful
 
 // Returns the item that this very entry has made already, unless it has been replaced.
 fn unchanged_item(state: State, archive: Str, entry: Entry) -> Text? {
@@ -85,39 +85,33 @@ fn can_combine(state: State, sure: [Candidate]) -> Bool {
   references.size == sure.size and sure.all(candidate => candidate.evidence.reference is :former)
 }
 
-fn verdict(state: State, take left: List<Candidate>) -> Verdict {
+fn verdict(state: State, left: [Candidate]) -> Verdict {
   if left.is_empty() { return :new }
   if left.all(candidate => is_sure(state, candidate)) and can_combine(state, left) {
     :continues(left.map(candidate => candidate.item))
   } else {
-    :doubtful(left)
+    :doubtful
   }
 }
 
 // Returns a verdict for each entry. They're compared with the items that are here already, and not
 // with each other, so their order makes no difference.
 pub fn decide(state: State, archive: Str, entries: [Entry]) -> List<Verdict> {
-  var spoken_for = Set<Text>(), verdicts = List<Verdict>()
+  var spoken_for = Set<Text>()
   for entry in entries {
     if unchanged_item(state, archive, entry) is some(id) {
       spoken_for.add(id)
-      verdicts.push(:unchanged(id))
       continue
     }
 
-    found = candidates.find(state, archive, entry)
-    for candidate in found {
+    for candidate in candidates.find(state, archive, entry) {
       if is_sure(state, candidate) { spoken_for.add(candidate.item) }
     }
-
-    verdicts.push(:doubtful(found))
   }
 
-  for index, entry in entries {
-    if verdicts[index] is :doubtful(found) {
-      verdicts[index] = verdict(state, unexplained(state, entry, found, spoken_for))
-    }
-  }
-
-  verdicts
+  // The candidates are found again, since keeping every entry's could take too much memory.
+  entries.map(entry => {
+    if unchanged_item(state, archive, entry) is some(id) { return Verdict.unchanged(id) }
+    verdict(state, unexplained(state, entry, candidates.find(state, archive, entry), spoken_for))
+  })
 }

@@ -2,10 +2,11 @@
 import json { Json }
 import server/http { Request, Staff }
 import server/verbs { Verbs }
+import ./candidates { Candidate }
 import ./evidence { Evidence }
 import ./lineage
 import ./paging { Listing, Wanted }
-import ./state { Candidate, Entry, Question, State, Status, database }
+import ./state { Entry, Item, State, Status, database }
 import ./words { Name }
 
 pub fn add_routes(edit router: http.Router<Text>) { router.read("GET /questions", list) }
@@ -40,18 +41,17 @@ fn candidate_view(state: State, candidate: Candidate) -> CandidateView {
   }
 }
 
-fn view(state: State, id: Str, question: Question) -> QuestionView {
-  item = state.item(id)
-  candidates = question.candidates.map(candidate => candidate_view(state, candidate))
-  QuestionView { item: id, archive: item.archive, delivered: item.entry, candidates }
+// Candidates that have been replaced come last.
+fn view(state: State, id: Str, item: Item) -> QuestionView {
+  var shown = candidates.of_item(state, item).map(candidate => candidate_view(state, candidate))
+  shown.sort_by(candidate => candidate.status is :replaced)
+  QuestionView { item: id, archive: item.archive, delivered: item.entry, candidates: shown }
 }
 
 // The oldest come first, which is an order that they can be answered in.
 fn list(_: Staff<Text>, request: Request, wanted: Wanted) -> Listing<QuestionView> {
   database.read(request, state => {
-    rows = state.questions.all_by(it => it.open)
-    paging.listing(
-      rows.page(wanted.from, wanted.limit, (id, question) => view(state, id, question))
-    )
+    rows = state.items.all_by(it => it.waiting)
+    paging.listing(rows.page(wanted.from, wanted.limit, (id, item) => view(state, id, item)))
   })
 }

@@ -3,7 +3,6 @@ import json { Json }
 import server/attachments
 import server/saved_state { Tx }
 import server/store
-import ./evidence { Evidence }
 import ./local { Local }
 import ./pages { Pages }
 import ./words { Name, Prose, Sha256, Title }
@@ -42,17 +41,26 @@ pub Entry is Json
 pub type Status = waiting | current | replaced
 pub Status is Json
 
-// A redelivery never edits an item's entry. It makes another item.
-pub data Item { archive: Text, delivery: Text, entry: Entry, status: Status }
+// A redelivery never edits an item's entry. It makes another item. `answered` says who ended its
+// wait, if it was doubtful.
+pub data Item {
+  archive: Text,
+  delivery: Text,
+  entry: Entry,
+  status: Status,
+  answered: Stamp? = none,
+}
 
 pub data ItemIndexes {
   scan: store.Index<Text>,
+  waiting: store.Index<Text>,
   reference: store.Index<(Text, Text)>,        // by archive and reference
   pages: store.Index<(Text, Text, Int, Int)>,  // by archive, volume, size class and first page
 }
 
 pub ItemIndexes is store.Indexes<Text, Item> {
-  fn add_keys(edit self, _id: Text, item: Item) {
+  fn add_keys(edit self, id: Text, item: Item) {
+    if item.status is :waiting { @waiting.add(id) }
     @reference.add((item.archive, words.reference_key(item.entry.reference)))
     @scan.add(item.entry.scan)
     if item.entry.pages is some(range) {
@@ -69,16 +77,6 @@ pub data LinkIndexes { later: store.Index<Text> }
 
 pub LinkIndexes is store.Indexes<(Text, Text), Link> {
   fn add_keys(edit self, key: (Text, Text), _link: Link) { @later.add(key.1) }
-}
-
-pub data Candidate { item: Text, evidence: Evidence }
-pub data Question { candidates: List<Candidate>, answered: Stamp? = none }
-pub data QuestionIndexes { open: store.Index<Text> }
-
-pub QuestionIndexes is store.Indexes<Text, Question> {
-  fn add_keys(edit self, id: Text, question: Question) {
-    if question.answered is none { @open.add(id) }
-  }
 }
 
 // What became of an entry when it arrived.
@@ -181,8 +179,6 @@ pub type State {
   pub items: store.Table<Text, Item, store.InMemory, ItemIndexes> = store.Table(),
   // By the earlier item's id, and then the later one's.
   pub links: store.Table<(Text, Text), Link, store.InMemory, LinkIndexes> = store.Table(),
-  // By the doubtful item's id.
-  pub questions: store.Table<Text, Question, store.InMemory, QuestionIndexes> = store.Table(),
   pub collections: store.Table<Text, Collection, store.InMemory, CollectionIndexes> = store.Table(),
   // There's one for each item, under the item's id.
   pub locals: store.Table<Text, Local, store.InMemory, LocalIndexes> = store.Table(),
@@ -229,7 +225,6 @@ pub State is saved_state.Stored {
       deliveries,
       items,
       links,
-      questions,
       collections: _,
       locals,
       descriptions,
@@ -283,12 +278,10 @@ pub State is saved_state.Stored {
 
     tx.guard_rule("an item inherits every restriction of those it continues", inherits)
 
-    staff_decide = items.all_changes(before.items, (id, old_item, new_item) => {
+    staff_decide = items.all_changes(before.items, (_, old_item, new_item) => {
       old_item?.status != :waiting
         or new_item?.status == :waiting
-        or (not is_delivery
-          and questions.get(id) is some(question)
-          and question.answered is not none)
+        or (not is_delivery and new_item is some(now) and now.answered is not none)
     })
 
     tx.guard_rule("a doubtful item waits until staff have answered", staff_decide)

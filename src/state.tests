@@ -108,16 +108,14 @@ test "an item inherits every restriction of those it continues" {
   }
 }
 
-fn settle(edit state: State) {
-  state.items.put("a", Item { ..state.item("a"), status: :current })
+fn settle(edit state: State, answered: Stamp?) {
+  state.items.put("a", Item { ..state.item("a"), status: :current, answered })
 }
 
 test "a doubtful item waits until staff have answered" {
-  expect broken_rule(settle) == "a doubtful item waits until staff have answered"
-  expect broken_rule(state => {
-    settle(edit state)
-    state.questions.put("a", Question { candidates: [], answered: sample_stamp() })
-  }) is none
+  expect broken_rule(state => settle(edit state, none))
+    == "a doubtful item waits until staff have answered"
+  expect broken_rule(state => settle(edit state, sample_stamp())) is none
 }
 
 fn post_letter(edit state: State, archive: Str, take corrections: List<Correction>, is_sent: Bool) {
