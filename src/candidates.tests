@@ -23,7 +23,7 @@ fn Sketch.to_entry(self) -> Entry {
 }
 
 test "the indexes find all that comparing with every item does" (held: List<Sketch>, new: Sketch) {
-  var state = State {}, expected = List<Text>()
+  var state = State(), expected = List<Text>()
   for index, sketch in held {
     id = index.zero_pad(6)
     archive = if sketch.is_ours { "ours" } else { "other" }
@@ -42,7 +42,7 @@ test "the indexes find all that comparing with every item does" (held: List<Sket
 }
 
 test "the longest range is found from its last page" {
-  var state = State {}
+  var state = State()
   whole = Entry { ..entry("1", "a"), pages: span(1, 1_000_000) }
   state.items.insert("whole", Item {
     archive: "ours",

@@ -12,7 +12,7 @@ import ./state { Delivery, Entry, Item, Link, Outcome, Receipt, Stamp, State, da
 import ./words { Title }
 
 pub fn add_routes(edit router: http.Router<Text>) {
-  router.with(http.Options { max_body: 16 << 20, cpu: 2s }, group => {
+  router.with(http.Options { max_body: 16 << 20, cpu: 60s, time_limit: 120s }, group => {
     group.write("POST /archives/:id/deliveries", add)
   })
 
@@ -95,12 +95,17 @@ table outcome_of(verdict: Verdict) -> Outcome {
   :doubtful     => :doubtful
 }
 
-// Saves a delivery, and returns its id.
-pub fn receive(edit state: State, edit tx: Tx, archive: Str, manifest: Manifest) -> Text {
+// Saves a delivery, and returns its id. `verdicts` are those of `matching.decide`, for this state.
+pub fn receive(
+  edit state: State,
+  edit tx: Tx,
+  archive: Str,
+  manifest: Manifest,
+  verdicts: [Verdict],
+) -> Text {
   _ = error.found(state.archives.get(archive))
   check_entries(state, manifest.entries)
 
-  verdicts = matching.decide(state, archive, manifest.entries)
   var kept = Set<Text>()
   for verdict in verdicts {
     if verdict is :unchanged(id) { kept.add(id) }
@@ -153,8 +158,19 @@ fn view(state: State, id: Str) -> DeliveryView {
 }
 
 fn add(staff: Staff<Text>, request: Request, id: Str, manifest: Manifest) -> Response {
+  // Matching can take seconds, so it's done before the change, which other writers wait for.
+  (version, early_verdicts) = database.read(request, state => {
+    (state.lineage_version, matching.decide(state, id, manifest.entries))
+  })
+
   database.write(request, staff, (state, tx) => {
-    delivery = receive(edit state, edit tx, id, manifest)
+    verdicts = if state.lineage_version == version {
+      copy early_verdicts
+    } else {
+      matching.decide(state, id, manifest.entries)
+    }
+
+    delivery = receive(edit state, edit tx, id, manifest, verdicts)
     Created(view(state, delivery)).respond()
   })
 }

@@ -7,6 +7,7 @@ import ./collections
 import ./deliveries { Manifest }
 import ./descriptions { PageRange, Wording }
 import ./links { Match }
+import ./matching
 import ./office { entry, hash_of, span }
 import ./restrictions
 import ./state { Archive, Collection, Entry, Scan, staff_role }
@@ -35,7 +36,7 @@ fn Line.to_entry(self) -> Entry {
 }
 
 fn new_office() -> State {
-  var state = State {}
+  var state = State()
   state.archives.insert("mission", Archive { name: "Mission" })
   state.collections.insert("fishing", Collection { title: "Fishing", parent: none, position: 0 })
   for n in 0..=3 {
@@ -60,7 +61,14 @@ fn take_step(edit state: State, edit tx: Tx, step: Step, edit lifted: Set<Text>)
         }
       }
 
-      _ = deliveries.receive(edit state, edit tx, "mission", Manifest { label: "Box", entries })
+      verdicts = matching.decide(state, "mission", entries)
+      _ = deliveries.receive(
+        edit state,
+        edit tx,
+        "mission",
+        Manifest { label: "Box", entries },
+        verdicts,
+      )
     }
     :answer(replacing) => {
       (id, item) = state.items.all_by(it => it.waiting).to_list().first() else return

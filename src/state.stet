@@ -186,9 +186,13 @@ pub type State {
   pub lifts: store.Table<(Text, Text), Lift> = store.Table(),  // by item, and then in order
   pub lists: store.Table<Text, CorrectionList, store.InMemory, ListIndexes> = store.Table(),
   pub letters: store.Table<(Text, Text), Letter> = store.Table(),  // by archive and list
+  // This goes up with each change to `items` or `links`, which are all that matching reads.
+  pub readonly lineage_version: Int = 0,
 }
 
 pub State is store.Tables
+
+pub fn State.new() -> State { State {} }
 
 pub const database = saved_state.Database<State>.new()
 
@@ -216,6 +220,12 @@ pub State is saved_state.Stored {
   keeps_members = true
   keeps_files = true
 
+  fn add_to_change(before: State, edit after: State, edit _tx: Tx) {
+    is_same = after.items.all_changes(before.items, (_, _, _) => false)
+      and after.links.all_changes(before.links, (_, _, _) => false)
+    if not is_same { after.lineage_version += 1 }
+  }
+
   fn rules(before: State, after: State, edit tx: Tx) {
     // A new table won't compile until it's listed here.
     State {
@@ -231,6 +241,7 @@ pub State is saved_state.Stored {
       lifts,
       lists,
       letters,
+      lineage_version: _,
     } = after
 
     tx.guard_rule(
