@@ -11,6 +11,12 @@ pub fn continued_by(state: State, id: Str) -> List<Text> {
   state.links.all().under(id).keys().map(((_, later)) => later)
 }
 
+fn continued_along(state: State, id: Str, follows: fn(Link) -> Bool) -> List<Text> {
+  state.links.all()
+    .under(id)
+    .filter_map(row => if follows(row.value()) { some(row.key().1) } else { none })
+}
+
 pub fn continues(state: State, id: Str) -> List<Text> {
   state.links.all_with_key(it => it.later, id).keys().map(((earlier, _)) => earlier)
 }
@@ -95,7 +101,20 @@ pub fn bequest(state: State, earlier: Str, link: Link, heir: Item) -> Local {
   var local = state.local(earlier)
   earlier_pages = state.item(earlier).entry.pages
   local.descriptions.retain(id => carries(link, earlier_pages, state.description(id).pages))
-  for id in with_later_versions(state, earlier)[1..] {
+
+  // A volume may have thousands of parts, and their links say which are about other pages.
+  versions = reachable(earlier, id => {
+    continued_along(
+      state,
+      id,
+      other => id != earlier
+        or link.pages is none
+        or other.pages is none
+        or pages.overlap(other.pages, link.pages),
+    )
+  })
+
+  for id in versions[1..] {
     if may_share_pages(state.item(id), heir) { local.restrict(state.local(id).restrictions) }
   }
 
@@ -133,9 +152,7 @@ pub fn add_description(edit state: State, id: Str, description: Str) {
   about = state.description(description).pages
   holders = reachable(id, earlier => {
     earlier_pages = state.item(earlier).entry.pages
-    state.links.all().under(earlier).to_list().filter_map((((_, later), link)) => {
-      if carries(link, earlier_pages, about) { later } else { none }
-    })
+    continued_along(state, earlier, link => carries(link, earlier_pages, about))
   })
 
   for each in holders { state.edit_local(each, local => local.describe(description)) }

@@ -1,0 +1,130 @@
+#!/usr/bin/env python3
+# Sends the largest deliveries and lists through the built server, and kills it to see that they're
+# on the disk. The program's path is in PROGRAM, and a free port in PORT.
+import hashlib
+import http.client
+import json
+import os
+import socket
+import subprocess
+import time
+
+PORT = int(os.environ["PORT"])
+ADMIN = {"name": "admin", "password": "a long password"}
+MOST = 1000  # entries in a delivery, and choices in a list
+headers = {}
+
+
+def start():
+    settings = {"ADMIN_NAME": ADMIN["name"], "ADMIN_PASSWORD": ADMIN["password"]}
+    server = subprocess.Popen([os.environ["PROGRAM"]], env={**os.environ, **settings})
+    while server.poll() is None:
+        try:
+            socket.create_connection(("127.0.0.1", PORT)).close()
+            return server
+        except ConnectionRefusedError:
+            time.sleep(0.05)
+    raise AssertionError("the server didn't start")
+
+
+def send(method, path, body, content_type):
+    connection = http.client.HTTPConnection("127.0.0.1", PORT, timeout=120)
+    began = time.monotonic()
+    connection.request(method, path, body, {**headers, "Content-Type": content_type})
+    response = connection.getresponse()
+    reply = response.read()
+    connection.close()
+    if time.monotonic() - began > 0.1:
+        print(f"{time.monotonic() - began:.2f} s: {method} {path}", flush=True)
+    assert response.status in (200, 201), (method, path, response.status, reply[:300])
+    return reply
+
+
+def call(method, path, body=None):
+    return json.loads(send(method, path, body and json.dumps(body), "application/json"))
+
+
+def upload(contents):
+    return json.loads(send("POST", "/scans", contents, "image/tiff"))["sha256"]
+
+
+def entry(reference, scan, first, last, volume="Vol 1", **more):
+    pages = {"volume": volume, "first": first, "last": last}
+    return {"reference": reference, "title": "Agency letters", "scan": scan, "pages": pages, **more}
+
+
+def deliver(label, outcome, entries):
+    print(label, flush=True)
+    reply = call("POST", f"/archives/{archive}/deliveries", {"label": label, "entries": entries})
+    assert {each["outcome"] for each in reply["entries"]} == {outcome}, reply["entries"][:3]
+    return [each["item"] for each in reply["entries"]]
+
+
+def parts(prefix, scan_of, volume="Vol 1", **more):
+    return [entry(f"{prefix}/{n}", scan_of(n), 10 * n + 1, 10 * n + 10, volume, **more) for n in range(MOST)]
+
+
+server = start()
+try:
+    headers["Authorization"] = "Bearer " + call("POST", "/login", ADMIN)["token"]
+    archive = call("POST", "/archives", {"name": "Mission"})["id"]
+    fishing = call("POST", "/collections", {"title": "Fishing"})["id"]
+    large = os.urandom(64 << 20)
+    whole = upload(large)
+    assert whole == hashlib.sha256(large).hexdigest()
+    scans = [upload(b"part %d" % n) for n in range(MOST)]
+
+    [volume] = deliver("a volume", "new", [entry("V", whole, 1, 10 * MOST, restrictions=["medical"])])
+    call("PUT", f"/items/{volume}/places/{fishing}", {"position": 1})
+    names = []
+    for n in range(MOST):
+        wording = {"kind": "name", "text": f"Name {n}", "pages": {"first": 10 * n + 1, "last": 10 * n + 1}}
+        names.append(call("POST", f"/items/{volume}/descriptions", wording)["id"])
+
+    # The worst case for matching is when every item shares one file.
+    deliver("split within its file", "matched", parts("A", lambda n: whole))
+    deliver("renumbered", "matched", parts("B", lambda n: whole))
+    deliver("volume renamed", "matched", parts("C", lambda n: whole, "Vol 2"))
+    rescanned = parts("C", lambda n: scans[n], "Vol 2", description="x" * 16_000)
+    items = deliver("rescanned, in a body of 16 MB", "matched", rescanned)
+    assert deliver("sent again", "unchanged", rescanned) == items
+
+    choices = [{"item": item, "description": name, "despite": ["medical"]} for item, name in zip(items, names)]
+    sent = call("POST", f"/archives/{archive}/lists", {"choices": choices})["id"]
+    call("POST", f"/lists/{sent}/send")
+    call("POST", f"/items/{volume}/restrictions", {"restriction": "ceremony"})
+
+    server.kill()
+    server.wait()
+    server = start()
+    assert send("GET", f"/scans/{whole}", None, "text/plain") == large
+    assert len(send("GET", f"/lists/{sent}/csv", None, "text/plain").splitlines()) == MOST + 1
+    listed, cursor = [], ""
+    while cursor is not None:
+        page = call("GET", f"/collections/{fishing}/items?limit=200&from={cursor}")
+        listed, cursor = listed + page["results"], page["next"]
+    assert [record["id"] for record in listed] == items
+    for n, record in enumerate(listed):
+        assert [each["text"] for each in record["descriptions"]] == [f"Name {n}"]
+        assert record["restrictions"] == ["medical", "ceremony"]
+
+    rejoined = entry("W", upload(b"bound again"), 1, 10 * MOST, "Vol 2")
+    [bound] = deliver("combined", "matched", [rejoined])
+    assert len(call("GET", f"/items/{bound}")["descriptions"]) == MOST
+
+    # With a new name for the volume and the pages shifted, each entry resembles a thousand items.
+    shifted = [entry(f"D/{n}", whole, 10 * n + 2, 10 * n + 11, "Vol 3") for n in range(MOST)]
+    doubtful = deliver("all in doubt", "doubtful", shifted)
+    assert call("GET", "/questions")["results"][0]["item"] == doubtful[0]
+    answered = call("POST", f"/items/{doubtful[0]}/continues", {"earlier": [bound], "replacing": "nothing"})
+    assert answered["restrictions"] == ["medical", "ceremony"]
+
+    # The second half of this split has to look at each part of the first.
+    deliver("a longer volume", "new", [entry("L", upload(b"long"), 1, 2 * MOST, "Vol 4")])
+    for half in range(2):
+        numbers = range(half * MOST + 1, (half + 1) * MOST + 1)
+        halves = [entry(f"L/{n}", upload(b"page %d" % n), n, n, "Vol 4") for n in numbers]
+        deliver("half of it, by the page", "matched", halves)
+finally:
+    server.kill()
+    server.wait()
