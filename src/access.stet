@@ -38,6 +38,12 @@ fn Viewer.is_cleared_for(self, state: State, id: Str) -> Bool {
 // An item that was wrongly taken for new has none of its restrictions. It has no place either, so
 // readers see nothing until staff have placed it, or an item that it continues.
 pub fn Viewer.may_read(self, state: State, id: Str) -> Bool {
+  claim if result and not @is_staff {
+    state.items.row(id)?.status == :current
+      and state.locals.row(id) is some(local)
+      and every label in local.restrictions { @clearances.has(label) }
+  }
+
   if @is_staff { return state.items.has(id) }
   state.items.has(id)
     and state.status(id) is :current

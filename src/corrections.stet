@@ -21,6 +21,13 @@ pub fn add_routes(edit router: http.Router<Text>) {
 type Refusal = unknown_item | other_archive | not_current | unknown_description | restricted
 
 fn refusal(state: State, archive: Str, choice: Choice) -> Refusal? {
+  claim if result is none {
+    state.items.row(choice.item)?.archive == archive
+      and state.locals.row(choice.item) is some(local)
+      and local.descriptions.has(choice.description)
+      and every label in local.restrictions { choice.despite.has(label) }
+  }
+
   item = state.items.get(choice.item) else return :unknown_item
   if item.archive != archive { return :other_archive }
   if item.status is not :current { return :not_current }

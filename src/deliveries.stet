@@ -48,6 +48,13 @@ fn check_entries(state: State, entries: [Entry]) {
 // A new item that's yet to be saved. `links` are from the earlier items that it continues.
 data Arrival { id: Text, item: Item, local: Local, links: List<(Text, Link)> }
 
+spec fn has_inherited(state: State, arrival: Arrival) -> Bool {
+  every pair in arrival.links {
+    state.locals.row(pair.0) is some(source)
+      and every label in source.restrictions { arrival.local.restrictions.has(label) }
+  }
+}
+
 // Gives a new item the archive's restrictions, and all that the earlier items pass on. Those in
 // `kept` have been delivered again too, so it doesn't replace them.
 fn prepare(
@@ -58,6 +65,9 @@ fn prepare(
   kept: Set<Text>,
   stamp: Stamp,
 ) -> Arrival {
+  claim has_inherited(state, result)
+  claim every label in item.entry.restrictions { result.local.restrictions.has(label) }
+
   var arrival = Arrival { id, item, local: Local {}, links: [] }
   arrival.local.restrict(item.entry.restrictions)
   if verdict is :doubtful { arrival.item.status = :waiting }
@@ -75,6 +85,19 @@ fn prepare(
 }
 
 fn save(edit state: State, arrivals: [Arrival]) {
+  proved require every arrival in arrivals { has_inherited(state, arrival) }
+  claim every id: Text {
+    if (old state).locals.row(id) is some(was) { state.locals.row(id) == was }
+  }
+
+  claim every id: Text {
+    if (old state).items.row(id) is some(was) and was.status is :waiting {
+      state.items.row(id) == was
+    }
+  }
+
+  claim lineage.new_links_inherit(old state, state)
+
   var continued = Set<Text>()
   for arrival in arrivals {
     state.items.insert(arrival.id, arrival.item)

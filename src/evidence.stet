@@ -99,3 +99,24 @@ pub fn Evidence.strength(self) -> Strength {
 
   if @same_bytes { :doubtful } else { :nothing }
 }
+
+// A likeness that could carry a restriction is never overlooked, and a number alone settles
+// nothing.
+pub proof fn weighs_safely(new: Entry, earlier: Entry, same_archive: Bool) {
+  spec weight = compare(new, earlier, same_archive).strength()
+  claim if same_archive and pages.overlap(new.pages, earlier.pages) { weight is :sure | :doubtful }
+  claim if new.scan == earlier.scan and (new.pages is none or earlier.pages is none) {
+    weight is not :nothing
+  }
+
+  claim if same_archive and is_same_reference(new.reference, earlier.reference) {
+    weight is not :nothing
+  }
+
+  claim if weight is :sure { same_archive }
+  claim if weight is :sure {
+    new.scan == earlier.scan
+      or pages.overlap(new.pages, earlier.pages)
+      or was_called(new, earlier.reference)
+  }
+}

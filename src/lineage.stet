@@ -23,6 +23,8 @@ pub fn continues(state: State, id: Str) -> List<Text> {
 
 // Returns `start`, and then everything that can be reached from it.
 fn reachable(start: Str, next: fn(Str) -> List<Text>) -> List<Text> {
+  claim result.size >= 1 and result[0] == start
+
   var found: List<Text> = [start], seen = Set.of(found), done = 0
   while done < found.size {
     for id in next(found[done]) {
@@ -48,8 +50,22 @@ pub fn with_earlier_versions(state: State, id: Str) -> List<Text> {
 // Returns the restrictions of an item and of its later versions. A replaced one has passed its own
 // on, and staff may have lifted them since, so those don't count.
 pub fn restrictions_in_force(state: State, id: Str) -> List<Name> {
+  claim if state.items.row(id) is some(item)
+      and item.status is not :replaced
+      and state.locals.row(id) is some(local) {
+    every label in local.restrictions { result.has(label) }
+  }
+
   var in_force = Local {}
-  for each in with_later_versions(state, id) {
+  versions = with_later_versions(state, id)
+  for done, each in versions {
+    invariant if done > 0
+        and state.items.row(id) is some(item)
+        and item.status is not :replaced
+        and state.locals.row(id) is some(local) {
+      every label in local.restrictions { in_force.restrictions.has(label) }
+    }
+
     if state.status(each) is not :replaced { in_force.restrict(state.local(each).restrictions) }
   }
 
@@ -81,6 +97,7 @@ fn is_replaced(item_pages: Pages?, links: [Link]) -> Bool {
 // Call this after changing the links from an item.
 pub fn update_status(edit state: State, id: Str) {
   var item = state.item(id)
+  if item.status is :waiting { panic("nothing continues an item that's waiting") }
   links = state.links.all().under(id).values()
   item.status = if is_replaced(item.entry.pages, links) { :replaced } else { :current }
   state.items.put(id, item)
@@ -98,6 +115,9 @@ fn may_share_pages(version: Item, heir: Item) -> Bool {
 // Returns what the item `earlier` passes to `heir` along a link. That includes the restrictions of
 // its other later versions, such as an extract that staff have restricted since it was made.
 pub fn bequest(state: State, earlier: Str, link: Link, heir: Item) -> Local {
+  claim state.locals.row(earlier) is some(source)
+    and every label in source.restrictions { result.restrictions.has(label) }
+
   var local = state.local(earlier)
   earlier_pages = state.item(earlier).entry.pages
   local.descriptions.retain(id => carries(link, earlier_pages, state.description(id).pages))
@@ -136,19 +156,50 @@ pub fn edit_with_later_versions(edit state: State, id: Str, change: fn(edit Loca
   }
 }
 
+// Whether the item has each of these restrictions.
+pub spec fn has_restrictions(state: State, id: Str, labels: [Name]) -> Bool {
+  state.locals.row(id) is some(local) and every label in labels { local.restrictions.has(label) }
+}
+
+// Whether the same items are there, each with at least the restrictions that it had.
+pub spec fn loosens_nothing(before: State, after: State) -> Bool {
+  every id: Text {
+    if before.locals.row(id) is some(was) {
+      has_restrictions(after, id, was.restrictions)
+    } else {
+      after.locals.row(id) is none
+    }
+  }
+}
+
+pub spec fn new_links_inherit(before: State, after: State) -> Bool {
+  every key: (Text, Text) {
+    after.links.row(key) == before.links.row(key)
+      or (before.locals.row(key.0) is some(source)
+        and has_restrictions(after, key.1, source.restrictions))
+  }
+}
+
 // Gives an item, and each of its later versions, what an earlier item has passed on.
 pub fn hand_down(edit state: State, id: Str, bequest: Local) {
+  claim has_restrictions(state, id, bequest.restrictions)
+  claim loosens_nothing(old state, state)
+
   own_order = order_among_parts(id, state.item(id).entry.pages)
   without_wording = Local { ..bequest, descriptions: [] }
-  edit_with_later_versions(edit state, id, (local, order) => {
-    local.inherit(without_wording, "{own_order}{order}")
-  })
+  state.edit_local(id, local => local.inherit(without_wording, own_order))
+  for each in with_later_versions(state, id)[1..] {
+    order = order_among_parts(each, state.item(each).entry.pages)
+    state.edit_local(each, local => local.inherit(without_wording, "{own_order}{order}"))
+  }
 
   for description in bequest.descriptions { add_description(edit state, id, description) }
 }
 
 // Adds a description to an item, and to those of its later versions that it's about.
 pub fn add_description(edit state: State, id: Str, description: Str) {
+  claim loosens_nothing(old state, state)
+
   about = state.description(description).pages
   holders = reachable(id, earlier => {
     earlier_pages = state.item(earlier).entry.pages

@@ -28,6 +28,9 @@ fn require_settled(state: State, id: Str) {
 }
 
 fn link(edit state: State, tx: Tx, earlier: Str, id: Str, replacing: Replacing) {
+  claim lineage.loosens_nothing(old state, state)
+  claim if succeeds { lineage.new_links_inherit(old state, state) }
+
   item = state.item(id)
   earlier_item = state.items.get(earlier)
     else fail error.bad_request("There's no such earlier item.", code: "unknown_item")
@@ -57,13 +60,20 @@ fn close_question(edit state: State, tx: Tx, id: Str) {
 
 // An empty list says that a waiting item is new.
 pub fn decide(edit state: State, tx: Tx, id: Str, decision: Match) {
+  claim if succeeds { lineage.new_links_inherit(old state, state) }
+
   if error.found(state.items.get(id)).status is :waiting {
     close_question(edit state, tx, id)
   } else if decision.earlier.is_empty() {
     fail error.conflict("There's no open question about this item.", code: "no_question")
   }
 
-  for earlier in decision.earlier { link(edit state, tx, earlier, id, decision.replacing) }
+  for earlier in decision.earlier {
+    invariant lineage.loosens_nothing(old state, state)
+    invariant lineage.new_links_inherit(old state, state)
+
+    link(edit state, tx, earlier, id, decision.replacing)
+  }
 }
 
 // What the later item has inherited stays with it, for staff to remove or lift.

@@ -12,11 +12,16 @@ pub data Local {
 }
 
 pub fn Local.restrict(edit self, labels: [Name]) {
+  claim every label in old @restrictions { @restrictions.has(label) }
+  claim every label in labels { @restrictions.has(label) }
+  claim every label in @restrictions { (old @restrictions).has(label) or labels.has(label) }
+  claim @descriptions == old @descriptions and @places == old @places
+
   for label in labels { @restrictions.push_unique(label) }
 }
 
 // Returns false if there's no such restriction.
-pub fn Local.lift(edit self, label: Str) -> Bool {
+pub fn Local.lift(edit self, label: Name) -> Bool {
   if not @restrictions.has(label) { return false }
   @restrictions.retain(each => each != label)
   true
@@ -46,6 +51,19 @@ pub fn Local.put_place(edit self, take place: Place) {
 // Adds what an earlier item has, and keeps all that this one has. `order` goes on the end of each
 // tiebreak, so that the parts of a split stay together, just where the whole was.
 pub fn Local.inherit(edit self, earlier: Local, order: Str) {
+  // It ends up with the restrictions of both, and no others.
+  claim every label in old @restrictions { @restrictions.has(label) }
+  claim every label in earlier.restrictions { @restrictions.has(label) }
+  claim every label in @restrictions {
+    (old @restrictions).has(label) or earlier.restrictions.has(label)
+  }
+
+  // No wording is lost, and nothing is moved.
+  claim every id in old @descriptions { @descriptions.has(id) }
+  claim every id in earlier.descriptions { @descriptions.has(id) }
+  claim every place in old @places { @places.has(place) }
+  claim every place in earlier.places { @is_in(place.collection) }
+
   @restrict(earlier.restrictions)
   for description in earlier.descriptions { @describe(description) }
   for place in earlier.places {

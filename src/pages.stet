@@ -19,6 +19,12 @@ pub fn overlap(a: Pages?, b: Pages?) -> Bool {
 
 // Whether each page number of `whole` is in one of `parts`, which are from the same volume.
 pub fn cover(parts: [Pages], whole: Pages) -> Bool {
+  claim if result {
+    every page in whole.first..=whole.last {
+      any range in parts { range.first <= page <= range.last }
+    }
+  }
+
   var missing: Int = whole.first
   for range in parts.sorted_by(range => range.first) {
     if range.first <= missing { missing = max(missing, range.last + 1) }

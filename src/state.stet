@@ -261,14 +261,19 @@ pub State is saved_state.Stored {
         new_item is some(now) and now.entry == was.entry and now.archive == was.archive
       })
 
-    tx.guard_rule("what was delivered is kept as it came", as_it_came)
+    kept_as_it_came = tx.keeps_rule("what was delivered is kept as it came", as_it_came)
+    proved require kept_as_it_came
 
     wording_is_fixed = descriptions.all_old_rows(before.descriptions, _ => false)
-    tx.guard_rule("the community's wording is never overwritten", wording_is_fixed)
+    kept_wording_is_fixed =
+      tx.keeps_rule("the community's wording is never overwritten", wording_is_fixed)
+    proved require kept_wording_is_fixed
 
     is_delivery = deliveries.size() != before.deliveries.size()
     left_alone = not is_delivery or locals.all_old_rows(before.locals, _ => false)
-    tx.guard_rule("a delivery changes nothing that the office has kept about an item", left_alone)
+    kept_left_alone =
+      tx.keeps_rule("a delivery changes nothing that the office has kept about an item", left_alone)
+    proved require kept_left_alone
 
     lifted_openly = lifts.all_old_rows(before.lifts, _ => false)
       and locals.all_changes(before.locals, (id, old_local, new_local) => {
@@ -278,7 +283,9 @@ pub State is saved_state.Stored {
           or lifts.count_under(id) > before.lifts.count_under(id)
       })
 
-    tx.guard_rule("a restriction ends only by a lift that's kept", lifted_openly)
+    kept_lifted_openly =
+      tx.keeps_rule("a restriction ends only by a lift that's kept", lifted_openly)
+    proved require kept_lifted_openly
 
     inherits = links.all_changes(before.links, ((earlier, later), _, link) => {
       link is none
@@ -287,7 +294,9 @@ pub State is saved_state.Stored {
           and source.restrictions.all(label => heir.restrictions.has(label)))
     })
 
-    tx.guard_rule("an item inherits every restriction of those it continues", inherits)
+    kept_inherits =
+      tx.keeps_rule("an item inherits every restriction of those it continues", inherits)
+    proved require kept_inherits
 
     staff_decide = items.all_changes(before.items, (_, old_item, new_item) => {
       old_item?.status != :waiting
@@ -295,7 +304,9 @@ pub State is saved_state.Stored {
         or (not is_delivery and new_item is some(now) and now.answered is not none)
     })
 
-    tx.guard_rule("a doubtful item waits until staff have answered", staff_decide)
+    kept_staff_decide =
+      tx.keeps_rule("a doubtful item waits until staff have answered", staff_decide)
+    proved require kept_staff_decide
 
     lists_are_fixed = lists.all_changes(before.lists, (_, old_list, new_list) => {
       was = old_list else return true
@@ -311,9 +322,10 @@ pub State is saved_state.Stored {
         and list.corrections == letter.corrections
     })
 
-    tx.guard_rule(
+    kept_only_chosen = tx.keeps_rule(
       "an archive gets only a list that was sent to it, as it was prepared",
       lists_are_fixed and only_chosen,
     )
+    proved require kept_only_chosen
   }
 }
