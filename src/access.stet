@@ -12,6 +12,10 @@ pub fn require_admin(staff: Staff<Text>) {
 
 // Returns the id of the archive that the caller works for.
 pub fn archive_of(state: State, caller: SignedIn<Text>) -> Text {
+  claim if succeeds {
+    state.grants.row(caller.id) is some(:archive(id)) and id == result
+  }
+
   match state.grants.get(caller.id) {
     some(:archive(id)) => id
     some(:reader(_)) | none => fail error.forbidden("This is for an outside archive's account.")
@@ -22,6 +26,11 @@ pub fn archive_of(state: State, caller: SignedIn<Text>) -> Text {
 pub check Viewer { is_staff: Bool, clearances: List<Name> }
 
 pub fn viewer_for(state: State, caller: SignedIn<Text>) -> Viewer {
+  claim if succeeds and result.is_staff { caller.role >= 1 }
+  claim if succeeds and not result.is_staff {
+    state.grants.row(caller.id) is some(:reader(clearances)) and clearances == result.clearances
+  }
+
   if caller.role >= staff_role { return Viewer { is_staff: true, clearances: [] } }
   match state.grants.get(caller.id) {
     some(:reader(clearances)) => Viewer { is_staff: false, clearances }
@@ -59,6 +68,17 @@ pub fn Viewer.require_readable(self, state: State, id: Str) {
 // Several items can share one file, as when a volume is split by page numbers alone. The file shows
 // them all, so the viewer has to be cleared for them all.
 pub fn Viewer.scan(self, state: State, id: Str) -> Scan {
+  claim if succeeds and not @is_staff {
+    every other: Text {
+      if state.items.row(other) is some(item)
+          and item.status is not :replaced
+          and item.entry.scan == state.item(id).entry.scan
+          and state.locals.row(other) is some(local) {
+        every label in local.restrictions { @clearances.has(label) }
+      }
+    }
+  }
+
   @require_readable(state, id)
   sha256 = state.item(id).entry.scan
   sharing = state.items.all_with_key(it => it.scan, sha256).keys()

@@ -94,6 +94,28 @@ fn is_replaced(item_pages: Pages?, links: [Link]) -> Bool {
   pages.cover(links.filter_map(link => if link.replaces { link.pages } else { none }), whole)
 }
 
+// When an item is replaced, each of its descriptions has gone along at least one link.
+pub proof fn no_wording_is_stranded(whole: Pages, links: [Link], about: Pages?) {
+  require every link in links {
+    if link.pages is some(range) { pages.overlap(range, whole) }
+  }
+
+  claim if is_replaced(whole, links) {
+    any link in links { carries(link, whole, about) }
+  }
+
+  if is_replaced(whole, links)
+      and about is some(range)
+      and pages.overlap(range, whole)
+      and not links.any(link => link.replaces and link.pages is none) {
+    // This page is in both, so some link has it.
+    spec page = max(range.first, whole.first)
+    spec parts = links.filter_map(link => if link.replaces { link.pages } else { none })
+    prove any each in parts { each.first <= page <= each.last }
+    prove any link in links { link.pages is some(each) and each.first <= page <= each.last }
+  }
+}
+
 // Call this after changing the links from an item.
 pub fn update_status(edit state: State, id: Str) {
   var item = state.item(id)

@@ -17,7 +17,11 @@ pub type Prose = Text
   where not it.is_blank() and it.size <= 50_000, "must have 1 to 50,000 bytes, and not be blank"
 
 // Archives aren't consistent about capitals in their references.
-pub fn is_same_reference(a: Str, b: Str) -> Bool { a.equals_no_case_ascii(b) }
+pub fn is_same_reference(a: Str, b: Str) -> Bool {
+  claim result == (reference_key(a) == reference_key(b))
 
-// What a reference is indexed by. Two have the same key just if `is_same_reference` accepts them.
+  a.equals_no_case_ascii(b)
+}
+
+// What a reference is indexed by.
 pub fn reference_key(reference: Str) -> Text { reference.lower_ascii() }
