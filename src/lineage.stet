@@ -77,6 +77,8 @@ pub fn restrictions_in_force(state: State, id: Str) -> List<Name> {
 pub type Replacing = by_pages | wholly | nothing
 
 pub fn new_link(earlier: Pages?, later: Pages?, replacing: Replacing, made: Stamp) -> Link {
+  claim if result.pages is not none { result.pages == later and pages.overlap(earlier, later) }
+
   lines_up = replacing is not :wholly and pages.overlap(earlier, later)
   Link { pages: if lines_up { later } else { none }, replaces: replacing is not :nothing, made }
 }

@@ -50,7 +50,7 @@ pub fn main() {
   system.private_file_modes()  // so that this machine's other users can't read what it saves
   host = settings.host("HOST") else "127.0.0.1"
   port = settings.port("PORT") else 8080
-  http_config = http.Config { max_body: 262_144, staff_role, logged_params: ["id"] }
+  http_config = http.Config { max_body: 1 << 20, staff_role, logged_params: ["id"] }
 
   // Only staff upload, so the size of the disk is the office's quota.
   files = attachments.Options {
