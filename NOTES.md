@@ -21,3 +21,44 @@ SPEC.md is a brief, so these were decided without the office. Each takes the mor
 5. When a match is doubtful, staff are asked, and no reader sees the item until they've answered.
 6. Nobody reads a restricted item or its scan without clearance for every one of its restrictions.
 7. What an archive delivered is kept as it came, even after it has been replaced.
+
+## Other rules
+Matching
+- References and volume names are compared without regard to ASCII capitals. Restrictions' names are
+  compared exactly.
+- A delivery is saved whole or not at all, and can't use one reference twice. Its entries are matched
+  with earlier deliveries' items, and not with each other. An item that it leaves out is untouched.
+- A reused reference raises no question if the entry has a sure match, and the reference's old item is
+  replaced already or is surely matched by another entry. So send a renumbering in one delivery.
+- Several sure matches are combined only if the entry's pages hold them all, or it names each as a
+  former reference. Otherwise staff are asked, as they are when a replaced scan comes back.
+- An entry that resembles a waiting item waits too, and the earlier question is answered first.
+- An item that's delivered again unchanged isn't replaced by parts of it in the same delivery.
+- If the page numbers of two linked items don't overlap, or one has none, `by_pages` replaces all of
+  the earlier one. For an extract, answer with `nothing`.
+- Undoing a match leaves the later item all that it inherited, for staff to remove or lift.
+
+What's carried across
+- A description with pages goes only to the parts that have those pages. Any other goes to every part.
+- A combined item keeps every earlier title. If its parts were in one collection, it takes the place of
+  the first one that's linked. A split's parts stand where the whole did, in page order.
+- What staff do to an item also applies to its later versions, except lifting a restriction.
+- A later item also gets the restrictions of the earlier one's other versions, unless they came in the
+  same delivery or are known to be other pages.
+- An archive's restriction stays when a later entry leaves it out. One that staff have lifted comes
+  back if a changed entry has it.
+
+Readers
+- A reader sees only items that have a place in a collection, so a new item is hidden until staff
+  have looked at it. Every reader sees every collection's title. Collections can't be deleted.
+- An item that's only partly replaced is also guarded by its parts' restrictions.
+- A replaced item is hidden from readers, and its successor has a new id.
+
+Corrections
+- Sending checks each choice again, and refuses the list if an item has since been replaced or
+  restricted further, or the description was reworded or removed.
+- Withdrawing a list hides it from the archive for good, but can't recall a copy that it has taken.
+
+Accounts
+- An admin sets an account's first password and can reset it, so could sign in as its owner.
+- Nothing is ever erased: removed wording stays readable by staff, and accounts are only disabled.

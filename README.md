@@ -1,4 +1,125 @@
 # Returned Records, Community Names
 
-An HTTP store for records that outside archives return to a First Nation's records office.
-SPEC.md says what it's for, and NOTES.md what must always hold.
+An HTTP store for the records that outside archives return to a First Nation's records office. Staff
+give items the community's own names, arrangement and restrictions. When an archive later renumbers,
+splits, combines or rescans its items, the service matches the new ones to the old, carries that work
+across, and asks staff where it's in doubt. Staff choose which corrections go back to the archive.
+
+NOTES.md has the open questions, the rules that must always hold, and the finer points.
+
+## Running it
+
+    stet build
+    ADMIN_NAME=admin ADMIN_PASSWORD='a long password' tmp/main
+
+It listens on `HOST` and `PORT` (127.0.0.1:8080), and keeps everything in the folder `DATA` (data/).
+The two admin settings make the first account. Put it behind a proxy with TLS, and back the data up.
+
+In another shell, this takes in a volume, corrects a name, and then receives part of the volume again
+under a new reference, with a better scan:
+
+```sh
+url=http://127.0.0.1:${PORT:-8080}
+field() { python3 -c "import json, sys; print(json.load(sys.stdin)$1)"; }
+token=$(curl -s $url/login --json '{"name": "admin", "password": "a long password"}' | field '["token"]')
+api() { path=$1; shift; curl -s "$url$path" -H "Authorization: Bearer $token" "$@"; }
+upload() { api /scans -H 'Content-Type: text/plain' --data-binary "$1" | field '["sha256"]'; }
+
+archive=$(api /archives --json '{"name": "Mission archive"}' | field '["id"]')
+volume=$(api /archives/$archive/deliveries --json '{"label": "2026", "entries": [{
+  "reference": "RG10/7", "title": "Baptisms", "scan": "'$(upload 'a poor scan')'",
+  "pages": {"volume": "Vol 7", "first": 1, "last": 100}}]}' | field '["entries"][0]["item"]')
+name=$(api /items/$volume/descriptions --json '{"kind": "name", "text": "Siyam",
+  "corrects": "Simon", "pages": {"first": 42, "last": 42}}' | field '["id"]')
+api /items/$volume/restrictions --json '{"restriction": "family"}' > /dev/null
+
+part=$(api /archives/$archive/deliveries --json '{"label": "2027", "entries": [{
+  "reference": "B-1", "title": "Baptisms, part 1", "scan": "'$(upload 'a better scan')'",
+  "pages": {"volume": "Vol 7", "first": 1, "last": 50}}]}' | field '["entries"][0]["item"]')
+api /items/$part | field '["restrictions"]'   # ['family']
+
+list=$(api /archives/$archive/lists --json '{"choices": [
+  {"item": "'$part'", "description": "'$name'", "despite": ["family"]}]}' | field '["id"]')
+api /lists/$list/send -X POST > /dev/null
+api /lists/$list/csv                          # B-1,Vol 7,42,42,name,Simon,Siyam
+```
+
+## How entries are matched
+
+A delivery lists up to 1,000 entries. Each has a `reference`, a `title` and its `scan`'s SHA-256, and
+may have `former_references`, a `description`, `pages` and the archive's own `restrictions`. Its
+outcome is one of these:
+
+| Outcome | When | What happens |
+|-|-|-|
+| `unchanged` | It's exactly what a held item came as | Nothing |
+| `new` | It resembles nothing | It becomes an item |
+| `matched` | It's renumbered (the same bytes, or a former reference), rescanned (the same reference and pages), or split or combined (one page range holds the other) | It becomes an item that inherits the earlier ones' descriptions, places and restrictions |
+| `doubtful` | Only its reference or only its pages agree, the ranges partly overlap, the evidence conflicts, or the bytes are another archive's | It waits in `GET /questions` |
+
+An earlier item is `replaced` once later ones cover all of it. It's kept, and its `continued_by` leads
+to them.
+
+## Routes
+
+Bodies are JSON, and `?` marks what may be left out. Send the login's token as a bearer token. A list
+returns `results` and `next`, and takes `from` and `limit`. A write may have an `idempotency-key`.
+
+| Who | Route | Body or purpose |
+|-|-|-|
+| Anyone | `POST /login`, `GET /healthz` | `name`, `password` |
+| Any account | `POST /logout`, `PUT /me/password` | `old_password`, `password` |
+| Admin | `POST`, `GET /accounts` | `name`, `password`, `kind` (`staff`, `reader` or `archive`), `archive?` |
+| | `PUT /accounts/:id/clearances`, `/disabled`, `/password` | The one field of that name |
+| Staff | `POST`, `GET /archives` | `name` |
+| | `POST /scans`, `GET /scans/:sha256` | The file's bytes, up to 4 GiB |
+| | `POST`, `GET /archives/:id/deliveries`, `GET /deliveries/:id` | `label`, `entries`, in up to 16 MiB |
+| | `GET /items/:id`, `GET /archives/:id/items?reference=` | Finds items by the start of a reference |
+| | `GET /questions` | Doubtful items, with their candidates and the evidence |
+| | `POST /items/:id/continues` | Answers a question, or adds a missed match: `earlier` (ids, or `[]` for new), `replacing?` (`by_pages`, `wholly` or `nothing`) |
+| | `DELETE /items/:id/continues/:earlier` | Undoes a match |
+| | `POST /items/:id/descriptions`, `PUT`, `DELETE` that `/:description` | `kind` (`title`, `name` or `note`), `text`, `corrects?`, `pages?` |
+| | `GET /descriptions/:id` | Also finds earlier wording |
+| | `POST /items/:id/restrictions`, `POST /items/:id/lifts` | `restriction`, and for a lift a `reason` |
+| | `POST /collections`, `PUT /collections/:id` | `title`, `parent?`, `position?` |
+| | `PUT`, `DELETE /items/:id/places/:collection` | `position` |
+| | `POST`, `GET /archives/:id/lists`, `GET /lists/:id` | Drafts a list of up to 1,000 `choices`: `item`, `description`, `despite?` |
+| | `POST /lists/:id/send`, `/withdraw`, `GET /lists/:id/csv` | |
+| Readers, staff | `GET /collections?parent=`, `GET /collections/:id/items` | Browses the arrangement |
+| | `GET /catalog/:id`, `GET /catalog/:id/scan` | |
+| Archives | `GET /corrections`, `/corrections/:id`, `/corrections/:id/csv` | The lists that were sent to the caller's archive |
+
+## What's proved
+
+These are proved of every route, and checked again before each change is saved:
+- No saved wording is ever overwritten or deleted. Rewording saves a new text beside the old.
+- A delivery changes no existing item's descriptions, places or restrictions.
+- When an item is linked to earlier ones, by a delivery or by staff, it gets all of their restrictions.
+- An item loses a restriction only in a change that records a lift for that item.
+- A doubtful item stops waiting only when an answer is recorded, and never in a delivery.
+- An archive's copy of a list is saved only for a list that's marked as sent to that archive, and has
+  exactly the corrections that the list was prepared with.
+- No scan, entry or record of a delivery is altered or removed.
+
+These are proved of the functions that decide them. That the routes call those is only tested.
+- A reader is shown an item only if it's current and they're cleared for each of its restrictions. They
+  get a scan only if they're cleared for every unreplaced item that shares the file.
+- A correction can be chosen only if it's on that archive's item, and staff name each of the item's
+  restrictions.
+- Inheriting keeps all of an item's own descriptions and places, and adds each description and
+  collection that's passed on. If links are enough to replace an item, each of its descriptions
+  qualifies to go along at least one of them.
+- Within one archive, an earlier item with overlapping pages or the same reference always counts as
+  evidence. Having the same reference is never enough for a sure match.
+
+## What's only tested
+
+- Finding the candidates, and choosing among them. The search is compared with a plain one, and random
+  histories are checked for lost wording, lost places and loosened restrictions.
+- That staff's later work reaches an item's later versions, that those versions' restrictions guard
+  the earlier item, and that a collection keeps its order.
+- That a list's text is the chosen descriptions', that each role gets only its own routes, and that
+  archives and readers can't detect what's hidden from them.
+- Crashes, disk faults and simultaneous requests, in simulation.
+- The largest deliveries and lists, in test/largest.py. A delivery of 1,000 entries takes about a
+  second at most there.
