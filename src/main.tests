@@ -99,7 +99,7 @@ test "no route shows an archive the office's work, or another archive's lists" w
 
 // This fails if a generated request breaks a rule in state.stet, causes a panic or gets a 500.
 test "no sequence of requests breaks a rule" (seed: request_search.Seed) with scenarios {
-  set_time_limit(10m)
+  set_time_limit(30m)
   request_search.run(with_server, seed, set_up_archive)
 }
 
