@@ -1,17 +1,9 @@
 # Notes
 
 ## Open questions
-SPEC.md is a brief, so these were decided without the office. Each takes the more guarded choice.
-
-- **Whom does a restriction keep out?** The spec doesn't say. Here it's a label that the office
-  chooses, and a community reader needs a clearance for every label on an item. Staff see everything.
-- **Who may lift a restriction?** Here any member of staff, with a reason that's kept. The office
-  may want an Elder's or a second person's approval.
-- **May a correction to a restricted item be sent back?** Here only if staff name each of its
-  restrictions as they choose it. A restriction that's added after sending doesn't recall the list,
-  but staff can withdraw it.
-- **Do archives enter their own deliveries?** Here staff do, since the result of matching would tell
-  an archive what the office holds.
+- **Did staff match any renamed volume with `wholly` before links recorded that?** Such a link looks
+  just like one made `by_pages`, so it counts as a renaming, which gives a name to fewer parts. If its
+  pages aren't the same pages, staff should undo the match and make it again with `wholly`.
 
 ## Rules that must always hold
 1. A delivery never overwrites or loses our wording, or changes how we've arranged things.
@@ -21,9 +13,13 @@ SPEC.md is a brief, so these were decided without the office. Each takes the mor
 5. When a match is doubtful, staff are asked, and no reader sees the item until they've answered.
 6. Nobody reads a restricted item or its scan without clearance for every one of its restrictions.
 7. What an archive delivered is kept as it came, even after it has been replaced.
+8. A description of certain pages goes to each part that has any of those pages and to no other,
+   whatever the volume has been renamed to. README.md says when pages can't be followed.
+9. No renaming or split loses or changes our wording.
 
 ## Other rules
 Matching
+- Only staff enter deliveries, since the outcomes would tell an archive what the office holds.
 - References and volume names are compared without regard to ASCII capitals. Restrictions' names are
   compared exactly.
 - A delivery is saved whole or not at all, and can't use one reference twice. Its entries are matched
@@ -36,15 +32,19 @@ Matching
 - An item that's delivered again unchanged isn't replaced by parts of it in the same delivery.
 - If the page numbers of two linked items don't overlap, or one has none, `by_pages` replaces all of
   the earlier one. For an extract, answer with `nothing`.
-- Undoing a match leaves the later item all that it inherited, for staff to remove or lift.
+- Undoing a match leaves the later item all that it inherited, for staff to remove or lift. Those
+  descriptions go back to the volume name that they were written under.
 
 What's carried across
-- A description with pages goes only to the parts that have those pages. Any other goes to every part.
+- A description with no pages, or with none that are known to be the item's, goes to every part. So an
+  item that holds a stray description keeps it, and passes it on, until staff remove it.
+- Pages under an item's own volume name are taken to be that volume's, however they came to it.
 - A combined item keeps every earlier title. If its parts were in one collection, it takes the place of
   the first one that's linked. A split's parts stand where the whole did, in page order.
 - What staff do to an item also applies to its later versions, except lifting a restriction.
 - A later item also gets the restrictions of the earlier one's other versions, unless they came in the
   same delivery or are known to be other pages.
+- Any member of staff may lift a restriction, with a reason.
 - An archive's restriction stays when a later entry leaves it out. One that staff have lifted comes
   back if a changed entry has it.
 
@@ -55,6 +55,8 @@ Readers
 - A replaced item is hidden from readers, and its successor has a new id.
 
 Corrections
+- To share from a restricted item, staff name each of its restrictions. One that's added after sending
+  doesn't recall the list, but staff can withdraw it.
 - Sending checks each choice again, and refuses the list if an item has since been replaced or
   restricted further, or the description was reworded or removed.
 - Withdrawing a list hides it from the archive for good, but can't recall a copy that it has taken.

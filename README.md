@@ -60,6 +60,19 @@ outcome is one of these:
 An earlier item is `replaced` once later ones cover all of it. It's kept, and its `continued_by` leads
 to them.
 
+### Renamed volumes
+
+When an item continues one with the same first and last page under another volume name, each page is
+the same page, unless staff made the match with `wholly`. Descriptions follow their pages through any
+number of renamings. An item, its catalog record and a newly drafted correction give those pages under
+that item's volume name. `GET /descriptions/:id` gives them as they were written, and a list that's
+already drafted doesn't change.
+
+**Where the volume name and the page range both differ, the service doesn't guess.** Every description
+goes along with its old pages and their old volume name, and then to every part of a later split. The
+same goes for a renamed volume that's matched with `wholly`. So before lifting a restriction from such
+an item, remove the descriptions that aren't about it.
+
 ## Routes
 
 Bodies are JSON, and `?` marks what may be left out. Send the login's token as a bearer token. A list

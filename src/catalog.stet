@@ -7,6 +7,7 @@ import ./access
 import ./collections { CollectionView }
 import ./pages { Pages }
 import ./paging { Listing, Wanted }
+import ./renamings { Renamings }
 import ./scans
 import ./state { DescriptionKind, State, database }
 import ./words { Name, Prose }
@@ -28,10 +29,10 @@ data Record is Json {
   archive: TheirWords,
 }
 
-fn view(state: State, id: Str) -> Record {
+fn view(state: State, edit names: Renamings, id: Str) -> Record {
   (item, local) = (state.item(id), state.local(id))
   descriptions = local.descriptions.map(each => {
-    description = state.description(each)
+    description = names.description_on(state, id, each)
     OurWords { kind: description.kind, text: description.text, pages: description.pages }
   })
 
@@ -72,10 +73,11 @@ fn list_items(
   database.read(request, state => {
     viewer = access.viewer_for(state, caller)
     _ = error.found(state.collections.get(id))
+    var names = Renamings()
     rows = state.locals.all_by(it => it.place).under(id)
     paging.listing(rows.page(wanted.from, wanted.limit, (item, _) => {
       is_listed = state.status(item) is not :replaced and viewer.may_read(state, item)
-      if is_listed { some(view(state, item)) } else { none }
+      if is_listed { some(view(state, edit names, item)) } else { none }
     }))
   })
 }
@@ -83,7 +85,8 @@ fn list_items(
 fn show(caller: SignedIn<Text>, request: Request, id: Str) -> Record {
   database.read(request, state => {
     access.viewer_for(state, caller).require_readable(state, id)
-    view(state, id)
+    var names = Renamings()
+    view(state, edit names, id)
   })
 }
 

@@ -8,6 +8,7 @@ import server/saved_state { Tx }
 import server/verbs { Verbs }
 import ./lineage
 import ./paging { Listing, Wanted }
+import ./renamings { Renamings }
 import ./state { Choice, Correction, CorrectionList, Letter, Stamp, State, database }
 
 pub fn add_routes(edit router: http.Router<Text>) {
@@ -50,8 +51,8 @@ fn check_choices(state: State, archive: Str, choices: [Choice]) {
   }
 }
 
-fn correction(state: State, choice: Choice) -> Correction {
-  description = state.description(choice.description)
+fn correction(state: State, edit names: Renamings, choice: Choice) -> Correction {
+  description = names.description_on(state, choice.item, choice.description)
   Correction {
     reference: state.item(choice.item).entry.reference,
     kind: description.kind,
@@ -66,7 +67,8 @@ pub fn prepare(edit state: State, edit tx: Tx, archive: Str, choices: [Choice]) 
   _ = error.found(state.archives.get(archive))
   check_choices(state, archive, choices)
   id = tx.new_id()
-  corrections = choices.map(choice => correction(state, choice))
+  var names = Renamings()
+  corrections = choices.map(choice => correction(state, edit names, choice))
   state.lists.insert(id, CorrectionList {
     archive,
     choices: copy choices,

@@ -8,6 +8,7 @@ import ./lineage { Replacing }
 import ./local { Local }
 import ./matching { Verdict }
 import ./paging { Listing, Wanted }
+import ./renamings { Renamings }
 import ./state { Delivery, Entry, Item, Link, Outcome, Receipt, Stamp, State, database }
 import ./words { Title }
 
@@ -59,6 +60,7 @@ spec fn has_inherited(state: State, arrival: Arrival) -> Bool {
 // `kept` have been delivered again too, so it doesn't replace them.
 fn prepare(
   state: State,
+  edit names: Renamings,
   id: Str,
   take item: Item,
   verdict: Verdict,
@@ -76,7 +78,7 @@ fn prepare(
     for earlier in earlier_ids {
       replacing: Replacing = if kept.has(earlier) { :nothing } else { :by_pages }
       link = lineage.new_link(state.item(earlier).entry.pages, item.entry.pages, replacing, stamp)
-      arrival.local.inherit(lineage.bequest(state, earlier, link, item), order)
+      arrival.local.inherit(lineage.bequest(state, edit names, earlier, link, item), order)
       arrival.links.push((earlier, link))
     }
   }
@@ -135,14 +137,14 @@ pub fn receive(
   }
 
   delivery = tx.new_id()
-  var receipts = List<Receipt>(), arrivals = List<Arrival>()
+  var receipts = List<Receipt>(), arrivals = List<Arrival>(), names = Renamings()
   for index, entry in manifest.entries {
     verdict = verdicts[index]
     id: Text = if verdict is :unchanged(existing) { existing } else { tx.new_id() }
     receipts.push(Receipt { reference: entry.reference, item: id, outcome: outcome_of(verdict) })
     if verdict is not :unchanged(_) {
       item = Item { archive, delivery, entry, status: :current }
-      arrivals.push(prepare(state, id, item, verdict, kept, Stamp(tx)))
+      arrivals.push(prepare(state, edit names, id, item, verdict, kept, Stamp(tx)))
     }
   }
 

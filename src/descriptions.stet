@@ -59,7 +59,7 @@ fn save(edit state: State, edit tx: Tx, id: Str, wording: Wording, rewords: Text
 // Returns the new description's id.
 pub fn describe(edit state: State, edit tx: Tx, id: Str, wording: Wording) -> Text {
   description = save(edit state, edit tx, id, wording, none)
-  lineage.add_description(edit state, id, description)
+  lineage.add_descriptions(edit state, id, [description])
   description
 }
 
@@ -79,7 +79,7 @@ pub fn reword(edit state: State, edit tx: Tx, id: Str, description: Str, wording
     id,
     (local, _) => local.reword(description, reworded),
   )
-  lineage.add_description(edit state, id, reworded)  // It may be about other pages now.
+  lineage.add_descriptions(edit state, id, [reworded])  // It may be about other pages now.
   reworded
 }
 

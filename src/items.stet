@@ -6,6 +6,7 @@ import server/http { Request, Staff }
 import server/verbs { Verbs }
 import ./lineage
 import ./paging { Listing, Wanted }
+import ./renamings { Renamings }
 import ./state { Description, Entry, Lift, Stamp, State, Status, database }
 import ./words { Name }
 
@@ -17,6 +18,7 @@ pub fn add_routes(edit router: http.Router<Text>) {
 pub data DescriptionView { id: Text, description: format.Flat<Description> }
 pub DescriptionView is Json
 
+// This gives its pages as they were written.
 pub fn description_view(state: State, id: Str) -> DescriptionView {
   DescriptionView { id, description: format.Flat { value: state.description(id) } }
 }
@@ -45,6 +47,11 @@ pub fn require_exists(state: State, id: Str) {
 }
 
 pub fn view(state: State, id: Str) -> ItemView {
+  var names = Renamings()
+  view_with(state, edit names, id)
+}
+
+fn view_with(state: State, edit names: Renamings, id: Str) -> ItemView {
   item = error.found(state.items.get(id))
   local = state.local(id)
   ItemView {
@@ -56,7 +63,10 @@ pub fn view(state: State, id: Str) -> ItemView {
     delivered: item.entry,
     continues: lineage.continues(state, id),
     continued_by: lineage.continued_by(state, id),
-    descriptions: local.descriptions.map(each => description_view(state, each)),
+    descriptions: local.descriptions.map(each => DescriptionView {
+      id: each,
+      description: format.Flat { value: names.description_on(state, id, each) },
+    }),
     places: local.places.map(place => PlaceView {
       collection: place.collection,
       position: place.position,
@@ -85,6 +95,9 @@ fn list(
     rows = state.items
       .all_by(it => it.reference)
       .with_prefix((id, words.reference_key(search.reference)))
-    paging.listing(rows.page(wanted.from, wanted.limit, (item, _) => view(state, item)))
+    var names = Renamings()
+    paging.listing(
+      rows.page(wanted.from, wanted.limit, (item, _) => view_with(state, edit names, item))
+    )
   })
 }

@@ -1,9 +1,12 @@
 // Which items continue which, and what passes from an earlier item to a later one.
 //
-// A link always leads to an item of a later delivery, so there are no cycles.
+// A link always leads to an item of a later delivery, so there are no cycles, and sorting
+// items by id puts each after its earlier versions.
+import sorted { SortedMap }
 import ./evidence
 import ./local { Local }
 import ./pages { Pages }
+import ./renamings { Renamings }
 import ./state { Item, Link, Stamp, State }
 import ./words { Name }
 
@@ -22,7 +25,7 @@ pub fn continues(state: State, id: Str) -> List<Text> {
 }
 
 // Returns `start`, and then everything that can be reached from it.
-fn reachable(start: Str, next: fn(Str) -> List<Text>) -> List<Text> {
+pub fn reachable(start: Str, next: fn(Str) -> List<Text>) -> List<Text> {
   claim result.size >= 1 and result[0] == start
 
   var found: List<Text> = [start], seen = Set.of(found), done = 0
@@ -79,14 +82,32 @@ pub type Replacing = by_pages | wholly | nothing
 pub fn new_link(earlier: Pages?, later: Pages?, replacing: Replacing, made: Stamp) -> Link {
   claim if result.pages is not none { result.pages == later and pages.overlap(earlier, later) }
 
-  lines_up = replacing is not :wholly and pages.overlap(earlier, later)
-  Link { pages: if lines_up { later } else { none }, replaces: replacing is not :nothing, made }
+  wholly = replacing is :wholly
+  lines_up = not wholly and pages.overlap(earlier, later)
+  Link {
+    pages: if lines_up { later } else { none },
+    replaces: replacing is not :nothing,
+    made,
+    wholly,
+  }
 }
 
 // Whether a description of the pages `about` passes along a link, from an item that has the pages
 // `earlier`. It stays behind only if it's known to be about some other part of that item.
 fn carries(link: Link, earlier: Pages?, about: Pages?) -> Bool {
   link.pages is none or not pages.overlap(about, earlier) or pages.overlap(about, link.pages)
+}
+
+// Returns those of an item's descriptions that pass along a link from it.
+fn carried(
+  state: State,
+  edit names: Renamings,
+  id: Str,
+  link: Link,
+  descriptions: [Text],
+) -> List<Text> {
+  item_pages = state.item_pages(id)
+  descriptions.filter(each => carries(link, item_pages, names.pages_on(state, id, each)))
 }
 
 // Whether these links from an item leave none of its pages unaccounted for.
@@ -138,13 +159,12 @@ fn may_share_pages(version: Item, heir: Item) -> Bool {
 
 // Returns what the item `earlier` passes to `heir` along a link. That includes the restrictions of
 // its other later versions, such as an extract that staff have restricted since it was made.
-pub fn bequest(state: State, earlier: Str, link: Link, heir: Item) -> Local {
+pub fn bequest(state: State, edit names: Renamings, earlier: Str, link: Link, heir: Item) -> Local {
   claim state.locals.row(earlier) is some(source)
     and every label in source.restrictions { result.restrictions.has(label) }
 
   var local = state.local(earlier)
-  earlier_pages = state.item(earlier).entry.pages
-  local.descriptions.retain(id => carries(link, earlier_pages, state.description(id).pages))
+  local.descriptions = carried(state, edit names, earlier, link, local.descriptions)
 
   // A volume may have thousands of parts, and their links say which are about other pages.
   versions = reachable(earlier, id => {
@@ -204,7 +224,8 @@ pub spec fn new_links_inherit(before: State, after: State) -> Bool {
   }
 }
 
-// Gives an item, and each of its later versions, what an earlier item has passed on.
+// Gives an item, and each of its later versions, the restrictions and places that an earlier item
+// has passed on. Its descriptions are for `add_descriptions`.
 pub fn hand_down(edit state: State, id: Str, bequest: Local) {
   claim has_restrictions(state, id, bequest.restrictions)
   claim loosens_nothing(old state, state)
@@ -216,19 +237,24 @@ pub fn hand_down(edit state: State, id: Str, bequest: Local) {
     order = order_among_parts(each, state.item(each).entry.pages)
     state.edit_local(each, local => local.inherit(without_wording, "{own_order}{order}"))
   }
-
-  for description in bequest.descriptions { add_description(edit state, id, description) }
 }
 
-// Adds a description to an item, and to those of its later versions that it's about.
-pub fn add_description(edit state: State, id: Str, description: Str) {
+// Adds descriptions to an item, and each to those of its later versions that it's about.
+pub fn add_descriptions(edit state: State, id: Str, descriptions: [Text]) {
   claim loosens_nothing(old state, state)
 
-  about = state.description(description).pages
-  holders = reachable(id, earlier => {
-    earlier_pages = state.item(earlier).entry.pages
-    continued_along(state, earlier, link => carries(link, earlier_pages, about))
-  })
+  // The earliest item goes first, since what pages are called on one depends on those before it.
+  var names = Renamings(), arriving = SortedMap<Text, Set<Text>>()
+  _ = arriving.put(id, Set.of(descriptions))
+  while arriving.pop_first() is some(next) {
+    added = next.value.keys()
+    state.edit_local(next.key, local => {
+      for each in added { local.describe(each) }
+    })
 
-  for each in holders { state.edit_local(each, local => local.describe(description)) }
+    for ((_, later), link) in state.links.all().under(next.key).to_list() {
+      passed = carried(state, edit names, next.key, link, added)
+      if not passed.is_empty() { arriving.get_or_insert(later, Set()).extend(passed) }
+    }
+  }
 }

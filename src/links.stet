@@ -7,6 +7,7 @@ import server/verbs { Verbs }
 import ./candidates
 import ./items
 import ./lineage { Replacing }
+import ./renamings { Renamings }
 import ./state { Item, Stamp, State, database }
 
 pub fn add_routes(edit router: http.Router<Text>) {
@@ -27,7 +28,15 @@ fn require_settled(state: State, id: Str) {
   }
 }
 
-fn link(edit state: State, tx: Tx, earlier: Str, id: Str, replacing: Replacing) {
+// Returns the descriptions that the earlier item passes on, for the caller to add.
+fn link(
+  edit state: State,
+  tx: Tx,
+  edit names: Renamings,
+  earlier: Str,
+  id: Str,
+  replacing: Replacing,
+) -> List<Text> {
   claim lineage.loosens_nothing(old state, state)
   claim if succeeds { lineage.new_links_inherit(old state, state) }
 
@@ -46,10 +55,11 @@ fn link(edit state: State, tx: Tx, earlier: Str, id: Str, replacing: Replacing) 
   }
 
   new = lineage.new_link(earlier_item.entry.pages, item.entry.pages, replacing, Stamp(tx))
-  bequest = lineage.bequest(state, earlier, new, item)
+  bequest = lineage.bequest(state, edit names, earlier, new, item)
   state.links.insert((earlier, id), new)
   lineage.hand_down(edit state, id, bequest)
   lineage.update_status(edit state, earlier)
+  bequest.descriptions
 }
 
 fn close_question(edit state: State, tx: Tx, id: Str) {
@@ -68,12 +78,15 @@ pub fn decide(edit state: State, tx: Tx, id: Str, decision: Match) {
     fail error.conflict("There's no open question about this item.", code: "no_question")
   }
 
+  var names = Renamings(), inherited = Set<Text>()
   for earlier in decision.earlier {
     invariant lineage.loosens_nothing(old state, state)
     invariant lineage.new_links_inherit(old state, state)
 
-    link(edit state, tx, earlier, id, decision.replacing)
+    inherited.extend(link(edit state, tx, edit names, earlier, id, decision.replacing))
   }
+
+  lineage.add_descriptions(edit state, id, inherited.keys())
 }
 
 // What the later item has inherited stays with it, for staff to remove or lift.

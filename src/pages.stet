@@ -8,6 +8,10 @@ pub type Page = Int where 1 <= it <= 1_000_000
 pub data Pages { volume: Name, first: Page, last: Page } where first <= last
 pub Pages is Json
 
+pub fn in_one_volume(a: Pages?, b: Pages?) -> Bool {
+  a is some(x) and b is some(y) and words.is_same_reference(x.volume, y.volume)
+}
+
 // Whether the two are known to have a page in common.
 pub fn overlap(a: Pages?, b: Pages?) -> Bool {
   a is some(x)

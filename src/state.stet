@@ -71,8 +71,9 @@ pub ItemIndexes is store.Indexes<Text, Item> {
 
 // Says that a later item continues an earlier one. `pages` are the later item's, if they line up
 // with the earlier one's, and otherwise the link is about all of the earlier item. An extract,
-// which leaves the earlier item as it is, has `replaces` false.
-pub data Link { pages: Pages?, replaces: Bool, made: Stamp }
+// which leaves the earlier item as it is, has `replaces` false. `wholly` says that staff
+// matched them without regard to page numbers, so equal ranges don't make it a renaming.
+pub data Link { pages: Pages?, replaces: Bool, made: Stamp, wholly: Bool = false }
 pub data LinkIndexes { later: store.Index<Text> }
 
 pub LinkIndexes is store.Indexes<(Text, Text), Link> {
@@ -96,7 +97,8 @@ pub DeliveryIndexes is store.Indexes<Text, Delivery> {
 pub type DescriptionKind = title | name | note
 
 // One piece of the community's wording. It's never edited: rewording saves another, whose `rewords`
-// is this one's id. `corrects` quotes the archive's words, if it puts them right.
+// is this one's id. `corrects` quotes the archive's words, if it puts them right. `pages` are as
+// they were written, so ask `Renamings` what they're called on an item.
 pub data Description {
   kind: DescriptionKind,
   text: Prose,
@@ -202,6 +204,10 @@ pub fn State.local(self, id: Str) -> Local { @locals.get(id) else panic("each it
 
 pub fn State.status(self, id: Str) -> Status {
   @items.read(id, item => item.status) else panic("no item is ever removed")
+}
+
+pub fn State.item_pages(self, id: Str) -> Pages? {
+  @items.read(id, item => item.entry.pages) else panic("no item is ever removed")
 }
 
 pub fn State.description(self, id: Str) -> Description {
