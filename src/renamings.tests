@@ -3,6 +3,7 @@ import json
 import server/scenarios { Reply }
 import ./descriptions { PageRange, Wording }
 import ./office { Office, created, open_office, paged, with_server }
+import ./pages { Page }
 import ./state { Entry }
 
 data Register { desk: Office, id: Text, kwel: Text }
@@ -157,5 +158,51 @@ test "where the name and the range both differ, descriptions keep their old page
     expect desk.link(part, [id]).status() == 200
     expect desk.wording(part) == "Siyam,Kwel,Our baptisms"
     expect pages_at(desk.item(part), 1) == "Vol 7 142-142"
+  })
+}
+
+fn Office.reword(self, id: Str, description: Str, text: Str, page: Page) -> Text {
+  wording = Wording { kind: :name, text, pages: PageRange { first: page, last: page } }
+  reply = @staff.put("/items/{id}/descriptions/{description}", json.encode(wording))
+  expect reply.status() == 200
+  reply.text_at("id")
+}
+
+test "a name that's reworded on the whole volume follows its new page" with scenarios {
+  with_server(() => {
+    Register { desk, id, kwel } = open_register()
+    volume = each("Box 12", "Vol 7")
+    if volume == "Box 12" { _ = desk.rename() }
+    parts = desk.split(volume)
+    respelled = desk.reword(id, kwel, "Kw'el", 142)
+    expect desk.wording(parts[0]) == "Siyam,Our baptisms"
+    expect desk.wording(parts[1]) == "Kw'el,Our baptisms"
+
+    _ = desk.reword(id, respelled, "Kw'el", 42)
+    expect desk.wording(id) == "Siyam,Kw'el,Our baptisms"
+    expect desk.wording(parts[0]) == "Siyam,Our baptisms,Kw'el"
+    expect desk.wording(parts[1]) == "Our baptisms"
+    expect pages_at(desk.item(parts[0]), 2) == "{volume} 42-42"
+  })
+}
+
+test "a stray name stays until staff remove it, and isn't given new wording" with scenarios {
+  with_server(() => {
+    // A match that's put right after the split leaves "Kwel" on the first part.
+    Register { desk, id, kwel } = open_register()
+    renamed = desk.rename_unmatched()
+    expect desk.link(renamed, [id], "wholly").status() == 200
+    parts = desk.split()
+    expect desk.staff.delete("/items/{renamed}/continues/{id}").status() == 204
+    expect desk.link(renamed, [id]).status() == 200
+
+    rescanned = desk.deliver("matched", [paged("N/7a", "e", 1, 100, "Box 12")])[0]
+    expect pages_at(desk.item(rescanned), 1) == "Box 12 142-142"
+    _ = desk.reword(id, kwel, "Kw'el", 142)
+    expect desk.wording(parts[1]) == "Siyam,Kw'el,Our baptisms"
+    expect desk.wording(rescanned) == "Siyam,Kwel,Our baptisms"
+
+    expect desk.staff.delete("/items/{rescanned}/descriptions/{kwel}").status() == 204
+    expect desk.wording(rescanned) == "Siyam,Our baptisms"
   })
 }
