@@ -17,12 +17,13 @@ import ./state { Archive, Choice, Scan, State, staff_role }
 type Volume = red | green | blue
 type Matcher = delivery | staff | staff_as_extract | staff_later
 
-// A u8 picks an item, or one of its pages.
+// A u8 picks an item, or one of its pages or descriptions.
 type Step =
   | rename(u8, Volume, Matcher)
   | split(u8, u8, Matcher)
   | join(u8, Matcher)
   | describe(u8, (u8, u8)?)
+  | reword(u8, u8, (u8, u8)?)
   | add_missed_match
 
 type History = List<Step> where it.size <= 30
@@ -50,6 +51,12 @@ fn give(edit parts: List<Part>, at: Int, note: Note) {
   if not parts[at].has_any_page_of(note) { return }
   parts[at].notes.push_unique(note)
   for later in copy parts[at].later { give(edit parts, later, note) }
+}
+
+fn take_back(edit parts: List<Part>, at: Int, note: Note) {
+  if not parts[at].has_any_page_of(note) { return }
+  parts[at].notes.retain(each => each != note)
+  for later in copy parts[at].later { take_back(edit parts, later, note) }
 }
 
 fn connect(edit parts: List<Part>, earlier: Int, later: Int) {
@@ -154,6 +161,15 @@ fn Book.take_step(edit self, edit tx: Tx, step: Step) {
       at = pick % @parts.size
       wording = @parts[at].wording(ends)
       id = descriptions.describe(edit @state, edit tx, @parts[at].id, wording)
+      give(edit @parts, at, Note { id, about: wording.pages })
+    }
+    :reword(pick, which, ends) => {
+      at = pick % @parts.size
+      part = copy @parts[at]
+      if part.notes.is_empty() { return }
+      (note, wording) = (part.notes[which % part.notes.size], part.wording(ends))
+      id = descriptions.reword(edit @state, edit tx, part.id, note.id, wording)
+      take_back(edit @parts, at, note)
       give(edit @parts, at, Note { id, about: wording.pages })
     }
     :add_missed_match => {
