@@ -74,12 +74,7 @@ fn require_description(state: State, id: Str, description: Str) {
 pub fn reword(edit state: State, edit tx: Tx, id: Str, description: Str, wording: Wording) -> Text {
   require_description(state, id, description)
   reworded = save(edit state, edit tx, id, wording, description)
-  lineage.edit_with_later_versions(
-    edit state,
-    id,
-    (local, _) => local.reword(description, reworded),
-  )
-  lineage.add_descriptions(edit state, id, [reworded])  // It may be about other pages now.
+  lineage.reword(edit state, id, description, reworded)
   reworded
 }
 

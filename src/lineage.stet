@@ -258,3 +258,24 @@ pub fn add_descriptions(edit state: State, id: Str, descriptions: [Text]) {
     }
   }
 }
+
+// Rewords a description on an item and its later versions. The two wordings may be about different
+// pages, so a part may lose the one or gain the other. A part that neither is about is left alone,
+// even if it holds a stray copy of the earlier one.
+pub fn reword(edit state: State, id: Str, earlier: Str, later: Str) {
+  var names = Renamings()
+  was_about = Set.of(reachable(id, each => {
+    continued_along(
+      state,
+      each,
+      link => carried(state, edit names, each, link, [earlier]).has(earlier),
+    )
+  }))
+
+  add_descriptions(edit state, id, [later])
+  for each in with_later_versions(state, id) {
+    state.edit_local(each, local => {
+      if was_about.has(each) or local.descriptions.has(later) { local.reword(earlier, later) }
+    })
+  }
+}

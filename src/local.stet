@@ -29,9 +29,11 @@ pub fn Local.lift(edit self, label: Name) -> Bool {
 
 pub fn Local.describe(edit self, description: Str) { @descriptions.push_unique(description) }
 
-// Does nothing unless the item has the earlier wording.
+// Removes the earlier wording. If the item has been given the later one, that takes its place.
 pub fn Local.reword(edit self, earlier: Str, later: Str) {
-  if @descriptions.find(earlier) is some(at) { @descriptions[at] = later }
+  at = @descriptions.find(earlier) else return
+  if @descriptions.find(later) is some(added) { @descriptions.swap(at, added) }
+  @descriptions.retain(each => each != earlier)
 }
 
 pub fn Local.is_in(self, collection: Str) -> Bool {
