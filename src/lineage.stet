@@ -107,7 +107,9 @@ fn carried(
   descriptions: [Text],
 ) -> List<Text> {
   item_pages = state.item_pages(id)
-  descriptions.filter(each => carries(link, item_pages, names.pages_on(state, id, each)))
+  descriptions.filter(
+    each => carries(link, item_pages, names.pages_on(state, id, item_pages, each))
+  )
 }
 
 // Whether these links from an item leave none of its pages unaccounted for.
@@ -137,6 +139,25 @@ pub proof fn no_wording_is_stranded(whole: Pages, links: [Link], about: Pages?) 
     prove any each in parts { each.first <= page <= each.last }
     prove any link in links { link.pages is some(each) and each.first <= page <= each.last }
   }
+}
+
+// Once a volume has been renamed, a description of its pages goes to just the parts that have any
+// of them. It's about the renamed item's pages in turn, so the same holds after another renaming.
+pub proof fn follows_a_renaming(
+  whole: Pages,
+  renamed: Pages,
+  part: Pages,
+  about: Pages,
+  replacing: Replacing,
+  made: Stamp,
+) {
+  require renamed.first == whole.first and renamed.last == whole.last and replacing is not :wholly
+  require pages.overlap(about, whole) and pages.overlap(part, renamed)
+
+  spec now = renamings.across(new_link(whole, renamed, replacing, made), whole, renamed, about)
+  claim now.volume == renamed.volume and pages.overlap(now, renamed)
+  claim carries(new_link(renamed, part, :by_pages, made), renamed, now)
+    == (about.first <= part.last and part.first <= about.last)
 }
 
 // Call this after changing the links from an item.

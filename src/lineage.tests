@@ -1,5 +1,5 @@
-// Runs random histories of one small volume, and looks after each step for the harms that NOTES.md
-// rules out. It doesn't say how anything should be matched.
+// Runs random histories of one small volume, under two names, and looks after each step for the
+// harms that NOTES.md rules out. It doesn't say how anything should be matched.
 import server/attachments
 import server/saved_state { Tx }
 import ./candidates
@@ -14,7 +14,15 @@ import ./state { Archive, Collection, Entry, Scan, staff_role }
 
 type Few = Int where 0 <= it <= 3
 type SmallPage = Int where 1 <= it <= 6
-data Line { reference: Few, former: Few?, scan: Few, pages: (SmallPage, SmallPage)?, label: Few? }
+
+data Line {
+  reference: Few,
+  former: Few?,
+  scan: Few,
+  pages: (SmallPage, SmallPage)?,
+  label: Few?,
+  is_renamed: Bool,
+}
 
 // A u8 picks one of the items so far.
 type Step =
@@ -30,7 +38,10 @@ type History = List<Step> where it.size <= 40
 fn Line.to_entry(self) -> Entry {
   var made = entry("{@reference}", "{@scan}")
   if @former is some(n) { made.former_references.push("{n}") }
-  if @pages is some((a, b)) { made.pages = span(min(a, b), max(a, b)) }
+  if @pages is some((a, b)) {
+    made.pages = span(min(a, b), max(a, b), if @is_renamed { "Box 2" } else { "Vol 1" })
+  }
+
   if @label is some(n) { made.restrictions.push("label {n}") }
   made
 }

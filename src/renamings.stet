@@ -43,16 +43,24 @@ pub type Renamings {
 pub fn Renamings.new() -> Renamings { Renamings {} }
 
 // Returns the pages of one of an item's descriptions, by the name that they have on that item.
-pub fn Renamings.pages_on(edit self, state: State, id: Str, description: Str) -> Pages? {
+// `own` is the item's pages.
+pub fn Renamings.pages_on(
+  edit self,
+  state: State,
+  id: Str,
+  own: Pages?,
+  description: Str,
+) -> Pages? {
   written = try state.description(description).pages
-  if pages.in_one_volume(written, state.item_pages(id)) { return written }
+  if pages.in_one_volume(written, own) { return written }
   if not @known.has(id) { @work_out(state, id) }
   @known[id].get(description) else written
 }
 
 // Returns a description as an item shows it.
 pub fn Renamings.description_on(edit self, state: State, id: Str, description: Str) -> Description {
-  Description { ..state.description(description), pages: @pages_on(state, id, description) }
+  about = @pages_on(state, id, state.item_pages(id), description)
+  Description { ..state.description(description), pages: about }
 }
 
 fn Renamings.work_out(edit self, state: State, id: Str) {

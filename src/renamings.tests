@@ -206,3 +206,54 @@ test "a stray name stays until staff remove it, and isn't given new wording" wit
     expect desk.wording(rescanned) == "Siyam,Our baptisms"
   })
 }
+
+test "a renaming gives no new name to pages that aren't known to be the item's" with scenarios {
+  with_server(() => {
+    Register { desk, id, kwel: _ } = open_register()
+    _ = desk.rename()
+    _ = desk.split()
+    loose = desk.deliver("new", [paged("Loose", "d", 1, 20, "Loose leaves")])[0]
+    _ = desk.describe(loose, "Other", 10)
+    bound = desk.deliver("matched", [paged("Bound", "e", 1, 200, "Box 12")])[0]
+
+    // The link to the first version says nothing about pages, but those through its parts do.
+    expect desk.link(bound, [loose, id], "wholly").status() == 200
+
+    _ = desk.deliver("matched", [paged("M/7", "e", 1, 200, "Shelf 3")])
+    halves = [paged("M/7a", "f", 1, 100, "Shelf 3"), paged("M/7b", "f", 101, 200, "Shelf 3")]
+    ids = desk.deliver("matched", halves)
+    expect desk.wording(ids[0]) == "Siyam,Our baptisms,Other"
+    expect desk.wording(ids[1]) == "Our baptisms,Kwel,Other"
+    expect pages_at(desk.item(ids[1]), 1) == "Shelf 3 142-142"
+    expect pages_at(desk.item(ids[1]), 2) == "Loose leaves 10-10"
+  })
+}
+
+test "two volumes that swap names keep their own descriptions" with scenarios {
+  with_server(() => {
+    desk = open_register().desk
+    other = desk.deliver("new", [paged("RG10/8", "d", 201, 400, "Vol 8")])[0]
+    _ = desk.describe(other, "Other", 300)
+    swapped = [paged("N/7", "a", 1, 200, "Vol 8"), paged("N/8", "d", 201, 400, "Vol 7")]
+    ids = desk.deliver("matched", swapped)
+    expect pages_at(desk.item(ids[1]), 0) == "Vol 7 300-300"
+
+    parts = desk.split("VOL 8")
+    desk.expect_divided(parts)
+    expect pages_at(desk.item(parts[1]), 0) == "VOL 8 142-142"
+  })
+}
+
+test "a draft keeps its volume name, and undoing a renaming brings back the old one"
+    with scenarios {
+  with_server(() => {
+    Register { desk, id, kwel } = open_register()
+    renamed = desk.rename()
+    draft = created(desk.choose(renamed, kwel, ["family"]))
+    expect desk.staff.get("/descriptions/{kwel}").text_at("pages.volume") == "Vol 7"
+
+    expect desk.staff.delete("/items/{renamed}/continues/{id}").status() == 204
+    expect pages_at(desk.item(renamed), 1) == "Vol 7 142-142"
+    expect desk.send_list(draft).text_at("corrections.0.pages.volume") == "Box 12"
+  })
+}

@@ -64,6 +64,14 @@ def parts(prefix, scan_of, volume="Vol 1", **more):
     return [entry(f"{prefix}/{n}", scan_of(n), 10 * n + 1, 10 * n + 10, volume, **more) for n in range(MOST)]
 
 
+def add_names(item):
+    names = []
+    for n in range(MOST):
+        wording = {"kind": "name", "text": f"Name {n}", "pages": {"first": 10 * n + 1, "last": 10 * n + 1}}
+        names.append(call("POST", f"/items/{item}/descriptions", wording)["id"])
+    return names
+
+
 server = start()
 try:
     headers["Authorization"] = "Bearer " + call("POST", "/login", ADMIN)["token"]
@@ -76,10 +84,7 @@ try:
 
     [volume] = deliver("a volume", "new", [entry("V", whole, 1, 10 * MOST, restrictions=["medical"])])
     call("PUT", f"/items/{volume}/places/{fishing}", {"position": 1})
-    names = []
-    for n in range(MOST):
-        wording = {"kind": "name", "text": f"Name {n}", "pages": {"first": 10 * n + 1, "last": 10 * n + 1}}
-        names.append(call("POST", f"/items/{volume}/descriptions", wording)["id"])
+    names = add_names(volume)
 
     # The worst case for matching is when every item shares one file.
     deliver("split within its file", "matched", parts("A", lambda n: whole))
@@ -125,6 +130,27 @@ try:
         numbers = range(half * MOST + 1, (half + 1) * MOST + 1)
         halves = [entry(f"L/{n}", upload(b"page %d" % n), n, n, "Vol 4") for n in numbers]
         deliver("half of it, by the page", "matched", halves)
+
+    # A volume is renamed before it's split. Once its parts have been renamed, joined and split again,
+    # each has thousands of earlier versions that its description might have come by.
+    [register] = deliver("a register", "new", [entry("R", upload(b"register"), 1, 10 * MOST, "Vol 5")])
+    call("PUT", f"/items/{register}/places/{fishing}", {"position": 0})
+    names = add_names(register)
+    deliver("renamed whole", "matched", [entry("S", upload(b"register"), 1, 10 * MOST, "Box 5")])
+    leaves = [upload(b"leaf %d" % n) for n in range(2 * MOST)]
+    deliver("split under its new name", "matched", parts("T", lambda n: leaves[n], "Box 5"))
+    deliver("each part renamed", "matched", parts("U", lambda n: leaves[n], "Box 6"))
+    deliver("joined", "matched", [entry("X", upload(b"joined"), 1, 10 * MOST, "Box 6")])
+    items = deliver("split again", "matched", parts("Y", lambda n: leaves[MOST + n], "Box 6"))
+
+    wording = {"kind": "name", "text": "Moved", "pages": {"first": 2, "last": 2}}
+    names[0] = call("PUT", f"/items/{register}/descriptions/{names[0]}", wording)["id"]
+    choices = [{"item": item, "description": name} for item, name in zip(items, names)]
+    drafted = call("POST", f"/archives/{archive}/lists", {"choices": choices})["corrections"]
+    assert {each["pages"]["volume"] for each in drafted} == {"Box 6"}
+    for path in [f"/collections/{fishing}/items?limit=200", f"/archives/{archive}/items?limit=200&reference=Y/"]:
+        for record in call("GET", path)["results"]:
+            assert [each["pages"]["volume"] for each in record["descriptions"]] == ["Box 6"]
 finally:
     server.kill()
     server.wait()
