@@ -122,6 +122,9 @@ These are proved of the functions that decide them. That the routes call those i
 - Inheriting keeps all of an item's own descriptions and places, and adds each description and
   collection that's passed on. If links are enough to replace an item, each of its descriptions
   qualifies to go along at least one of them.
+- Across one renaming, a description of the item's pages keeps its page numbers and takes the new
+  volume name, and then qualifies for just the parts that have any of those pages. A match never moves
+  pages to another volume if it's made with `wholly`, or they aren't known to be the earlier item's.
 - Within one archive, an earlier item with overlapping pages or the same reference always counts as
   evidence. Having the same reference is never enough for a sure match.
 
@@ -129,10 +132,13 @@ These are proved of the functions that decide them. That the routes call those i
 
 - Finding the candidates, and choosing among them. The search is compared with a plain one, and random
   histories are checked for lost wording, lost places and loosened restrictions.
+- Following a description through an item's whole history, and showing its pages under the item's
+  volume name. Random renamings, splits, joins and rewordings are compared with a model that ignores
+  volume names.
 - That staff's later work reaches an item's later versions, that those versions' restrictions guard
   the earlier item, and that a collection keeps its order.
 - That a list's text is the chosen descriptions', that each role gets only its own routes, and that
   archives and readers can't detect what's hidden from them.
 - Crashes, disk faults and simultaneous requests, in simulation.
-- The largest deliveries and lists, in test/largest.py. A delivery of 1,000 entries takes about a
-  second at most there.
+- The largest deliveries and lists, in test/largest.py. A delivery of 1,000 entries takes about two
+  seconds at most there.

@@ -20,8 +20,9 @@ fn is_renaming(link: Link, earlier: Pages?, later: Pages?) -> Bool {
 pub fn across(link: Link, earlier: Pages?, later: Pages?, about: Pages) -> Pages {
   claim result.first == about.first and result.last == about.last
 
-  // Pages that aren't known to be the earlier item's are never given another name.
-  claim if link.wholly or not pages.overlap(about, earlier) { result == about }
+  // Pages that aren't known to be the earlier item's stay in their volume. Only its capitals may
+  // change.
+  claim if link.wholly or not pages.overlap(about, earlier) { pages.in_one_volume(result, about) }
 
   whole = later else return about
   is_renamed = is_renaming(link, earlier, later) and pages.overlap(about, earlier)
