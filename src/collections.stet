@@ -64,6 +64,8 @@ fn change(staff: Staff<Text>, request: Request, id: Str, new: NewCollection) -> 
 
 // Puts an item in a collection, or moves it within that. It goes after any others at its position.
 pub fn place(edit state: State, edit tx: Tx, id: Str, collection: Str, position: Int) {
+  claim lineage.loosens_nothing(old state, state)
+
   items.require_exists(state, id)
   _ = error.found(state.collections.get(collection))
   tiebreak = tx.new_id()
@@ -73,6 +75,8 @@ pub fn place(edit state: State, edit tx: Tx, id: Str, collection: Str, position:
 }
 
 pub fn take_out(edit state: State, id: Str, collection: Str) {
+  claim lineage.loosens_nothing(old state, state)
+
   if not error.found(state.locals.get(id)).is_in(collection) { fail error.not_found() }
   lineage.edit_with_later_versions(edit state, id, (local, _) => local.take_out(collection))
 }

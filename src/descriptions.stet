@@ -79,6 +79,8 @@ pub fn reword(edit state: State, edit tx: Tx, id: Str, description: Str, wording
 }
 
 pub fn remove(edit state: State, id: Str, description: Str) {
+  claim lineage.loosens_nothing(old state, state)
+
   require_description(state, id, description)
   lineage.edit_with_later_versions(
     edit state,

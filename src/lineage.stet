@@ -284,6 +284,8 @@ pub fn add_descriptions(edit state: State, id: Str, descriptions: [Text]) {
 // pages, so a part may lose the one or gain the other. A part that neither is about is left alone,
 // even if it holds a stray copy of the earlier one.
 pub fn reword(edit state: State, id: Str, earlier: Str, later: Str) {
+  claim loosens_nothing(old state, state)
+
   var names = Renamings()
   was_about = Set.of(reachable(id, each => {
     continued_along(

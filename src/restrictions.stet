@@ -15,6 +15,8 @@ pub fn add_routes(edit router: http.Router<Text>) {
 }
 
 pub fn restrict(edit state: State, id: Str, label: Name) {
+  claim lineage.loosens_nothing(old state, state)
+
   items.require_exists(state, id)
   lineage.edit_with_later_versions(edit state, id, (local, _) => local.restrict([label]))
 }

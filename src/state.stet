@@ -222,6 +222,21 @@ pub fn State.edit_local(edit self, id: Str, change: fn(edit Local)) {
 pub const staff_role = 1
 pub const admin_role = 2
 
+// Whether a change records that this user lifted this restriction from this item.
+fn has_new_lift(before: State, after: State, id: Str, label: Name, user: Str) -> Bool {
+  claim result == any key: (Text, Text) {
+    key.0 == id
+      and before.lifts.row(key) is none
+      and after.lifts.row(key) is some(lift)
+      and lift.restriction == label
+      and lift.lifted.by == user
+  }
+
+  after.lifts.all().under(id).to_list().any(((key, lift)) => {
+    not before.lifts.has(key) and lift.restriction == label and lift.lifted.by == user
+  })
+}
+
 pub State is saved_state.Stored {
   keeps_members = true
   keeps_files = true
@@ -285,8 +300,9 @@ pub State is saved_state.Stored {
       and locals.all_changes(before.locals, (id, old_local, new_local) => {
         was = old_local else return true
         now = new_local else return false
-        was.restrictions.all(label => now.restrictions.has(label))
-          or lifts.count_under(id) > before.lifts.count_under(id)
+        was.restrictions.all(label => {
+          now.restrictions.has(label) or has_new_lift(before, after, id, label, tx.user_id)
+        })
       })
 
     kept_lifted_openly =

@@ -20,7 +20,8 @@ fn sample() -> State {
 
   entry = Entry { reference: "A", title: "Letter", scan: "0".repeat(64) }
   state.items.insert("a", Item { archive: "mission", delivery: "first", entry, status: :waiting })
-  state.locals.insert("a", Local { restrictions: ["ceremony"] })
+  state.locals.insert("a", Local { restrictions: ["ceremony", "family"] })
+  state.lifts.insert(("a", "1"), sample_lift("family"))  // It has been restricted again since.
   state.descriptions.insert("d", Description {
     kind: :name,
     text: "Siyam",
@@ -42,6 +43,10 @@ fn sample() -> State {
 }
 
 fn sample_stamp() -> Stamp { Stamp { by: "sam", at: Moment.epoch() } }
+
+fn sample_lift(restriction: Name) -> Lift {
+  Lift { restriction, reason: "Asked", lifted: sample_stamp() }
+}
 
 fn sample_delivery() -> Delivery {
   Delivery { archive: "mission", label: "Box", entered: sample_stamp(), receipts: [] }
@@ -68,10 +73,10 @@ test "what was delivered is kept as it came" {
 }
 
 test "a delivery changes nothing that the office has kept about an item" {
-  expect broken_rule(state => state.edit_local("a", local => local.restrict(["family"]))) is none
+  expect broken_rule(state => state.edit_local("a", local => local.restrict(["medical"]))) is none
   expect broken_rule(state => {
     state.deliveries.insert("second", sample_delivery())
-    state.edit_local("a", local => local.restrict(["family"]))
+    state.edit_local("a", local => local.restrict(["medical"]))
   }) == "a delivery changes nothing that the office has kept about an item"
 }
 
@@ -79,14 +84,27 @@ test "a restriction ends only by a lift that's kept" {
   rule = "a restriction ends only by a lift that's kept"
   expect broken_rule(state => state.locals.put("a", Local {})) == rule
   expect broken_rule(state => state.locals.remove("a")) == rule
-  expect broken_rule(state => {
-    state.locals.put("a", Local {})
-    state.lifts.insert(("a", "1"), Lift {
-      restriction: "ceremony",
-      reason: "Asked",
-      lifted: sample_stamp(),
-    })
-  }) is none
+  expect broken_rule(state => state.lifts.remove(("a", "1"))) == rule
+}
+
+// Leaves item "a" with just the restrictions `left`, and records a lift for the item `id`.
+fn broken_by_lift(id: Str, lift: Lift, left: List<Name>) -> Text? {
+  broken_rule(state => {
+    state.locals.put("a", Local { ..state.local("a"), restrictions: left })
+    state.lifts.insert((id, "2"), lift)
+  })
+}
+
+test "a lift ends only the restriction that it names, and says who made it" {
+  rule = "a restriction ends only by a lift that's kept"
+  lift = sample_lift("ceremony")
+  expect broken_by_lift("a", lift, ["family"]) is none
+  expect broken_by_lift("a", lift, []) == rule
+  expect broken_by_lift("a", lift, ["ceremony"]) == rule
+  expect broken_by_lift("b", lift, ["family"]) == rule
+  expect broken_by_lift("a", Lift { ..lift, lifted: Stamp { ..lift.lifted, by: "kit" } }, [
+    "family",
+  ]) == rule
 }
 
 test "the community's wording is never overwritten" {
