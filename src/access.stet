@@ -41,12 +41,24 @@ pub fn viewer_for(state: State, caller: SignedIn<Text>) -> Viewer {
 // A volume that's only partly replaced still holds its parts' pages, so their restrictions count
 // too.
 fn Viewer.is_cleared_for(self, state: State, id: Str) -> Bool {
+  claim result == lineage.are_all_named(state, id, @clearances)
+
   lineage.restrictions_in_force(state, id).all(label => @clearances.has(label))
+}
+
+// What a reader with these clearances may see.
+pub spec fn is_open_to(state: State, id: Str, clearances: [Name]) -> Bool {
+  state.items.row(id)?.status == :current
+    and state.locals.row(id) is some(local)
+    and local.places.size > 0
+    and lineage.are_all_named(state, id, clearances)
 }
 
 // An item that was wrongly taken for new has none of its restrictions. It has no place either, so
 // readers see nothing until staff have placed it, or an item that it continues.
 pub fn Viewer.may_read(self, state: State, id: Str) -> Bool {
+  claim result
+    == if @is_staff { state.items.row(id) is not none } else { is_open_to(state, id, @clearances) }
   claim if result and not @is_staff {
     state.items.row(id)?.status == :current
       and state.locals.row(id) is some(local)
@@ -68,11 +80,24 @@ pub fn Viewer.require_readable(self, state: State, id: Str) {
 // Several items can share one file, as when a volume is split by page numbers alone. The file shows
 // them all, so the viewer has to be cleared for them all.
 pub fn Viewer.scan(self, state: State, id: Str) -> Scan {
+  claim if succeeds {
+    state.items.row(id) is some(item) and identical(state.scans.row(item.entry.scan), some(result))
+  }
+
+  claim if not @is_staff {
+    succeeds
+      == (is_open_to(state, id, @clearances) and every other: Text {
+        if state.items.row(other)?.entry.scan == state.items.row(id)?.entry.scan {
+          lineage.are_all_named(state, other, @clearances)
+        }
+      })
+  }
+
   claim if succeeds and not @is_staff {
     every other: Text {
       if state.items.row(other) is some(item)
           and item.status is not :replaced
-          and item.entry.scan == state.item(id).entry.scan
+          and item.entry.scan == state.items.row(id)?.entry.scan
           and state.locals.row(other) is some(local) {
         every label in local.restrictions { @clearances.has(label) }
       }

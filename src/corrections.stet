@@ -21,7 +21,17 @@ pub fn add_routes(edit router: http.Router<Text>) {
 
 type Refusal = unknown_item | other_archive | not_current | unknown_description | restricted
 
+pub spec fn may_share(state: State, archive: Str, choice: Choice) -> Bool {
+  state.items.row(choice.item) is some(item)
+    and item.archive == archive
+    and item.status is :current
+    and state.locals.row(choice.item) is some(local)
+    and local.descriptions.has(choice.description)
+    and lineage.are_all_named(state, choice.item, choice.despite)
+}
+
 fn refusal(state: State, archive: Str, choice: Choice) -> Refusal? {
+  claim (result is none) == may_share(state, archive, choice)
   claim if result is none {
     state.items.row(choice.item)?.archive == archive
       and state.locals.row(choice.item) is some(local)
@@ -44,6 +54,8 @@ fn refusal(state: State, archive: Str, choice: Choice) -> Refusal? {
 }
 
 fn check_choices(state: State, archive: Str, choices: [Choice]) {
+  claim succeeds == every choice in choices { may_share(state, archive, choice) }
+
   for index, choice in choices {
     if refusal(state, archive, choice) is some(reason) {
       fail error.conflict("choices[{index}] can't be shared: {reason}.", code: "{reason}")

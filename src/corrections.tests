@@ -1,5 +1,5 @@
 import server/scenarios
-import ./office { Office, add_archive, created, entry, open_office, with_server }
+import ./office { Office, add_archive, created, entry, open_office, paged, with_server }
 
 test "a list holds just what was chosen, and is sent once" with scenarios {
   with_server(() => {
@@ -44,6 +44,21 @@ test "a restricted item's correction is shared only by naming each restriction" 
     desk.restrict(id, "family")
     expect desk.send_list(list).text_at("error") == "restricted"
     expect desk.send_list(created(desk.choose(id, name, ["family", "ceremony"]))).status() == 200
+  })
+}
+
+test "a volume's correction is shared only by naming its parts' restrictions too" with scenarios {
+  with_server(() => {
+    desk = open_office()
+    volume = desk.deliver("new", [paged("V", "a", 1, 9)])[0]
+    name = desk.describe(volume, "Siyam", 2)
+    list = created(desk.choose(volume, name))
+    _ = desk.deliver("matched", [paged("V/1", "b", 1, 4)])
+    rescanned = desk.deliver("matched", [paged("V/1", "c", 1, 4)])[0]
+    desk.restrict(rescanned, "ceremony")
+    expect desk.choose(volume, name).text_at("error") == "restricted"
+    expect desk.send_list(list).text_at("error") == "restricted"
+    expect desk.send_list(created(desk.choose(volume, name, ["ceremony"]))).status() == 200
   })
 }
 

@@ -2,15 +2,22 @@
 //
 // A link always leads to an item of a later delivery, so there are no cycles, and sorting
 // items by id puts each after its earlier versions.
+part versions
+
 import sorted { SortedMap }
+import server/store
 import ./evidence
 import ./local { Local }
 import ./pages { Pages }
 import ./renamings { Renamings }
-import ./state { Item, Link, Stamp, State }
+import ./state { Item, Link, LinkIndexes, Stamp, State }
 import ./words { Name }
 
 pub fn continued_by(state: State, id: Str) -> List<Text> {
+  claim every later: Text {
+    result.has(later) == (state.links.row((id, later)) is not none)
+  }
+
   state.links.all().under(id).keys().map(((_, later)) => later)
 }
 
@@ -43,16 +50,65 @@ pub fn reachable(start: Str, next: fn(Str) -> List<Text>) -> List<Text> {
 }
 
 pub fn with_later_versions(state: State, id: Str) -> List<Text> {
-  reachable(id, each => continued_by(state, each))
+  claim result.size >= 1 and result[0] == id
+  claim every other: Text { result.has(other) == is_version(state.links, id, other) }
+
+  var found: List<Text> = [id], seen = Set.of(found), done = 0
+  proof found_in(state.links, id, id, Steps { count: 0 })
+  while done < found.size {
+    invariant found.size >= 1 and found[0] == id and done <= found.size
+    invariant every each: Text { seen.has(each) == found.has(each) }
+    invariant every each in found { is_version(state.links, id, each) }
+    invariant every i in 0..done { has_heirs_of(state.links, found[i], seen) }
+
+    earlier = copy found[done]
+    heirs = continued_by(state, earlier)
+    for at, later in heirs {
+      invariant found.size > done and found[0] == id and found[done] == earlier
+      invariant every each: Text { seen.has(each) == found.has(each) }
+      invariant every each in found { is_version(state.links, id, each) }
+      invariant every i in 0..done { has_heirs_of(state.links, found[i], seen) }
+      invariant every i in 0..at { seen.has(heirs[i]) }
+
+      if seen.has(later) { continue }
+      proof one_link_further(state.links, id, earlier, later)
+      seen.add(later)
+      found.push(later)
+    }
+
+    done += 1
+  }
+
+  proof versions_stay_inside(state.links, found, id)
+  found
 }
 
 pub fn with_earlier_versions(state: State, id: Str) -> List<Text> {
   reachable(id, each => continues(state, each))
 }
 
+// Whether this item, or a later version of it, has the restriction and hasn't been replaced.
+pub spec fn is_in_force(state: State, id: Str, label: Str) -> Bool {
+  any version: Text {
+    is_version(state.links, id, version)
+      and state.items.row(version) is some(item)
+      and item.status is not :replaced
+      and state.locals.row(version) is some(local)
+      and local.restrictions.has(label)
+  }
+}
+
+// Whether `labels` has every restriction that's in force on the item.
+pub spec fn are_all_named(state: State, id: Str, labels: [Name]) -> Bool {
+  every label: Name {
+    if is_in_force(state, id, label) { labels.has(label) }
+  }
+}
+
 // Returns the restrictions of an item and of its later versions. A replaced one has passed its own
 // on, and staff may have lifted them since, so those don't count.
 pub fn restrictions_in_force(state: State, id: Str) -> List<Name> {
+  claim every label: Name { result.has(label) == is_in_force(state, id, label) }
   claim if state.items.row(id) is some(item)
       and item.status is not :replaced
       and state.locals.row(id) is some(local) {
@@ -62,11 +118,13 @@ pub fn restrictions_in_force(state: State, id: Str) -> List<Name> {
   var in_force = Local {}
   versions = with_later_versions(state, id)
   for done, each in versions {
-    invariant if done > 0
-        and state.items.row(id) is some(item)
-        and item.status is not :replaced
-        and state.locals.row(id) is some(local) {
-      every label in local.restrictions { in_force.restrictions.has(label) }
+    invariant every label in in_force.restrictions { is_in_force(state, id, label) }
+    invariant every i in 0..done {
+      if state.items.row(versions[i]) is some(item)
+          and item.status is not :replaced
+          and state.locals.row(versions[i]) is some(local) {
+        every label in local.restrictions { in_force.restrictions.has(label) }
+      }
     }
 
     if state.status(each) is not :replaced { in_force.restrict(state.local(each).restrictions) }
