@@ -99,6 +99,9 @@ fn save(edit state: State, arrivals: [Arrival]) {
   }
 
   claim lineage.new_links_inherit(old state, state)
+  claim every key: (Text, Text) {
+    state.links.row(key) == (old state).links.row(key) or (old state).locals.row(key.1) is none
+  }
 
   var continued = Set<Text>()
   for arrival in arrivals {

@@ -284,6 +284,21 @@ pub spec fn has_restrictions(state: State, id: Str, labels: [Name]) -> Bool {
   state.locals.row(id) is some(local) and every label in labels { local.restrictions.has(label) }
 }
 
+// Whether the item and all of its later versions have each of these restrictions.
+pub spec fn versions_have(state: State, id: Str, labels: [Name]) -> Bool {
+  every version: Text {
+    if is_version(state.links, id, version) { has_restrictions(state, version, labels) }
+  }
+}
+
+pub fn restricts_every_version(state: State, id: Str, labels: [Name]) -> Bool {
+  claim result == versions_have(state, id, labels)
+
+  with_later_versions(state, id).all(version => {
+    state.locals.read(version, local => labels.all(label => local.restrictions.has(label))) == true
+  })
+}
+
 // Whether the same items are there, each with at least the restrictions that it had.
 pub spec fn loosens_nothing(before: State, after: State) -> Bool {
   every id: Text {
@@ -303,16 +318,32 @@ pub spec fn new_links_inherit(before: State, after: State) -> Bool {
   }
 }
 
+// Whether every new link leads to `id`, and has restricted all of its versions.
+pub spec fn new_links_hand_down(before: State, after: State, id: Str) -> Bool {
+  every key: (Text, Text) {
+    after.links.row(key) == before.links.row(key)
+      or (key.1 == id
+        and before.locals.row(key.0) is some(source)
+        and versions_have(after, id, source.restrictions))
+  }
+}
+
 // Gives an item, and each of its later versions, the restrictions and places that an earlier item
 // has passed on. Its descriptions are for `add_descriptions`.
 pub fn hand_down(edit state: State, id: Str, bequest: Local) {
   claim has_restrictions(state, id, bequest.restrictions)
+  claim versions_have(state, id, bequest.restrictions)
   claim loosens_nothing(old state, state)
 
   own_order = order_among_parts(id, state.item(id).entry.pages)
   without_wording = Local { ..bequest, descriptions: [] }
   state.edit_local(id, local => local.inherit(without_wording, own_order))
-  for each in with_later_versions(state, id)[1..] {
+  versions = with_later_versions(state, id)
+  for at in 1..versions.size {
+    invariant loosens_nothing(old state, state)
+    invariant every i in 0..at { has_restrictions(state, versions[i], bequest.restrictions) }
+
+    each = versions[at]
     order = order_among_parts(each, state.item(each).entry.pages)
     state.edit_local(each, local => local.inherit(without_wording, "{own_order}{order}"))
   }

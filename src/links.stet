@@ -39,6 +39,7 @@ fn link(
 ) -> List<Text> {
   claim lineage.loosens_nothing(old state, state)
   claim if succeeds { lineage.new_links_inherit(old state, state) }
+  claim if succeeds { lineage.new_links_hand_down(old state, state, id) }
 
   item = state.item(id)
   earlier_item = state.items.get(earlier)
@@ -71,6 +72,7 @@ fn close_question(edit state: State, tx: Tx, id: Str) {
 // An empty list says that a waiting item is new.
 pub fn decide(edit state: State, tx: Tx, id: Str, decision: Match) {
   claim if succeeds { lineage.new_links_inherit(old state, state) }
+  claim if succeeds { lineage.new_links_hand_down(old state, state, id) }
 
   if error.found(state.items.get(id)).status is :waiting {
     close_question(edit state, tx, id)
@@ -82,8 +84,11 @@ pub fn decide(edit state: State, tx: Tx, id: Str, decision: Match) {
   for earlier in decision.earlier {
     invariant lineage.loosens_nothing(old state, state)
     invariant lineage.new_links_inherit(old state, state)
+    invariant lineage.new_links_hand_down(old state, state, id)
 
+    spec links_so_far = state.links
     inherited.extend(link(edit state, tx, edit names, earlier, id, decision.replacing))
+    proof lineage.gains_no_versions(links_so_far, state.links, id)
   }
 
   lineage.add_descriptions(edit state, id, inherited.keys())

@@ -16,9 +16,16 @@ pub fn add_routes(edit router: http.Router<Text>) {
 
 pub fn restrict(edit state: State, id: Str, label: Name) {
   claim lineage.loosens_nothing(old state, state)
+  claim if succeeds { lineage.versions_have(state, id, [label]) }
 
   items.require_exists(state, id)
-  lineage.edit_with_later_versions(edit state, id, (local, _) => local.restrict([label]))
+  versions = lineage.with_later_versions(state, id)
+  for done, each in versions {
+    invariant lineage.loosens_nothing(old state, state)
+    invariant every i in 0..done { lineage.has_restrictions(state, versions[i], [label]) }
+
+    state.edit_local(each, local => local.restrict([label]))
+  }
 }
 
 // This leaves the item's later versions restricted, since one may have the same restriction from

@@ -3,6 +3,7 @@ import json { Json }
 import server/attachments
 import server/saved_state { Tx }
 import server/store
+import ./lineage
 import ./local { Local }
 import ./pages { Pages }
 import ./words { Name, Prose, Sha256, Title }
@@ -319,6 +320,18 @@ pub State is saved_state.Stored {
     kept_inherits =
       tx.keeps_rule("an item inherits every restriction of those it continues", inherits)
     proved require kept_inherits
+
+    // An item that has just arrived has no later versions: the rule above allows no link from it.
+    handed_down = links.all_changes(before.links, ((earlier, later), _, link) => {
+      link is none
+        or not before.locals.has(later)
+        or (before.locals.get(earlier) is some(source)
+          and lineage.restricts_every_version(after, later, source.restrictions))
+    })
+
+    kept_handed_down =
+      tx.keeps_rule("what a match passes on restricts the item's later versions too", handed_down)
+    proved require kept_handed_down
 
     staff_decide = items.all_changes(before.items, (_, old_item, new_item) => {
       old_item?.status != :waiting

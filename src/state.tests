@@ -2,8 +2,9 @@
 // would notice if a rule were weakened or removed.
 
 // Returns the name of the rule that this edit breaks, if a member of staff makes it.
-fn broken_rule(make_edit: fn(edit State)) -> Text? {
-  before = sample()
+fn broken_rule(make_edit: fn(edit State)) -> Text? { broken_from(sample(), make_edit) }
+
+fn broken_from(before: State, make_edit: fn(edit State)) -> Text? {
   var after = copy before, tx = saved_state.fake_tx("sam", Moment.epoch(), role: staff_role)
   make_edit(edit after)
   saved_state.run_rules(before, after, edit tx)
@@ -124,6 +125,28 @@ test "an item inherits every restriction of those it continues" {
 
     expect (broken is none) == (label == "ceremony")
   }
+}
+
+// Links "a" to "b", which is continued by "c", and that by "d". Only `heirs` inherit from it.
+fn broken_by_late_match(heirs: [Str]) -> Text? {
+  link = Link { pages: none, replaces: true, made: sample_stamp() }
+  var before = sample()
+  for id in ["b", "c", "d"] { before.locals.insert(id, Local {}) }
+  before.links.insert(("b", "c"), link)
+  before.links.insert(("c", "d"), link)
+  broken_from(before, state => {
+    state.links.insert(("a", "b"), link)
+    for id in heirs {
+      state.edit_local(id, local => local.restrict(["ceremony", "family"]))
+    }
+  })
+}
+
+test "what a match passes on restricts the item's later versions too" {
+  rule = "what a match passes on restricts the item's later versions too"
+  expect broken_by_late_match(["b", "c", "d"]) is none
+  expect broken_by_late_match(["b", "c"]) == rule
+  expect broken_by_late_match(["b", "d"]) == rule
 }
 
 fn settle(edit state: State, answered: Stamp?) {

@@ -78,3 +78,32 @@ proof fn one_link_further(links: Links, id: Text, between: Text, other: Text) {
     found_in(links, id, other, Steps { count: max(steps.count, 0) + 1 })
   }
 }
+
+proof fn chain_needs_no_new_link(before: Links, after: Links, id: Str, other: Str, steps: Int) {
+  require every key: (Text, Text) { key.1 == id or after.row(key) == before.row(key) }
+  claim if leads_to(after, id, other, steps) { leads_to(before, id, other, steps) }
+  decreases steps
+
+  if steps > 0 {
+    prove every between: Text {
+      if leads_to(after, id, between, steps - 1) { leads_to(before, id, between, steps - 1) }
+    } by {
+      chain_needs_no_new_link(before, after, id, between, steps - 1)
+    }
+  }
+}
+
+// Linking an item to earlier ones gives it no more later versions.
+pub proof fn gains_no_versions(before: Links, after: Links, id: Str) {
+  require every key: (Text, Text) { key.1 == id or after.row(key) == before.row(key) }
+  claim every other: Text {
+    if is_version(after, id, other) { is_version(before, id, other) }
+  } by {
+    prove every steps: Steps {
+      if leads_to(after, id, other, steps.count) { is_version(before, id, other) }
+    } by {
+      chain_needs_no_new_link(before, after, id, other, steps.count)
+      found_in(before, id, other, steps)
+    }
+  }
+}
