@@ -345,7 +345,10 @@ pub State is saved_state.Stored {
 
     lists_are_fixed = lists.all_changes(before.lists, (_, old_list, new_list) => {
       was = old_list else return true
-      new_list is some(now) and now.archive == was.archive and now.corrections == was.corrections
+      new_list is some(now)
+        and now == CorrectionList { ..was, sent: now.sent, withdrawn: now.withdrawn }
+        and (was.sent is none or now.sent == was.sent)
+        and (was.withdrawn is none or now == was)
     })
 
     only_chosen = letters.all_changes(before.letters, ((archive, id), _, new_letter) => {
@@ -362,5 +365,13 @@ pub State is saved_state.Stored {
       lists_are_fixed and only_chosen,
     )
     proved require kept_only_chosen
+
+    is_recalled = lists.all_changes(before.lists, (id, _, new_list) => {
+      list = new_list else return true
+      list.withdrawn is none or not letters.has((list.archive, id))
+    })
+
+    kept_is_recalled = tx.keeps_rule("a withdrawn list is hidden from its archive", is_recalled)
+    proved require kept_is_recalled
   }
 }

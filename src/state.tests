@@ -178,3 +178,42 @@ test "an archive gets only a list that was sent to it, as it was prepared" {
     _ = state.lists.update("list", list => list.corrections.push(extra))
   }) == rule
 }
+
+// Returns the rule that's broken by editing the list, once it has been sent and perhaps withdrawn.
+fn broken_by_list_edit(is_withdrawn: Bool, change: fn(edit CorrectionList)) -> Text? {
+  var before = sample()
+  _ = before.lists.update("list", list => {
+    list.sent = sample_stamp()
+    if is_withdrawn { list.withdrawn = sample_stamp() }
+  })
+
+  broken_from(before, state => { _ = state.lists.update("list", change) })
+}
+
+test "a list's choices are fixed, and sending or withdrawing it is never undone" {
+  rule = "an archive gets only a list that was sent to it, as it was prepared"
+  (choice, other) = (Choice { item: "a", description: "d" }, Stamp { ..sample_stamp(), by: "kit" })
+  expect broken_rule(state => {
+    _ = state.lists.update("list", list => list.choices.push(choice))
+  }) == rule
+
+  expect broken_rule(state => state.lists.remove("list")) == rule
+  expect broken_by_list_edit(false, list => { list.withdrawn = other }) is none
+  expect broken_by_list_edit(false, list => { list.archive = "museum" }) == rule
+  expect broken_by_list_edit(false, list => { list.prepared = other }) == rule
+  expect broken_by_list_edit(false, list => { list.sent = each(none, some(other)) }) == rule
+  expect broken_by_list_edit(true, list => { list.withdrawn = none }) == rule
+}
+
+test "a withdrawn list is hidden from its archive" {
+  var before = sample()
+  post_letter(edit before, "mission", [], true)
+  is_removed = each(true, false)
+  broken = broken_from(before, state => {
+    _ = state.lists.update("list", list => { list.withdrawn = sample_stamp() })
+    if is_removed { state.letters.remove(("mission", "list")) }
+  })
+
+  expect broken
+    == if is_removed { none } else { some("a withdrawn list is hidden from its archive") }
+}
