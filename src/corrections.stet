@@ -9,7 +9,7 @@ import server/verbs { Verbs }
 import ./lineage
 import ./paging { Listing, Wanted }
 import ./renamings { Renamings }
-import ./state { Choice, Correction, CorrectionList, Letter, Stamp, State, database }
+import ./state { Choice, Correction, CorrectionList, Letter, Stamp, State, database, is_as_chosen }
 
 pub fn add_routes(edit router: http.Router<Text>) {
   router.write("POST /archives/:id/lists", add)
@@ -28,6 +28,18 @@ pub spec fn may_share(state: State, archive: Str, choice: Choice) -> Bool {
     and state.locals.row(choice.item) is some(local)
     and local.descriptions.has(choice.description)
     and lineage.are_all_named(state, choice.item, choice.despite)
+}
+
+// Whether each choice is allowed, in every list that a change drafts or gives to an archive.
+pub spec fn shares_only_what_it_may(before: State, after: State) -> Bool {
+  every id: Text {
+    if after.lists.row(id) is some(list)
+        and (before.lists.row(id) is none
+          or after.letters.row((list.archive, id)) is some(letter)
+            and before.letters.row((list.archive, id)) != letter) {
+      every choice in list.choices { may_share(before, list.archive, choice) }
+    }
+  }
 }
 
 fn refusal(state: State, archive: Str, choice: Choice) -> Refusal? {
@@ -64,6 +76,8 @@ fn check_choices(state: State, archive: Str, choices: [Choice]) {
 }
 
 fn correction(state: State, edit names: Renamings, choice: Choice) -> Correction {
+  claim is_as_chosen(state, choice, result)
+
   description = names.description_on(state, choice.item, choice.description)
   Correction {
     reference: state.item(choice.item).entry.reference,
@@ -79,8 +93,14 @@ pub fn prepare(edit state: State, edit tx: Tx, archive: Str, choices: [Choice]) 
   _ = error.found(state.archives.get(archive))
   check_choices(state, archive, choices)
   id = tx.new_id()
-  var names = Renamings()
-  corrections = choices.map(choice => correction(state, edit names, choice))
+  var names = Renamings(), corrections = List<Correction>()
+  for done, choice in choices {
+    invariant corrections.size == done
+    invariant every i in 0..done { is_as_chosen(state, choices[i], corrections[i]) }
+
+    corrections.push(correction(state, edit names, choice))
+  }
+
   state.lists.insert(id, CorrectionList {
     archive,
     choices: copy choices,

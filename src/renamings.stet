@@ -5,6 +5,7 @@
 import ./lineage
 import ./pages { Pages }
 import ./state { Description, Link, State }
+import ./words { Name }
 
 fn is_renaming(link: Link, earlier: Pages?, later: Pages?) -> Bool {
   not link.wholly
@@ -37,8 +38,9 @@ pub fn across(link: Link, earlier: Pages?, later: Pages?, about: Pages) -> Pages
 // don't use one after changing the descriptions of an item that it has been asked about, or of an
 // earlier version of that, or the links to them.
 pub type Renamings {
-  // By item, and then by description. One that's left out has the pages that it was written with.
-  known: Map<Text, Map<Text, Pages>> = Map(),
+  // A volume's name, by item and then by description. One that's left out has the name that it was
+  // written with.
+  known: Map<Text, Map<Text, Name>> = Map(),
 }
 
 pub fn Renamings.new() -> Renamings { Renamings {} }
@@ -52,10 +54,18 @@ pub fn Renamings.pages_on(
   own: Pages?,
   description: Str,
 ) -> Pages? {
+  claim state.descriptions.row(description) is some(saved)
+    and result?.first == saved.pages?.first
+    and result?.last == saved.pages?.last
+
   written = try state.description(description).pages
   if pages.in_one_volume(written, own) { return written }
   if not @known.has(id) { @work_out(state, id) }
-  @known[id].get(description) else written
+  under_name(written, @known[id].get(description))
+}
+
+fn under_name(written: Pages, volume: Name?) -> Pages {
+  Pages { ..written, volume: volume else written.volume }
 }
 
 // Returns a description as an item shows it.
@@ -73,10 +83,10 @@ fn Renamings.work_out(edit self, state: State, id: Str) {
 }
 
 // The item's earlier versions have to be known already.
-fn Renamings.inherited_by(self, state: State, id: Str) -> Map<Text, Pages> {
+fn Renamings.inherited_by(self, state: State, id: Str) -> Map<Text, Name> {
   own = state.item_pages(id)
   held = Set.of(state.local(id).descriptions)
-  var renamed = Map<Text, Pages>()
+  var renamed = Map<Text, Name>()
   for ((earlier, _), link) in state.links.all_with_key(it => it.later, id).to_list() {
     earlier_pages = state.item_pages(earlier)
     if @known[earlier].is_empty() and not is_renaming(link, earlier_pages, own) { continue }
@@ -85,12 +95,11 @@ fn Renamings.inherited_by(self, state: State, id: Str) -> Map<Text, Pages> {
       written = state.description(description).pages else continue
 
       // If it came by several links, one that leads to this item's own volume settles it.
-      if pages.in_one_volume(written, own) or pages.in_one_volume(renamed.get(description), own) {
-        continue
-      }
+      so_far = under_name(written, renamed.get(description))
+      if pages.in_one_volume(so_far, own) { continue }
 
-      about = @known[earlier].get(description) else written
-      renamed[description] = across(link, earlier_pages, own, about)
+      about = under_name(written, @known[earlier].get(description))
+      renamed[description] = across(link, earlier_pages, own, about).volume
     }
   }
 

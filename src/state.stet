@@ -3,6 +3,7 @@ import json { Json }
 import server/attachments
 import server/saved_state { Tx }
 import server/store
+import ./corrections
 import ./lineage
 import ./local { Local }
 import ./pages { Pages }
@@ -238,6 +239,24 @@ fn has_new_lift(before: State, after: State, id: Str, label: Name, user: Str) ->
   })
 }
 
+// Whether a correction has the chosen description's words and page numbers, and its item's
+// reference. It may have another name for the volume.
+pub fn is_as_chosen(state: State, choice: Choice, correction: Correction) -> Bool {
+  state.descriptions.get(choice.description) is some(chosen)
+    and state.items.read(choice.item, item => item.entry.reference == correction.reference) == true
+    and correction.kind == chosen.kind
+    and correction.text == chosen.text
+    and correction.corrects == chosen.corrects
+    and correction.pages?.first == chosen.pages?.first
+    and correction.pages?.last == chosen.pages?.last
+}
+
+fn has_chosen_words(state: State, list: CorrectionList) -> Bool {
+  list.corrections.size == list.choices.size and every i in 0..list.choices.size {
+    is_as_chosen(state, list.choices[i], list.corrections[i])
+  }
+}
+
 pub State is saved_state.Stored {
   keeps_members = true
   keeps_files = true
@@ -366,6 +385,13 @@ pub State is saved_state.Stored {
     )
     proved require kept_only_chosen
 
+    as_chosen = lists.all_changes(before.lists, (_, old_list, new_list) => {
+      old_list is not none or (new_list is some(list) and has_chosen_words(before, list))
+    })
+
+    kept_as_chosen = tx.keeps_rule("a list has just the words that were chosen", as_chosen)
+    proved require kept_as_chosen
+
     is_recalled = lists.all_changes(before.lists, (id, _, new_list) => {
       list = new_list else return true
       list.withdrawn is none or not letters.has((list.archive, id))
@@ -373,5 +399,10 @@ pub State is saved_state.Stored {
 
     kept_is_recalled = tx.keeps_rule("a withdrawn list is hidden from its archive", is_recalled)
     proved require kept_is_recalled
+
+    // This is only proved, since checking a long list's restrictions again would be slow.
+    if not tx.skips_proof {
+      proved require corrections.shares_only_what_it_may(before, after)
+    }
   }
 }

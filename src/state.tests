@@ -26,8 +26,8 @@ fn sample() -> State {
   state.descriptions.insert("d", Description {
     kind: :name,
     text: "Siyam",
-    corrects: none,
-    pages: none,
+    corrects: "Simon",
+    pages: Pages { volume: "Vol 1", first: 2, last: 3 },
     rewords: none,
     written: sample_stamp(),
   })
@@ -216,4 +216,40 @@ test "a withdrawn list is hidden from its archive" {
 
   expect broken
     == if is_removed { none } else { some("a withdrawn list is hidden from its archive") }
+}
+
+fn broken_by_draft(corrections: List<Correction>) -> Text? {
+  broken_rule(state => state.lists.insert("draft", CorrectionList {
+    archive: "mission",
+    choices: [Choice { item: "a", description: "d" }],
+    corrections,
+    prepared: sample_stamp(),
+  }))
+}
+
+test "a list has just the words that were chosen" {
+  rule = "a list has just the words that were chosen"
+  range = Pages { volume: "Box 2", first: 2, last: 3 }
+  chosen = Correction {
+    reference: "A",
+    kind: :name,
+    corrects: "Simon",
+    text: "Siyam",
+    pages: range,
+  }
+
+  expect broken_by_draft([chosen]) is none
+  expect broken_by_draft([]) == rule and broken_by_draft([chosen, chosen]) == rule
+
+  wrong = each(
+    Correction { ..chosen, reference: "B" },
+    Correction { ..chosen, kind: :note },
+    Correction { ..chosen, corrects: none },
+    Correction { ..chosen, text: "Ours alone" },
+    Correction { ..chosen, pages: none },
+    Correction { ..chosen, pages: Pages { ..range, first: 1 } },
+    Correction { ..chosen, pages: Pages { ..range, last: 4 } },
+  )
+
+  expect broken_by_draft([wrong]) == rule
 }
