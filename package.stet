@@ -6,6 +6,8 @@ limits src/main.stet
   may read $BACKUP_SENT
   // `including` lets an operator link a subfolder to another disk, which they name in MORE_DATA.
   may edit ($DATA or data) including $MORE_DATA
+  // The rules in src/state.stet are proved of every change.
+  nobody may use saved_state.Tx.skip_proof
   // Every other route is for staff.
   only src/accounts, src/catalog, src/letters may use http.SignedIn.admit
   only src/accounts may use http.Anyone.admit

@@ -56,6 +56,10 @@ spec fn has_inherited(state: State, arrival: Arrival) -> Bool {
   }
 }
 
+spec fn has_archives_restrictions(item: Item, local: Local) -> Bool {
+  every label in item.entry.restrictions { local.restrictions.has(label) }
+}
+
 // Gives a new item the archive's restrictions, and all that the earlier items pass on. Those in
 // `kept` have been delivered again too, so it doesn't replace them.
 fn prepare(
@@ -68,7 +72,8 @@ fn prepare(
   stamp: Stamp,
 ) -> Arrival {
   claim has_inherited(state, result)
-  claim every label in item.entry.restrictions { result.local.restrictions.has(label) }
+  claim result.item.entry == item.entry and has_archives_restrictions(result.item, result.local)
+  claim if verdict is :doubtful { result.item.status is :waiting and result.links.is_empty() }
 
   var arrival = Arrival { id, item, local: Local {}, links: [] }
   arrival.local.restrict(item.entry.restrictions)
@@ -88,6 +93,20 @@ fn prepare(
 
 fn save(edit state: State, arrivals: [Arrival]) {
   proved require every arrival in arrivals { has_inherited(state, arrival) }
+  proved require every arrival in arrivals {
+    has_archives_restrictions(arrival.item, arrival.local)
+  }
+
+  claim every id: Text {
+    if state.items.row(id) is some(item) and (old state).items.row(id) is none {
+      state.locals.row(id) is some(local) and has_archives_restrictions(item, local)
+    }
+  }
+
+  claim every key: (Text, Text) {
+    if (old state).links.row(key) is some(was) { state.links.row(key) == was }
+  }
+
   claim every id: Text {
     if (old state).locals.row(id) is some(was) { state.locals.row(id) == was }
   }

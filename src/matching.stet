@@ -86,6 +86,9 @@ fn can_combine(state: State, sure: [Candidate]) -> Bool {
 }
 
 fn verdict(state: State, left: [Candidate]) -> Verdict {
+  claim (result is :new) == left.is_empty()
+  claim if left.any(candidate => candidate.evidence.strength() is not :sure) { result is :doubtful }
+
   if left.is_empty() { return :new }
   if left.all(candidate => is_sure(state, candidate)) and can_combine(state, left) {
     :continues(left.map(candidate => candidate.item))

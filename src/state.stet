@@ -224,6 +224,21 @@ pub fn State.edit_local(edit self, id: Str, change: fn(edit Local)) {
 pub const staff_role = 1
 pub const admin_role = 2
 
+// This leaves out `grants`, which has a stricter rule.
+fn has_same_records(before: State, after: State) -> Bool {
+  after.archives.all_changes(before.archives, (_, _, _) => false)
+    and after.scans.all_changes(before.scans, (_, _, _) => false)
+    and after.deliveries.all_changes(before.deliveries, (_, _, _) => false)
+    and after.items.all_changes(before.items, (_, _, _) => false)
+    and after.links.all_changes(before.links, (_, _, _) => false)
+    and after.collections.all_changes(before.collections, (_, _, _) => false)
+    and after.locals.all_changes(before.locals, (_, _, _) => false)
+    and after.descriptions.all_changes(before.descriptions, (_, _, _) => false)
+    and after.lifts.all_changes(before.lifts, (_, _, _) => false)
+    and after.lists.all_changes(before.lists, (_, _, _) => false)
+    and after.letters.all_changes(before.letters, (_, _, _) => false)
+}
+
 // Whether a change records that this user lifted this restriction from this item.
 fn has_new_lift(before: State, after: State, id: Str, label: Name, user: Str) -> Bool {
   claim result == any key: (Text, Text) {
@@ -276,7 +291,7 @@ pub State is saved_state.Stored {
       deliveries,
       items,
       links,
-      collections: _,
+      collections,
       locals,
       descriptions,
       lifts,
@@ -291,6 +306,16 @@ pub State is saved_state.Stored {
     )
 
     tx.guard_rule(
+      "a collection is never removed",
+      collections.all_changes(before.collections, (_, _, collection) => collection is not none),
+    )
+
+    tx.guard_rule(
+      "only staff change the records",
+      tx.role >= staff_role or has_same_records(before, after),
+    )
+
+    tx.guard_rule(
       "only an admin decides what an account may see",
       tx.role >= admin_role or grants.all_changes(before.grants, (_, _, _) => false),
     )
@@ -299,7 +324,7 @@ pub State is saved_state.Stored {
       and deliveries.all_old_rows(before.deliveries, _ => false)
       and items.all_changes(before.items, (_, old_item, new_item) => {
         was = old_item else return true
-        new_item is some(now) and now.entry == was.entry and now.archive == was.archive
+        new_item is some(now) and now == Item { ..was, status: now.status, answered: now.answered }
       })
 
     kept_as_it_came = tx.keeps_rule("what was delivered is kept as it came", as_it_came)
@@ -311,7 +336,22 @@ pub State is saved_state.Stored {
     proved require kept_wording_is_fixed
 
     is_delivery = deliveries.size() != before.deliveries.size()
-    left_alone = not is_delivery or locals.all_old_rows(before.locals, _ => false)
+    arrives_whole = items.all_changes(before.items, (id, old_item, new_item) => {
+      old_item is not none
+        or (is_delivery
+          and new_item is some(item)
+          and locals.get(id) is some(local)
+          and item.entry.restrictions.all(label => local.restrictions.has(label)))
+    })
+
+    kept_arrives_whole =
+      tx.keeps_rule("an item arrives in a delivery, with the archive's restrictions", arrives_whole)
+    proved require kept_arrives_whole
+
+    left_alone = not is_delivery
+      or (locals.all_old_rows(before.locals, _ => false)
+        and links.all_old_rows(before.links, _ => false)
+        and collections.all_changes(before.collections, (_, _, _) => false))
     kept_left_alone =
       tx.keeps_rule("a delivery changes nothing that the office has kept about an item", left_alone)
     proved require kept_left_alone

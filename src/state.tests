@@ -4,8 +4,8 @@
 // Returns the name of the rule that this edit breaks, if a member of staff makes it.
 fn broken_rule(make_edit: fn(edit State)) -> Text? { broken_from(sample(), make_edit) }
 
-fn broken_from(before: State, make_edit: fn(edit State)) -> Text? {
-  var after = copy before, tx = saved_state.fake_tx("sam", Moment.epoch(), role: staff_role)
+fn broken_from(before: State, role: Int = staff_role, make_edit: fn(edit State)) -> Text? {
+  var after = copy before, tx = saved_state.fake_tx("sam", Moment.epoch(), role)
   make_edit(edit after)
   saved_state.run_rules(before, after, edit tx)
   tx.broken_rule.map(rule => "{rule.text()}")
@@ -40,6 +40,7 @@ fn sample() -> State {
   })
 
   state.deliveries.insert("first", sample_delivery())
+  state.collections.insert("fishing", Collection { title: "Fishing", parent: none, position: 0 })
   state
 }
 
@@ -49,6 +50,8 @@ fn sample_lift(restriction: Name) -> Lift {
   Lift { restriction, reason: "Asked", lifted: sample_stamp() }
 }
 
+fn sample_link() -> Link { Link { pages: none, replaces: true, made: sample_stamp() } }
+
 fn sample_delivery() -> Delivery {
   Delivery { archive: "mission", label: "Box", entered: sample_stamp(), receipts: [] }
 }
@@ -56,6 +59,23 @@ fn sample_delivery() -> Delivery {
 test "an archive is never removed" {
   expect broken_rule(state => state.archives.insert("museum", Archive { name: "Museum" })) is none
   expect broken_rule(state => state.archives.remove("mission")) == "an archive is never removed"
+}
+
+test "a collection is never removed" {
+  expect broken_rule(state => state.collections.remove("fishing"))
+    == "a collection is never removed"
+}
+
+test "only staff change the records" {
+  rule = "only staff change the records"
+  expect broken_from(sample(), 0, _ => {}) is none
+  expect broken_from(sample(), 0, state => {
+    state.locals.put("a", Local { restrictions: ["family"] })
+    state.lifts.insert(("a", "2"), sample_lift("ceremony"))
+  }) == rule
+
+  expect broken_from(sample(), 0, state => settle(edit state, sample_stamp())) == rule
+  expect broken_from(sample(), 0, state => post_letter(edit state, "mission", [], true)) == rule
 }
 
 test "only an admin decides what an account may see" {
@@ -71,6 +91,47 @@ test "what was delivered is kept as it came" {
   expect broken_rule(state => {
     _ = state.items.update("a", item => { item.entry.title = "Note" })
   }) == rule
+
+  expect broken_rule(state => {
+    _ = state.items.update("a", item => { item.delivery = "second" })
+  }) == rule
+}
+
+test "an item arrives in a delivery, with the archive's restrictions" {
+  (is_delivered, label) = (each(true, false), each("medical", "family"))
+  broken = broken_rule(state => {
+    var item = state.item("a")
+    item.entry.restrictions = ["medical"]
+    state.items.insert("b", item)
+    state.locals.insert("b", Local { restrictions: [label] })
+    if is_delivered { state.deliveries.insert("second", sample_delivery()) }
+  })
+
+  if is_delivered and label == "medical" {
+    expect broken is none
+  } else {
+    expect broken == "an item arrives in a delivery, with the archive's restrictions"
+  }
+}
+
+test "a delivery moves no collection and undoes no match" {
+  var before = sample()
+  before.links.insert(("a", "b"), sample_link())
+  (is_delivered, is_move) = (each(true, false), each(true, false))
+  broken = broken_from(before, state => {
+    if is_delivered { state.deliveries.insert("second", sample_delivery()) }
+    if is_move {
+      _ = state.collections.update("fishing", collection => { collection.position = 1 })
+    } else {
+      state.links.remove(("a", "b"))
+    }
+  })
+
+  if is_delivered {
+    expect broken == "a delivery changes nothing that the office has kept about an item"
+  } else {
+    expect broken is none
+  }
 }
 
 test "a delivery changes nothing that the office has kept about an item" {
@@ -120,7 +181,7 @@ test "an item inherits every restriction of those it continues" {
   for label in ["ceremony", "medical"] {
     broken = broken_rule(state => {
       state.locals.insert("b", Local { restrictions: ["family", label] })
-      state.links.insert(("a", "b"), Link { pages: none, replaces: true, made: sample_stamp() })
+      state.links.insert(("a", "b"), sample_link())
     })
 
     expect (broken is none) == (label == "ceremony")
@@ -129,7 +190,7 @@ test "an item inherits every restriction of those it continues" {
 
 // Links "a" to "b", which is continued by "c", and that by "d". Only `heirs` inherit from it.
 fn broken_by_late_match(heirs: [Str]) -> Text? {
-  link = Link { pages: none, replaces: true, made: sample_stamp() }
+  link = sample_link()
   var before = sample()
   for id in ["b", "c", "d"] { before.locals.insert(id, Local {}) }
   before.links.insert(("b", "c"), link)
