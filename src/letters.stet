@@ -5,6 +5,7 @@ import error
 import json { Json }
 import server/http { Request, Response, SignedIn, Staff }
 import server/sheets
+import server/store
 import server/verbs { Verbs }
 import ./access
 import ./paging { Listing, Wanted }
@@ -20,23 +21,50 @@ pub fn add_routes(edit router: http.Router<Text>) {
 data Summary is Json { id: Text, sent_at: Moment, count: Int }
 data LetterView is Json { id: Text, sent_at: Moment, corrections: List<Correction> }
 
-fn list(caller: SignedIn<Text>, request: Request, wanted: Wanted) -> Listing<Summary> {
-  database.read(request, state => {
-    rows = state.letters.all().under(access.archive_of(state, caller))
-    paging.listing(rows.page(wanted.from, wanted.limit, ((_, id), letter) => {
-      Summary { id, sent_at: letter.sent_at, count: letter.corrections.size }
-    }))
-  })
+// All that an archive can ask for. Add a case for each new route, so that privacy.stet covers it.
+pub type Asked = list(Wanted) | letter(Text) | sheet(Text)
+
+fn list(caller: SignedIn<Text>, request: Request, wanted: Wanted) -> Response {
+  database.read(request, state => reply(state, caller, :list(wanted)))
+}
+
+fn show(caller: SignedIn<Text>, request: Request, id: Str) -> Response {
+  database.read(request, state => reply(state, caller, :letter(id)))
+}
+
+fn download(caller: SignedIn<Text>, request: Request, id: Str) -> Response {
+  database.read(request, state => reply(state, caller, :sheet(id)))
+}
+
+pub fn reply(state: State, caller: SignedIn<Text>, asked: Asked) -> Response {
+  archive = access.archive_of(state, caller)
+  match asked {
+    :list(wanted) => http.json_of(200, summaries(state.letters, archive, wanted))
+    :letter(id) => {
+      letter = own_letter(state.letters, archive, id)
+      http.json_of(200, LetterView { id, sent_at: letter.sent_at, corrections: letter.corrections })
+    }
+    :sheet(id) => spreadsheet(own_letter(state.letters, archive, id))
+  }
+}
+
+type Letters = store.Table<(Text, Text), Letter>
+
+fn summaries(letters: Letters, archive: Str, wanted: Wanted) -> Listing<Summary> {
+  claim every summary in result.results {
+    letters.row((archive, summary.id)) is some(letter)
+      and summary.sent_at == letter.sent_at
+      and summary.count == letter.corrections.size
+  }
+
+  paging.listing(letters.all().under(archive).page(wanted.from, wanted.limit, ((_, id), letter) => {
+    Summary { id, sent_at: letter.sent_at, count: letter.corrections.size }
+  }))
 }
 
 // A draft, or another archive's list, gets the same 404 as one that doesn't exist.
-fn own_letter(state: State, caller: SignedIn<Text>, id: Str) -> Letter {
-  error.found(state.letters.get((access.archive_of(state, caller), id)))
-}
-
-fn show(caller: SignedIn<Text>, request: Request, id: Str) -> LetterView {
-  letter = database.read(request, state => own_letter(state, caller, id))
-  LetterView { id, sent_at: letter.sent_at, corrections: letter.corrections }
+fn own_letter(letters: Letters, archive: Str, id: Str) -> Letter {
+  error.found(letters.get((archive, id)))
 }
 
 fn spreadsheet(letter: Letter) -> Response {
@@ -60,10 +88,6 @@ fn spreadsheet(letter: Letter) -> Response {
   }
 
   sheets.download("corrections.csv", sheet)
-}
-
-fn download(caller: SignedIn<Text>, request: Request, id: Str) -> Response {
-  database.read(request, state => spreadsheet(own_letter(state, caller, id)))
 }
 
 // This is for an archive that has no account. A draft has no spreadsheet, since it has yet to pass

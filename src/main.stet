@@ -20,6 +20,7 @@ import ./descriptions
 import ./items
 import ./letters
 import ./links
+import ./privacy
 import ./questions
 import ./restrictions
 import ./scans
