@@ -54,11 +54,14 @@ pub spec fn is_open_to(state: State, id: Str, clearances: [Name]) -> Bool {
     and lineage.are_all_named(state, id, clearances)
 }
 
+pub spec fn Viewer.is_allowed(self, state: State, id: Str) -> Bool {
+  if @is_staff { state.items.row(id) is not none } else { is_open_to(state, id, @clearances) }
+}
+
 // An item that was wrongly taken for new has none of its restrictions. It has no place either, so
 // readers see nothing until staff have placed it, or an item that it continues.
 pub fn Viewer.may_read(self, state: State, id: Str) -> Bool {
-  claim result
-    == if @is_staff { state.items.row(id) is not none } else { is_open_to(state, id, @clearances) }
+  claim result == @is_allowed(state, id)
   claim if result and not @is_staff {
     state.items.row(id)?.status == :current
       and state.locals.row(id) is some(local)
@@ -72,14 +75,11 @@ pub fn Viewer.may_read(self, state: State, id: Str) -> Bool {
     and @is_cleared_for(state, id)
 }
 
-// A hidden item gets the same 404 as one that doesn't exist.
-pub fn Viewer.require_readable(self, state: State, id: Str) {
-  if not @may_read(state, id) { fail error.not_found() }
-}
-
 // Several items can share one file, as when a volume is split by page numbers alone. The file shows
 // them all, so the viewer has to be cleared for them all.
 pub fn Viewer.scan(self, state: State, id: Str) -> Scan {
+  // A hidden item gets the same 404 as one that doesn't exist.
+  claim if not @is_allowed(state, id) { fails error.not_found() }
   claim if succeeds {
     state.items.row(id) is some(item) and identical(state.scans.row(item.entry.scan), some(result))
   }
@@ -104,7 +104,7 @@ pub fn Viewer.scan(self, state: State, id: Str) -> Scan {
     }
   }
 
-  @require_readable(state, id)
+  if not @may_read(state, id) { fail error.not_found() }
   sha256 = state.item(id).entry.scan
   sharing = state.items.all_with_key(it => it.scan, sha256).keys()
   if not @is_staff and not sharing.all(each => @is_cleared_for(state, each)) {

@@ -3,7 +3,7 @@ import error
 import json { Json }
 import server/http { Request, SignedIn }
 import server/verbs { Verbs }
-import ./access
+import ./access { Viewer }
 import ./collections { CollectionView }
 import ./pages { Pages }
 import ./paging { Listing, Wanted }
@@ -29,7 +29,20 @@ data Record is Json {
   archive: TheirWords,
 }
 
-fn view(state: State, edit names: Renamings, id: Str) -> Record {
+// Whether this is the text of one of the item's own descriptions.
+spec fn is_wording_of(state: State, id: Str, text: Str) -> Bool {
+  state.locals.row(id) is some(local)
+    and any each in local.descriptions { state.descriptions.row(each)?.text == text }
+}
+
+// Every record is made here. It's none if the item is hidden from the viewer, or doesn't exist.
+fn view(state: State, viewer: Viewer, edit names: Renamings, id: Str) -> Record? {
+  claim (result is not none) == viewer.is_allowed(state, id)
+  claim if result is some(record) {
+    record.id == id and every ours in record.descriptions { is_wording_of(state, id, ours.text) }
+  }
+
+  if not viewer.may_read(state, id) { return none }
   (item, local) = (state.item(id), state.local(id))
   descriptions = local.descriptions.map(each => {
     description = names.description_on(state, id, each)
@@ -76,18 +89,21 @@ fn list_items(
     var names = Renamings()
     rows = state.locals.all_by(it => it.place).under(id)
     paging.listing(rows.page(wanted.from, wanted.limit, (item, _) => {
-      is_listed = state.status(item) is not :replaced and viewer.may_read(state, item)
-      if is_listed { some(view(state, edit names, item)) } else { none }
+      if state.status(item) is :replaced { none } else { view(state, viewer, edit names, item) }
     }))
   })
 }
 
 fn show(caller: SignedIn<Text>, request: Request, id: Str) -> Record {
-  database.read(request, state => {
-    access.viewer_for(state, caller).require_readable(state, id)
-    var names = Renamings()
-    view(state, edit names, id)
-  })
+  database.read(request, state => record_for(state, access.viewer_for(state, caller), id))
+}
+
+fn record_for(state: State, viewer: Viewer, id: Str) -> Record {
+  claim succeeds == viewer.is_allowed(state, id)
+  claim if fails { fails error.not_found() }
+
+  var names = Renamings()
+  view(state, viewer, edit names, id) else fail error.not_found()
 }
 
 fn download(caller: SignedIn<Text>, edit out: http.Stream, request: Request, id: Str) {
