@@ -1,5 +1,5 @@
-// Runs random histories of one small volume, under two names, and looks after each step for the
-// harms that NOTES.md rules out. It doesn't say how anything should be matched.
+// Runs random histories of one small volume, under two names and from two archives, and looks after
+// each step for the harms that NOTES.md rules out. It doesn't say how anything should be matched.
 import server/attachments
 import server/saved_state { Tx }
 import ./candidates
@@ -24,13 +24,19 @@ data Line {
   is_renamed: Bool,
 }
 
-// A u8 picks one of the items so far.
+type Sender = mission | museum
+
+// A u8 picks one of the items, links or descriptions so far.
 type Step =
-  | deliver(Line, Line?, Line?)
+  | deliver(Sender, Line, Line?, Line?)
   | answer(Replacing)
+  | answer_that_it_is_new
+  | add_match(u8, u8, Replacing)
+  | undo_match(u8)
   | restrict(u8, Few)
   | lift(u8)
   | describe(u8, SmallPage)
+  | remove_description(u8, u8)
   | place(u8)
 
 type History = List<Step> where it.size <= 40
@@ -48,7 +54,10 @@ fn Line.to_entry(self) -> Entry {
 
 fn new_office() -> State {
   var state = State()
-  state.archives.insert("mission", Archive { name: "Mission" })
+  for sender in Sender.all {
+    state.archives.insert(sender.name, Archive { name: sender.name })
+  }
+
   state.collections.insert("fishing", Collection { title: "Fishing", parent: none, position: 0 })
   for n in 0..=3 {
     state.scans.insert(hash_of("{n}"), Scan {
@@ -60,11 +69,14 @@ fn new_office() -> State {
   state
 }
 
-fn take_step(edit state: State, edit tx: Tx, step: Step, edit lifted: Set<Text>) {
+// What staff have taken away: restrictions, and descriptions by the item that lost each.
+data Taken { lifted: Set<Text> = Set(), removed: Set<(Text, Text)> = Set() }
+
+fn take_step(edit state: State, edit tx: Tx, step: Step, edit taken: Taken) {
   ids = state.items.all().keys()
-  if ids.is_empty() and step is not :deliver(_, _, _) { return }
+  if ids.is_empty() and step is not :deliver(_, _, _, _) { return }
   match step {
-    :deliver(first, second, third) => {
+    :deliver(sender, first, second, third) => {
       var entries: List<Entry> = [first.to_entry()]
       for more in [second, third] {
         if more is some(line) and not entries.any(each => each.reference == "{line.reference}") {
@@ -72,11 +84,11 @@ fn take_step(edit state: State, edit tx: Tx, step: Step, edit lifted: Set<Text>)
         }
       }
 
-      verdicts = matching.decide(state, "mission", entries)
+      verdicts = matching.decide(state, sender.name, entries)
       _ = deliveries.receive(
         edit state,
         edit tx,
-        "mission",
+        sender.name,
         Manifest { label: "Box", entries },
         verdicts,
       )
@@ -86,12 +98,42 @@ fn take_step(edit state: State, edit tx: Tx, step: Step, edit lifted: Set<Text>)
       earlier = candidates.of_item(state, item).map(candidate => candidate.item)
       links.decide(edit state, tx, id, Match { earlier, replacing })
     }
+    :answer_that_it_is_new => {
+      id = state.items.all_by(it => it.waiting).keys().first() else return
+      links.decide(edit state, tx, id, Match { earlier: [] })
+    }
+    :add_match(a, b, replacing) => {
+      settled = ids.filter(id => state.status(id) is not :waiting)
+      (x, y) = (a % settled.size, b % settled.size)
+      (earlier, later) = (settled[min(x, y)], settled[max(x, y)])
+      is_same_delivery = state.item(earlier).delivery == state.item(later).delivery
+      if is_same_delivery or state.links.has((earlier, later)) { return }
+      links.decide(edit state, tx, later, Match { earlier: [earlier], replacing })
+    }
+    :undo_match(pick) => {
+      made = state.links.all().keys()
+      if made.is_empty() { return }
+      (earlier, later) = made[pick % made.size]
+      links.unlink(edit state, earlier, later)
+    }
+    :remove_description(pick, which) => {
+      described = ids.filter(id => not state.local(id).descriptions.is_empty())
+      if described.is_empty() { return }
+      id = described[pick % described.size]
+      held = state.local(id).descriptions
+      description = held[which % held.size]
+      descriptions.remove(edit state, id, description)
+      for each in versions_of(state, id) {
+        expect not state.local(each).descriptions.has(description)
+        taken.removed.add((each, description))
+      }
+    }
     :restrict(pick, n) => restrictions.restrict(edit state, ids[pick % ids.size], "label {n}")
     :lift(pick) => {
       id = ids[pick % ids.size]
       label = state.local(id).restrictions.first() else return
       restrictions.lift(edit state, edit tx, id, label, "Agreed")
-      lifted.add(label)
+      taken.lifted.add(label)
     }
     :describe(pick, page) => {
       id = ids[pick % ids.size]
@@ -107,29 +149,52 @@ fn take_step(edit state: State, edit tx: Tx, step: Step, edit lifted: Set<Text>)
   }
 }
 
-// The items that haven't been replaced, among this one and those that continue it.
-fn survivors(state: State, id: Str) -> List<Text> {
-  var found = List<Text>()
-  if state.status(id) is not :replaced { found.push(id) }
-  for (earlier, later) in state.links.all().keys() {
-    if earlier == id {
-      for each in survivors(state, later) { found.push_unique(each) }
-    }
+// This item, and all that continue it.
+fn versions_of(state: State, id: Str) -> List<Text> {
+  var found: List<Text> = [id]
+  for (earlier, later) in state.links.all().keys() {  // These are in the order of delivery.
+    if found.has(earlier) { found.push_unique(later) }
   }
 
   found
 }
 
-fn expect_nothing_lost(before: State, after: State) {
+fn expect_nothing_lost(before: State, after: State, taken: Taken) {
   for id in before.items.all().keys() {
     if before.status(id) is :replaced { continue }
-    was = before.local(id)
-    heirs = survivors(after, id).map(each => after.local(each))
+    (was, versions) = (before.local(id), versions_of(after, id))
+    heirs =
+      versions.filter(each => after.status(each) is not :replaced).map(each => after.local(each))
     for description in was.descriptions {
       expect heirs.any(heir => heir.descriptions.has(description))
+        or versions.any(each => taken.removed.has((each, description)))
     }
 
     if not was.places.is_empty() { expect heirs.any(heir => heir.is_in("fishing")) }
+  }
+}
+
+// An item is replaced just when later ones have taken the place of every page.
+fn expect_right_statuses(state: State) {
+  for (id, item) in state.items.all().to_list() {
+    replacing = state.links.all().under(id).values().filter(link => link.replaces)
+    var is_covered = replacing.any(link => link.pages is none)
+    if item.entry.pages is some(own) and not is_covered {
+      is_covered = every page in own.first..=own.last {
+        replacing.any(link => link.pages is some(range) and range.first <= page <= range.last)
+      }
+    }
+
+    expect (item.status is :replaced) == is_covered
+  }
+}
+
+// Only staff match one archive's item to another's.
+fn expect_archives_apart(before: State, after: State) {
+  for (earlier, later) in after.links.all().keys() {
+    if not before.links.has((earlier, later)) {
+      expect after.item(earlier).archive == after.item(later).archive
+    }
   }
 }
 
@@ -147,9 +212,9 @@ fn expect_nothing_loosened(before: State, after: State, lifted: Set<Text>) {
         and item.entry.pages is none
         and old_item.entry.pages is none
       if old_item.status is :replaced { continue }
-      if not is_whole_file and not pages.overlap(item.entry.pages, old_item.entry.pages) {
-        continue
-      }
+      shares_pages =
+        item.archive == old_item.archive and pages.overlap(item.entry.pages, old_item.entry.pages)
+      if not is_whole_file and not shares_pages { continue }
 
       for label in before.local(old_id).restrictions {
         expect after.local(id).restrictions.has(label) or lifted.has(label)
@@ -159,14 +224,22 @@ fn expect_nothing_loosened(before: State, after: State, lifted: Set<Text>) {
 }
 
 test "no history loses wording or a place, or loosens a restriction" (history: History) {
-  var state = new_office(), lifted = Set<Text>()
+  var state = new_office(), taken = Taken {}
   var tx = saved_state.fake_tx("sam", Moment.epoch(), role: staff_role)
   for step in history {
     before = copy state
-    take_step(edit state, edit tx, step, edit lifted)
+    take_step(edit state, edit tx, step, edit taken)
     saved_state.run_rules(before, state, edit tx)
     expect tx.broken_rule is none
-    expect_nothing_lost(before, state)
-    if step is :deliver(_, _, _) { expect_nothing_loosened(before, state, lifted) }
+    expect_nothing_lost(before, state, taken)
+    expect_right_statuses(state)
+    if step is :undo_match(_) {
+      expect state.locals.all().to_list() == before.locals.all().to_list()
+    }
+
+    if step is :deliver(_, _, _, _) {
+      expect_nothing_loosened(before, state, taken.lifted)
+      expect_archives_apart(before, state)
+    }
   }
 }
