@@ -39,6 +39,8 @@ What's carried across
 - A description with no pages, or with none that are known to be the item's, goes to every part. So an
   item that holds a stray description keeps it, and passes it on, until staff remove it.
 - Pages under an item's own volume name are taken to be that volume's, however they came to it.
+- If a description comes by several links, under names that aren't the item's own, it takes the name
+  from the newest of those items that has renamed it.
 - A combined item keeps every earlier title. If its parts were in one collection, it takes the place of
   the first one that's linked. A split's parts stand where the whole did, in page order.
 - What staff do to an item also applies to its later versions, except lifting a restriction.

@@ -99,7 +99,10 @@ fn Renamings.inherited_by(self, state: State, id: Str) -> Map<Text, Name> {
       if pages.in_one_volume(so_far, own) { continue }
 
       about = under_name(written, @known[earlier].get(description))
-      renamed[description] = across(link, earlier_pages, own, about).volume
+      now = across(link, earlier_pages, own, about)
+
+      // A link that leaves its name as written is no reason to forget what another has called it.
+      if now != written { renamed[description] = now.volume }
     }
   }
 

@@ -257,3 +257,20 @@ test "a draft keeps its volume name, and undoing a renaming brings back the old 
     expect desk.send_list(draft).text_at("corrections.0.pages.volume") == "Box 12"
   })
 }
+
+test "what a description's pages are called doesn't depend on other descriptions" with scenarios {
+  with_server(() => {
+    Register { desk, id, kwel: _ } = open_register()
+    renamed = desk.rename()
+    loose = desk.deliver("new", [paged("Loose", "b", 1, 20, "Loose leaves")])[0]
+    copied = desk.deliver("new", [paged("Copy", "c", 1, 20, "Copies")])[0]
+    expect desk.link(copied, [id, loose]).status() == 200
+
+    // "Siyam" comes by two links, under two names, and neither is this item's.
+    bound = desk.deliver("new", [paged("Bound", "d", 1, 50, "Shelf 3")])[0]
+    expect desk.link(bound, [renamed, copied]).status() == 200
+    expect pages_at(desk.item(bound), 0) == "Box 12 10-10"
+    _ = desk.describe(loose, "Other", 5)
+    expect pages_at(desk.item(bound), 0) == "Box 12 10-10"
+  })
+}
