@@ -45,7 +45,7 @@ What's carried across
   the first one that's linked. A split's parts stand where the whole did, in page order.
 - What staff do to an item also applies to its later versions, except lifting a restriction.
 - Rewording follows pages too. A part that the old wording was about loses it, and a part that the new
-  is about gains that. A stray on any other part keeps its old wording.
+  is about gains that, in place of the old. A stray on any other part keeps its old wording.
 - A later item also gets the restrictions of the earlier one's other versions, unless they came in the
   same delivery or are known to be other pages.
 - Any member of staff may lift a restriction, with a reason.

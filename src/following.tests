@@ -24,7 +24,9 @@ type Step =
   | join(u8, Matcher)
   | describe(u8, (u8, u8)?)
   | reword(u8, u8, (u8, u8)?)
+  | remove(u8, u8)
   | add_missed_match
+  | undo_and_match_again(u8)
 
 type History = List<Step> where it.size <= 30
 
@@ -57,6 +59,11 @@ fn take_back(edit parts: List<Part>, at: Int, note: Note) {
   if not parts[at].has_any_page_of(note) { return }
   parts[at].notes.retain(each => each != note)
   for later in copy parts[at].later { take_back(edit parts, later, note) }
+}
+
+fn remove_from_all(edit parts: List<Part>, at: Int, note: Note) {
+  parts[at].notes.retain(each => each != note)
+  for later in copy parts[at].later { remove_from_all(edit parts, later, note) }
 }
 
 fn connect(edit parts: List<Part>, earlier: Int, later: Int) {
@@ -171,6 +178,24 @@ fn Book.take_step(edit self, edit tx: Tx, step: Step) {
       id = descriptions.reword(edit @state, edit tx, part.id, note.id, wording)
       take_back(edit @parts, at, note)
       give(edit @parts, at, Note { id, about: wording.pages })
+
+      // No part ends up with both wordings, even if the earlier one came to it by another way.
+      for edit each in @parts {
+        if each.notes.any(held => held.id == id) { each.notes.retain(held => held != note) }
+      }
+    }
+    :remove(pick, which) => {
+      at = pick % @parts.size
+      if @parts[at].notes.is_empty() { return }
+      note = copy @parts[at].notes[which % @parts[at].notes.size]
+      descriptions.remove(edit @state, @parts[at].id, note.id)
+      remove_from_all(edit @parts, at, note)
+    }
+    :undo_and_match_again(pick) => {
+      at = pick % @parts.size
+      later = @parts[at].later.pop() else return
+      links.unlink(edit @state, @parts[at].id, @parts[later].id)
+      @link(tx, at, later, :by_pages)
     }
     :add_missed_match => {
       (earlier, later) = @missed.pop() else return
@@ -197,11 +222,29 @@ fn Book.expect_agreement(self, edit tx: Tx) {
   }
 }
 
-test "a description is on the parts that have its pages, whatever they're called" (
-  history: History,
-) {
+fn expect_agreement_after(history: [Step]) {
   var tx = saved_state.fake_tx("sam", Moment.epoch(), role: staff_role)
   var book = new_book(edit tx)
   for step in history { book.take_step(edit tx, step) }
   book.expect_agreement(edit tx)
+}
+
+test "a description is on the parts that have its pages, whatever they're called" (
+  history: History,
+) {
+  expect_agreement_after(history)
+}
+
+// A generated list is usually short.
+test "it's still on them after a long history" (steps: [Step; 30]) { expect_agreement_after(steps) }
+
+test "a joined item has only the new wording, though the old came by its other half" {
+  expect_agreement_after([
+    :describe(0, (5, 5)),
+    :rename(0, :red, :delivery),
+    :split(1, 0, :delivery),
+    :split(0, 0, :delivery),
+    :join(2, :delivery),
+    :reword(1, 0, none),
+  ])
 }

@@ -223,7 +223,7 @@ fn expect_nothing_loosened(before: State, after: State, lifted: Set<Text>) {
   }
 }
 
-test "no history loses wording or a place, or loosens a restriction" (history: History) {
+fn expect_no_harm(history: [Step]) {
   var state = new_office(), taken = Taken {}
   var tx = saved_state.fake_tx("sam", Moment.epoch(), role: staff_role)
   for step in history {
@@ -242,4 +242,14 @@ test "no history loses wording or a place, or loosens a restriction" (history: H
       expect_archives_apart(before, state)
     }
   }
+}
+
+test "no history loses wording or a place, or loosens a restriction" (history: History) {
+  expect_no_harm(history)
+}
+
+// A generated list is usually short. This begins with several deliveries, for the rest to work on.
+test "a long history does no harm either" (firsts: [(Sender, Line); 4], steps: [Step; 30]) {
+  deliveries_first = firsts.map(((sender, line)) => Step.deliver(sender, line, none, none))
+  expect_no_harm(deliveries_first + steps)
 }
