@@ -1,0 +1,1 @@
+g…|âJ½è*j¤ šôO“M«üÍ›=	”©»ˆôøþMãƒK®ƒ

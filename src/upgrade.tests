@@ -1,0 +1,110 @@
+// Starts the server on data that was saved by a build from before links recorded `wholly`.
+// samples/write_before_wholly.py says what's in it.
+import server/scenarios { kill, start }
+import ./office { Office, ids_in, paged, signed_in }
+import ./main
+import ./pages { Page }
+
+const old_files = embed "../samples/before-wholly/"
+
+fn with_old_data(scene: fn(Office)) {
+  paths = old_files.map(((name, _)) => "data/{name}")
+  files = List.filled_by(paths.size, i => (paths[i][..], old_files[i].1))
+
+  // A scene can't log in with a password that the real program hashed, so it adds another admin.
+  settings: List<Str> = ["ADMIN_NAME=sam", "ADMIN_PASSWORD=sam password"]
+  scenarios.run(main.main, settings: settings, files: files, () => {
+    staff = signed_in("sam")
+    for contents in ["a", "b"] { _ = staff.post("/scans", contents, :text) }
+    scene(Office { staff, archive: ids_in(staff.get("/archives"))[0] })
+  })
+}
+
+fn Office.find(self, reference: Str) -> Text {
+  ids_in(@staff.get("/archives/{@archive}/items?reference={reference.percent_encode()}"))[0]
+}
+
+// Returns an item's names, each with the volume and page that it gives for it.
+fn Office.names(self, id: Str) -> Text {
+  item = @item(id)
+  List
+    .filled_by(item.int_at("descriptions.size"), i => {
+      at = "descriptions.{i}"
+      "{item.text_at("{at}.text")} {item.text_at("{at}.pages.volume")} {item.int_at("{at}.pages.first")}"
+    })
+    .join(", ")
+}
+
+// Splits a volume after page 100, and returns the names on each part.
+fn Office.names_after_split(self, volume: Str, last: Page = 200) -> List<Text> {
+  parts = @deliver("matched", [paged("1", "a", 1, 100, volume), paged("2", "b", 101, last, volume)])
+  for id in parts { expect @restrictions(id) == "family" }
+  parts.map(id => @names(id))
+}
+
+test "names follow their pages through a renaming that was saved before" with scenarios {
+  with_old_data(desk => {
+    if each(false, true) {
+      kill()
+      start([])
+    }
+
+    expect desk.names(desk.find("A")) == "Siyam Vol A 10, Kwel Vol A 142"
+    expect desk.names(desk.find("A renamed")) == "Siyam Box A 10, Kwel Box A 142"
+    expect desk.names_after_split("Box A") == ["Siyam Box A 10", "Kwel Box A 142"]
+  })
+}
+
+test "old lists keep their volume name, and an old draft can still be sent" with scenarios {
+  with_old_data(desk => {
+    lists = ids_in(desk.staff.get("/archives/{desk.archive}/lists"))
+    mia = desk.add_archivist("mia")
+    expect ids_in(mia.get("/corrections")) == lists[..1]
+    expect desk.send_list(lists[1]).status() == 200
+    for id in lists {
+      expect mia.get("/corrections/{id}/csv").body.lines()[1]
+        == "A renamed,Vol A,142,142,name,,Kwel"
+    }
+
+    renamed = desk.find("A renamed")
+    draft = desk.choose(renamed, desk.item(renamed).text_at("descriptions.1.id"), ["family"])
+    expect draft.text_at("corrections.0.pages.volume") == "Box A"
+  })
+}
+
+test "old strays, lifts, restrictions and scans are as they were" with scenarios {
+  with_old_data(desk => {
+    (first, second) = (desk.find("B first"), desk.find("B second"))
+    for id in [first, second] { expect desk.names(id) == "Siyam Box B 10, Kwel Box B 142" }
+    expect desk.item(first).text_at("lifts.0.reason") == "Agreed"
+
+    rae = desk.add_reader("rae", [])
+    expect ids_in(rae.get("/collections/{ids_in(rae.get("/collections"))[0]}/items")) == [first]
+    expect rae.get("/catalog/{first}/scan").body == "B1"
+    expect rae.get("/catalog/{second}").status() == 404
+  })
+}
+
+test "an old match of equal ranges counts as a renaming, until it's made again wholly"
+    with scenarios {
+  with_old_data(desk => {
+    if each(false, true) {
+      (earlier, later) = (desk.find("C"), desk.find("C renamed"))
+      expect desk.staff.delete("/items/{later}/continues/{earlier}").status() == 204
+      expect desk.link(later, [earlier], "wholly").status() == 200
+      for names in desk.names_after_split("Box C") {
+        expect names == "Siyam Vol C 10, Kwel Vol C 142"
+      }
+    } else {
+      expect desk.names_after_split("Box C") == ["Siyam Box C 10", "Kwel Box C 142"]
+    }
+  })
+}
+
+test "an old match whose name and range both differ says nothing about pages" with scenarios {
+  with_old_data(desk => {
+    for names in desk.names_after_split("Box D", 150) {
+      expect names == "Siyam Vol D 10, Kwel Vol D 142"
+    }
+  })
+}
