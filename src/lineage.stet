@@ -328,6 +328,17 @@ pub spec fn new_links_hand_down(before: State, after: State, id: Str) -> Bool {
   }
 }
 
+// Whether each new link to an item that was already here has restricted all of its versions.
+pub spec fn late_links_hand_down(before: State, after: State) -> Bool {
+  every key: (Text, Text) {
+    after.links.row(key) is none
+      or after.links.row(key) == before.links.row(key)
+      or before.locals.row(key.1) is none
+      or (before.locals.row(key.0) is some(source)
+        and versions_have(after, key.1, source.restrictions))
+  }
+}
+
 // Gives an item, and each of its later versions, the restrictions and places that an earlier item
 // has passed on. Its descriptions are for `add_descriptions`.
 pub fn hand_down(edit state: State, id: Str, bequest: Local) {

@@ -254,6 +254,23 @@ fn has_new_lift(before: State, after: State, id: Str, label: Name, user: Str) ->
   })
 }
 
+// Returns the restrictions that a change's links pass on, by the item that's to inherit them. It
+// leaves out an item that has just arrived, which has no later versions.
+fn passed_on(before: State, after: State) -> Map<Text, Local> {
+  var passed = Map<Text, Local>()
+  _ = after.links.all_changes(before.links, ((earlier, later), _, link) => {
+    if link is not none
+        and before.locals.has(later)
+        and before.locals.get(earlier) is some(source) {
+      passed.get_or_insert(later, Local {}).restrict(source.restrictions)
+    }
+
+    true
+  })
+
+  passed
+}
+
 // Whether a correction has the chosen description's words and page numbers, and its item's
 // reference. It may have another name for the volume.
 pub fn is_as_chosen(state: State, choice: Choice, correction: Correction) -> Bool {
@@ -380,17 +397,18 @@ pub State is saved_state.Stored {
       tx.keeps_rule("an item inherits every restriction of those it continues", inherits)
     proved require kept_inherits
 
-    // An item that has just arrived has no later versions: the rule above allows no link from it.
-    handed_down = links.all_changes(before.links, ((earlier, later), _, link) => {
-      link is none
-        or not before.locals.has(later)
-        or (before.locals.get(earlier) is some(source)
-          and lineage.restricts_every_version(after, later, source.restrictions))
-    })
+    // The check walks each item's later versions once, however many it's matched to. The proof is
+    // of each link by itself.
+    tx.guard_rule(
+      "what a match passes on restricts the item's later versions too",
+      passed_on(before, after).all((id, passed) => {
+        lineage.restricts_every_version(after, id, passed.restrictions)
+      }),
+    )
 
-    kept_handed_down =
-      tx.keeps_rule("what a match passes on restricts the item's later versions too", handed_down)
-    proved require kept_handed_down
+    if not tx.skips_proof {
+      proved require lineage.late_links_hand_down(before, after)
+    }
 
     staff_decide = items.all_changes(before.items, (_, old_item, new_item) => {
       old_item?.status != :waiting

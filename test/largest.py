@@ -151,6 +151,15 @@ try:
     for path in [f"/collections/{fishing}/items?limit=200", f"/archives/{archive}/items?limit=200&reference=Y/"]:
         for record in call("GET", path)["results"]:
             assert [each["pages"]["volume"] for each in record["descriptions"]] == ["Box 6"]
+
+    # A match that's made late has to restrict each of the item's later versions.
+    scraps = [upload(b"scrap %d" % n) for n in range(100)]
+    entries = [entry(f"Z/{n}", scan, n + 1, n + 1, "Scraps", restrictions=[f"family {n % 2}"]) for n, scan in enumerate(scraps)]
+    earlier = deliver("scraps", "new", entries)
+    [album] = deliver("an album", "new", [entry("Album", upload(b"album"), 1, 10 * MOST, "Vol 9")])
+    items = deliver("the album, split", "matched", parts("Album", lambda n: upload(b"photo %d" % n), "Vol 9"))
+    call("POST", f"/items/{album}/continues", {"earlier": earlier})
+    assert call("GET", f"/items/{items[-1]}")["restrictions"] == ["family 0", "family 1"]
 finally:
     server.kill()
     server.wait()
