@@ -1,5 +1,5 @@
 import server/scenarios
-import ./office { entry, open_office, with_server }
+import ./office { Office, add_archive, entry, open_office, with_server }
 
 test "an item that staff say combines two inherits from both, and keeps its own" with scenarios {
   with_server(() => {
@@ -72,5 +72,30 @@ test "work on an item that has been replaced reaches what replaced it, but a lif
     expect desk.staff.delete("{path}/{reworded}").status() == 204
     expect desk.staff.delete("/items/{earlier}/places/{fishing}").status() == 204
     expect desk.arranged(fishing).is_empty() and desk.wording(later) == ""
+  })
+}
+
+test "a new version gets the restrictions of every extract, from any archive" with scenarios {
+  with_server(() => {
+    desk = open_office()
+    museum = Office { ..desk, archive: add_archive(desk.staff, "Museum") }
+    original = desk.deliver("new", [entry("1", "a")])[0]
+    extracts = desk.deliver("new", [entry("2", "b")]) + museum.deliver("new", [entry("3", "c")])
+    for i, id in extracts {
+      expect desk.link(id, [original], "nothing").status() == 200
+      desk.restrict(id, "family {i}")
+    }
+
+    expect desk.restrictions(desk.deliver("matched", [entry("4", "a")])[0]) == "family 0,family 1"
+  })
+}
+
+test "nothing can be matched to an item that's still in doubt" with scenarios {
+  with_server(() => {
+    desk = open_office()
+    _ = desk.deliver("new", [entry("1", "a")])
+    waiting = desk.deliver("doubtful", [entry("1", "b")])[0]
+    later = desk.deliver("new", [entry("2", "c")])[0]
+    expect desk.link(later, [waiting]).text_at("error") == "earlier_question"
   })
 }

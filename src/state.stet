@@ -224,13 +224,17 @@ pub fn State.edit_local(edit self, id: Str, change: fn(edit Local)) {
 pub const staff_role = 1
 pub const admin_role = 2
 
+fn has_same_lineage(before: State, after: State) -> Bool {
+  after.items.all_changes(before.items, (_, _, _) => false)
+    and after.links.all_changes(before.links, (_, _, _) => false)
+}
+
 // This leaves out `grants`, which has a stricter rule.
 fn has_same_records(before: State, after: State) -> Bool {
   after.archives.all_changes(before.archives, (_, _, _) => false)
     and after.scans.all_changes(before.scans, (_, _, _) => false)
     and after.deliveries.all_changes(before.deliveries, (_, _, _) => false)
-    and after.items.all_changes(before.items, (_, _, _) => false)
-    and after.links.all_changes(before.links, (_, _, _) => false)
+    and has_same_lineage(before, after)
     and after.collections.all_changes(before.collections, (_, _, _) => false)
     and after.locals.all_changes(before.locals, (_, _, _) => false)
     and after.descriptions.all_changes(before.descriptions, (_, _, _) => false)
@@ -294,9 +298,7 @@ pub State is saved_state.Stored {
   keeps_files = true
 
   fn add_to_change(before: State, edit after: State, edit _tx: Tx) {
-    is_same = after.items.all_changes(before.items, (_, _, _) => false)
-      and after.links.all_changes(before.links, (_, _, _) => false)
-    if not is_same { after.lineage_version += 1 }
+    if not has_same_lineage(before, after) { after.lineage_version += 1 }
   }
 
   fn rules(before: State, after: State, edit tx: Tx) {

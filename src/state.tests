@@ -314,3 +314,17 @@ test "a list has just the words that were chosen" {
 
   expect broken_by_draft([wrong]) == rule
 }
+
+fn changes_lineage(make_edit: fn(edit State)) -> Bool {
+  before = sample()
+  var after = copy before
+  make_edit(edit after)
+  not has_same_lineage(before, after)
+}
+
+// Otherwise a delivery could be saved with verdicts from before the change.
+test "an answer or a match makes a delivery that's under way be matched again" {
+  expect changes_lineage(state => settle(edit state, sample_stamp()))
+  expect changes_lineage(state => state.links.insert(("a", "b"), sample_link()))
+  expect not changes_lineage(state => state.edit_local("a", local => local.describe("d")))
+}
