@@ -103,7 +103,6 @@ pub proof fn gains_no_versions(before: Links, after: Links, id: Str) {
       if leads_to(after, id, other, steps.count) { is_version(before, id, other) }
     } by {
       chain_needs_no_new_link(before, after, id, other, steps.count)
-      found_in(before, id, other, steps)
     }
   }
 }
