@@ -8,7 +8,8 @@
 ## Rules that must always hold
 1. A delivery never overwrites or loses our wording, or changes how we've arranged things.
 2. A delivery never loosens a restriction. Only staff lift one, and their reason is kept.
-3. An item that continues or combines earlier items inherits all of their restrictions.
+3. An item that continues or combines earlier items inherits all of their restrictions, and so do its
+   later versions.
 4. An outside archive sees only the corrections that we chose to send to it, as we sent them.
 5. When a match is doubtful, staff are asked, and no reader sees the item until they've answered.
 6. Nobody reads a restricted item or its scan without clearance for every one of its restrictions.
@@ -32,6 +33,8 @@ Matching
 - An item that's delivered again unchanged isn't replaced by parts of it in the same delivery.
 - If the page numbers of two linked items don't overlap, or one has none, `by_pages` replaces all of
   the earlier one. For an extract, answer with `nothing`.
+- When staff match items from two archives, `by_pages` compares their volumes and pages as if they were
+  one archive's. If the two number their pages differently, answer with `wholly`.
 - Undoing a match leaves the later item all that it inherited, for staff to remove or lift. Those
   descriptions go back to the volume name that they were written under.
 

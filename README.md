@@ -104,21 +104,43 @@ returns `results` and `next`, and takes `from` and `limit`. A write may have an 
 
 ## What's proved
 
+The proofs trust the library's store. They say nothing of a request that panics, which saves nothing.
+
 These are proved of every route, and checked again before each change is saved:
 - No saved wording is ever overwritten or deleted. Rewording saves a new text beside the old.
-- A delivery changes no existing item's descriptions, places or restrictions.
+- A delivery changes no collection, no earlier match, and no existing item's descriptions, places or
+  restrictions.
+- An item arrives only in a delivery, and with all of the archive's restrictions.
 - When an item is linked to earlier ones, by a delivery or by staff, it gets all of their restrictions.
-- An item loses a restriction only in a change that records a lift for that item.
+  So does each of its later versions, however many links away.
+- An item loses a restriction only in a change that records a lift of that very restriction from that
+  item, in the caller's name. No lift is altered or removed.
 - A doubtful item stops waiting only when an answer is recorded, and never in a delivery.
+- A list has one correction for each choice, with that description's words, kind and page numbers, and
+  that item's reference. Which volume name it gives is only tested.
+- Once a list is drafted, its archive, choices and corrections never change. Sending or withdrawing it
+  is never undone.
 - An archive's copy of a list is saved only for a list that's marked as sent to that archive, and has
-  exactly the corrections that the list was prepared with.
+  exactly the corrections that the list was prepared with. Withdrawing the list removes that copy.
 - No scan, entry or record of a delivery is altered or removed.
 
-These are proved of the functions that decide them. That the routes call those is only tested.
-- A reader is shown an item only if it's current and they're cleared for each of its restrictions. They
-  get a scan only if they're cleared for every unreplaced item that shares the file.
-- A correction can be chosen only if it's on that archive's item, and staff name each of the item's
-  restrictions.
+This is proved of every route too, but isn't checked again:
+- When a list is drafted, and again when it's sent, each choice is a description on one of that
+  archive's current items. It names every restriction in force on the item: its own, and those of any
+  later version that hasn't been replaced.
+
+These are proved of the functions that decide them. That the routes call those, and pass them the real
+caller, is only tested.
+- A reader is shown an item exactly when it's current, it has a place, and they're cleared for every
+  restriction in force on it. Its record has the texts of no other descriptions than its own. Asking
+  for a hidden item, or for its scan, is refused just as it is for one that doesn't exist.
+- A reader gets an item's scan exactly when they may see the item, and are cleared for every
+  restriction in force on every item that shares the file.
+- No reply or refusal from the `/corrections` routes depends on anything but the accounts' grants and
+  the archives' copies of lists. Those for one list don't depend on other archives' copies, and the
+  listing shows only the caller's.
+- A restriction that staff add reaches each of the item's later versions.
+- A choice that meets the conditions above is never refused by the check of choices.
 - Inheriting keeps all of an item's own descriptions and places, and adds each description and
   collection that's passed on. If links are enough to replace an item, each of its descriptions
   qualifies to go along at least one of them.
@@ -126,19 +148,31 @@ These are proved of the functions that decide them. That the routes call those i
   volume name, and then qualifies for just the parts that have any of those pages. A match never moves
   pages to another volume if it's made with `wholly`, or they aren't known to be the earlier item's.
 - Within one archive, an earlier item with overlapping pages or the same reference always counts as
-  evidence. Having the same reference is never enough for a sure match.
+  evidence. Having the same reference is never enough for a sure match. If a candidate that isn't
+  explained away is less than sure, the entry is doubtful, and it then waits with no links.
+
+## What's only checked at run time
+
+A change that would break one of these isn't saved.
+- Only staff change the records, and only an admin changes what an account may see.
+- No archive or collection is removed.
 
 ## What's only tested
 
-- Finding the candidates, and choosing among them. The search is compared with a plain one, and random
-  histories are checked for lost wording, lost places and loosened restrictions.
+- Finding the candidates, and explaining some away. The search is compared with a plain one.
+- That no history loses wording or a place, leaves an item with the wrong status, or lets restricted
+  pages come back in an open item. The random histories have two archives, and staff who answer, add
+  and undo matches, lift restrictions and remove descriptions.
 - Following a description through an item's whole history, and showing its pages under the item's
-  volume name. Random renamings, splits, joins and rewordings are compared with a model that ignores
-  volume names.
-- That staff's later work reaches an item's later versions, that those versions' restrictions guard
-  the earlier item, and that a collection keeps its order.
-- That a list's text is the chosen descriptions', that each role gets only its own routes, and that
-  archives and readers can't detect what's hidden from them.
+  volume name. Random histories are compared with two models. One ignores volume names. The other also
+  has `wholly`, links where the name and the range both differ, and matches that stay undone.
+- That staff's later descriptions and places reach an item's later versions, that a later item gets
+  the restrictions of the earlier one's other versions, and that a collection keeps its order.
+- That each role gets only its own routes, and that a listing's order and paging give away nothing
+  that's hidden. A reader can tell one thing: the refusal `scan_restricted` means that some restricted
+  item shares the file.
+- That data from before links recorded `wholly` gives the right answers, on a sample that such a build
+  saved (samples/).
 - Crashes, disk faults and simultaneous requests, in simulation.
 - The largest deliveries and lists, in test/largest.py. A delivery of 1,000 entries takes about two
   seconds at most there.
