@@ -66,3 +66,19 @@ test "pages that have shifted stay open, unless staff replace the item wholly" w
     expect desk.status(olds[1]) == "replaced" and desk.wording(news[1]) == "On the first page"
   })
 }
+
+test "a volume that's rescanned together with its restricted extract stays closed" with scenarios {
+  with_server(() => {
+    desk = open_office()
+    rae = desk.add_reader("rae", [])
+    volume = desk.deliver("new", [paged("V", "a", 1, 100)])[0]
+    desk.place(volume, desk.add_collection("Fishing"), 1)
+    desk.restrict(desk.deliver("matched", [paged("Letter", "b", 1, 4)])[0], "family")
+    expect rae.get("/catalog/{volume}/scan").status() == 404
+
+    reply = desk.send([paged("V", "c", 1, 100), paged("Letter", "d", 1, 4)])
+    rescanned = reply.text_at("entries.0.item")
+    expect desk.link(rescanned, [volume]).status() == 200
+    expect rae.get("/catalog/{rescanned}/scan").status() == 404
+  })
+}
