@@ -1,0 +1,146 @@
+// Runs random histories of one book, and knows which of its leaves each item really shows. Whatever
+// guarded some leaves when they were delivered again has to guard the new item, once it's matched.
+import server/attachments
+import server/saved_state { Tx }
+import ./deliveries { Manifest }
+import ./lineage { Replacing }
+import ./links { Match }
+import ./matching { Verdict }
+import ./office { entry, hash_of, span }
+import ./restrictions
+import ./state { Archive, Entry, Scan, State, staff_role }
+import ./words { Name }
+
+// The page number of a leaf is `offset` more than its place in the book.
+data Numbering { volume: Text, offset: Int }
+
+data Part { id: Text, first: Int, last: Int, numbering: Numbering? }
+
+fn Part.shares_a_leaf(self, other: Part) -> Bool { @first <= other.last and other.first <= @last }
+
+fn Part.lines_up_with(self, other: Part) -> Bool {
+  @numbering is not none and @numbering == other.numbering and @shares_a_leaf(other)
+}
+
+fn Part.to_entry(self, reference: Str) -> Entry {
+  own = @numbering else return entry(reference, "a")
+  Entry {
+    ..entry(reference, "a"),
+    pages: span(@first + own.offset, @last + own.offset, own.volume),
+  }
+}
+
+type Change = same_numbers | renamed | unnumbered
+
+// An entry has some or all of an earlier item's leaves. A u8 picks an item or a leaf.
+data Line { source: u8, also: u8?, ends: (u8, u8)?, change: Change, is_asked: Bool }
+
+type Step = deliver(Line, Line?, Line?) | answer(u8) | restrict(u8)
+
+// A match that's to be made, and the restrictions that guarded its leaves before the delivery.
+data Due { part: Part, earlier: List<Text>, replacing: Replacing, owed: List<Name> }
+
+data Book { state: State, parts: List<Part> = [], asked: List<Due> = [], count: Int = 0 }
+
+fn Book.pick(self, pick: u8) -> Part { @parts[pick % @parts.size] }
+
+fn Book.guarding(self, source: Part, part: Part) -> List<Name> {
+  versions = lineage.with_later_versions(@state, source.id)
+  @parts
+    .filter(each => versions.has(each.id) and each.shares_a_leaf(part))
+    .filter(each => @state.status(each.id) is not :replaced)
+    .flat_map(each => @state.local(each.id).restrictions)
+}
+
+fn Book.plan(edit self, line: Line) -> Due {
+  @count += 1
+  source = @pick(line.source)
+  var part = copy source
+  if line.ends is some((a, b)) {
+    size = source.last - source.first + 1
+    part.first = source.first + min(a % size, b % size)
+    part.last = source.first + max(a % size, b % size)
+  }
+
+  part.numbering = match line.change {
+    :same_numbers => source.numbering
+    :renamed => Numbering { volume: "Box {@count}", offset: source.numbering?.offset else 0 }
+    :unnumbered => none
+  }
+
+  var sources: List<Part> = [source]
+  if line.also is some(pick) and part.lines_up_with(source) and part.lines_up_with(@pick(pick)) {
+    sources.push_unique(@pick(pick))
+  }
+
+  is_whole = part.first == source.first and part.last == source.last
+  Due {
+    part,
+    earlier: sources.map(each => each.id),
+    replacing: if is_whole or part.lines_up_with(source) { :by_pages } else { :nothing },
+    owed: sources.flat_map(each => @guarding(each, part)),
+  }
+}
+
+// The verdicts are given, since matching isn't what's being tested. Returns the items' ids.
+fn Book.receive(edit self, edit tx: Tx, parts: [Part], verdicts: [Verdict]) -> List<Text> {
+  entries = List.filled_by(parts.size, i => parts[i].to_entry("{@parts.size + i}"))
+  manifest = Manifest { label: "Box", entries }
+  delivery = deliveries.receive(edit @state, edit tx, "mission", manifest, verdicts)
+  receipts = (@state.deliveries.get(delivery) else panic("it was just saved")).receipts
+  for i, part in parts { @parts.push(Part { ..part, id: receipts[i].item }) }
+  receipts.map(receipt => receipt.item)
+}
+
+fn Book.expect_guarded(self, due: Due) {
+  for label in due.owed { expect @state.local(due.part.id).restrictions.has(label) }
+}
+
+fn Book.deliver(edit self, edit tx: Tx, lines: [Line]) {
+  var planned = List<Due>(), verdicts = List<Verdict>()
+  for line in lines {
+    due = @plan(line)
+    is_asked = line.is_asked or due.replacing is not :by_pages
+    verdicts.push(if is_asked { :new } else { :continues(due.earlier) })
+    planned.push(due)
+  }
+
+  for i, id in @receive(edit tx, planned.map(due => due.part), verdicts) {
+    planned[i].part.id = id
+    if verdicts[i] is :new { @asked.push(planned[i]) } else { @expect_guarded(planned[i]) }
+  }
+}
+
+fn Book.take_step(edit self, edit tx: Tx, step: Step) {
+  match step {
+    :deliver(first, second, third) => {
+      @deliver(edit tx, [some(first), second, third].filter_map(line => line))
+    }
+    :answer(pick) => {
+      if @asked.is_empty() { return }
+      due = @asked.remove(pick % @asked.size)
+      decision = Match { earlier: due.earlier, replacing: due.replacing }
+      links.decide(edit @state, tx, due.part.id, decision)
+      @expect_guarded(due)
+    }
+    :restrict(pick) => {
+      @count += 1
+      restrictions.restrict(edit @state, @pick(pick).id, "label {@count}")
+    }
+  }
+}
+
+test "a new version is guarded by all that guarded its leaves" (steps: [Step; 24]) {
+  var tx = saved_state.fake_tx("sam", Moment.epoch(), role: staff_role)
+  var book = Book { state: State() }
+  book.state.archives.insert("mission", Archive { name: "Mission" })
+  book.state.scans.insert(hash_of("a"), Scan {
+    file: attachments.fake_file("a"),
+    media_type: "image/png",
+  })
+
+  whole = Part { id: "", first: 1, last: 6, numbering: Numbering { volume: "Vol 1", offset: 0 } }
+  _ = book.receive(edit tx, [whole], [:new])
+  for step in steps { book.take_step(edit tx, step) }
+  while not book.asked.is_empty() { book.take_step(edit tx, :answer(0)) }
+}
