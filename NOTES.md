@@ -49,8 +49,9 @@ What's carried across
 - What staff do to an item also applies to its later versions, except lifting a restriction.
 - Rewording follows pages too. A part that the old wording was about loses it, and a part that the new
   is about gains that, in place of the old. A stray on any other part keeps its old wording.
-- A later item also gets the restrictions of the earlier one's other versions, unless they came in the
-  same delivery or are known to be other pages.
+- A later item also gets the restrictions of the earlier one's other versions, unless they're known to
+  be other pages. It doesn't get those of another part of the same split: one from the same delivery,
+  that continues nothing else and isn't known to share a page with it.
 - Any member of staff may lift a restriction, with a reason.
 - An archive's restriction stays when a later entry leaves it out. One that staff have lifted comes
   back if a changed entry has it.

@@ -83,7 +83,7 @@ fn prepare(
     for earlier in earlier_ids {
       replacing: Replacing = if kept.has(earlier) { :nothing } else { :by_pages }
       link = lineage.new_link(state.item(earlier).entry.pages, item.entry.pages, replacing, stamp)
-      arrival.local.inherit(lineage.bequest(state, edit names, earlier, link, item), order)
+      arrival.local.inherit(lineage.bequest(state, edit names, earlier, link, id, item), order)
       arrival.links.push((earlier, link))
     }
   }

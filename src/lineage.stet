@@ -227,18 +227,32 @@ pub fn update_status(edit state: State, id: Str) {
   state.items.put(id, item)
 }
 
-// Whether another version of an earlier item may hold some of the same pages as `heir`. Items that
-// came in one delivery are parts of a split, which don't answer for each other.
-fn may_share_pages(version: Item, heir: Item) -> Bool {
-  version.status is not :replaced
-    and version.delivery != heir.delivery
-    and evidence.compare(heir.entry, version.entry, heir.archive == version.archive).pages
-      is not :apart
+// Whether another version of the item `earlier` may hold some of the same pages as `heir`.
+fn may_share_pages(state: State, earlier: Str, version: Str, heir: Item) -> Bool {
+  other = state.item(version)
+  if other.status is :replaced { return false }
+  match evidence.compare(heir.entry, other.entry, heir.archive == other.archive).pages {
+    :same | :inside | :around | :overlapping => true
+    :apart => false
+    // The parts of one split don't answer for each other. But an item that came beside the heir may
+    // instead have replaced an extract, and hold its restrictions.
+    :renamed | :absent | :unknown => {
+      other.delivery != heir.delivery or continues(state, version) != [earlier]
+    }
+  }
 }
 
-// Returns what the item `earlier` passes to `heir` along a link. That includes the restrictions of
-// its other later versions, such as an extract that staff have restricted since it was made.
-pub fn bequest(state: State, edit names: Renamings, earlier: Str, link: Link, heir: Item) -> Local {
+// Returns what the item `earlier` passes along a link to `heir`, whose id is `id`. That includes
+// the restrictions of its other later versions, such as an extract that staff have restricted since
+// it was made.
+pub fn bequest(
+  state: State,
+  edit names: Renamings,
+  earlier: Str,
+  link: Link,
+  id: Str,
+  heir: Item,
+) -> Local {
   claim state.locals.row(earlier) is some(source)
     and every label in source.restrictions { result.restrictions.has(label) }
 
@@ -246,19 +260,21 @@ pub fn bequest(state: State, edit names: Renamings, earlier: Str, link: Link, he
   local.descriptions = carried(state, edit names, earlier, link, local.descriptions)
 
   // A volume may have thousands of parts, and their links say which are about other pages.
-  versions = reachable(earlier, id => {
+  versions = reachable(earlier, each => {
     continued_along(
       state,
-      id,
-      other => id != earlier
+      each,
+      other => each != earlier
         or link.pages is none
         or other.pages is none
         or pages.overlap(other.pages, link.pages),
-    )
+    ).filter(later => later != id)
   })
 
-  for id in versions[1..] {
-    if may_share_pages(state.item(id), heir) { local.restrict(state.local(id).restrictions) }
+  for version in versions[1..] {
+    if may_share_pages(state, earlier, version, heir) {
+      local.restrict(state.local(version).restrictions)
+    }
   }
 
   local

@@ -56,7 +56,7 @@ fn link(
   }
 
   new = lineage.new_link(earlier_item.entry.pages, item.entry.pages, replacing, Stamp(tx))
-  bequest = lineage.bequest(state, edit names, earlier, new, item)
+  bequest = lineage.bequest(state, edit names, earlier, new, id, item)
   state.links.insert((earlier, id), new)
   lineage.hand_down(edit state, id, bequest)
   lineage.update_status(edit state, earlier)

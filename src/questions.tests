@@ -82,3 +82,30 @@ test "a volume that's rescanned together with its restricted extract stays close
     expect rae.get("/catalog/{rescanned}/scan").status() == 404
   })
 }
+
+test "the parts of a split without page numbers don't restrict each other" with scenarios {
+  with_server(() => {
+    desk = open_office()
+    file = desk.deliver("new", [entry("1", "a")])[0]
+    parts = desk.deliver("new", [entry("2", "b"), entry("3", "c")])
+    expect desk.link(parts[0], [file]).status() == 200
+    desk.restrict(parts[0], "family")
+    expect desk.link(parts[1], [file]).status() == 200
+    expect desk.restrictions(parts[1]) == ""
+  })
+}
+
+test "a late match doesn't spread one part's restriction over the item's other parts"
+    with scenarios {
+  with_server(() => {
+    desk = open_office()
+    volume = desk.deliver("new", [paged("V", "a", 1, 9)])[0]
+    extract = desk.deliver("matched", [paged("Letter", "b", 1, 2)])[0]
+    renamed = desk.deliver("new", [paged("W", "c", 1, 9, "Box 2")])[0]
+    parts =
+      desk.deliver("matched", [paged("W/1", "d", 1, 4, "Box 2"), paged("W/2", "e", 5, 9, "Box 2")])
+    desk.restrict(parts[1], "family")
+    expect desk.link(renamed, [extract, volume]).status() == 200
+    expect desk.restrictions(parts[0]) == ""
+  })
+}
