@@ -109,3 +109,18 @@ test "a late match doesn't spread one part's restriction over the item's other p
     expect desk.restrictions(parts[0]) == ""
   })
 }
+
+test "a volume whose pages are numbered afresh keeps its extract's restriction" with scenarios {
+  with_server(() => {
+    desk = open_office()
+    rae = desk.add_reader("rae", [])
+    volume = desk.deliver("new", [paged("V", "a", 1, 100)])[0]
+    desk.place(volume, desk.add_collection("Fishing"), 1)
+    desk.restrict(desk.deliver("matched", [paged("Letter", "b", 1, 4)])[0], "family")
+
+    (first, replacing) = each((11, "wholly"), (201, "by_pages"))
+    shifted = desk.deliver("doubtful", [paged("V", "c", first, first + 99)])[0]
+    expect desk.link(shifted, [volume], replacing).status() == 200
+    expect rae.get("/catalog/{shifted}/scan").status() == 404
+  })
+}
