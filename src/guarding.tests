@@ -30,7 +30,8 @@ fn Part.to_entry(self, reference: Str) -> Entry {
   }
 }
 
-type Change = same_numbers | renamed | unnumbered
+// Shifted pages overlap the old numbers, so staff match them `wholly`, and they're never a part.
+type Change = same_numbers | renamed | repaginated | shifted | unnumbered
 
 // An entry has some or all of an earlier item's leaves. A u8 picks an item or a leaf.
 data Line { source: u8, also: u8?, ends: (u8, u8)?, change: Change, is_asked: Bool }
@@ -56,7 +57,7 @@ fn Book.plan(edit self, line: Line) -> Due {
   @count += 1
   source = @pick(line.source)
   var part = copy source
-  if line.ends is some((a, b)) {
+  if line.ends is some((a, b)) and line.change is not :shifted {
     size = source.last - source.first + 1
     part.first = source.first + min(a % size, b % size)
     part.last = source.first + max(a % size, b % size)
@@ -65,6 +66,8 @@ fn Book.plan(edit self, line: Line) -> Due {
   part.numbering = match line.change {
     :same_numbers => source.numbering
     :renamed => Numbering { volume: "Box {@count}", offset: source.numbering?.offset else 0 }
+    :repaginated => source.numbering.map(was => Numbering { ..was, offset: 10 * @count })
+    :shifted => source.numbering.map(was => Numbering { ..was, offset: was.offset + 2 })
     :unnumbered => none
   }
 
@@ -74,10 +77,18 @@ fn Book.plan(edit self, line: Line) -> Due {
   }
 
   is_whole = part.first == source.first and part.last == source.last
+  replacing: Replacing = if line.change is :shifted {
+    :wholly
+  } else if is_whole or part.lines_up_with(source) {
+    :by_pages
+  } else {
+    :nothing
+  }
+
   Due {
     part,
     earlier: sources.map(each => each.id),
-    replacing: if is_whole or part.lines_up_with(source) { :by_pages } else { :nothing },
+    replacing,
     owed: sources.flat_map(each => @guarding(each, part)),
   }
 }
