@@ -52,6 +52,8 @@ What's carried across
 - A later item also gets the restrictions of the earlier one's other versions, unless they're known to
   be other pages. It doesn't get those of another part of the same split: one from the same delivery,
   that continues nothing else and isn't known to share a page with it.
+- Page numbers don't show that two versions are other pages if either came by a `wholly` match, or by
+  one that moved it to other numbers in its volume, or if the later item is all of a renamed volume.
 - Any member of staff may lift a restriction, with a reason.
 - An archive's restriction stays when a later entry leaves it out. One that staff have lifted comes
   back if a changed entry has it.

@@ -124,3 +124,30 @@ test "a volume whose pages are numbered afresh keeps its extract's restriction" 
     expect rae.get("/catalog/{shifted}/scan").status() == 404
   })
 }
+
+test "a renamed volume keeps the restriction of an extract that was filed apart from it"
+    with scenarios {
+  with_server(() => {
+    desk = open_office()
+    _ = desk.deliver("new", [paged("V", "a", 1, 100)])
+    extract = desk.deliver("matched", [paged("Letter", "b", 1, 4)])[0]
+    filed = desk.deliver("doubtful", [paged("Letter", "c", 201, 204, "Box 2")])[0]
+    expect desk.link(filed, [extract]).status() == 200
+    desk.restrict(filed, "family")
+    renamed = desk.deliver("matched", [paged("W", "a", 1, 100, "Box 2")])[0]
+    expect desk.restrictions(renamed) == "family"
+  })
+}
+
+test "parts that bring their own page numbers don't restrict each other" with scenarios {
+  with_server(() => {
+    desk = open_office()
+    volume = desk.deliver("new", [entry("Vol 1", "a")])[0]
+    first = desk.deliver("doubtful", [paged("V/1", "b", 1, 4)])[0]
+    expect desk.link(first, [volume], "nothing").status() == 200
+    desk.restrict(first, "family")
+    second = desk.deliver("doubtful", [paged("V/2", "c", 5, 9)])[0]
+    expect desk.link(second, [volume], "nothing").status() == 200
+    expect desk.restrictions(second) == ""
+  })
+}

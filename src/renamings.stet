@@ -7,7 +7,7 @@ import ./pages { Pages }
 import ./state { Description, Link, State }
 import ./words { Name }
 
-fn is_renaming(link: Link, earlier: Pages?, later: Pages?) -> Bool {
+pub fn is_renaming(link: Link, earlier: Pages?, later: Pages?) -> Bool {
   not link.wholly
     and earlier is some(x)
     and later is some(y)
