@@ -151,3 +151,19 @@ test "parts that bring their own page numbers don't restrict each other" with sc
     expect desk.restrictions(second) == ""
   })
 }
+
+test "a part gets the restriction of a neighbour that has grown into its pages" with scenarios {
+  with_server(() => {
+    desk = open_office()
+    volume = desk.deliver("new", [paged("V", "a", 1, 100)])[0]
+    first = desk.deliver("matched", [paged("V/1", "b", 1, 10)])[0]
+    grown = desk.deliver("doubtful", [paged("V/1", "c", 1, 12)])[0]
+    expect desk.link(grown, [first]).status() == 200
+    desk.restrict(grown, "family")
+
+    second = desk.deliver("doubtful", [paged("V/2", "d", 11, 20)])[0]
+    expect desk.link(second, [volume]).status() == 200
+    expect desk.restrictions(second) == "family"
+    expect desk.restrictions(desk.deliver("matched", [paged("V/3", "e", 21, 30)])[0]) == ""
+  })
+}
