@@ -31,9 +31,10 @@ fn Part.to_entry(self, reference: Str) -> Entry {
 }
 
 // Shifted pages overlap the old numbers, so staff match them `wholly`, and they're never a part.
-type Change = same_numbers | renamed | repaginated | shifted | unnumbered
+type Change = same_numbers | grown | renamed | repaginated | shifted | unnumbered
 
-// An entry has some or all of an earlier item's leaves. A u8 picks an item or a leaf.
+// An entry has some or all of an earlier item's leaves, and if it has grown, the rest of the book.
+// A u8 picks an item or a leaf.
 data Line { source: u8, also: u8?, ends: (u8, u8)?, change: Change, is_asked: Bool }
 
 type Step = deliver(Line, Line?, Line?) | answer(u8) | restrict(u8)
@@ -63,8 +64,9 @@ fn Book.plan(edit self, line: Line) -> Due {
     part.last = source.first + max(a % size, b % size)
   }
 
+  if line.change is :grown and source.numbering is not none { part.last = 6 }
   part.numbering = match line.change {
-    :same_numbers => source.numbering
+    :same_numbers | :grown => source.numbering
     :renamed => Numbering { volume: "Box {@count}", offset: source.numbering?.offset else 0 }
     :repaginated => source.numbering.map(was => Numbering { ..was, offset: 10 * @count })
     :shifted => source.numbering.map(was => Numbering { ..was, offset: was.offset + 2 })
