@@ -4,6 +4,7 @@ import json { Json }
 import server/http { Created, Reply, Request, Response, Staff }
 import server/saved_state { Tx }
 import server/verbs { Verbs }
+import ./guarding { Guardian }
 import ./lineage { Replacing }
 import ./local { Local }
 import ./matching { Verdict }
@@ -61,10 +62,12 @@ spec fn has_archives_restrictions(item: Item, local: Local) -> Bool {
 }
 
 // Gives a new item the archive's restrictions, and all that the earlier items pass on. Those in
-// `kept` have been delivered again too, so it doesn't replace them.
+// `kept` have been delivered again too, so it doesn't replace them. `guardians` has those that have
+// been found so far, by earlier item, since a thousand entries may continue one.
 fn prepare(
   state: State,
   edit names: Renamings,
+  edit guardians: Map<Text, List<Guardian>>,
   id: Str,
   take item: Item,
   verdict: Verdict,
@@ -83,7 +86,8 @@ fn prepare(
     for earlier in earlier_ids {
       replacing: Replacing = if kept.has(earlier) { :nothing } else { :by_pages }
       link = lineage.new_link(state.item(earlier).entry.pages, item.entry.pages, replacing, stamp)
-      arrival.local.inherit(lineage.bequest(state, edit names, earlier, link, id, item), order)
+      found = guardians.get_or_insert_by(earlier, () => guarding.guardians(state, earlier, id))
+      arrival.local.inherit(lineage.bequest(state, edit names, earlier, found, link, item), order)
       arrival.links.push((earlier, link))
     }
   }
@@ -160,13 +164,14 @@ pub fn receive(
 
   delivery = tx.new_id()
   var receipts = List<Receipt>(), arrivals = List<Arrival>(), names = Renamings()
+  var guardians = Map<Text, List<Guardian>>()
   for index, entry in manifest.entries {
     verdict = verdicts[index]
     id: Text = if verdict is :unchanged(existing) { existing } else { tx.new_id() }
     receipts.push(Receipt { reference: entry.reference, item: id, outcome: outcome_of(verdict) })
     if verdict is not :unchanged(_) {
       item = Item { archive, delivery, entry, status: :current }
-      arrivals.push(prepare(state, edit names, id, item, verdict, kept, Stamp(tx)))
+      arrivals.push(prepare(state, edit names, edit guardians, id, item, verdict, kept, Stamp(tx)))
     }
   }
 

@@ -6,7 +6,7 @@ part versions
 
 import sorted { SortedMap }
 import server/store
-import ./evidence
+import ./guarding { Guardian }
 import ./local { Local }
 import ./pages { Pages }
 import ./renamings { Renamings }
@@ -227,68 +227,14 @@ pub fn update_status(edit state: State, id: Str) {
   state.items.put(id, item)
 }
 
-// Whether a link, from an item with the pages `source`, may have given new numbers to the pages of
-// the volume that `wanted` is in.
-fn renumbers(link: Link, source: Pages?, wanted: Pages?) -> Bool {
-  link.wholly or (link.pages is none and pages.in_one_volume(source, wanted))
-}
-
-// A renumbered version's page numbers can't be compared with the heir's.
-data Version { id: Text, is_renumbered: Bool }
-
-// Returns the later versions of the item `earlier` that don't come by way of its heir `id`, which
-// has the pages `own` and continues it along `link`.
-fn other_versions(state: State, earlier: Str, link: Link, id: Str, own: Pages?) -> List<Version> {
-  whole = state.item_pages(earlier)
-  var found = List<Version>(), ahead = SortedMap<Text, Bool>()
-  _ = ahead.put(earlier, renumbers(link, whole, own) or renamings.is_renaming(link, whole, own))
-  while ahead.pop_first() is some(next) {
-    is_first = next.key == earlier
-    if not is_first {
-      found.push(Version { id: next.key, is_renumbered: next.value })
-    }
-
-    source = state.item_pages(next.key)
-    for row in state.links.all().under(next.key) {
-      // A volume may have thousands of parts, and their links say which are about other pages.
-      other = row.value()
-      is_elsewhere = is_first
-        and link.pages is not none
-        and other.pages is not none
-        and not pages.overlap(other.pages, link.pages)
-      if is_elsewhere or row.key().1 == id { continue }
-      edit is_renumbered = ahead.get_or_insert(row.key().1, false)
-      if next.value or renumbers(other, source, own) { is_renumbered = true }
-    }
-  }
-
-  found
-}
-
-// Whether another version of the item `earlier` may hold some of the same pages as `heir`.
-fn may_share_pages(state: State, earlier: Str, version: Version, heir: Item) -> Bool {
-  other = state.item(version.id)
-  if other.status is :replaced { return false }
-  match evidence.compare(heir.entry, other.entry, heir.archive == other.archive).pages {
-    :same | :inside | :around | :overlapping => true
-    :apart if not version.is_renumbered => false
-    // The parts of one split don't answer for each other. But an item that came beside the heir may
-    // instead have replaced an extract, and hold its restrictions.
-    :apart | :renamed | :absent | :unknown => {
-      other.delivery != heir.delivery or continues(state, version.id) != [earlier]
-    }
-  }
-}
-
-// Returns what the item `earlier` passes along a link to `heir`, whose id is `id`. That includes
-// the restrictions of its other later versions, such as an extract that staff have restricted since
-// it was made.
+// Returns what the item `earlier` passes to `heir` along a link. That includes the restrictions of
+// those of its `guardians` that may hold the same pages.
 pub fn bequest(
   state: State,
   edit names: Renamings,
   earlier: Str,
+  guardians: [Guardian],
   link: Link,
-  id: Str,
   heir: Item,
 ) -> Local {
   claim state.locals.row(earlier) is some(source)
@@ -296,12 +242,7 @@ pub fn bequest(
 
   var local = state.local(earlier)
   local.descriptions = carried(state, edit names, earlier, link, local.descriptions)
-  for version in other_versions(state, earlier, link, id, heir.entry.pages) {
-    if may_share_pages(state, earlier, version, heir) {
-      local.restrict(state.local(version.id).restrictions)
-    }
-  }
-
+  local.restrict(guarding.passed_on(state, guardians, earlier, link, heir))
   local
 }
 

@@ -5,6 +5,7 @@ import server/http { Request, Response, Staff }
 import server/saved_state { Tx }
 import server/verbs { Verbs }
 import ./candidates
+import ./guarding
 import ./items
 import ./lineage { Replacing }
 import ./renamings { Renamings }
@@ -56,7 +57,8 @@ fn link(
   }
 
   new = lineage.new_link(earlier_item.entry.pages, item.entry.pages, replacing, Stamp(tx))
-  bequest = lineage.bequest(state, edit names, earlier, new, id, item)
+  guardians = guarding.guardians(state, earlier, id)
+  bequest = lineage.bequest(state, edit names, earlier, guardians, new, item)
   state.links.insert((earlier, id), new)
   lineage.hand_down(edit state, id, bequest)
   lineage.update_status(edit state, earlier)
