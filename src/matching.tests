@@ -123,3 +123,30 @@ test "a renumbered volume gets the restriction that was put on an extract from i
     expect desk.restrictions(desk.deliver("matched", [entry("W", "a")])[0]) == "family"
   })
 }
+
+test "a former reference that the archive still lists isn't taken for a new renumbering"
+    with scenarios {
+  with_server(() => {
+    desk = open_office()
+    listed = [("2", "1"), ("3", "2"), ("4", "3")]
+    olds = desk.deliver("new", List.filled_by(3, i => {
+      formerly(entry(listed[i].0, ["a", "b", "c"][i]), [listed[i].1])
+    }))
+
+    desk.restrict(olds[1], "family")
+    _ = desk.deliver("doubtful", List.filled_by(3, i => {
+      formerly(entry(listed[i].0, ["d", "e", "f"][i]), [listed[i].1])
+    }))
+  })
+}
+
+test "an item isn't combined with the one that has taken over its old number" with scenarios {
+  with_server(() => {
+    desk = open_office()
+    _ = desk.deliver("new", [formerly(entry("2", "a"), ["1"]), formerly(entry("3", "b"), ["2"])])
+    reply =
+      desk.send([formerly(entry("3", "a"), ["1", "2"]), formerly(entry("4", "b"), ["2", "3"])])
+    expect reply.text_at("entries.0.outcome") == "matched"
+    expect reply.text_at("entries.1.outcome") == "doubtful"
+  })
+}
