@@ -26,7 +26,9 @@ Matching
 - A delivery is saved whole or not at all, and can't use one reference twice. Its entries are matched
   with earlier deliveries' items, and not with each other. An item that it leaves out is untouched.
 - A reused reference raises no question if the entry has a sure match, and the reference's old item is
-  replaced already or is surely matched by another entry. So send a renumbering in one delivery.
+  replaced already or is a sure candidate of another entry. So send a renumbering in one delivery.
+- A former reference isn't enough for a match if another item that the entry names had it before, since
+  the archive may be listing it from an earlier renumbering. Staff are asked.
 - Several sure matches are combined only if the entry's pages hold them all, or it names each as a
   former reference. Otherwise staff are asked, as they are when a replaced scan comes back.
 - An entry that resembles a waiting item waits too, and the earlier question is answered first.

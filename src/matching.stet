@@ -85,6 +85,35 @@ fn can_combine(state: State, sure: [Candidate]) -> Bool {
   references.size == sure.size and sure.all(candidate => candidate.evidence.reference is :former)
 }
 
+// Returns the references that an item has had, other than its present one.
+fn past_references(state: State, id: Str) -> List<Text> {
+  var past = List<Text>()
+  for version in lineage.with_earlier_versions(state, id) {
+    entry = state.item(version).entry
+    past.extend(([entry.reference] + entry.former_references).map(each => reference_key(each)))
+  }
+
+  own = reference_key(state.item(id).entry.reference)
+  past.filter(each => each != own)
+}
+
+// An archive may go on listing a former reference after it has given that to another item. This
+// says whether a match rests on one alone, which an item that the entry names has had before.
+fn rests_on_a_past_reference(state: State, found: [Candidate]) -> Bool {
+  by_word_alone = found.filter(candidate => {
+    is_sure(state, candidate)
+      and not candidate.evidence.same_bytes
+      and candidate.evidence.pages is :absent | :renamed
+  })
+
+  if by_word_alone.is_empty() { return false }
+  named = found.filter(candidate => candidate.evidence.reference is :same | :former)
+  past = Set.of(named.flat_map(candidate => past_references(state, candidate.item)))
+  by_word_alone.any(
+    candidate => past.has(reference_key(state.item(candidate.item).entry.reference))
+  )
+}
+
 fn verdict(state: State, left: [Candidate]) -> Verdict {
   claim (result is :new) == left.is_empty()
   claim if left.any(candidate => candidate.evidence.strength() is not :sure) { result is :doubtful }
@@ -115,6 +144,8 @@ pub fn decide(state: State, archive: Str, entries: [Entry]) -> List<Verdict> {
   // The candidates are found again, since keeping every entry's could take too much memory.
   entries.map(entry => {
     if unchanged_item(state, archive, entry) is some(id) { return Verdict.unchanged(id) }
-    verdict(state, unexplained(state, entry, candidates.find(state, archive, entry), spoken_for))
+    found = candidates.find(state, archive, entry)
+    if rests_on_a_past_reference(state, found) { return Verdict.doubtful }
+    verdict(state, unexplained(state, entry, found, spoken_for))
   })
 }

@@ -150,3 +150,14 @@ test "an item isn't combined with the one that has taken over its old number" wi
     expect reply.text_at("entries.1.outcome") == "doubtful"
   })
 }
+
+test "a renumbering that's listed for the first time needs no question" with scenarios {
+  with_server(() => {
+    desk = open_office()
+    olds = desk.deliver("new", [entry("1", "a"), entry("2", "b")])
+    desk.restrict(olds[1], "family")
+    news =
+      desk.deliver("matched", [formerly(entry("2", "c"), ["1"]), formerly(entry("3", "d"), ["2"])])
+    expect desk.restrictions(news[0]) == "" and desk.restrictions(news[1]) == "family"
+  })
+}
