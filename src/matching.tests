@@ -161,3 +161,19 @@ test "a renumbering that's listed for the first time needs no question" with sce
     expect desk.restrictions(news[0]) == "" and desk.restrictions(news[1]) == "family"
   })
 }
+
+test "staff are asked when an item's bytes come back on other pages" with scenarios {
+  with_server(() => {
+    desk = open_office()
+    olds = desk.deliver("new", [paged("A", "a", 1, 10), paged("B", "b", 11, 30)])
+    moved = match each(0..3) {
+      0 => [paged("A", "a", 21, 30), paged("B", "b", 1, 20)]  // The two have changed places.
+      1 => [paged("X", "a", 21, 30), paged("Y", "b", 1, 20)]
+      else => [paged("X", "a", 31, 40), paged("Y", "b", 41, 60)]
+    }
+
+    _ = desk.deliver("doubtful", moved)
+    asked = desk.staff.get("/questions")
+    expect asked.text_at("results.0.candidates.0.item") == olds[0]
+  })
+}
