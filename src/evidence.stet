@@ -105,10 +105,7 @@ pub fn Evidence.strength(self) -> Strength {
 pub proof fn weighs_safely(new: Entry, earlier: Entry, same_archive: Bool) {
   spec weight = compare(new, earlier, same_archive).strength()
   claim if same_archive and pages.overlap(new.pages, earlier.pages) { weight is :sure | :doubtful }
-  claim if new.scan == earlier.scan and (new.pages is none or earlier.pages is none) {
-    weight is not :nothing
-  }
-
+  claim if new.scan == earlier.scan { weight is not :nothing }
   claim if same_archive and is_same_reference(new.reference, earlier.reference) {
     weight is not :nothing
   }

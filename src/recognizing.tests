@@ -16,7 +16,15 @@ type Listed = nothing | latest | all
 data Habits { listed: Listed, has_pages: Bool, was_renumbered: Bool }
 
 type Shift = Int where 1 <= it <= 3
-type Step = renumber(Shift) | rescan([Bool; 4]) | renumber_and_rescan(Shift) | list(Listed)
+type Start = Int where 1 <= it <= 15
+
+type Step =
+  | renumber(Shift)
+  | rescan([Bool; 4])
+  | renumber_and_rescan(Shift)
+  | list(Listed)
+  | reorder(Shift, Start, Shift?)
+
 type History = List<Step> where it.size <= 8
 
 // `item` is the id of its latest version, once it has been delivered.
@@ -56,6 +64,17 @@ fn Sender.rescan(edit self, which: [Bool; 4]) {
   }
 }
 
+// Binds the letters in another order, from the page `start`.
+fn Sender.reorder(edit self, shift: Shift, start: Start) {
+  var page: Int = start
+  for i in 0..4 {
+    edit letter = @letters[(i + shift) % 4]
+    letter.last += page - letter.first
+    letter.first = page
+    page = letter.last + 1
+  }
+}
+
 fn Sender.receive(edit self, edit tx: Tx, entries: [Entry]) -> List<Receipt> {
   for each in entries {
     file = attachments.fake_file(each.scan)
@@ -91,6 +110,10 @@ fn Sender.take_step(edit self, step: Step) {
     // A renumbering from before the first delivery can't be told from a new one, if it's listed
     // late.
     :list(listed) => if not @habits.was_renumbered { @habits.listed = listed }
+    :reorder(shift, start, renumbering) => {
+      @reorder(shift, start)
+      if renumbering is some(by) { @renumber(by) }
+    }
     :renumber_and_rescan(shift) => {
       @renumber(shift)
 
