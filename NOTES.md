@@ -29,6 +29,8 @@ Matching
   replaced already or is a sure candidate of another entry. So send a renumbering in one delivery.
 - A former reference isn't enough for a match if another item that the entry names had it before, since
   the archive may be listing it from an earlier renumbering. Staff are asked.
+- An item's bytes on other pages raise a question, unless the file is known to be shared: one delivery
+  gave it to several entries, or an item that has it, and isn't replaced, has some of those pages.
 - Several sure matches are combined only if the entry's pages hold them all, or it names each as a
   former reference. Otherwise staff are asked, as they are when a replaced scan comes back.
 - An entry that resembles a waiting item waits too, and the earlier question is answered first.

@@ -42,8 +42,7 @@ fn nearby(state: State, archive: Str, entry: Entry) -> Set<Text> {
   ids
 }
 
-// Returns them in the order they were delivered.
-pub fn find(state: State, archive: Str, entry: Entry) -> List<Candidate> {
+fn resembling(state: State, archive: Str, entry: Entry) -> List<Candidate> {
   var found = List<Candidate>()
   for id in nearby(state, archive, entry) {
     likeness = state.items.read(
@@ -55,14 +54,50 @@ pub fn find(state: State, archive: Str, entry: Entry) -> List<Candidate> {
     }
   }
 
+  found
+}
+
+// Whether the entry's file is known to hold more than one item's pages: one delivery gave it to
+// several entries, or an item that has it has some of the entry's pages.
+fn is_file_shared(state: State, found: [Candidate]) -> Bool {
+  var deliveries = Set<Text>()
+  for candidate in found {
+    if not candidate.evidence.same_bytes or not candidate.evidence.same_archive { continue }
+    item = state.item(candidate.item)
+    has_its_pages = candidate.evidence.pages is :same | :inside | :around | :overlapping
+    if deliveries.has(item.delivery) or (has_its_pages and item.status is not :replaced) {
+      return true
+    }
+
+    deliveries.add(item.delivery)
+  }
+
+  false
+}
+
+// The same bytes on other pages may be an item that has been moved. In a shared file they're just
+// its neighbours, so those are dropped. The rest are put in the order they were delivered.
+fn worth_weighing(state: State, take found: List<Candidate>) -> List<Candidate> {
+  if is_file_shared(state, found) {
+    found.retain(candidate => {
+      candidate.evidence.pages is not :apart or candidate.evidence.reference is :same | :former
+    })
+  }
+
   found.sort_by(candidate => candidate.item[..])
   found
+}
+
+pub fn find(state: State, archive: Str, entry: Entry) -> List<Candidate> {
+  worth_weighing(state, resembling(state, archive, entry))
 }
 
 // Returns the candidates that a saved item had when it arrived. They aren't stored, since a
 // thousand entries that share a file may each have thousands.
 pub fn of_item(state: State, item: Item) -> List<Candidate> {
-  find(state, item.archive, item.entry).filter(candidate => {
+  earlier = resembling(state, item.archive, item.entry).filter(candidate => {
     state.items.read(candidate.item, other => other.delivery < item.delivery) == true
   })
+
+  worth_weighing(state, earlier)
 }

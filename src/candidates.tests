@@ -38,7 +38,8 @@ test "the indexes find all that comparing with every item does" (held: List<Sket
     if likeness.strength() is not :nothing { expected.push(id) }
   }
 
-  expect find(state, "ours", new.to_entry()).map(candidate => candidate.item) == expected
+  found = resembling(state, "ours", new.to_entry())
+  expect found.map(candidate => candidate.item).sorted() == expected
 }
 
 test "the longest range is found from its last page" {

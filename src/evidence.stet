@@ -86,6 +86,7 @@ table strength_within_archive(
   _    | :same   | :same                        => :sure
   _    | :same   | _                            => :weak
   _    | _       | :same                        => :doubtful
+  true | _       | :apart                       => :weak
   _    | _       | :apart                       => :nothing
   _    | :volume | _                            => :doubtful
   true | _       | _                            => :weak

@@ -21,7 +21,8 @@ test "a split or a combination is sure only if one range holds the other" {
   expect strength(paged("2", "b", 10, 12), volume) == :sure
   expect strength(paged("2", "b", 1, 20), volume) == :sure
   expect strength(paged("2", "b", 20, 21), volume) == :doubtful
-  expect strength(paged("2", "a", 21, 30), volume) == :nothing
+  expect strength(paged("2", "a", 21, 30), volume) == :weak
+  expect strength(paged("2", "b", 21, 30), volume) == :nothing
   expect strength(paged("2", "b", 10, 12, "Vol 2"), volume) == :nothing
 }
 

@@ -67,8 +67,11 @@ fn unexplained(
   sure = found.filter(candidate => is_sure(state, candidate))
   if sure.is_empty() { return copy found }
   heirs = by_earlier_version(state, sure)
+  has_sure_bytes = sure.any(candidate => candidate.evidence.same_bytes)
   found.filter(candidate => {
+    // A number may have been given to another item, but bytes agree only if the file is shared.
     is_chance = candidate.evidence.strength() is :weak
+      and (has_sure_bytes or not candidate.evidence.same_bytes)
       and (spoken_for.has(candidate.item) or state.status(candidate.item) is :replaced)
     is_older =
       heirs.get(candidate.item) is some(later) and is_superseded(state, entry, candidate, later)

@@ -177,3 +177,17 @@ test "staff are asked when an item's bytes come back on other pages" with scenar
     expect asked.text_at("results.0.candidates.0.item") == olds[0]
   })
 }
+
+test "the parts of one file raise no question, though they come in several deliveries"
+    with scenarios {
+  with_server(() => {
+    desk = open_office()
+    _ = desk.deliver("new", [paged("1", "a", 1, 2), paged("2", "a", 3, 4)])
+    _ = desk.deliver("new", [paged("3", "a", 5, 6)])
+
+    _ = desk.deliver("new", [paged("V", "b", 11, 19)])
+    for page in 11..=13 {
+      _ = desk.deliver("matched", [paged("V/{page}", "b", page, page)])
+    }
+  })
+}
