@@ -191,3 +191,12 @@ test "the parts of one file raise no question, though they come in several deliv
     }
   })
 }
+
+test "staff are asked when a rescan puts a reference on another item's pages" with scenarios {
+  with_server(() => {
+    desk = open_office()
+    olds = desk.deliver("new", [paged("A", "a", 1, 10), paged("B", "b", 11, 30)])
+    desk.restrict(olds[0], "family")
+    _ = desk.deliver("doubtful", [paged("A", "c", 21, 30), paged("B", "d", 1, 20)])
+  })
+}
