@@ -24,6 +24,7 @@ type Step =
   | renumber_and_rescan(Shift)
   | list(Listed)
   | reorder(Shift, Start, Shift?)
+  | reorder_and_rescan(Shift, Start)
 
 type History = List<Step> where it.size <= 8
 
@@ -113,6 +114,10 @@ fn Sender.take_step(edit self, step: Step) {
     :reorder(shift, start, renumbering) => {
       @reorder(shift, start)
       if renumbering is some(by) { @renumber(by) }
+    }
+    :reorder_and_rescan(shift, start) => {
+      @reorder(shift, start)
+      @rescan([true; 4])
     }
     :renumber_and_rescan(shift) => {
       @renumber(shift)
