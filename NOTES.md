@@ -27,6 +27,7 @@ Matching
   with earlier deliveries' items, and not with each other. An item that it leaves out is untouched.
 - A reused reference raises no question if the entry has a sure match, and the reference's old item is
   replaced already or is a sure candidate of another entry. So send a renumbering in one delivery.
+  It does raise one if the match is by page range alone, and the old item has as many pages as the entry.
 - A former reference isn't enough for a match if another item that the entry names had it before, since
   the archive may be listing it from an earlier renumbering. Staff are asked.
 - An item's bytes on other pages raise a question, unless the file is known to be shared: one delivery

@@ -56,6 +56,14 @@ fn is_superseded(state: State, entry: Entry, older: Candidate, heirs: [Candidate
     .all(id => heir_ids.has(id) or state.status(id) is :replaced)
 }
 
+// Whether the entry could be this item on other pages, since it has just as many.
+fn may_have_moved(state: State, entry: Entry, id: Str) -> Bool {
+  state.status(id) is not :replaced
+    and entry.pages is some(now)
+    and state.item_pages(id) is some(was)
+    and now.last - now.first == was.last - was.first
+}
+
 // Drops the candidates whose likeness has an innocent explanation. `spoken_for` has the items that
 // some entry of this delivery surely continues.
 fn unexplained(
@@ -68,10 +76,13 @@ fn unexplained(
   if sure.is_empty() { return copy found }
   heirs = by_earlier_version(state, sure)
   has_sure_bytes = sure.any(candidate => candidate.evidence.same_bytes)
+  is_by_range_alone =
+    not has_sure_bytes and sure.all(candidate => candidate.evidence.pages is :inside | :around)
   found.filter(candidate => {
     // A number may have been given to another item, but bytes agree only if the file is shared.
     is_chance = candidate.evidence.strength() is :weak
       and (has_sure_bytes or not candidate.evidence.same_bytes)
+      and not (is_by_range_alone and may_have_moved(state, entry, candidate.item))
       and (spoken_for.has(candidate.item) or state.status(candidate.item) is :replaced)
     is_older =
       heirs.get(candidate.item) is some(later) and is_superseded(state, entry, candidate, later)

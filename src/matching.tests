@@ -200,3 +200,15 @@ test "staff are asked when a rescan puts a reference on another item's pages" wi
     _ = desk.deliver("doubtful", [paged("A", "c", 21, 30), paged("B", "d", 1, 20)])
   })
 }
+
+test "a split that reuses its volumes' references needs no question" with scenarios {
+  with_server(() => {
+    desk = open_office()
+    _ = desk.deliver("new", [paged("1", "a", 1, 10), paged("2", "b", 11, 20)])
+    _ = desk.deliver("matched", [
+      paged("1", "c", 1, 5),
+      paged("2", "d", 6, 10),
+      paged("3", "e", 11, 15),
+    ])
+  })
+}
