@@ -212,3 +212,20 @@ test "a split that reuses its volumes' references needs no question" with scenar
     ])
   })
 }
+
+test "a letter's rescan isn't taken for a part of the volume that it's also bound in"
+    with scenarios {
+  with_server(() => {
+    desk = open_office()
+    (first, second) = (paged("1", "a", 1, 4), paged("2", "b", 5, 9))
+    olds = desk.deliver("new", [first, second])
+    for i, id in olds { _ = desk.describe(id, "Letter {i}") }
+    bound = desk.send([paged("V", "c", 1, 9), first, second]).text_at("entries.0.item")
+    better = desk.deliver("matched", [paged("V", "e", 1, 9)])[0]
+    expect desk.item(bound).text_at("continued_by.0") == better
+
+    rescanned = desk.deliver("doubtful", [paged("2", "d", 5, 9)])[0]
+    expect desk.link(rescanned, [olds[1]]).status() == 200
+    expect desk.wording(rescanned) == "Letter 1" and desk.status(olds[1]) == "replaced"
+  })
+}
