@@ -25,6 +25,7 @@ type Step =
   | list(Listed)
   | reorder(Shift, Start, Shift?)
   | reorder_and_rescan(Shift, Start)
+  | bind
 
 type History = List<Step> where it.size <= 8
 
@@ -104,7 +105,20 @@ fn Sender.deliver(edit self, edit tx: Tx) {
   }
 }
 
-fn Sender.take_step(edit self, step: Step) {
+// Sends a scan of the whole volume too, beside its letters.
+fn Sender.bind(edit self, edit tx: Tx) {
+  if not @habits.has_pages { return }
+  name = "volume {@state.items.size()}"
+  first = @letters.map(letter => letter.first).min() else panic("there are four")
+  whole = Entry { ..entry(name, name), pages: span(first, first + 11) }
+  receipt = @receive(edit tx, [whole] + @letters.map(letter => letter.to_entry(@habits)))[0]
+  if receipt.outcome is :doubtful {
+    earlier = @letters.filter_map(letter => letter.item)
+    links.decide(edit @state, tx, receipt.item, Match { earlier, replacing: :nothing })
+  }
+}
+
+fn Sender.take_step(edit self, edit tx: Tx, step: Step) {
   match step {
     :renumber(shift) => @renumber(shift)
     :rescan(which) => @rescan(which)
@@ -119,6 +133,7 @@ fn Sender.take_step(edit self, step: Step) {
       @reorder(shift, start)
       @rescan([true; 4])
     }
+    :bind => @bind(edit tx)
     :renumber_and_rescan(shift) => {
       @renumber(shift)
 
@@ -143,7 +158,7 @@ test "an entry is matched to its own earlier version, or else staff are asked" (
   if habits.was_renumbered { sender.renumber(1) }
   sender.deliver(edit tx)
   for step in history {
-    sender.take_step(step)
+    sender.take_step(edit tx, step)
     sender.deliver(edit tx)
   }
 }
