@@ -36,6 +36,8 @@ Matching
   former reference. Otherwise staff are asked, as they are when a replaced scan comes back.
 - An entry that resembles a waiting item waits too, and the earlier question is answered first.
 - An item that's delivered again unchanged isn't replaced by parts of it in the same delivery.
+- If an item is still current beside a copy of it, or a volume that it's bound in, staff are asked which
+  of the two an entry for its pages continues.
 - If the page numbers of two linked items don't overlap, or one has none, `by_pages` replaces all of
   the earlier one. For an extract, answer with `nothing`.
 - When staff match items from two archives, `by_pages` compares their volumes and pages as if they were

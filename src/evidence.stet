@@ -22,7 +22,7 @@ pub data Evidence {
 
 pub Evidence is Json
 
-fn compare_pages(new: Pages?, earlier: Pages?) -> PageMatch {
+pub fn compare_pages(new: Pages?, earlier: Pages?) -> PageMatch {
   if new is none and earlier is none { return :absent }
   x = new else return :unknown
   y = earlier else return :unknown

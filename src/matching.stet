@@ -1,5 +1,6 @@
 // Decides what each entry of a delivery is. It settles only what the evidence leaves in no doubt.
 import ./candidates { Candidate }
+import ./evidence { PageMatch }
 import ./lineage
 import ./pages
 import ./state { Entry, State }
@@ -36,11 +37,26 @@ fn by_earlier_version(state: State, sure: [Candidate]) -> Map<Text, List<Candida
   heirs
 }
 
+fn may_be_within(page_match: PageMatch) -> Bool {
+  page_match is :same | :inside | :renamed | :absent
+}
+
+// Whether `older` is still current beside an heir that has all of it, such as a copy or the volume
+// that it's bound in, and the entry is only a part of that heir or may be either of them.
+fn is_rival(state: State, older: Candidate, heirs: [Candidate]) -> Bool {
+  state.status(older.item) is :current and heirs.any(heir => {
+    (own, holder) = (state.item_pages(older.item), state.item_pages(heir.item))
+    may_be_within(evidence.compare_pages(own, holder))
+      and (heir.evidence.pages is :inside or may_be_within(older.evidence.pages))
+  })
+}
+
 // Whether the entry resembles `older` only because it continues `heirs`, which are later versions
 // of that. They have what it had, less what staff have since changed, so it needn't be consulted.
 fn is_superseded(state: State, entry: Entry, older: Candidate, heirs: [Candidate]) -> Bool {
   // A scan that was replaced has come back.
   if older.evidence.same_bytes and not heirs.any(heir => heir.evidence.same_bytes) { return false }
+  if is_rival(state, older, heirs) { return false }
   if heirs.any(heir => heir.evidence.same_bytes and heir.evidence.pages is :absent | :renamed) {
     return true
   }
