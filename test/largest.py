@@ -160,6 +160,23 @@ try:
     items = deliver("the album, split", "matched", parts("Album", lambda n: upload(b"photo %d" % n), "Vol 9"))
     call("POST", f"/items/{album}/continues", {"earlier": earlier})
     assert call("GET", f"/items/{items[-1]}")["restrictions"] == ["family 0", "family 1"]
+
+    # Staff work on a volume that's still current, though it has thousands of parts.
+    entries = [entry(f"Loose/{n}", upload(b"loose %d" % n), n + 1, n + 1, "Loose") for n in range(MOST)]
+    earlier = deliver("loose leaves", "new", entries)
+    [ledger] = deliver("a ledger", "new", [entry("Ledger", upload(b"ledger"), 1, 10 * MOST, "Vol 10")])
+    names = add_names(ledger)
+    for batch in range(4):
+        numbers = range(batch * MOST + 1, (batch + 1) * MOST + 1)
+        entries = [entry(f"Ledger/{n}", upload(b"folio %d" % n), n, n, "Vol 10") for n in numbers]
+        items = deliver("some of it, by the page", "matched", entries)
+
+    choices = [{"item": ledger, "description": name} for name in names]
+    sent = call("POST", f"/archives/{archive}/lists", {"choices": choices})["id"]
+    assert len(call("POST", f"/lists/{sent}/send")["corrections"]) == MOST
+    call("POST", f"/items/{earlier[-1]}/restrictions", {"restriction": "family"})
+    call("POST", f"/items/{ledger}/continues", {"earlier": earlier})
+    assert call("GET", f"/items/{items[-1]}")["restrictions"] == ["family"]
 finally:
     server.kill()
     server.wait()
