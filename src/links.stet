@@ -12,7 +12,11 @@ import ./renamings { Renamings }
 import ./state { Item, Stamp, State, database }
 
 pub fn add_routes(edit router: http.Router<Text>) {
-  router.write("POST /items/:id/continues", add)
+  // A late match reaches each of the item's later versions, so it may do as much as a delivery.
+  router.with(http.Options { cpu: 60s, time_limit: 120s }, group => {
+    group.write("POST /items/:id/continues", add)
+  })
+
   router.write("DELETE /items/:id/continues/:earlier", delete)
 }
 

@@ -162,13 +162,14 @@ try:
     assert call("GET", f"/items/{items[-1]}")["restrictions"] == ["family 0", "family 1"]
 
     # Staff work on a volume that's still current, though it has thousands of parts.
-    entries = [entry(f"Loose/{n}", upload(b"loose %d" % n), n + 1, n + 1, "Loose") for n in range(MOST)]
+    files = [upload(b"twenty leaves %d" % n) for n in range(5 * MOST // 20)]
+    entries = [entry(f"Loose/{n}", files[n // 20], n + 1, n + 1, "Loose") for n in range(MOST)]
     earlier = deliver("loose leaves", "new", entries)
     [ledger] = deliver("a ledger", "new", [entry("Ledger", upload(b"ledger"), 1, 10 * MOST, "Vol 10")])
     names = add_names(ledger)
     for batch in range(4):
         numbers = range(batch * MOST + 1, (batch + 1) * MOST + 1)
-        entries = [entry(f"Ledger/{n}", upload(b"folio %d" % n), n, n, "Vol 10") for n in numbers]
+        entries = [entry(f"Ledger/{n}", files[(MOST + n - 1) // 20], n, n, "Vol 10") for n in numbers]
         items = deliver("some of it, by the page", "matched", entries)
 
     choices = [{"item": ledger, "description": name} for name in names]
