@@ -1,6 +1,22 @@
 # Notes
 
 ## Open questions
+- **Does the office hold data from before the review of January 2027?** Saved matches aren't made again,
+  so some may be to the wrong item or lack a restriction. Staff should check redeliveries that moved
+  pages, repeated old former references, or had both a volume and its extracts.
+- **Should a restriction guard every current item that shows those pages?** Today it guards the item,
+  and its earlier and later versions. If a volume and an extract arrive together, or the volume has been
+  redelivered since, restricting the extract leaves the volume open. Staff have to restrict both. The
+  alternative is to guard all items whose pages overlap, which would hide more.
+- **Should rewording reach a part from which staff removed the old wording?** Today it does, by rule 8.
+  So fixing a typo on a restricted volume can put a note back on a part that has been opened to readers.
+  The alternative is to leave that part without it.
+- **Should an item that adds pages be hidden until staff have looked at it?** Today, if pages 1 to 2 are
+  placed and open, a delivery of pages 1 to 500 takes their place and is open at once.
+- **Should a match across two archives ignore page numbers by default?** Today `by_pages` compares them.
+  If the archives number differently, a name or an extract's restriction may stay behind.
+- **May a reader learn that a restricted item shares an open item's file?** The refusal
+  `scan_restricted` tells them that much. A 404 would say less, and wouldn't send them to the office.
 - **Did staff match any renamed volume with `wholly` before links recorded that?** Such a link looks
   just like one made `by_pages`, so it counts as a renaming, which gives a name to fewer parts. If its
   pages aren't the same pages, staff should undo the match and make it again with `wholly`.
@@ -69,6 +85,7 @@ Readers
 - A reader sees only items that have a place in a collection, so a new item is hidden until staff
   have looked at it. Every reader sees every collection's title. Collections can't be deleted.
 - An item that's only partly replaced is also guarded by its parts' restrictions.
+  Undoing a part's match ends that, and needs no lift.
 - A replaced item is hidden from readers, and its successor has a new id.
 
 Corrections

@@ -60,6 +60,10 @@ outcome is one of these:
 An earlier item is `replaced` once later ones cover all of it. It's kept, and its `continued_by` leads
 to them.
 
+Page numbers are trusted when nothing contradicts them. **If an archive gives a volume new page numbers,
+new scans and new references all at once, an entry can be matched to whatever had its pages before.** So
+can one whose pages move within a file that several items share. Check the matches of such a delivery.
+
 ### Renamed volumes
 
 When an item continues one with the same first and last page under another volume name, each page is
@@ -111,8 +115,9 @@ These are proved of every route, and checked again before each change is saved:
 - A delivery changes no collection, no earlier match, and no existing item's descriptions, places or
   restrictions.
 - An item arrives only in a delivery, and with all of the archive's restrictions.
-- When an item is linked to earlier ones, by a delivery or by staff, it gets all of their restrictions.
-  So does each of its later versions, however many links away.
+- When an item is linked to earlier ones, by a delivery or by staff, it gets all of their own
+  restrictions. So does each of its later versions, however many links away. That it also gets those of
+  their extracts is only tested.
 - An item loses a restriction only in a change that records a lift of that very restriction from that
   item, in the caller's name. No lift is altered or removed.
 - A doubtful item stops waiting only when an answer is recorded, and never in a delivery.
@@ -147,9 +152,10 @@ caller, is only tested.
 - Across one renaming, a description of the item's pages keeps its page numbers and takes the new
   volume name, and then qualifies for just the parts that have any of those pages. A match never moves
   pages to another volume if it's made with `wholly`, or they aren't known to be the earlier item's.
-- Within one archive, an earlier item with overlapping pages or the same reference always counts as
-  evidence. Having the same reference is never enough for a sure match. If a candidate that isn't
-  explained away is less than sure, the entry is doubtful, and it then waits with no links.
+- An earlier item with the same bytes always counts as evidence, and so does one from the same archive
+  with overlapping pages or the same reference. Having the same reference is never enough for a sure
+  match. If a candidate that isn't explained away is less than sure, the entry is doubtful, and it then
+  waits with no links.
 
 ## What's only checked at run time
 
@@ -160,14 +166,18 @@ A change that would break one of these isn't saved.
 ## What's only tested
 
 - Finding the candidates, and explaining some away. The search is compared with a plain one.
+- That a sure match is to the right item. In random histories an archive renumbers, rescans, reorders
+  and binds its letters, and the test knows which is which.
+- That a new version gets the restrictions of the earlier one's extracts and other versions that show
+  the same pages, however they're numbered and whenever staff answer.
 - That no history loses wording or a place, leaves an item with the wrong status, or lets restricted
   pages come back in an open item. The random histories have two archives, and staff who answer, add
   and undo matches, lift restrictions and remove descriptions.
 - Following a description through an item's whole history, and showing its pages under the item's
   volume name. Random histories are compared with two models. One ignores volume names. The other also
   has `wholly`, links where the name and the range both differ, and matches that stay undone.
-- That staff's later descriptions and places reach an item's later versions, that a later item gets
-  the restrictions of the earlier one's other versions, and that a collection keeps its order.
+- That staff's later descriptions and places reach an item's later versions, and that a collection
+  keeps its order.
 - That each role gets only its own routes, and that a listing's order and paging give away nothing
   that's hidden. A reader can tell one thing: the refusal `scan_restricted` means that some restricted
   item shares the file.
@@ -175,4 +185,5 @@ A change that would break one of these isn't saved.
   saved (samples/).
 - Crashes, disk faults and simultaneous requests, in simulation.
 - The largest deliveries and lists, in test/largest.py. A delivery of 1,000 entries takes about two
-  seconds at most there.
+  seconds at most there, and matching 1,000 items to a volume of 4,000 parts about three. Other writers
+  wait for such a match.
