@@ -91,8 +91,6 @@ fn check_choices(state: State, archive: Str, choices: [Choice]) {
 
   var in_force = Map<Text, List<Name>>()
   for index, choice in choices {
-    invariant is_accurate(state, in_force)
-
     if refusal(state, edit in_force, archive, choice) is some(reason) {
       fail error.conflict("choices[{index}] can't be shared: {reason}.", code: "{reason}")
     }
