@@ -1,5 +1,7 @@
 import server/scenarios
-import ./office { Office, add_archive, entry, open_office, with_server }
+import ./office {
+  Office, add_archive, entry, open_library, open_office, paged, restricted, with_server,
+}
 
 test "an item that staff say combines two inherits from both, and keeps its own" with scenarios {
   with_server(() => {
@@ -87,6 +89,25 @@ test "a new version gets the restrictions of every extract, from any archive" wi
     }
 
     expect desk.restrictions(desk.deliver("matched", [entry("4", "a")])[0]) == "family 0,family 1"
+  })
+}
+
+test "a match across archives leaves no extract's restriction behind" with scenarios {
+  with_server(() => {
+    library = open_library()
+    desk = library.desk
+    volume = library.shelve([paged("W", "a", 1, 200, "Vol 8")])[0]
+    _ = desk.deliver("matched", [restricted(paged("Y", "b", 1, 6, "Vol 8"), "health")])
+    museum = Office { ..desk, archive: add_archive(desk.staff, "Museum") }
+    copied = museum.deliver("new", [paged("M", "c", 11, 210, "Vol 8")])[0]
+
+    var body = json.object().put("earlier", [volume])
+    if each(none, some("nothing"), some("wholly")) is some(replacing) {
+      body = body.put("replacing", replacing)
+    }
+
+    expect desk.staff.post("/items/{copied}/continues", body.finish()).status() == 200
+    expect desk.restrictions(copied) == "health" and library.is_closed(copied)
   })
 }
 

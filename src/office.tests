@@ -59,6 +59,10 @@ pub fn paged(
   Entry { ..entry(reference, contents), pages: span(first, last, volume) }
 }
 
+pub fn restricted(take open: Entry, label: Name) -> Entry {
+  Entry { ..open, restrictions: [label] }
+}
+
 // An office with one archive, which has sent the scans "a" to "f".
 pub data Office { staff: TestClient, archive: Text }
 
@@ -146,6 +150,30 @@ pub fn Office.add_reader(self, name: Str, clearances: List<Name>) -> TestClient 
   expect @staff.put("/accounts/{id}/clearances", body).status() == 204
   signed_in(name)
 }
+
+// An office with a collection, and a reader who has no clearance.
+pub data Library { desk: Office, collection: Text, reader: TestClient }
+
+pub fn open_library() -> Library {
+  desk = open_office()
+  Library { desk, collection: desk.add_collection("Fishing"), reader: desk.add_reader("rae", []) }
+}
+
+// Delivers these entries as new items, and places each.
+pub fn Library.shelve(self, entries: [Entry]) -> List<Text> {
+  ids = @desk.deliver("new", entries)
+  for id in ids { @desk.place(id, @collection, 1) }
+  ids
+}
+
+fn Library.shows(self, id: Str, status: Int) -> Bool {
+  @reader.get("/catalog/{id}").status() == status
+    and @reader.get("/catalog/{id}/scan").status() == status
+    and ids_in(@reader.get("/collections/{@collection}/items")).has(id) == (status == 200)
+}
+
+pub fn Library.is_open(self, id: Str) -> Bool { @shows(id, 200) }
+pub fn Library.is_closed(self, id: Str) -> Bool { @shows(id, 404) }
 
 // Returns a client who works at the office's archive.
 pub fn Office.add_archivist(self, name: Str) -> TestClient {
