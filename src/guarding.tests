@@ -14,12 +14,17 @@ import ./words { Name }
 // The page number of a leaf is `offset` more than its place in the book.
 data Numbering { volume: Text, offset: Int }
 
-data Part { id: Text, first: Int, last: Int, numbering: Numbering? }
+type Sender = mission | museum
+
+data Part { id: Text, sender: Sender, first: Int, last: Int, numbering: Numbering? }
 
 fn Part.shares_a_leaf(self, other: Part) -> Bool { @first <= other.last and other.first <= @last }
 
 fn Part.lines_up_with(self, other: Part) -> Bool {
-  @numbering is not none and @numbering == other.numbering and @shares_a_leaf(other)
+  @sender == other.sender
+    and @numbering is not none
+    and @numbering == other.numbering
+    and @shares_a_leaf(other)
 }
 
 fn Part.to_entry(self, reference: Str) -> Entry {
@@ -30,8 +35,9 @@ fn Part.to_entry(self, reference: Str) -> Entry {
   }
 }
 
-// Shifted pages overlap the old numbers, so staff match them `wholly`, and they're never a part.
-type Change = same_numbers | grown | renamed | repaginated | shifted | unnumbered
+// Shifted pages overlap the old numbers, so staff match them `wholly`, and they're never a part. A
+// copy is the other archive's, which calls the volume the same and numbers its pages differently.
+type Change = same_numbers | grown | renamed | repaginated | shifted | unnumbered | copied
 
 // An entry has some or all of an earlier item's leaves, and if it has grown, the rest of the book.
 // A u8 picks an item or a leaf.
@@ -65,12 +71,17 @@ fn Book.plan(edit self, line: Line) -> Due {
   }
 
   if line.change is :grown and source.numbering is not none { part.last = 6 }
+  if line.change is :copied {
+    part.sender = if source.sender is :mission { :museum } else { :mission }
+  }
+
   part.numbering = match line.change {
     :same_numbers | :grown => source.numbering
     :renamed => Numbering { volume: "Box {@count}", offset: source.numbering?.offset else 0 }
     :repaginated => source.numbering.map(was => Numbering { ..was, offset: 10 * @count })
     :shifted => source.numbering.map(was => Numbering { ..was, offset: was.offset + 2 })
     :unnumbered => none
+    :copied => Numbering { volume: "Vol 1", offset: if part.sender is :mission { 0 } else { 3 } }
   }
 
   var sources: List<Part> = [source]
@@ -99,7 +110,7 @@ fn Book.plan(edit self, line: Line) -> Due {
 fn Book.receive(edit self, edit tx: Tx, parts: [Part], verdicts: [Verdict]) -> List<Text> {
   entries = List.filled_by(parts.size, i => parts[i].to_entry("{@parts.size + i}"))
   manifest = Manifest { label: "Box", entries }
-  delivery = deliveries.receive(edit @state, edit tx, "mission", manifest, verdicts)
+  delivery = deliveries.receive(edit @state, edit tx, parts[0].sender.name, manifest, verdicts)
   receipts = (@state.deliveries.get(delivery) else panic("it was just saved")).receipts
   for i, part in parts { @parts.push(Part { ..part, id: receipts[i].item }) }
   receipts.map(receipt => receipt.item)
@@ -113,7 +124,8 @@ fn Book.deliver(edit self, edit tx: Tx, lines: [Line]) {
   var planned = List<Due>(), verdicts = List<Verdict>()
   for line in lines {
     due = @plan(line)
-    is_asked = line.is_asked or due.replacing is not :by_pages
+    if planned.first() is some(first) and first.part.sender != due.part.sender { continue }
+    is_asked = line.is_asked or due.replacing is not :by_pages or line.change is :copied
     verdicts.push(if is_asked { :new } else { :continues(due.earlier) })
     planned.push(due)
   }
@@ -146,13 +158,23 @@ fn Book.take_step(edit self, edit tx: Tx, step: Step) {
 test "a new version is guarded by all that guarded its leaves" (steps: [Step; 24]) {
   var tx = saved_state.fake_tx("sam", Moment.epoch(), role: staff_role)
   var book = Book { state: State() }
-  book.state.archives.insert("mission", Archive { name: "Mission" })
+  for sender in Sender.all {
+    book.state.archives.insert(sender.name, Archive { name: sender.name })
+  }
+
   book.state.scans.insert(hash_of("a"), Scan {
     file: attachments.fake_file("a"),
     media_type: "image/png",
   })
 
-  whole = Part { id: "", first: 1, last: 6, numbering: Numbering { volume: "Vol 1", offset: 0 } }
+  whole = Part {
+    id: "",
+    sender: :mission,
+    first: 1,
+    last: 6,
+    numbering: Numbering { volume: "Vol 1", offset: 0 },
+  }
+
   _ = book.receive(edit tx, [whole], [:new])
   for step in steps { book.take_step(edit tx, step) }
   while not book.asked.is_empty() { book.take_step(edit tx, :answer(0)) }
