@@ -13,8 +13,6 @@
   The alternative is to leave that part without it.
 - **Should an item that adds pages be hidden until staff have looked at it?** Today, if pages 1 to 2 are
   placed and open, a delivery of pages 1 to 500 takes their place and is open at once.
-- **Should a match across two archives ignore page numbers by default?** Today `by_pages` compares them.
-  If the archives number differently, a name or an extract's restriction may stay behind.
 - **May a reader learn that a restricted item shares an open item's file?** The refusal
   `scan_restricted` tells them that much. A 404 would say less, and wouldn't send them to the office.
 - **Did staff match any renamed volume with `wholly` before links recorded that?** Such a link looks
@@ -57,7 +55,8 @@ Matching
 - If the page numbers of two linked items don't overlap, or one has none, `by_pages` replaces all of
   the earlier one. For an extract, answer with `nothing`.
 - When staff match items from two archives, `by_pages` compares their volumes and pages as if they were
-  one archive's. If the two number their pages differently, answer with `wholly`.
+  one archive's, to say which descriptions go along and what's replaced. If the two number their pages
+  differently, answer with `wholly`. Those numbers never show that restricted pages are elsewhere.
 - Undoing a match leaves the later item all that it inherited, for staff to remove or lift. Those
   descriptions go back to the volume name that they were written under.
 

@@ -12,14 +12,22 @@ import ./words { Name }
 // What the links from an item say about the pages of one of its later versions.
 data Trail {
   within: Pages? = none,  // It has none of the item's pages but these.
-  wholly: Bool = false,   // Staff matched it without regard to page numbers.
+  wholly: Bool = false,  // Staff matched it without regard to page numbers.
   left: List<Name> = [],  // Its page numbers were dropped or changed while in these volumes.
+  left_archives: List<Text> = [],  // It was matched from these archives to another.
 }
 
-// Returns the trail once it has passed along a link, from an item that has the pages `source`.
-fn Trail.along(self, link: Link, source: Pages?) -> Trail {
+// Returns the pages of `source` that a link from it to `later` is about, if they're known. Each
+// archive has its own numbering, so a link between two says nothing of that.
+fn linked_pages(link: Link, source: Item, later: Item) -> Pages? {
+  if source.archive == later.archive { link.pages } else { none }
+}
+
+// Returns the trail once it has passed along a link from `source` to `later`.
+fn Trail.along(self, link: Link, source: Item, later: Item) -> Trail {
   var trail = Trail { ..self, wholly: @wholly or link.wholly }
-  was = source else return trail
+  if source.archive != later.archive { trail.left_archives.push_unique(source.archive) }
+  was = source.entry.pages else return trail
   if link.pages is some(now) {
     if now.first < was.first or was.last < now.last { trail.within = none }
   } else {
@@ -34,12 +42,14 @@ fn Trail.add(edit self, other: Trail) {
   if @within != other.within { @within = none }
   if other.wholly { @wholly = true }
   for volume in other.left { @left.push_unique(volume) }
+  for archive in other.left_archives { @left_archives.push_unique(archive) }
 }
 
-// Whether the volume that `wanted` is in may have had its pages numbered afresh on the way.
-fn Trail.renumbers(self, wanted: Pages?) -> Bool {
+// Whether the volume that `heir` is in may have had its pages numbered afresh on the way.
+fn Trail.renumbers(self, heir: Item) -> Bool {
   @wholly
-    or (wanted is some(range)
+    or @left_archives.has(heir.archive)
+    or (heir.entry.pages is some(range)
       and @left.any(volume => words.is_same_reference(volume, range.volume)))
 }
 
@@ -58,11 +68,12 @@ pub fn guardians(state: State, earlier: Str, heir: Str) -> List<Guardian> {
       found.push(Guardian { id: next.key, trail: next.value, restrictions })
     }
 
-    source = state.item_pages(next.key)
+    source = state.item(next.key)
     for ((_, later), link) in state.links.all().under(next.key).to_list() {
       if later == heir { continue }
-      var trail = next.value.along(link, source)
-      if next.key == earlier { trail.within = link.pages }
+      version = state.item(later)
+      var trail = next.value.along(link, source, version)
+      if next.key == earlier { trail.within = linked_pages(link, source, version) }
       ahead.get_or_insert(later, trail).add(trail)
     }
   }
@@ -72,15 +83,15 @@ pub fn guardians(state: State, earlier: Str, heir: Str) -> List<Guardian> {
 
 // Whether it may hold some of the same pages as `heir`, which continues `earlier` along `link`.
 fn Guardian.may_share_pages(self, state: State, earlier: Str, link: Link, heir: Item) -> Bool {
-  if link.pages is not none
-      and @trail.within is not none
-      and not pages.overlap(link.pages, @trail.within) {
+  whole = state.item(earlier)
+  taken = linked_pages(link, whole, heir)
+  if taken is not none and @trail.within is not none and not pages.overlap(taken, @trail.within) {
     return false
   }
 
-  (whole, own, other) = (state.item_pages(earlier), heir.entry.pages, state.item(@id))
-  can_compare =
-    not @trail.along(link, whole).renumbers(own) and not renamings.is_renaming(link, whole, own)
+  other = state.item(@id)
+  can_compare = not @trail.along(link, whole, heir).renumbers(heir)
+    and not renamings.is_renaming(link, whole.entry.pages, heir.entry.pages)
   match evidence.compare(heir.entry, other.entry, heir.archive == other.archive).pages {
     :same | :inside | :around | :overlapping => true
     :apart if can_compare => false
