@@ -47,6 +47,24 @@ test "work that's done while a delivery arrives ends up on the new item" with sc
   })
 }
 
+test "an item that's placed while a larger one arrives doesn't open it unasked" with scenarios {
+  set_time_limit(5m)
+  with_server(() => {
+    desk = open_office()
+    (letter, fishing) =
+      (desk.deliver("new", [paged("L", "a", 1, 2)])[0], desk.add_collection("Fishing"))
+    replies = simulate(only: [], () => tasks.map_index(2, i => match i {
+      0 => desk.send([paged("V", "b", 1, 500)])
+      else => desk.staff.put("/items/{letter}/places/{fishing}", `{"position":1}`)
+    }))
+
+    // The reply to the placing says which came first.
+    was_placed_first = replies[1].text_at("status") == "current"
+    expect replies[0].text_at("entries.0.outcome")
+      == if was_placed_first { "doubtful" } else { "matched" }
+  })
+}
+
 // Here a customer is an outside archive. This passes through each of the office's routes.
 fn set_up_archive(name: Str) -> Customer {
   staff = signed_in("admin")

@@ -1,5 +1,5 @@
 import server/scenarios
-import ./office { Office, add_archive, entry, open_office, paged, with_server }
+import ./office { Office, add_archive, entry, open_library, open_office, paged, with_server }
 
 fn formerly(take renamed: Entry, references: List<words.Name>) -> Entry {
   Entry { ..renamed, former_references: references }
@@ -227,5 +227,43 @@ test "a letter's rescan isn't taken for a part of the volume that it's also boun
     rescanned = desk.deliver("doubtful", [paged("2", "d", 5, 9)])[0]
     expect desk.link(rescanned, [olds[1]]).status() == 200
     expect desk.wording(rescanned) == "Letter 1" and desk.status(olds[1]) == "replaced"
+  })
+}
+
+test "pages that nobody has looked at wait for staff before they take a place" with scenarios {
+  with_server(() => {
+    library = open_library()
+    letter = library.shelve([paged("L", "a", 1, 2, "Vol 7")])[0]
+    volume = library.desk.deliver("doubtful", [paged("V", "b", 1, 500, "Vol 7")])[0]
+    expect library.is_closed(volume) and library.is_open(letter)
+    expect library.desk.link(volume, [letter]).status() == 200
+    expect library.is_open(volume)
+  })
+}
+
+test "an item that has no place can grow without a question" with scenarios {
+  with_server(() => {
+    desk = open_office()
+    _ = desk.deliver("new", [paged("L", "a", 1, 2, "Vol 7")])
+    _ = desk.deliver("matched", [paged("V", "b", 1, 500, "Vol 7")])
+  })
+}
+
+test "staff are asked before a placed item is combined with one that isn't" with scenarios {
+  with_server(() => {
+    library = open_library()
+    desk = library.desk
+    (olds, combined) = each(
+      (
+        [paged("A", "a", 1, 10, "Vol 9"), paged("B", "b", 11, 20, "Vol 9")],
+        paged("C", "c", 1, 20, "Vol 9"),
+      ),
+      ([entry("A", "a"), entry("B", "b")], formerly(entry("C", "c"), ["A", "B"])),
+    )
+
+    ids = desk.deliver("new", olds)
+    placed = each(1, 2)
+    for id in ids[..placed] { desk.place(id, library.collection, 1) }
+    _ = desk.deliver(if placed == 2 { "matched" } else { "doubtful" }, [combined])
   })
 }
