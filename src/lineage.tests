@@ -223,6 +223,18 @@ fn expect_nothing_loosened(before: State, after: State, lifted: Set<Text>) {
   }
 }
 
+// An item arrives with a place only if staff have placed all that it's made of.
+fn expect_nothing_unseen_placed(before: State, after: State) {
+  for (id, item) in after.items.all().to_list() {
+    if before.items.has(id) or after.local(id).places.is_empty() { continue }
+    sources = continues(after, id)
+    for source in sources { expect not before.local(source).places.is_empty() }
+    own = item.entry.pages else continue
+    seen = sources.filter_map(source => before.item_pages(source))
+    for page in own.first..=own.last { expect seen.any(range => range.first <= page <= range.last) }
+  }
+}
+
 fn expect_no_harm(history: [Step]) {
   var state = new_office(), taken = Taken {}
   var tx = saved_state.fake_tx("sam", Moment.epoch(), role: staff_role)
@@ -240,6 +252,7 @@ fn expect_no_harm(history: [Step]) {
     if step is :deliver(_, _, _, _) {
       expect_nothing_loosened(before, state, taken.lifted)
       expect_archives_apart(before, state)
+      expect_nothing_unseen_placed(before, state)
     }
   }
 }
