@@ -11,8 +11,6 @@
 - **Should rewording reach a part from which staff removed the old wording?** Today it does, by rule 8.
   So fixing a typo on a restricted volume can put a note back on a part that has been opened to readers.
   The alternative is to leave that part without it.
-- **Should an item that adds pages be hidden until staff have looked at it?** Today, if pages 1 to 2 are
-  placed and open, a delivery of pages 1 to 500 takes their place and is open at once.
 - **May a reader learn that a restricted item shares an open item's file?** The refusal
   `scan_restricted` tells them that much. A 404 would say less, and wouldn't send them to the office.
 - **Did staff match any renamed volume with `wholly` before links recorded that?** Such a link looks

@@ -57,6 +57,9 @@ outcome is one of these:
 | `matched` | It's renumbered (the same bytes, or a former reference), rescanned (the same reference and pages), or split or combined (one page range holds the other) | It becomes an item that inherits the earlier ones' descriptions, places and restrictions |
 | `doubtful` | Only its reference or only its pages agree, the ranges partly overlap, the evidence conflicts, or the bytes are another archive's | It waits in `GET /questions` |
 
+An entry that would inherit a place is also `doubtful` if it has a page number that none of the earlier
+items has, or if one of those has no place. So a delivery opens no pages that nobody has looked at.
+
 An earlier item is `replaced` once later ones cover all of it. It's kept, and its `continued_by` leads
 to them.
 

@@ -166,7 +166,7 @@ pub fn receive(
   var receipts = List<Receipt>(), arrivals = List<Arrival>(), names = Renamings()
   var guardians = Map<Text, List<Guardian>>()
   for index, entry in manifest.entries {
-    verdict = verdicts[index]
+    verdict = matching.allowing_for_places(state, entry, verdicts[index])
     id: Text = if verdict is :unchanged(existing) { existing } else { tx.new_id() }
     receipts.push(Receipt { reference: entry.reference, item: id, outcome: outcome_of(verdict) })
     if verdict is not :unchanged(_) {

@@ -179,3 +179,18 @@ pub fn decide(state: State, archive: Str, entries: [Entry]) -> List<Verdict> {
     verdict(state, unexplained(state, entry, found, spoken_for))
   })
 }
+
+// Readers see an item once it has a place, so a match that would give one to pages that staff
+// haven't placed is theirs to make. This isn't part of `decide`, whose verdicts may be from before
+// an item was placed.
+pub fn allowing_for_places(state: State, entry: Entry, take verdict: Verdict) -> Verdict {
+  :continues(earlier) = verdict else return verdict
+  placed = earlier.filter(id => not state.local(id).places.is_empty())
+  has_new_pages = entry.pages is some(range)
+    and not pages.cover(placed.filter_map(id => state.item_pages(id)), range)
+  if placed.is_empty() or (placed.size == earlier.size and not has_new_pages) {
+    verdict
+  } else {
+    :doubtful
+  }
+}

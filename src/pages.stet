@@ -21,7 +21,7 @@ pub fn overlap(a: Pages?, b: Pages?) -> Bool {
     and y.first <= x.last
 }
 
-// Whether each page number of `whole` is in one of `parts`, which are from the same volume.
+// Whether each page number of `whole` is in one of `parts`, whatever their volumes are called.
 pub fn cover(parts: [Pages], whole: Pages) -> Bool {
   claim if result {
     every page in whole.first..=whole.last {

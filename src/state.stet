@@ -190,7 +190,8 @@ pub type State {
   pub lifts: store.Table<(Text, Text), Lift> = store.Table(),  // by item, and then in order
   pub lists: store.Table<Text, CorrectionList, store.InMemory, ListIndexes> = store.Table(),
   pub letters: store.Table<(Text, Text), Letter> = store.Table(),  // by archive and list
-  // This goes up with each change to `items` or `links`, which are all that matching reads.
+  // This goes up with each change to `items` or `links`, which are all that `matching.decide`
+  // reads.
   pub readonly lineage_version: Int = 0,
 }
 
