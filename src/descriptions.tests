@@ -1,6 +1,6 @@
 import tasks
 import server/scenarios
-import ./office { entry, open_office, paged, with_server }
+import ./office { Office, entry, open_office, paged, with_server }
 
 test "wording is kept exactly as it's written, beside the archive's" with scenarios {
   with_server(() => {
@@ -46,5 +46,64 @@ test "when two people reword the same text at once, the second is refused" with 
 
     expect replies.map(reply => reply.status()).sorted() == [200, 404]
     expect desk.wording(id) == if replies[0].status() == 200 { "By 0" } else { "By 1" }
+  })
+}
+
+// Splits off pages 1 to 50, 51 to 100 and 101 to 150.
+fn Office.three_parts(self) -> List<Text> {
+  @deliver("matched", [paged("P", "b", 1, 50), paged("Q", "c", 51, 100), paged("R", "d", 101, 150)])
+}
+
+test "rewording gives nothing to a part where staff removed or reworded the note" with scenarios {
+  with_server(() => {
+    desk = open_office()
+    volume = desk.deliver("new", [paged("V", "a", 1, 200)])[0]
+    desk.place(volume, desk.add_collection("Fishing"), 1)
+    desk.restrict(volume, "family")
+    var note = desk.describe(volume, "Privte")
+    parts = desk.three_parts()
+    desk.remove(parts[0], note)
+    _ = desk.reword(parts[1], note, "Public")
+    rescanned = desk.deliver("matched", [paged("P", "e", 1, 50)])[0]
+
+    for text in ["Private", "Private note"] { note = desk.reword(volume, note, text) }
+    expect parts.map(id => desk.wording(id)) == ["", "Public", "Private note"]
+    expect desk.wording(rescanned) == ""
+  })
+}
+
+test "a name that's moved away and back returns to a part, unless staff took it off"
+    with scenarios {
+  with_server(() => {
+    desk = open_office()
+    volume = desk.deliver("new", [paged("V", "a", 1, 200)])[0]
+    var name = desk.describe(volume, "Siyam", 10)
+    parts = desk.three_parts()
+    is_removed = each(true, false)
+    if is_removed { desk.remove(parts[0], name) }
+
+    name = desk.reword(volume, name, "Siyam", 60)
+    expect parts.map(id => desk.wording(id)) == ["", "Siyam", ""]
+    _ = desk.reword(volume, name, "Siyam", 10)
+    expect parts.map(id => desk.wording(id)) == [if is_removed { "" } else { "Siyam" }, "", ""]
+  })
+}
+
+test "words that went from a joined item with its part's don't come back by its other half"
+    with scenarios {
+  with_server(() => {
+    desk = open_office()
+    volume = desk.deliver("new", [paged("V", "a", 1, 200)])[0]
+    note = desk.describe(volume, "Privte")
+    parts = desk.three_parts()
+    before = desk.deliver("matched", [paged("PQ", "e", 1, 100)])[0]
+    is_removed = each(true, false)
+    if is_removed { desk.remove(parts[0], note) } else { _ = desk.reword(parts[0], note, "Public") }
+
+    // This one is joined afterwards, so it has the note by way of the third part.
+    after = desk.deliver("matched", [paged("PQR", "f", 1, 150)])[0]
+    _ = desk.reword(volume, note, "Private")
+    expect desk.wording(before) == if is_removed { "" } else { "Public" }
+    expect desk.wording(after) == if is_removed { "Private" } else { "Public,Private" }
   })
 }

@@ -108,8 +108,22 @@ pub fn Office.restrictions(self, id: Str) -> Text {
 
 // Adds a name, which is about one page if that's given, and returns its id.
 pub fn Office.describe(self, id: Str, text: Str, page: Page? = none) -> Text {
-  wording = Wording { kind: :name, text, pages: page.map(n => PageRange { first: n, last: n }) }
-  created(@staff.post("/items/{id}/descriptions", json.encode(wording)))
+  created(@staff.post("/items/{id}/descriptions", name_body(text, page)))
+}
+
+fn name_body(text: Str, page: Page?) -> Text {
+  json.encode(Wording { kind: :name, text, pages: page.map(n => PageRange { first: n, last: n }) })
+}
+
+// Returns the new wording's id.
+pub fn Office.reword(self, id: Str, description: Str, text: Str, page: Page? = none) -> Text {
+  reply = @staff.put("/items/{id}/descriptions/{description}", name_body(text, page))
+  expect reply.status() == 200
+  reply.text_at("id")
+}
+
+pub fn Office.remove(self, id: Str, description: Str) {
+  expect @staff.delete("/items/{id}/descriptions/{description}").status() == 204
 }
 
 // Returns the texts of an item's descriptions, joined by commas.

@@ -161,13 +161,6 @@ test "where the name and the range both differ, descriptions keep their old page
   })
 }
 
-fn Office.reword(self, id: Str, description: Str, text: Str, page: Page) -> Text {
-  wording = Wording { kind: :name, text, pages: PageRange { first: page, last: page } }
-  reply = @staff.put("/items/{id}/descriptions/{description}", json.encode(wording))
-  expect reply.status() == 200
-  reply.text_at("id")
-}
-
 test "a name that's reworded on the whole volume follows its new page" with scenarios {
   with_server(() => {
     Register { desk, id, kwel } = open_register()
