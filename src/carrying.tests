@@ -6,6 +6,7 @@ import server/saved_state { Tx }
 import ./corrections
 import ./deliveries { Manifest }
 import ./descriptions { PageRange, Wording }
+import ./edits { Edits }
 import ./items
 import ./lineage { Replacing }
 import ./links { Match }
@@ -17,8 +18,8 @@ import ./state { Archive, Choice, Scan, State, staff_role }
 // ## The model
 
 // `about` is as it was written.
-data Note { id: Text, about: Pages? }
-data Part { id: Text, archive: Text, pages: Pages, notes: List<Note> = [] }
+data Note { id: Text, about: Pages?, wordings: List<Text> }
+data Part { id: Text, archive: Text, pages: Pages, notes: List<Note> = [], edits: Edits = Edits() }
 
 // These are positions in `Model.parts`.
 data Tie { earlier: Int, later: Int, wholly: Bool }
@@ -65,19 +66,25 @@ fn Model.onward(self, at: Int, follows: fn(Tie) -> Bool) -> List<Int> {
   found
 }
 
-fn Model.give(edit self, at: Int, note: Note) {
+// Returns the parts that it reached.
+fn Model.give(edit self, at: Int, note: Note, refusing: [Int] = []) -> List<Int> {
   var reached: List<Int> = [at]
   @parts[at].notes.push_unique(note)
   for tie in @ties.sorted_by(tie => tie.later) {
-    if reached.has(tie.earlier) and @passes(tie, note) {
+    if reached.has(tie.earlier) and @passes(tie, note) and not refusing.has(tie.later) {
       reached.push(tie.later)
       @parts[tie.later].notes.push_unique(note)
     }
   }
+
+  reached
 }
 
-fn Model.take_back(edit self, positions: [Int], note: Note) {
-  for at in positions { @parts[at].notes.retain(each => each != note) }
+// Returns the parts that had it.
+fn Model.take_back(edit self, positions: [Int], note: Note) -> List<Int> {
+  holders = positions.filter(at => @parts[at].notes.has(note))
+  for at in holders { @parts[at].notes.retain(each => each != note) }
+  holders
 }
 
 fn Model.connect(edit self, earlier: [Int], later: Int, wholly: Bool) {
@@ -88,13 +95,27 @@ fn Model.connect(edit self, earlier: [Int], later: Int, wholly: Bool) {
     @ties.push(tie)
   }
 
-  for note in passed { @give(later, note) }
+  for note in passed { _ = @give(later, note) }
 }
 
 fn Model.reword(edit self, at: Int, earlier: Note, later: Note) {
   was_about = @onward(at, tie => @passes(tie, earlier))
-  @give(at, later)
-  @take_back(was_about + @onward(at, tie => @passes(tie, later)), earlier)
+  refusing = @onward(at, _ => true).filter(each => {
+    @parts[each].edits.refuses(earlier.wordings, @parts[each].notes.has(earlier))
+  })
+
+  reached = @give(at, later, refusing)
+  for each in @take_back(was_about + reached, earlier) {
+    @parts[each].edits.lose(earlier.wordings, later.id)
+  }
+
+  @parts[at].edits.take_off(earlier.wordings)
+}
+
+fn Model.remove(edit self, at: Int, note: Note) {
+  for each in @take_back(@onward(at, _ => true), note) {
+    @parts[each].edits.take_off(note.wordings)
+  }
 }
 
 // ## Taking each step in both
@@ -210,7 +231,7 @@ fn Shelf.take_step(edit self, edit tx: Tx, step: Step) {
       at = @position(pick)
       about = ends.map(each => within(@model.parts[at].pages, each))
       id = descriptions.describe(edit @state, edit tx, @model.parts[at].id, wording(about))
-      @model.give(at, Note { id, about })
+      _ = @model.give(at, Note { id, about, wordings: [id] })
     }
     :reword(pick, which, ends) => {
       part = copy @model.parts[@position(pick)]
@@ -218,14 +239,14 @@ fn Shelf.take_step(edit self, edit tx: Tx, step: Step) {
       (note, about) =
         (part.notes[which % part.notes.size], ends.map(each => within(part.pages, each)))
       id = descriptions.reword(edit @state, edit tx, part.id, note.id, wording(about))
-      @model.reword(@position(pick), note, Note { id, about })
+      @model.reword(@position(pick), note, Note { id, about, wordings: note.wordings + [id] })
     }
     :remove(pick, which) => {
       part = copy @model.parts[@position(pick)]
       if part.notes.is_empty() { return }
       note = part.notes[which % part.notes.size]
       descriptions.remove(edit @state, part.id, note.id)
-      @model.take_back(@model.onward(@position(pick), _ => true), note)
+      @model.remove(@position(pick), note)
     }
   }
 }

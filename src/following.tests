@@ -6,6 +6,7 @@ import server/saved_state { Tx }
 import ./corrections
 import ./deliveries { Manifest }
 import ./descriptions { PageRange, Wording }
+import ./edits { Edits }
 import ./items
 import ./lineage { Replacing }
 import ./links { Match }
@@ -32,7 +33,7 @@ type History = List<Step> where it.size <= 30
 
 // ## The model
 
-data Note { id: Text, about: PageRange? }
+data Note { id: Text, about: PageRange?, wordings: List<Text> }
 
 data Part {
   id: Text,
@@ -40,6 +41,7 @@ data Part {
   range: PageRange,
   notes: List<Note> = [],
   later: List<Int> = [],
+  edits: Edits = Edits(),
 }
 
 fn Part.has_any_page_of(self, note: Note) -> Bool {
@@ -49,10 +51,10 @@ fn Part.has_any_page_of(self, note: Note) -> Bool {
 
 fn Part.page(self, pick: u8) -> Page { @range.first + pick % (@range.last - @range.first + 1) }
 
-fn give(edit parts: List<Part>, at: Int, note: Note) {
-  if not parts[at].has_any_page_of(note) { return }
+fn give(edit parts: List<Part>, at: Int, note: Note, refusing: [Int] = []) {
+  if refusing.has(at) or not parts[at].has_any_page_of(note) { return }
   parts[at].notes.push_unique(note)
-  for later in copy parts[at].later { give(edit parts, later, note) }
+  for later in copy parts[at].later { give(edit parts, later, note, refusing) }
 }
 
 fn take_back(edit parts: List<Part>, at: Int, note: Note) {
@@ -62,8 +64,26 @@ fn take_back(edit parts: List<Part>, at: Int, note: Note) {
 }
 
 fn remove_from_all(edit parts: List<Part>, at: Int, note: Note) {
+  if parts[at].notes.has(note) { parts[at].edits.take_off(note.wordings) }
   parts[at].notes.retain(each => each != note)
   for later in copy parts[at].later { remove_from_all(edit parts, later, note) }
+}
+
+fn reword(edit parts: List<Part>, at: Int, earlier: Note, later: Note) {
+  held = parts.map(part => part.notes.has(earlier))
+  refusing = List
+    .filled_by(parts.size, i => i)
+    .filter(i => i != at and parts[i].edits.refuses(earlier.wordings, held[i]))
+  take_back(edit parts, at, earlier)
+  give(edit parts, at, later, refusing)
+  parts[at].edits.take_off(earlier.wordings)
+  for i in 0..parts.size {
+    // No part ends up with both wordings, even if the earlier one came to it by another way.
+    if parts[i].notes.has(later) { parts[i].notes.retain(each => each != earlier) }
+    if held[i] and not parts[i].notes.has(earlier) {
+      parts[i].edits.lose(earlier.wordings, later.id)
+    }
+  }
 }
 
 fn connect(edit parts: List<Part>, earlier: Int, later: Int) {
@@ -168,7 +188,7 @@ fn Book.take_step(edit self, edit tx: Tx, step: Step) {
       at = pick % @parts.size
       wording = @parts[at].wording(ends)
       id = descriptions.describe(edit @state, edit tx, @parts[at].id, wording)
-      give(edit @parts, at, Note { id, about: wording.pages })
+      give(edit @parts, at, Note { id, about: wording.pages, wordings: [id] })
     }
     :reword(pick, which, ends) => {
       at = pick % @parts.size
@@ -176,13 +196,11 @@ fn Book.take_step(edit self, edit tx: Tx, step: Step) {
       if part.notes.is_empty() { return }
       (note, wording) = (part.notes[which % part.notes.size], part.wording(ends))
       id = descriptions.reword(edit @state, edit tx, part.id, note.id, wording)
-      take_back(edit @parts, at, note)
-      give(edit @parts, at, Note { id, about: wording.pages })
-
-      // No part ends up with both wordings, even if the earlier one came to it by another way.
-      for edit each in @parts {
-        if each.notes.any(held => held.id == id) { each.notes.retain(held => held != note) }
-      }
+      reword(edit @parts, at, note, Note {
+        id,
+        about: wording.pages,
+        wordings: note.wordings + [id],
+      })
     }
     :remove(pick, which) => {
       at = pick % @parts.size

@@ -3,7 +3,6 @@ import json
 import server/scenarios { Reply }
 import ./descriptions { PageRange, Wording }
 import ./office { Office, created, open_office, paged, with_server }
-import ./pages { Page }
 import ./state { Entry }
 
 data Register { desk: Office, id: Text, kwel: Text }
