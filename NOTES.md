@@ -8,9 +8,6 @@
   and its earlier and later versions. If a volume and an extract arrive together, or the volume has been
   redelivered since, restricting the extract leaves the volume open. Staff have to restrict both. The
   alternative is to guard all items whose pages overlap, which would hide more.
-- **Should rewording reach a part from which staff removed the old wording?** Today it does, by rule 8.
-  So fixing a typo on a restricted volume can put a note back on a part that has been opened to readers.
-  The alternative is to leave that part without it.
 - **May a reader learn that a restricted item shares an open item's file?** The refusal
   `scan_restricted` tells them that much. A 404 would say less, and wouldn't send them to the office.
 - **Did staff match any renamed volume with `wholly` before links recorded that?** Such a link looks
@@ -27,8 +24,9 @@
 6. Nobody reads a restricted item or its scan without clearance for every one of its restrictions.
 7. What an archive delivered is kept as it came, even after it has been replaced.
 8. A description of certain pages goes to each part that has any of those pages and to no other,
-   whatever the volume has been renamed to. README.md says when pages can't be followed.
+   whatever the volume has been renamed to. README.md says when pages can't be followed. Rule 10 comes first.
 9. No renaming or split loses or changes our wording.
+10. Words that staff took off a part don't come back by rewording.
 
 ## Other rules
 Matching
@@ -69,6 +67,9 @@ What's carried across
 - What staff do to an item also applies to its later versions, except lifting a restriction.
 - Rewording follows pages too. A part that the old wording was about loses it, and a part that the new
   is about gains that, in place of the old. A stray on any other part keeps its old wording.
+- Rewording gives nothing to a part where staff have removed or reworded that description, in any of its
+  wordings, nor to items that come only by way of that part. That includes a joined item that lost the
+  words when its part did. A new match can still bring them, as it does any description.
 - A later item also gets the restrictions of the earlier one's other versions, unless they're known to
   be other pages. It doesn't get those of another part of the same split: one from the same delivery,
   that continues nothing else and isn't known to share a page with it.

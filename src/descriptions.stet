@@ -6,6 +6,7 @@ import server/saved_state { Tx }
 import server/verbs { Verbs }
 import ./items { DescriptionView }
 import ./lineage
+import ./losses { Wordings }
 import ./pages { Page, Pages }
 import ./state { Description, DescriptionKind, Stamp, State, database }
 import ./words { Prose }
@@ -82,11 +83,12 @@ pub fn remove(edit state: State, id: Str, description: Str) {
   claim lineage.loosens_nothing(old state, state)
 
   require_description(state, id, description)
-  lineage.edit_with_later_versions(
-    edit state,
-    id,
-    (local, _) => local.descriptions.retain(each => each != description),
-  )
+  wordings = Wordings(state, description)
+  for each in lineage.with_later_versions(state, id) {
+    if not wordings.is_on(state, each) { continue }
+    state.edit_local(each, local => local.descriptions.retain(held => held != description))
+    wordings.record(edit state, each, :taken_off)
+  }
 }
 
 fn add(staff: Staff<Text>, request: Request, id: Str, wording: Wording) -> Response {

@@ -104,6 +104,6 @@ test "words that went from a joined item with its part's don't come back by its 
     after = desk.deliver("matched", [paged("PQR", "f", 1, 150)])[0]
     _ = desk.reword(volume, note, "Private")
     expect desk.wording(before) == if is_removed { "" } else { "Public" }
-    expect desk.wording(after) == if is_removed { "Private" } else { "Public,Private" }
+    expect desk.wording(after) == if is_removed { "Private" } else { "Private,Public" }
   })
 }

@@ -8,6 +8,7 @@ import sorted { SortedMap }
 import server/store
 import ./guarding { Guardian }
 import ./local { Local }
+import ./losses { Wordings }
 import ./pages { Pages }
 import ./renamings { Renamings }
 import ./state { Item, Link, LinkIndexes, Stamp, State }
@@ -342,8 +343,14 @@ pub fn hand_down(edit state: State, id: Str, bequest: Local) {
   }
 }
 
-// Adds descriptions to an item, and each to those of its later versions that it's about.
-pub fn add_descriptions(edit state: State, id: Str, descriptions: [Text]) {
+// Adds descriptions to an item, and each to those of its later versions that it's about. They
+// go neither to those in `refusing` nor by way of them.
+pub fn add_descriptions(
+  edit state: State,
+  id: Str,
+  descriptions: [Text],
+  refusing: Set<Text> = Set(),
+) {
   claim loosens_nothing(old state, state)
 
   // The earliest item goes first, since what pages are called on one depends on those before it.
@@ -356,6 +363,7 @@ pub fn add_descriptions(edit state: State, id: Str, descriptions: [Text]) {
     })
 
     for ((_, later), link) in state.links.all().under(next.key).to_list() {
+      if refusing.has(later) { continue }
       passed = carried(state, edit names, next.key, link, added)
       if not passed.is_empty() { arriving.get_or_insert(later, Set()).extend(passed) }
     }
@@ -364,7 +372,7 @@ pub fn add_descriptions(edit state: State, id: Str, descriptions: [Text]) {
 
 // Rewords a description on an item and its later versions. The two wordings may be about different
 // pages, so a part may lose the one or gain the other. A part that neither is about is left alone,
-// even if it holds a stray copy of the earlier one.
+// even if it holds a stray copy of the earlier one. A part that staff took it off gains nothing.
 pub fn reword(edit state: State, id: Str, earlier: Str, later: Str) {
   claim loosens_nothing(old state, state)
 
@@ -377,10 +385,14 @@ pub fn reword(edit state: State, id: Str, earlier: Str, later: Str) {
     )
   }))
 
-  add_descriptions(edit state, id, [later])
-  for each in with_later_versions(state, id) {
-    state.edit_local(each, local => {
-      if was_about.has(each) or local.descriptions.has(later) { local.reword(earlier, later) }
-    })
+  (wordings, versions) = (Wordings(state, earlier), with_later_versions(state, id))
+  refusing = Set.of(versions.filter(each => wordings.is_refused_by(state, each)))
+  add_descriptions(edit state, id, [later], refusing)
+  for each in versions {
+    if not wordings.is_on(state, each) { continue }
+    if was_about.has(each) or state.local(each).descriptions.has(later) {
+      state.edit_local(each, local => local.reword(earlier, later))
+      wordings.record(edit state, each, if each == id { :taken_off } else { :reworded_as(later) })
+    }
   }
 }

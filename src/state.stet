@@ -112,6 +112,10 @@ pub data Description {
 
 pub Description is Json
 
+// How an item lost a description. It's `taken_off` if staff removed it, or reworded it on that very
+// item. Otherwise they reworded it on an earlier version, and this has the new wording's id.
+pub type Loss = taken_off | reworded_as(Text)
+
 pub data Collection { title: Title, parent: Text?, position: Int }
 
 pub data CollectionIndexes { order: store.Index<(Text, Int)> }
@@ -187,6 +191,8 @@ pub type State {
   // There's one for each item, under the item's id.
   pub locals: store.Table<Text, Local, store.InMemory, LocalIndexes> = store.Table(),
   pub descriptions: store.Table<Text, Description> = store.Table(),
+  // By item, and the id of the description's first wording.
+  pub losses: store.Table<(Text, Text), Loss> = store.Table(),
   pub lifts: store.Table<(Text, Text), Lift> = store.Table(),  // by item, and then in order
   pub lists: store.Table<Text, CorrectionList, store.InMemory, ListIndexes> = store.Table(),
   pub letters: store.Table<(Text, Text), Letter> = store.Table(),  // by archive and list
@@ -239,6 +245,7 @@ fn has_same_records(before: State, after: State) -> Bool {
     and after.collections.all_changes(before.collections, (_, _, _) => false)
     and after.locals.all_changes(before.locals, (_, _, _) => false)
     and after.descriptions.all_changes(before.descriptions, (_, _, _) => false)
+    and after.losses.all_changes(before.losses, (_, _, _) => false)
     and after.lifts.all_changes(before.lifts, (_, _, _) => false)
     and after.lists.all_changes(before.lists, (_, _, _) => false)
     and after.letters.all_changes(before.letters, (_, _, _) => false)
@@ -314,6 +321,7 @@ pub State is saved_state.Stored {
       collections,
       locals,
       descriptions,
+      losses,
       lifts,
       lists,
       letters,
@@ -354,6 +362,11 @@ pub State is saved_state.Stored {
     kept_wording_is_fixed =
       tx.keeps_rule("the community's wording is never overwritten", wording_is_fixed)
     proved require kept_wording_is_fixed
+
+    tx.guard_rule(
+      "what staff took off an item is never forgotten",
+      losses.all_old_rows(before.losses, loss => loss is not :taken_off),
+    )
 
     is_delivery = deliveries.size() != before.deliveries.size()
     arrives_whole = items.all_changes(before.items, (id, old_item, new_item) => {

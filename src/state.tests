@@ -177,6 +177,17 @@ test "the community's wording is never overwritten" {
   }) == rule
 }
 
+test "what staff took off an item is never forgotten" {
+  rule = "what staff took off an item is never forgotten"
+  var before = sample()
+  before.losses.insert(("a", "d"), :reworded_as("e"))
+  expect broken_from(before, state => state.losses.put(("a", "d"), :taken_off)) is none
+
+  before.losses.put(("a", "d"), :taken_off)
+  expect broken_from(before, state => state.losses.put(("a", "d"), :reworded_as("e"))) == rule
+  expect broken_from(before, state => state.losses.remove(("a", "d"))) == rule
+}
+
 test "an item inherits every restriction of those it continues" {
   for label in ["ceremony", "medical"] {
     broken = broken_rule(state => {
