@@ -70,6 +70,8 @@ What's carried across
 - Rewording gives nothing to a part where staff have removed or reworded that description, in any of its
   wordings, nor to items that come only by way of that part. That includes a joined item that lost the
   words when its part did. A new match can still bring them, as it does any description.
+- Removals weren't recorded before January 2027. So if a part lacks wording of that age that's about it,
+  staff are taken to have removed it.
 - A later item also gets the restrictions of the earlier one's other versions, unless they're known to
   be other pages. It doesn't get those of another part of the same split: one from the same delivery,
   that continues nothing else and isn't known to share a page with it.

@@ -52,6 +52,7 @@ fn save(edit state: State, edit tx: Tx, id: Str, wording: Wording, rewords: Text
     pages: about,
     rewords,
     written: Stamp(tx),
+    has_losses_kept: true,
   })
 
   saved

@@ -386,6 +386,13 @@ pub fn reword(edit state: State, id: Str, earlier: Str, later: Str) {
   }))
 
   (wordings, versions) = (Wordings(state, earlier), with_later_versions(state, id))
+  if not state.description(earlier).has_losses_kept {
+    // Only staff can have taken it off a part that it's about.
+    for each in was_about {
+      if not wordings.is_on(state, each) { wordings.record(edit state, each, :taken_off) }
+    }
+  }
+
   refusing = Set.of(versions.filter(each => wordings.is_refused_by(state, each)))
   add_descriptions(edit state, id, [later], refusing)
   for each in versions {

@@ -108,9 +108,11 @@ pub data Description {
   pages: Pages?,
   rewords: Text?,
   written: Stamp,
+  has_losses_kept: Bool = false,  // False if it was written before `State.losses` was kept.
 }
 
-pub Description is Json
+pub Description is Json { skip has_losses_kept }
+pub Description is store.Row
 
 // How an item lost a description. It's `taken_off` if staff removed it, or reworded it on that very
 // item. Otherwise they reworded it on an earlier version, and this has the new wording's id.

@@ -1,13 +1,14 @@
-// Starts the server on data that was saved by a build from before links recorded `wholly`.
-// samples/write_before_wholly.py says what's in it.
+// Starts the server on data that was saved by older builds. The scripts in samples/ say what's in
+// it.
 import server/scenarios { kill, start }
 import ./office { Office, ids_in, paged, signed_in }
 import ./main
 import ./pages { Page }
 
-const old_files = embed "../samples/before-wholly/"
+const before_wholly = embed "../samples/before-wholly/"
+const before_guards = embed "../samples/before-guards/"
 
-fn with_old_data(scene: fn(Office)) {
+fn with_old_data(old_files: [(Str, [u8])] = before_wholly, scene: fn(Office)) {
   paths = old_files.map(((name, _)) => "data/{name}")
   files = List.filled_by(paths.size, i => (paths[i][..], old_files[i].1))
 
@@ -106,5 +107,14 @@ test "an old match whose name and range both differ says nothing about pages" wi
     for names in desk.names_after_split("Box D", 150) {
       expect names == "Siyam Vol D 10, Kwel Vol D 142"
     }
+  })
+}
+
+test "a note that an older build took off a part doesn't come back by rewording" with scenarios {
+  with_old_data(before_guards, desk => {
+    (volume, parts) = (desk.find("W"), ["P", "Q", "R"].map(name => desk.find(name)))
+    moved = desk.reword(volume, desk.item(volume).text_at("descriptions.0.id"), "Private", 120)
+    _ = desk.reword(volume, moved, "Private note")
+    expect parts.map(id => desk.wording(id)) == ["", "Public", "Private note"]
   })
 }

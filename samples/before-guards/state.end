@@ -1,0 +1,2 @@
+
+4069913740 15215 28 2 5861
