@@ -1,5 +1,6 @@
 // Runs random histories of one book, and knows which of its leaves each item really shows. Whatever
 // guarded some leaves when they were delivered again has to guard the new item, once it's matched.
+// And in the end, each restricted leaf has to guard every item that shows it.
 import server/attachments
 import server/saved_state { Tx }
 import ./deliveries { Manifest }
@@ -16,7 +17,15 @@ data Numbering { volume: Text, offset: Int }
 
 type Sender = mission | museum
 
-data Part { id: Text, sender: Sender, first: Int, last: Int, numbering: Numbering? }
+// It's `traceable` if an unbroken line of page numbers ties it to the first item.
+data Part {
+  id: Text,
+  sender: Sender,
+  first: Int,
+  last: Int,
+  numbering: Numbering?,
+  is_traceable: Bool = true,
+}
 
 fn Part.shares_a_leaf(self, other: Part) -> Bool { @first <= other.last and other.first <= @last }
 
@@ -37,7 +46,16 @@ fn Part.to_entry(self, reference: Str) -> Entry {
 
 // Shifted pages overlap the old numbers, so staff match them `wholly`, and they're never a part. A
 // copy is the other archive's, which calls the volume the same and numbers its pages differently.
-type Change = same_numbers | grown | renamed | repaginated | shifted | unnumbered | copied
+// An unmatched entry has the same numbers, and is never linked, as if it had come with its source.
+type Change =
+  | same_numbers
+  | grown
+  | renamed
+  | repaginated
+  | shifted
+  | unnumbered
+  | copied
+  | unmatched
 
 // An entry has some or all of an earlier item's leaves, and if it has grown, the rest of the book.
 // A u8 picks an item or a leaf.
@@ -76,12 +94,21 @@ fn Book.plan(edit self, line: Line) -> Due {
   }
 
   part.numbering = match line.change {
-    :same_numbers | :grown => source.numbering
+    :same_numbers | :grown | :unmatched => source.numbering
     :renamed => Numbering { volume: "Box {@count}", offset: source.numbering?.offset else 0 }
     :repaginated => source.numbering.map(was => Numbering { ..was, offset: 10 * @count })
     :shifted => source.numbering.map(was => Numbering { ..was, offset: was.offset + 2 })
     :unnumbered => none
     :copied => Numbering { volume: "Vol 1", offset: if part.sender is :mission { 0 } else { 3 } }
+  }
+
+  if line.change is :unmatched and part.numbering is not none {
+    return Due {
+      part: Part { ..part, is_traceable: false },
+      earlier: [],
+      replacing: :nothing,
+      owed: [],
+    }
   }
 
   var sources: List<Part> = [source]
@@ -96,6 +123,11 @@ fn Book.plan(edit self, line: Line) -> Due {
     :by_pages
   } else {
     :nothing
+  }
+
+  is_renaming = line.change is :renamed and is_whole
+  if not is_renaming and not (part.lines_up_with(source) and sources.size == 1) {
+    part.is_traceable = false
   }
 
   Due {
@@ -132,6 +164,7 @@ fn Book.deliver(edit self, edit tx: Tx, lines: [Line]) {
 
   for i, id in @receive(edit tx, planned.map(due => due.part), verdicts) {
     planned[i].part.id = id
+    if planned[i].earlier.is_empty() { continue }
     if verdicts[i] is :new { @asked.push(planned[i]) } else { @expect_guarded(planned[i]) }
   }
 }
@@ -155,8 +188,7 @@ fn Book.take_step(edit self, edit tx: Tx, step: Step) {
   }
 }
 
-test "a new version is guarded by all that guarded its leaves" (steps: [Step; 24]) {
-  var tx = saved_state.fake_tx("sam", Moment.epoch(), role: staff_role)
+fn new_book(edit tx: Tx) -> Book {
   var book = Book { state: State() }
   for sender in Sender.all {
     book.state.archives.insert(sender.name, Archive { name: sender.name })
@@ -176,6 +208,81 @@ test "a new version is guarded by all that guarded its leaves" (steps: [Step; 24
   }
 
   _ = book.receive(edit tx, [whole], [:new])
-  for step in steps { book.take_step(edit tx, step) }
+  book
+}
+
+// Takes each step as `adjust` returns it, and then answers the questions that are left.
+fn book_after(steps: [Step], adjust: fn(Book, Line) -> Line) -> Book {
+  var tx = saved_state.fake_tx("sam", Moment.epoch(), role: staff_role)
+  var book = new_book(edit tx)
+  for step in steps {
+    book.take_step(edit tx, match step {
+      :deliver(first, second, third) => :deliver(
+        adjust(book, first),
+        second.map(line => adjust(book, line)),
+        third.map(line => adjust(book, line)),
+      )
+      else => step
+    })
+  }
+
   while not book.asked.is_empty() { book.take_step(edit tx, :answer(0)) }
+  book
+}
+
+test "a new version is guarded by all that guarded its leaves" (steps: [Step; 24]) {
+  _ = book_after(steps, (_, line) => line)
+}
+
+// Returns the restrictions of the items that show any of this part's leaves, and aren't replaced.
+fn Book.on_leaves_of(self, part: Part) -> Set<Name> {
+  showing =
+    @parts.filter(each => each.shares_a_leaf(part) and @state.status(each.id) is not :replaced)
+  Set.of(showing.flat_map(each => @state.local(each.id).restrictions))
+}
+
+fn Book.in_force(self, part: Part) -> Set<Name> {
+  Set.of(lineage.restrictions_in_force(@state, part.id))
+}
+
+// Nothing could tell which leaves an item has gained once its numbers were lost. Nor could it tell
+// a split with no numbers from two copies of one leaf, so here each entry is a delivery.
+test "a restricted leaf guards every item that shows it, in whatever order they came" (
+  steps: [Step; 16],
+) {
+  singly = steps.flat_map(step => match step {
+    :deliver(first, second, _) =>
+      [some(first), second].filter_map(line => line.map(each => Step.deliver(each, none, none)))
+    else => [step]
+  })
+
+  book = book_after(singly, (so_far, line) => {
+    if line.change is :grown and not so_far.pick(line.source).is_traceable {
+      Line { ..line, change: :same_numbers }
+    } else {
+      line
+    }
+  })
+
+  for part in book.parts {
+    if book.state.status(part.id) is :replaced { continue }
+    expect book.in_force(part).has_all(book.on_leaves_of(part))
+  }
+}
+
+test "where pages can be followed, nothing else guards an item" (steps: [Step; 24]) {
+  book = book_after(steps, (so_far, line) => match line.change {
+    :grown if so_far.pick(line.source).is_traceable => line
+    :same_numbers | :unmatched => line
+    :renamed | :repaginated => Line { ..line, change: :renamed, ends: none }
+    else => Line { ..line, change: :same_numbers }
+  })
+
+  for part in book.parts {
+    if book.state.status(part.id) is :replaced { continue }
+    versions = lineage.with_later_versions(book.state, part.id)
+      .filter(id => book.state.status(id) is not :replaced)
+    inherited = Set.of(versions.flat_map(id => book.state.local(id).restrictions))
+    expect book.in_force(part) == book.on_leaves_of(part).union(inherited)
+  }
 }
