@@ -4,10 +4,6 @@
 - **Does the office hold data from before the review of January 2027?** Saved matches aren't made again,
   so some may be to the wrong item or lack a restriction. Staff should check redeliveries that moved
   pages, repeated old former references, or had both a volume and its extracts.
-- **Should a restriction guard every current item that shows those pages?** Today it guards the item,
-  and its earlier and later versions. If a volume and an extract arrive together, or the volume has been
-  redelivered since, restricting the extract leaves the volume open. Staff have to restrict both. The
-  alternative is to guard all items whose pages overlap, which would hide more.
 - **May a reader learn that a restricted item shares an open item's file?** The refusal
   `scan_restricted` tells them that much. A 404 would say less, and wouldn't send them to the office.
 - **Did staff match any renamed volume with `wholly` before links recorded that?** Such a link looks
@@ -16,7 +12,7 @@
 
 ## Rules that must always hold
 1. A delivery never overwrites or loses our wording, or changes how we've arranged things.
-2. A delivery never loosens a restriction. Only staff lift one, and their reason is kept.
+2. A delivery never loosens a restriction or a guard. Only staff lift one, and their reason is kept.
 3. An item that continues or combines earlier items inherits all of their restrictions, and so do its
    later versions.
 4. An outside archive sees only the corrections that we chose to send to it, as we sent them.
@@ -27,6 +23,8 @@
    whatever the volume has been renamed to. README.md says when pages can't be followed. Rule 10 comes first.
 9. No renaming or split loses or changes our wording.
 10. Words that staff took off a part don't come back by rewording.
+11. No reader sees restricted pages through another item without clearance, in whatever order things
+    were delivered and restricted, unless staff lifted that with a reason.
 
 ## Other rules
 Matching
@@ -81,11 +79,18 @@ What's carried across
 - An archive's restriction stays when a later entry leaves it out. One that staff have lifted comes
   back if a changed entry has it.
 
+Guards
+- An item's later versions guard it whatever their pages, unless they've been replaced.
+- Undoing a match ends the guards that came only by way of it. Those of shared page numbers stay.
+- A replaced item's page numbers still lead to what replaced it, even from an entry that staff have
+  called new. They don't from an item that was itself renamed or renumbered to them afterwards.
+- A new version of a restricted volume guards a part that staff had opened, since it isn't one of that
+  part's earlier versions.
+- If a part has grown, its new page numbers are taken to be those of the volume that it came from.
+
 Readers
 - A reader sees only items that have a place in a collection, so a new item is hidden until staff
   have looked at it. Every reader sees every collection's title. Collections can't be deleted.
-- An item that's only partly replaced is also guarded by its parts' restrictions.
-  Undoing a part's match ends that, and needs no lift.
 - A replaced item is hidden from readers, and its successor has a new id.
 
 Corrections

@@ -80,6 +80,22 @@ goes along with its old pages and their old volume name, and then to every part 
 same goes for a renamed volume that's matched with `wholly`. So before lifting a restriction from such
 an item, remove the descriptions that aren't about it.
 
+### Guards
+
+An item is *guarded* by the own restrictions of each other item that may show any of its pages and
+isn't replaced, even a waiting one. Its earlier versions are left out, since it inherits from those. A
+guard counts as a restriction does, in the catalog, for scans and for `despite`. It doesn't spread: an
+extract of pages 40 to 45 guards its volume, but not an extract of pages 100 to 110.
+
+Pages are followed by their numbers within one archive's volume, and through renamings, so no delivery
+ends a guard. **Where pages can't be followed, the item stays closed.** That's across a match that's
+made `wholly`, is between two archives, or whose page numbers are missing or don't line up. The later
+item and all of its parts are then taken to show any page of the earlier one.
+
+Two such items from one source don't guard each other if their own page numbers show that they're
+apart. Nor do the parts of one split, which came in one delivery and were matched in the same way. **If
+such parts have no page numbers in common and yet show the same page, restrict both.**
+
 ## Routes
 
 Bodies are JSON, and `?` marks what may be left out. Send the login's token as a bearer token. A list

@@ -2,6 +2,7 @@
 // caller is here.
 import error
 import server/http { SignedIn, Staff }
+import ./guards { Guards }
 import ./lineage
 import ./state { Scan, State, admin_role, staff_role }
 import ./words { Name }
@@ -38,14 +39,6 @@ pub fn viewer_for(state: State, caller: SignedIn<Text>) -> Viewer {
   }
 }
 
-// A volume that's only partly replaced still holds its parts' pages, so their restrictions count
-// too.
-fn Viewer.is_cleared_for(self, state: State, id: Str) -> Bool {
-  claim result == lineage.are_all_named(state, id, @clearances)
-
-  lineage.restrictions_in_force(state, id).all(label => @clearances.has(label))
-}
-
 // What a reader with these clearances may see.
 pub spec fn is_open_to(state: State, id: Str, clearances: [Name]) -> Bool {
   state.items.row(id)?.status == :current
@@ -60,7 +53,7 @@ pub spec fn Viewer.is_allowed(self, state: State, id: Str) -> Bool {
 
 // An item that was wrongly taken for new has none of its restrictions. It has no place either, so
 // readers see nothing until staff have placed it, or an item that it continues.
-pub fn Viewer.may_read(self, state: State, id: Str) -> Bool {
+pub fn Viewer.may_read(self, state: State, edit guards: Guards, id: Str) -> Bool {
   claim result == @is_allowed(state, id)
   claim if result and not @is_staff {
     state.items.row(id)?.status == :current
@@ -72,12 +65,12 @@ pub fn Viewer.may_read(self, state: State, id: Str) -> Bool {
   state.items.has(id)
     and state.status(id) is :current
     and not state.local(id).places.is_empty()
-    and @is_cleared_for(state, id)
+    and guards.are_all_in(state, id, @clearances)
 }
 
 // Several items can share one file, as when a volume is split by page numbers alone. The file shows
 // them all, so the viewer has to be cleared for them all.
-pub fn Viewer.scan(self, state: State, id: Str) -> Scan {
+pub fn Viewer.scan(self, state: State, edit guards: Guards, id: Str) -> Scan {
   // A hidden item gets the same 404 as one that doesn't exist.
   claim if not @is_allowed(state, id) { fails error.not_found() }
   claim if succeeds {
@@ -104,10 +97,10 @@ pub fn Viewer.scan(self, state: State, id: Str) -> Scan {
     }
   }
 
-  if not @may_read(state, id) { fail error.not_found() }
+  if not @may_read(state, edit guards, id) { fail error.not_found() }
   sha256 = state.item(id).entry.scan
   sharing = state.items.all_with_key(it => it.scan, sha256).keys()
-  if not @is_staff and not sharing.all(each => @is_cleared_for(state, each)) {
+  if not @is_staff and not sharing.all(each => guards.are_all_in(state, each, @clearances)) {
     fail error.forbidden("Ask the records office for this scan.", code: "scan_restricted")
   }
 

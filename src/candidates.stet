@@ -8,7 +8,7 @@ pub data Candidate { item: Text, evidence: Evidence }
 
 // Returns at least the items whose pages overlap `range`. No range of a size class is longer than
 // `1 << class`, which says how far back one can start and still reach it.
-fn near_pages(state: State, archive: Str, range: Pages) -> List<Text> {
+pub fn near_pages(state: State, archive: Str, range: Pages) -> List<Text> {
   volume = reference_key(range.volume)
   var ids = List<Text>()
   for class in 0..=pages.max_size_class {

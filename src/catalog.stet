@@ -5,6 +5,7 @@ import server/http { Request, SignedIn }
 import server/verbs { Verbs }
 import ./access { Viewer }
 import ./collections { CollectionView }
+import ./guards { Guards }
 import ./pages { Pages }
 import ./paging { Listing, Wanted }
 import ./renamings { Renamings }
@@ -36,13 +37,19 @@ spec fn is_wording_of(state: State, id: Str, text: Str) -> Bool {
 }
 
 // Every record is made here. It's none if the item is hidden from the viewer, or doesn't exist.
-fn view(state: State, viewer: Viewer, edit names: Renamings, id: Str) -> Record? {
+fn view(
+  state: State,
+  viewer: Viewer,
+  edit names: Renamings,
+  edit guards: Guards,
+  id: Str,
+) -> Record? {
   claim (result is not none) == viewer.is_allowed(state, id)
   claim if result is some(record) {
     record.id == id and every ours in record.descriptions { is_wording_of(state, id, ours.text) }
   }
 
-  if not viewer.may_read(state, id) { return none }
+  if not viewer.may_read(state, edit guards, id) { return none }
   (item, local) = (state.item(id), state.local(id))
   descriptions = local.descriptions.map(each => {
     description = names.description_on(state, id, each)
@@ -86,27 +93,38 @@ fn list_items(
   database.read(request, state => {
     viewer = access.viewer_for(state, caller)
     _ = error.found(state.collections.get(id))
-    var names = Renamings()
+    var names = Renamings(), guards = Guards()
     rows = state.locals.all_by(it => it.place).under(id)
     paging.listing(rows.page(wanted.from, wanted.limit, (item, _) => {
-      if state.status(item) is :replaced { none } else { view(state, viewer, edit names, item) }
+      if state.status(item) is :replaced {
+        none
+      } else {
+        view(state, viewer, edit names, edit guards, item)
+      }
     }))
   })
 }
 
 fn show(caller: SignedIn<Text>, request: Request, id: Str) -> Record {
-  database.read(request, state => record_for(state, access.viewer_for(state, caller), id))
+  database.read(request, state => {
+    var guards = Guards()
+    record_for(state, access.viewer_for(state, caller), edit guards, id)
+  })
 }
 
-fn record_for(state: State, viewer: Viewer, id: Str) -> Record {
+fn record_for(state: State, viewer: Viewer, edit guards: Guards, id: Str) -> Record {
   claim succeeds == viewer.is_allowed(state, id)
   claim if fails { fails error.not_found() }
 
   var names = Renamings()
-  view(state, viewer, edit names, id) else fail error.not_found()
+  view(state, viewer, edit names, edit guards, id) else fail error.not_found()
 }
 
 fn download(caller: SignedIn<Text>, edit out: http.Stream, request: Request, id: Str) {
-  scan = database.read(request, state => access.viewer_for(state, caller).scan(state, id))
+  scan = database.read(request, state => {
+    var guards = Guards()
+    access.viewer_for(state, caller).scan(state, edit guards, id)
+  })
+
   scans.send(request, scan, edit out)
 }

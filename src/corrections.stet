@@ -6,11 +6,11 @@ import json { Json }
 import server/http { Created, Reply, Request, Response, Staff }
 import server/saved_state { Tx }
 import server/verbs { Verbs }
+import ./guards { Guards }
 import ./lineage
 import ./paging { Listing, Wanted }
 import ./renamings { Renamings }
 import ./state { Choice, Correction, CorrectionList, Letter, Stamp, State, database, is_as_chosen }
-import ./words { Name }
 
 pub fn add_routes(edit router: http.Router<Text>) {
   router.write("POST /archives/:id/lists", add)
@@ -43,26 +43,7 @@ pub spec fn shares_only_what_it_may(before: State, after: State) -> Bool {
   }
 }
 
-spec fn are_in_force(state: State, id: Str, labels: [Name]) -> Bool {
-  every label: Name { labels.has(label) == lineage.is_in_force(state, id, label) }
-}
-
-// `in_force` has the restrictions of the items that have been looked at, since a thousand choices
-// may be from one volume that has thousands of parts.
-spec fn is_accurate(state: State, in_force: Map<Text, List<Name>>) -> Bool {
-  every id: Text {
-    if in_force.get(id) is some(labels) { are_in_force(state, id, labels) }
-  }
-}
-
-fn refusal(
-  state: State,
-  edit in_force: Map<Text, List<Name>>,
-  archive: Str,
-  choice: Choice,
-) -> Refusal? {
-  proved require is_accurate(state, in_force)
-  claim is_accurate(state, in_force)
+fn refusal(state: State, edit guards: Guards, archive: Str, choice: Choice) -> Refusal? {
   claim (result is none) == may_share(state, archive, choice)
   claim if result is none {
     state.items.row(choice.item)?.archive == archive
@@ -78,20 +59,16 @@ fn refusal(
     return :unknown_description
   }
 
-  if not in_force.has(choice.item) {
-    in_force[choice.item] = lineage.restrictions_in_force(state, choice.item)
-  }
-
-  if not in_force[choice.item].all(label => choice.despite.has(label)) { return :restricted }
+  if not guards.are_all_in(state, choice.item, choice.despite) { return :restricted }
   none
 }
 
 fn check_choices(state: State, archive: Str, choices: [Choice]) {
   claim succeeds == every choice in choices { may_share(state, archive, choice) }
 
-  var in_force = Map<Text, List<Name>>()
+  var guards = Guards()
   for index, choice in choices {
-    if refusal(state, edit in_force, archive, choice) is some(reason) {
+    if refusal(state, edit guards, archive, choice) is some(reason) {
       fail error.conflict("choices[{index}] can't be shared: {reason}.", code: "{reason}")
     }
   }

@@ -4,6 +4,7 @@
 import server/attachments
 import server/saved_state { Tx }
 import ./deliveries { Manifest }
+import ./guards { Guards }
 import ./lineage { Replacing }
 import ./links { Match }
 import ./matching { Verdict }
@@ -242,7 +243,8 @@ fn Book.on_leaves_of(self, part: Part) -> Set<Name> {
 }
 
 fn Book.in_force(self, part: Part) -> Set<Name> {
-  Set.of(lineage.restrictions_in_force(@state, part.id))
+  var guards = Guards()
+  Set.of(guards.restrictions_in_force(@state, part.id))
 }
 
 // Nothing could tell which leaves an item has gained once its numbers were lost. Nor could it tell

@@ -106,34 +106,6 @@ pub spec fn are_all_named(state: State, id: Str, labels: [Name]) -> Bool {
   }
 }
 
-// Returns the restrictions of an item and of its later versions. A replaced one has passed its own
-// on, and staff may have lifted them since, so those don't count.
-pub fn restrictions_in_force(state: State, id: Str) -> List<Name> {
-  claim every label: Name { result.has(label) == is_in_force(state, id, label) }
-  claim if state.items.row(id) is some(item)
-      and item.status is not :replaced
-      and state.locals.row(id) is some(local) {
-    every label in local.restrictions { result.has(label) }
-  }
-
-  var in_force = Local {}
-  versions = with_later_versions(state, id)
-  for done, each in versions {
-    invariant every label in in_force.restrictions { is_in_force(state, id, label) }
-    invariant every i in 0..done {
-      if state.items.row(versions[i]) is some(item)
-          and item.status is not :replaced
-          and state.locals.row(versions[i]) is some(local) {
-        every label in local.restrictions { in_force.restrictions.has(label) }
-      }
-    }
-
-    if state.status(each) is not :replaced { in_force.restrict(state.local(each).restrictions) }
-  }
-
-  in_force.restrictions
-}
-
 // How much of an earlier item a later one takes the place of. `by_pages` is all of it if their page
 // numbers don't line up.
 pub type Replacing = by_pages | wholly | nothing

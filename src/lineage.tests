@@ -6,6 +6,7 @@ import ./candidates
 import ./collections
 import ./deliveries { Manifest }
 import ./descriptions { PageRange, Wording }
+import ./guards { Guards }
 import ./links { Match }
 import ./matching
 import ./office { entry, hash_of, span }
@@ -199,9 +200,10 @@ fn expect_archives_apart(before: State, after: State) {
 }
 
 fn expect_nothing_loosened(before: State, after: State, lifted: Set<Text>) {
+  var then = Guards(), now = Guards()
   for id in before.items.all().keys() {
-    in_force = restrictions_in_force(after, id)
-    expect restrictions_in_force(before, id).all(label => in_force.has(label))
+    in_force = now.restrictions_in_force(after, id)
+    expect then.restrictions_in_force(before, id).all(label => in_force.has(label))
   }
 
   // A restricted page or file doesn't turn up in an open item without staff being asked.

@@ -1,0 +1,280 @@
+// Finds the restricted items that may show some of the same pages as an item.
+//
+// Page numbers lead to the items beside it in its volume, and along each link that keeps them. Any
+// other link is a jump: the later item may have any page of the earlier one. The search jumps back
+// and then forward, but never forward and then back, since two items have nothing in common just
+// because a third combines them.
+import sorted { SortedMap }
+import ./candidates
+import ./lineage
+import ./pages { Pages }
+import ./renamings
+import ./spans { Seen, Span }
+import ./state { Link, State }
+import ./words
+
+// Where an item is, without the long texts of its entry.
+data Shelving { archive: Text, delivery: Text, pages: Pages? }
+
+fn shelving(state: State, id: Str) -> Shelving {
+  state.items.read(id, item => Shelving {
+    archive: item.archive,
+    delivery: item.delivery,
+    pages: item.entry.pages,
+  }) else panic("no item is ever removed")
+}
+
+// Whether each page has the same number at both ends of a link.
+fn keeps_numbers(state: State, earlier: Str, later: Str, link: Link) -> Bool {
+  (was, now) = (shelving(state, earlier), shelving(state, later))
+  was.archive == now.archive
+    and (link.pages is not none or renamings.is_renaming(link, was.pages, now.pages))
+}
+
+// Whose page numbers an item has. An archive may give a volume's name or numbers to other pages, so
+// `since` is the delivery in which the item was moved there, or "" if it never was. `until` is the
+// one that replaced it.
+data Numbering { archive: Text, volume: Text, since: Text, until: Text? }
+
+fn Numbering.ended_before(self, other: Numbering) -> Bool {
+  @until is some(end) and end <= other.since
+}
+
+fn Numbering.may_be(self, other: Numbering) -> Bool {
+  @archive == other.archive
+    and @volume == other.volume
+    and not @ended_before(other)
+    and not other.ended_before(self)
+}
+
+// Returns the delivery that replaced an item, if one has.
+fn replaced_in(state: State, id: Str) -> Text? {
+  if state.status(id) is not :replaced { return none }
+  replacing = state.links.all().under(id).to_list().filter(((_, link)) => link.replaces)
+  ((_, later), _) =
+    try (replacing.first_where(((_, link)) => link.pages is none) else replacing.last())
+  shelving(state, later).delivery
+}
+
+// When and how an item was matched to an earlier one. It's the same for each part of one split.
+data Manner { delivery: Text, replaces: Bool, wholly: Bool, same_bytes: Bool }
+
+// `numbering` is there if the later item's page numbers may say which part of the earlier it is.
+data Jump { later: Text, numbering: Numbering?, manner: Manner, is_only_link: Bool }
+
+// Whether two jumps from one item lead to parts that are compared by their own page numbers, or to
+// parts of one split. These are the parts that don't inherit from each other in guarding.stet.
+fn Jump.is_beside(self, other: Jump) -> Bool {
+  (@numbering is some(own) and other.numbering is some(theirs) and own.may_be(theirs))
+    or (@manner == other.manner and other.is_only_link)
+}
+
+// The other end of a link that keeps page numbers.
+data Tie { item: Text, reach: Span }
+
+// An item's links. `sources` are the items that it has jumped from.
+data Node { own: Span, ties: List<Tie> = [], sources: List<Text> = [], jumps: List<Jump> = [] }
+
+// What page numbers lead to from an item: the items that are restricted and not replaced, those
+// that have jumped from others, and those that others have jumped from.
+data Region { restricted: List<Text> = [], heirs: List<Text> = [], sources: List<Text> = [] }
+
+// Remembers what it has worked out, since a thousand items may be parts of one volume. So don't use
+// one after changing any item, link or restriction.
+pub type Overlaps {
+  reaches: Map<Text, Span> = Map(),
+  numberings: Map<Text, Numbering?> = Map(),
+  nodes: Map<Text, Frozen<Node>> = Map(),
+  regions: Map<Text, Frozen<Region>> = Map(),
+}
+
+pub fn Overlaps.new() -> Overlaps { Overlaps {} }
+
+fn has_one_link(state: State, id: Str) -> Bool { state.links.count_by(it => it.later, id) == 1 }
+
+// Returns an item's page numbers, and any that it has grown into since.
+fn Overlaps.reach(edit self, state: State, id: Str) -> Span {
+  if @reaches.get(id) is some(known) { return known }
+  versions = lineage.reachable(id, each => {
+    lineage.continued_by(state, each).filter(later => not @reaches.has(later))
+  })
+
+  for _, each in reverse versions.sorted() {
+    var reach = Span(state.item_pages(each))
+    for ((_, later), link) in state.links.all().under(each).to_list() {
+      if keeps_numbers(state, each, later, link) and has_one_link(state, later) {
+        reach = reach.stretched_over(@reaches[later])
+      }
+    }
+
+    @reaches[each] = reach
+  }
+
+  @reaches[id]
+}
+
+fn Overlaps.numbering(edit self, state: State, id: Str) -> Numbering? {
+  if @numberings.get(id) is some(known) { return known }
+  versions = lineage.reachable(id, each => {
+    lineage.continues(state, each).filter(earlier => not @numberings.has(earlier))
+  })
+
+  for each in versions.sorted() { @numberings[each] = @inherited_numbering(state, each) }
+  @numberings[id]
+}
+
+// An item has the numbering of those that it lines up with, if there are any. Its earlier versions
+// have to be known already.
+fn Overlaps.inherited_numbering(self, state: State, id: Str) -> Numbering? {
+  item = shelving(state, id)
+  range = try item.pages
+  var starts = List<Text>(), was_moved = false
+  for ((earlier, _), link) in state.links.all_with_key(it => it.later, id).to_list() {
+    was = @numberings[earlier] else continue
+    if was.archive != item.archive { continue }
+    if link.pages is none { was_moved = true } else { starts.push(was.since) }
+  }
+
+  Numbering {
+    archive: item.archive,
+    volume: words.reference_key(range.volume),
+    since: starts.min() else (if was_moved { item.delivery } else { "" }),
+    until: replaced_in(state, id),
+  }
+}
+
+fn Overlaps.jump(edit self, state: State, earlier: Str, later: Str, link: Link) -> Jump {
+  (was, now) = (state.item(earlier).entry, state.item(later))
+  is_renumbered = link.wholly
+    or renamings.is_renaming(link, was.pages, now.entry.pages)
+    or (link.pages is none and pages.in_one_volume(was.pages, now.entry.pages))
+  Jump {
+    later,
+    numbering: if is_renumbered { none } else { @numbering(state, later) },
+    manner: Manner {
+      delivery: now.delivery,
+      replaces: link.replaces,
+      wholly: link.wholly,
+      same_bytes: was.scan == now.entry.scan,
+    },
+    is_only_link: has_one_link(state, later),
+  }
+}
+
+fn Overlaps.node(edit self, state: State, id: Str) -> Frozen<Node> {
+  if @nodes.get(id) is some(known) { return known }
+  var node = Node { own: Span(state.item_pages(id)) }
+  for ((earlier, _), link) in state.links.all_with_key(it => it.later, id).to_list() {
+    if keeps_numbers(state, earlier, id, link) {
+      node.ties.push(Tie { item: earlier, reach: @reach(state, earlier) })
+    } else {
+      node.sources.push(earlier)
+    }
+  }
+
+  for ((_, later), link) in state.links.all().under(id).to_list() {
+    if keeps_numbers(state, id, later, link) {
+      node.ties.push(Tie { item: later, reach: @reach(state, later) })
+    } else {
+      node.jumps.push(@jump(state, id, later, link))
+    }
+  }
+
+  @nodes[id] = Frozen.of(node)
+  @nodes[id]
+}
+
+// Returns the items that may have this numbering, and have any of these pages in it.
+fn Overlaps.neighbours(edit self, state: State, numbering: Numbering, span: Span) -> List<Tie> {
+  range = Pages { volume: numbering.volume, first: span.first, last: span.last }
+  candidates.near_pages(state, numbering.archive, range).filter_map(id => {
+    own = Span(state.item_pages(id))
+    is_beside =
+      own.meets(span) and @numbering(state, id) is some(theirs) and numbering.may_be(theirs)
+    if is_beside { some(Tie { item: id, reach: own }) } else { none }
+  })
+}
+
+// Follows each of an item's pages to every item that has that page.
+fn Overlaps.spread(edit self, state: State, start: Str) -> Region {
+  var ahead = SortedMap<Text, List<Span>>(), reached = Set<Text>()
+  var in_items = Map<Text, Seen>(), in_volumes = Map<Numbering, Seen>()
+  _ = ahead.put(start, [Span(state.item_pages(start))])
+
+  // The newest goes first, so that the pages of a thousand parts reach their volume together.
+  while ahead.pop_last() is some(next) {
+    new = in_items.get_or_insert(next.key, Seen()).add(next.value)
+    node = @node(state, next.key)
+    for span in new {
+      if span.meets(node.own) { reached.add(next.key) }
+      pass_on(edit ahead, span, node.ties)
+    }
+
+    numbering = @numbering(state, next.key) else continue
+    for span in in_volumes.get_or_insert(numbering, Seen()).add(new) {
+      pass_on(edit ahead, span, @neighbours(state, numbering, span))
+    }
+  }
+
+  ids = reached.keys()
+  Region {
+    restricted: ids.filter(id => {
+      state.status(id) is not :replaced
+        and state.locals.read(id, local => local.restrictions.is_empty()) == false
+    }),
+    heirs: ids.filter(id => not @nodes[id].sources.is_empty()),
+    sources: ids.filter(id => not @nodes[id].jumps.is_empty()),
+  }
+}
+
+fn pass_on(edit ahead: SortedMap<Text, List<Span>>, span: Span, ties: [Tie]) {
+  for tie in ties {
+    if span.meets(tie.reach) {
+      ahead.get_or_insert(tie.item, []).push(span.shared_with(tie.reach))
+    }
+  }
+}
+
+fn Overlaps.region(edit self, state: State, id: Str) -> Frozen<Region> {
+  if not @regions.has(id) { @regions[id] = Frozen.of(@spread(state, id)) }
+  @regions[id]
+}
+
+// Adds the restricted items of a region, and of those that jumps lead on to. `back` is the jump
+// that the search came back along, if it did. It knows which pages matter at that end already.
+fn Overlaps.gather(edit self, state: State, start: Str, back: Jump?, edit found: Set<Text>) {
+  var ahead: List<Text> = [start], seen = Set.of(ahead)
+  while ahead.pop() is some(id) {
+    region = @region(state, id)
+    found.extend(region.restricted)
+    for source in region.sources {
+      for jump in @node(state, source).jumps {
+        is_known = back is some(own)
+          and (jump.later == own.later or (source == start and own.is_beside(jump)))
+        if is_known or seen.has(jump.later) { continue }
+        seen.add(jump.later)
+        ahead.push(jump.later)
+      }
+    }
+  }
+}
+
+// Returns the items that are restricted and not replaced, and may show any of this one's pages.
+// Those may include the item itself and its earlier versions.
+pub fn Overlaps.find(edit self, state: State, id: Str) -> Set<Text> {
+  var found = Set<Text>(), heirs = copy @region(state, id).heirs, seen = Set.of(heirs)
+  @gather(state, id, none, edit found)
+  while heirs.pop() is some(heir) {
+    for source in @node(state, heir).sources {
+      back = @node(state, source).jumps.first_where(jump => jump.later == heir)
+      @gather(state, source, back, edit found)
+      for further in @region(state, source).heirs {
+        if seen.has(further) { continue }
+        seen.add(further)
+        heirs.push(further)
+      }
+    }
+  }
+
+  found
+}

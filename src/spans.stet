@@ -1,0 +1,50 @@
+// Sets of page numbers, with no volume name.
+import ./pages { Page, Pages }
+
+// Both ends are included.
+pub data Span { first: Page, last: Page }
+
+// An item that has no page numbers may have any page.
+pub fn Span.new(range: Pages?) -> Span {
+  Span { first: range?.first else 1, last: range?.last else 1_000_000 }
+}
+
+pub fn Span.meets(self, other: Span) -> Bool { @first <= other.last and other.first <= @last }
+
+pub fn Span.shared_with(self, other: Span) -> Span {
+  Span { first: max(@first, other.first), last: min(@last, other.last) }
+}
+
+pub fn Span.stretched_over(self, other: Span) -> Span {
+  Span { first: min(@first, other.first), last: max(@last, other.last) }
+}
+
+// Returns the same pages in order, in as few spans as possible.
+fn merged(take spans: List<Span>) -> List<Span> {
+  spans.sort_by(span => span.first)
+  var joined = List<Span>()
+  for span in spans {
+    if joined.last() is some(before) and span.first <= before.last + 1 {
+      joined[joined.size - 1] = before.stretched_over(span)
+    } else {
+      joined.push(span)
+    }
+  }
+
+  joined
+}
+
+// The pages that a search has been through.
+pub type Seen { spans: List<Span> = [] }
+
+pub fn Seen.new() -> Seen { Seen {} }
+
+// Adds these pages, and returns the spans of them that have any new ones.
+pub fn Seen.add(edit self, take spans: List<Span>) -> List<Span> {
+  new = merged(spans).filter(span => {
+    not @spans.any(known => known.first <= span.first and span.last <= known.last)
+  })
+
+  if not new.is_empty() { @spans = merged(@spans + new) }
+  new
+}
