@@ -85,7 +85,8 @@ an item, remove the descriptions that aren't about it.
 An item is *guarded* by the own restrictions of each other item that may show any of its pages and
 isn't replaced, even a waiting one. Its earlier versions are left out, since it inherits from those. A
 guard counts as a restriction does, in the catalog, for scans and for `despite`. It doesn't spread: an
-extract of pages 40 to 45 guards its volume, but not an extract of pages 100 to 110.
+extract of pages 40 to 45 guards its volume, but not an extract of pages 100 to 110. Staff see each
+guard's `item` and `restriction` in the `guarded_by` of `GET /items/:id`, and readers never do.
 
 Pages are followed by their numbers within one archive's volume, and through renamings, so no delivery
 ends a guard. **Where pages can't be followed, the item stays closed.** That's across a match that's

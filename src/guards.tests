@@ -1,10 +1,21 @@
 // Scenes in which one item's restriction closes another that shows the same pages.
 import server/scenarios { kill, start }
-import ./office { Library, created, open_library, paged, restricted, with_server }
+import ./office {
+  Library, Office, add_archive, created, entry, open_library, paged, restricted, with_server,
+}
 import ./state { Entry }
 
 fn volume() -> Entry { paged("V", "a", 1, 200, "Vol 7") }
 fn extract() -> Entry { paged("X", "b", 40, 45, "Vol 7") }
+
+// Returns each of an item's guards, as the reference of the item that it's from and a restriction.
+fn Library.guards(self, id: Str) -> List<Text> {
+  item = @desk.item(id)
+  List.filled_by(item.int_at("guarded_by.size"), i => {
+    source = @desk.item(item.text_at("guarded_by.{i}.item"))
+    "{source.text_at("delivered.reference")} {item.text_at("guarded_by.{i}.restriction")}"
+  })
+}
 
 // Delivers a doubtful entry, and answers that it continues this item wholly.
 fn Library.redeliver(self, entry: Entry, earlier: Text) -> Text {
@@ -30,6 +41,8 @@ test "an extract closes the volume that it came with, and no other pages" with s
 
     expect library.is_closed(v) and library.is_closed(x) and library.is_open(y)
     expect Library { ..library, reader: kit }.is_open(v)
+    expect library.guards(v) == ["X health"] and library.guards(y).is_empty()
+    expect not kit.get("/catalog/{v}").contains("guard") and not kit.get("/catalog/{v}").contains(x)
     expect desk.choose(v, name).text_at("error") == "restricted"
     _ = created(desk.choose(v, name, ["health"]))
 
@@ -64,7 +77,7 @@ test "renaming the extract or the volume doesn't open the volume" with scenarios
     _ = desk.deliver("matched", [paged("X2", "b", 40, 45, "Box 12")])
     expect library.is_closed(v)
     v2 = desk.deliver("matched", [paged("V2", "a", 1, 200, "Box 30")])[0]
-    expect library.is_closed(v2)
+    expect library.is_closed(v2) and library.guards(v2) == ["X2 health"]
 
     parts = desk.deliver("matched", [
       paged("P", "c", 1, 40, "Box 30"),
@@ -80,5 +93,100 @@ test "an extract that's still in doubt closes its volume" with scenarios {
     v = library.shelve([volume()])[0]
     _ = library.desk.deliver("doubtful", [restricted(paged("X", "b", 200, 205, "VOL 7"), "health")])
     expect library.is_closed(v)
+  })
+}
+
+test "a part isn't guarded by the volume that it inherited from, but guards it" with scenarios {
+  with_server(() => {
+    library = open_library()
+    desk = library.desk
+    v = library.shelve([volume()])[0]
+    desk.restrict(v, "family")
+    p = desk.deliver("matched", [paged("P", "b", 1, 50, "Vol 7")])[0]
+    expect desk.lift(p, "family").status() == 200
+    expect library.is_open(p)
+
+    expect desk.lift(v, "family").status() == 200
+    desk.restrict(p, "health")
+    expect library.is_closed(v) and library.guards(v) == ["P health"]
+  })
+}
+
+test "an extract closes a volume that's numbered afresh in the same delivery" with scenarios {
+  with_server(() => {
+    library = open_library()
+    v = library.shelve([volume()])[0]
+    reply = library.desk.send([paged("V2", "c", 61, 260, "Vol 7"), extract()])
+    v2 = reply.text_at("entries.0.item")
+    expect library.desk.link(v2, [v], "wholly").status() == 200
+    library.desk.restrict(reply.text_at("entries.1.item"), "health")
+    expect library.is_closed(v2) and library.guards(v2) == ["X health"]
+  })
+}
+
+test "the parts of a volume that was numbered afresh don't guard each other" with scenarios {
+  with_server(() => {
+    library = open_library()
+    _ = library.redeliver(paged("V2", "b", 61, 260, "Vol 7"), library.shelve([volume()])[0])
+    parts = library.desk.deliver("matched", [
+      paged("P", "c", 61, 100, "Vol 7"),
+      paged("Q", "d", 101, 260, "Vol 7"),
+    ])
+    library.desk.restrict(parts[0], "health")
+    expect library.is_open(parts[1])
+  })
+}
+
+test "items with no page numbers guard each other, unless they're the parts of one split"
+    with scenarios {
+  with_server(() => {
+    library = open_library()
+    desk = library.desk
+    file = library.shelve([entry("F", "a")])[0]
+    parts = desk.deliver("new", [entry("P", "b"), entry("Q", "c")])
+    late = desk.deliver("new", [entry("R", "d")])[0]
+    for id in parts + [late] { expect desk.link(id, [file]).status() == 200 }
+    desk.restrict(parts[0], "health")
+    _ = desk.deliver("matched", [entry("P2", "b")])
+    expect library.is_open(parts[1]) and library.guards(late) == ["P2 health"]
+  })
+}
+
+test "two volumes that swap names don't guard each other" with scenarios {
+  with_server(() => {
+    library = open_library()
+    desk = library.desk
+    olds = library.shelve([restricted(volume(), "family"), paged("W", "b", 1, 200, "Vol 8")])
+    news = desk.deliver("doubtful", [
+      paged("V2", "a", 1, 200, "Vol 8"),
+      paged("W2", "b", 1, 200, "Vol 7"),
+    ])
+    for i, id in news { expect desk.link(id, [olds[i]]).status() == 200 }
+    expect library.is_closed(news[0]) and library.is_open(news[1])
+  })
+}
+
+test "a volume is closed by an extract that was renamed before it came" with scenarios {
+  with_server(() => {
+    library = open_library()
+    desk = library.desk
+    _ = desk.deliver("new", [restricted(extract(), "health")])
+    _ = desk.deliver("matched", [paged("X2", "b", 40, 45, "Box 12")])
+    v = desk.deliver("doubtful", [volume()])[0]
+    expect desk.link(v, []).status() == 200
+    expect library.guards(v) == ["X2 health"]
+  })
+}
+
+test "another archive's numbers guard nothing until staff match its copy" with scenarios {
+  with_server(() => {
+    library = open_library()
+    desk = library.desk
+    v = library.shelve([volume(), restricted(paged("X", "b", 1, 6, "Vol 7"), "health")])[0]
+    museum = Office { ..desk, archive: add_archive(desk.staff, "Museum") }
+    copies =
+      museum.deliver("new", [paged("M", "c", 11, 210, "Vol 7"), paged("N", "d", 1, 6, "Vol 7")])
+    expect desk.link(copies[0], [v]).status() == 200
+    expect library.guards(copies[0]) == ["X health"] and library.guards(copies[1]).is_empty()
   })
 }

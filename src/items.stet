@@ -4,6 +4,7 @@ import format
 import json { Json }
 import server/http { Request, Staff }
 import server/verbs { Verbs }
+import ./guards { Guard, Guards }
 import ./lineage
 import ./paging { Listing, Wanted }
 import ./renamings { Renamings }
@@ -37,6 +38,7 @@ pub data ItemView {
   descriptions: List<DescriptionView>,
   places: List<PlaceView>,
   restrictions: List<Name>,
+  guarded_by: List<Guard>,
   lifts: List<Lift>,
 }
 
@@ -47,11 +49,11 @@ pub fn require_exists(state: State, id: Str) {
 }
 
 pub fn view(state: State, id: Str) -> ItemView {
-  var names = Renamings()
-  view_with(state, edit names, id)
+  var names = Renamings(), guards = Guards()
+  view_with(state, edit names, edit guards, id)
 }
 
-fn view_with(state: State, edit names: Renamings, id: Str) -> ItemView {
+fn view_with(state: State, edit names: Renamings, edit guards: Guards, id: Str) -> ItemView {
   item = error.found(state.items.get(id))
   local = state.local(id)
   ItemView {
@@ -72,6 +74,7 @@ fn view_with(state: State, edit names: Renamings, id: Str) -> ItemView {
       position: place.position,
     }),
     restrictions: local.restrictions,
+    guarded_by: guards.on(state, id),
     lifts: state.lifts.all().under(id).values(),
   }
 }
@@ -95,9 +98,13 @@ fn list(
     rows = state.items
       .all_by(it => it.reference)
       .with_prefix((id, words.reference_key(search.reference)))
-    var names = Renamings()
+    var names = Renamings(), guards = Guards()
     paging.listing(
-      rows.page(wanted.from, wanted.limit, (item, _) => view_with(state, edit names, item))
+      rows.page(
+        wanted.from,
+        wanted.limit,
+        (item, _) => view_with(state, edit names, edit guards, item),
+      )
     )
   })
 }

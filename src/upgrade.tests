@@ -118,3 +118,15 @@ test "a note that an older build took off a part doesn't come back by rewording"
     expect parts.map(id => desk.wording(id)) == ["", "Public", "Private note"]
   })
 }
+
+test "an extract that an older build held closes its volume" with scenarios {
+  with_old_data(before_guards, desk => {
+    rae = desk.add_reader("rae", [])
+    (volume, extract) = (desk.find("V"), desk.find("X"))
+    expect ids_in(rae.get("/collections/{ids_in(rae.get("/collections"))[0]}/items"))
+      == [desk.find("Y")]
+    expect desk.item(volume).json_at("guarded_by")
+      == "[\{\"item\":\"{extract}\",\"restriction\":\"health\"}]"
+    expect desk.item(extract).text_at("lifts.0.restriction") == "family"
+  })
+}
