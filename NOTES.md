@@ -86,6 +86,10 @@ Guards
   called new. They don't from an item that was itself renamed or renumbered to them afterwards.
 - A new version of a restricted volume guards a part that staff had opened, since it isn't one of that
   part's earlier versions.
+- A guard that staff have set aside is back if either item is delivered again, or if the restriction is
+  lifted from its own item and then put on again.
+- A shared file is closed by each sharing item's guards too. Setting one aside on an item also does so for
+  the versions that it has replaced whole, if they have the same file.
 - If a part has grown, its new page numbers are taken to be those of the volume that it came from.
 
 Readers

@@ -88,6 +88,10 @@ guard counts as a restriction does, in the catalog, for scans and for `despite`.
 extract of pages 40 to 45 guards its volume, but not an extract of pages 100 to 110. Staff see each
 guard's `item` and `restriction` in the `guarded_by` of `GET /items/:id`, and readers never do.
 
+Lifting the restriction from its own item ends the guard. To open just the guarded item, make the lift
+on that, with `guard` as the other item's id. That's refused with 409 if there's no such guard, or if the
+other item is one of its later versions.
+
 Pages are followed by their numbers within one archive's volume, and through renamings, so no delivery
 ends a guard. **Where pages can't be followed, the item stays closed.** That's across a match that's
 made `wholly`, is between two archives, or whose page numbers are missing or don't line up. The later
@@ -117,7 +121,7 @@ returns `results` and `next`, and takes `from` and `limit`. A write may have an 
 | | `DELETE /items/:id/continues/:earlier` | Undoes a match |
 | | `POST /items/:id/descriptions`, `PUT`, `DELETE` that `/:description` | `kind` (`title`, `name` or `note`), `text`, `corrects?`, `pages?` |
 | | `GET /descriptions/:id` | Also finds earlier wording |
-| | `POST /items/:id/restrictions`, `POST /items/:id/lifts` | `restriction`, and for a lift a `reason` |
+| | `POST /items/:id/restrictions`, `POST /items/:id/lifts` | `restriction`, and for a lift a `reason` and `guard?` |
 | | `POST /collections`, `PUT /collections/:id` | `title`, `parent?`, `position?` |
 | | `PUT`, `DELETE /items/:id/places/:collection` | `position` |
 | | `POST`, `GET /archives/:id/lists`, `GET /lists/:id` | Drafts a list of up to 1,000 `choices`: `item`, `description`, `despite?` |

@@ -26,15 +26,40 @@ fn Guards.is_version(edit self, state: State, id: Str, other: Str) -> Bool {
       .has(other)
 }
 
+// Returns the guards that staff have set aside on an item. A restriction that has since been lifted
+// from its own item, and put back, is a new one.
+fn set_aside(state: State, id: Str) -> List<Guard> {
+  state.lifts.all().under(id).to_list().filter_map((((_, when), lift)) => {
+    item = try lift.guard
+    since = state.lifts.all().under(item).after((item, when)).values()
+    if since.any(other => other.guard is none and other.restriction == lift.restriction) {
+      return none
+    }
+
+    Guard { item, restriction: lift.restriction }
+  })
+}
+
 // Returns the restrictions of an item's later versions, and of the other items that may show its
 // pages. It has inherited those of its earlier versions, and a replaced item has passed its own on.
 // Staff may have lifted them since, so neither counts.
+//
+// A replaced item matters only for its file, so what's lifted from its successors is lifted from
+// it.
 pub fn Guards.on(edit self, state: State, id: Str) -> List<Guard> {
-  var others = @overlaps.find(state, id), found = List<Guard>()
-  others.extend(lineage.with_later_versions(state, id))
-  for item in others.keys().sorted() {
-    if state.status(item) is :replaced or @is_version(state, item, id) { continue }
-    for restriction in state.local(item).restrictions { found.push(Guard { item, restriction }) }
+  (later, successors) =
+    (Set.of(lineage.with_later_versions(state, id)), lineage.with_successors(state, id))
+  lifted_here = Set.of(set_aside(state, id))
+  lifted_later = Set.of(successors[1..].flat_map(each => set_aside(state, each)))
+  var found = List<Guard>()
+  for item in @overlaps.find(state, id).union(later).keys().sorted() {
+    if item == id or state.status(item) is :replaced { continue }
+    if not later.has(item) and successors.any(each => @is_version(state, item, each)) { continue }
+    for restriction in state.local(item).restrictions {
+      guard = Guard { item, restriction }
+      is_lifted = lifted_later.has(guard) or (lifted_here.has(guard) and not later.has(item))
+      if not is_lifted { found.push(guard) }
+    }
   }
 
   found

@@ -1,4 +1,5 @@
 // Scenes in which one item's restriction closes another that shows the same pages.
+import tasks
 import server/scenarios { kill, start }
 import ./office {
   Library, Office, add_archive, created, entry, open_library, paged, restricted, with_server,
@@ -109,6 +110,7 @@ test "a part isn't guarded by the volume that it inherited from, but guards it" 
     expect desk.lift(v, "family").status() == 200
     desk.restrict(p, "health")
     expect library.is_closed(v) and library.guards(v) == ["P health"]
+    expect desk.lift(v, "health", p).status() == 409 and library.is_closed(v)
   })
 }
 
@@ -188,5 +190,117 @@ test "another archive's numbers guard nothing until staff match its copy" with s
       museum.deliver("new", [paged("M", "c", 11, 210, "Vol 7"), paged("N", "d", 1, 6, "Vol 7")])
     expect desk.link(copies[0], [v]).status() == 200
     expect library.guards(copies[0]) == ["X health"] and library.guards(copies[1]).is_empty()
+  })
+}
+
+test "staff can set aside one restriction of one item, and open just what it guarded"
+    with scenarios {
+  with_server(() => {
+    library = open_library()
+    desk = library.desk
+    [v, x, y] = library.shelve([
+      restricted(volume(), "family"),
+      extract(),
+      paged("Y", "c", 100, 110, "Vol 7"),
+    ]) else panic("three were sent")
+    expect library.is_closed(v) and library.is_closed(x)
+    expect desk.lift(x, "family").status() == 409
+    for guard in [x, y, "nothing"] { expect desk.lift(x, "family", guard).status() == 409 }
+    expect desk.lift(x, "health", v).status() == 409
+      and desk.lift("nothing", "family", v).status() == 404
+
+    expect desk.lift(x, "family", v).status() == 200
+    if each(false, true) {
+      kill()
+      start([])
+    }
+
+    expect library.is_open(x) and library.is_closed(v) and library.is_closed(y)
+    expect desk.item(x).text_at("lifts.0.reason") == "The family agreed"
+    expect desk.item(x).text_at("lifts.0.guard") == v
+    expect desk.lift(x, "family", v).status() == 409
+    desk.restrict(v, "ceremony")
+    expect library.is_closed(x) and library.guards(x) == ["V ceremony"]
+  })
+}
+
+test "a guard that's set aside is back for a new version of either item, or a new restriction"
+    with scenarios {
+  with_server(() => {
+    library = open_library()
+    desk = library.desk
+    [v, x] = library.shelve([restricted(volume(), "family"), extract()]) else panic("two were sent")
+    expect desk.lift(x, "family", v).status() == 200
+    var latest = copy x
+    match each(0..3) {
+      0 => latest = desk.deliver("matched", [paged("X2", "b", 40, 45, "Box 12")])[0]
+      1 => _ = desk.deliver("matched", [paged("V2", "a", 1, 200, "Box 12")])
+      else => {
+        expect desk.lift(v, "family").status() == 200
+        desk.restrict(v, "family")
+      }
+    }
+
+    expect library.is_closed(latest)
+  })
+}
+
+test "a renamed volume's scan opens with it, though the replaced volume has the same file"
+    with scenarios {
+  with_server(() => {
+    library = open_library()
+    desk = library.desk
+    x = if each(true, false) {
+      library.shelve([volume(), extract()])[1]
+    } else {
+      _ = library.shelve([volume()])
+      desk.deliver("matched", [extract()])[0]
+    }
+
+    v2 = desk.deliver("matched", [paged("V2", "a", 1, 200, "Box 12")])[0]
+    desk.restrict(x, "health")
+    expect desk.lift(v2, "health", x).status() == 200
+    expect library.is_open(v2) and library.is_closed(x)
+  })
+}
+
+test "opening an extract doesn't open the restricted volume's file" with scenarios {
+  with_server(() => {
+    library = open_library()
+    desk = library.desk
+    ids = library.shelve([restricted(volume(), "family"), paged("X", "a", 40, 45, "Vol 7")])
+    v = if each(true, false) {
+      ids[0]
+    } else {
+      library.redeliver(paged("V", "c", 1, 200, "Vol 7"), ids[0])
+    }
+
+    expect desk.lift(ids[1], "family", v).status() == 200
+    expect library.reader.get("/catalog/{ids[1]}").status() == 200
+    expect library.reader.get("/catalog/{ids[1]}/scan").text_at("error") == "scan_restricted"
+  })
+}
+
+test "a file stays closed while it shows pages that guard another item" with scenarios {
+  with_server(() => {
+    library = open_library()
+    ids = library.shelve([
+      paged("P", "a", 1, 30, "Vol 7"),
+      paged("Q", "a", 31, 200, "Vol 7"),
+      restricted(extract(), "health"),
+    ])
+    expect library.reader.get("/catalog/{ids[0]}/scan").text_at("error") == "scan_restricted"
+    expect library.desk.lift(ids[1], "health", ids[2]).status() == 200
+    expect library.is_open(ids[0])
+  })
+}
+
+test "when two people set aside one guard at once, the second is refused" with scenarios {
+  with_server(() => {
+    library = open_library()
+    [v, x] = library.shelve([restricted(volume(), "family"), extract()]) else panic("two were sent")
+    replies = simulate(only: [], () => tasks.map_index(2, _ => library.desk.lift(x, "family", v)))
+    expect replies.map(reply => reply.status()).sorted() == [200, 409]
+    expect library.desk.item(x).int_at("lifts.size") == 1
   })
 }

@@ -150,6 +150,16 @@ fn is_replaced(item_pages: Pages?, links: [Link]) -> Bool {
   pages.cover(links.filter_map(link => if link.replaces { link.pages } else { none }), whole)
 }
 
+// Returns the item, and the later ones that have replaced all of it and kept its file.
+pub fn with_successors(state: State, id: Str) -> List<Text> {
+  reachable(id, each => {
+    if state.status(each) is not :replaced { return [] }
+    entry = state.item(each).entry
+    continued_along(state, each, link => is_replaced(entry.pages, [link]))
+      .filter(later => state.item(later).entry.scan == entry.scan)
+  })
+}
+
 // When an item is replaced, each of its descriptions has gone along at least one link.
 pub proof fn no_wording_is_stranded(whole: Pages, links: [Link], about: Pages?) {
   require every link in links {

@@ -92,9 +92,10 @@ pub fn Office.restrict(self, id: Str, label: Str) {
   expect @staff.post("/items/{id}/restrictions", body).status() == 200
 }
 
-pub fn Office.lift(self, id: Str, label: Str) -> Reply {
-  body = json.object().put("restriction", label).put("reason", "The family agreed").finish()
-  @staff.post("/items/{id}/lifts", body)
+pub fn Office.lift(self, id: Str, label: Str, guard: Str? = none) -> Reply {
+  var body = json.object().put("restriction", label).put("reason", "The family agreed")
+  if guard is some(item) { body = body.put("guard", item) }
+  @staff.post("/items/{id}/lifts", body.finish())
 }
 
 // Returns an item's restrictions, sorted and joined by commas.

@@ -4,6 +4,7 @@ import json { Json }
 import server/http { Request, Response, Staff }
 import server/saved_state { Tx }
 import server/verbs { Verbs }
+import ./guards { Guard, Guards }
 import ./items
 import ./lineage
 import ./state { Lift, Stamp, State, database }
@@ -41,6 +42,29 @@ pub fn lift(edit state: State, edit tx: Tx, id: Str, label: Name, reason: Prose)
   state.lifts.insert((id, tx.new_id()), Lift { restriction: label, reason, lifted: Stamp(tx) })
 }
 
+// This opens just the one item. Its later versions are guarded until staff lift that from each.
+pub fn lift_guard(edit state: State, edit tx: Tx, id: Str, guard: Guard, reason: Prose) {
+  items.require_exists(state, id)
+  var guards = Guards()
+  if not guards.on(state, id).has(guard) {
+    fail error.conflict("The item has no such guard.", code: "not_guarded")
+  }
+
+  if lineage.with_later_versions(state, id).has(guard.item) {
+    fail error.conflict(
+      "That's a later version of the item, so lift the restriction from it.",
+      code: "later_version",
+    )
+  }
+
+  state.lifts.insert((id, tx.new_id()), Lift {
+    restriction: guard.restriction,
+    reason,
+    lifted: Stamp(tx),
+    guard: guard.item,
+  })
+}
+
 data NewRestriction is Json { restriction: Name }
 
 fn add(staff: Staff<Text>, request: Request, id: Str, new: NewRestriction) -> Response {
@@ -50,11 +74,16 @@ fn add(staff: Staff<Text>, request: Request, id: Str, new: NewRestriction) -> Re
   })
 }
 
-data NewLift is Json { restriction: Name, reason: Prose }
+data NewLift is Json { restriction: Name, reason: Prose, guard: Text? = none }
 
 fn add_lift(staff: Staff<Text>, request: Request, id: Str, new: NewLift) -> Response {
   database.write(request, staff, (state, tx) => {
-    lift(edit state, edit tx, id, new.restriction, new.reason)
+    if new.guard is some(item) {
+      lift_guard(edit state, edit tx, id, Guard { item, restriction: new.restriction }, new.reason)
+    } else {
+      lift(edit state, edit tx, id, new.restriction, new.reason)
+    }
+
     http.json_of(200, items.view(state, id))
   })
 }

@@ -139,7 +139,8 @@ pub LocalIndexes is store.Indexes<Text, Local> {
   }
 }
 
-pub data Lift { restriction: Name, reason: Prose, lifted: Stamp }
+// With a `guard`, it sets aside that item's restriction, and leaves this item's own as they are.
+pub data Lift { restriction: Name, reason: Prose, lifted: Stamp, guard: Text? = none }
 pub Lift is Json
 
 // ## What's sent back
@@ -253,18 +254,22 @@ fn has_same_records(before: State, after: State) -> Bool {
     and after.letters.all_changes(before.letters, (_, _, _) => false)
 }
 
-// Whether a change records that this user lifted this restriction from this item.
+// Whether a change records that this user lifted this item's own restriction.
 fn has_new_lift(before: State, after: State, id: Str, label: Name, user: Str) -> Bool {
   claim result == any key: (Text, Text) {
     key.0 == id
       and before.lifts.row(key) is none
       and after.lifts.row(key) is some(lift)
       and lift.restriction == label
+      and lift.guard is none
       and lift.lifted.by == user
   }
 
   after.lifts.all().under(id).to_list().any(((key, lift)) => {
-    not before.lifts.has(key) and lift.restriction == label and lift.lifted.by == user
+    not before.lifts.has(key)
+      and lift.restriction == label
+      and lift.guard is none
+      and lift.lifted.by == user
   })
 }
 
@@ -386,6 +391,7 @@ pub State is saved_state.Stored {
     left_alone = not is_delivery
       or (locals.all_old_rows(before.locals, _ => false)
         and links.all_old_rows(before.links, _ => false)
+        and lifts.all_changes(before.lifts, (_, _, _) => false)
         and collections.all_changes(before.collections, (_, _, _) => false))
     kept_left_alone =
       tx.keeps_rule("a delivery changes nothing that the office has kept about an item", left_alone)

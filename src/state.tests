@@ -142,6 +142,13 @@ test "a delivery changes nothing that the office has kept about an item" {
   }) == "a delivery changes nothing that the office has kept about an item"
 }
 
+test "a delivery sets aside no guard" {
+  expect broken_rule(state => {
+    state.deliveries.insert("second", sample_delivery())
+    state.lifts.insert(("a", "2"), Lift { ..sample_lift("health"), guard: "b" })
+  }) == "a delivery changes nothing that the office has kept about an item"
+}
+
 test "a restriction ends only by a lift that's kept" {
   rule = "a restriction ends only by a lift that's kept"
   expect broken_rule(state => state.locals.put("a", Local {})) == rule
@@ -163,6 +170,7 @@ test "a lift ends only the restriction that it names, and says who made it" {
   expect broken_by_lift("a", lift, ["family"]) is none
   expect broken_by_lift("a", lift, []) == rule
   expect broken_by_lift("a", lift, ["ceremony"]) == rule
+  expect broken_by_lift("a", Lift { ..lift, guard: "b" }, ["family"]) == rule
   expect broken_by_lift("b", lift, ["family"]) == rule
   expect broken_by_lift("a", Lift { ..lift, lifted: Stamp { ..lift.lifted, by: "kit" } }, [
     "family",
