@@ -304,3 +304,29 @@ test "when two people set aside one guard at once, the second is refused" with s
     expect library.desk.item(x).int_at("lifts.size") == 1
   })
 }
+
+test "a guarded item isn't opened by joining it to a part that staff opened" with scenarios {
+  with_server(() => {
+    library = open_library()
+    desk = library.desk
+    _ = library.shelve([restricted(volume(), "family"), extract()])
+    p = desk.deliver("matched", [paged("P", "c", 1, 39, "Vol 7")])[0]
+    expect desk.lift(p, "family").status() == 200
+    halves = desk.deliver("matched", [
+      paged("P2", "c", 1, 39, "Box 12"),
+      paged("X2", "b", 40, 45, "Box 12"),
+    ])
+    expect library.is_open(halves[0]) and library.is_closed(halves[1])
+
+    // The volume is an earlier version of the joined item, so it can't guard that.
+    var joined = ""
+    if each(true, false) {
+      joined = desk.deliver("matched", [paged("J", "d", 1, 45, "Box 12")])[0]
+    } else {
+      joined = desk.deliver("new", [entry("J", "d")])[0]
+      for id in each(halves, halves.reversed()) { expect desk.link(joined, [id]).status() == 200 }
+    }
+
+    expect library.is_closed(joined) and desk.restrictions(joined) == "family"
+  })
+}
