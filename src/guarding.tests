@@ -288,3 +288,29 @@ test "where pages can be followed, nothing else guards an item" (steps: [Step; 2
     expect book.in_force(part) == book.on_leaves_of(part).union(inherited)
   }
 }
+
+// Staff answer at once here, and after each entry they may lift a restriction from the new item.
+test "a version with all of an item's leaves has all that was in force on it" (
+  lines: [(Line, Bool); 12],
+) {
+  var tx = saved_state.fake_tx("sam", Moment.epoch(), role: staff_role)
+  var book = new_book(edit tx)
+  book.take_step(edit tx, :restrict(0))
+  for (line, is_lifted) in lines {
+    before = copy book
+    book.deliver(edit tx, [line])
+    book.take_step(edit tx, :answer(0))
+    new = book.parts.last() else panic("it was just delivered")
+    for source in before.parts {
+      if book.state.links.has((source.id, new.id))
+          and new.first <= source.first
+          and source.last <= new.last {
+        expect book.in_force(new).has_all(before.in_force(source))
+      }
+    }
+
+    if is_lifted and book.state.local(new.id).restrictions.first() is some(label) {
+      restrictions.lift(edit book.state, edit tx, new.id, label, "Agreed")
+    }
+  }
+}

@@ -36,6 +36,7 @@ type Step =
   | undo_match(u8)
   | restrict(u8, Few)
   | lift(u8)
+  | lift_guard(u8)
   | describe(u8, SmallPage)
   | remove_description(u8, u8)
   | place(u8)
@@ -136,6 +137,13 @@ fn take_step(edit state: State, edit tx: Tx, step: Step, edit taken: Taken) {
       restrictions.lift(edit state, edit tx, id, label, "Agreed")
       taken.lifted.add(label)
     }
+    :lift_guard(pick) => {
+      var guards = Guards()
+      id = ids[pick % ids.size]
+      versions = versions_of(state, id)
+      guard = guards.on(state, id).first_where(each => not versions.has(each.item)) else return
+      restrictions.lift_guard(edit state, edit tx, id, guard, "Agreed")
+    }
     :describe(pick, page) => {
       id = ids[pick % ids.size]
       has_page = state.item(id).entry.pages is some(range) and range.first <= page <= range.last
@@ -204,6 +212,15 @@ fn expect_nothing_loosened(before: State, after: State, lifted: Set<Text>) {
   for id in before.items.all().keys() {
     in_force = now.restrictions_in_force(after, id)
     expect then.restrictions_in_force(before, id).all(label => in_force.has(label))
+  }
+
+  // Whatever was in force on an item is in force on a new one that has all of it.
+  for ((earlier, later), link) in after.links.all().to_list() {
+    whole = after.item_pages(earlier)
+    is_part = link.pages is some(range) and whole is some(all) and not pages.cover([range], all)
+    if before.items.has(later) or is_part { continue }
+    in_force = now.restrictions_in_force(after, later)
+    expect then.restrictions_in_force(before, earlier).all(label => in_force.has(label))
   }
 
   // A restricted page or file doesn't turn up in an open item without staff being asked.
