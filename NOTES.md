@@ -90,6 +90,7 @@ Guards
   lifted from its own item and then put on again.
 - A shared file is closed by each sharing item's guards too. Setting one aside on an item also does so for
   the versions that it has replaced whole, if they have the same file.
+- If a combined item's earlier version guarded another of its sources, it inherits that restriction.
 - If a part has grown, its new page numbers are taken to be those of the volume that it came from.
 
 Readers

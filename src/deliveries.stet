@@ -5,6 +5,7 @@ import server/http { Created, Reply, Request, Response, Staff }
 import server/saved_state { Tx }
 import server/verbs { Verbs }
 import ./guarding { Guardian }
+import ./guards { Guards }
 import ./lineage { Replacing }
 import ./local { Local }
 import ./matching { Verdict }
@@ -68,6 +69,7 @@ fn prepare(
   state: State,
   edit names: Renamings,
   edit guardians: Map<Text, List<Guardian>>,
+  edit guards: Guards,
   id: Str,
   take item: Item,
   verdict: Verdict,
@@ -90,6 +92,8 @@ fn prepare(
       arrival.local.inherit(lineage.bequest(state, edit names, earlier, found, link, item), order)
       arrival.links.push((earlier, link))
     }
+
+    arrival.local.restrict(guards.lost_by_combining(state, earlier_ids))
   }
 
   arrival
@@ -164,14 +168,16 @@ pub fn receive(
 
   delivery = tx.new_id()
   var receipts = List<Receipt>(), arrivals = List<Arrival>(), names = Renamings()
-  var guardians = Map<Text, List<Guardian>>()
+  var guardians = Map<Text, List<Guardian>>(), guards = Guards()
   for index, entry in manifest.entries {
     verdict = matching.allowing_for_places(state, entry, verdicts[index])
     id: Text = if verdict is :unchanged(existing) { existing } else { tx.new_id() }
     receipts.push(Receipt { reference: entry.reference, item: id, outcome: outcome_of(verdict) })
     if verdict is not :unchanged(_) {
       item = Item { archive, delivery, entry, status: :current }
-      arrivals.push(prepare(state, edit names, edit guardians, id, item, verdict, kept, Stamp(tx)))
+      arrivals.push(
+        prepare(state, edit names, edit guardians, edit guards, id, item, verdict, kept, Stamp(tx))
+      )
     }
   }
 

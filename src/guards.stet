@@ -65,6 +65,18 @@ pub fn Guards.on(edit self, state: State, id: Str) -> List<Guard> {
   found
 }
 
+// An item that combines these isn't guarded by any of their earlier versions. If one of those
+// guards another of them, this returns its restrictions, for the item to inherit.
+pub fn Guards.lost_by_combining(edit self, state: State, earlier: [Text]) -> List<Name> {
+  if earlier.size < 2 { return [] }
+  var lost = Local {}
+  for guard in Set.of(earlier.flat_map(id => @on(state, id))) {
+    if earlier.any(id => @is_version(state, guard.item, id)) { lost.restrict([guard.restriction]) }
+  }
+
+  lost.restrictions
+}
+
 // Whether `labels` has every restriction that's in force on the item.
 pub fn Guards.are_all_in(edit self, state: State, id: Str, labels: [Name]) -> Bool {
   @restrictions_in_force(state, id).all(label => labels.has(label))

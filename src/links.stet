@@ -6,9 +6,11 @@ import server/saved_state { Tx }
 import server/verbs { Verbs }
 import ./candidates
 import ./guarding
+import ./guards { Guards }
 import ./items
 import ./lineage { Replacing }
 import ./renamings { Renamings }
+import ./restrictions
 import ./state { Item, Stamp, State, database }
 
 pub fn add_routes(edit router: http.Router<Text>) {
@@ -84,6 +86,12 @@ pub fn decide(edit state: State, tx: Tx, id: Str, decision: Match) {
     close_question(edit state, tx, id)
   } else if decision.earlier.is_empty() {
     fail error.conflict("There's no open question about this item.", code: "no_question")
+  }
+
+  var guards = Guards()
+  sources = lineage.continues(state, id) + decision.earlier.filter(each => state.items.has(each))
+  for label in guards.lost_by_combining(state, sources) {
+    restrictions.restrict(edit state, id, label)
   }
 
   var names = Renamings(), inherited = Set<Text>()
