@@ -330,3 +330,28 @@ test "a guarded item isn't opened by joining it to a part that staff opened" wit
     expect library.is_closed(joined) and desk.restrictions(joined) == "family"
   })
 }
+
+test "letters that are renamed and bound guard the pages that lay between them" with scenarios {
+  with_server(() => {
+    library = open_library()
+    desk = library.desk
+    _ = library.shelve([volume()])
+    parts = desk.deliver("matched", [
+      paged("A", "b", 1, 10, "Vol 7"),
+      paged("B", "c", 11, 20, "Vol 7"),
+      paged("C", "d", 21, 30, "Vol 7"),
+      paged("D", "e", 31, 40, "Vol 7"),
+    ])
+    _ = desk.deliver("matched", [
+      paged("A2", "b", 1, 10, "Box 12"),
+      paged("C2", "d", 21, 30, "Box 12"),
+    ])
+    bound = desk.deliver("doubtful", [paged("J", "f", 1, 30, "Box 12")])[0]
+    renamed = [parts[0], parts[2]].map(id => desk.item(id).text_at("continued_by.0"))
+    expect desk.link(bound, renamed).status() == 200
+
+    (closed, other) = each((bound, parts[1]), (parts[1], bound))
+    desk.restrict(other, "health")
+    expect library.is_closed(closed) and library.is_open(parts[3])
+  })
+}
