@@ -91,7 +91,8 @@ Guards
 - A shared file is closed by each sharing item's guards too. Setting one aside on an item also does so for
   the versions that it has replaced whole, if they have the same file.
 - If a combined item's earlier version guarded another of its sources, it inherits that restriction.
-- If a part has grown, its new page numbers are taken to be those of the volume that it came from.
+- The page numbers that an item gains are taken to be those of the volume that the pages next to them came
+  from, even if it has been renamed since.
 
 Readers
 - A reader sees only items that have a place in a collection, so a new item is hidden until staff

@@ -69,6 +69,9 @@ fn Jump.is_beside(self, other: Jump) -> Bool {
     or (@manner == other.manner and other.is_only_link)
 }
 
+// The pages that an item leads to, and those of them that no earlier item brought to it.
+data Reach { span: Span, gained: List<Span> }
+
 // The other end of a link that keeps page numbers.
 data Tie { item: Text, reach: Span }
 
@@ -82,7 +85,7 @@ data Region { restricted: List<Text> = [], heirs: List<Text> = [], sources: List
 // Remembers what it has worked out, since a thousand items may be parts of one volume. So don't use
 // one after changing any item, link or restriction.
 pub type Overlaps {
-  reaches: Map<Text, Span> = Map(),
+  reaches: Map<Text, Reach> = Map(),
   numberings: Map<Text, Numbering?> = Map(),
   nodes: Map<Text, Frozen<Node>> = Map(),
   regions: Map<Text, Frozen<Region>> = Map(),
@@ -90,27 +93,33 @@ pub type Overlaps {
 
 pub fn Overlaps.new() -> Overlaps { Overlaps {} }
 
-fn has_one_link(state: State, id: Str) -> Bool { state.links.count_by(it => it.later, id) == 1 }
-
-// Returns an item's page numbers, and any that it has grown into since.
+// Returns an item's page numbers, and any next to them that a later version has gained.
 fn Overlaps.reach(edit self, state: State, id: Str) -> Span {
-  if @reaches.get(id) is some(known) { return known }
+  if @reaches.get(id) is some(known) { return known.span }
   versions = lineage.reachable(id, each => {
     lineage.continued_by(state, each).filter(later => not @reaches.has(later))
   })
 
-  for _, each in reverse versions.sorted() {
-    var reach = Span(state.item_pages(each))
-    for ((_, later), link) in state.links.all().under(each).to_list() {
-      if keeps_numbers(state, each, later, link) and has_one_link(state, later) {
-        reach = reach.stretched_over(@reaches[later])
-      }
-    }
+  for _, each in reverse versions.sorted() { @reaches[each] = @grown(state, each) }
+  @reaches[id].span
+}
 
-    @reaches[each] = reach
+// The item's later versions have to be known already.
+fn Overlaps.grown(self, state: State, id: Str) -> Reach {
+  own = Span(state.item_pages(id))
+  var span = own, brought = List<Span>()
+  for ((_, later), link) in state.links.all().under(id).to_list() {
+    if not keeps_numbers(state, id, later, link) { continue }
+    for gained in @reaches[later].gained {
+      if gained.touches(own) { span = span.stretched_over(gained) }
+    }
   }
 
-  @reaches[id]
+  for ((earlier, _), link) in state.links.all_with_key(it => it.later, id).to_list() {
+    if keeps_numbers(state, earlier, id, link) { brought.push(Span(state.item_pages(earlier))) }
+  }
+
+  Reach { span, gained: span.without(brought) }
 }
 
 fn Overlaps.numbering(edit self, state: State, id: Str) -> Numbering? {
@@ -157,7 +166,7 @@ fn Overlaps.jump(edit self, state: State, earlier: Str, later: Str, link: Link) 
       wholly: link.wholly,
       same_bytes: was.scan == now.entry.scan,
     },
-    is_only_link: has_one_link(state, later),
+    is_only_link: state.links.count_by(it => it.later, later) == 1,
   }
 }
 

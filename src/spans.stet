@@ -19,12 +19,29 @@ pub fn Span.stretched_over(self, other: Span) -> Span {
   Span { first: min(@first, other.first), last: max(@last, other.last) }
 }
 
+// Whether they meet, or one begins just after the other.
+pub fn Span.touches(self, other: Span) -> Bool {
+  @first <= other.last + 1 and other.first <= @last + 1
+}
+
+// Returns the pages of this that none of `parts` has.
+pub fn Span.without(self, parts: [Span]) -> List<Span> {
+  var gaps = List<Span>(), next: Int = @first
+  for part in merged(parts.filter(each => each.meets(self))) {
+    if next < part.first { gaps.push(Span { first: next, last: part.first - 1 }) }
+    next = part.last + 1
+  }
+
+  if next <= @last { gaps.push(Span { first: next, last: @last }) }
+  gaps
+}
+
 // Returns the same pages in order, in as few spans as possible.
 fn merged(take spans: List<Span>) -> List<Span> {
   spans.sort_by(span => span.first)
   var joined = List<Span>()
   for span in spans {
-    if joined.last() is some(before) and span.first <= before.last + 1 {
+    if joined.last() is some(before) and before.touches(span) {
       joined[joined.size - 1] = before.stretched_over(span)
     } else {
       joined.push(span)
@@ -39,12 +56,9 @@ pub type Seen { spans: List<Span> = [] }
 
 pub fn Seen.new() -> Seen { Seen {} }
 
-// Adds these pages, and returns the spans of them that have any new ones.
+// Adds these pages, and returns those that are new.
 pub fn Seen.add(edit self, take spans: List<Span>) -> List<Span> {
-  new = merged(spans).filter(span => {
-    not @spans.any(known => known.first <= span.first and span.last <= known.last)
-  })
-
+  new = merged(spans).flat_map(span => span.without(@spans))
   if not new.is_empty() { @spans = merged(@spans + new) }
   new
 }

@@ -2,7 +2,7 @@ type SmallPage = Int where 1 <= it <= 12
 
 fn has_page(spans: [Span], page: Int) -> Bool { spans.any(span => span.first <= page <= span.last) }
 
-test "a search is given each page that it hasn't seen, and stops once it has seen them all" (
+test "a search is given just the pages that it hasn't seen" (
   batches: List<List<(SmallPage, SmallPage)>>,
 ) {
   var seen = Seen(), so_far = List<Span>()
@@ -10,8 +10,7 @@ test "a search is given each page that it hasn't seen, and stops once it has see
     spans = batch.map(((a, b)) => Span { first: min(a, b), last: max(a, b) })
     new = seen.add(spans)
     for page in 1..=12 {
-      if has_page(new, page) { expect has_page(spans, page) }
-      if has_page(spans, page) { expect has_page(new, page) or has_page(so_far, page) }
+      expect has_page(new, page) == (has_page(spans, page) and not has_page(so_far, page))
     }
 
     so_far.extend(spans)
