@@ -6,19 +6,20 @@ import ./words { reference_key }
 
 pub data Candidate { item: Text, evidence: Evidence }
 
-// Returns at least the items whose pages overlap `range`. No range of a size class is longer than
+// Returns at least the items of one size class whose pages overlap `range`. None is longer than
 // `1 << class`, which says how far back one can start and still reach it.
-pub fn near_pages(state: State, archive: Str, range: Pages) -> List<Text> {
+pub fn near_pages_in(state: State, archive: Str, range: Pages, class: Int) -> List<Text> {
   volume = reference_key(range.volume)
-  var ids = List<Text>()
-  for class in 0..=pages.max_size_class {
-    rows = state.items
-      .all_by(it => it.pages)
-      .after((archive, volume, class, range.first - (1 << class)))
-      .through((archive, volume, class, range.last))
-    ids.append(rows.keys())
-  }
+  state.items
+    .all_by(it => it.pages)
+    .after((archive, volume, class, range.first - (1 << class)))
+    .through((archive, volume, class, range.last))
+    .keys()
+}
 
+pub fn near_pages(state: State, archive: Str, range: Pages) -> List<Text> {
+  var ids = List<Text>()
+  for class in 0..=pages.max_size_class { ids.append(near_pages_in(state, archive, range, class)) }
   ids
 }
 

@@ -31,14 +31,19 @@ fn add_routes(edit router: http.Router<Text>) {
   archives.add_routes(edit router)
   scans.add_routes(edit router)
   deliveries.add_routes(edit router)
-  items.add_routes(edit router)
-  restrictions.add_routes(edit router)
   descriptions.add_routes(edit router)
-  collections.add_routes(edit router)
-  links.add_routes(edit router)
   questions.add_routes(edit router)
-  catalog.add_routes(edit router)
-  corrections.add_routes(edit router)
+
+  // These work out guards, and thousands of items may share an item's pages or its file.
+  router.with(http.Options { cpu: 10s }, group => {
+    items.add_routes(edit group)
+    restrictions.add_routes(edit group)
+    collections.add_routes(edit group)
+    links.add_routes(edit group)
+    catalog.add_routes(edit group)
+    corrections.add_routes(edit group)
+  })
+
   letters.add_routes(edit router)
   router.health("/healthz", () => true)
 }

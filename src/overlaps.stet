@@ -87,6 +87,7 @@ data Region { restricted: List<Text> = [], heirs: List<Text> = [], sources: List
 pub type Overlaps {
   reaches: Map<Text, Reach> = Map(),
   numberings: Map<Text, Numbering?> = Map(),
+  size_classes: Map<(Text, Text), List<Int>> = Map(),
   nodes: Map<Text, Frozen<Node>> = Map(),
   regions: Map<Text, Frozen<Region>> = Map(),
 }
@@ -193,10 +194,27 @@ fn Overlaps.node(edit self, state: State, id: Str) -> Frozen<Node> {
   @nodes[id]
 }
 
+// Returns the size classes that a volume has items of. Few do, so this saves most of a search.
+fn size_classes(state: State, numbering: Numbering) -> List<Int> {
+  List.filled_by(pages.max_size_class + 1, class => class).filter(class => {
+    state.items
+        .all_by(it => it.pages)
+        .under((numbering.archive, numbering.volume, class))
+        .limit(1)
+        .count()
+      > 0
+  })
+}
+
 // Returns the items that may have this numbering, and have any of these pages in it.
 fn Overlaps.neighbours(edit self, state: State, numbering: Numbering, span: Span) -> List<Tie> {
   range = Pages { volume: numbering.volume, first: span.first, last: span.last }
-  candidates.near_pages(state, numbering.archive, range).filter_map(id => {
+  classes = @size_classes.get_or_insert_by(
+    (numbering.archive, numbering.volume),
+    () => size_classes(state, numbering),
+  )
+  near = classes.flat_map(class => candidates.near_pages_in(state, numbering.archive, range, class))
+  near.filter_map(id => {
     own = Span(state.item_pages(id))
     is_beside =
       own.meets(span) and @numbering(state, id) is some(theirs) and numbering.may_be(theirs)

@@ -27,21 +27,25 @@ def start():
     raise AssertionError("the server didn't start")
 
 
-def send(method, path, body, content_type):
+def send(method, path, body, content_type, caller=headers, statuses=(200, 201)):
     connection = http.client.HTTPConnection("127.0.0.1", PORT, timeout=120)
     began = time.monotonic()
-    connection.request(method, path, body, {**headers, "Content-Type": content_type})
+    connection.request(method, path, body, {**caller, "Content-Type": content_type})
     response = connection.getresponse()
     reply = response.read()
     connection.close()
     if time.monotonic() - began > 0.1:
         print(f"{time.monotonic() - began:.2f} s: {method} {path}", flush=True)
-    assert response.status in (200, 201), (method, path, response.status, reply[:300])
+    assert response.status in statuses, (method, path, response.status, reply[:300])
     return reply
 
 
 def call(method, path, body=None):
     return json.loads(send(method, path, body and json.dumps(body), "application/json"))
+
+
+def read_as(token, path):
+    return send("GET", path, None, "text/plain", {"Authorization": "Bearer " + token})
 
 
 def upload(contents):
@@ -77,6 +81,10 @@ try:
     headers["Authorization"] = "Bearer " + call("POST", "/login", ADMIN)["token"]
     archive = call("POST", "/archives", {"name": "Mission"})["id"]
     fishing = call("POST", "/collections", {"title": "Fishing"})["id"]
+    login = {"name": "rae", "password": "a long password"}
+    account = call("POST", "/accounts", {**login, "kind": "reader"})["id"]
+    send("PUT", f"/accounts/{account}/clearances", '{"clearances": ["medical"]}', "application/json", statuses=[204])
+    rae = call("POST", "/login", login)["token"]
     large = os.urandom(64 << 20)
     whole = upload(large)
     assert whole == hashlib.sha256(large).hexdigest()
@@ -89,7 +97,8 @@ try:
     # The worst case for matching is when every item shares one file.
     deliver("split within its file", "matched", parts("A", lambda n: whole))
     deliver("renumbered", "matched", parts("B", lambda n: whole))
-    deliver("volume renamed", "matched", parts("C", lambda n: whole, "Vol 2"))
+    items = deliver("volume renamed", "matched", parts("C", lambda n: whole, "Vol 2"))
+    assert read_as(rae, f"/catalog/{items[0]}/scan") == large
     rescanned = parts("C", lambda n: scans[n], "Vol 2", description="x" * 16_000)
     items = deliver("rescanned, in a body of 16 MB", "matched", rescanned)
     assert deliver("sent again", "unchanged", rescanned) == items
@@ -152,6 +161,8 @@ try:
         for record in call("GET", path)["results"]:
             assert [each["pages"]["volume"] for each in record["descriptions"]] == ["Box 6"]
 
+    assert len(json.loads(read_as(rae, f"/collections/{fishing}/items?limit=200"))["results"]) == 200
+
     # A match that's made late has to restrict each of the item's later versions.
     scraps = [upload(b"scrap %d" % n) for n in range(100)]
     entries = [entry(f"Z/{n}", scan, n + 1, n + 1, "Scraps", restrictions=[f"family {n % 2}"]) for n, scan in enumerate(scraps)]
@@ -178,6 +189,26 @@ try:
     call("POST", f"/items/{earlier[-1]}/restrictions", {"restriction": "family"})
     call("POST", f"/items/{ledger}/continues", {"earlier": earlier})
     assert call("GET", f"/items/{items[-1]}")["restrictions"] == ["family"]
+
+    # Each of the ledger's parts may now show any of a thousand loose leaves.
+    title = call("POST", f"/items/{ledger}/descriptions", {"kind": "title", "text": "Ledger"})["id"]
+    choices = [{"item": item, "description": title, "despite": ["family"]} for item in items]
+    call("POST", f"/archives/{archive}/lists", {"choices": choices})
+
+    # The worst case for guards is when every item has the same pages, and is restricted.
+    copied = upload(b"copied")
+    entries = [entry(f"Copy/{n}", copied, 1, 10, "Vol 11", restrictions=["medical"]) for n in range(MOST)]
+    items = deliver("copies", "new", entries)
+    call("PUT", f"/items/{items[0]}/places/{fishing}", {"position": 2})
+    assert read_as(rae, f"/catalog/{items[0]}/scan") == b"copied"
+    listed = call("GET", f"/archives/{archive}/items?limit=200&reference=Copy/")["results"]
+    assert {len(each["guarded_by"]) for each in listed} == {MOST - 1}
+    lift = {"restriction": "medical", "guard": items[1], "reason": "Agreed"}
+    assert len(call("POST", f"/items/{items[0]}/lifts", lift)["guarded_by"]) == MOST - 2
+    names = [call("POST", f"/items/{item}/descriptions", {"kind": "title", "text": "Copy"})["id"] for item in items]
+    choices = [{"item": item, "description": name, "despite": ["medical"]} for item, name in zip(items, names)]
+    sent = call("POST", f"/archives/{archive}/lists", {"choices": choices})["id"]
+    call("POST", f"/lists/{sent}/send")
 finally:
     server.kill()
     server.wait()
