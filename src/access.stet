@@ -2,8 +2,7 @@
 // caller is here.
 import error
 import server/http { SignedIn, Staff }
-import ./guards { Guards }
-import ./lineage
+import ./guards { Guards, are_all_named }
 import ./state { Scan, State, admin_role, staff_role }
 import ./words { Name }
 
@@ -39,23 +38,34 @@ pub fn viewer_for(state: State, caller: SignedIn<Text>) -> Viewer {
   }
 }
 
-// What a reader with these clearances may see.
-pub spec fn is_open_to(state: State, id: Str, clearances: [Name]) -> Bool {
+spec fn is_on_show(state: State, id: Str) -> Bool {
   state.items.row(id)?.status == :current
     and state.locals.row(id) is some(local)
     and local.places.size > 0
-    and lineage.are_all_named(state, id, clearances)
 }
 
-pub spec fn Viewer.is_allowed(self, state: State, id: Str) -> Bool {
-  if @is_staff { state.items.row(id) is not none } else { is_open_to(state, id, @clearances) }
+// `guards` is as it stands once it has been asked about the item.
+pub spec fn Viewer.is_allowed(self, state: State, guards: Guards, id: Str) -> Bool {
+  if @is_staff { return state.items.row(id) is not none }
+  is_on_show(state, id) and not guards.has_found_more(id, @clearances)
+}
+
+// What has to be true of anything that the viewer is shown.
+pub spec fn Viewer.is_cleared_for(self, state: State, id: Str) -> Bool {
+  @is_staff or are_all_named(state, id, @clearances)
 }
 
 // An item that was wrongly taken for new has none of its restrictions. It has no place either, so
 // readers see nothing until staff have placed it, or an item that it continues.
 pub fn Viewer.may_read(self, state: State, edit guards: Guards, id: Str) -> Bool {
-  claim result == @is_allowed(state, id)
-  claim if result and not @is_staff {
+  spec is_accurate = (old guards).is_for(state)
+  claim result == @is_allowed(state, guards, id)
+  claim if result and not @is_staff { guards.in_force.has(id) }
+  claim if is_accurate {
+    guards.is_for(state) and if result { @is_cleared_for(state, id) }
+  }
+
+  claim if is_accurate and result and not @is_staff {
     state.items.row(id)?.status == :current
       and state.locals.row(id) is some(local)
       and every label in local.restrictions { @clearances.has(label) }
@@ -71,19 +81,29 @@ pub fn Viewer.may_read(self, state: State, edit guards: Guards, id: Str) -> Bool
 // Several items can share one file, as when a volume is split by page numbers alone. The file shows
 // them all, so the viewer has to be cleared for them all.
 pub fn Viewer.scan(self, state: State, edit guards: Guards, id: Str) -> Scan {
+  proved require guards.is_for(state)
+
   // A hidden item gets the same 404 as one that doesn't exist.
-  claim if not @is_allowed(state, id) { fails error.not_found() }
+  claim if not @is_allowed(state, guards, id) { fails error.not_found() }
   claim if succeeds {
     state.items.row(id) is some(item) and identical(state.scans.row(item.entry.scan), some(result))
   }
 
   claim if not @is_staff {
     succeeds
-      == (is_open_to(state, id, @clearances) and every other: Text {
+      == (@is_allowed(state, guards, id) and every other: Text {
         if state.items.row(other)?.entry.scan == state.items.row(id)?.entry.scan {
-          lineage.are_all_named(state, other, @clearances)
+          not guards.has_found_more(other, @clearances)
         }
       })
+  }
+
+  claim if succeeds {
+    every other: Text {
+      if state.items.row(other)?.entry.scan == state.items.row(id)?.entry.scan {
+        @is_cleared_for(state, other)
+      }
+    }
   }
 
   claim if succeeds and not @is_staff {
@@ -99,9 +119,18 @@ pub fn Viewer.scan(self, state: State, edit guards: Guards, id: Str) -> Scan {
 
   if not @may_read(state, edit guards, id) { fail error.not_found() }
   sha256 = state.item(id).entry.scan
-  sharing = state.items.all_with_key(it => it.scan, sha256).keys()
-  if not @is_staff and not sharing.all(each => guards.are_all_in(state, each, @clearances)) {
-    fail error.forbidden("Ask the records office for this scan.", code: "scan_restricted")
+  if not @is_staff {
+    sharing = state.items.all_with_key(it => it.scan, sha256).keys()
+    for done, each in sharing {
+      invariant guards.is_for(state) and guards.in_force.has(id) and @is_allowed(state, guards, id)
+      invariant every i in 0..done {
+        guards.in_force.has(sharing[i]) and not guards.has_found_more(sharing[i], @clearances)
+      }
+
+      if not guards.are_all_in(state, each, @clearances) {
+        fail error.forbidden("Ask the records office for this scan.", code: "scan_restricted")
+      }
+    }
   }
 
   state.scans.get(sha256) else panic("an item's scan is kept")

@@ -44,7 +44,11 @@ fn view(
   edit guards: Guards,
   id: Str,
 ) -> Record? {
-  claim (result is not none) == viewer.is_allowed(state, id)
+  claim (result is not none) == viewer.is_allowed(state, guards, id)
+  claim if (old guards).is_for(state) {
+    guards.is_for(state) and if result is not none { viewer.is_cleared_for(state, id) }
+  }
+
   claim if result is some(record) {
     record.id == id and every ours in record.descriptions { is_wording_of(state, id, ours.text) }
   }
@@ -113,7 +117,9 @@ fn show(caller: SignedIn<Text>, request: Request, id: Str) -> Record {
 }
 
 fn record_for(state: State, viewer: Viewer, edit guards: Guards, id: Str) -> Record {
-  claim succeeds == viewer.is_allowed(state, id)
+  proved require guards.is_for(state)
+  claim succeeds == viewer.is_allowed(state, guards, id)
+  claim if succeeds { viewer.is_cleared_for(state, id) }
   claim if fails { fails error.not_found() }
 
   var names = Renamings()

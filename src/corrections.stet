@@ -6,8 +6,7 @@ import json { Json }
 import server/http { Created, Reply, Request, Response, Staff }
 import server/saved_state { Tx }
 import server/verbs { Verbs }
-import ./guards { Guards }
-import ./lineage
+import ./guards { Guards, are_all_named }
 import ./paging { Listing, Wanted }
 import ./renamings { Renamings }
 import ./state { Choice, Correction, CorrectionList, Letter, Stamp, State, database, is_as_chosen }
@@ -22,13 +21,21 @@ pub fn add_routes(edit router: http.Router<Text>) {
 
 type Refusal = unknown_item | other_archive | not_current | unknown_description | restricted
 
-pub spec fn may_share(state: State, archive: Str, choice: Choice) -> Bool {
+spec fn is_offered(state: State, archive: Str, choice: Choice) -> Bool {
   state.items.row(choice.item) is some(item)
     and item.archive == archive
     and item.status is :current
     and state.locals.row(choice.item) is some(local)
     and local.descriptions.has(choice.description)
-    and lineage.are_all_named(state, choice.item, choice.despite)
+}
+
+pub spec fn may_share(state: State, archive: Str, choice: Choice) -> Bool {
+  is_offered(state, archive, choice) and are_all_named(state, choice.item, choice.despite)
+}
+
+// `guards` is as it stands once it has been asked about the choice.
+spec fn is_refused(state: State, guards: Guards, archive: Str, choice: Choice) -> Bool {
+  not is_offered(state, archive, choice) or guards.has_found_more(choice.item, choice.despite)
 }
 
 // Whether each choice is allowed, in every list that a change drafts or gives to an archive.
@@ -44,7 +51,13 @@ pub spec fn shares_only_what_it_may(before: State, after: State) -> Bool {
 }
 
 fn refusal(state: State, edit guards: Guards, archive: Str, choice: Choice) -> Refusal? {
-  claim (result is none) == may_share(state, archive, choice)
+  proved require guards.is_for(state)
+  claim guards.is_for(state) and guards.extends(old guards)
+  claim (result is not none) == is_refused(state, guards, archive, choice)
+  claim if result is none {
+    may_share(state, archive, choice) and guards.in_force.has(choice.item)
+  }
+
   claim if result is none {
     state.items.row(choice.item)?.archive == archive
       and state.locals.row(choice.item) is some(local)
@@ -63,10 +76,13 @@ fn refusal(state: State, edit guards: Guards, archive: Str, choice: Choice) -> R
   none
 }
 
-fn check_choices(state: State, archive: Str, choices: [Choice]) {
-  claim succeeds == every choice in choices { may_share(state, archive, choice) }
+fn check_choices(state: State, edit guards: Guards, archive: Str, choices: [Choice]) {
+  proved require guards.is_for(state)
+  claim fails == any choice in choices { is_refused(state, guards, archive, choice) }
+  claim if succeeds {
+    every choice in choices { may_share(state, archive, choice) }
+  }
 
-  var guards = Guards()
   for index, choice in choices {
     if refusal(state, edit guards, archive, choice) is some(reason) {
       fail error.conflict("choices[{index}] can't be shared: {reason}.", code: "{reason}")
@@ -90,7 +106,8 @@ fn correction(state: State, edit names: Renamings, choice: Choice) -> Correction
 // Saves a draft, and returns its id.
 pub fn prepare(edit state: State, edit tx: Tx, archive: Str, choices: [Choice]) -> Text {
   _ = error.found(state.archives.get(archive))
-  check_choices(state, archive, choices)
+  var guards = Guards()
+  check_choices(state, edit guards, archive, choices)
   id = tx.new_id()
   var names = Renamings(), corrections = List<Correction>()
   for done, choice in choices {
@@ -117,7 +134,8 @@ pub fn send(edit state: State, tx: Tx, id: Str) {
   }
 
   // An item may have been restricted, reworded or renumbered since the draft was made.
-  check_choices(state, list.archive, list.choices)
+  var guards = Guards()
+  check_choices(state, edit guards, list.archive, list.choices)
   list.sent = Stamp(tx)
   state.letters.put((list.archive, id), Letter { sent_at: tx.now, corrections: list.corrections })
   state.lists.put(id, list)

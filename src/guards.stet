@@ -10,68 +10,198 @@ import ./words { Name }
 pub data Guard { item: Text, restriction: Name }
 pub Guard is Json
 
+spec fn has_own(state: State, id: Str, label: Str) -> Bool {
+  state.items.row(id) is some(item)
+    and item.status is not :replaced
+    and state.locals.row(id) is some(local)
+    and local.restrictions.has(label)
+}
+
+spec fn was_lifted(state: State, id: Str, other: Str, label: Str) -> Bool {
+  any key: (Text, Text) {
+    key.0 == id
+      and state.lifts.row(key) is some(lift)
+      and lift.guard == other
+      and lift.restriction == label
+  }
+}
+
+// Whether `other` is the item or a later version of it, and has this restriction in force on it.
+// Only a replaced item can be excused that, by a lift from a successor.
+spec fn is_in_force(state: State, id: Str, other: Str, label: Str) -> Bool {
+  (other == id or lineage.is_version(state.links, id, other))
+    and has_own(state, other, label)
+    and not (state.items.row(id)?.status == :replaced
+      and any each: Text { was_lifted(state, each, other, label) })
+}
+
+// Whether this restriction of `other` guards the item, if the two share a page.
+spec fn would_guard(state: State, id: Str, other: Str, label: Str) -> Bool {
+  state.items.row(id)?.status != :replaced
+    and has_own(state, other, label)
+    and not lineage.is_version(state.links, other, id)
+    and not was_lifted(state, id, other, label)
+}
+
+// Whether `labels` has every restriction that's in force from the item and its later versions.
+pub spec fn are_all_named(state: State, id: Str, labels: [Name]) -> Bool {
+  every other: Text, label: Name {
+    if is_in_force(state, id, other, label) { labels.has(label) }
+  }
+}
+
 // Remembers what it has worked out, so don't use one after changing the state.
 pub type Guards {
   overlaps: Overlaps = Overlaps(),
   versions: Map<Text, Set<Text>> = Map(),
-  in_force: Map<Text, List<Name>> = Map(),
+  pub readonly in_force: Map<Text, List<Name>> = Map(),
 }
 
 pub fn Guards.new() -> Guards { Guards {} }
 
-fn Guards.is_version(edit self, state: State, id: Str, other: Str) -> Bool {
-  id <= other
-    and @versions
-      .get_or_insert_by(id, () => Set.of(lineage.with_later_versions(state, id)))
-      .has(other)
+// Whether all that it remembers is true of this state.
+pub spec fn Guards.is_for(self, state: State) -> Bool {
+  (every id: Text, other: Text {
+    if @versions.get(id) is some(ids) and ids.has(other) {
+      lineage.is_version(state.links, id, other)
+    }
+  })
+    and every id: Text {
+      if @in_force.get(id) is some(labels) { are_all_named(state, id, labels) }
+    }
+}
+
+// Whether it has found a restriction in force on the item that `labels` doesn't have.
+pub spec fn Guards.has_found_more(self, id: Str, labels: [Name]) -> Bool {
+  @in_force.get(id) is some(found) and any label in found { not labels.has(label) }
+}
+
+// Whether it still says of each item what `before` did.
+pub spec fn Guards.extends(self, before: Guards) -> Bool {
+  every id: Text {
+    if before.in_force.has(id) { @in_force.get(id) == before.in_force.get(id) }
+  }
+}
+
+// Whether any of `others` is the item `id`, or a later version of it.
+fn Guards.leads_to_any(edit self, state: State, id: Str, others: [Text]) -> Bool {
+  spec is_accurate = (old self).is_for(state)
+  claim identical(@in_force, old @in_force) and if is_accurate { @is_for(state) }
+  claim if is_accurate and result {
+    any other in others { lineage.is_version(state.links, id, other) }
+  }
+
+  if others.all(other => other < id) { return false }
+  if not @versions.has(id) {
+    @versions[id] = Set.of(lineage.with_later_versions(state, id))
+  }
+
+  others.any(other => @versions[id].has(other))
 }
 
 // Returns the guards that staff have set aside on an item. A restriction that has since been lifted
 // from its own item, and put back, is a new one.
 fn set_aside(state: State, id: Str) -> List<Guard> {
-  state.lifts.all().under(id).to_list().filter_map((((_, when), lift)) => {
-    item = try lift.guard
-    since = state.lifts.all().under(item).after((item, when)).values()
-    if since.any(other => other.guard is none and other.restriction == lift.restriction) {
-      return none
-    }
+  claim every guard in result { was_lifted(state, id, guard.item, guard.restriction) }
 
-    Guard { item, restriction: lift.restriction }
-  })
-}
-
-// Returns the restrictions of an item's later versions, and of the other items that may show its
-// pages. It has inherited those of its earlier versions, and a replaced item has passed its own on.
-// Staff may have lifted them since, so neither counts.
-//
-// A replaced item matters only for its file, so what's lifted from its successors is lifted from
-// it.
-pub fn Guards.on(edit self, state: State, id: Str) -> List<Guard> {
-  (later, successors) =
-    (Set.of(lineage.with_later_versions(state, id)), lineage.with_successors(state, id))
-  lifted_here = Set.of(set_aside(state, id))
-  lifted_later = Set.of(successors[1..].flat_map(each => set_aside(state, each)))
   var found = List<Guard>()
-  for item in @overlaps.find(state, id).union(later).keys().sorted() {
-    if item == id or state.status(item) is :replaced { continue }
-    if not later.has(item) and successors.any(each => @is_version(state, item, each)) { continue }
-    for restriction in state.local(item).restrictions {
-      guard = Guard { item, restriction }
-      is_lifted = lifted_later.has(guard) or (lifted_here.has(guard) and not later.has(item))
-      if not is_lifted { found.push(guard) }
+  for (key, lift) in state.lifts.all().under(id).to_list() {
+    invariant every guard in found { was_lifted(state, id, guard.item, guard.restriction) }
+
+    item = lift.guard else continue
+    since = state.lifts.all().under(item).after((item, key.1)).values()
+    if not since.any(other => other.guard is none and other.restriction == lift.restriction) {
+      found.push(Guard { item, restriction: lift.restriction })
     }
   }
 
   found
 }
 
+fn guards_from(state: State, item: Text) -> List<Guard> {
+  claim every guard: Guard {
+    result.has(guard)
+      == (guard.item == item
+        and state.locals.row(item) is some(local)
+        and local.restrictions.has(guard.restriction))
+  }
+
+  state.local(item).restrictions.map(restriction => Guard { item, restriction })
+}
+
+// Returns the restrictions of an item's later versions, and of these others that may show its
+// pages. It has inherited those of its earlier versions, and a replaced item has passed its own on.
+// Staff may have lifted them since, so neither counts. A replaced item matters only for its file,
+// so a lift from a successor that has the file counts for it too.
+fn Guards.among(edit self, state: State, id: Str, overlapping: Set<Text>) -> List<Guard> {
+  spec is_accurate = (old self).is_for(state)
+  claim identical(@in_force, old @in_force) and if is_accurate { @is_for(state) }
+  claim every guard in result {
+    guard.item != id and has_own(state, guard.item, guard.restriction)
+  }
+
+  claim every other: Text, label: Name {
+    if is_accurate
+        and other != id
+        and (is_in_force(state, id, other, label)
+          or (overlapping.has(other) and would_guard(state, id, other, label))) {
+      result.has(Guard { item: other, restriction: label })
+    }
+  }
+
+  later = Set.of(lineage.with_later_versions(state, id))
+  successors = lineage.with_successors(state, id)
+  lifted_here = Set.of(set_aside(state, id))
+  lifted_later = Set.of(successors[1..].flat_map(each => set_aside(state, each)))
+  prove every guard in lifted_later {
+    state.items.row(id)?.status == :replaced
+      and any each: Text { was_lifted(state, each, guard.item, guard.restriction) }
+  }
+
+  others = overlapping.union(later).keys().sorted()
+  var found = List<Guard>()
+  for done, item in others {
+    invariant if is_accurate { @is_for(state) }
+    invariant every i in 0..done, label: Name {
+      if is_accurate
+          and others[i] != id
+          and (is_in_force(state, id, others[i], label)
+            or would_guard(state, id, others[i], label)) {
+        found.has(Guard { item: others[i], restriction: label })
+      }
+    }
+
+    if item == id or state.status(item) is :replaced { continue }
+    if not later.has(item) and @leads_to_any(state, item, successors) { continue }
+    counted = guards_from(state, item).filter(guard => {
+      not lifted_later.has(guard) and (later.has(item) or not lifted_here.has(guard))
+    })
+
+    prove every label: Name {
+      if is_in_force(state, id, item, label) or would_guard(state, id, item, label) {
+        counted.has(Guard { item, restriction: label })
+      }
+    }
+
+    found.extend(counted)
+  }
+
+  found
+}
+
+pub fn Guards.on(edit self, state: State, id: Str) -> List<Guard> {
+  overlapping = @overlaps.find(state, id)
+  @among(state, id, overlapping)
+}
+
 // An item that combines these isn't guarded by any of their earlier versions. If one of those
 // guards another of them, this returns its restrictions, for the item to inherit.
 pub fn Guards.lost_by_combining(edit self, state: State, earlier: [Text]) -> List<Name> {
   if earlier.size < 2 { return [] }
-  var lost = Local {}
-  for guard in Set.of(earlier.flat_map(id => @on(state, id))) {
-    if earlier.any(id => @is_version(state, guard.item, id)) { lost.restrict([guard.restriction]) }
+  var found = Set<Guard>(), lost = Local {}
+  for id in earlier { found.extend(@on(state, id)) }
+  for guard in found {
+    if @leads_to_any(state, guard.item, earlier) { lost.restrict([guard.restriction]) }
   }
 
   lost.restrictions
@@ -79,10 +209,25 @@ pub fn Guards.lost_by_combining(edit self, state: State, earlier: [Text]) -> Lis
 
 // Whether `labels` has every restriction that's in force on the item.
 pub fn Guards.are_all_in(edit self, state: State, id: Str, labels: [Name]) -> Bool {
+  spec is_accurate = (old self).is_for(state)
+  claim @extends(old self) and @in_force.has(id) and if is_accurate { @is_for(state) }
+  claim result == not @has_found_more(id, labels)
+  claim if is_accurate and result { are_all_named(state, id, labels) }
+  claim if is_accurate
+      and result
+      and state.items.row(id) is some(item)
+      and item.status is not :replaced
+      and state.locals.row(id) is some(local) {
+    every label in local.restrictions { labels.has(label) }
+  }
+
   @restrictions_in_force(state, id).all(label => labels.has(label))
 }
 
 pub fn Guards.restrictions_in_force(edit self, state: State, id: Str) -> List<Name> {
+  claim @extends(old self) and @in_force.get(id) == result
+  claim if (old self).is_for(state) { @is_for(state) }
+
   if @in_force.get(id) is some(known) { return known }
   var all = Local {}
   if state.status(id) is not :replaced { all.restrict(state.local(id).restrictions) }

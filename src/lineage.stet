@@ -88,24 +88,6 @@ pub fn with_earlier_versions(state: State, id: Str) -> List<Text> {
   reachable(id, each => continues(state, each))
 }
 
-// Whether this item, or a later version of it, has the restriction and hasn't been replaced.
-pub spec fn is_in_force(state: State, id: Str, label: Str) -> Bool {
-  any version: Text {
-    is_version(state.links, id, version)
-      and state.items.row(version) is some(item)
-      and item.status is not :replaced
-      and state.locals.row(version) is some(local)
-      and local.restrictions.has(label)
-  }
-}
-
-// Whether `labels` has every restriction that's in force on the item.
-pub spec fn are_all_named(state: State, id: Str, labels: [Name]) -> Bool {
-  every label: Name {
-    if is_in_force(state, id, label) { labels.has(label) }
-  }
-}
-
 // How much of an earlier item a later one takes the place of. `by_pages` is all of it if their page
 // numbers don't line up.
 pub type Replacing = by_pages | wholly | nothing
@@ -152,6 +134,10 @@ fn is_replaced(item_pages: Pages?, links: [Link]) -> Bool {
 
 // Returns the item, and the later ones that have replaced all of it and kept its file.
 pub fn with_successors(state: State, id: Str) -> List<Text> {
+  claim result.size >= 1
+  claim if state.items.row(id)?.status != :replaced { result.size == 1 and result[0] == id }
+
+  if state.status(id) is not :replaced { return [id] }
   reachable(id, each => {
     if state.status(each) is not :replaced { return [] }
     entry = state.item(each).entry

@@ -9,8 +9,8 @@ import ./guarding
 import ./guards { Guards }
 import ./items
 import ./lineage { Replacing }
+import ./local { Local }
 import ./renamings { Renamings }
-import ./restrictions
 import ./state { Item, Stamp, State, database }
 
 pub fn add_routes(edit router: http.Router<Text>) {
@@ -35,6 +35,20 @@ fn require_settled(state: State, id: Str) {
   }
 }
 
+// Whether the same items are there as they came, and any that has stopped waiting has its answer.
+spec fn keeps_items(before: State, after: State) -> Bool {
+  every id: Text {
+    if before.items.row(id) is some(was) {
+      after.items.row(id) is some(now)
+        and now == Item { ..was, status: now.status, answered: now.answered }
+        and (was.status is not :waiting or now.status is :waiting or now.answered is not none)
+        and (was.answered is none or now.answered is not none)
+    } else {
+      after.items.row(id) is none
+    }
+  }
+}
+
 // Returns the descriptions that the earlier item passes on, for the caller to add.
 fn link(
   edit state: State,
@@ -44,7 +58,7 @@ fn link(
   id: Str,
   replacing: Replacing,
 ) -> List<Text> {
-  claim lineage.loosens_nothing(old state, state)
+  claim lineage.loosens_nothing(old state, state) and keeps_items(old state, state)
   claim if succeeds { lineage.new_links_inherit(old state, state) }
   claim if succeeds { lineage.new_links_hand_down(old state, state, id) }
 
@@ -79,6 +93,7 @@ fn close_question(edit state: State, tx: Tx, id: Str) {
 
 // An empty list says that a waiting item is new.
 pub fn decide(edit state: State, tx: Tx, id: Str, decision: Match) {
+  claim lineage.loosens_nothing(old state, state) and keeps_items(old state, state)
   claim if succeeds { lineage.new_links_inherit(old state, state) }
   claim if succeeds { lineage.new_links_hand_down(old state, state, id) }
 
@@ -90,13 +105,14 @@ pub fn decide(edit state: State, tx: Tx, id: Str, decision: Match) {
 
   var guards = Guards()
   sources = lineage.continues(state, id) + decision.earlier.filter(each => state.items.has(each))
-  for label in guards.lost_by_combining(state, sources) {
-    restrictions.restrict(edit state, id, label)
+  lost = guards.lost_by_combining(state, sources)
+  if not lost.is_empty() {
+    lineage.hand_down(edit state, id, Local { restrictions: lost })
   }
 
   var names = Renamings(), inherited = Set<Text>()
   for earlier in decision.earlier {
-    invariant lineage.loosens_nothing(old state, state)
+    invariant lineage.loosens_nothing(old state, state) and keeps_items(old state, state)
     invariant lineage.new_links_inherit(old state, state)
     invariant lineage.new_links_hand_down(old state, state, id)
 
