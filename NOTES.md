@@ -1,14 +1,14 @@
 # Notes
 
 ## Open questions
-- **Does the office hold data from before the review of January 2027?** Saved matches aren't made again,
-  so some may be to the wrong item or lack a restriction. Staff should check redeliveries that moved
-  pages, repeated old former references, or had both a volume and its extracts.
-- **May a reader learn that a restricted item shares an open item's file?** The refusal
-  `scan_restricted` tells them that much. A 404 would say less, and wouldn't send them to the office.
-- **Did staff match any renamed volume with `wholly` before links recorded that?** Such a link looks
-  just like one made `by_pages`, so it counts as a renaming, which gives a name to fewer parts. If its
-  pages aren't the same pages, staff should undo the match and make it again with `wholly`.
+- **Should an opened part stay open when it grows?** Staff lift a restricted volume's restriction from
+  pages 1 to 50, and later answer that pages 1 to 60 continue that part alone. The volume is an earlier
+  version, so it doesn't guard, and pages 51 to 60 are open. Answering with the volume too closes them.
+- **Should the parts of one split guard each other when their pages can't be followed?** Today they
+  don't, as they don't inherit from each other. If two of them show the same page, staff have to restrict
+  both. The alternative would close every part of such a split when one is restricted.
+- **Should a lift outlast a new version of the restricted item?** Today it doesn't, so a volume's rescan
+  or renaming closes each part that staff had opened, until they lift that guard too.
 
 ## Rules that must always hold
 1. A delivery never overwrites or loses our wording, or changes how we've arranged things.
@@ -55,6 +55,7 @@ Matching
   descriptions go back to the volume name that they were written under.
 
 What's carried across
+- A link that was saved before `wholly` was recorded counts as a renaming, if its ranges are equal.
 - A description with no pages, or with none that are known to be the item's, goes to every part. So an
   item that holds a stray description keeps it, and passes it on, until staff remove it.
 - Pages under an item's own volume name are taken to be that volume's, however they came to it.
@@ -86,6 +87,8 @@ Guards
   called new. They don't from an item that was itself renamed or renumbered to them afterwards.
 - A new version of a restricted volume guards a part that staff had opened, since it isn't one of that
   part's earlier versions.
+- A part of a renamed volume is guarded only by extracts that have its pages, though it would have
+  inherited any restriction that the renamed volume had.
 - A guard that staff have set aside is back if either item is delivered again, or if the restriction is
   lifted from its own item and then put on again.
 - A shared file is closed by each sharing item's guards too. Setting one aside on an item also does so for
@@ -97,10 +100,11 @@ Guards
 Readers
 - A reader sees only items that have a place in a collection, so a new item is hidden until staff
   have looked at it. Every reader sees every collection's title. Collections can't be deleted.
+- The refusal `scan_restricted` may tell a reader that a restricted item shares an open item's file.
 - A replaced item is hidden from readers, and its successor has a new id.
 
 Corrections
-- To share from a restricted item, staff name each of its restrictions. One that's added after sending
+- To share from a restricted item, staff name each of its restrictions and guards. One that's added after sending
   doesn't recall the list, but staff can withdraw it.
 - Sending checks each choice again, and refuses the list if an item has since been replaced or
   restricted further, or the description was reworded or removed.

@@ -137,13 +137,13 @@ The proofs trust the library's store. They say nothing of a request that panics,
 These are proved of every route, and checked again before each change is saved:
 - No saved wording is ever overwritten or deleted. Rewording saves a new text beside the old.
 - A delivery changes no collection, no earlier match, and no existing item's descriptions, places or
-  restrictions.
+  own restrictions. It records no lift.
 - An item arrives only in a delivery, and with all of the archive's restrictions.
 - When an item is linked to earlier ones, by a delivery or by staff, it gets all of their own
   restrictions. So does each of its later versions, however many links away. That it also gets those of
   their extracts is only tested.
-- An item loses a restriction only in a change that records a lift of that very restriction from that
-  item, in the caller's name. No lift is altered or removed.
+- An item loses one of its own restrictions only in a change that records a lift of that very restriction
+  from that item, in the caller's name. A lift of a guard won't do. No lift is altered or removed.
 - A doubtful item stops waiting only when an answer is recorded, and never in a delivery.
 - A list has one correction for each choice, with that description's words, kind and page numbers, and
   that item's reference. Which volume name it gives is only tested.
@@ -155,21 +155,28 @@ These are proved of every route, and checked again before each change is saved:
 
 This is proved of every route too, but isn't checked again:
 - When a list is drafted, and again when it's sent, each choice is a description on one of that
-  archive's current items. It names every restriction in force on the item: its own, and those of any
-  later version that hasn't been replaced.
+  archive's current items. It names each of the item's own restrictions, and those of any later version
+  that hasn't been replaced.
 
 These are proved of the functions that decide them. That the routes call those, and pass them the real
 caller, is only tested.
 - A reader is shown an item exactly when it's current, it has a place, and they're cleared for every
-  restriction in force on it. Its record has the texts of no other descriptions than its own. Asking
-  for a hidden item, or for its scan, is refused just as it is for one that doesn't exist.
-- A reader gets an item's scan exactly when they may see the item, and are cleared for every
-  restriction in force on every item that shares the file.
+  restriction that was found in force on it. Those always include its own, and those of its later
+  versions that haven't been replaced. Its record has the texts of no other descriptions than its own.
+  Asking for a hidden item, or for its scan, is refused just as it is for one that doesn't exist.
+- A reader gets an item's scan exactly when they may see the item, and are cleared for every restriction
+  that was found in force on every item that shares the file. For a replaced item, those include its
+  later versions', unless staff have set that guard aside on some item.
+- Of the items that were found to share a page with one that isn't replaced, each restriction is listed
+  as a guard, unless that item is replaced or is an earlier version, or staff have lifted the guard from
+  this one. Every guard is another item's own restriction, and that item isn't replaced. **Finding those
+  items is only tested,** and so is that their guards go on to count in the catalog and in `despite`.
 - No reply or refusal from the `/corrections` routes depends on anything but the accounts' grants and
   the archives' copies of lists. Those for one list don't depend on other archives' copies, and the
   listing shows only the caller's.
 - A restriction that staff add reaches each of the item's later versions.
-- A choice that meets the conditions above is never refused by the check of choices.
+- The check of choices refuses a description on one of the archive's current items exactly when a
+  restriction was found in force on the item that `despite` doesn't name.
 - Inheriting keeps all of an item's own descriptions and places, and adds each description and
   collection that's passed on. If links are enough to replace an item, each of its descriptions
   qualifies to go along at least one of them.
@@ -186,6 +193,7 @@ caller, is only tested.
 A change that would break one of these isn't saved.
 - Only staff change the records, and only an admin changes what an account may see.
 - No archive or collection is removed.
+- The record that staff took a description off an item is never changed.
 
 ## What's only tested
 
@@ -193,21 +201,25 @@ A change that would break one of these isn't saved.
 - That a sure match is to the right item. In random histories an archive renumbers, rescans, reorders
   and binds its letters, and the test knows which is which.
 - That a new version gets the restrictions of the earlier one's extracts and other versions that show
-  the same pages, however they're numbered and whenever staff answer.
+  the same pages, however they're numbered, whichever archive has them and whenever staff answer.
+- That a restricted page guards every item that shows it, in whatever order they came, and no other item
+  where pages can be followed. In random histories of one book, the test knows which leaves each item has.
+- That no delivery ends a guard, or gives a place to pages that staff haven't placed.
 - That no history loses wording or a place, leaves an item with the wrong status, or lets restricted
   pages come back in an open item. The random histories have two archives, and staff who answer, add
   and undo matches, lift restrictions and remove descriptions.
 - Following a description through an item's whole history, and showing its pages under the item's
   volume name. Random histories are compared with two models. One ignores volume names. The other also
-  has `wholly`, links where the name and the range both differ, and matches that stay undone.
+  has `wholly`, links where the name and the range both differ, and matches that stay undone. Both
+  check that rewording doesn't bring back what staff took off a part.
 - That staff's later descriptions and places reach an item's later versions, and that a collection
   keeps its order.
 - That each role gets only its own routes, and that a listing's order and paging give away nothing
   that's hidden. A reader can tell one thing: the refusal `scan_restricted` means that some restricted
   item shares the file.
-- That data from before links recorded `wholly` gives the right answers, on a sample that such a build
-  saved (samples/).
+- That older data gives the right answers, on samples that older builds saved (samples/).
 - Crashes, disk faults and simultaneous requests, in simulation.
 - The largest deliveries and lists, in test/largest.py. A delivery of 1,000 entries takes about two
   seconds at most there, and matching 1,000 items to a volume of 4,000 parts about three. Other writers
-  wait for such a match.
+  wait for such a match. Guards take longest when 1,000 restricted items have the same pages: a list of
+  them all, or a file that they share, then takes about a second and a half.

@@ -15,6 +15,7 @@ test "wording is kept exactly as it's written, beside the archive's" with scenar
     expect reworded.text_at("rewords") == first
     expect desk.wording(id) == "Ours,ʔaq̓am"
     expect desk.staff.get("/descriptions/{first}").text_at("text") == "Sḵwx̱wú7mesh"
+    expect not reworded.contains("has_losses_kept")
 
     expect desk.staff.delete("/items/{id}/descriptions/{second}").status() == 204
     expect desk.staff.delete("/items/{id}/descriptions/{second}").status() == 404
