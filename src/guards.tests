@@ -355,3 +355,20 @@ test "letters that are renamed and bound guard the pages that lay between them" 
     expect library.is_closed(closed) and library.is_open(parts[3])
   })
 }
+
+test "a part that staff opened is closed again if it grows into the restricted volume"
+    with scenarios {
+  with_server(() => {
+    library = open_library()
+    desk = library.desk
+    _ = library.shelve([restricted(volume(), "family")])
+    p = desk.deliver("matched", [paged("P", "b", 151, 200, "Vol 7")])[0]
+    expect desk.lift(p, "family").status() == 200
+
+    (first, last, restrictions) = each((141, 200, "family"), (151, 210, ""))
+    grown = desk.deliver("doubtful", [paged("P", "c", first, last, "Vol 7")])[0]
+    expect desk.link(grown, [p]).status() == 200
+    expect desk.restrictions(grown) == restrictions
+      and library.is_open(grown) == restrictions.is_empty()
+  })
+}
