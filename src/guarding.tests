@@ -290,7 +290,7 @@ test "where pages can be followed, nothing else guards an item" (steps: [Step; 2
 }
 
 // Staff answer at once here, and after each entry they may lift a restriction from the new item.
-test "a version with all of an item's leaves has all that was in force on it" (
+test "a new version has all that was in force on the items that it holds, and the leaves it gains" (
   lines: [(Line, Bool); 12],
 ) {
   var tx = saved_state.fake_tx("sam", Moment.epoch(), role: staff_role)
@@ -307,6 +307,11 @@ test "a version with all of an item's leaves has all that was in force on it" (
           and source.last <= new.last {
         expect book.in_force(new).has_all(before.in_force(source))
       }
+    }
+
+    had_up_to = before.pick(line.source).last
+    if new.is_traceable and had_up_to < new.last {
+      expect book.in_force(new).has_all(before.on_leaves_of(Part { ..new, first: had_up_to + 1 }))
     }
 
     if is_lifted and book.state.local(new.id).restrictions.first() is some(label) {
