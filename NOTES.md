@@ -1,9 +1,6 @@
 # Notes
 
 ## Open questions
-- **Should an opened part stay open when it grows?** Staff lift a restricted volume's restriction from
-  pages 1 to 50, and later answer that pages 1 to 60 continue that part alone. The volume is an earlier
-  version, so it doesn't guard, and pages 51 to 60 are open. Answering with the volume too closes them.
 - **Should the parts of one split guard each other when their pages can't be followed?** Today they
   don't, as they don't inherit from each other. If two of them show the same page, staff have to restrict
   both. The alternative would close every part of such a split when one is restricted.
@@ -20,7 +17,8 @@
 6. Nobody reads a restricted item or its scan without clearance for every one of its restrictions.
 7. What an archive delivered is kept as it came, even after it has been replaced.
 8. A description of certain pages goes to each part that has any of those pages and to no other,
-   whatever the volume has been renamed to. README.md says when pages can't be followed. Rule 10 comes first.
+   whatever the volume has been renamed to. README.md says when pages can't be followed.
+   Rule 10 outranks this one.
 9. No renaming or split loses or changes our wording.
 10. Words that staff took off a part don't come back by rewording.
 11. No reader sees restricted pages through another item without clearance, in whatever order things
@@ -94,6 +92,7 @@ Guards
 - A shared file is closed by each sharing item's guards too. Setting one aside on an item also does so for
   the versions that it has replaced whole, if they have the same file.
 - If a combined item's earlier version guarded another of its sources, it inherits that restriction.
+  So does a part that grows into more of an earlier version's pages, even if staff had opened the part.
 - The page numbers that an item gains are taken to be those of the volume that the pages next to them came
   from, even if it has been renamed since.
 

@@ -94,6 +94,7 @@ fn prepare(
     }
 
     arrival.local.restrict(guards.lost_by_combining(state, earlier_ids))
+    arrival.local.restrict(guarding.on_gained_pages(state, item.entry.pages, arrival.links))
   }
 
   arrival

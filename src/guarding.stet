@@ -6,6 +6,7 @@ import ./lineage
 import ./local { Local }
 import ./pages { Pages }
 import ./renamings
+import ./spans { Span }
 import ./state { Item, Link, State }
 import ./words { Name }
 
@@ -115,6 +116,25 @@ pub fn passed_on(
   for guardian in found {
     if guardian.may_share_pages(state, earlier, link, heir) {
       passed.restrict(guardian.restrictions)
+    }
+  }
+
+  passed.restrictions
+}
+
+// Returns the restrictions that an item's earlier versions have on the pages that it has gained.
+// They don't guard it, and staff may have lifted them from the parts that it continues. `links` are
+// all of those that lead to it, each with the earlier item's id.
+pub fn on_gained_pages(state: State, own: Pages?, links: [(Text, Link)]) -> List<Name> {
+  lined_up = links.filter(((_, link)) => link.pages is not none).map(((earlier, _)) => earlier)
+  gained = Span(own).without(lined_up.map(id => Span(state.item_pages(id))))
+  if gained.is_empty() { return [] }
+
+  var passed = Local {}
+  for id in Set.of(lined_up.flat_map(each => lineage.with_earlier_versions(state, each))) {
+    held = Span(state.item_pages(id))
+    if state.status(id) is not :replaced and gained.any(span => span.meets(held)) {
+      passed.restrict(state.local(id).restrictions)
     }
   }
 

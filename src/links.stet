@@ -103,12 +103,10 @@ pub fn decide(edit state: State, tx: Tx, id: Str, decision: Match) {
     fail error.conflict("There's no open question about this item.", code: "no_question")
   }
 
+  // The match may make a guard into an earlier version, so this has to be asked first.
   var guards = Guards()
   sources = lineage.continues(state, id) + decision.earlier.filter(each => state.items.has(each))
-  lost = guards.lost_by_combining(state, sources)
-  if not lost.is_empty() {
-    lineage.hand_down(edit state, id, Local { restrictions: lost })
-  }
+  var unguarded = Local { restrictions: guards.lost_by_combining(state, sources) }
 
   var names = Renamings(), inherited = Set<Text>()
   for earlier in decision.earlier {
@@ -121,6 +119,12 @@ pub fn decide(edit state: State, tx: Tx, id: Str, decision: Match) {
     proof lineage.gains_no_versions(links_so_far, state.links, id)
   }
 
+  made = state.links
+    .all_with_key(it => it.later, id)
+    .to_list()
+    .map((((earlier, _), each)) => (earlier, each))
+  unguarded.restrict(guarding.on_gained_pages(state, state.item_pages(id), made))
+  if not unguarded.restrictions.is_empty() { lineage.hand_down(edit state, id, unguarded) }
   lineage.add_descriptions(edit state, id, inherited.keys())
 }
 
