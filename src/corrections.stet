@@ -84,6 +84,11 @@ fn check_choices(state: State, edit guards: Guards, archive: Str, choices: [Choi
   }
 
   for index, choice in choices {
+    invariant guards.is_for(state)
+    invariant every i in 0..index {
+      guards.in_force.has(choices[i].item) and not is_refused(state, guards, archive, choices[i])
+    }
+
     if refusal(state, edit guards, archive, choice) is some(reason) {
       fail error.conflict("choices[{index}] can't be shared: {reason}.", code: "{reason}")
     }

@@ -1,5 +1,6 @@
 // An item is guarded by the restrictions of its later versions too, such as an extract that staff
-// have restricted since it was made. This works out which of those a new version inherits.
+// have restricted since it was made. This works out which of those a new version inherits as its
+// own. guards.stet works out what guards an item afterwards.
 import sorted { SortedMap }
 import ./evidence
 import ./lineage

@@ -14,7 +14,7 @@ pub fn Wordings.new(state: State, id: Str) -> Wordings {
 }
 
 pub fn Wordings.is_on(self, state: State, item: Str) -> Bool {
-  state.local(item).descriptions.has(@id)
+  state.locals.read(item, local => local.descriptions.has(@id)) else panic("each item has a Local")
 }
 
 // Once staff have taken it off an item, that stands.
