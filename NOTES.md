@@ -4,6 +4,9 @@
 - **Should the parts of one split guard each other when their pages can't be followed?** Today they
   don't, as they don't inherit from each other. If two of them show the same page, staff have to restrict
   both. The alternative would close every part of such a split when one is restricted.
+- **Should an item with no page numbers be guarded by a volume that has its reference for a name?** Today
+  it is only once they've been matched, which can't be done if they came in the same delivery. Until
+  then staff have to restrict both. A reference may equal a volume's name by chance.
 - **Should a lift outlast a new version of the restricted item?** Today it doesn't, so a volume's rescan
   or renaming closes each part that staff had opened, until they lift that guard too.
 

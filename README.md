@@ -99,7 +99,8 @@ item and all of its parts are then taken to show any page of the earlier one.
 
 Two such items from one source don't guard each other if their own page numbers show that they're
 apart. Nor do the parts of one split, which came in one delivery and were matched in the same way. **If
-such parts have no page numbers in common and yet show the same page, restrict both.**
+such parts have no page numbers in common and yet show the same page, restrict both.** An item that has no
+page numbers, and has never been matched, isn't known to share a page with any other.
 
 ## Routes
 
