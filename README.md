@@ -220,7 +220,7 @@ A change that would break one of these isn't saved.
   item shares the file.
 - That older data gives the right answers, on samples that older builds saved (samples/).
 - Crashes, disk faults and simultaneous requests, in simulation.
-- The largest deliveries and lists, in test/largest.py. A delivery of 1,000 entries takes about two
+- The largest deliveries and lists, in test/. A delivery of 1,000 entries takes about two
   seconds at most there, and matching 1,000 items to a volume of 4,000 parts about three. Other writers
   wait for such a match. Guards take longest when 1,000 restricted items have the same pages: a list of
   them all, or a file that they share, then takes about a second and a half.

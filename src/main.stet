@@ -35,7 +35,7 @@ fn add_routes(edit router: http.Router<Text>) {
   questions.add_routes(edit router)
 
   // These work out guards, and thousands of items may share an item's pages or its file.
-  router.with(http.Options { cpu: 10s }, group => {
+  router.with(http.Options { cpu: 30s }, group => {
     items.add_routes(edit group)
     restrictions.add_routes(edit group)
     collections.add_routes(edit group)

@@ -1,67 +1,12 @@
 #!/usr/bin/env python3
 # Sends the largest deliveries and lists through the built server, and kills it to see that they're
-# on the disk. The program's path is in PROGRAM, and a free port in PORT.
+# on the disk.
+import functools
 import hashlib
-import http.client
 import json
 import os
-import socket
-import subprocess
-import time
 
-PORT = int(os.environ["PORT"])
-ADMIN = {"name": "admin", "password": "a long password"}
-MOST = 1000  # entries in a delivery, and choices in a list
-headers = {}
-
-
-def start():
-    settings = {"ADMIN_NAME": ADMIN["name"], "ADMIN_PASSWORD": ADMIN["password"]}
-    server = subprocess.Popen([os.environ["PROGRAM"]], env={**os.environ, **settings})
-    while server.poll() is None:
-        try:
-            socket.create_connection(("127.0.0.1", PORT)).close()
-            return server
-        except ConnectionRefusedError:
-            time.sleep(0.05)
-    raise AssertionError("the server didn't start")
-
-
-def send(method, path, body, content_type, caller=headers, statuses=(200, 201)):
-    connection = http.client.HTTPConnection("127.0.0.1", PORT, timeout=120)
-    began = time.monotonic()
-    connection.request(method, path, body, {**caller, "Content-Type": content_type})
-    response = connection.getresponse()
-    reply = response.read()
-    connection.close()
-    if time.monotonic() - began > 0.1:
-        print(f"{time.monotonic() - began:.2f} s: {method} {path}", flush=True)
-    assert response.status in statuses, (method, path, response.status, reply[:300])
-    return reply
-
-
-def call(method, path, body=None):
-    return json.loads(send(method, path, body and json.dumps(body), "application/json"))
-
-
-def read_as(token, path):
-    return send("GET", path, None, "text/plain", {"Authorization": "Bearer " + token})
-
-
-def upload(contents):
-    return json.loads(send("POST", "/scans", contents, "image/tiff"))["sha256"]
-
-
-def entry(reference, scan, first, last, volume="Vol 1", **more):
-    pages = {"volume": volume, "first": first, "last": last}
-    return {"reference": reference, "title": "Agency letters", "scan": scan, "pages": pages, **more}
-
-
-def deliver(label, outcome, entries):
-    print(label, flush=True)
-    reply = call("POST", f"/archives/{archive}/deliveries", {"label": label, "entries": entries})
-    assert {each["outcome"] for each in reply["entries"]} == {outcome}, reply["entries"][:3]
-    return [each["item"] for each in reply["entries"]]
+from office import MOST, call, deliver_to, entry, open_office, read_as, send, start, upload
 
 
 def parts(prefix, scan_of, volume="Vol 1", **more):
@@ -78,13 +23,8 @@ def add_names(item):
 
 server = start()
 try:
-    headers["Authorization"] = "Bearer " + call("POST", "/login", ADMIN)["token"]
-    archive = call("POST", "/archives", {"name": "Mission"})["id"]
-    fishing = call("POST", "/collections", {"title": "Fishing"})["id"]
-    login = {"name": "rae", "password": "a long password"}
-    account = call("POST", "/accounts", {**login, "kind": "reader"})["id"]
-    send("PUT", f"/accounts/{account}/clearances", '{"clearances": ["medical"]}', "application/json", statuses=[204])
-    rae = call("POST", "/login", login)["token"]
+    archive, fishing, rae = open_office()
+    deliver = functools.partial(deliver_to, archive)
     large = os.urandom(64 << 20)
     whole = upload(large)
     assert whole == hashlib.sha256(large).hexdigest()
@@ -194,21 +134,6 @@ try:
     title = call("POST", f"/items/{ledger}/descriptions", {"kind": "title", "text": "Ledger"})["id"]
     choices = [{"item": item, "description": title, "despite": ["family"]} for item in items]
     call("POST", f"/archives/{archive}/lists", {"choices": choices})
-
-    # The worst case for guards is when every item has the same pages, and is restricted.
-    copied = upload(b"copied")
-    entries = [entry(f"Copy/{n}", copied, 1, 10, "Vol 11", restrictions=["medical"]) for n in range(MOST)]
-    items = deliver("copies", "new", entries)
-    call("PUT", f"/items/{items[0]}/places/{fishing}", {"position": 2})
-    assert read_as(rae, f"/catalog/{items[0]}/scan") == b"copied"
-    listed = call("GET", f"/archives/{archive}/items?limit=200&reference=Copy/")["results"]
-    assert {len(each["guarded_by"]) for each in listed} == {MOST - 1}
-    lift = {"restriction": "medical", "guard": items[1], "reason": "Agreed"}
-    assert len(call("POST", f"/items/{items[0]}/lifts", lift)["guarded_by"]) == MOST - 2
-    names = [call("POST", f"/items/{item}/descriptions", {"kind": "title", "text": "Copy"})["id"] for item in items]
-    choices = [{"item": item, "description": name, "despite": ["medical"]} for item, name in zip(items, names)]
-    sent = call("POST", f"/archives/{archive}/lists", {"choices": choices})["id"]
-    call("POST", f"/lists/{sent}/send")
 finally:
     server.kill()
     server.wait()
