@@ -1,14 +1,11 @@
 # Notes
 
 ## Open questions
-- **Should the parts of one split guard each other when their pages can't be followed?** Today they
-  don't, as they don't inherit from each other. If two of them show the same page, staff have to restrict
-  both. The alternative would close every part of such a split when one is restricted.
-- **Should an item with no page numbers be guarded by a volume that has its reference for a name?** Today
-  it is only once they've been matched, which can't be done if they came in the same delivery. Until
-  then staff have to restrict both. A reference may equal a volume's name by chance.
-- **Should a lift outlast a new version of the restricted item?** Today it doesn't, so a volume's rescan
-  or renaming closes each part that staff had opened, until they lift that guard too.
+- **Should a later split without runs trim a description's pages?** Today it doesn't, whether or not
+  they came by runs. A note that runs put on pages 100 to 107 says so on a part that ends at page 102.
+- **Should undoing a match and making it again with runs count as correcting it?** Today it doesn't, so
+  the item keeps descriptions that no run has, with the pages that they were written with. Giving the
+  same answer once more corrects the match, and takes them off.
 
 ## Rules that must always hold
 1. A delivery never overwrites or loses our wording, or changes how we've arranged things.
@@ -25,7 +22,10 @@
 9. No renaming or split loses or changes our wording.
 10. Words that staff took off a part don't come back by rewording.
 11. No reader sees restricted pages through another item without clearance, in whatever order things
-    were delivered and restricted, unless staff lifted that with a reason.
+    were delivered, matched and restricted, unless staff lifted that with a reason. No run changes that.
+12. Where staff have given runs, a name stays on the same leaf whatever that's renumbered to, and no new
+    correction gives its old page number.
+13. When an item is replaced, no wording is left behind unless staff removed it.
 
 ## Other rules
 Matching
@@ -51,19 +51,26 @@ Matching
   the earlier one. For an extract, answer with `nothing`.
 - When staff match items from two archives, `by_pages` compares their volumes and pages as if they were
   one archive's, to say which descriptions go along and what's replaced. If the two number their pages
-  differently, answer with `wholly`. Those numbers never show that restricted pages are elsewhere.
+  differently, answer with runs, or `wholly`. Without runs, those numbers never show that restricted
+  pages are elsewhere.
 - Undoing a match leaves the later item all that it inherited, for staff to remove or lift. Those
-  descriptions go back to the volume name that they were written under.
+  descriptions go back to the volume name and the pages that they were written with. If those are other
+  pages of the same item, its parts that have them gain the description.
+- An item's `runs` are listed in the order of its own pages. Runs of two earlier items may share a page.
 
 What's carried across
 - A link that was saved before `wholly` was recorded counts as a renaming, if its ranges are equal.
 - A description with no pages, or with none that are known to be the item's, goes to every part. So an
   item that holds a stray description keeps it, and passes it on, until staff remove it.
 - Pages under an item's own volume name are taken to be that volume's, however they came to it.
+- If a description comes both by runs and by a match without them, the runs say where it is. The other
+  match adds its pages only if the runs have brought fewer than were written.
+- Where a later match can't be followed, a description keeps the last pages that runs gave it.
 - If a description comes by several links, under names that aren't the item's own, it takes the name
   from the newest of those items that has renamed it.
 - A combined item keeps every earlier title. If its parts were in one collection, it takes the place of
-  the first one that's linked. A split's parts stand where the whole did, in page order.
+  the first one that's linked. A split's parts stand where the whole did, in page order, which for a
+  part with runs is that of its lowest old page.
 - What staff do to an item also applies to its later versions, except lifting a restriction.
 - Rewording follows pages too. A part that the old wording was about loses it, and a part that the new
   is about gains that, in place of the old. A stray on any other part keeps its old wording.
@@ -77,6 +84,8 @@ What's carried across
   that continues nothing else and isn't known to share a page with it.
 - Page numbers don't show that two versions are other pages if either came by a `wholly` match, or by
   one that moved it to other numbers in its volume, or if the later item is all of a renamed volume.
+- Where either version came by runs, the runs say whether they share a page, and their own numbers don't.
+- Correcting a match also takes off the strays that came by it, even in an older wording.
 - Any member of staff may lift a restriction, with a reason.
 - An archive's restriction stays when a later entry leaves it out. One that staff have lifted comes
   back if a changed entry has it.
@@ -97,7 +106,12 @@ Guards
 - If a combined item's earlier version guarded another of its sources, it inherits that restriction.
   So does a part that grows into more of an earlier version's pages, even if staff had opened the part.
 - The page numbers that an item gains are taken to be those of the volume that the pages next to them came
-  from, even if it has been renamed since.
+  from, even if it has been renamed since. If those came by runs, they may be any page of the earlier item.
+- A page outside an item's runs guards, and is guarded by, all that has the earlier item's pages by runs.
+  That includes the other parts of its split, and its own other parts.
+- Where runs give a volume new numbers under the same name, items that share a page number guard each
+  other though the runs say that they're other pages. That guard isn't followed back through those runs.
+- A guard that staff have set aside stays so when the match is corrected.
 
 Readers
 - A reader sees only items that have a place in a collection, so a new item is hidden until staff
