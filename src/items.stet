@@ -8,6 +8,7 @@ import ./guards { Guard, Guards }
 import ./lineage
 import ./paging { Listing, Wanted }
 import ./renamings { Renamings }
+import ./runs { GivenRun }
 import ./state { Description, Entry, Lift, Stamp, State, Status, database }
 import ./words { Name }
 
@@ -34,6 +35,7 @@ pub data ItemView {
   answered: Stamp?,
   delivered: Entry,
   continues: List<Text>,
+  runs: List<GivenRun>,
   continued_by: List<Text>,
   descriptions: List<DescriptionView>,
   places: List<PlaceView>,
@@ -64,6 +66,7 @@ fn view_with(state: State, edit names: Renamings, edit guards: Guards, id: Str) 
     answered: item.answered,
     delivered: item.entry,
     continues: lineage.continues(state, id),
+    runs: runs.leading_to(state, id),
     continued_by: lineage.continued_by(state, id),
     descriptions: local.descriptions.map(each => DescriptionView {
       id: each,

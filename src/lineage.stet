@@ -11,6 +11,8 @@ import ./local { Local }
 import ./losses { Wordings }
 import ./pages { Pages }
 import ./renamings { Renamings }
+import ./runs { Run }
+import ./spans { Span }
 import ./state { Item, Link, LinkIndexes, Stamp, State }
 import ./words { Name }
 
@@ -92,23 +94,33 @@ pub fn with_earlier_versions(state: State, id: Str) -> List<Text> {
 // numbers don't line up.
 pub type Replacing = by_pages | wholly | nothing
 
-pub fn new_link(earlier: Pages?, later: Pages?, replacing: Replacing, made: Stamp) -> Link {
+pub fn new_link(
+  earlier: Pages?,
+  later: Pages?,
+  replacing: Replacing,
+  made: Stamp,
+  take given: List<Run> = [],
+) -> Link {
   claim if result.pages is not none { result.pages == later and pages.overlap(earlier, later) }
 
   wholly = replacing is :wholly
-  lines_up = not wholly and pages.overlap(earlier, later)
+  lines_up = not wholly and given.is_empty() and pages.overlap(earlier, later)
   Link {
     pages: if lines_up { later } else { none },
     replaces: replacing is not :nothing,
     made,
     wholly,
+    runs: given,
   }
 }
 
 // Whether a description of the pages `about` passes along a link, from an item that has the pages
 // `earlier`. It stays behind only if it's known to be about some other part of that item.
 fn carries(link: Link, earlier: Pages?, about: Pages?) -> Bool {
-  link.pages is none or not pages.overlap(about, earlier) or pages.overlap(about, link.pages)
+  link.is_about_all()
+    or not pages.overlap(about, earlier)
+    or pages.overlap(about, link.pages)
+    or link.runs.any(run => run.old_pages().meets(Span(about)))
 }
 
 // Returns those of an item's descriptions that pass along a link from it.
@@ -127,9 +139,16 @@ fn carried(
 
 // Whether these links from an item leave none of its pages unaccounted for.
 fn is_replaced(item_pages: Pages?, links: [Link]) -> Bool {
-  if links.any(link => link.replaces and link.pages is none) { return true }
+  if links.any(link => link.replaces and link.is_about_all()) { return true }
   whole = item_pages else return false
-  pages.cover(links.filter_map(link => if link.replaces { link.pages } else { none }), whole)
+  pages.cover(links.flat_map(link => replaced_along(link, whole)), whole)
+}
+
+// Returns the pages that a link replaces, if it isn't about all of the earlier item.
+fn replaced_along(link: Link, whole: Pages) -> List<Pages> {
+  if not link.replaces { return [] }
+  if link.pages is some(range) { return [range] }
+  link.runs.map(run => Pages { ..whole, first: run.first, last: run.last })
 }
 
 // Returns the item, and the later ones that have replaced all of it and kept its file.
@@ -159,12 +178,14 @@ pub proof fn no_wording_is_stranded(whole: Pages, links: [Link], about: Pages?) 
   if is_replaced(whole, links)
       and about is some(range)
       and pages.overlap(range, whole)
-      and not links.any(link => link.replaces and link.pages is none) {
+      and not links.any(link => link.replaces and link.is_about_all()) {
     // This page is in both, so some link has it.
     spec page = max(range.first, whole.first)
-    spec parts = links.filter_map(link => if link.replaces { link.pages } else { none })
+    spec parts = links.flat_map(link => replaced_along(link, whole))
     prove any each in parts { each.first <= page <= each.last }
-    prove any link in links { link.pages is some(each) and each.first <= page <= each.last }
+    prove any link in links {
+      any each in replaced_along(link, whole) { each.first <= page <= each.last }
+    }
   }
 }
 

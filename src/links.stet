@@ -10,7 +10,9 @@ import ./guards { Guards }
 import ./items
 import ./lineage { Replacing }
 import ./local { Local }
+import ./pages { Pages }
 import ./renamings { Renamings }
+import ./runs { GivenRun, Run }
 import ./state { Item, Stamp, State, database }
 
 pub fn add_routes(edit router: http.Router<Text>) {
@@ -22,8 +24,27 @@ pub fn add_routes(edit router: http.Router<Text>) {
   router.write("DELETE /items/:id/continues/:earlier", delete)
 }
 
-pub data Match { earlier: List<Text>, replacing: Replacing = :by_pages }
+type GivenRuns = List<GivenRun> where it.size <= 100, "must have at most 100 runs"
+
+pub data Match { earlier: List<Text>, replacing: Replacing = :by_pages, runs: GivenRuns = [] }
 pub Match is Json
+
+// Returns the runs of each earlier item that has any.
+fn Match.checked_runs(self, state: State, own: Pages?) -> Map<Text, List<Run>> {
+  error.check(
+    @runs.is_empty() or @replacing is not :wholly,
+    "A match that's made wholly can't have runs.",
+    code: "bad_pages",
+  )
+
+  error.check(
+    @runs.all(run => @earlier.has(run.earlier)),
+    "Each run's item has to be in `earlier`.",
+    code: "bad_pages",
+  )
+
+  runs.by_earlier_item(state, own, @runs)
+}
 
 // What a waiting item will inherit isn't known yet, so nothing can be decided from it.
 fn require_settled(state: State, id: Str) {
@@ -57,6 +78,7 @@ fn link(
   earlier: Str,
   id: Str,
   replacing: Replacing,
+  given: List<Run>,
 ) -> List<Text> {
   claim lineage.loosens_nothing(old state, state) and keeps_items(old state, state)
   claim if succeeds { lineage.new_links_inherit(old state, state) }
@@ -76,7 +98,7 @@ fn link(
     fail error.conflict("It continues that item already.", code: "already_linked")
   }
 
-  new = lineage.new_link(earlier_item.entry.pages, item.entry.pages, replacing, Stamp(tx))
+  new = lineage.new_link(earlier_item.entry.pages, item.entry.pages, replacing, Stamp(tx), given)
   guardians = guarding.guardians(state, earlier, id)
   bequest = lineage.bequest(state, edit names, earlier, guardians, new, item)
   state.links.insert((earlier, id), new)
@@ -97,7 +119,9 @@ pub fn decide(edit state: State, tx: Tx, id: Str, decision: Match) {
   claim if succeeds { lineage.new_links_inherit(old state, state) }
   claim if succeeds { lineage.new_links_hand_down(old state, state, id) }
 
-  if error.found(state.items.get(id)).status is :waiting {
+  item = error.found(state.items.get(id))
+  runs_of = decision.checked_runs(state, item.entry.pages)
+  if item.status is :waiting {
     close_question(edit state, tx, id)
   } else if decision.earlier.is_empty() {
     fail error.conflict("There's no open question about this item.", code: "no_question")
@@ -115,7 +139,8 @@ pub fn decide(edit state: State, tx: Tx, id: Str, decision: Match) {
     invariant lineage.new_links_hand_down(old state, state, id)
 
     spec links_so_far = state.links
-    inherited.extend(link(edit state, tx, edit names, earlier, id, decision.replacing))
+    given = runs_of.get(earlier) else []
+    inherited.extend(link(edit state, tx, edit names, earlier, id, decision.replacing, given))
     proof lineage.gains_no_versions(links_so_far, state.links, id)
   }
 
@@ -123,7 +148,7 @@ pub fn decide(edit state: State, tx: Tx, id: Str, decision: Match) {
     .all_with_key(it => it.later, id)
     .to_list()
     .map((((earlier, _), each)) => (earlier, each))
-  unguarded.restrict(guarding.on_gained_pages(state, state.item_pages(id), made))
+  unguarded.restrict(guarding.on_gained_pages(state, item.entry.pages, made))
   if not unguarded.restrictions.is_empty() { lineage.hand_down(edit state, id, unguarded) }
   lineage.add_descriptions(edit state, id, inherited.keys())
 }

@@ -6,6 +6,7 @@ import server/scenarios { Reply, TestClient, anonymous, as_user }
 import ./descriptions { PageRange, Wording }
 import ./main
 import ./pages { Page, Pages }
+import ./runs { GivenRun }
 import ./state { Choice, Entry }
 import ./words { Name }
 
@@ -85,6 +86,25 @@ pub fn Office.deliver(self, outcome: Str, entries: [Entry]) -> List<Text> {
   List.filled_by(entries.size, i => reply.text_at("entries.{i}.item"))
 }
 
+// Uploads a scan that no other entry has, and returns an entry for it.
+pub fn Office.scanned(self, reference: Str, volume: Str, first: Page, last: Page) -> Entry {
+  contents = "{reference} {volume} {first} {last}"
+  _ = @staff.post("/scans", contents, :text)
+  paged(reference, contents, first, last, volume)
+}
+
+// Delivers one entry with a scan of its own, and returns its item's id.
+pub fn Office.receive(
+  self,
+  outcome: Str,
+  reference: Str,
+  volume: Str,
+  first: Page,
+  last: Page,
+) -> Text {
+  @deliver(outcome, [@scanned(reference, volume, first, last)])[0]
+}
+
 pub fn Office.item(self, id: Str) -> Reply { @staff.get("/items/{id}") }
 
 pub fn Office.restrict(self, id: Str, label: Str) {
@@ -110,6 +130,10 @@ pub fn Office.restrictions(self, id: Str) -> Text {
 // Adds a name, which is about one page if that's given, and returns its id.
 pub fn Office.describe(self, id: Str, text: Str, page: Page? = none) -> Text {
   created(@staff.post("/items/{id}/descriptions", name_body(text, page)))
+}
+
+pub fn Office.add_wording(self, id: Str, wording: Wording) -> Text {
+  created(@staff.post("/items/{id}/descriptions", json.encode(wording)))
 }
 
 fn name_body(text: Str, page: Page?) -> Text {
@@ -155,6 +179,33 @@ pub fn Office.arranged(self, collection: Str) -> List<Text> {
 pub fn Office.link(self, id: Str, earlier: [Text], replacing: Str = "by_pages") -> Reply {
   body = json.object().put("earlier", copy earlier).put("replacing", replacing).finish()
   @staff.post("/items/{id}/continues", body)
+}
+
+pub fn run(earlier: Str, first: Int, last: Int, at: Int) -> GivenRun {
+  GivenRun { earlier, first, last, at }
+}
+
+// Unless `earlier` is given, this names just the items that have runs.
+pub fn Office.link_runs(
+  self,
+  id: Str,
+  given: [GivenRun],
+  replacing: Str = "by_pages",
+  earlier: List<Text>? = none,
+) -> Reply {
+  body = json.object()
+    .put("earlier", earlier else Set.of(given.map(each => each.earlier)).keys())
+    .put("replacing", replacing)
+    .put("runs", copy given)
+  @staff.post("/items/{id}/continues", body.finish())
+}
+
+pub fn Office.answer(self, id: Str, given: [GivenRun], replacing: Str = "by_pages") {
+  expect @link_runs(id, given, replacing).status() == 200
+}
+
+pub fn Office.unlink(self, id: Str, earlier: Str) {
+  expect @staff.delete("/items/{id}/continues/{earlier}").status() == 204
 }
 
 pub fn Office.status(self, id: Str) -> Text { @item(id).text_at("status") }

@@ -51,8 +51,8 @@ fn Numbering.may_be(self, other: Numbering) -> Bool {
 fn replaced_in(state: State, id: Str) -> Text? {
   if state.status(id) is not :replaced { return none }
   replacing = state.links.all().under(id).to_list().filter(((_, link)) => link.replaces)
-  ((_, later), _) =
-    try (replacing.first_where(((_, link)) => link.pages is none) else replacing.last())
+  at = replacing.find_where(((_, link)) => link.is_about_all()) else replacing.size - 1
+  ((_, later), _) = try replacing.get(at)
   shelving(state, later).delivery
 }
 

@@ -9,6 +9,7 @@ import ./words { Name }
 
 pub fn is_renaming(link: Link, earlier: Pages?, later: Pages?) -> Bool {
   not link.wholly
+    and link.runs.is_empty()
     and earlier is some(x)
     and later is some(y)
     and x.first == y.first

@@ -1,15 +1,10 @@
 // Scenes in which the archive renames a volume that we've described.
-import json
 import server/scenarios { Reply }
 import ./descriptions { PageRange, Wording }
 import ./office { Office, created, open_office, paged, with_server }
 import ./state { Entry }
 
 data Register { desk: Office, id: Text, kwel: Text }
-
-fn Office.add(self, id: Str, wording: Wording) -> Text {
-  created(@staff.post("/items/{id}/descriptions", json.encode(wording)))
-}
 
 // Pages 1 to 200 of "Vol 7", which are placed, restricted and described.
 fn open_register() -> Register {
@@ -19,8 +14,8 @@ fn open_register() -> Register {
   desk.restrict(id, "family")
   _ = desk.describe(id, "Siyam", 10)
   page = PageRange { first: 142, last: 142 }
-  kwel = desk.add(id, Wording { kind: :name, text: "Kwel", corrects: "Paul", pages: page })
-  _ = desk.add(id, Wording { kind: :title, text: "Our baptisms" })
+  kwel = desk.add_wording(id, Wording { kind: :name, text: "Kwel", corrects: "Paul", pages: page })
+  _ = desk.add_wording(id, Wording { kind: :title, text: "Our baptisms" })
   Register { desk, id, kwel }
 }
 
@@ -102,13 +97,13 @@ test "a note that's added under the old name follows its pages" with scenarios {
     Register { desk, id, kwel: _ } = open_register()
     _ = desk.rename()
     parts = desk.split()
-    _ = desk.add(id, Wording {
+    _ = desk.add_wording(id, Wording {
       kind: :note,
       text: "Late",
       pages: PageRange { first: 150, last: 150 },
     })
 
-    _ = desk.add(id, Wording {
+    _ = desk.add_wording(id, Wording {
       kind: :note,
       text: "Across",
       pages: PageRange { first: 100, last: 101 },

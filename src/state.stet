@@ -7,6 +7,7 @@ import ./corrections
 import ./lineage
 import ./local { Local }
 import ./pages { Pages }
+import ./runs { Run }
 import ./words { Name, Prose, Sha256, Title }
 
 pub data Archive { name: Title }
@@ -74,8 +75,18 @@ pub ItemIndexes is store.Indexes<Text, Item> {
 // Says that a later item continues an earlier one. `pages` are the later item's, if they line up
 // with the earlier one's, and otherwise the link is about all of the earlier item. An extract,
 // which leaves the earlier item as it is, has `replaces` false. `wholly` says that staff
-// matched them without regard to page numbers, so equal ranges don't make it a renaming.
-pub data Link { pages: Pages?, replaces: Bool, made: Stamp, wholly: Bool = false }
+// matched them without regard to page numbers, so equal ranges don't make it a renaming. If staff
+// gave `runs`, the link is about just those pages, and has no `pages`.
+pub data Link {
+  pages: Pages?,
+  replaces: Bool,
+  made: Stamp,
+  wholly: Bool = false,
+  runs: List<Run> = [],
+}
+
+pub fn Link.is_about_all(self) -> Bool { @pages is none and @runs.is_empty() }
+
 pub data LinkIndexes { later: store.Index<Text> }
 
 pub LinkIndexes is store.Indexes<(Text, Text), Link> {
