@@ -90,6 +90,22 @@ pub fn with_earlier_versions(state: State, id: Str) -> List<Text> {
   reachable(id, each => continues(state, each))
 }
 
+// Whether runs lead to the item, or to one of its earlier versions.
+pub fn comes_by_runs(state: State, id: Str) -> Bool {
+  var ahead: List<Text> = [id], seen = Set.of(ahead)
+  while ahead.pop() is some(later) {
+    for row in state.links.all_with_key(it => it.later, later) {
+      if not row.value().runs.is_empty() { return true }
+      earlier = row.key().0
+      if seen.has(earlier) { continue }
+      seen.add(earlier)
+      ahead.push(earlier)
+    }
+  }
+
+  false
+}
+
 // How much of an earlier item a later one takes the place of. `by_pages` is all of it if their page
 // numbers don't line up.
 pub type Replacing = by_pages | wholly | nothing

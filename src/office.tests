@@ -1,6 +1,6 @@
 // Helpers for scenes, which run the real server on a simulated network, disk and clock.
 import codec
-import json
+import json { Json }
 import sha256
 import server/scenarios { Reply, TestClient, anonymous, as_user }
 import ./descriptions { PageRange, Wording }
@@ -158,6 +158,21 @@ pub fn Office.wording(self, id: Str) -> Text {
     .filled_by(item.int_at("descriptions.size"), i => item.text_at("descriptions.{i}.text"))
     .join(",")
 }
+
+// Returns the descriptions in an item or a catalog record, each with the pages that it gives.
+pub fn notes_in(record: Reply) -> Text {
+  shown = json.decode<List<ShownWording>>(record.json_at("descriptions")) catch e { panic("{e}") }
+  shown
+    .map(each => match each.pages {
+      some(range) => "{each.text} {range.volume}:{range.first}-{range.last}"
+      none => each.text
+    })
+    .join(", ")
+}
+
+data ShownWording is Json { text: Text, pages: Pages? }
+
+pub fn Office.notes(self, id: Str) -> Text { notes_in(@item(id)) }
 
 pub fn Office.add_collection(self, title: Str) -> Text {
   created(@staff.post("/collections", json.object().put("title", title).finish()))

@@ -1,8 +1,9 @@
-// Follows a description's pages through renamings of their volume.
+// Follows a description's pages through renamings of their volume, and through runs.
 //
-// A description is saved with the volume name that it was written under, and is never edited. What
-// its pages are called on a later item is worked out from the links.
+// A description is saved with the volume name and the pages that it was written with, and is never
+// edited. What its pages are called on a later item is worked out from the links.
 import ./lineage
+import ./moves { Piece }
 import ./pages { Pages }
 import ./state { Description, Link, State }
 import ./words { Name }
@@ -42,12 +43,15 @@ pub type Renamings {
   // A volume's name, by item and then by description. One that's left out has the name that it was
   // written with.
   known: Map<Text, Map<Text, Name>> = Map(),
+  // The pages that runs have given, which outrank those names. It has only the items that come by
+  // runs.
+  moved: Map<Text, Map<Text, Pages>> = Map(),
 }
 
 pub fn Renamings.new() -> Renamings { Renamings {} }
 
-// Returns the pages of one of an item's descriptions, by the name that they have on that item.
-// `own` is the item's pages.
+// Returns the pages of one of an item's descriptions, by the name and numbers that they have on
+// that item. `own` is the item's pages.
 pub fn Renamings.pages_on(
   edit self,
   state: State,
@@ -56,13 +60,19 @@ pub fn Renamings.pages_on(
   description: Str,
 ) -> Pages? {
   claim state.descriptions.row(description) is some(saved)
-    and result?.first == saved.pages?.first
-    and result?.last == saved.pages?.last
+    and (result is none) == (saved.pages is none)
+    and (@moved.has(id)
+      or (result?.first == saved.pages?.first and result?.last == saved.pages?.last))
 
   written = try state.description(description).pages
-  if pages.in_one_volume(written, own) { return written }
   if not @known.has(id) { @work_out(state, id) }
+  if @moved_on(id, description) is some(range) { return range }
+  if pages.in_one_volume(written, own) { return written }
   under_name(written, @known[id].get(description))
+}
+
+fn Renamings.moved_on(self, id: Str, description: Str) -> Pages? {
+  (try @moved.get(id)).get(description)
 }
 
 fn under_name(written: Pages, volume: Name?) -> Pages {
@@ -80,19 +90,59 @@ fn Renamings.work_out(edit self, state: State, id: Str) {
     lineage.continues(state, each).filter(earlier => not @known.has(earlier))
   })
 
-  for each in versions.sorted() { @known[each] = @inherited_by(state, each) }
+  for each in versions.sorted() {
+    links = state.links.all_with_key(it => it.later, each).to_list()
+    @known[each] = @inherited_by(state, each, links)
+    if links.any((((earlier, _), link)) => not link.runs.is_empty() or @moved.has(earlier)) {
+      @moved[each] = @moved_onto(state, each, links)
+    }
+  }
 }
 
-// The item's earlier versions have to be known already.
-fn Renamings.inherited_by(self, state: State, id: Str) -> Map<Text, Name> {
-  own = state.item_pages(id)
-  held = Set.of(state.local(id).descriptions)
-  var renamed = Map<Text, Name>()
-  for ((earlier, _), link) in state.links.all_with_key(it => it.later, id).to_list() {
+type LinkRow = ((Text, Text), Link)
+
+// Returns those of an item's descriptions that are in `held`.
+fn also_on(state: State, id: Str, held: Set<Text>) -> List<Text> {
+  state.locals.read(id, local => local.descriptions.filter(each => held.has(each)))
+    else panic("each item has a Local")
+}
+
+// `links` are those that lead to the item. Its earlier versions have to be known already.
+fn Renamings.moved_onto(self, state: State, id: Str, links: [LinkRow]) -> Map<Text, Pages> {
+  (own, held) = (state.item_pages(id), Set.of(state.local(id).descriptions))
+  var arriving = Map<Text, (Pages, List<Piece>)>()
+  for ((earlier, _), link) in links {
     earlier_pages = state.item_pages(earlier)
-    if @known[earlier].is_empty() and not is_renaming(link, earlier_pages, own) { continue }
-    for description in state.local(earlier).descriptions {
-      if not held.has(description) { continue }
+    for description in also_on(state, earlier, held) {
+      written = state.description(description).pages else continue
+      by_runs = @moved_on(earlier, description)
+      about = by_runs else under_name(written, @known[earlier].get(description))
+      piece = moves.piece(link, earlier_pages, own, about, by_runs is not none) else continue
+      arriving.get_or_insert(description, (written, [])).1.push(piece)
+    }
+  }
+
+  var found = Map<Text, Pages>()
+  for description, (written, pieces) in arriving {
+    if moves.joined(pieces, written) is some(range) { found[description] = range }
+  }
+
+  found
+}
+
+// `links` are those that lead to the item. Its earlier versions have to be known already.
+fn Renamings.inherited_by(self, state: State, id: Str, links: [LinkRow]) -> Map<Text, Name> {
+  own = state.item_pages(id)
+  renaming = links.filter((((earlier, _), link)) => {
+    not @known[earlier].is_empty() or is_renaming(link, state.item_pages(earlier), own)
+  })
+
+  var renamed = Map<Text, Name>()
+  if renaming.is_empty() { return renamed }
+  held = Set.of(state.local(id).descriptions)
+  for ((earlier, _), link) in renaming {
+    earlier_pages = state.item_pages(earlier)
+    for description in also_on(state, earlier, held) {
       written = state.description(description).pages else continue
 
       // If it came by several links, one that leads to this item's own volume settles it.

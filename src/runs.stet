@@ -11,6 +11,19 @@ pub data Run { first: Page, last: Page, at: Page } where first <= last
 pub fn Run.old_pages(self) -> Span { Span { first: @first, last: @last } }
 pub fn Run.new_pages(self) -> Span { Span { first: @at, last: @at + @last - @first } }
 
+// Returns those of the earlier item's pages `span` that the run has, by the later item's numbers.
+pub fn Run.carry(self, span: Span) -> Span? {
+  // A page is carried exactly when it's in both, and it stays on its leaf.
+  claim every page: Int {
+    (result is some(now) and now.first <= page - @first + @at <= now.last)
+      == (span.first <= page <= span.last and @first <= page <= @last)
+  }
+
+  if not span.meets(@old_pages()) { return none }
+  (shared, shift) = (span.shared_with(@old_pages()), @at - @first)
+  Span { first: shared.first + shift, last: shared.last + shift }
+}
+
 // A run as staff give it and see it. Any number is taken, so that each bad one gets `bad_pages`.
 pub data GivenRun { earlier: Text, first: Int, last: Int, at: Int }
 pub GivenRun is Json

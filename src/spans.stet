@@ -1,5 +1,6 @@
 // Sets of page numbers, with no volume name.
 import ./pages { Page, Pages }
+import ./words { Name }
 
 // Both ends are included.
 pub data Span { first: Page, last: Page }
@@ -9,6 +10,8 @@ pub fn Span.new(range: Pages?) -> Span {
   Span { first: range?.first else 1, last: range?.last else 1_000_000 }
 }
 
+pub fn Span.in_volume(self, volume: Name) -> Pages { Pages { volume, first: @first, last: @last } }
+
 pub fn Span.meets(self, other: Span) -> Bool { @first <= other.last and other.first <= @last }
 
 pub fn Span.shared_with(self, other: Span) -> Span {
@@ -17,6 +20,13 @@ pub fn Span.shared_with(self, other: Span) -> Span {
 
 pub fn Span.stretched_over(self, other: Span) -> Span {
   Span { first: min(@first, other.first), last: max(@last, other.last) }
+}
+
+// Returns the pages from the lowest of these to the highest.
+pub fn around(parts: [Span]) -> Span? {
+  var all = try parts.first()
+  for part in parts { all = all.stretched_over(part) }
+  all
 }
 
 // Whether they meet, or one begins just after the other.

@@ -111,7 +111,7 @@ pub type DescriptionKind = title | name | note
 
 // One piece of the community's wording. It's never edited: rewording saves another, whose `rewords`
 // is this one's id. `corrects` quotes the archive's words, if it puts them right. `pages` are as
-// they were written, so ask `Renamings` what they're called on an item.
+// they were written, so ask `Renamings` what they are on an item.
 pub data Description {
   kind: DescriptionKind,
   text: Prose,
@@ -301,16 +301,29 @@ fn passed_on(before: State, after: State) -> Map<Text, Local> {
   passed
 }
 
-// Whether a correction has the chosen description's words and page numbers, and its item's
-// reference. It may have another name for the volume.
+// Whether a correction has the chosen description's words, and its item's reference.
 pub fn is_as_chosen(state: State, choice: Choice, correction: Correction) -> Bool {
   state.descriptions.get(choice.description) is some(chosen)
     and state.items.read(choice.item, item => item.entry.reference == correction.reference) == true
     and correction.kind == chosen.kind
     and correction.text == chosen.text
     and correction.corrects == chosen.corrects
+    and (correction.pages is none) == (chosen.pages is none)
+}
+
+// Whether a correction has the page numbers that its description was written with. It may have
+// another name for the volume.
+pub fn has_written_numbers(state: State, choice: Choice, correction: Correction) -> Bool {
+  state.descriptions.get(choice.description) is some(chosen)
     and correction.pages?.first == chosen.pages?.first
     and correction.pages?.last == chosen.pages?.last
+}
+
+fn is_renumbered_only_by_runs(state: State, list: CorrectionList) -> Bool {
+  list.corrections.size == list.choices.size and every i in 0..list.choices.size {
+    has_written_numbers(state, list.choices[i], list.corrections[i])
+      or lineage.comes_by_runs(state, list.choices[i].item)
+  }
 }
 
 fn has_chosen_words(state: State, list: CorrectionList) -> Bool {
@@ -484,6 +497,14 @@ pub State is saved_state.Stored {
 
     kept_as_chosen = tx.keeps_rule("a list has just the words that were chosen", as_chosen)
     proved require kept_as_chosen
+
+    tx.guard_rule(
+      "only runs give a correction other page numbers",
+      lists.all_changes(before.lists, (_, old_list, new_list) => {
+        old_list is not none
+          or (new_list is some(list) and is_renumbered_only_by_runs(before, list))
+      }),
+    )
 
     is_recalled = lists.all_changes(before.lists, (id, _, new_list) => {
       list = new_list else return true

@@ -298,8 +298,8 @@ test "a withdrawn list is hidden from its archive" {
     == if is_removed { none } else { some("a withdrawn list is hidden from its archive") }
 }
 
-fn broken_by_draft(corrections: List<Correction>) -> Text? {
-  broken_rule(state => state.lists.insert("draft", CorrectionList {
+fn broken_by_draft(corrections: List<Correction>, before: State = sample()) -> Text? {
+  broken_from(before, state => state.lists.insert("draft", CorrectionList {
     archive: "mission",
     choices: [Choice { item: "a", description: "d" }],
     corrections,
@@ -327,11 +327,23 @@ test "a list has just the words that were chosen" {
     Correction { ..chosen, corrects: none },
     Correction { ..chosen, text: "Ours alone" },
     Correction { ..chosen, pages: none },
-    Correction { ..chosen, pages: Pages { ..range, first: 1 } },
-    Correction { ..chosen, pages: Pages { ..range, last: 4 } },
   )
 
   expect broken_by_draft([wrong]) == rule
+}
+
+test "only runs give a correction other page numbers" {
+  (first, last) = each((1, 3), (2, 4))
+  pages = Pages { volume: "Box 2", first, last }
+  moved = Correction { reference: "A", kind: :name, corrects: "Simon", text: "Siyam", pages }
+  var before = sample()
+  by_runs = Link { ..sample_link(), runs: [Run { first: 2, last: 3, at: 1 }] }
+  before.links.insert(("1", "a"), sample_link())
+  before.links.insert(("a", "b"), by_runs)
+  expect broken_by_draft([moved], before) == "only runs give a correction other page numbers"
+
+  before.links.insert(("0", each("1", "a")), by_runs)
+  expect broken_by_draft([moved], before) is none
 }
 
 fn changes_lineage(make_edit: fn(edit State)) -> Bool {

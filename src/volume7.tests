@@ -1,6 +1,6 @@
 // A helper for scenes about runs: a volume that comes back in parts, each numbered from page 1.
 import ./descriptions { PageRange, Wording }
-import ./office { Library, Office, open_library, paged }
+import ./office { Library, Office, open_library, paged, run }
 import ./pages { Page }
 import ./state { Entry }
 
@@ -23,4 +23,12 @@ pub fn send_split(desk: Office, last_of_a: Page = 100, outcome: Str = "doubtful"
   entries = [desk.scanned("B", "Vol 7B", 1, 100), desk.scanned("A", "Vol 7A", 1, last_of_a)]
   ids = desk.deliver(outcome, entries.map(each => Entry { ..each, former_references: ["V"] }))
   (ids[1], ids[0])
+}
+
+// Delivers the split, and says that A and B are the two halves of `v`.
+pub fn answered_split(desk: Office, v: Str, replacing: Str = "by_pages") -> (Text, Text) {
+  (a, b) = send_split(desk)
+  desk.answer(b, [run(v, 101, 200, 1)], replacing)
+  desk.answer(a, [run(v, 1, 100, 1)], replacing)
+  (a, b)
 }
