@@ -252,17 +252,37 @@ pub fn bequest(
   local
 }
 
-// Sorts the parts of a split by their pages, and then as they were delivered.
-pub fn order_among_parts(id: Str, item_pages: Pages?) -> Text {
-  "/{(item_pages?.first else 0).zero_pad(7)}{id}"
+// Sorts the parts of a split by their pages, and then as they were delivered. One that came by the
+// runs `given` goes by its lowest old page.
+pub fn order_among_parts(id: Str, item_pages: Pages?, given: [Run] = []) -> Text {
+  lowest = given.map(run => run.first).min() else item_pages?.first
+  "/{(lowest else 0).zero_pad(7)}{id}"
+}
+
+// Returns what to add to the tiebreak of one of an item's places, for it and each later version.
+// Runs start a new numbering, so what follows them is sorted within the item that they lead to.
+fn orders_from(state: State, id: Str) -> Map<Text, Text> {
+  var orders = Map<Text, Text>(), ahead = SortedMap<Text, (Text, Text)>()
+  _ = ahead.put(id, ("", ""))
+  while ahead.pop_first() is some(next) {
+    (own, within) = next.value
+    orders[next.key] = own
+    for ((_, later), link) in state.links.all().under(next.key).to_list() {
+      order = within + order_among_parts(later, state.item_pages(later), link.runs)
+      way = (order, if link.runs.is_empty() { within } else { order })
+      if ahead.get(later) is some(other) and other <= way { continue }
+      _ = ahead.put(later, way)
+    }
+  }
+
+  orders
 }
 
 // Changes an item, and each of its later versions. Staff may be working on a volume that's only
 // partly replaced, or on an item that a delivery has just replaced, and their work mustn't be left
 // behind. `change` is also given what to add to the tiebreak of one of the item's places.
 pub fn edit_with_later_versions(edit state: State, id: Str, change: fn(edit Local, Str)) {
-  for each in with_later_versions(state, id) {
-    order = if each == id { "" } else { order_among_parts(each, state.item(each).entry.pages) }
+  for each, order in orders_from(state, id) {
     state.edit_local(each, local => change(edit local, order))
   }
 }
@@ -328,13 +348,14 @@ pub spec fn late_links_hand_down(before: State, after: State) -> Bool {
 }
 
 // Gives an item, and each of its later versions, the restrictions and places that an earlier item
-// has passed on. Its descriptions are for `add_descriptions`.
-pub fn hand_down(edit state: State, id: Str, bequest: Local) {
+// has passed on, by the runs `given` if there are any. Its descriptions are for `add_descriptions`.
+pub fn hand_down(edit state: State, id: Str, bequest: Local, given: [Run] = []) {
   claim has_restrictions(state, id, bequest.restrictions)
   claim versions_have(state, id, bequest.restrictions)
   claim loosens_nothing(old state, state)
 
-  own_order = order_among_parts(id, state.item(id).entry.pages)
+  own_order = order_among_parts(id, state.item_pages(id), given)
+  orders = if bequest.places.is_empty() { none } else { some(orders_from(state, id)) }
   without_wording = Local { ..bequest, descriptions: [] }
   state.edit_local(id, local => local.inherit(without_wording, own_order))
   versions = with_later_versions(state, id)
@@ -343,8 +364,8 @@ pub fn hand_down(edit state: State, id: Str, bequest: Local) {
     invariant every i in 0..at { has_restrictions(state, versions[i], bequest.restrictions) }
 
     each = versions[at]
-    order = order_among_parts(each, state.item(each).entry.pages)
-    state.edit_local(each, local => local.inherit(without_wording, "{own_order}{order}"))
+    order = if orders is some(all) { own_order + all[each] } else { "" }
+    state.edit_local(each, local => local.inherit(without_wording, order))
   }
 }
 

@@ -102,7 +102,7 @@ fn link(
   guardians = guarding.guardians(state, earlier, id)
   bequest = lineage.bequest(state, edit names, earlier, guardians, new, item)
   state.links.insert((earlier, id), new)
-  lineage.hand_down(edit state, id, bequest)
+  lineage.hand_down(edit state, id, bequest, given)
   lineage.update_status(edit state, earlier)
   bequest.descriptions
 }

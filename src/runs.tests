@@ -1,6 +1,6 @@
 // Scenes in which staff give runs.
 import server/scenarios
-import ./office { entry, run, with_server }
+import ./office { entry, paged, run, with_server }
 import ./volume7 { Volume7, open_volume7, send_split }
 
 test "runs replace the volume once they cover it, and divide its descriptions" with scenarios {
@@ -65,5 +65,38 @@ test "an answer may have 100 runs, and no more" with scenarios {
     leaves = List.filled_by(101, i => run(v, i + 1, i + 1, 2 * i + 1))
     expect desk.link_runs(n, leaves).status() == 400
     expect desk.link_runs(n, leaves[..100]).int_at("runs.size") == 100
+  })
+}
+
+test "parts stand where the whole did, in the order of their lowest old page" with scenarios {
+  with_server(() => {
+    Volume7 { library, desk, v, .. } = open_volume7()
+    after = library.shelve([entry("Next", "b")])[0]
+    (a, b) = send_split(desk)
+    desk.answer(b, [run(v, 151, 200, 1), run(v, 51, 100, 51)])
+    desk.answer(a, [run(v, 101, 150, 1), run(v, 1, 50, 51)])
+    expect desk.arranged(library.collection) == [a, b, after]
+
+    halves = [desk.scanned("A1", "Vol 7A", 1, 60), desk.scanned("A2", "Vol 7A", 61, 100)]
+    parts = desk.deliver("matched", halves) + [b]
+    expect desk.arranged(library.collection) == parts + [after]
+
+    // It's the same if the whole is placed afterwards.
+    other = desk.add_collection("Baptisms")
+    desk.place(v, other, 1)
+    expect desk.arranged(other) == parts
+  })
+}
+
+test "a late match places an item's later versions by their old pages" with scenarios {
+  with_server(() => {
+    Volume7 { library, desk, v, .. } = open_volume7()
+    unmatched = desk.receive("new", "U", "Box 1", 1, 200)
+    parts =
+      desk.deliver("new", [paged("B", "b", 1, 100, "Box 2"), paged("A", "c", 1, 100, "Box 3")])
+    desk.answer(parts[0], [run(unmatched, 101, 200, 1)])
+    desk.answer(parts[1], [run(unmatched, 1, 100, 1)])
+    expect desk.link(unmatched, [v]).status() == 200
+    expect desk.arranged(library.collection) == parts.reversed()
   })
 }
