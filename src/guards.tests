@@ -9,15 +9,6 @@ import ./state { Entry }
 fn volume() -> Entry { paged("V", "a", 1, 200, "Vol 7") }
 fn extract() -> Entry { paged("X", "b", 40, 45, "Vol 7") }
 
-// Returns each of an item's guards, as the reference of the item that it's from and a restriction.
-fn Library.guards(self, id: Str) -> List<Text> {
-  item = @desk.item(id)
-  List.filled_by(item.int_at("guarded_by.size"), i => {
-    source = @desk.item(item.text_at("guarded_by.{i}.item"))
-    "{source.text_at("delivered.reference")} {item.text_at("guarded_by.{i}.restriction")}"
-  })
-}
-
 // Delivers a doubtful entry, and answers that it continues this item wholly.
 fn Library.redeliver(self, entry: Entry, earlier: Text) -> Text {
   id = @desk.deliver("doubtful", [entry])[0]

@@ -256,6 +256,15 @@ fn Library.shows(self, id: Str, status: Int) -> Bool {
 pub fn Library.is_open(self, id: Str) -> Bool { @shows(id, 200) }
 pub fn Library.is_closed(self, id: Str) -> Bool { @shows(id, 404) }
 
+// Returns each of an item's guards, as the reference of the item that it's from and a restriction.
+pub fn Library.guards(self, id: Str) -> List<Text> {
+  item = @desk.item(id)
+  List.filled_by(item.int_at("guarded_by.size"), i => {
+    source = @desk.item(item.text_at("guarded_by.{i}.item"))
+    "{source.text_at("delivered.reference")} {item.text_at("guarded_by.{i}.restriction")}"
+  })
+}
+
 // Returns a client who works at the office's archive.
 pub fn Office.add_archivist(self, name: Str) -> TestClient {
   _ = created(add_account(@staff, name, "archive", @archive))

@@ -1,15 +1,17 @@
 // Finds the restricted items that may show some of the same pages as an item.
 //
-// Page numbers lead to the items beside it in its volume, and along each link that keeps them. Any
-// other link is a jump: the later item may have any page of the earlier one. The search jumps back
-// and then forward, but never forward and then back, since two items have nothing in common just
-// because a third combines them.
+// Page numbers lead to the items beside it in its volume, along each link that keeps them, and
+// along runs. Any other link is a jump: the later item may have any page of the earlier one. So may
+// an item's gaps, which are its pages outside all of its runs. The search jumps back and then
+// forward, but never forward and then back, since two items have nothing in common just because a
+// third combines them.
 import sorted { SortedMap }
 import ./candidates
 import ./lineage
 import ./pages { Pages }
 import ./renamings
-import ./spans { Seen, Span }
+import ./runs { Run }
+import ./spans { Seen, Span, meeting }
 import ./state { Link, State }
 import ./words
 
@@ -59,12 +61,16 @@ fn replaced_in(state: State, id: Str) -> Text? {
 // When and how an item was matched to an earlier one. It's the same for each part of one split.
 data Manner { delivery: Text, replaces: Bool, wholly: Bool, same_bytes: Bool }
 
+// All of an item's pages, or just its gaps.
+data Extent { item: Text, is_gaps: Bool = false }
+
 // `numbering` is there if the later item's page numbers may say which part of the earlier it is.
-data Jump { later: Text, numbering: Numbering?, manner: Manner, is_only_link: Bool }
+data Jump { later: Extent, numbering: Numbering?, manner: Manner, is_only_link: Bool }
 
 // Whether two jumps from one item lead to parts that are compared by their own page numbers, or to
 // parts of one split. These are the parts that don't inherit from each other in guarding.stet.
 fn Jump.is_beside(self, other: Jump) -> Bool {
+  if @later.is_gaps or other.later.is_gaps { return false }
   (@numbering is some(own) and other.numbering is some(theirs) and own.may_be(theirs))
     or (@manner == other.manner and other.is_only_link)
 }
@@ -72,15 +78,23 @@ fn Jump.is_beside(self, other: Jump) -> Bool {
 // The pages that an item leads to, and those of them that no earlier item brought to it.
 data Reach { span: Span, gained: List<Span> }
 
-// The other end of a link that keeps page numbers.
-data Tie { item: Text, reach: Span }
+// Another item, and a run that leads to its pages.
+data Tie { item: Text, run: Run }
 
-// An item's links. `sources` are the items that it has jumped from.
-data Node { own: Span, ties: List<Tie> = [], sources: List<Text> = [], jumps: List<Jump> = [] }
+// An item's links. `sources` are the items that all of it has jumped from, and `run_sources` those
+// that its gaps have.
+data Node {
+  own: Span,
+  gaps: List<Span> = [],
+  ties: List<Tie> = [],
+  sources: List<Text> = [],
+  run_sources: List<Text> = [],
+  jumps: List<Jump> = [],
+}
 
 // What page numbers lead to from an item: the items that are restricted and not replaced, those
 // that have jumped from others, and those that others have jumped from.
-data Region { restricted: List<Text> = [], heirs: List<Text> = [], sources: List<Text> = [] }
+data Region { restricted: List<Text> = [], heirs: List<Extent> = [], sources: List<Text> = [] }
 
 // Remembers what it has worked out, since a thousand items may be parts of one volume. So don't use
 // one after changing any item, link or restriction.
@@ -89,7 +103,7 @@ pub type Overlaps {
   numberings: Map<Text, Numbering?> = Map(),
   size_classes: Map<(Text, Text), List<Int>> = Map(),
   nodes: Map<Text, Frozen<Node>> = Map(),
-  regions: Map<Text, Frozen<Region>> = Map(),
+  regions: Map<Extent, Frozen<Region>> = Map(),
 }
 
 pub fn Overlaps.new() -> Overlaps { Overlaps {} }
@@ -118,9 +132,15 @@ fn Overlaps.grown(self, state: State, id: Str) -> Reach {
 
   for ((earlier, _), link) in state.links.all_with_key(it => it.later, id).to_list() {
     if keeps_numbers(state, earlier, id, link) { brought.push(Span(state.item_pages(earlier))) }
+    brought.extend(link.runs.map(run => run.new_pages()))
   }
 
   Reach { span, gained: span.without(brought) }
+}
+
+// The item has to have runs. Pages that a later version has gained are outside them too.
+fn Overlaps.gaps(edit self, state: State, id: Str) -> List<Span> {
+  @reach(state, id).without(runs.pages_given(state, id))
 }
 
 fn Overlaps.numbering(edit self, state: State, id: Str) -> Numbering? {
@@ -137,17 +157,18 @@ fn Overlaps.numbering(edit self, state: State, id: Str) -> Numbering? {
 // have to be known already.
 fn Overlaps.inherited_numbering(self, state: State, id: Str) -> Numbering? {
   item = shelving(state, id)
-  range = try item.pages
+  volume = words.reference_key((try item.pages).volume)
   var starts = List<Text>(), was_moved = false
   for ((earlier, _), link) in state.links.all_with_key(it => it.later, id).to_list() {
     was = @numberings[earlier] else continue
     if was.archive != item.archive { continue }
-    if link.pages is none { was_moved = true } else { starts.push(was.since) }
+    lines_up = link.pages is not none or (link.has_unmoved_runs() and was.volume == volume)
+    if lines_up { starts.push(was.since) } else { was_moved = true }
   }
 
   Numbering {
     archive: item.archive,
-    volume: words.reference_key(range.volume),
+    volume,
     since: starts.min() else (if was_moved { item.delivery } else { "" }),
     until: replaced_in(state, id),
   }
@@ -159,7 +180,7 @@ fn Overlaps.jump(edit self, state: State, earlier: Str, later: Str, link: Link) 
     or renamings.is_renaming(link, was.pages, now.entry.pages)
     or (link.pages is none and pages.in_one_volume(was.pages, now.entry.pages))
   Jump {
-    later,
+    later: Extent { item: later, is_gaps: not link.runs.is_empty() },
     numbering: if is_renumbered { none } else { @numbering(state, later) },
     manner: Manner {
       delivery: now.delivery,
@@ -176,16 +197,25 @@ fn Overlaps.node(edit self, state: State, id: Str) -> Frozen<Node> {
   var node = Node { own: Span(state.item_pages(id)) }
   for ((earlier, _), link) in state.links.all_with_key(it => it.later, id).to_list() {
     if keeps_numbers(state, earlier, id, link) {
-      node.ties.push(Tie { item: earlier, reach: @reach(state, earlier) })
-    } else {
+      node.ties.push(Tie { item: earlier, run: runs.unmoved(@reach(state, earlier)) })
+    } else if link.runs.is_empty() {
       node.sources.push(earlier)
+    } else {
+      node.ties.extend(link.runs.map(run => Tie { item: earlier, run: run.reversed() }))
+      node.run_sources.push(earlier)
     }
   }
 
+  if not node.run_sources.is_empty() { node.gaps = @gaps(state, id) }
+
   for ((_, later), link) in state.links.all().under(id).to_list() {
     if keeps_numbers(state, id, later, link) {
-      node.ties.push(Tie { item: later, reach: @reach(state, later) })
-    } else {
+      node.ties.push(Tie { item: later, run: runs.unmoved(@reach(state, later)) })
+      continue
+    }
+
+    node.ties.extend(link.runs.map(run => Tie { item: later, run }))
+    if link.runs.is_empty() or not @gaps(state, later).is_empty() {
       node.jumps.push(@jump(state, id, later, link))
     }
   }
@@ -218,28 +248,27 @@ fn Overlaps.neighbours(edit self, state: State, numbering: Numbering, span: Span
     own = Span(state.item_pages(id))
     is_beside =
       own.meets(span) and @numbering(state, id) is some(theirs) and numbering.may_be(theirs)
-    if is_beside { some(Tie { item: id, reach: own }) } else { none }
+    if is_beside { some(Tie { item: id, run: runs.unmoved(own) }) } else { none }
   })
 }
 
-// Follows each of an item's pages to every item that has that page.
-fn Overlaps.spread(edit self, state: State, start: Str) -> Region {
-  var ahead = SortedMap<Text, List<Span>>(), reached = Set<Text>()
+// Follows each of these pages of an item to every item that has that page.
+fn Overlaps.spread(edit self, state: State, start: Str, take from: List<Span>) -> Region {
+  var ahead = SortedMap<Text, List<Span>>(), reached = Set<Text>(), in_gaps = Set<Text>()
   var in_items = Map<Text, Seen>(), in_volumes = Map<Numbering, Seen>()
-  _ = ahead.put(start, [Span(state.item_pages(start))])
+  _ = ahead.put(start, from)
 
   // The newest goes first, so that the pages of a thousand parts reach their volume together.
   while ahead.pop_last() is some(next) {
     new = in_items.get_or_insert(next.key, Seen()).add(next.value)
     node = @node(state, next.key)
-    for span in new {
-      if span.meets(node.own) { reached.add(next.key) }
-      pass_on(edit ahead, span, node.ties)
-    }
+    if not meeting(new, node.own).is_empty() { reached.add(next.key) }
+    if node.gaps.any(gap => not meeting(new, gap).is_empty()) { in_gaps.add(next.key) }
+    pass_on(edit ahead, new, node.ties)
 
     numbering = @numbering(state, next.key) else continue
     for span in in_volumes.get_or_insert(numbering, Seen()).add(new) {
-      pass_on(edit ahead, span, @neighbours(state, numbering, span))
+      pass_on(edit ahead, [span], @neighbours(state, numbering, span))
     }
   }
 
@@ -249,35 +278,40 @@ fn Overlaps.spread(edit self, state: State, start: Str) -> Region {
       state.status(id) is not :replaced
         and state.locals.read(id, local => local.restrictions.is_empty()) == false
     }),
-    heirs: ids.filter(id => not @nodes[id].sources.is_empty()),
+    heirs: ids.filter(id => not @nodes[id].sources.is_empty()).map(item => Extent { item })
+      + in_gaps.map(item => Extent { item, is_gaps: true }),
     sources: ids.filter(id => not @nodes[id].jumps.is_empty()),
   }
 }
 
-fn pass_on(edit ahead: SortedMap<Text, List<Span>>, span: Span, ties: [Tie]) {
+// `found` has to be in order, with no page twice.
+fn pass_on(edit ahead: SortedMap<Text, List<Span>>, found: [Span], ties: [Tie]) {
   for tie in ties {
-    if span.meets(tie.reach) {
-      ahead.get_or_insert(tie.item, []).push(span.shared_with(tie.reach))
+    for span in meeting(found, tie.run.old_pages()) {
+      if tie.run.carry(span) is some(there) { ahead.get_or_insert(tie.item, []).push(there) }
     }
   }
 }
 
-fn Overlaps.region(edit self, state: State, id: Str) -> Frozen<Region> {
-  if not @regions.has(id) { @regions[id] = Frozen.of(@spread(state, id)) }
-  @regions[id]
+fn Overlaps.region(edit self, state: State, start: Extent) -> Frozen<Region> {
+  if @regions.get(start) is some(known) { return known }
+  node = @node(state, start.item)
+  from: List<Span> = if start.is_gaps { node.gaps } else { [node.own] }
+  @regions[start] = Frozen.of(@spread(state, start.item, from))
+  @regions[start]
 }
 
 // Adds the restricted items of a region, and of those that jumps lead on to. `back` is the jump
 // that the search came back along, if it did. It knows which pages matter at that end already.
 fn Overlaps.gather(edit self, state: State, start: Str, back: Jump?, edit found: Set<Text>) {
-  var ahead: List<Text> = [start], seen = Set.of(ahead)
-  while ahead.pop() is some(id) {
-    region = @region(state, id)
+  var ahead: List<Extent> = [Extent { item: start }], seen = Set.of(ahead)
+  while ahead.pop() is some(extent) {
+    region = @region(state, extent)
     found.extend(region.restricted)
     for source in region.sources {
       for jump in @node(state, source).jumps {
         is_known = back is some(own)
-          and (jump.later == own.later or (source == start and own.is_beside(jump)))
+          and (jump.later.item == own.later.item or (source == start and own.is_beside(jump)))
         if is_known or seen.has(jump.later) { continue }
         seen.add(jump.later)
         ahead.push(jump.later)
@@ -289,13 +323,16 @@ fn Overlaps.gather(edit self, state: State, start: Str, back: Jump?, edit found:
 // Returns the items that are restricted and not replaced, and may show any of this one's pages.
 // Those may include the item itself and its earlier versions.
 pub fn Overlaps.find(edit self, state: State, id: Str) -> Set<Text> {
-  var found = Set<Text>(), heirs = copy @region(state, id).heirs, seen = Set.of(heirs)
+  var found = Set<Text>()
+  var heirs = copy @region(state, Extent { item: id }).heirs
+  var seen = Set.of(heirs)
   @gather(state, id, none, edit found)
   while heirs.pop() is some(heir) {
-    for source in @node(state, heir).sources {
+    node = @node(state, heir.item)
+    for source in if heir.is_gaps { node.run_sources } else { node.sources } {
       back = @node(state, source).jumps.first_where(jump => jump.later == heir)
       @gather(state, source, back, edit found)
-      for further in @region(state, source).heirs {
+      for further in @region(state, Extent { item: source }).heirs {
         if seen.has(further) { continue }
         seen.add(further)
         heirs.push(further)

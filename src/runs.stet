@@ -11,6 +11,11 @@ pub data Run { first: Page, last: Page, at: Page } where first <= last
 pub fn Run.old_pages(self) -> Span { Span { first: @first, last: @last } }
 pub fn Run.new_pages(self) -> Span { Span { first: @at, last: @at + @last - @first } }
 
+pub fn Run.reversed(self) -> Run { Run { first: @at, last: @new_pages().last, at: @first } }
+
+// Returns a run in which each page keeps its number.
+pub fn unmoved(span: Span) -> Run { Run { first: span.first, last: span.last, at: span.first } }
+
 // Returns those of the earlier item's pages `span` that the run has, by the later item's numbers.
 pub fn Run.carry(self, span: Span) -> Span? {
   // A page is carried exactly when it's in both, and it stays on its leaf.
@@ -67,6 +72,12 @@ fn fitted(given: GivenRun, earlier: Pages?, later: Pages?) -> Run? {
 
 fn share_a_page(a: Run, b: Run) -> Bool {
   a.old_pages().meets(b.old_pages()) or a.new_pages().meets(b.new_pages())
+}
+
+// Returns the pages of an item that its runs account for.
+pub fn pages_given(state: State, id: Str) -> List<Span> {
+  links = state.links.all_with_key(it => it.later, id).values()
+  links.flat_map(link => link.runs.map(run => run.new_pages()))
 }
 
 // Returns the runs that lead to an item, in the order of its pages.

@@ -61,12 +61,18 @@ fn merged(take spans: List<Span>) -> List<Span> {
   joined
 }
 
+// Returns those of `parts` that meet a span. They have to be in order, with no page twice.
+pub fn meeting(parts: [Span], span: Span) -> [Span] {
+  rest = parts[parts.partition_point(part => part.last < span.first)..]
+  rest[..rest.partition_point(part => part.first <= span.last)]
+}
+
 // The pages that a search has been through.
 pub type Seen { spans: List<Span> = [] }
 
 pub fn Seen.new() -> Seen { Seen {} }
 
-// Adds these pages, and returns those that are new.
+// Adds these pages, and returns those that are new, in order.
 pub fn Seen.add(edit self, take spans: List<Span>) -> List<Span> {
   new = merged(spans).flat_map(span => span.without(@spans))
   if not new.is_empty() { @spans = merged(@spans + new) }
