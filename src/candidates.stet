@@ -17,7 +17,7 @@ pub fn near_pages_in(state: State, archive: Str, range: Pages, class: Int) -> Li
     .keys()
 }
 
-fn near_pages(state: State, archive: Str, range: Pages) -> List<Text> {
+pub fn near_pages(state: State, archive: Str, range: Pages) -> List<Text> {
   var ids = List<Text>()
   for class in 0..=pages.max_size_class { ids.append(near_pages_in(state, archive, range, class)) }
   ids

@@ -5,8 +5,12 @@
 // an item's gaps, which are its pages outside all of its runs. The search jumps back and then
 // forward, but never forward and then back, since two items have nothing in common just because a
 // third combines them.
+//
+// Runs may contradict a volume's page numbers (editions.stet). Both still guard, but a search that
+// believed both would go round and round the volume, so there's one search for each.
 import sorted { SortedMap }
 import ./candidates
+import ./editions { Edition, Editions }
 import ./lineage
 import ./pages { Pages }
 import ./renamings
@@ -78,13 +82,20 @@ fn Jump.is_beside(self, other: Jump) -> Bool {
 // The pages that an item leads to, and those of them that no earlier item brought to it.
 data Reach { span: Span, gained: List<Span> }
 
+// Which a search believes, where runs contradict page numbers.
+type Trust = numbers | runs
+
+// How a tie leads on: within a volume, by runs that begin an edition, or in any other way.
+type Way = in_volume | renumbering | elsewhere
+
 // Another item, and a run that leads to its pages.
-data Tie { item: Text, run: Run }
+data Tie { item: Text, run: Run, way: Way }
 
 // An item's links. `sources` are the items that all of it has jumped from, and `run_sources` those
-// that its gaps have.
+// that its gaps have. It `is_renumbered` if its runs begin an edition.
 data Node {
   own: Span,
+  is_renumbered: Bool = false,
   gaps: List<Span> = [],
   ties: List<Tie> = [],
   sources: List<Text> = [],
@@ -93,14 +104,16 @@ data Node {
 }
 
 // What page numbers lead to from an item: the items that are restricted and not replaced, those
-// that have jumped from others, and those that others have jumped from.
-data Region { restricted: List<Text> = [], heirs: List<Extent> = [], sources: List<Text> = [] }
+// that have jumped from others, and those that others have jumped from. It `is_contested` if
+// the search came to runs that contradict page numbers.
+data Region { restricted: List<Text>, heirs: List<Extent>, sources: List<Text>, is_contested: Bool }
 
 // Remembers what it has worked out, since a thousand items may be parts of one volume. So don't use
 // one after changing any item, link or restriction.
 pub type Overlaps {
   reaches: Map<Text, Reach> = Map(),
   numberings: Map<Text, Numbering?> = Map(),
+  editions: Editions = Editions(),
   size_classes: Map<(Text, Text), List<Int>> = Map(),
   nodes: Map<Text, Frozen<Node>> = Map(),
   regions: Map<Extent, Frozen<Region>> = Map(),
@@ -157,18 +170,18 @@ fn Overlaps.numbering(edit self, state: State, id: Str) -> Numbering? {
 // have to be known already.
 fn Overlaps.inherited_numbering(self, state: State, id: Str) -> Numbering? {
   item = shelving(state, id)
-  volume = words.reference_key((try item.pages).volume)
+  range = try item.pages
   var starts = List<Text>(), was_moved = false
   for ((earlier, _), link) in state.links.all_with_key(it => it.later, id).to_list() {
     was = @numberings[earlier] else continue
     if was.archive != item.archive { continue }
-    lines_up = link.pages is not none or (link.has_unmoved_runs() and was.volume == volume)
+    lines_up = link.pages is not none or editions.lines_up(state, earlier, id, link)
     if lines_up { starts.push(was.since) } else { was_moved = true }
   }
 
   Numbering {
     archive: item.archive,
-    volume,
+    volume: words.reference_key(range.volume),
     since: starts.min() else (if was_moved { item.delivery } else { "" }),
     until: replaced_in(state, id),
   }
@@ -192,29 +205,38 @@ fn Overlaps.jump(edit self, state: State, earlier: Str, later: Str, link: Link) 
   }
 }
 
+// Returns how a link leads on, if it keeps page numbers or has runs.
+fn Overlaps.way(edit self, state: State, later: Str, link: Link) -> Way {
+  if link.pages is not none { return :in_volume }
+  if link.runs.is_empty() or not @editions.is_renumbered(state, later) { return :elsewhere }
+  :renumbering
+}
+
 fn Overlaps.node(edit self, state: State, id: Str) -> Frozen<Node> {
   if @nodes.get(id) is some(known) { return known }
   var node = Node { own: Span(state.item_pages(id)) }
   for ((earlier, _), link) in state.links.all_with_key(it => it.later, id).to_list() {
+    way = @way(state, id, link)
     if keeps_numbers(state, earlier, id, link) {
-      node.ties.push(Tie { item: earlier, run: runs.unmoved(@reach(state, earlier)) })
+      node.ties.push(Tie { item: earlier, run: runs.unmoved(@reach(state, earlier)), way })
     } else if link.runs.is_empty() {
       node.sources.push(earlier)
     } else {
-      node.ties.extend(link.runs.map(run => Tie { item: earlier, run: run.reversed() }))
+      node.ties.extend(link.runs.map(run => Tie { item: earlier, run: run.reversed(), way }))
       node.run_sources.push(earlier)
+      node.is_renumbered = way is :renumbering
     }
   }
 
   if not node.run_sources.is_empty() { node.gaps = @gaps(state, id) }
-
   for ((_, later), link) in state.links.all().under(id).to_list() {
+    way = @way(state, later, link)
     if keeps_numbers(state, id, later, link) {
-      node.ties.push(Tie { item: later, run: runs.unmoved(@reach(state, later)) })
+      node.ties.push(Tie { item: later, run: runs.unmoved(@reach(state, later)), way })
       continue
     }
 
-    node.ties.extend(link.runs.map(run => Tie { item: later, run }))
+    node.ties.extend(link.runs.map(run => Tie { item: later, run, way }))
     if link.runs.is_empty() or not @gaps(state, later).is_empty() {
       node.jumps.push(@jump(state, id, later, link))
     }
@@ -236,8 +258,15 @@ fn size_classes(state: State, numbering: Numbering) -> List<Int> {
   })
 }
 
-// Returns the items that may have this numbering, and have any of these pages in it.
-fn Overlaps.neighbours(edit self, state: State, numbering: Numbering, span: Span) -> List<Tie> {
+// Returns the items that may have this numbering, and have any of these pages in it. If an edition
+// is given, it leaves out those that are known to be of another.
+fn Overlaps.neighbours(
+  edit self,
+  state: State,
+  numbering: Numbering,
+  edition: Edition?,
+  span: Span,
+) -> List<Tie> {
   range = Pages { volume: numbering.volume, first: span.first, last: span.last }
   classes = @size_classes.get_or_insert_by(
     (numbering.archive, numbering.volume),
@@ -248,27 +277,45 @@ fn Overlaps.neighbours(edit self, state: State, numbering: Numbering, span: Span
     own = Span(state.item_pages(id))
     is_beside =
       own.meets(span) and @numbering(state, id) is some(theirs) and numbering.may_be(theirs)
-    if is_beside { some(Tie { item: id, run: runs.unmoved(own) }) } else { none }
+    if not is_beside { return none }
+    if edition is some(wanted) and not wanted.may_be(@editions.of(state, id)) { return none }
+    Tie { item: id, run: runs.unmoved(own), way: :in_volume }
   })
 }
 
+// The pages that a search has yet to follow, by item and by whether their volume has been searched.
+// An item that may be of either edition would otherwise lead from one to the other.
+type Ahead = SortedMap<(Text, Bool), List<Span>>
+
 // Follows each of these pages of an item to every item that has that page.
-fn Overlaps.spread(edit self, state: State, start: Str, take from: List<Span>) -> Region {
-  var ahead = SortedMap<Text, List<Span>>(), reached = Set<Text>(), in_gaps = Set<Text>()
-  var in_items = Map<Text, Seen>(), in_volumes = Map<Numbering, Seen>()
-  _ = ahead.put(start, from)
+fn Overlaps.spread(edit self, state: State, start: Str, from: [Span], trust: Trust) -> Region {
+  var ahead = Ahead(), reached = Set<Text>(), in_gaps = Set<Text>(), is_contested = false
+  var in_items = Map<(Text, Bool), Seen>(), in_volumes = Map<(Numbering, Edition?), Seen>()
+  _ = ahead.put((start, false), copy from)
 
   // The newest goes first, so that the pages of a thousand parts reach their volume together.
   while ahead.pop_last() is some(next) {
+    (id, is_searched) = next.key
     new = in_items.get_or_insert(next.key, Seen()).add(next.value)
-    node = @node(state, next.key)
-    if not meeting(new, node.own).is_empty() { reached.add(next.key) }
-    if node.gaps.any(gap => not meeting(new, gap).is_empty()) { in_gaps.add(next.key) }
-    pass_on(edit ahead, new, node.ties)
+    node = @node(state, id)
+    if not meeting(new, node.own).is_empty() { reached.add(id) }
+    if trust is :runs or not node.is_renumbered {
+      if node.gaps.any(gap => not meeting(new, gap).is_empty()) { in_gaps.add(id) }
+    }
 
-    numbering = @numbering(state, next.key) else continue
-    for span in in_volumes.get_or_insert(numbering, Seen()).add(new) {
-      pass_on(edit ahead, [span], @neighbours(state, numbering, span))
+    for tie in node.ties {
+      if tie.way is :renumbering { is_contested = true }
+      if tie.way is :renumbering and trust is :numbers { continue }
+      pass_on(edit ahead, new, tie, is_searched and tie.way is :in_volume)
+    }
+
+    if is_searched { continue }
+    numbering = @numbering(state, id) else continue
+    edition = if trust is :runs { some(@editions.of(state, id)) } else { none }
+    for span in in_volumes.get_or_insert((numbering, edition), Seen()).add(new) {
+      for tie in @neighbours(state, numbering, edition, span) {
+        pass_on(edit ahead, [span], tie, trust is :runs)
+      }
     }
   }
 
@@ -281,24 +328,38 @@ fn Overlaps.spread(edit self, state: State, start: Str, take from: List<Span>) -
     heirs: ids.filter(id => not @nodes[id].sources.is_empty()).map(item => Extent { item })
       + in_gaps.map(item => Extent { item, is_gaps: true }),
     sources: ids.filter(id => not @nodes[id].jumps.is_empty()),
+    is_contested,
   }
 }
 
 // `found` has to be in order, with no page twice.
-fn pass_on(edit ahead: SortedMap<Text, List<Span>>, found: [Span], ties: [Tie]) {
-  for tie in ties {
-    for span in meeting(found, tie.run.old_pages()) {
-      if tie.run.carry(span) is some(there) { ahead.get_or_insert(tie.item, []).push(there) }
-    }
+fn pass_on(edit ahead: Ahead, found: [Span], tie: Tie, is_searched: Bool) {
+  for span in meeting(found, tie.run.old_pages()) {
+    there = tie.run.carry(span) else panic("they meet")
+    ahead.get_or_insert((tie.item, is_searched), []).push(there)
   }
 }
 
 fn Overlaps.region(edit self, state: State, start: Extent) -> Frozen<Region> {
-  if @regions.get(start) is some(known) { return known }
+  if not @regions.has(start) { @regions[start] = Frozen.of(@searched(state, start)) }
+  @regions[start]
+}
+
+fn Overlaps.searched(edit self, state: State, start: Extent) -> Region {
   node = @node(state, start.item)
   from: List<Span> = if start.is_gaps { node.gaps } else { [node.own] }
-  @regions[start] = Frozen.of(@spread(state, start.item, from))
-  @regions[start]
+
+  // It's the runs that say where the gaps are.
+  if start.is_gaps and node.is_renumbered { return @spread(state, start.item, from, :runs) }
+  var region = @spread(state, start.item, from, :numbers)
+  if region.is_contested {
+    more = @spread(state, start.item, from, :runs)
+    region.restricted.extend(more.restricted)
+    region.heirs.extend(more.heirs)
+    region.sources = Set.of(region.sources + more.sources).keys()
+  }
+
+  region
 }
 
 // Adds the restricted items of a region, and of those that jumps lead on to. `back` is the jump

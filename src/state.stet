@@ -87,11 +87,6 @@ pub data Link {
 
 pub fn Link.is_about_all(self) -> Bool { @pages is none and @runs.is_empty() }
 
-// Whether it has runs, and each gives its pages the numbers that they had.
-pub fn Link.has_unmoved_runs(self) -> Bool {
-  not @runs.is_empty() and @runs.all(run => run.at == run.first)
-}
-
 pub data LinkIndexes { later: store.Index<Text> }
 
 pub LinkIndexes is store.Indexes<(Text, Text), Link> {
