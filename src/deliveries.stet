@@ -4,7 +4,7 @@ import json { Json }
 import server/http { Created, Reply, Request, Response, Staff }
 import server/saved_state { Tx }
 import server/verbs { Verbs }
-import ./guarding { Guardian }
+import ./guarding { Guardians }
 import ./guards { Guards }
 import ./lineage { Replacing }
 import ./local { Local }
@@ -63,12 +63,11 @@ spec fn has_archives_restrictions(item: Item, local: Local) -> Bool {
 }
 
 // Gives a new item the archive's restrictions, and all that the earlier items pass on. Those in
-// `kept` have been delivered again too, so it doesn't replace them. `guardians` has those that have
-// been found so far, by earlier item, since a thousand entries may continue one.
+// `kept` have been delivered again too, so it doesn't replace them.
 fn prepare(
   state: State,
   edit names: Renamings,
-  edit guardians: Map<Text, List<Guardian>>,
+  edit guardians: Guardians,
   edit guards: Guards,
   id: Str,
   take item: Item,
@@ -88,8 +87,8 @@ fn prepare(
     for earlier in earlier_ids {
       replacing: Replacing = if kept.has(earlier) { :nothing } else { :by_pages }
       link = lineage.new_link(state.item(earlier).entry.pages, item.entry.pages, replacing, stamp)
-      found = guardians.get_or_insert_by(earlier, () => guarding.guardians(state, earlier, id))
-      arrival.local.inherit(lineage.bequest(state, edit names, earlier, found, link, item), order)
+      extracts = guardians.passed_on(state, earlier, link, id, item)
+      arrival.local.inherit(lineage.bequest(state, edit names, earlier, link, extracts), order)
       arrival.links.push((earlier, link))
     }
 
@@ -169,7 +168,7 @@ pub fn receive(
 
   delivery = tx.new_id()
   var receipts = List<Receipt>(), arrivals = List<Arrival>(), names = Renamings()
-  var guardians = Map<Text, List<Guardian>>(), guards = Guards()
+  var guardians = Guardians(), guards = Guards()
   for index, entry in manifest.entries {
     verdict = matching.allowing_for_places(state, entry, verdicts[index])
     id: Text = if verdict is :unchanged(existing) { existing } else { tx.new_id() }

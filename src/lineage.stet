@@ -6,14 +6,13 @@ part versions
 
 import sorted { SortedMap }
 import server/store
-import ./guarding { Guardian }
 import ./local { Local }
 import ./losses { Wordings }
 import ./pages { Pages }
 import ./renamings { Renamings }
 import ./runs { Run }
 import ./spans { Span }
-import ./state { Item, Link, LinkIndexes, Stamp, State }
+import ./state { Link, LinkIndexes, Stamp, State }
 import ./words { Name }
 
 pub fn continued_by(state: State, id: Str) -> List<Text> {
@@ -233,22 +232,21 @@ pub fn update_status(edit state: State, id: Str) {
   state.items.put(id, item)
 }
 
-// Returns what the item `earlier` passes to `heir` along a link. That includes the restrictions of
-// those of its `guardians` that may hold the same pages.
+// Returns what the item `earlier` passes on along a link. That includes `extracts`, which are the
+// restrictions of its other versions that may hold the same pages.
 pub fn bequest(
   state: State,
   edit names: Renamings,
   earlier: Str,
-  guardians: [Guardian],
   link: Link,
-  heir: Item,
+  extracts: [Name],
 ) -> Local {
   claim state.locals.row(earlier) is some(source)
     and every label in source.restrictions { result.restrictions.has(label) }
 
   var local = state.local(earlier)
   local.descriptions = carried(state, edit names, earlier, link, local.descriptions)
-  local.restrict(guarding.passed_on(state, guardians, earlier, link, heir))
+  local.restrict(extracts)
   local
 }
 

@@ -5,7 +5,7 @@ import server/http { Request, Response, Staff }
 import server/saved_state { Tx }
 import server/verbs { Verbs }
 import ./candidates
-import ./guarding
+import ./guarding { Guardians }
 import ./guards { Guards }
 import ./items
 import ./lineage { Replacing }
@@ -13,7 +13,8 @@ import ./local { Local }
 import ./pages { Pages }
 import ./renamings { Renamings }
 import ./runs { GivenRun, Run }
-import ./state { Item, Stamp, State, database }
+import ./spans { Span }
+import ./state { Item, Link, Stamp, State, database }
 
 pub fn add_routes(edit router: http.Router<Text>) {
   // A late match reaches each of the item's later versions, so it may do as much as a delivery.
@@ -79,6 +80,7 @@ fn link(
   id: Str,
   replacing: Replacing,
   given: List<Run>,
+  has_gaps: Bool,
 ) -> List<Text> {
   claim lineage.loosens_nothing(old state, state) and keeps_items(old state, state)
   claim if succeeds { lineage.new_links_inherit(old state, state) }
@@ -99,12 +101,30 @@ fn link(
   }
 
   new = lineage.new_link(earlier_item.entry.pages, item.entry.pages, replacing, Stamp(tx), given)
-  guardians = guarding.guardians(state, earlier, id)
-  bequest = lineage.bequest(state, edit names, earlier, guardians, new, item)
+  var guardians = Guardians()
+  extracts = guardians.passed_on(state, earlier, new, id, item, has_gaps)
+  bequest = lineage.bequest(state, edit names, earlier, new, extracts)
   state.links.insert((earlier, id), new)
   lineage.hand_down(edit state, id, bequest, given)
   lineage.update_status(edit state, earlier)
   bequest.descriptions
+}
+
+// Whether an item will have a page outside all of its runs, once it has been given these.
+fn will_have_gaps(state: State, id: Str, runs_of: Map<Text, List<Run>>) -> Bool {
+  kept = links_to(state, id)
+    .filter(((earlier, _)) => not runs_of.has(earlier))
+    .flat_map(((_, each)) => each.runs)
+  given = (kept + runs_of.values().join([])).map(run => run.new_pages())
+  not Span(state.item_pages(id)).without(given).is_empty()
+}
+
+// Returns the links that lead to an item, each with the earlier item's id.
+fn links_to(state: State, id: Str) -> List<(Text, Link)> {
+  state.links
+    .all_with_key(it => it.later, id)
+    .to_list()
+    .map((((earlier, _), each)) => (earlier, each))
 }
 
 fn close_question(edit state: State, tx: Tx, id: Str) {
@@ -132,6 +152,7 @@ pub fn decide(edit state: State, tx: Tx, id: Str, decision: Match) {
   sources = lineage.continues(state, id) + decision.earlier.filter(each => state.items.has(each))
   var unguarded = Local { restrictions: guards.lost_by_combining(state, sources) }
 
+  has_gaps = will_have_gaps(state, id, runs_of)
   var names = Renamings(), inherited = Set<Text>()
   for earlier in decision.earlier {
     invariant lineage.loosens_nothing(old state, state) and keeps_items(old state, state)
@@ -140,15 +161,13 @@ pub fn decide(edit state: State, tx: Tx, id: Str, decision: Match) {
 
     spec links_so_far = state.links
     given = runs_of.get(earlier) else []
-    inherited.extend(link(edit state, tx, edit names, earlier, id, decision.replacing, given))
+    inherited.extend(
+      link(edit state, tx, edit names, earlier, id, decision.replacing, given, has_gaps)
+    )
     proof lineage.gains_no_versions(links_so_far, state.links, id)
   }
 
-  made = state.links
-    .all_with_key(it => it.later, id)
-    .to_list()
-    .map((((earlier, _), each)) => (earlier, each))
-  unguarded.restrict(guarding.on_gained_pages(state, item.entry.pages, made))
+  unguarded.restrict(guarding.on_gained_pages(state, item.entry.pages, links_to(state, id)))
   if not unguarded.restrictions.is_empty() { lineage.hand_down(edit state, id, unguarded) }
   lineage.add_descriptions(edit state, id, inherited.keys())
 }

@@ -362,12 +362,19 @@ fn Overlaps.searched(edit self, state: State, start: Extent) -> Region {
   region
 }
 
-// Adds the restricted items of a region, and of those that jumps lead on to. `back` is the jump
-// that the search came back along, if it did. It knows which pages matter at that end already.
-fn Overlaps.gather(edit self, state: State, start: Str, back: Jump?, edit found: Set<Text>) {
-  var ahead: List<Extent> = [Extent { item: start }], seen = Set.of(ahead)
-  while ahead.pop() is some(extent) {
-    region = @region(state, extent)
+// Adds the restricted items of `around`, which is a region of the item `start`, and of those that
+// jumps lead on to. `back` is the jump that the search came back along, if it did. It knows which
+// pages matter at that end already.
+fn Overlaps.gather(
+  edit self,
+  state: State,
+  start: Str,
+  around: Frozen<Region>,
+  back: Jump?,
+  edit found: Set<Text>,
+) {
+  var ahead: List<Frozen<Region>> = [around], seen = Set.of([Extent { item: start }])
+  while ahead.pop() is some(region) {
     found.extend(region.restricted)
     for source in region.sources {
       for jump in @node(state, source).jumps {
@@ -375,7 +382,7 @@ fn Overlaps.gather(edit self, state: State, start: Str, back: Jump?, edit found:
           and (jump.later.item == own.later.item or (source == start and own.is_beside(jump)))
         if is_known or seen.has(jump.later) { continue }
         seen.add(jump.later)
-        ahead.push(jump.later)
+        ahead.push(@region(state, jump.later))
       }
     }
   }
@@ -384,16 +391,16 @@ fn Overlaps.gather(edit self, state: State, start: Str, back: Jump?, edit found:
 // Returns the items that are restricted and not replaced, and may show any of this one's pages.
 // Those may include the item itself and its earlier versions.
 pub fn Overlaps.find(edit self, state: State, id: Str) -> Set<Text> {
-  var found = Set<Text>()
-  var heirs = copy @region(state, Extent { item: id }).heirs
-  var seen = Set.of(heirs)
-  @gather(state, id, none, edit found)
+  own = @region(state, Extent { item: id })
+  var found = Set<Text>(), heirs = copy own.heirs, seen = Set.of(heirs)
+  @gather(state, id, own, none, edit found)
   while heirs.pop() is some(heir) {
     node = @node(state, heir.item)
     for source in if heir.is_gaps { node.run_sources } else { node.sources } {
       back = @node(state, source).jumps.first_where(jump => jump.later == heir)
-      @gather(state, source, back, edit found)
-      for further in @region(state, Extent { item: source }).heirs {
+      theirs = @region(state, Extent { item: source })
+      @gather(state, source, theirs, back, edit found)
+      for further in theirs.heirs {
         if seen.has(further) { continue }
         seen.add(further)
         heirs.push(further)
@@ -402,4 +409,16 @@ pub fn Overlaps.find(edit self, state: State, id: Str) -> Set<Text> {
   }
 
   found
+}
+
+// Some items that are restricted and not replaced: those that are known to show certain pages, and
+// all that may.
+pub data Showing { surely: Set<Text>, maybe: Set<Text> }
+
+// Follows these pages of an item on to its later versions, where runs outrank page numbers.
+pub fn Overlaps.showing(edit self, state: State, id: Str, from: [Span]) -> Showing {
+  region = Frozen.of(@spread(state, id, from, :runs))
+  var maybe = Set<Text>()
+  @gather(state, id, region, none, edit maybe)
+  Showing { surely: Set.of(region.restricted), maybe }
 }

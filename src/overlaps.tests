@@ -94,3 +94,73 @@ test "runs that keep a volume's numbers don't end the guards on the pages that i
     expect library.guards(n) == ["T2 health"]
   })
 }
+
+test "a part inherits the restrictions of just the extracts that may have its pages"
+    with scenarios {
+  with_server(() => {
+    Volume7 { library, desk, v, .. } = open_volume7()
+    [x, y] = desk.deliver("matched", [
+      restricted(desk.scanned("X", "Vol 7", 140, 145), "health"),
+      desk.scanned("Y", "Vol 7", 40, 45),
+    ]) else panic("two were sent")
+    has_cover = each(false, true)
+    (a, b) = send_split(desk, if has_cover { 101 } else { 100 })
+    desk.answer(b, [run(v, 101, 200, 1)])
+    desk.answer(a, [run(v, 1, 100, if has_cover { 2 } else { 1 })])
+    expect desk.restrictions(b) == "health" and library.is_closed(b)
+    if has_cover {
+      expect desk.restrictions(a) == "health" and library.is_closed(a)
+      return
+    }
+
+    expect library.is_open(a) and library.is_open(y)
+    desk.restrict(a, "family")
+    expect library.is_closed(y) and library.guards(x) == ["B health"]
+  })
+}
+
+test "a later extract inherits from just the parts that have its pages" with scenarios {
+  with_server(() => {
+    Volume7 { library, desk, v, .. } = open_volume7()
+    (_, b) = answered_split(desk, v, "nothing")
+    desk.restrict(b, "health")
+    x = desk.receive("matched", "X", "Vol 7", 140, 145)
+    y = desk.receive("matched", "Y", "Vol 7", 40, 45)
+    expect desk.restrictions(x) == "health" and library.is_open(y)
+  })
+}
+
+test "a part inherits from another of its split only if they're known to share a page"
+    with scenarios {
+  with_server(() => {
+    Volume7 { library, desk, v, .. } = open_volume7()
+    (a, b) = send_split(desk)
+    desk.answer(b, [run(v, 101, 200, 1)])
+    desk.restrict(b, "health")
+    (first, last, restrictions) = each((2, 101, "health"), (1, 99, ""))
+    desk.answer(a, [run(v, first, last, 1)])
+    expect desk.restrictions(a) == restrictions and library.guards(a) == ["B health"]
+  })
+}
+
+test "a part that staff opened is closed again if it grows, whichever step had runs"
+    with scenarios {
+  with_server(() => {
+    Volume7 { library, desk, v, .. } = open_volume7()
+    desk.restrict(v, "family")
+    if each(true, false) {
+      p = desk.receive("matched", "P", "Vol 7", 151, 200)
+      expect desk.lift(p, "family").status() == 200
+      (first, is_open) = each((141, false), (151, true))
+      grown = desk.receive("doubtful", "G", "Vol 7", first, if is_open { 210 } else { 200 })
+      desk.answer(grown, [run(p, 151, 200, 151)])
+      expect library.is_open(grown) == is_open
+    } else {
+      p = desk.receive("new", "P", "Box 1", 301, 350)
+      desk.answer(p, [run(v, 1, 50, 301)])
+      expect desk.lift(p, "family").status() == 200 and library.is_open(p)
+      grown = desk.receive("doubtful", "G", "Box 1", 301, 360)
+      expect desk.link(grown, [p]).status() == 200 and library.is_closed(grown)
+    }
+  })
+}

@@ -74,6 +74,13 @@ fn share_a_page(a: Run, b: Run) -> Bool {
   a.old_pages().meets(b.old_pages()) or a.new_pages().meets(b.new_pages())
 }
 
+// Returns the earlier items that an item has runs from.
+pub fn sources_of(state: State, id: Str) -> List<Text> {
+  state.links
+    .all_with_key(it => it.later, id)
+    .filter_map(row => if row.value().runs.is_empty() { none } else { some(row.key().0) })
+}
+
 // Returns the pages of an item that its runs account for.
 pub fn pages_given(state: State, id: Str) -> List<Span> {
   links = state.links.all_with_key(it => it.later, id).values()
