@@ -33,6 +33,14 @@ pub fn continues(state: State, id: Str) -> List<Text> {
   state.links.all_with_key(it => it.later, id).keys().map(((earlier, _)) => earlier)
 }
 
+// Returns the links that lead to an item, each with the earlier item's id.
+pub fn links_to(state: State, id: Str) -> List<(Text, Link)> {
+  state.links
+    .all_with_key(it => it.later, id)
+    .to_list()
+    .map((((earlier, _), each)) => (earlier, each))
+}
+
 // Returns `start`, and then everything that can be reached from it.
 pub fn reachable(start: Str, next: fn(Str) -> List<Text>) -> List<Text> {
   claim result.size >= 1 and result[0] == start
@@ -139,7 +147,7 @@ fn carries(link: Link, earlier: Pages?, about: Pages?) -> Bool {
 }
 
 // Returns those of an item's descriptions that pass along a link from it.
-fn carried(
+pub fn carried(
   state: State,
   edit names: Renamings,
   id: Str,

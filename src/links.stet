@@ -11,10 +11,11 @@ import ./items
 import ./lineage { Replacing }
 import ./local { Local }
 import ./pages { Pages }
+import ./rematching
 import ./renamings { Renamings }
 import ./runs { GivenRun, Run }
 import ./spans { Span }
-import ./state { Item, Link, Stamp, State, database }
+import ./state { Item, Stamp, State, database }
 
 pub fn add_routes(edit router: http.Router<Text>) {
   // A late match reaches each of the item's later versions, so it may do as much as a delivery.
@@ -71,16 +72,18 @@ spec fn keeps_items(before: State, after: State) -> Bool {
   }
 }
 
-// Returns the descriptions that the earlier item passes on, for the caller to add.
+// How staff have matched one earlier item. The later one `has_gaps` if it has a page outside all of
+// its runs. A correction takes the place of the match that's there.
+data Terms { replacing: Replacing, runs: List<Run>, has_gaps: Bool, is_correction: Bool }
+
+// Returns the descriptions that a new match passes on, for the caller to add.
 fn link(
   edit state: State,
   tx: Tx,
   edit names: Renamings,
   earlier: Str,
   id: Str,
-  replacing: Replacing,
-  given: List<Run>,
-  has_gaps: Bool,
+  terms: Terms,
 ) -> List<Text> {
   claim lineage.loosens_nothing(old state, state) and keeps_items(old state, state)
   claim if succeeds { lineage.new_links_inherit(old state, state) }
@@ -96,35 +99,30 @@ fn link(
   )
 
   require_settled(state, earlier)
+  if terms.is_correction { state.links.remove((earlier, id)) }
   if state.links.has((earlier, id)) {
     fail error.conflict("It continues that item already.", code: "already_linked")
   }
 
-  new = lineage.new_link(earlier_item.entry.pages, item.entry.pages, replacing, Stamp(tx), given)
+  (was, now) = (earlier_item.entry.pages, item.entry.pages)
+  new = lineage.new_link(was, now, terms.replacing, Stamp(tx), terms.runs)
   var guardians = Guardians()
-  extracts = guardians.passed_on(state, earlier, new, id, item, has_gaps)
-  bequest = lineage.bequest(state, edit names, earlier, new, extracts)
+  extracts = guardians.passed_on(state, earlier, new, id, item, terms.has_gaps)
+  var bequest = lineage.bequest(state, edit names, earlier, new, extracts)
+  if terms.is_correction { bequest = Local { restrictions: bequest.restrictions } }
   state.links.insert((earlier, id), new)
-  lineage.hand_down(edit state, id, bequest, given)
+  lineage.hand_down(edit state, id, bequest, terms.runs)
   lineage.update_status(edit state, earlier)
   bequest.descriptions
 }
 
 // Whether an item will have a page outside all of its runs, once it has been given these.
 fn will_have_gaps(state: State, id: Str, runs_of: Map<Text, List<Run>>) -> Bool {
-  kept = links_to(state, id)
+  kept = lineage.links_to(state, id)
     .filter(((earlier, _)) => not runs_of.has(earlier))
     .flat_map(((_, each)) => each.runs)
   given = (kept + runs_of.values().join([])).map(run => run.new_pages())
   not Span(state.item_pages(id)).without(given).is_empty()
-}
-
-// Returns the links that lead to an item, each with the earlier item's id.
-fn links_to(state: State, id: Str) -> List<(Text, Link)> {
-  state.links
-    .all_with_key(it => it.later, id)
-    .to_list()
-    .map((((earlier, _), each)) => (earlier, each))
 }
 
 fn close_question(edit state: State, tx: Tx, id: Str) {
@@ -133,7 +131,8 @@ fn close_question(edit state: State, tx: Tx, id: Str) {
   state.items.put(id, Item { ..item, status: :current, answered: Stamp(tx) })
 }
 
-// An empty list says that a waiting item is new.
+// An empty list says that a waiting item is new. Runs for an item that's matched already correct
+// that match.
 pub fn decide(edit state: State, tx: Tx, id: Str, decision: Match) {
   claim lineage.loosens_nothing(old state, state) and keeps_items(old state, state)
   claim if succeeds { lineage.new_links_inherit(old state, state) }
@@ -152,6 +151,10 @@ pub fn decide(edit state: State, tx: Tx, id: Str, decision: Match) {
   sources = lineage.continues(state, id) + decision.earlier.filter(each => state.items.has(each))
   var unguarded = Local { restrictions: guards.lost_by_combining(state, sources) }
 
+  var to_correct = Set.of(runs_of.keys().filter(earlier => state.links.has((earlier, id))))
+  in_question = rematching.wordings_from(state, to_correct.keys())
+  rematching.record_old_losses(edit state, id, in_question)
+
   has_gaps = will_have_gaps(state, id, runs_of)
   var names = Renamings(), inherited = Set<Text>()
   for earlier in decision.earlier {
@@ -160,15 +163,20 @@ pub fn decide(edit state: State, tx: Tx, id: Str, decision: Match) {
     invariant lineage.new_links_hand_down(old state, state, id)
 
     spec links_so_far = state.links
-    given = runs_of.get(earlier) else []
-    inherited.extend(
-      link(edit state, tx, edit names, earlier, id, decision.replacing, given, has_gaps)
-    )
+    terms = Terms {
+      replacing: decision.replacing,
+      runs: runs_of.get(earlier) else [],
+      has_gaps,
+      is_correction: to_correct.swap_remove(earlier),
+    }
+
+    inherited.extend(link(edit state, tx, edit names, earlier, id, terms))
     proof lineage.gains_no_versions(links_so_far, state.links, id)
   }
 
-  unguarded.restrict(guarding.on_gained_pages(state, item.entry.pages, links_to(state, id)))
+  unguarded.restrict(guarding.on_gained_pages(state, item.entry.pages, lineage.links_to(state, id)))
   if not unguarded.restrictions.is_empty() { lineage.hand_down(edit state, id, unguarded) }
+  rematching.resettle(edit state, id, in_question)
   lineage.add_descriptions(edit state, id, inherited.keys())
 }
 

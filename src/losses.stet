@@ -3,7 +3,7 @@
 import ./state { Loss, State }
 
 // One description, in the wording `id` and those that led to it. `first` is the oldest of them.
-pub type Wordings { id: Text, first: Text, all: Set<Text> }
+pub type Wordings { id: Text, first: Text, pub readonly all: Set<Text> }
 
 pub fn Wordings.new(state: State, id: Str) -> Wordings {
   var wordings = Wordings { id, first: id, all: Set() }

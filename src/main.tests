@@ -6,7 +6,7 @@ import server/request_search
 import server/scenarios { Reply, anonymous }
 import server/two_worlds
 import ./office {
-  Office, add_account, add_archive, created, entry, open_office, paged, signed_in, with_server,
+  Office, add_account, add_archive, created, entry, open_office, paged, run, signed_in, with_server,
 }
 
 // This runs many times, each with a different crash, power loss or disk fault.
@@ -83,7 +83,7 @@ fn set_up_archive(name: Str) -> Customer {
   expect desk.send_list(created(desk.choose(half, wording, ["ceremony"]))).status() == 200
   _ = created(desk.choose(half, wording, ["ceremony"]))
 
-  joined = desk.deliver("new", [entry("{name} bound", "{name} d")])[0]
+  joined = desk.deliver("new", [paged("{name} bound", "{name} d", 1, 10, "Box 1")])[0]
   series = json.object().put("title", "{name} series").put("parent", fishing).finish()
   expect staff.put("/collections/{desk.add_collection("{name} series")}", series).status() == 200
 
@@ -93,7 +93,7 @@ fn set_up_archive(name: Str) -> Customer {
   change = json.object().put("old_password", password).put("password", password).finish()
   expect desk.add_archivist(name).put("/me/password", change).status() == 200
   spare = created(add_account(staff, "{name}-spare", "archive", desk.archive))
-  expect desk.link(joined, [half, rest], "nothing").status() == 200
+  desk.answer(joined, [run(half, 1, 4, 1), run(rest, 5, 10, 5)], "nothing")
   Customer {
     people: [signed_in(name)],
     staff: [staff],

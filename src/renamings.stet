@@ -91,29 +91,21 @@ fn Renamings.work_out(edit self, state: State, id: Str) {
   })
 
   for each in versions.sorted() {
-    links = state.links.all_with_key(it => it.later, each).to_list()
+    links = lineage.links_to(state, each)
     @known[each] = @inherited_by(state, each, links)
-    if links.any((((earlier, _), link)) => not link.runs.is_empty() or @moved.has(earlier)) {
+    if links.any(((earlier, link)) => not link.runs.is_empty() or @moved.has(earlier)) {
       @moved[each] = @moved_onto(state, each, links)
     }
   }
 }
 
-type LinkRow = ((Text, Text), Link)
-
-// Returns those of an item's descriptions that are in `held`.
-fn also_on(state: State, id: Str, held: Set<Text>) -> List<Text> {
-  state.locals.read(id, local => local.descriptions.filter(each => held.has(each)))
-    else panic("each item has a Local")
-}
-
 // `links` are those that lead to the item. Its earlier versions have to be known already.
-fn Renamings.moved_onto(self, state: State, id: Str, links: [LinkRow]) -> Map<Text, Pages> {
+fn Renamings.moved_onto(self, state: State, id: Str, links: [(Text, Link)]) -> Map<Text, Pages> {
   (own, held) = (state.item_pages(id), Set.of(state.local(id).descriptions))
   var arriving = Map<Text, (Pages, List<Piece>)>()
-  for ((earlier, _), link) in links {
+  for (earlier, link) in links {
     earlier_pages = state.item_pages(earlier)
-    for description in also_on(state, earlier, held) {
+    for description in state.descriptions_among(earlier, held) {
       written = state.description(description).pages else continue
       by_runs = @moved_on(earlier, description)
       about = by_runs else under_name(written, @known[earlier].get(description))
@@ -131,18 +123,18 @@ fn Renamings.moved_onto(self, state: State, id: Str, links: [LinkRow]) -> Map<Te
 }
 
 // `links` are those that lead to the item. Its earlier versions have to be known already.
-fn Renamings.inherited_by(self, state: State, id: Str, links: [LinkRow]) -> Map<Text, Name> {
+fn Renamings.inherited_by(self, state: State, id: Str, links: [(Text, Link)]) -> Map<Text, Name> {
   own = state.item_pages(id)
-  renaming = links.filter((((earlier, _), link)) => {
+  renaming = links.filter(((earlier, link)) => {
     not @known[earlier].is_empty() or is_renaming(link, state.item_pages(earlier), own)
   })
 
   var renamed = Map<Text, Name>()
   if renaming.is_empty() { return renamed }
   held = Set.of(state.local(id).descriptions)
-  for ((earlier, _), link) in renaming {
+  for (earlier, link) in renaming {
     earlier_pages = state.item_pages(earlier)
-    for description in also_on(state, earlier, held) {
+    for description in state.descriptions_among(earlier, held) {
       written = state.description(description).pages else continue
 
       // If it came by several links, one that leads to this item's own volume settles it.

@@ -237,6 +237,12 @@ pub fn State.description(self, id: Str) -> Description {
   @descriptions.get(id) else panic("no description is ever removed")
 }
 
+// Returns those of an item's descriptions that are in `wanted`.
+pub fn State.descriptions_among(self, id: Str, wanted: Set<Text>) -> List<Text> {
+  @locals.read(id, local => local.descriptions.filter(each => wanted.has(each)))
+    else panic("each item has a Local")
+}
+
 pub fn State.edit_local(edit self, id: Str, change: fn(edit Local)) {
   if not @locals.update(id, change) { panic("each item has a Local") }
 }

@@ -1,7 +1,7 @@
 // Starts the server on data that was saved by older builds. The scripts in samples/ say what's in
 // it.
 import server/scenarios { kill, start }
-import ./office { Office, ids_in, paged, signed_in }
+import ./office { Office, ids_in, paged, run, signed_in }
 import ./main
 import ./pages { Page }
 
@@ -128,5 +128,34 @@ test "an extract that an older build held closes its volume" with scenarios {
     expect desk.item(volume).json_at("guarded_by")
       == "[\{\"item\":\"{extract}\",\"restriction\":\"health\"}]"
     expect desk.item(extract).text_at("lifts.0.restriction") == "family"
+  })
+}
+
+test "an old match can be corrected with runs, and its strays go" with scenarios {
+  with_old_data(desk => {
+    (earlier, later) = (desk.find("D"), desk.find("D renamed"))
+    desk.answer(later, [run(earlier, 51, 200, 1)])
+    expect desk.names(later) == "Kwel Box D 92" and desk.status(earlier) == "current"
+
+    // Here the stray has been left in its old wording.
+    (volume, first) = (desk.find("B renamed"), desk.find("B first"))
+    if each(false, true) {
+      _ = desk.reword(volume, desk.item(volume).text_at("descriptions.1.id"), "Kw'el", 142)
+    }
+
+    desk.answer(first, [run(volume, 1, 100, 1)])
+    expect desk.names(first) == "Siyam Box B 10" and desk.restrictions(first) == "family"
+  })
+}
+
+test "a note that an older build took off a part doesn't come back by correcting the match"
+    with scenarios {
+  with_old_data(before_guards, desk => {
+    (volume, parts) = (desk.find("W"), ["P", "Q", "R"].map(name => desk.find(name)))
+    for i, id in parts {
+      desk.answer(id, [run(volume, 50 * i + 2, 50 * i + 51, 50 * i + 1)])
+    }
+
+    expect parts.map(id => desk.wording(id)) == ["", "Public", "Privte"]
   })
 }

@@ -1,0 +1,79 @@
+// Puts descriptions right when a match is corrected.
+import sorted { SortedMap }
+import ./lineage
+import ./losses { Wordings }
+import ./renamings { Renamings }
+import ./state { State }
+
+// Returns the wordings that may have come by a match from one of these items. A stray keeps its old
+// wording, so they include those that the items have had.
+pub fn wordings_from(state: State, sources: [Text]) -> Set<Text> {
+  var found = Set<Text>()
+  for id in sources {
+    for each in state.local(id).descriptions { found.add_all(Wordings(state, each).all) }
+    found.extend(state.losses.all().under(id).keys().map(((_, first)) => first))
+  }
+
+  found
+}
+
+// Returns those of these descriptions that the links to an item would bring it.
+fn due_to(state: State, edit names: Renamings, id: Str, wanted: Set<Text>) -> Set<Text> {
+  var due = Set<Text>()
+  for (earlier, link) in lineage.links_to(state, id) {
+    held = state.descriptions_among(earlier, wanted)
+    due.extend(lineage.carried(state, edit names, earlier, link, held))
+  }
+
+  due
+}
+
+// Call this before correcting a match to the item. If it or a later version lacks old wording
+// that's due to it, only staff can have taken that off, and afterwards nothing would show it.
+pub fn record_old_losses(edit state: State, id: Str, wordings: Set<Text>) {
+  claim lineage.loosens_nothing(old state, state)
+
+  unrecorded = wordings.filter(each => not state.description(each).has_losses_kept)
+  if unrecorded.is_empty() { return }
+  var names = Renamings()
+  for version in lineage.with_later_versions(state, id) {
+    for each in due_to(state, edit names, version, unrecorded) {
+      lacking = Wordings(state, each)
+      if not lacking.is_on(state, version) { lacking.record(edit state, version, :taken_off) }
+    }
+  }
+}
+
+// Leaves the item and its later versions with just those of these wordings that are due to them,
+// less any that staff have taken off.
+pub fn resettle(edit state: State, id: Str, take wordings: Set<Text>) {
+  claim lineage.loosens_nothing(old state, state)
+
+  if wordings.is_empty() { return }
+
+  // The earliest item goes first, since what's due to one depends on those before it.
+  var names = Renamings(), ahead = SortedMap<Text, Set<Text>>()
+  _ = ahead.put(id, wordings)
+  while ahead.pop_first() is some(next) {
+    due = due_to(state, edit names, next.key, next.value)
+    held = state.descriptions_among(next.key, next.value)
+    gained = newly_due(state, next.key, due)
+    state.edit_local(next.key, local => {
+      local.descriptions.retain(each => due.has(each) or not next.value.has(each))
+      local.descriptions.extend(gained)
+    })
+
+    onward = held + gained
+    if onward.is_empty() { continue }
+    for later in lineage.continued_by(state, next.key) {
+      ahead.get_or_insert(later, Set()).extend(onward)
+    }
+  }
+}
+
+// Returns those of `due` that the item neither has nor refuses.
+fn newly_due(state: State, id: Str, due: Set<Text>) -> List<Text> {
+  held = Set.of(state.descriptions_among(id, due))
+  due.keys()
+    .filter(each => not held.has(each) and not Wordings(state, each).is_refused_by(state, id))
+}

@@ -1,0 +1,131 @@
+// Scenes in which staff correct a match by giving runs for it.
+import json
+import tasks
+import server/scenarios
+import ./office { run, with_server }
+import ./volume7 { Volume7, answered_split, open_volume7, send_split }
+
+test "a corrected match gives the right descriptions, and keeps what staff did" with scenarios {
+  with_server(() => {
+    Volume7 { library, desk, v, title, .. } = open_volume7()
+    desk.restrict(v, "family")
+    (a, b) = send_split(desk)
+    for id in [b, a] {
+      expect desk.link(id, [v]).status() == 200 and desk.wording(id) == "Title,Siyam,Note,Kwel"
+    }
+
+    expect desk.lift(b, "family").status() == 200
+    desk.remove(b, title)
+    _ = desk.describe(b, "Ours", 5)
+
+    desk.answer(b, [run(v, 1, 100, 1)])
+    expect desk.restrictions(b) == "family"
+    expect desk.notes(b) == "Siyam Vol 7B:10-10, Note Vol 7B:98-100, Ours Vol 7B:5-5"
+
+    desk.answer(b, [run(v, 101, 200, 1)])
+    expect desk.notes(b) == "Note Vol 7B:1-3, Ours Vol 7B:5-5, Kwel Vol 7B:42-42"
+    expect desk.item(b).json_at("runs") == json.encode([run(v, 101, 200, 1)])
+    expect desk.status(v) == "replaced"
+
+    desk.answer(a, [run(v, 1, 50, 1)])
+    expect desk.status(v) == "current" and desk.arranged(library.collection) == [v, b, a]
+    expect desk.link(a, [v]).text_at("error") == "already_linked"
+    expect desk.link_runs(a, [run(v, 1, 100, 1)], earlier: [v, v]).status() == 409
+  })
+}
+
+test "correcting a match reaches later versions, apart from what staff took off them"
+    with scenarios {
+  with_server(() => {
+    Volume7 { desk, v, title, kwel, .. } = open_volume7()
+    (_, b) = send_split(desk)
+    expect desk.link(b, [v]).status() == 200
+    halves = [desk.scanned("B1", "Vol 7B", 1, 40), desk.scanned("B2", "Vol 7B", 41, 100)]
+    [b1, b2] = desk.deliver("matched", halves) else panic("two were sent")
+    _ = desk.reword(b1, title, "Our title")
+    is_removed = each(false, true)
+    if is_removed { desk.remove(b2, kwel) }
+
+    desk.answer(b, [run(v, 1, 100, 1)])
+    expect desk.notes(b1) == "Our title, Siyam Vol 7B:10-10"
+    expect desk.notes(b2) == "Title, Note Vol 7B:98-100"
+
+    desk.answer(b, [run(v, 101, 200, 1)])
+    expect desk.notes(b1) == "Our title, Note Vol 7B:1-3"
+    expect desk.notes(b2) == if is_removed { "Title" } else { "Title, Kwel Vol 7B:42-42" }
+  })
+}
+
+test "a delivery's match can be corrected, and what came by another match stays" with scenarios {
+  with_server(() => {
+    Volume7 { desk, v, .. } = open_volume7()
+    x = desk.receive("matched", "X", "Vol 7", 140, 145)
+    desk.answer(x, [run(v, 8, 13, 140)])
+    expect desk.notes(x) == "Title, Siyam Vol 7:142-142"
+
+    c = desk.receive("new", "C", "Box 3", 1, 26)
+    desk.answer(c, [run(v, 1, 20, 1), run(x, 140, 145, 21)])
+    desk.answer(c, [run(v, 131, 150, 1)])
+    expect desk.notes(c) == "Title, Siyam Box 3:23-23, Kwel Box 3:12-12"
+  })
+}
+
+test "correcting a match moves no place, takes no restriction away, and works guards out again"
+    with scenarios {
+  with_server(() => {
+    Volume7 { library, desk, v, .. } = open_volume7()
+    x = desk.receive("matched", "X", "Vol 7", 140, 145)
+    (a, b) = send_split(desk)
+    for id in [a, b] { expect desk.link(id, [v]).status() == 200 }
+    desk.restrict(x, "health")
+    expect desk.staff.delete("/items/{b}/places/{library.collection}").status() == 204
+    expect library.is_closed(a)
+
+    desk.answer(a, [run(v, 1, 100, 1)])
+    expect library.is_open(a)
+    desk.answer(b, [run(v, 101, 200, 1)])
+    expect desk.restrictions(b) == "health" and desk.item(b).int_at("places.size") == 0
+    desk.answer(b, [run(v, 1, 100, 1)])
+    expect desk.restrictions(b) == "health"
+  })
+}
+
+test "strays that an undone match left stay until the new match is corrected" with scenarios {
+  with_server(() => {
+    Volume7 { desk, v, .. } = open_volume7()
+    (_, b) = answered_split(desk, v)
+    desk.unlink(b, v)
+    expect desk.notes(b) == "Title, Note Vol 7:98-103, Kwel Vol 7:142-142"
+    desk.answer(b, [run(v, 101, 110, 1)])
+    expect desk.notes(b) == "Title, Note Vol 7B:1-3, Kwel Vol 7:142-142"
+    desk.answer(b, [run(v, 101, 110, 1)])
+    expect desk.notes(b) == "Title, Note Vol 7B:1-3"
+  })
+}
+
+test "whatever is done while a match is corrected ends up on the right pages" with scenarios {
+  set_time_limit(5m)
+  with_server(() => {
+    Volume7 { desk, v, .. } = open_volume7()
+    (_, b) = send_split(desk)
+    expect desk.link(b, [v]).status() == 200
+    rescan = desk.scanned("B", "Vol 7B", 1, 60)
+    replies = simulate(only: [], () => tasks.map_index(4, i => match i {
+      0 => desk.link_runs(b, [run(v, 101, 200, 1)])
+      1 => desk.link_runs(b, [run(v, 141, 200, 1)])
+      2 => desk.send([rescan])
+      else => desk.staff.post(
+        "/items/{v}/descriptions",
+        `{"kind":"name","text":"Late","pages":{"first":150,"last":150}}`,
+      )
+    }))
+
+    expect replies.map(reply => reply.status()) == [200, 200, 201, 201]
+    shift = desk.item(b).int_at("runs.0.first") - 1
+    for id in [b, replies[2].text_at("entries.0.item")] {
+      notes = desk.notes(id)
+      expect notes.contains("Late Vol 7B:{150 - shift}-") and not notes.contains("Siyam")
+      expect notes.contains("Note") == (shift == 100)
+    }
+  })
+}
