@@ -9,8 +9,9 @@ import ./descriptions { PageRange, Wording }
 import ./guards { Guards }
 import ./links { Match }
 import ./matching
-import ./office { entry, hash_of, span }
+import ./office { entry, hash_of, run, span }
 import ./restrictions
+import ./spans { Span }
 import ./state { Archive, Collection, Entry, Scan, staff_role }
 
 type Few = Int where 0 <= it <= 3
@@ -33,6 +34,7 @@ type Step =
   | answer(Replacing)
   | answer_that_it_is_new
   | add_match(u8, u8, Replacing)
+  | give_runs(u8, u8, (SmallPage, SmallPage, SmallPage), Bool)
   | undo_match(u8)
   | restrict(u8, Few)
   | lift(u8)
@@ -71,8 +73,13 @@ fn new_office() -> State {
   state
 }
 
-// What staff have taken away: restrictions, and descriptions by the item that lost each.
-data Taken { lifted: Set<Text> = Set(), removed: Set<(Text, Text)> = Set() }
+// What staff have taken away: restrictions, and descriptions by the item that lost each. If the
+// last step corrected a match, `returned` has the earlier item's descriptions.
+data Taken {
+  lifted: Set<Text> = Set(),
+  removed: Set<(Text, Text)> = Set(),
+  returned: List<Text> = [],
+}
 
 fn take_step(edit state: State, edit tx: Tx, step: Step, edit taken: Taken) {
   ids = state.items.all().keys()
@@ -111,6 +118,23 @@ fn take_step(edit state: State, edit tx: Tx, step: Step, edit taken: Taken) {
       is_same_delivery = state.item(earlier).delivery == state.item(later).delivery
       if is_same_delivery or state.links.has((earlier, later)) { return }
       links.decide(edit state, tx, later, Match { earlier: [earlier], replacing })
+    }
+    :give_runs(a, b, (first, last, at), replaces) => {
+      paged =
+        ids.filter(id => state.status(id) is not :waiting and state.item_pages(id) is not none)
+      if paged.is_empty() { return }
+      (x, y) = (a % paged.size, b % paged.size)
+      (earlier, later) = (paged[min(x, y)], paged[max(x, y)])
+      if state.item(earlier).delivery == state.item(later).delivery { return }
+      (was, now) = (Span(state.item_pages(earlier)), Span(state.item_pages(later)))
+      (from, to) = (Int(first).clamp(was.first, was.last), Int(at).clamp(now.first, now.last))
+      end = Int(last).clamp(from, min(was.last, from + now.last - to))
+      if state.links.has((earlier, later)) { taken.returned = state.local(earlier).descriptions }
+      links.decide(edit state, tx, later, Match {
+        earlier: [earlier],
+        replacing: if replaces { :by_pages } else { :nothing },
+        runs: [run(earlier, from, end, to)],
+      })
     }
     :undo_match(pick) => {
       made = state.links.all().keys()
@@ -176,6 +200,7 @@ fn expect_nothing_lost(before: State, after: State, taken: Taken) {
       versions.filter(each => after.status(each) is not :replaced).map(each => after.local(each))
     for description in was.descriptions {
       expect heirs.any(heir => heir.descriptions.has(description))
+        or taken.returned.has(description)
         or versions.any(each => taken.removed.has((each, description)))
     }
 
@@ -183,14 +208,29 @@ fn expect_nothing_lost(before: State, after: State, taken: Taken) {
   }
 }
 
+// Each of a replaced item's descriptions is on an item that has taken its place.
+fn expect_nothing_left_behind(state: State, taken: Taken) {
+  for id in state.items.all().keys() {
+    versions = versions_of(state, id)
+    for description in state.local(id).descriptions {
+      expect versions.any(each => {
+        taken.removed.has((each, description))
+          or (state.status(each) is not :replaced
+            and state.local(each).descriptions.has(description))
+      })
+    }
+  }
+}
+
 // An item is replaced just when later ones have taken the place of every page.
 fn expect_right_statuses(state: State) {
   for (id, item) in state.items.all().to_list() {
     replacing = state.links.all().under(id).values().filter(link => link.replaces)
-    var is_covered = replacing.any(link => link.pages is none)
+    var is_covered = replacing.any(link => link.pages is none and link.runs.is_empty())
     if item.entry.pages is some(own) and not is_covered {
       is_covered = every page in own.first..=own.last {
         replacing.any(link => link.pages is some(range) and range.first <= page <= range.last)
+          or replacing.any(link => link.runs.any(each => each.first <= page <= each.last))
       }
     }
 
@@ -258,14 +298,22 @@ fn expect_no_harm(history: [Step]) {
   var state = new_office(), taken = Taken {}
   var tx = saved_state.fake_tx("sam", Moment.epoch(), role: staff_role)
   for step in history {
+    taken.returned.clear()
     before = copy state
     take_step(edit state, edit tx, step, edit taken)
     saved_state.run_rules(before, state, edit tx)
     expect tx.broken_rule is none
     expect_nothing_lost(before, state, taken)
+    expect_nothing_left_behind(state, taken)
     expect_right_statuses(state)
     if step is :undo_match(_) {
-      expect state.locals.all().to_list() == before.locals.all().to_list()
+      was_moved = before.links.all().values().any(link => not link.runs.is_empty())
+      for (id, was) in before.locals.all().to_list() {
+        // Only a description that runs had moved may now be about another part.
+        var now = state.local(id)
+        if was_moved { now.descriptions.truncate(was.descriptions.size) }
+        expect now == was
+      }
     }
 
     if step is :deliver(_, _, _, _) {

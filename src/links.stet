@@ -183,8 +183,10 @@ pub fn decide(edit state: State, tx: Tx, id: Str, decision: Match) {
 // What the later item has inherited stays with it, for staff to remove or lift.
 pub fn unlink(edit state: State, earlier: Str, id: Str) {
   if not state.links.has((earlier, id)) { fail error.not_found() }
+  before = copy state
   state.links.remove((earlier, id))
   lineage.update_status(edit state, earlier)
+  rematching.after_undoing(edit state, before, id)
 }
 
 fn add(staff: Staff<Text>, request: Request, id: Str, decision: Match) -> Response {

@@ -1,17 +1,18 @@
-// Puts descriptions right when a match is corrected.
+// Puts descriptions right when a match is corrected, or its runs are undone.
 import sorted { SortedMap }
 import ./lineage
 import ./losses { Wordings }
+import ./pages
 import ./renamings { Renamings }
+import ./spans { Span }
 import ./state { State }
 
 // Returns the wordings that may have come by a match from one of these items. A stray keeps its old
-// wording, so they include those that the items have had.
+// wording, so they include those that led to theirs.
 pub fn wordings_from(state: State, sources: [Text]) -> Set<Text> {
   var found = Set<Text>()
   for id in sources {
     for each in state.local(id).descriptions { found.add_all(Wordings(state, each).all) }
-    found.extend(state.losses.all().under(id).keys().map(((_, first)) => first))
   }
 
   found
@@ -69,6 +70,42 @@ pub fn resettle(edit state: State, id: Str, take wordings: Set<Text>) {
       ahead.get_or_insert(later, Set()).extend(onward)
     }
   }
+}
+
+// Call this after undoing a match to the item. A description that goes back to its written numbers
+// may now be about one of the item's parts. That part has to gain it, or it would be left behind
+// when the other parts come.
+pub fn after_undoing(edit state: State, before: State, id: Str) {
+  claim lineage.loosens_nothing(old state, state)
+
+  var names = Renamings(), ahead = renumbered(before, state, id)
+  while ahead.pop_first() is some(next) {
+    gained = newly_due(state, next.key, due_to(state, edit names, next.key, next.value))
+    if gained.is_empty() { continue }
+    state.edit_local(next.key, local => local.descriptions.extend(gained))
+    for later in lineage.continued_by(state, next.key) {
+      ahead.get_or_insert(later, Set()).extend(gained)
+    }
+  }
+}
+
+// Finds the descriptions that are now about other pages of the item, or of a later version, and
+// returns them by each item that continues that one.
+fn renumbered(before: State, after: State, id: Str) -> SortedMap<Text, Set<Text>> {
+  var then = Renamings(), now = Renamings(), found = SortedMap<Text, Set<Text>>()
+  for version in lineage.with_later_versions(after, id) {
+    (own, heirs) = (after.item_pages(version), lineage.continued_by(after, version))
+    if heirs.is_empty() { continue }
+    changed = after.local(version).descriptions.filter(each => {
+      about = now.pages_on(after, version, own, each)
+      pages.overlap(about, own) and Span(about) != Span(then.pages_on(before, version, own, each))
+    })
+
+    if changed.is_empty() { continue }
+    for later in heirs { found.get_or_insert(later, Set()).extend(changed) }
+  }
+
+  found
 }
 
 // Returns those of `due` that the item neither has nor refuses.

@@ -129,3 +129,17 @@ test "whatever is done while a match is corrected ends up on the right pages" wi
     }
   })
 }
+
+test "undoing runs leaves no name behind when the item is then replaced" with scenarios {
+  with_server(() => {
+    Volume7 { desk, v, .. } = open_volume7()
+    n = desk.receive("doubtful", "N", "Vol 7", 1, 204)
+    desk.answer(n, [run(v, 1, 200, 5)])
+    front = desk.receive("matched", "P", "Vol 7", 1, 144)
+    desk.unlink(n, v)
+
+    back = desk.receive("doubtful", "Q", "Vol 7", 145, 204)
+    expect desk.link(back, [n]).status() == 200 and desk.status(n) == "replaced"
+    expect desk.wording(front) == "Title,Siyam,Note,Kwel" and desk.wording(back) == "Title"
+  })
+}
