@@ -125,6 +125,21 @@ fn will_have_gaps(state: State, id: Str, runs_of: Map<Text, List<Run>>) -> Bool 
   not Span(state.item_pages(id)).without(given).is_empty()
 }
 
+// Runs may give an item the pages of a guard that's an earlier version of what it has been joined
+// to. That can't guard the joined item, which has to inherit from it instead.
+fn restrict_joined_versions(edit state: State, id: Str) {
+  claim lineage.loosens_nothing(old state, state)
+
+  var guards = Guards()
+  owed = lineage.with_later_versions(state, id)[1..].map(each => {
+    (each, guards.lost_by_combining(state, lineage.continues(state, each)))
+  })
+
+  for (each, restrictions) in owed {
+    if not restrictions.is_empty() { lineage.hand_down(edit state, each, Local { restrictions }) }
+  }
+}
+
 fn close_question(edit state: State, tx: Tx, id: Str) {
   item = state.item(id)
   for candidate in candidates.of_item(state, item) { require_settled(state, candidate.item) }
@@ -176,6 +191,7 @@ pub fn decide(edit state: State, tx: Tx, id: Str, decision: Match) {
 
   unguarded.restrict(guarding.on_gained_pages(state, item.entry.pages, lineage.links_to(state, id)))
   if not unguarded.restrictions.is_empty() { lineage.hand_down(edit state, id, unguarded) }
+  if not runs_of.is_empty() { restrict_joined_versions(edit state, id) }
   rematching.resettle(edit state, id, in_question)
   lineage.add_descriptions(edit state, id, inherited.keys())
 }

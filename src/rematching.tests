@@ -2,7 +2,7 @@
 import json
 import tasks
 import server/scenarios
-import ./office { run, with_server }
+import ./office { paged, restricted, run, with_server }
 import ./volume7 { Volume7, answered_split, open_volume7, send_split }
 
 test "a corrected match gives the right descriptions, and keeps what staff did" with scenarios {
@@ -141,5 +141,25 @@ test "undoing runs leaves no name behind when the item is then replaced" with sc
     back = desk.receive("doubtful", "Q", "Vol 7", 145, 204)
     expect desk.link(back, [n]).status() == 200 and desk.status(n) == "replaced"
     expect desk.wording(front) == "Title,Siyam,Note,Kwel" and desk.wording(back) == "Title"
+  })
+}
+
+test "a joined item isn't opened when a correction gives it a guard's pages" with scenarios {
+  with_server(() => {
+    Volume7 { library, desk, v, .. } = open_volume7()
+    guard = desk.deliver("doubtful", [restricted(paged("G", "b", 191, 210, "Vol 7"), "health")])[0]
+    expect desk.link(guard, []).status() == 200
+    opened = desk.receive("matched", "P", "Vol 7", 201, 210)
+    expect desk.lift(opened, "health").status() == 200
+
+    (_, b) = send_split(desk)
+    desk.answer(b, [run(v, 1, 100, 1)])
+    c = desk.receive("new", "C", "Box 3", 1, 110)
+    desk.answer(c, [run(b, 1, 100, 1), run(opened, 201, 210, 101)])
+    expect library.is_open(c)
+
+    // The guard is an earlier version of the joined item, so it can't guard that.
+    desk.answer(b, [run(v, 101, 200, 1)])
+    expect library.is_closed(c)
   })
 }
