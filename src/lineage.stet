@@ -342,6 +342,13 @@ pub spec fn new_links_hand_down(before: State, after: State, id: Str) -> Bool {
   }
 }
 
+// What new links have handed down is still there after a change that loosens nothing.
+pub proof fn stays_handed_down(before: State, linked: State, after: State, id: Str) {
+  require new_links_inherit(before, linked), new_links_hand_down(before, linked, id)
+  require loosens_nothing(linked, after), identical(after.links, linked.links)
+  claim new_links_inherit(before, after) and new_links_hand_down(before, after, id)
+}
+
 // Whether each new link to an item that was already here has restricted all of its versions.
 pub spec fn late_links_hand_down(before: State, after: State) -> Bool {
   every key: (Text, Text) {

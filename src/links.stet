@@ -16,6 +16,7 @@ import ./renamings { Renamings }
 import ./runs { GivenRun, Run }
 import ./spans { Span }
 import ./state { Item, Stamp, State, database }
+import ./words { Name }
 
 pub fn add_routes(edit router: http.Router<Text>) {
   // A late match reaches each of the item's later versions, so it may do as much as a delivery.
@@ -125,17 +126,61 @@ fn will_have_gaps(state: State, id: Str, runs_of: Map<Text, List<Run>>) -> Bool 
   not Span(state.item_pages(id)).without(given).is_empty()
 }
 
-// Runs may give an item the pages of a guard that's an earlier version of what it has been joined
-// to. That can't guard the joined item, which has to inherit from it instead.
-fn restrict_joined_versions(edit state: State, id: Str) {
+// Returns the descriptions that the new matches pass on, for the caller to add.
+fn link_each(
+  edit state: State,
+  tx: Tx,
+  id: Str,
+  decision: Match,
+  runs_of: Map<Text, List<Run>>,
+  take to_correct: Set<Text>,
+) -> List<Text> {
+  claim lineage.loosens_nothing(old state, state) and keeps_items(old state, state)
+  claim if succeeds { lineage.new_links_inherit(old state, state) }
+  claim if succeeds { lineage.new_links_hand_down(old state, state, id) }
+
+  has_gaps = will_have_gaps(state, id, runs_of)
+  var names = Renamings(), inherited = Set<Text>()
+  for earlier in decision.earlier {
+    invariant lineage.loosens_nothing(old state, state) and keeps_items(old state, state)
+    invariant lineage.new_links_inherit(old state, state)
+    invariant lineage.new_links_hand_down(old state, state, id)
+
+    spec links_so_far = state.links
+    terms = Terms {
+      replacing: decision.replacing,
+      runs: runs_of.get(earlier) else [],
+      has_gaps,
+      is_correction: to_correct.swap_remove(earlier),
+    }
+
+    inherited.extend(link(edit state, tx, edit names, earlier, id, terms))
+    proof lineage.gains_no_versions(links_so_far, state.links, id)
+  }
+
+  inherited.keys()
+}
+
+// An item's earlier versions don't guard it, so once it's linked, it inherits from those that
+// would. `unguarded` are the restrictions of those that did.
+fn restrict_unguarded(edit state: State, id: Str, unguarded: [Name], has_runs: Bool) {
   claim lineage.loosens_nothing(old state, state)
 
+  var own = Local {}
+  own.restrict(unguarded)
+  own.restrict(guarding.on_gained_pages(state, state.item_pages(id), lineage.links_to(state, id)))
+  if not own.restrictions.is_empty() { lineage.hand_down(edit state, id, own) }
+  if not has_runs { return }
+
+  // Runs may give it the pages of a guard that's an earlier version of what it has been joined to.
   var guards = Guards()
   owed = lineage.with_later_versions(state, id)[1..].map(each => {
     (each, guards.lost_by_combining(state, lineage.continues(state, each)))
   })
 
   for (each, restrictions) in owed {
+    invariant lineage.loosens_nothing(old state, state)
+
     if not restrictions.is_empty() { lineage.hand_down(edit state, each, Local { restrictions }) }
   }
 }
@@ -164,36 +209,18 @@ pub fn decide(edit state: State, tx: Tx, id: Str, decision: Match) {
   // The match may make a guard into an earlier version, so this has to be asked first.
   var guards = Guards()
   sources = lineage.continues(state, id) + decision.earlier.filter(each => state.items.has(each))
-  var unguarded = Local { restrictions: guards.lost_by_combining(state, sources) }
+  unguarded = guards.lost_by_combining(state, sources)
 
-  var to_correct = Set.of(runs_of.keys().filter(earlier => state.links.has((earlier, id))))
-  in_question = rematching.wordings_from(state, to_correct.keys())
+  corrected = runs_of.keys().filter(earlier => state.links.has((earlier, id)))
+  in_question = rematching.wordings_from(state, corrected)
   rematching.record_old_losses(edit state, id, in_question)
+  inherited = link_each(edit state, tx, id, decision, runs_of, Set.of(corrected))
 
-  has_gaps = will_have_gaps(state, id, runs_of)
-  var names = Renamings(), inherited = Set<Text>()
-  for earlier in decision.earlier {
-    invariant lineage.loosens_nothing(old state, state) and keeps_items(old state, state)
-    invariant lineage.new_links_inherit(old state, state)
-    invariant lineage.new_links_hand_down(old state, state, id)
-
-    spec links_so_far = state.links
-    terms = Terms {
-      replacing: decision.replacing,
-      runs: runs_of.get(earlier) else [],
-      has_gaps,
-      is_correction: to_correct.swap_remove(earlier),
-    }
-
-    inherited.extend(link(edit state, tx, edit names, earlier, id, terms))
-    proof lineage.gains_no_versions(links_so_far, state.links, id)
-  }
-
-  unguarded.restrict(guarding.on_gained_pages(state, item.entry.pages, lineage.links_to(state, id)))
-  if not unguarded.restrictions.is_empty() { lineage.hand_down(edit state, id, unguarded) }
-  if not runs_of.is_empty() { restrict_joined_versions(edit state, id) }
+  spec linked = state
+  restrict_unguarded(edit state, id, unguarded, not runs_of.is_empty())
   rematching.resettle(edit state, id, in_question)
-  lineage.add_descriptions(edit state, id, inherited.keys())
+  lineage.add_descriptions(edit state, id, inherited)
+  proof lineage.stays_handed_down(old state, linked, state, id)
 }
 
 // What the later item has inherited stays with it, for staff to remove or lift.
