@@ -26,13 +26,18 @@ spec fn was_lifted(state: State, id: Str, other: Str, label: Str) -> Bool {
   }
 }
 
+// Whether the item is replaced, and staff lifted this guard from a later version that has its file.
+spec fn is_excused(state: State, id: Str, other: Str, label: Str) -> Bool {
+  state.items.row(id)?.status == :replaced and any each: Text {
+    lineage.keeps_file_of(state, id, each) and was_lifted(state, each, other, label)
+  }
+}
+
 // Whether `other` is the item or a later version of it, and has this restriction in force on it.
-// Only a replaced item can be excused that, by a lift from a successor.
 spec fn is_in_force(state: State, id: Str, other: Str, label: Str) -> Bool {
   (other == id or lineage.is_version(state.links, id, other))
     and has_own(state, other, label)
-    and not (state.items.row(id)?.status == :replaced
-      and any each: Text { was_lifted(state, each, other, label) })
+    and not is_excused(state, id, other, label)
 }
 
 // Whether this restriction of `other` guards the item, if the two share a page.
@@ -153,10 +158,7 @@ fn Guards.among(edit self, state: State, id: Str, overlapping: Set<Text>) -> Lis
   successors = lineage.with_successors(state, id)
   lifted_here = Set.of(set_aside(state, id))
   lifted_later = Set.of(successors[1..].flat_map(each => set_aside(state, each)))
-  prove every guard in lifted_later {
-    state.items.row(id)?.status == :replaced
-      and any each: Text { was_lifted(state, each, guard.item, guard.restriction) }
-  }
+  prove every guard in lifted_later { is_excused(state, id, guard.item, guard.restriction) }
 
   others = overlapping.union(later).keys().sorted()
   var found = List<Guard>()

@@ -174,18 +174,57 @@ fn replaced_along(link: Link, whole: Pages) -> List<Pages> {
   link.runs.map(run => Pages { ..whole, first: run.first, last: run.last })
 }
 
+// Whether `other` is a later version of the item, and has its file.
+pub spec fn keeps_file_of(state: State, id: Str, other: Str) -> Bool {
+  other != id
+    and is_version(state.links, id, other)
+    and state.items.row(other)?.entry.scan == state.items.row(id)?.entry.scan
+}
+
+// Returns the later items that have replaced all of this one, and kept its file.
+fn direct_successors(state: State, id: Str) -> List<Text> {
+  claim every later in result {
+    state.links.row((id, later)) is not none
+      and state.items.row(later)?.entry.scan == state.items.row(id)?.entry.scan
+  }
+
+  if state.status(id) is not :replaced { return [] }
+  entry = state.item(id).entry
+  continued_by(state, id).filter(later => {
+    state.links.get((id, later)) is some(link)
+      and is_replaced(entry.pages, [link])
+      and state.item(later).entry.scan == entry.scan
+  })
+}
+
 // Returns the item, and the later ones that have replaced all of it and kept its file.
 pub fn with_successors(state: State, id: Str) -> List<Text> {
-  claim result.size >= 1
-  claim if state.items.row(id)?.status != :replaced { result.size == 1 and result[0] == id }
+  claim result.size >= 1 and result[0] == id
+  claim if state.items.row(id)?.status != :replaced { result.size == 1 }
+  claim every i in 1..result.size { keeps_file_of(state, id, result[i]) }
 
   if state.status(id) is not :replaced { return [id] }
-  reachable(id, each => {
-    if state.status(each) is not :replaced { return [] }
-    entry = state.item(each).entry
-    continued_along(state, each, link => is_replaced(entry.pages, [link]))
-      .filter(later => state.item(later).entry.scan == entry.scan)
-  })
+  var found: List<Text> = [id], seen = Set.of(found), done = 0
+  proof found_in(state.links, id, id, Steps { count: 0 })
+  while done < found.size {
+    invariant found.size >= 1 and found[0] == id and seen.has(id)
+    invariant every i in 1..found.size { keeps_file_of(state, id, found[i]) }
+
+    earlier = copy found[done]
+    for later in direct_successors(state, earlier) {
+      invariant found.size > done and found[0] == id and seen.has(id)
+      invariant every i in 1..found.size { keeps_file_of(state, id, found[i]) }
+
+      if seen.has(later) { continue }
+      proof one_link_further(state.links, id, earlier, later)
+      seen.add(later)
+      found.push(later)
+    }
+
+    done += 1
+  }
+
+  found
 }
 
 // When an item is replaced, each of its descriptions has gone along at least one link.
