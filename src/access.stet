@@ -65,6 +65,11 @@ pub fn Viewer.may_read(self, state: State, edit guards: Guards, id: Str) -> Bool
     guards.is_for(state) and if result { @is_cleared_for(state, id) }
   }
 
+  // Nothing but its own restrictions and its guards hides a placed, current item.
+  claim if is_accurate and is_on_show(state, id) and guards.is_met_by(state, id, @clearances) {
+    result
+  }
+
   claim if is_accurate and result and not @is_staff {
     state.items.row(id)?.status == :current
       and state.locals.row(id) is some(local)

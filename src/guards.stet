@@ -48,6 +48,42 @@ spec fn would_guard(state: State, id: Str, other: Str, label: Str) -> Bool {
     and not was_lifted(state, id, other, label)
 }
 
+// Whether the item's own restriction hasn't been lifted since the lift whose id is `lift`.
+spec fn stands_since(state: State, id: Str, label: Str, lift: Text) -> Bool {
+  every key: (Text, Text) {
+    if key.0 == id and key.1 > lift and state.lifts.row(key) is some(own) {
+      own.guard is not none or own.restriction != label
+    }
+  }
+}
+
+// Whether staff have lifted this guard from the item, and it's still the same restriction.
+spec fn is_set_aside(state: State, id: Str, other: Str, label: Str) -> Bool {
+  any key: (Text, Text) {
+    key.0 == id
+      and state.lifts.row(key) is some(lift)
+      and lift.guard == other
+      and lift.restriction == label
+      and stands_since(state, other, label, key.1)
+  }
+}
+
+// Whether this restriction of `other` is a guard on the item, which was found to share a page with
+// those in `sharing`. An earlier version always has a lower id.
+spec fn is_guard(state: State, id: Str, sharing: Set<Text>, other: Str, label: Str) -> Bool {
+  other != id
+    and has_own(state, other, label)
+    and (lineage.is_version(state.links, id, other)
+      or (sharing.has(other)
+        and not (other < id and lineage.is_version(state.links, other, id))
+        and not is_set_aside(state, id, other, label)))
+}
+
+// Whether this is one of the item's own restrictions, or one of its guards.
+spec fn is_own_or_guard(state: State, id: Str, sharing: Set<Text>, label: Str) -> Bool {
+  has_own(state, id, label) or any other: Text { is_guard(state, id, sharing, other, label) }
+}
+
 // Whether `labels` has every restriction that's in force from the item and its later versions.
 pub spec fn are_all_named(state: State, id: Str, labels: [Name]) -> Bool {
   every other: Text, label: Name {
@@ -60,6 +96,8 @@ pub type Guards {
   overlaps: Overlaps = Overlaps(),
   versions: Map<Text, Set<Text>> = Map(),
   pub readonly in_force: Map<Text, List<Name>> = Map(),
+  // For each item in `in_force`, those that `overlaps` found to share a page with it.
+  sharing: ProofOnly<List<(Text, Set<Text>)>> = proof_only([]),
 }
 
 pub fn Guards.new() -> Guards { Guards {} }
@@ -67,13 +105,29 @@ pub fn Guards.new() -> Guards { Guards {} }
 // Whether all that it remembers is true of this state.
 pub spec fn Guards.is_for(self, state: State) -> Bool {
   (every id: Text, other: Text {
-    if @versions.get(id) is some(ids) and ids.has(other) {
-      lineage.is_version(state.links, id, other)
+    if @versions.get(id) is some(ids) {
+      ids.has(other) == lineage.is_version(state.links, id, other)
     }
   })
-    and every id: Text {
+    and (every id: Text {
       if @in_force.get(id) is some(labels) { are_all_named(state, id, labels) }
+    })
+    and every id: Text, label: Name {
+      if @in_force.get(id) is some(labels) and labels.has(label) { @may_hide(state, id, label) }
     }
+}
+
+// Whether this is one of the item's own restrictions, or one of its guards. It has to have been
+// asked about the item.
+pub spec fn Guards.may_hide(self, state: State, id: Str, label: Str) -> Bool {
+  any found in @sharing { found.0 == id and is_own_or_guard(state, id, found.1, label) }
+}
+
+// Whether `labels` has each of the item's own restrictions, and each of its guards.
+pub spec fn Guards.is_met_by(self, state: State, id: Str, labels: [Name]) -> Bool {
+  every label: Name {
+    if @may_hide(state, id, label) { labels.has(label) }
+  }
 }
 
 // Whether it has found a restriction in force on the item that `labels` doesn't have.
@@ -96,6 +150,10 @@ fn Guards.leads_to_any(edit self, state: State, id: Str, others: [Text]) -> Bool
     any other in others { lineage.is_version(state.links, id, other) }
   }
 
+  claim if is_accurate and not result {
+    every other in others { other < id or not lineage.is_version(state.links, id, other) }
+  }
+
   if others.all(other => other < id) { return false }
   if not @versions.has(id) {
     @versions[id] = Set.of(lineage.with_later_versions(state, id))
@@ -104,20 +162,37 @@ fn Guards.leads_to_any(edit self, state: State, id: Str, others: [Text]) -> Bool
   others.any(other => @versions[id].has(other))
 }
 
+// Whether a restriction has been lifted from its own item since the lift whose id is `lift`.
+fn is_lifted_since(state: State, guard: Guard, lift: Text) -> Bool {
+  claim if result { not stands_since(state, guard.item, guard.restriction, lift) }
+
+  state.lifts.all().under(guard.item).to_list().any(((key, own)) => {
+    key.1 > lift and own.guard is none and own.restriction == guard.restriction
+  })
+}
+
 // Returns the guards that staff have set aside on an item. A restriction that has since been lifted
 // from its own item, and put back, is a new one.
 fn set_aside(state: State, id: Str) -> List<Guard> {
   claim every guard in result { was_lifted(state, id, guard.item, guard.restriction) }
+  claim every guard: Guard {
+    if is_set_aside(state, id, guard.item, guard.restriction) { result.has(guard) }
+  }
 
   var found = List<Guard>()
-  for (key, lift) in state.lifts.all().under(id).to_list() {
+  lifts = state.lifts.all().under(id).to_list()
+  for done, (key, lift) in lifts {
     invariant every guard in found { was_lifted(state, id, guard.item, guard.restriction) }
+    invariant every i in 0..done {
+      if lifts[i].1.guard is some(item)
+          and stands_since(state, item, lifts[i].1.restriction, lifts[i].0.1) {
+        found.has(Guard { item, restriction: lifts[i].1.restriction })
+      }
+    }
 
     item = lift.guard else continue
-    since = state.lifts.all().under(item).after((item, key.1)).values()
-    if not since.any(other => other.guard is none and other.restriction == lift.restriction) {
-      found.push(Guard { item, restriction: lift.restriction })
-    }
+    guard = Guard { item, restriction: lift.restriction }
+    if not is_lifted_since(state, guard, key.1) { found.push(guard) }
   }
 
   found
@@ -145,6 +220,12 @@ fn Guards.among(edit self, state: State, id: Str, overlapping: Set<Text>) -> Lis
     guard.item != id and has_own(state, guard.item, guard.restriction)
   }
 
+  claim if is_accurate {
+    every guard in result {
+      is_guard(state, id, overlapping, guard.item, guard.restriction)
+    }
+  }
+
   claim every other: Text, label: Name {
     if is_accurate
         and other != id
@@ -164,6 +245,12 @@ fn Guards.among(edit self, state: State, id: Str, overlapping: Set<Text>) -> Lis
   var found = List<Guard>()
   for done, item in others {
     invariant if is_accurate { @is_for(state) }
+    invariant if is_accurate {
+      every guard in found {
+        is_guard(state, id, overlapping, guard.item, guard.restriction)
+      }
+    }
+
     invariant every i in 0..done, label: Name {
       if is_accurate
           and others[i] != id
@@ -215,6 +302,7 @@ pub fn Guards.are_all_in(edit self, state: State, id: Str, labels: [Name]) -> Bo
   claim @extends(old self) and @in_force.has(id) and if is_accurate { @is_for(state) }
   claim result == not @has_found_more(id, labels)
   claim if is_accurate and result { are_all_named(state, id, labels) }
+  claim if is_accurate and @is_met_by(state, id, labels) { result }
   claim if is_accurate
       and result
       and state.items.row(id) is some(item)
@@ -233,7 +321,9 @@ pub fn Guards.restrictions_in_force(edit self, state: State, id: Str) -> List<Na
   if @in_force.get(id) is some(known) { return known }
   var all = Local {}
   if state.status(id) is not :replaced { all.restrict(state.local(id).restrictions) }
-  all.restrict(@on(state, id).map(guard => guard.restriction))
+  overlapping = @overlaps.find(state, id)
+  all.restrict(@among(state, id, overlapping).map(guard => guard.restriction))
+  @sharing = proof_only(@sharing + [(id, overlapping)])
   @in_force[id] = all.restrictions
   all.restrictions
 }
