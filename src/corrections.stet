@@ -7,9 +7,13 @@ import server/http { Created, Reply, Request, Response, Staff }
 import server/saved_state { Tx }
 import server/verbs { Verbs }
 import ./guards { Guards, are_all_named }
+import ./lineage
 import ./paging { Listing, Wanted }
 import ./renamings { Renamings }
-import ./state { Choice, Correction, CorrectionList, Letter, Stamp, State, database, is_as_chosen }
+import ./state {
+  Choice, Correction, CorrectionList, Letter, Stamp, State, database, has_written_numbers,
+  is_as_chosen,
+}
 
 pub fn add_routes(edit router: http.Router<Text>) {
   router.write("POST /archives/:id/lists", add)
@@ -46,6 +50,23 @@ pub spec fn shares_only_what_it_may(before: State, after: State) -> Bool {
           or after.letters.row((list.archive, id)) is some(letter)
             and before.letters.row((list.archive, id)) != letter) {
       every choice in list.choices { may_share(before, list.archive, choice) }
+    }
+  }
+}
+
+spec fn keeps_numbers(state: State, choice: Choice, correction: Correction) -> Bool {
+  has_written_numbers(state, choice, correction)
+    or lineage.has_runs_behind(state.links, choice.item)
+}
+
+// Whether each list that a change drafts has the page numbers that were written, except for items
+// that come by runs.
+pub spec fn renumbers_only_by_runs(before: State, after: State) -> Bool {
+  every id: Text {
+    if after.lists.row(id) is some(list) and before.lists.row(id) is none {
+      list.corrections.size == list.choices.size and every i in 0..list.choices.size {
+        keeps_numbers(before, list.choices[i], list.corrections[i])
+      }
     }
   }
 }
@@ -96,7 +117,9 @@ fn check_choices(state: State, edit guards: Guards, archive: Str, choices: [Choi
 }
 
 fn correction(state: State, edit names: Renamings, choice: Choice) -> Correction {
-  claim is_as_chosen(state, choice, result)
+  proved require names.is_for(state)
+  claim is_as_chosen(state, choice, result) and keeps_numbers(state, choice, result)
+  claim names.is_for(state)
 
   description = names.description_on(state, choice.item, choice.description)
   Correction {
@@ -116,7 +139,8 @@ pub fn prepare(edit state: State, edit tx: Tx, archive: Str, choices: [Choice]) 
   id = tx.new_id()
   var names = Renamings(), corrections = List<Correction>()
   for done, choice in choices {
-    invariant corrections.size == done
+    invariant corrections.size == done and names.is_for(state)
+    invariant every i in 0..done { keeps_numbers(state, choices[i], corrections[i]) }
     invariant every i in 0..done { is_as_chosen(state, choices[i], corrections[i]) }
 
     corrections.push(correction(state, edit names, choice))

@@ -35,6 +35,8 @@ pub fn continues(state: State, id: Str) -> List<Text> {
 
 // Returns the links that lead to an item, each with the earlier item's id.
 pub fn links_to(state: State, id: Str) -> List<(Text, Link)> {
+  claim every pair in result { state.links.row((pair.0, id)) == pair.1 }
+
   state.links
     .all_with_key(it => it.later, id)
     .to_list()
@@ -97,7 +99,7 @@ pub fn with_earlier_versions(state: State, id: Str) -> List<Text> {
   reachable(id, each => continues(state, each))
 }
 
-// Whether runs lead to the item, or to one of its earlier versions.
+// Works out `has_runs_behind`.
 pub fn comes_by_runs(state: State, id: Str) -> Bool {
   var ahead: List<Text> = [id], seen = Set.of(ahead)
   while ahead.pop() is some(later) {

@@ -50,6 +50,13 @@ pub type Renamings {
 
 pub fn Renamings.new() -> Renamings { Renamings {} }
 
+// Whether it gives other page numbers only to items that come by runs.
+pub spec fn Renamings.is_for(self, state: State) -> Bool {
+  every id: Text {
+    if @moved.has(id) { lineage.has_runs_behind(state.links, id) }
+  }
+}
+
 // Returns the pages of one of an item's descriptions, by the name and numbers that they have on
 // that item. `own` is the item's pages.
 pub fn Renamings.pages_on(
@@ -63,6 +70,7 @@ pub fn Renamings.pages_on(
     and (result is none) == (saved.pages is none)
     and (@moved.has(id)
       or (result?.first == saved.pages?.first and result?.last == saved.pages?.last))
+  claim if (old self).is_for(state) { @is_for(state) }
 
   written = try state.description(description).pages
   if not @known.has(id) { @work_out(state, id) }
@@ -86,14 +94,24 @@ pub fn Renamings.description_on(edit self, state: State, id: Str, description: S
 }
 
 fn Renamings.work_out(edit self, state: State, id: Str) {
+  spec is_accurate = (old self).is_for(state)
+  claim if is_accurate { @is_for(state) }
+
   versions = lineage.reachable(id, each => {
     lineage.continues(state, each).filter(earlier => not @known.has(earlier))
   })
 
   for each in versions.sorted() {
+    invariant if is_accurate { @is_for(state) }
+
     links = lineage.links_to(state, each)
     @known[each] = @inherited_by(state, each, links)
-    if links.any(((earlier, link)) => not link.runs.is_empty() or @moved.has(earlier)) {
+    by_runs = links.find_where(((earlier, link)) => not link.runs.is_empty() or @moved.has(earlier))
+    if by_runs is some(at) {
+      prove if is_accurate { lineage.has_runs_behind(state.links, each) } by {
+        lineage.runs_lead_on(state.links, links[at].0, each)
+      }
+
       @moved[each] = @moved_onto(state, each, links)
     }
   }

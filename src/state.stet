@@ -512,6 +512,10 @@ pub State is saved_state.Stored {
       }),
     )
 
+    if not tx.skips_proof {
+      proved require corrections.renumbers_only_by_runs(before, after)
+    }
+
     is_recalled = lists.all_changes(before.lists, (id, _, new_list) => {
       list = new_list else return true
       list.withdrawn is none or not letters.has((list.archive, id))

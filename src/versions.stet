@@ -23,6 +23,28 @@ pub spec fn is_version(links: Links, id: Str, other: Str) -> Bool {
   any steps: Steps { leads_to(links, id, other, steps.count) }
 }
 
+// Whether runs lead to the item, or to one of its earlier versions.
+pub spec fn has_runs_behind(links: Links, id: Str) -> Bool {
+  opaque
+
+  any key: (Text, Text) {
+    links.row(key) is some(link) and link.runs.size > 0 and is_version(links, key.1, id)
+  }
+}
+
+pub proof fn runs_lead_on(links: Links, earlier: Text, id: Text) {
+  require links.row((earlier, id)) is some(link)
+    and (link.runs.size > 0 or has_runs_behind(links, earlier))
+  claim has_runs_behind(links, id)
+
+  found_in(links, id, id, Steps { count: 0 })
+  prove every other: Text {
+    if is_version(links, other, earlier) { is_version(links, other, id) }
+  } by {
+    if is_version(links, other, earlier) { one_link_further(links, other, earlier, id) }
+  }
+}
+
 spec fn has_heirs_of(links: Links, id: Str, ids: Set<Text>) -> Bool {
   every later: Text {
     if links.row((id, later)) is not none { ids.has(later) }
