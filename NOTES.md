@@ -111,6 +111,8 @@ Guards
   That includes the other parts of its split, and its own other parts.
 - Where runs give a volume new numbers under the same name, items that share a page number guard each
   other though the runs say that they're other pages. That guard isn't followed back through those runs.
+- If one of an item's matches has runs and another says by its page numbers that they're wrong, both
+  are believed, and any of its pages may then guard any other. Undo the wrong one, or give it runs.
 - A guard that staff have set aside stays so when the match is corrected.
 
 Readers

@@ -1,7 +1,7 @@
 // Scenes in which runs give a volume's page numbers to other pages.
 import json
 import server/scenarios
-import ./office { Library, Office, paged, run, with_server }
+import ./office { Library, Office, open_library, paged, run, with_server }
 import ./pages { Page }
 import ./volume7 { Volume7, open_volume7 }
 
@@ -92,5 +92,24 @@ test "parts that share page numbers guard each other, but not for each other's o
 
     desk.restrict(b, "family")
     expect library.guards(a) == ["B family"]
+  })
+}
+
+test "matches that disagree about a long volume's numbers close it, until one is undone"
+    with scenarios {
+  with_server(() => {
+    library = open_library()
+    desk = library.desk
+    v = library.shelve([paged("V", "a", 1, 900_000, "Vol 7")])[0]
+    rescanned = desk.deliver("matched", [paged("V", "b", 1, 900_000, "Vol 7")])[0]
+    n = desk.receive("doubtful", "N", "Vol 7", 1, 900_002)
+    given = [run(rescanned, 1, 900_000, 3)]
+    expect desk.link_runs(n, given, earlier: [v, rescanned]).status() == 200
+    (p, q) = (cut(desk, n, 11, 11), cut(desk, n, 800_001, 800_001))
+    desk.restrict(p, "health")
+    expect library.is_closed(q)
+
+    desk.unlink(n, v)
+    expect library.is_open(q)
   })
 }

@@ -283,21 +283,27 @@ fn Overlaps.neighbours(
   })
 }
 
-// The pages that a search has yet to follow, by item and by whether their volume has been searched.
-// An item that may be of either edition would otherwise lead from one to the other.
-type Ahead = SortedMap<(Text, Bool), List<Span>>
+// Matches that disagree about a page's number lead round in a circle, a few pages further each
+// time. No real page is renumbered this often, so the search then takes the whole item at once.
+const moves_in_a_circle = 100
+
+// The pages that a search has yet to follow. They're by item, by whether their volume has been
+// searched, and by how often they've been renumbered on the way. A volume is searched only once, or
+// an item that may be of either edition would lead from one to the other.
+type Ahead = SortedMap<(Text, Bool, Int), List<Span>>
 
 // Follows each of these pages of an item to every item that has that page.
 fn Overlaps.spread(edit self, state: State, start: Str, from: [Span], trust: Trust) -> Region {
   var ahead = Ahead(), reached = Set<Text>(), in_gaps = Set<Text>(), is_contested = false
   var in_items = Map<(Text, Bool), Seen>(), in_volumes = Map<(Numbering, Edition?), Seen>()
-  _ = ahead.put((start, false), copy from)
+  _ = ahead.put((start, false, 0), copy from)
 
   // The newest goes first, so that the pages of a thousand parts reach their volume together.
   while ahead.pop_last() is some(next) {
-    (id, is_searched) = next.key
-    new = in_items.get_or_insert(next.key, Seen()).add(next.value)
+    (id, is_searched, moves) = next.key
     node = @node(state, id)
+    arriving = if moves < moves_in_a_circle { next.value } else { next.value + [node.own] }
+    new = in_items.get_or_insert((id, is_searched), Seen()).add(arriving)
     if not meeting(new, node.own).is_empty() { reached.add(id) }
     if trust is :runs or not node.is_renumbered {
       if node.gaps.any(gap => not meeting(new, gap).is_empty()) { in_gaps.add(id) }
@@ -306,7 +312,7 @@ fn Overlaps.spread(edit self, state: State, start: Str, from: [Span], trust: Tru
     for tie in node.ties {
       if tie.way is :renumbering { is_contested = true }
       if tie.way is :renumbering and trust is :numbers { continue }
-      pass_on(edit ahead, new, tie, is_searched and tie.way is :in_volume)
+      pass_on(edit ahead, new, tie, is_searched and tie.way is :in_volume, moves)
     }
 
     if is_searched { continue }
@@ -314,7 +320,7 @@ fn Overlaps.spread(edit self, state: State, start: Str, from: [Span], trust: Tru
     edition = if trust is :runs { some(@editions.of(state, id)) } else { none }
     for span in in_volumes.get_or_insert((numbering, edition), Seen()).add(new) {
       for tie in @neighbours(state, numbering, edition, span) {
-        pass_on(edit ahead, [span], tie, trust is :runs)
+        pass_on(edit ahead, [span], tie, trust is :runs, moves)
       }
     }
   }
@@ -333,10 +339,11 @@ fn Overlaps.spread(edit self, state: State, start: Str, from: [Span], trust: Tru
 }
 
 // `found` has to be in order, with no page twice.
-fn pass_on(edit ahead: Ahead, found: [Span], tie: Tie, is_searched: Bool) {
+fn pass_on(edit ahead: Ahead, found: [Span], tie: Tie, is_searched: Bool, moves: Int) {
+  so_far = if tie.run.at == tie.run.first { moves } else { moves + 1 }
   for span in meeting(found, tie.run.old_pages()) {
     there = tie.run.carry(span) else panic("they meet")
-    ahead.get_or_insert((tie.item, is_searched), []).push(there)
+    ahead.get_or_insert((tie.item, is_searched, so_far), []).push(there)
   }
 }
 
