@@ -70,7 +70,7 @@ What's carried across
   from the newest of those items that has renamed it.
 - A combined item keeps every earlier title. If its parts were in one collection, it takes the place of
   the first one that's linked. A split's parts stand where the whole did, in page order, which for a
-  part with runs is that of its lowest old page.
+  part with runs is that of its lowest old page. Its own parts stand where it did.
 - What staff do to an item also applies to its later versions, except lifting a restriction.
 - Rewording follows pages too. A part that the old wording was about loses it, and a part that the new
   is about gains that, in place of the old. A stray on any other part keeps its old wording.
@@ -85,7 +85,8 @@ What's carried across
 - Page numbers don't show that two versions are other pages if either came by a `wholly` match, or by
   one that moved it to other numbers in its volume, or if the later item is all of a renamed volume.
 - Where either version came by runs, the runs say whether they share a page, and their own numbers don't.
-- Correcting a match also takes off the strays that came by it, even in an older wording.
+- Correcting a match also takes off the strays that came by it, even in an older wording. It leaves one
+  that staff have since removed from the earlier item.
 - Any member of staff may lift a restriction, with a reason.
 - An archive's restriction stays when a later entry leaves it out. One that staff have lifted comes
   back if a changed entry has it.
@@ -111,6 +112,7 @@ Guards
   That includes the other parts of its split, and its own other parts.
 - Where runs give a volume new numbers under the same name, items that share a page number guard each
   other though the runs say that they're other pages. That guard isn't followed back through those runs.
+  An item that came with the new numbers or later, and is matched to nothing, may have either numbering.
 - If one of an item's matches has runs and another says by its page numbers that they're wrong, both
   are believed, and any of its pages may then guard any other. Undo the wrong one, or give it runs.
 - A guard that staff have set aside stays so when the match is corrected.

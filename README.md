@@ -65,7 +65,8 @@ to them.
 
 Page numbers are trusted when nothing contradicts them. **If an archive gives a volume new page numbers,
 new scans and new references all at once, an entry can be matched to whatever had its pages before.** So
-can one whose pages move within a file that several items share. Check the matches of such a delivery.
+can one whose pages move within a file that several items share. Check the matches of such a delivery,
+and correct them with runs.
 
 ### Renamed volumes
 
@@ -75,10 +76,36 @@ number of renamings. An item, its catalog record and a newly drafted correction 
 that item's volume name. `GET /descriptions/:id` gives them as they were written, and a list that's
 already drafted doesn't change.
 
-**Where the volume name and the page range both differ, the service doesn't guess.** Every description
-goes along with its old pages and their old volume name, and then to every part of a later split. The
-same goes for a renamed volume that's matched with `wholly`. So before lifting a restriction from such
-an item, remove the descriptions that aren't about it.
+**Where the volume name and the page range both differ, the service doesn't guess.** Without runs,
+every description goes along with its old pages and their old volume name, and then to every part of a
+later split. The same goes for a renamed volume that's matched with `wholly`. So before lifting a
+restriction from such an item, give it runs, or remove the descriptions that aren't about it.
+
+### Runs
+
+Where an archive has numbered pages afresh, an answer can say which old pages the item holds, in up to
+100 `runs`. This one says that pages 101 to 200 of V are the item's pages from 1 on:
+
+    {"earlier": ["V"], "runs": [{"earlier": "V", "first": 101, "last": 200, "at": 1}]}
+
+Runs outrank the two items' own page numbers, even across archives. An earlier item with no runs is
+matched by its page numbers. `GET /items/:id` shows the `runs` that lead to an item, and undoing a match
+removes them. An answer is refused with 400 `bad_pages` if a run's item isn't in `earlier`, a run falls
+outside either item's pages, two runs of one earlier item share a page, or `replacing` is `wholly`.
+
+- A description of the earlier item's pages goes along only if a run has any of them. The item, its
+  catalog record and new corrections give just those, under the item's own volume name and numbers. One
+  that arrives in pieces is one range, from its lowest page to its highest. Later versions take it from
+  there.
+- Runs count towards replacing the earlier item, unless `replacing` is `nothing`. Parts stand where the
+  whole did, in the order of their lowest old page.
+- The item inherits all of the earlier item's own restrictions. Those of extracts, and guards, follow
+  the pages. **A page outside all of an item's runs may be any page of those earlier items.**
+
+**To correct a match, name the earlier item again, with runs.** On the item and its later versions, the
+descriptions that came by that match end up as if those runs had been given at first. What staff took
+off stays off, and what they wrote stays. Restrictions are inherited afresh, even lifted ones, and none
+is taken away. Places stay as they are.
 
 ### Guards
 
@@ -92,10 +119,10 @@ Lifting the restriction from its own item ends the guard. To open just the guard
 on that, with `guard` as the other item's id. That's refused with 409 if there's no such guard, or if the
 other item is one of its later versions.
 
-Pages are followed by their numbers within one archive's volume, and through renamings, so no delivery
-ends a guard. **Where pages can't be followed, the item stays closed.** That's across a match that's
-made `wholly`, is between two archives, or whose page numbers are missing or don't line up. The later
-item and all of its parts are then taken to show any page of the earlier one.
+Pages are followed by their numbers within one archive's volume, and through renamings and runs, so no
+delivery ends a guard. **Where pages can't be followed, the item stays closed.** That's across a match
+without runs that's made `wholly`, is between two archives, or whose page numbers are missing or don't
+line up. The later item and all of its parts are then taken to show any page of the earlier one.
 
 Two such items from one source don't guard each other if their own page numbers show that they're
 apart. Nor do the parts of one split, which came in one delivery and were matched in the same way. **If
@@ -118,7 +145,7 @@ returns `results` and `next`, and takes `from` and `limit`. A write may have an 
 | | `POST`, `GET /archives/:id/deliveries`, `GET /deliveries/:id` | `label`, `entries`, in up to 16 MiB |
 | | `GET /items/:id`, `GET /archives/:id/items?reference=` | Finds items by the start of a reference |
 | | `GET /questions` | Doubtful items, with their candidates and the evidence |
-| | `POST /items/:id/continues` | Answers a question, or adds a missed match: `earlier` (ids, or `[]` for new), `replacing?` (`by_pages`, `wholly` or `nothing`) |
+| | `POST /items/:id/continues` | Answers a question, or adds or corrects a match: `earlier` (ids, or `[]` for new), `replacing?` (`by_pages`, `wholly` or `nothing`), `runs?` |
 | | `DELETE /items/:id/continues/:earlier` | Undoes a match |
 | | `POST /items/:id/descriptions`, `PUT`, `DELETE` that `/:description` | `kind` (`title`, `name` or `note`), `text`, `corrects?`, `pages?` |
 | | `GET /descriptions/:id` | Also finds earlier wording |
@@ -140,14 +167,15 @@ These are proved of every route, and checked again before each change is saved:
 - A delivery changes no collection, no earlier match, and no existing item's descriptions, places or
   own restrictions. It records no lift.
 - An item arrives only in a delivery, and with all of the archive's restrictions.
-- When an item is linked to earlier ones, by a delivery or by staff, it gets all of their own
+- When an item is linked to earlier ones, or a match is corrected, it gets all of their own
   restrictions. So does each of its later versions, however many links away. That it also gets those of
   their extracts is only tested.
 - An item loses one of its own restrictions only in a change that records a lift of that very restriction
   from that item, in the caller's name. A lift of a guard won't do. No lift is altered or removed.
 - A doubtful item stops waiting only when an answer is recorded, and never in a delivery.
-- A list has one correction for each choice, with that description's words, kind and page numbers, and
-  that item's reference. Which volume name it gives is only tested.
+- A list has one correction for each choice, with that description's words and kind, and that item's
+  reference. It has the page numbers that were written, unless runs lead to the item or to an earlier
+  version. Which numbers it has then, and which volume name it gives, are only tested.
 - Once a list is drafted, its archive, choices and corrections never change. Sending or withdrawing it
   is never undone.
 - An archive's copy of a list is saved only for a list that's marked as sent to that archive, and has
@@ -167,7 +195,10 @@ caller, is only tested.
   Asking for a hidden item, or for its scan, is refused just as it is for one that doesn't exist.
 - A reader gets an item's scan exactly when they may see the item, and are cleared for every restriction
   that was found in force on every item that shares the file. For a replaced item, those include its
-  later versions', unless staff have set that guard aside on some item.
+  later versions', unless staff have set that guard aside on a later version that has its file.
+- Nothing but its own restrictions and its guards hides a placed, current item. A guard here is an own
+  restriction of another item that isn't replaced. That's either a later version, or one that was found
+  to share a page with it, isn't an earlier version, and hasn't had that guard set aside.
 - Of the items that were found to share a page with one that isn't replaced, each restriction is listed
   as a guard, unless that item is replaced or is an earlier version, or staff have lifted the guard from
   this one. Every guard is another item's own restriction, and that item isn't replaced. **Finding those
@@ -179,11 +210,13 @@ caller, is only tested.
 - The check of choices refuses a description on one of the archive's current items exactly when a
   restriction was found in force on the item that `despite` doesn't name.
 - Inheriting keeps all of an item's own descriptions and places, and adds each description and
-  collection that's passed on. If links are enough to replace an item, each of its descriptions
-  qualifies to go along at least one of them.
+  collection that's passed on. If links are enough to replace an item, by page numbers or by runs,
+  each of its descriptions qualifies to go along at least one of them.
+- A run fits exactly when both items have all of its pages. Of any range, it carries just the pages that
+  it has, each to the number that staff gave.
 - Across one renaming, a description of the item's pages keeps its page numbers and takes the new
-  volume name, and then qualifies for just the parts that have any of those pages. A match never moves
-  pages to another volume if it's made with `wholly`, or they aren't known to be the earlier item's.
+  volume name, and then qualifies for just the parts that have any of those pages. A match without runs
+  never moves pages to another volume if it's made with `wholly`, or they aren't known to be the earlier item's.
 - An earlier item with the same bytes always counts as evidence, and so does one from the same archive
   with overlapping pages or the same reference. Having the same reference is never enough for a sure
   match. If a candidate that isn't explained away is less than sure, the entry is doubtful, and it then
@@ -205,10 +238,13 @@ A change that would break one of these isn't saved.
   the same pages, however they're numbered, whichever archive has them and whenever staff answer.
 - That a restricted page guards every item that shows it, in whatever order they came, and no other item
   where pages can be followed. In random histories of one book, the test knows which leaves each item has.
+- That descriptions, guards and extracts' restrictions follow runs, and that a corrected match ends up as
+  if it had been right at first. In random histories a book's leaves are split, shuffled and bound, and
+  the test knows which is on each page.
 - That no delivery ends a guard, or gives a place to pages that staff haven't placed.
 - That no history loses wording or a place, leaves an item with the wrong status, or lets restricted
-  pages come back in an open item. The random histories have two archives, and staff who answer, add
-  and undo matches, lift restrictions and remove descriptions.
+  pages come back in an open item. The random histories have two archives, and staff who answer, add,
+  correct and undo matches, lift restrictions and remove descriptions.
 - Following a description through an item's whole history, and showing its pages under the item's
   volume name. Random histories are compared with two models. One ignores volume names. The other also
   has `wholly`, links where the name and the range both differ, and matches that stay undone. Both
@@ -222,5 +258,6 @@ A change that would break one of these isn't saved.
 - Crashes, disk faults and simultaneous requests, in simulation.
 - The largest deliveries and lists, in test/. A delivery of 1,000 entries takes about two
   seconds at most there, and matching 1,000 items to a volume of 4,000 parts about three. Other writers
-  wait for such a match. Guards take longest when 1,000 restricted items have the same pages: a list of
-  them all, or a file that they share, then takes about a second and a half.
+  wait for such a match. Correcting one with 100 runs, on a volume of 1,000 parts, takes under half a
+  second. Guards take longest when 1,000 restricted items have the same pages: a list of them all, or a
+  file that they share, then takes about a second and a half.
