@@ -198,7 +198,8 @@ caller, is only tested.
   later versions', unless staff have set that guard aside on a later version that has its file.
 - Nothing but its own restrictions and its guards hides a placed, current item. A guard here is an own
   restriction of another item that isn't replaced. That's either a later version, or one that was found
-  to share a page with it, isn't an earlier version, and hasn't had that guard set aside.
+  to share a page with it, isn't an earlier version, and hasn't had that guard set aside. The proof takes
+  it that an earlier version has a lower id.
 - Of the items that were found to share a page with one that isn't replaced, each restriction is listed
   as a guard, unless that item is replaced or is an earlier version, or staff have lifted the guard from
   this one. Every guard is another item's own restriction, and that item isn't replaced. **Finding those

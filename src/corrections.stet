@@ -105,6 +105,7 @@ fn check_choices(state: State, edit guards: Guards, archive: Str, choices: [Choi
   }
 
   for index, choice in choices {
+    // Asking about one choice changes nothing that `guards` has said of the earlier ones.
     invariant guards.is_for(state)
     invariant every i in 0..index {
       guards.in_force.has(choices[i].item) and not is_refused(state, guards, archive, choices[i])

@@ -207,16 +207,12 @@ pub fn with_successors(state: State, id: Str) -> List<Text> {
 
   if state.status(id) is not :replaced { return [id] }
   var found: List<Text> = [id], seen = Set.of(found), done = 0
-  proof found_in(state.links, id, id, Steps { count: 0 })
   while done < found.size {
     invariant found.size >= 1 and found[0] == id and seen.has(id)
     invariant every i in 1..found.size { keeps_file_of(state, id, found[i]) }
 
     earlier = copy found[done]
     for later in direct_successors(state, earlier) {
-      invariant found.size > done and found[0] == id and seen.has(id)
-      invariant every i in 1..found.size { keeps_file_of(state, id, found[i]) }
-
       if seen.has(later) { continue }
       proof one_link_further(state.links, id, earlier, later)
       seen.add(later)
@@ -414,7 +410,6 @@ pub fn hand_down(edit state: State, id: Str, bequest: Local, given: [Run] = []) 
   state.edit_local(id, local => local.inherit(without_wording, own_order))
   versions = with_later_versions(state, id)
   for at in 1..versions.size {
-    invariant loosens_nothing(old state, state)
     invariant every i in 0..at { has_restrictions(state, versions[i], bequest.restrictions) }
 
     each = versions[at]

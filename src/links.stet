@@ -179,8 +179,6 @@ fn restrict_unguarded(edit state: State, id: Str, unguarded: [Name], has_runs: B
   })
 
   for (each, restrictions) in owed {
-    invariant lineage.loosens_nothing(old state, state)
-
     if not restrictions.is_empty() { lineage.hand_down(edit state, each, Local { restrictions }) }
   }
 }

@@ -37,7 +37,6 @@ pub proof fn runs_lead_on(links: Links, earlier: Text, id: Text) {
     and (link.runs.size > 0 or has_runs_behind(links, earlier))
   claim has_runs_behind(links, id)
 
-  found_in(links, id, id, Steps { count: 0 })
   prove every other: Text {
     if is_version(links, other, earlier) { is_version(links, other, id) }
   } by {
