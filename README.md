@@ -217,7 +217,8 @@ caller, is only tested.
   it has, each to the number that staff gave.
 - Across one renaming, a description of the item's pages keeps its page numbers and takes the new
   volume name, and then qualifies for just the parts that have any of those pages. A match without runs
-  never moves pages to another volume if it's made with `wholly`, or they aren't known to be the earlier item's.
+  never moves pages to another volume if it's made with `wholly`, or they aren't known to be the earlier
+  item's.
 - An earlier item with the same bytes always counts as evidence, and so does one from the same archive
   with overlapping pages or the same reference. Having the same reference is never enough for a sure
   match. If a candidate that isn't explained away is less than sure, the entry is doubtful, and it then
