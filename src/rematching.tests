@@ -1,9 +1,9 @@
-// Scenes in which staff correct a match by giving runs for it.
+// Scenes in which staff correct a match by giving runs for it, or undo it and then give them.
 import json
 import tasks
-import server/scenarios
-import ./office { paged, restricted, run, with_server }
-import ./volume7 { Volume7, answered_split, open_volume7, send_split }
+import server/scenarios { kill, start }
+import ./office { created, notes_in, paged, restricted, run, with_server }
+import ./volume7 { Volume7, open_volume7, send_split }
 
 test "a corrected match gives the right descriptions, and keeps what staff did" with scenarios {
   with_server(() => {
@@ -90,19 +90,6 @@ test "correcting a match moves no place, takes no restriction away, and works gu
   })
 }
 
-test "strays that an undone match left stay until the new match is corrected" with scenarios {
-  with_server(() => {
-    Volume7 { desk, v, .. } = open_volume7()
-    (_, b) = answered_split(desk, v)
-    desk.unlink(b, v)
-    expect desk.notes(b) == "Title, Note Vol 7:98-103, Kwel Vol 7:142-142"
-    desk.answer(b, [run(v, 101, 110, 1)])
-    expect desk.notes(b) == "Title, Note Vol 7B:1-3, Kwel Vol 7:142-142"
-    desk.answer(b, [run(v, 101, 110, 1)])
-    expect desk.notes(b) == "Title, Note Vol 7B:1-3"
-  })
-}
-
 test "whatever is done while a match is corrected ends up on the right pages" with scenarios {
   set_time_limit(5m)
   with_server(() => {
@@ -161,5 +148,106 @@ test "a joined item isn't opened when a correction gives it a guard's pages" wit
     // The guard is an earlier version of the joined item, so it can't guard that.
     desk.answer(b, [run(v, 101, 200, 1)])
     expect library.is_closed(c)
+  })
+}
+
+// ## Undoing a match, and answering again
+
+test "a name leaves the wrong part when a slip is undone and the right runs are given"
+    with scenarios {
+  with_server(() => {
+    Volume7 { library, desk, v, kwel, .. } = open_volume7()
+    x = desk.receive("matched", "X", "Vol 7", 140, 145)
+    (a, b) = send_split(desk)
+    desk.answer(a, [run(v, 101, 200, 1)])
+    draft = created(desk.choose(a, kwel))
+    desk.unlink(a, v)
+    desk.answer(a, [run(v, 1, 100, 1)])
+    desk.answer(b, [run(v, 101, 200, 1)])
+    desk.restrict(x, "health")
+
+    expect desk.status(v) == "replaced"
+    expect desk.notes(a) == "Title, Note Vol 7A:98-100, Siyam Vol 7A:10-10"
+    expect notes_in(library.reader.get("/catalog/{a}")) == desk.notes(a)
+    expect desk.notes(b) == "Title, Note Vol 7B:1-3, Kwel Vol 7B:42-42" and library.is_closed(b)
+    refusal = desk.choose(a, kwel)
+    expect refusal.status() == 409 and refusal.text_at("error") == "unknown_description"
+    expect desk.staff.get("/lists/{draft}/csv").body.lines()[1] == "A,Vol 7A,42,42,name,,Kwel"
+  })
+}
+
+test "runs settle what an undone match without runs left, even after a restart" with scenarios {
+  with_server(() => {
+    Volume7 { desk, v, .. } = open_volume7()
+    (a, _) = send_split(desk)
+    expect desk.link(a, [v]).status() == 200
+    desk.unlink(a, v)
+    expect desk.wording(a) == "Title,Siyam,Note,Kwel"
+
+    kill()
+    start([])
+    desk.answer(a, [run(v, 1, 100, 1)])
+    expect desk.notes(a) == "Title, Siyam Vol 7A:10-10, Note Vol 7A:98-100"
+  })
+}
+
+test "runs settle what an undone match left on later versions" with scenarios {
+  with_server(() => {
+    Volume7 { desk, v, .. } = open_volume7()
+    (a, _) = send_split(desk)
+    desk.answer(a, [run(v, 101, 200, 1)])
+    halves = [desk.scanned("A1", "Vol 7A", 1, 50), desk.scanned("A2", "Vol 7A", 51, 100)]
+    [a1, a2] = desk.deliver("matched", halves) else panic("two were sent")
+    desk.unlink(a, v)
+    desk.answer(a, [run(v, 1, 100, 1)])
+    expect desk.notes(a1) == "Title, Siyam Vol 7A:10-10"
+    expect desk.notes(a2) == "Title, Note Vol 7A:98-100"
+  })
+}
+
+test "runs for an undone match keep what staff did, and take old wording off" with scenarios {
+  with_server(() => {
+    Volume7 { desk, v, title, .. } = open_volume7()
+    (a, _) = send_split(desk)
+    expect desk.link(a, [v]).status() == 200
+    desk.remove(a, title)
+    desk.unlink(a, v)
+    _ = desk.describe(a, "Ours", 5)
+    _ = desk.reword(v, desk.item(v).text_at("descriptions.1.id"), "Si:yam", 10)
+    desk.answer(a, [run(v, 1, 100, 1)])
+    expect desk.notes(a) == "Note Vol 7A:98-100, Ours Vol 7A:5-5, Si:yam Vol 7A:10-10"
+  })
+}
+
+test "a name that a part gained by an undo goes when the runs are given again" with scenarios {
+  with_server(() => {
+    Volume7 { desk, v, .. } = open_volume7()
+    n = desk.receive("doubtful", "N", "Vol 7", 1, 204)
+    given = [run(v, 1, 100, 3), run(v, 101, 200, 105)]
+    desk.answer(n, given)
+    parts = [desk.scanned("P", "Vol 7", 141, 144), desk.scanned("Q", "Vol 7", 145, 150)]
+    [p, q] = desk.deliver("matched", parts) else panic("two were sent")
+    desk.unlink(n, v)
+    desk.answer(n, given)
+    expect desk.notes(p) == "Title" and desk.notes(q) == "Title, Kwel Vol 7:146-146"
+  })
+}
+
+test "another item's strays stay, and an answer without runs takes nothing off" with scenarios {
+  with_server(() => {
+    Volume7 { desk, v, .. } = open_volume7()
+    w = desk.receive("new", "W", "Vol 8", 1, 200)
+    _ = desk.describe(w, "Other", 20)
+    (a, b) = send_split(desk)
+    desk.answer(a, [run(w, 1, 100, 1)])
+    desk.unlink(a, w)
+    desk.answer(a, [run(v, 1, 100, 1)])
+    expect desk.notes(a) == "Other Vol 8:20-20, Title, Siyam Vol 7A:10-10, Note Vol 7A:98-100"
+
+    desk.answer(b, [run(v, 101, 200, 1)])
+    desk.unlink(b, v)
+    expect desk.notes(b) == "Title, Note Vol 7:98-103, Kwel Vol 7:142-142"
+    expect desk.link(b, [v]).status() == 200
+    expect desk.notes(b) == "Title, Note Vol 7:98-103, Kwel Vol 7:142-142, Siyam Vol 7:10-10"
   })
 }
