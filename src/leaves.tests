@@ -1,6 +1,6 @@
 // Runs random histories of one book, whose leaves are split, shuffled, bound and numbered afresh.
 // The test knows which leaf is on each page, and staff give the runs that say so, though they may
-// first make a slip.
+// first make a slip, or undo a match.
 import server/attachments
 import server/saved_state { Tx }
 import ./corrections
@@ -54,6 +54,7 @@ type Step =
   | renumber(u8, u8, (u8, u8), Section?, Section?, Naming, Slip)
   | cut(u8, (u8, u8), Bool)
   | rename(u8)
+  | undo(u8)
   | correct
   | describe(u8, (u8, u8)?)
   | reword(u8, (u8, u8)?)
@@ -61,14 +62,16 @@ type Step =
 
 data Note { id: Text, on: Int, about: PageRange? }
 
-// `slips` are the parts whose matches have yet to be corrected. If it `is_exact`, each page can be
-// followed, and no two leaves have one page number.
+// `slips` are the parts whose matches have yet to be corrected, and `undone` is one that staff are
+// about to answer for again. If it `is_exact`, each page can be followed, and no two leaves have
+// one page number.
 data Book {
   state: State,
   is_exact: Bool,
   parts: List<Part> = [],
   notes: List<Note> = [],
   slips: List<Int> = [],
+  undone: Int? = none,
   count: Int = 0,
 }
 
@@ -162,8 +165,15 @@ fn Book.take_step(edit self, edit tx: Tx, step: Step) {
       part = Part { ..source, volume: "Box {size}", sources: [pick % size], given: [] }
       _ = @receive(edit tx, part, :continues([source.id]))
     }
+    :undo(pick) => {
+      at = pick % size
+      if @undone is not none or @parts[at].given.is_empty() { return }
+      for each in @parts[at].sources { links.unlink(edit @state, @parts[each].id, @parts[at].id) }
+      @slips.retain(each => each != at)
+      @undone = at
+    }
     :correct => {
-      at = @slips.pop() else return
+      at = @undone.take() else @slips.pop() else return
       @answer(edit tx, at, @parts[at].given)
     }
     :describe(pick, ends) => {
@@ -174,7 +184,9 @@ fn Book.take_step(edit self, edit tx: Tx, step: Step) {
     :reword(pick, ends) => {
       if @notes.is_empty() { return }
       edit note = @notes[pick % @notes.size]
-      note.about = ends.map(each => @parts[note.on].range(each))
+
+      // If it left an undone match's earlier item, it would be for staff to remove from the later.
+      if @undone is none { note.about = ends.map(each => @parts[note.on].range(each)) }
       note.id =
         descriptions.reword(edit @state, edit tx, @parts[note.on].id, note.id, wording(note.about))
     }
