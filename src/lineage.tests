@@ -74,7 +74,7 @@ fn new_office() -> State {
 }
 
 // What staff have taken away: restrictions, and descriptions by the item that lost each. If the
-// last step corrected a match, `returned` has the earlier item's descriptions.
+// last step gave runs, `returned` has the earlier item's descriptions.
 data Taken {
   lifted: Set<Text> = Set(),
   removed: Set<(Text, Text)> = Set(),
@@ -129,7 +129,7 @@ fn take_step(edit state: State, edit tx: Tx, step: Step, edit taken: Taken) {
       (was, now) = (Span(state.item_pages(earlier)), Span(state.item_pages(later)))
       (from, to) = (Int(first).clamp(was.first, was.last), Int(at).clamp(now.first, now.last))
       end = Int(last).clamp(from, min(was.last, from + now.last - to))
-      if state.links.has((earlier, later)) { taken.returned = state.local(earlier).descriptions }
+      taken.returned = state.local(earlier).descriptions
       links.decide(edit state, tx, later, Match {
         earlier: [earlier],
         replacing: if replaces { :by_pages } else { :nothing },

@@ -77,7 +77,7 @@ spec fn keeps_items(before: State, after: State) -> Bool {
 // its runs. A correction takes the place of the match that's there.
 data Terms { replacing: Replacing, runs: List<Run>, has_gaps: Bool, is_correction: Bool }
 
-// Returns the descriptions that a new match passes on, for the caller to add.
+// Returns the descriptions that the match passes on, for the caller to add.
 fn link(
   edit state: State,
   tx: Tx,
@@ -110,7 +110,7 @@ fn link(
   var guardians = Guardians()
   extracts = guardians.passed_on(state, earlier, new, id, item, terms.has_gaps)
   var bequest = lineage.bequest(state, edit names, earlier, new, extracts)
-  if terms.is_correction { bequest = Local { restrictions: bequest.restrictions } }
+  if terms.is_correction { bequest.places.clear() }
   state.links.insert((earlier, id), new)
   lineage.hand_down(edit state, id, bequest, terms.runs)
   lineage.update_status(edit state, earlier)
@@ -126,7 +126,7 @@ fn will_have_gaps(state: State, id: Str, runs_of: Map<Text, List<Run>>) -> Bool 
   not Span(state.item_pages(id)).without(given).is_empty()
 }
 
-// Returns the descriptions that the new matches pass on, for the caller to add.
+// Returns the descriptions that the matches pass on, for the caller to add.
 fn link_each(
   edit state: State,
   tx: Tx,
@@ -190,7 +190,7 @@ fn close_question(edit state: State, tx: Tx, id: Str) {
 }
 
 // An empty list says that a waiting item is new. Runs for an item that's matched already correct
-// that match.
+// that match. Runs settle their earlier item's descriptions, whether or not it's matched already.
 pub fn decide(edit state: State, tx: Tx, id: Str, decision: Match) {
   claim lineage.loosens_nothing(old state, state) and keeps_items(old state, state)
   claim if succeeds { lineage.new_links_inherit(old state, state) }
@@ -210,14 +210,13 @@ pub fn decide(edit state: State, tx: Tx, id: Str, decision: Match) {
   unguarded = guards.lost_by_combining(state, sources)
 
   corrected = runs_of.keys().filter(earlier => state.links.has((earlier, id)))
-  in_question = rematching.wordings_from(state, corrected)
-  rematching.record_old_losses(edit state, id, in_question)
+  in_question = rematching.wordings_from(state, runs_of.keys())
+  rematching.record_old_losses(edit state, id, rematching.wordings_from(state, corrected))
   inherited = link_each(edit state, tx, id, decision, runs_of, Set.of(corrected))
 
   spec linked = state
   restrict_unguarded(edit state, id, unguarded, not runs_of.is_empty())
-  rematching.resettle(edit state, id, in_question)
-  lineage.add_descriptions(edit state, id, inherited)
+  rematching.settle(edit state, id, in_question, inherited)
   proof lineage.stays_handed_down(old state, linked, state, id)
 }
 

@@ -1,4 +1,4 @@
-// Puts descriptions right when a match is corrected, or its runs are undone.
+// Puts descriptions right when staff give runs, or undo them.
 import sorted { SortedMap }
 import ./lineage
 import ./losses { Wordings }
@@ -45,30 +45,39 @@ pub fn record_old_losses(edit state: State, id: Str, wordings: Set<Text>) {
   }
 }
 
-// Leaves the item and its later versions with just those of these wordings that are due to them,
-// less any that staff have taken off.
-pub fn resettle(edit state: State, id: Str, take wordings: Set<Text>) {
+// Gives the item and its later versions what an answer's matches pass on, which is `inherited`. Of
+// the wordings `in_question`, each keeps only what's due to it, and gains none that staff took off.
+pub fn settle(edit state: State, id: Str, in_question: Set<Text>, inherited: [Text]) {
   claim lineage.loosens_nothing(old state, state)
 
-  if wordings.is_empty() { return }
+  arriving = inherited.filter(each => {
+    not in_question.has(each) or not Wordings(state, each).is_refused_by(state, id)
+  })
 
-  // The earliest item goes first, since what's due to one depends on those before it.
-  var names = Renamings(), ahead = SortedMap<Text, Set<Text>>()
-  _ = ahead.put(id, wordings)
-  while ahead.pop_first() is some(next) {
-    due = due_to(state, edit names, next.key, next.value)
-    held = state.descriptions_among(next.key, next.value)
-    gained = newly_due(state, next.key, due)
-    state.edit_local(next.key, local => {
-      local.descriptions.retain(each => due.has(each) or not next.value.has(each))
+  state.edit_local(id, local => {
+    for each in arriving { local.describe(each) }
+  })
+
+  if not in_question.is_empty() { resettle(edit state, id, in_question) }
+  lineage.add_descriptions(edit state, id, inherited.filter(each => not in_question.has(each)))
+}
+
+fn resettle(edit state: State, id: Str, wordings: Set<Text>) {
+  claim lineage.loosens_nothing(old state, state)
+
+  // The earliest item goes first, since what's due to one depends on those before it. None can be
+  // skipped, since a part may hold a stray that its whole has lost.
+  var names = Renamings()
+  for version in lineage.with_later_versions(state, id).sorted() {
+    due = due_to(state, edit names, version, wordings)
+    gained = if version == id { [] } else { newly_due(state, version, due) }
+    is_unchanged =
+      gained.is_empty() and state.descriptions_among(version, wordings).all(each => due.has(each))
+    if is_unchanged { continue }
+    state.edit_local(version, local => {
+      local.descriptions.retain(each => due.has(each) or not wordings.has(each))
       local.descriptions.extend(gained)
     })
-
-    onward = held + gained
-    if onward.is_empty() { continue }
-    for later in lineage.continued_by(state, next.key) {
-      ahead.get_or_insert(later, Set()).extend(onward)
-    }
   }
 }
 

@@ -172,7 +172,8 @@ test "a name leaves the wrong part when a slip is undone and the right runs are 
     expect desk.notes(b) == "Title, Note Vol 7B:1-3, Kwel Vol 7B:42-42" and library.is_closed(b)
     refusal = desk.choose(a, kwel)
     expect refusal.status() == 409 and refusal.text_at("error") == "unknown_description"
-    expect desk.staff.get("/lists/{draft}/csv").body.lines()[1] == "A,Vol 7A,42,42,name,,Kwel"
+    expect desk.staff.get("/lists/{draft}").json_at("corrections.0.pages")
+      == `{"volume":"Vol 7A","first":42,"last":42}`
   })
 }
 
@@ -249,5 +250,33 @@ test "another item's strays stay, and an answer without runs takes nothing off" 
     expect desk.notes(b) == "Title, Note Vol 7:98-103, Kwel Vol 7:142-142"
     expect desk.link(b, [v]).status() == 200
     expect desk.notes(b) == "Title, Note Vol 7:98-103, Kwel Vol 7:142-142, Siyam Vol 7:10-10"
+  })
+}
+
+test "runs take a stray off a part whose whole no longer has that wording" with scenarios {
+  with_server(() => {
+    Volume7 { desk, v, kwel, .. } = open_volume7()
+    n = desk.receive("doubtful", "N", "Vol 7", 1, 204)
+    desk.answer(n, [run(v, 1, 200, 5)])
+    q = desk.receive("matched", "Q", "Vol 7", 145, 150)
+    desk.unlink(n, v)
+    _ = desk.reword(n, kwel, "Kw'el", 146)
+    _ = desk.reword(v, kwel, "Kwell", 142)
+    desk.answer(n, [run(v, 1, 200, 5)])
+    expect desk.notes(q) == "Title, Kw'el Vol 7:146-146"
+  })
+}
+
+test "runs bring no stray from another match, nor what staff took off" with scenarios {
+  with_server(() => {
+    Volume7 { desk, v, title, .. } = open_volume7()
+    x = desk.receive("matched", "X", "Vol 7", 60, 65)
+    (a, _) = send_split(desk)
+    desk.answer(a, [run(v, 101, 200, 1)])
+    part = desk.receive("matched", "A2", "Vol 7A", 51, 100)
+    desk.remove(part, title)
+    desk.unlink(a, v)
+    expect desk.link_runs(part, [run(v, 51, 100, 51)], earlier: [v, x]).status() == 200
+    expect desk.notes(part) == "Note Vol 7A:98-100"
   })
 }
