@@ -152,10 +152,27 @@ test "a note that an older build took off a part doesn't come back by correcting
     with scenarios {
   with_old_data(before_guards, desk => {
     (volume, parts) = (desk.find("W"), ["P", "Q", "R"].map(name => desk.find(name)))
+    is_undone = each(false, true)
     for i, id in parts {
+      if is_undone { desk.unlink(id, volume) }
       desk.answer(id, [run(volume, 50 * i + 2, 50 * i + 51, 50 * i + 1)])
     }
 
     expect parts.map(id => desk.wording(id)) == ["", "Public", "Privte"]
+  })
+}
+
+test "a part isn't taken to have lost an old name that an undo has made a stray" with scenarios {
+  with_old_data(desk => {
+    (volume, renamed) = (desk.find("A"), desk.find("A renamed"))
+    halves = [paged("1", "a", 1, 100, "Box A"), paged("2", "b", 101, 200, "Box A")]
+    [front, back] = desk.deliver("matched", halves) else panic("two were sent")
+    desk.unlink(renamed, volume)
+    is_back_undone = each(false, true)
+    if is_back_undone { desk.unlink(back, renamed) }
+
+    desk.answer(renamed, [run(volume, 1, 100, 101), run(volume, 101, 200, 1)])
+    if is_back_undone { desk.answer(back, [run(renamed, 101, 200, 101)]) }
+    expect desk.names(front) == "Kwel Box A 42" and desk.names(back) == "Siyam Box A 110"
   })
 }
