@@ -14,7 +14,7 @@ import ./matching { Verdict }
 import ./office { hash_of, paged, run, span }
 import ./restrictions
 import ./runs { GivenRun }
-import ./state { Archive, Choice, Scan, State, staff_role }
+import ./state { Archive, Choice, Description, Scan, State, staff_role }
 import ./words { Name }
 
 type Sender = mission | museum
@@ -64,10 +64,11 @@ data Note { id: Text, on: Int, about: PageRange? }
 
 // `slips` are the parts whose matches have yet to be corrected, and `undone` is one that staff are
 // about to answer for again. If it `is_exact`, each page can be followed, and no two leaves have
-// one page number.
+// one page number. If it `has_old_notes`, they're saved as they were before removals were recorded.
 data Book {
   state: State,
   is_exact: Bool,
+  has_old_notes: Bool = false,
   parts: List<Part> = [],
   notes: List<Note> = [],
   slips: List<Int> = [],
@@ -179,6 +180,8 @@ fn Book.take_step(edit self, edit tx: Tx, step: Step) {
     :describe(pick, ends) => {
       about = ends.map(each => @parts[pick % size].range(each))
       id = descriptions.describe(edit @state, edit tx, @parts[pick % size].id, wording(about))
+      saved = Description { ..@state.description(id), has_losses_kept: not @has_old_notes }
+      @state.descriptions.put(id, saved)
       @notes.push(Note { id, on: pick % size, about })
     }
     :reword(pick, ends) => {
@@ -202,8 +205,8 @@ fn wording(about: PageRange?) -> Wording { Wording { kind: :name, text: "Siyam",
 fn staff_tx() -> Tx { saved_state.fake_tx("sam", Moment.epoch(), role: staff_role) }
 
 // Takes the steps, and then corrects the slips that are left.
-fn book_after(edit tx: Tx, steps: [Step], is_exact: Bool) -> Book {
-  var book = new_book(edit tx, is_exact)
+fn book_after(edit tx: Tx, steps: [Step], is_exact: Bool, has_old_notes: Bool = false) -> Book {
+  var book = Book { ..new_book(edit tx, is_exact), has_old_notes }
   for step in steps + List.filled(steps.size, Step.correct) { book.take_step(edit tx, step) }
   book
 }
@@ -275,6 +278,13 @@ test "a description is on its leaves, as if the right runs had been given at fir
 ) {
   var tx = staff_tx()
   book_after(edit tx, steps, false).expect_right_descriptions(edit tx)
+}
+
+test "no part is taken to have lost an old description that staff never took off" (
+  steps: [Step; 20],
+) {
+  var tx = staff_tx()
+  book_after(edit tx, steps, false, has_old_notes: true).expect_right_descriptions(edit tx)
 }
 
 // ## Restrictions

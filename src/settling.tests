@@ -10,7 +10,7 @@ import ./links { Match }
 import ./office { hash_of, paged, run, span }
 import ./pages { Pages }
 import ./runs { GivenRun }
-import ./state { Archive, Link, Scan, State, staff_role }
+import ./state { Archive, Description, Link, Scan, State, staff_role }
 
 type Volume = red | green
 type Ends = (u8, u8)
@@ -199,4 +199,32 @@ test "runs leave each description where a match brings it, whether or not theirs
   var tx = saved_state.fake_tx("sam", Moment.epoch(), role: staff_role)
   var desk = new_desk(edit tx)
   for step in steps { desk.take_step(edit tx, step) }
+}
+
+// Leaves the data as a build would have that didn't record removals.
+fn Desk.forget_losses(edit self) {
+  for key in @state.losses.all().keys() { @state.losses.remove(key) }
+  for (id, saved) in @state.descriptions.all().to_list() {
+    @state.descriptions.put(id, Description { ..saved, has_losses_kept: false })
+  }
+}
+
+// The matches stand until each answer, since an old removal can't be told from a stray that an
+// earlier undo or rewording left.
+test "what staff took off before that was recorded stays off too" (
+  old_steps: [Step; 16],
+  steps: [Step; 12],
+) {
+  var tx = saved_state.fake_tx("sam", Moment.epoch(), role: staff_role)
+  var desk = new_desk(edit tx)
+  for step in old_steps {
+    if step is :deliver(_, _, _) | :describe(_, _) | :remove(_, _) { desk.take_step(edit tx, step) }
+  }
+
+  desk.forget_losses()
+  for step in steps {
+    if step is :deliver(_, _, _) | :correct(_, _, _) | :remove(_, _) {
+      desk.take_step(edit tx, step)
+    }
+  }
 }
