@@ -19,12 +19,11 @@ import ./state { Item, Stamp, State, database }
 import ./words { Name }
 
 pub fn add_routes(edit router: http.Router<Text>) {
-  // A late match reaches each of the item's later versions, so it may do as much as a delivery.
+  // Making or undoing a match reaches each later version, so it may do as much as a delivery.
   router.with(http.Options { cpu: 60s, time_limit: 120s }, group => {
     group.write("POST /items/:id/continues", add)
+    group.write("DELETE /items/:id/continues/:earlier", delete)
   })
-
-  router.write("DELETE /items/:id/continues/:earlier", delete)
 }
 
 type GivenRuns = List<GivenRun> where it.size <= 100, "must have at most 100 runs"
@@ -211,7 +210,7 @@ pub fn decide(edit state: State, tx: Tx, id: Str, decision: Match) {
 
   corrected = runs_of.keys().filter(earlier => state.links.has((earlier, id)))
   in_question = rematching.wordings_from(state, runs_of.keys())
-  rematching.record_old_losses(edit state, id, rematching.wordings_from(state, corrected))
+  rematching.before_runs(edit state, id, runs_of.keys(), in_question)
   inherited = link_each(edit state, tx, id, decision, runs_of, Set.of(corrected))
 
   spec linked = state
@@ -223,6 +222,7 @@ pub fn decide(edit state: State, tx: Tx, id: Str, decision: Match) {
 // What the later item has inherited stays with it, for staff to remove or lift.
 pub fn unlink(edit state: State, earlier: Str, id: Str) {
   if not state.links.has((earlier, id)) { fail error.not_found() }
+  rematching.before_undoing(edit state, earlier, id)
   before = copy state
   state.links.remove((earlier, id))
   lineage.update_status(edit state, earlier)

@@ -29,20 +29,62 @@ fn due_to(state: State, edit names: Renamings, id: Str, wanted: Set<Text>) -> Se
   due
 }
 
-// Call this before correcting a match to the item. If it or a later version lacks old wording
-// that's due to it, only staff can have taken that off, and afterwards nothing would show it.
-pub fn record_old_losses(edit state: State, id: Str, wordings: Set<Text>) {
+// Whether a description has pages, and none that are known to be the item's.
+fn is_stray(state: State, edit names: Renamings, id: Str, description: Str) -> Bool {
+  own = state.item_pages(id)
+  names.pages_on(state, id, own, description) is some(about) and not pages.overlap(about, own)
+}
+
+// Returns those of these wordings whose removal may not have been recorded.
+fn old_among(state: State, wordings: Set<Text>) -> Set<Text> {
+  wordings.filter(each => not state.description(each).has_losses_kept)
+}
+
+// If the item or a later version lacks old wording that's due to it, only staff can have taken that
+// off, and once its matches have changed nothing would show it. But a stray that an undo left never
+// went to every part, so the lack of a stray that's in `maybe_undone` shows nothing.
+fn record_old_losses(edit state: State, id: Str, wordings: Set<Text>, maybe_undone: Set<Text>) {
   claim lineage.loosens_nothing(old state, state)
 
-  unrecorded = wordings.filter(each => not state.description(each).has_losses_kept)
-  if unrecorded.is_empty() { return }
   var names = Renamings()
   for version in lineage.with_later_versions(state, id) {
-    for each in due_to(state, edit names, version, unrecorded) {
-      lacking = Wordings(state, each)
-      if not lacking.is_on(state, version) { lacking.record(edit state, version, :taken_off) }
+    held = Set.of(state.descriptions_among(version, wordings))
+    for (earlier, link) in lineage.links_to(state, version) {
+      lacking = state.descriptions_among(earlier, wordings).filter(each => not held.has(each))
+      for each in lineage.carried(state, edit names, earlier, link, lacking) {
+        if maybe_undone.has(each) and is_stray(state, edit names, earlier, each) { continue }
+        Wordings(state, each).record(edit state, version, :taken_off)
+      }
     }
   }
+}
+
+// Call this before giving the item runs from `sources`, whose wordings are `in_question`.
+pub fn before_runs(edit state: State, id: Str, sources: [Text], in_question: Set<Text>) {
+  claim lineage.loosens_nothing(old state, state)
+
+  wordings = old_among(state, in_question)
+  if wordings.is_empty() { return }
+  unmatched = sources.filter(earlier => not state.links.has((earlier, id)))
+  record_old_losses(edit state, id, wordings, wordings_from(state, unmatched))
+}
+
+// Call this before undoing a match, since runs may be given for it next.
+pub fn before_undoing(edit state: State, earlier: Str, id: Str) {
+  claim lineage.loosens_nothing(old state, state)
+
+  wordings = old_among(state, wordings_from(state, [earlier]))
+  if wordings.is_empty() { return }
+
+  // If no earlier version has a stray's pages, the match that brought it has been undone.
+  var names = Renamings(), adrift = copy wordings
+  for version in lineage.with_earlier_versions(state, earlier) {
+    for each in state.descriptions_among(version, adrift) {
+      if not is_stray(state, edit names, version, each) { _ = adrift.swap_remove(each) }
+    }
+  }
+
+  record_old_losses(edit state, id, wordings, adrift)
 }
 
 // Gives the item and its later versions what an answer's matches pass on, which is `inherited`. Of
