@@ -51,7 +51,8 @@ try:
     # that the hundreds are in the other order.
     volume, names = register("Vol 2", 10 * MOST)
     [shifted] = deliver("shifted", "doubtful", [entry("N", upload(b"shifted"), 1, 101 * RUNS, "Vol 2")])
-    answer(shifted, [(volume, 100 * n + 1, 100 * n + 100, 101 * n + 2) for n in range(RUNS)])
+    in_order = [(volume, 100 * n + 1, 100 * n + 100, 101 * n + 2) for n in range(RUNS)]
+    answer(shifted, in_order)
     firsts = [101 * (n // 10) + 10 * (n % 10) + 2 for n in range(MOST)]
     entries = [entry(f"B/{n}", scans[MOST + n], first, first + 9, "Vol 2") for n, first in enumerate(firsts)]
     parts = deliver("split again", "matched", entries)
@@ -72,6 +73,11 @@ try:
     assert sorted(first for _, first in names_on(record)) == list(range(1, 10 * RUNS, 10))
     send("DELETE", f"/items/{shifted}/continues/{volume}", None, "application/json", statuses=[204])
     assert call("GET", f"/items/{shifted}")["runs"] == []
+
+    # It's made again with the first runs, and each part has just the name that it had then.
+    answer(shifted, in_order)
+    for n, part in enumerate(parts):
+        assert names_on(call("GET", f"/items/{part}")) == [(f"Name {n}", firsts[n])]
 finally:
     server.kill()
     server.wait()
