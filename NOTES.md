@@ -1,11 +1,7 @@
 # Notes
 
 ## Open questions
-- **Should a later split without runs trim a description's pages?** Today it doesn't, whether or not
-  they came by runs. A note that runs put on pages 100 to 107 says so on a part that ends at page 102.
-- **Should undoing a match and making it again with runs count as correcting it?** Today it doesn't, so
-  the item keeps descriptions that no run has, with the pages that they were written with. Giving the
-  same answer once more corrects the match, and takes them off.
+None.
 
 ## Rules that must always hold
 1. A delivery never overwrites or loses our wording, or changes how we've arranged things.
@@ -26,6 +22,8 @@
 12. Where staff have given runs, a name stays on the same leaf whatever that's renumbered to, and no new
     correction gives its old page number.
 13. When an item is replaced, no wording is left behind unless staff removed it.
+14. Undoing a wrong match just before giving its runs makes no difference to the descriptions.
+    Rule 13 outranks this one.
 
 ## Other rules
 Matching
@@ -76,17 +74,21 @@ What's carried across
   is about gains that, in place of the old. A stray on any other part keeps its old wording.
 - Rewording gives nothing to a part where staff have removed or reworded that description, in any of its
   wordings, nor to items that come only by way of that part. That includes a joined item that lost the
-  words when its part did. A new match can still bring them, as it does any description.
+  words when its part did.
+- A new match without runs can bring back what staff took off, and later runs leave it if they have its
+  pages. That match brings none back that's on an item for which the same answer gives runs.
 - Removals weren't recorded before January 2027. So if a part lacks wording of that age that's about it,
-  staff are taken to have removed it.
+  staff are taken to have removed it. That's recorded when it's reworded, when runs are given for it, and
+  when a match that brings it is undone. Runs can bring such wording back if an older build undid the
+  match, or if it's a stray and no match that stands shows that it went to that part.
 - A later item also gets the restrictions of the earlier one's other versions, unless they're known to
   be other pages. It doesn't get those of another part of the same split: one from the same delivery,
   that continues nothing else and isn't known to share a page with it.
 - Page numbers don't show that two versions are other pages if either came by a `wholly` match, or by
   one that moved it to other numbers in its volume, or if the later item is all of a renamed volume.
 - Where either version came by runs, the runs say whether they share a page, and their own numbers don't.
-- Correcting a match also takes off the strays that came by it, even in an older wording. It leaves one
-  that staff have since removed from the earlier item.
+- Runs leave a description that staff have since removed from the earlier item, and one that staff
+  reworded on some other item that it came by.
 - Any member of staff may lift a restriction, with a reason.
 - An archive's restriction stays when a later entry leaves it out. One that staff have lifted comes
   back if a changed entry has it.

@@ -97,15 +97,23 @@ outside either item's pages, two runs of one earlier item share a page, or `repl
   catalog record and new corrections give just those, under the item's own volume name and numbers. One
   that arrives in pieces is one range, from its lowest page to its highest. Later versions take it from
   there.
+- A later split without runs doesn't trim a description's pages. A note on pages 100 to 107 says so on
+  a part that ends at page 102.
 - Runs count towards replacing the earlier item, unless `replacing` is `nothing`. Parts stand where the
   whole did, in the order of their lowest old page.
 - The item inherits all of the earlier item's own restrictions. Those of extracts, and guards, follow
   the pages. **A page outside all of an item's runs may be any page of those earlier items.**
 
-**To correct a match, name the earlier item again, with runs.** On the item and its later versions, the
-descriptions that came by that match end up as if those runs had been given at first. What staff took
-off stays off, and what they wrote stays. Restrictions are inherited afresh, even lifted ones, and none
-is taken away. Places stay as they are.
+**Every answer that gives runs for an earlier item settles that item's descriptions,** whether the match
+stands, is new or was undone. On the item and its later versions, they end up as if those runs had been
+given at first. One that no run has comes off, in any of its wordings, unless another match brings it.
+What staff took off stays off, and what they wrote stays. So repeating an answer takes that item's strays
+off. Descriptions that came by an undone match, and that the newly named items don't have, are for staff
+to remove. A list that's already drafted keeps its words and pages.
+
+**To correct a match, name the earlier item again, with runs.** Restrictions are inherited afresh, even
+lifted ones, and none is taken away. Places stay as they are. Undoing the match first gives the same
+descriptions.
 
 ### Guards
 
@@ -240,9 +248,11 @@ A change that would break one of these isn't saved.
   the same pages, however they're numbered, whichever archive has them and whenever staff answer.
 - That a restricted page guards every item that shows it, in whatever order they came, and no other item
   where pages can be followed. In random histories of one book, the test knows which leaves each item has.
-- That descriptions, guards and extracts' restrictions follow runs, and that a corrected match ends up as
-  if it had been right at first. In random histories a book's leaves are split, shuffled and bound, and
-  the test knows which is on each page.
+- That descriptions, guards and extracts' restrictions follow runs, and that a match which is corrected,
+  or undone and made again, ends up as if it had been right at first. In random histories a book's leaves
+  are split, shuffled and bound, and the test knows which is on each page.
+- That runs leave the earlier item's wording only where a match brings it, keep what staff did, and give
+  the same descriptions if the match is undone first. Those random histories have untrue runs too.
 - That no delivery ends a guard, or gives a place to pages that staff haven't placed.
 - That no history loses wording or a place, leaves an item with the wrong status, or lets restricted
   pages come back in an open item. The random histories have two archives, and staff who answer, add,
