@@ -1,7 +1,11 @@
 # Notes
 
 ## Open questions
-None.
+- **Should a guard end when a delivery replaces the last of its item?** Today it can, against rule 2. A
+  restricted volume guards a separate extract, and staff open the volume's part that has those pages. The
+  extract stays closed until a delivery brings the rest of the volume, and then opens, since a replaced
+  item guards nothing. To keep it closed, a replaced item would have to go on guarding, or a delivery would
+  have to restrict an item that's already held. For now, restrict such an extract itself.
 
 ## Rules that must always hold
 1. A delivery never overwrites or loses our wording, or changes how we've arranged things.

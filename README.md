@@ -127,10 +127,13 @@ Lifting the restriction from its own item ends the guard. To open just the guard
 on that, with `guard` as the other item's id. That's refused with 409 if there's no such guard, or if the
 other item is one of its later versions.
 
-Pages are followed by their numbers within one archive's volume, and through renamings and runs, so no
-delivery ends a guard. **Where pages can't be followed, the item stays closed.** That's across a match
-without runs that's made `wholly`, is between two archives, or whose page numbers are missing or don't
-line up. The later item and all of its parts are then taken to show any page of the earlier one.
+Pages are followed by their numbers within one archive's volume, and through renamings and runs. So a
+delivery ends a guard only by replacing the last of its item, after staff have lifted the restriction
+from the part that has those pages (see NOTES.md's open question).
+
+**Where pages can't be followed, the item stays closed.** That's across a match without runs that's made
+`wholly`, is between two archives, or whose page numbers are missing or don't line up. The later item and
+all of its parts are then taken to show any page of the earlier one.
 
 Two such items from one source don't guard each other if their own page numbers show that they're
 apart. Nor do the parts of one split, which came in one delivery and were matched in the same way. **If
@@ -253,7 +256,8 @@ A change that would break one of these isn't saved.
   are split, shuffled and bound, and the test knows which is on each page.
 - That runs leave the earlier item's wording only where a match brings it, keep what staff did, and give
   the same descriptions if the match is undone first. Those random histories have untrue runs too.
-- That no delivery ends a guard, or gives a place to pages that staff haven't placed.
+- That no delivery ends a guard, or gives a place to pages that staff haven't placed. A longer search than
+  the usual one finds the exception under Guards.
 - That no history loses wording or a place, leaves an item with the wrong status, or lets restricted
   pages come back in an open item. The random histories have two archives, and staff who answer, add,
   correct and undo matches, lift restrictions and remove descriptions.
