@@ -80,7 +80,7 @@ What's carried across
   wordings, nor to items that come only by way of that part. That includes a joined item that lost the
   words when its part did.
 - A new match without runs can bring back what staff took off, and later runs leave it if they have its
-  pages. That match brings none back that's on an item for which the same answer gives runs.
+  pages. It doesn't bring back the descriptions of an item that the same answer gives runs for.
 - Removals weren't recorded before January 2027. So if a part lacks wording of that age that's about it,
   staff are taken to have removed it. That's recorded when it's reworded, when runs are given for it, and
   when a match that brings it is undone. Runs can bring such wording back if an older build undid the

@@ -127,9 +127,9 @@ Lifting the restriction from its own item ends the guard. To open just the guard
 on that, with `guard` as the other item's id. That's refused with 409 if there's no such guard, or if the
 other item is one of its later versions.
 
-Pages are followed by their numbers within one archive's volume, and through renamings and runs. So a
-delivery ends a guard only by replacing the last of its item, after staff have lifted the restriction
-from the part that has those pages (see NOTES.md's open question).
+Pages are followed by their numbers within one archive's volume, and through renamings and runs, so that no
+delivery ends a guard. There's one known exception, which is NOTES.md's open question: a delivery replaces
+the last of an item, after staff have lifted its restriction from the part that has the guarded pages.
 
 **Where pages can't be followed, the item stays closed.** That's across a match without runs that's made
 `wholly`, is between two archives, or whose page numbers are missing or don't line up. The later item and
