@@ -1,11 +1,17 @@
 # Notes
 
 ## Open questions
-- **Should a guard end when a delivery replaces the last of its item?** Today it can, against rule 2. A
-  restricted volume guards a separate extract, and staff open the volume's part that has those pages. The
-  extract stays closed until a delivery brings the rest of the volume, and then opens, since a replaced
-  item guards nothing. To keep it closed, a replaced item would have to go on guarding, or a delivery would
-  have to restrict an item that's already held. For now, restrict such an extract itself.
+- **Should a restricted earlier version's reference, title and description lead a reader to an open item?**
+  The search ticket makes no exception, but a reader could then spell out those words by trying searches,
+  against rule 6. So for now they don't, and Search below says just when. To open a replaced version's
+  words, lift its own restriction too.
+
+## Known faults
+- **A delivery can end a guard, against rule 2.** The owner has settled that it shouldn't, and it's yet to
+  be mended. A restricted volume guards a separate extract, and staff open the volume's part that has those
+  pages. The extract stays closed until a delivery brings the rest of the volume, and then opens, since a
+  replaced item guards nothing. To keep it closed, a replaced item would have to go on guarding, or a
+  delivery would have to restrict an item that's already held. For now, restrict such an extract itself.
 
 ## Rules that must always hold
 1. A delivery never overwrites or loses our wording, or changes how we've arranged things.
@@ -28,6 +34,8 @@
 13. When an item is replaced, no wording is left behind unless staff removed it.
 14. Undoing a wrong match just before giving its runs makes no difference to the descriptions.
     Rule 13 outranks this one.
+15. A search changes nothing, and reflects every change that was made before it.
+16. If nothing changes meanwhile, paging through a search gives each result once, and `total` of them in all.
 
 ## Other rules
 Matching
@@ -128,6 +136,17 @@ Readers
   have looked at it. Every reader sees every collection's title. Collections can't be deleted.
 - The refusal `scan_restricted` may tell a reader that a restricted item shares an open item's file.
 - A replaced item is hidden from readers, and its successor has a new id.
+
+Search
+- An earlier version is closed to a reader who lacks clearance for one of its own restrictions, even if it's
+  replaced and staff have lifted that from its later versions. Their search doesn't go back to it, or past it.
+- Its guards close it too. Once it's replaced, that's only those whose restriction is on an item from before
+  the delivery that replaced it. So no delivery opens a guarded volume's words, and yet restricting one part
+  of a split leaves the others to be found by the whole's.
+- An earlier version's words lead to every item that continues it, even an extract, and it needs no place.
+- `former_references`, and the names of volumes, archives and collections, aren't searched.
+- A letter with its accents counts as one character of `q`, however it's typed. A `q` that has only
+  characters that are ignored, such as soft hyphens, finds nothing.
 
 Corrections
 - To share from a restricted item, staff name each of its restrictions and guards. One that's added after sending

@@ -5,7 +5,7 @@ give items the community's own names, arrangement and restrictions. When an arch
 splits, combines or rescans its items, the service matches the new ones to the old, carries that work
 across, and asks staff where it's in doubt. Staff choose which corrections go back to the archive.
 
-NOTES.md has the open questions, the rules that must always hold, and the finer points.
+NOTES.md has the open questions, the known faults, the rules that must always hold, and the finer points.
 
 ## Running it
 
@@ -128,7 +128,7 @@ on that, with `guard` as the other item's id. That's refused with 409 if there's
 other item is one of its later versions.
 
 Pages are followed by their numbers within one archive's volume, and through renamings and runs, so that no
-delivery ends a guard. There's one known exception, which is NOTES.md's open question: a delivery replaces
+delivery ends a guard. There's one exception, which NOTES.md lists as a known fault: a delivery replaces
 the last of an item, after staff have lifted its restriction from the part that has the guarded pages.
 
 **Where pages can't be followed, the item stays closed.** That's across a match without runs that's made

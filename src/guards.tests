@@ -364,7 +364,7 @@ test "a part that staff opened is closed again if it grows into the restricted v
   })
 }
 
-// This is NOTES.md's open question. It's here to show what happens today, which may not be right.
+// This is NOTES.md's known fault. It shows what happens today, but the extract should stay closed.
 test "a volume's guard ends when it's replaced, on pages that staff opened in its part"
     with scenarios {
   with_server(() => {
