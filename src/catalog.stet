@@ -1,4 +1,4 @@
-// The arrangement as the community's readers browse it. Staff can use these routes too.
+// The arrangement as the community's readers browse and search it. Staff can use these routes too.
 import error
 import json { Json }
 import server/http { Request, SignedIn }
@@ -10,6 +10,7 @@ import ./pages { Pages }
 import ./paging { Listing, Wanted }
 import ./renamings { Renamings }
 import ./scans
+import ./search { Phrase }
 import ./state { DescriptionKind, State, database }
 import ./words { Name, Prose }
 
@@ -18,6 +19,7 @@ pub fn add_routes(edit router: http.Router<Text>) {
   router.read("GET /collections/:id/items", list_items)
   router.read("GET /catalog/:id", show)
   router.stream("GET /catalog/:id/scan", download)
+  router.read("GET /search", list_found)
 }
 
 data OurWords { kind: DescriptionKind, text: Text, pages: Pages? }
@@ -106,6 +108,24 @@ fn list_items(
         view(state, viewer, edit names, edit guards, item)
       }
     }))
+  })
+}
+
+data Sought is http.Query { q: Text }
+
+data Found { results: List<Record>, next: Text?, total: Int }
+Found is Json { writes_null = true }
+
+fn list_found(caller: SignedIn<Text>, request: Request, sought: Sought, wanted: Wanted) -> Found {
+  database.read(request, state => {
+    viewer = access.viewer_for(state, caller)
+    var names = Renamings(), guards = Guards()
+    found = search.find(state, viewer, edit guards, Phrase(sought.q))
+    page = state.items.all().page(wanted.from, wanted.limit, (id, _) => {
+      if found.has(id) { view(state, viewer, edit names, edit guards, id) } else { none }
+    })
+
+    Found { results: page.items, next: page.next, total: found.size }
   })
 }
 

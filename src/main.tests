@@ -6,7 +6,8 @@ import server/request_search
 import server/scenarios { Reply, anonymous }
 import server/two_worlds
 import ./office {
-  Office, add_account, add_archive, created, entry, open_office, paged, run, signed_in, with_server,
+  Office, add_account, add_archive, created, entry, open_library, open_office, paged, restricted,
+  run, signed_in, with_server,
 }
 
 // This runs many times, each with a different crash, power loss or disk fault.
@@ -99,7 +100,7 @@ fn set_up_archive(name: Str) -> Customer {
     staff: [staff],
     staff_only: [
       "/accounts/*", "/archives/*", "/catalog/*", "/collections/*", "/deliveries/*",
-      "/descriptions/*", "/items/*", "/lists/*", "/questions", "/scans/*",
+      "/descriptions/*", "/items/*", "/lists/*", "/questions", "/scans/*", "/search",
     ],
     leavers: [
       (
@@ -152,6 +153,21 @@ test "a reader can't tell that a restricted item is in a collection" with scenar
     posing = Office { ..desk, staff: rae }
     expect posing.link(ids[0], [ids[1]]).status() == 403
       and posing.lift(ids[1], "ceremony").status() == 403
-    worlds.also_get(["/collections/{fishing}/items?limit=1"])
+    worlds.also_get(["/collections/{fishing}/items?limit=1", "/search?q=title&limit=1"])
+  })
+}
+
+test "a reader's search doesn't show that a restricted item has a name" with scenarios {
+  set_time_limit(5m)
+  two_worlds.run(with_server, worlds => {
+    library = open_library()
+    ids = library.shelve([entry("1", "a"), restricted(entry("2", "b"), "family"), entry("3", "c")])
+    for id in [ids[0], ids[2]] { _ = library.desk.describe(id, "Siyam") }
+    _ = worlds.secretly(owner: library.desk.staff, outsiders: [library.reader], () => {
+      library.desk.staff.post("/items/{ids[1]}/descriptions", `{"kind":"name","text":"Siyam Kwel"}`)
+    })
+
+    expect Office { ..library.desk, staff: library.reader }.link(ids[2], [ids[1]]).status() == 403
+    worlds.also_get(["/search?q=kwel", "/search?q=siyam&limit=1", "/search?q=siyam&limit=2"])
   })
 }
