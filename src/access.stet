@@ -3,6 +3,7 @@
 import error
 import server/http { SignedIn, Staff }
 import ./guards { Guards, are_all_named }
+import ./overlaps
 import ./state { Scan, State, admin_role, staff_role }
 import ./words { Name }
 
@@ -81,6 +82,20 @@ pub fn Viewer.may_read(self, state: State, edit guards: Guards, id: Str) -> Bool
     and state.status(id) is :current
     and not state.local(id).places.is_empty()
     and guards.are_all_in(state, id, @clearances)
+}
+
+// Whether the archive's words for an item may lead the viewer to its later versions. What a search
+// finds gives those words away, a letter at a time, so this takes clearance for the item.
+pub fn Viewer.may_search_through(self, state: State, edit guards: Guards, id: Str) -> Bool {
+  if @is_staff { return true }
+  if not state.local(id).restrictions.all(label => @clearances.has(label)) { return false }
+  replacing = overlaps.replaced_in(state, id) else return guards.are_all_in(state, id, @clearances)
+
+  // The guards that it could have had while it was current still count, or a delivery would open
+  // it. The parts that replaced it don't answer for each other.
+  not guards.on(state, id).any(guard => {
+    not @clearances.has(guard.restriction) and guard.goes_back_before(state, replacing)
+  })
 }
 
 // Several items can share one file, as when a volume is split by page numbers alone. The file shows

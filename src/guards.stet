@@ -10,6 +10,14 @@ import ./words { Name }
 pub data Guard { item: Text, restriction: Name }
 pub Guard is Json
 
+// Whether its item, or an earlier version of that, came before a delivery and has its restriction.
+pub fn Guard.goes_back_before(self, state: State, delivery: Str) -> Bool {
+  lineage.with_earlier_versions(state, @item).any(each => {
+    state.items.read(each, item => item.delivery < delivery) == true
+      and state.local(each).restrictions.has(@restriction)
+  })
+}
+
 spec fn has_own(state: State, id: Str, label: Str) -> Bool {
   state.items.row(id) is some(item)
     and item.status is not :replaced

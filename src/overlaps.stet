@@ -54,7 +54,7 @@ fn Numbering.may_be(self, other: Numbering) -> Bool {
 }
 
 // Returns the delivery that replaced an item, if one has.
-fn replaced_in(state: State, id: Str) -> Text? {
+pub fn replaced_in(state: State, id: Str) -> Text? {
   if state.status(id) is not :replaced { return none }
   replacing = state.links.all().under(id).to_list().filter(((_, link)) => link.replaces)
   at = replacing.find_where(((_, link)) => link.is_about_all()) else replacing.size - 1

@@ -4,6 +4,7 @@ import text_search
 import unicode
 import ./access { Viewer }
 import ./guards { Guards }
+import ./lineage
 import ./state { State }
 
 // `text_search.fold` alone leaves capitals such as Ɬ and Ꝁ, which some communities' alphabets have.
@@ -39,11 +40,19 @@ pub fn find(state: State, viewer: Viewer, edit guards: Guards, phrase: Phrase) -
   // A thousand parts may share a description, so each is read just once.
   wordings =
     Set.of(state.descriptions.all().keys().filter(id => phrase.is_in_description(state, id)))
-  var found = Set<Text>()
+
+  // An item comes after its earlier versions. Those in `leading` pass the phrase on to later ones.
+  var found = Set<Text>(), leading = Set<Text>()
   for id in state.items.all().keys() {
+    by_archive = lineage.continues(state, id).any(earlier => leading.has(earlier))
+      or phrase.is_in_entry(state, id)
+    is_continued = state.links.count_under(id) > 0
+    if by_archive and is_continued and viewer.may_search_through(state, edit guards, id) {
+      leading.add(id)
+    }
+
     if state.status(id) is :replaced { continue }
-    has_phrase =
-      phrase.is_in_entry(state, id) or not state.descriptions_among(id, wordings).is_empty()
+    has_phrase = by_archive or not state.descriptions_among(id, wordings).is_empty()
     if has_phrase and viewer.may_read(state, edit guards, id) { found.add(id) }
   }
 

@@ -1,6 +1,9 @@
-import server/scenarios { TestClient, anonymous }
+import json
+import server/scenarios { TestClient, anonymous, kill, start }
 import ./descriptions { PageRange, Wording }
-import ./office { Library, Office, entry, ids_in, open_library, paged, restricted, with_server }
+import ./office {
+  Library, Office, entry, hash_of, ids_in, open_library, paged, restricted, with_server,
+}
 import ./state { Entry }
 import ./words { Title }
 
@@ -90,6 +93,102 @@ test "a reader neither finds nor counts what's restricted or guarded" with scena
     for searcher in [desk.add_reader("kit", ["family"]), desk.staff] {
       expect finds(searcher, "simon") == [v, l, extract]
     }
+  })
+}
+
+// Replaces the volume with two parts, and returns their ids.
+fn deliver_parts(desk: Office) -> (Text, Text) {
+  first = titled("Register, part 1", paged("B-1", "c", 1, 100, "Vol 7"))
+  second = titled("Register, part 2", paged("B-2", "d", 101, 200, "Vol 7"))
+  parts = desk.deliver("matched", [first, second])
+  (parts[0], parts[1])
+}
+
+test "the archive's earlier words lead to the items that continue them" with scenarios {
+  with_server(() => {
+    Holdings { desk, rae, l, name, .. } = open_holdings()
+    (a, b) = deliver_parts(desk)
+    for searcher in [rae, desk.staff] {
+      for typed in ["rg10/7", "baptisms", "river"] { expect finds(searcher, typed) == [a, b] }
+      expect finds(searcher, "siyam") == [b] and finds(searcher, "simon") == [l, b]
+    }
+
+    c = desk.deliver("matched", [titled("Book two", paged("C-2", "d", 101, 200, "Vol 7"))])[0]
+    kill()
+    start([])
+    expect finds(rae, "rg10/7") == [a, c] and finds(rae, "register") == [a, c]
+    expect finds(rae, "b-2") == [c]
+
+    wording = Wording { kind: :name, text: "Xwelmáy", corrects: "Simon" }
+    reworded = desk.staff.put("/items/{c}/descriptions/{name}", json.encode(wording)).text_at("id")
+    expect finds(rae, "siyam") == [] and finds(rae, "xwelmay") == [c]
+    expect finds(rae, "simon") == [l, c]
+    desk.remove(c, reworded)
+    expect finds(rae, "xwelmay") == [] and finds(rae, "simon") == [l]
+
+    desk.unlink(c, b)
+    expect finds(rae, "rg10/7") == [a, b] and finds(rae, "book two") == [c]
+  })
+}
+
+test "restricting one part of a split leaves the other to be found by the whole's words"
+    with scenarios {
+  with_server(() => {
+    Holdings { desk, rae, .. } = open_holdings()
+    (a, b) = deliver_parts(desk)
+    desk.restrict(b, "family")
+    expect finds(rae, "rg10/7") == [a] and finds(rae, "river") == [a] and finds(rae, "siyam") == []
+    expect finds(desk.add_reader("kit", ["family"]), "river") == [a, b]
+  })
+}
+
+test "a restricted volume's words don't lead a reader to a part that staff opened" with scenarios {
+  with_server(() => {
+    Holdings { desk, rae, v, .. } = open_holdings()
+    kit = desk.add_reader("kit", ["family"])
+    desk.restrict(v, "family")
+    a = desk.deliver("matched", [paged("B-1", "c", 1, 100, "Vol 7")])[0]
+    is_replaced = each(false, true)
+    rest = if is_replaced { desk.receive("matched", "B-2", "Vol 7", 101, 200) } else { v }
+    expect desk.lift(a, "family").status() == 200 and finds(rae, "b-1") == [a]
+    for typed in ["rg10/7", "baptisms", "river"] {
+      expect finds(rae, typed) == []
+      for searcher in [kit, desk.staff] { expect finds(searcher, typed) == [a, rest].sorted() }
+    }
+
+    if is_replaced { expect desk.lift(rest, "family").status() == 200 }
+    expect finds(rae, "river") == []
+    expect desk.lift(v, "family").status() == 200 and finds(rae, "river") == [a, rest].sorted()
+  })
+}
+
+test "a restricted item's words can't be had from the version before it" with scenarios {
+  with_server(() => {
+    Holdings { desk, rae, .. } = open_holdings()
+    rescanned = desk.deliver("matched", [Entry { ..baptisms(), scan: hash_of("e") }])[0]
+    desk.restrict(rescanned, "family")
+    (a, _) = deliver_parts(desk)
+    expect desk.lift(a, "family").status() == 200
+    expect finds(rae, "register") == [a] and finds(rae, "river") == []
+  })
+}
+
+test "a guarded volume's words stay closed, even once a delivery has replaced it" with scenarios {
+  with_server(() => {
+    Holdings { desk, rae, .. } = open_holdings()
+    extract = desk.receive("matched", "X", "Vol 7", 101, 200)
+    desk.restrict(extract, "family")
+    front = desk.receive("matched", "Front", "Vol 7", 1, 50)
+    expect finds(rae, "front") == [front] and finds(rae, "river") == []
+
+    // This may replace the extract as well.
+    var entries: List<Entry> = [desk.scanned("Middle", "Vol 7", 51, 100)]
+    if each(false, true) { entries.push(paged("X", "e", 101, 200, "Vol 7")) }
+    rest = desk.deliver("matched", entries)
+    expect finds(rae, "middle") == [rest[0]] and finds(rae, "river") == []
+
+    for id in [extract] + rest[1..] { expect desk.lift(id, "family").status() == 200 }
+    expect finds(rae, "river") == [front, rest[0], rest.get(1) else extract].sorted()
   })
 }
 
