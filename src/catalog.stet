@@ -119,8 +119,8 @@ Found is Json { writes_null = true }
 fn list_found(caller: SignedIn<Text>, request: Request, sought: Sought, wanted: Wanted) -> Found {
   database.read(request, state => {
     viewer = access.viewer_for(state, caller)
+    found = search.find(state, viewer, Phrase(sought.q))
     var names = Renamings(), guards = Guards()
-    found = search.find(state, viewer, edit guards, Phrase(sought.q))
     page = state.items.all().page(wanted.from, wanted.limit, (id, _) => {
       if found.has(id) { view(state, viewer, edit names, edit guards, id) } else { none }
     })

@@ -35,25 +35,30 @@ fn Phrase.is_in_description(self, state: State, id: Str) -> Bool {
   }) else panic("no description is ever removed")
 }
 
+// `Guards` remembers a kilobyte or more for each item that it's asked about, and a search may ask
+// about them all. So it's started afresh after this many.
+const most_remembered = 2_000
+
 // Returns the items that the phrase finds, of those that the viewer may read.
-pub fn find(state: State, viewer: Viewer, edit guards: Guards, phrase: Phrase) -> Set<Text> {
-  // A thousand parts may share a description, so each is read just once.
+pub fn find(state: State, viewer: Viewer, phrase: Phrase) -> Set<Text> {
+  ids = state.items.all().keys()
+  entries = Set.of(ids.filter(id => phrase.is_in_entry(state, id)))
   wordings =
     Set.of(state.descriptions.all().keys().filter(id => phrase.is_in_description(state, id)))
 
   // An item comes after its earlier versions. Those in `leading` pass the phrase on to later ones.
-  var found = Set<Text>(), leading = Set<Text>()
-  for id in state.items.all().keys() {
-    by_archive = lineage.continues(state, id).any(earlier => leading.has(earlier))
-      or phrase.is_in_entry(state, id)
-    is_continued = state.links.count_under(id) > 0
-    if by_archive and is_continued and viewer.may_search_through(state, edit guards, id) {
-      leading.add(id)
-    }
+  var found = Set<Text>(), leading = Set<Text>(), guards = Guards(), asked = 0
+  for id in ids {
+    by_archive = entries.has(id) or lineage.continues(state, id).any(each => leading.has(each))
+    if not by_archive and state.descriptions_among(id, wordings).is_empty() { continue }
 
-    if state.status(id) is :replaced { continue }
-    has_phrase = by_archive or not state.descriptions_among(id, wordings).is_empty()
-    if has_phrase and viewer.may_read(state, edit guards, id) { found.add(id) }
+    asked += 1
+    if asked % most_remembered == 0 { guards = Guards() }
+    is_needed = by_archive and lineage.continued_by(state, id).any(each => not entries.has(each))
+    if is_needed and viewer.may_search_through(state, edit guards, id) { leading.add(id) }
+    if state.status(id) is not :replaced and viewer.may_read(state, edit guards, id) {
+      found.add(id)
+    }
   }
 
   found

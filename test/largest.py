@@ -6,7 +6,7 @@ import hashlib
 import json
 import os
 
-from office import MOST, call, deliver_to, entry, open_office, read_as, send, start, upload
+from office import MOST, call, deliver_to, entry, open_office, read_as, search, send, start, upload
 
 
 def parts(prefix, scan_of, volume="Vol 1", **more):
@@ -42,6 +42,7 @@ try:
     rescanned = parts("C", lambda n: scans[n], "Vol 2", description="x" * 16_000)
     items = deliver("rescanned, in a body of 16 MB", "matched", rescanned)
     assert deliver("sent again", "unchanged", rescanned) == items
+    assert search("X" * 200, rae)["total"] == MOST and search("x" * 199 + "y", rae)["total"] == 0
 
     choices = [{"item": item, "description": name, "despite": ["medical"]} for item, name in zip(items, names)]
     sent = call("POST", f"/archives/{archive}/lists", {"choices": choices})["id"]
@@ -103,6 +104,9 @@ try:
 
     assert len(json.loads(read_as(rae, f"/collections/{fishing}/items?limit=200"))["results"]) == 200
 
+    # Each of the renamed parts is asked whether a reader may search through it.
+    assert search("U/", rae)["total"] == MOST
+
     # A match that's made late has to restrict each of the item's later versions.
     scraps = [upload(b"scrap %d" % n) for n in range(100)]
     entries = [entry(f"Z/{n}", scan, n + 1, n + 1, "Scraps", restrictions=[f"family {n % 2}"]) for n, scan in enumerate(scraps)]
@@ -134,6 +138,12 @@ try:
     title = call("POST", f"/items/{ledger}/descriptions", {"kind": "title", "text": "Ledger"})["id"]
     choices = [{"item": item, "description": title, "despite": ["family"]} for item in items]
     call("POST", f"/archives/{archive}/lists", {"choices": choices})
+
+    # Every item has this title, so a reader's search has to work out the guards of all that are placed.
+    call("PUT", f"/items/{ledger}/places/{fishing}", {"position": 3})
+    assert search("agency", rae)["total"] == MOST
+    assert search("agency")["total"] == 9 * MOST + 2
+    assert search("ledger/")["total"] == 4 * MOST
 finally:
     server.kill()
     server.wait()

@@ -5,6 +5,7 @@ import os
 import socket
 import subprocess
 import time
+import urllib.parse
 
 PORT = int(os.environ["PORT"])
 ADMIN = {"name": "admin", "password": "a long password"}
@@ -43,6 +44,12 @@ def call(method, path, body=None):
 
 def read_as(token, path):
     return send("GET", path, None, "text/plain", {"Authorization": "Bearer " + token})
+
+
+# Returns the first page of a search, which staff make unless a reader's token is given.
+def search(typed, token=None):
+    path = f"/search?limit=200&q={urllib.parse.quote(typed)}"
+    return json.loads(read_as(token, path)) if token else call("GET", path)
 
 
 def upload(contents):

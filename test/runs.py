@@ -3,7 +3,7 @@
 import functools
 import json
 
-from office import MOST, call, deliver_to, entry, open_office, read_as, send, start, upload
+from office import MOST, call, deliver_to, entry, open_office, read_as, search, send, start, upload
 
 RUNS = 100  # in one answer
 
@@ -43,6 +43,7 @@ try:
     call("POST", f"/items/{extract}/restrictions", {"restriction": "family"})
     listed = json.loads(read_as(rae, f"/collections/{fishing}/items?limit=200"))["results"]
     assert [record["id"] for record in listed] == parts[:1] + parts[3:202]
+    assert search("name", rae)["total"] == MOST - 2
     choices = [{"item": item, "description": name, "despite": ["family"]} for item, name in zip(parts, names)]
     drafted = call("POST", f"/archives/{archive}/lists", {"choices": choices})["corrections"]
     assert {each["pages"]["first"] for each in drafted} == {1}

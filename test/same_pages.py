@@ -2,7 +2,7 @@
 # The worst case for guards is a delivery whose items all have the same pages, and are restricted.
 import functools
 
-from office import MOST, call, deliver_to, entry, open_office, read_as, start, upload
+from office import MOST, call, deliver_to, entry, open_office, read_as, search, start, upload
 
 server = start()
 try:
@@ -21,6 +21,9 @@ try:
     choices = [{"item": item, "description": name, "despite": ["medical"]} for item, name in zip(items, names)]
     sent = call("POST", f"/archives/{archive}/lists", {"choices": choices})["id"]
     call("POST", f"/lists/{sent}/send")
+    for item in items:
+        call("PUT", f"/items/{item}/places/{fishing}", {"position": 2})
+    assert search("copy", rae)["total"] == MOST
 finally:
     server.kill()
     server.wait()
