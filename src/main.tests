@@ -6,8 +6,8 @@ import server/request_search
 import server/scenarios { Reply, anonymous }
 import server/two_worlds
 import ./office {
-  Office, add_account, add_archive, created, entry, open_library, open_office, paged, restricted,
-  run, signed_in, with_server,
+  Office, add_account, add_archive, created, entry, ids_in, open_library, open_office, paged,
+  restricted, run, signed_in, with_server,
 }
 
 // This runs many times, each with a different crash, power loss or disk fault.
@@ -63,6 +63,26 @@ test "an item that's placed while a larger one arrives doesn't open it unasked" 
     was_placed_first = replies[1].text_at("status") == "current"
     expect replies[0].text_at("entries.0.outcome")
       == if was_placed_first { "doubtful" } else { "matched" }
+  })
+}
+
+test "a search that's made during a split finds the whole or both parts" with scenarios {
+  set_time_limit(5m)
+  with_server(() => {
+    library = open_library()
+    volume = library.shelve([paged("RG10/7", "a", 1, 9)])
+    replies = simulate(only: [], () => tasks.map_index(3, i => match i {
+      0 => library.desk.send([paged("B-1", "b", 1, 4), paged("B-2", "c", 5, 9)])
+      else => library.reader.get("/search?q=rg10")
+    }))
+
+    parts = [0, 1].map(i => replies[0].text_at("entries.{i}.item"))
+    for reply in replies[1..] {
+      found = ids_in(reply)
+      expect (found == volume or found == parts) and reply.int_at("total") == found.size
+    }
+
+    expect ids_in(library.reader.get("/search?q=rg10")) == parts
   })
 }
 
