@@ -51,6 +51,13 @@ pub spec fn Viewer.is_allowed(self, state: State, guards: Guards, id: Str) -> Bo
   is_on_show(state, id) and not guards.has_found_more(id, @clearances)
 }
 
+// What has to be true of anything that a search finds for the viewer, or counts.
+pub spec fn Viewer.may_find(self, state: State, id: Str) -> Bool {
+  state.items.row(id)?.status != :replaced
+    and (@is_staff or is_on_show(state, id))
+    and @is_cleared_for(state, id)
+}
+
 // What has to be true of anything that the viewer is shown.
 pub spec fn Viewer.is_cleared_for(self, state: State, id: Str) -> Bool {
   @is_staff or are_all_named(state, id, @clearances)
@@ -84,9 +91,19 @@ pub fn Viewer.may_read(self, state: State, edit guards: Guards, id: Str) -> Bool
     and guards.are_all_in(state, id, @clearances)
 }
 
+// Whether the viewer is cleared for the item's own restrictions, even if it's replaced.
+pub spec fn Viewer.is_cleared_for_own(self, state: State, id: Str) -> Bool {
+  @is_staff
+    or (state.locals.row(id) is some(local)
+      and every label in local.restrictions { @clearances.has(label) })
+}
+
 // Whether the archive's words for an item may lead the viewer to its later versions. What a search
 // finds gives those words away, a letter at a time, so this takes clearance for the item.
 pub fn Viewer.may_search_through(self, state: State, edit guards: Guards, id: Str) -> Bool {
+  claim if result { @is_cleared_for_own(state, id) }
+  claim if (old guards).is_for(state) { guards.is_for(state) }
+
   if @is_staff { return true }
   if not state.local(id).restrictions.all(label => @clearances.has(label)) { return false }
   replacing = overlaps.replaced_in(state, id) else return guards.are_all_in(state, id, @clearances)

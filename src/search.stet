@@ -41,6 +41,8 @@ const most_remembered = 2_000
 
 // Returns the items that the phrase finds, of those that the viewer may read.
 pub fn find(state: State, viewer: Viewer, phrase: Phrase) -> Set<Text> {
+  claim every id in result { viewer.may_find(state, id) }
+
   ids = state.items.all().keys()
   entries = Set.of(ids.filter(id => phrase.is_in_entry(state, id)))
   wordings =
@@ -49,6 +51,8 @@ pub fn find(state: State, viewer: Viewer, phrase: Phrase) -> Set<Text> {
   // An item comes after its earlier versions. Those in `leading` pass the phrase on to later ones.
   var found = Set<Text>(), leading = Set<Text>(), guards = Guards(), asked = 0
   for id in ids {
+    invariant guards.is_for(state) and every each in found { viewer.may_find(state, each) }
+
     by_archive = entries.has(id) or lineage.continues(state, id).any(each => leading.has(each))
     if not by_archive and state.descriptions_among(id, wordings).is_empty() { continue }
 
