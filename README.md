@@ -140,6 +140,28 @@ apart. Nor do the parts of one split, which came in one delivery and were matche
 such parts have no page numbers in common and yet show the same page, restrict both.** An item that has no
 page numbers, and has never been matched, isn't known to share a page with any other.
 
+## Searching
+
+`GET /search?q=siyam` lists the catalog record of each item that has all of `q` within one of its texts,
+in the order of delivery. `total` counts the results on all pages. Without the spaces at its ends, `q` has
+to have 2 to 200 characters, and none is a wildcard.
+
+The texts are the `text` and `corrects` of the descriptions that the item has now, and the archive's
+`reference`, `title` and `description` for it and for each of its earlier versions. Replaced items aren't
+listed. Staff find any other item, and a reader finds and counts only those that `GET /catalog/:id` shows
+them. **A reader's search doesn't go back through a restricted earlier version** without clearance, even if
+staff have opened the later item. NOTES.md says when guards close one.
+
+Capitals are ignored in every alphabet, and accents in Latin, Greek and Cyrillic, however they're typed.
+That includes underlines, hooks and strokes, so `sencoten` finds SENĆOŦEN, and `tlicho` finds Tłı̨chǫ. Some
+other letters count as a plain one too, such as ə as e, ɔ as o, ŋ as n and ɣ as g, and ʼ counts as '.
+
+**It doesn't work for these letters,** which have to be typed as they were written:
+- ɬ, ɫ, ƛ, ꝁ, χ and the raised ʷ, which aren't found by l, k, x or w.
+- The glottal stops ʔ, ɂ and ꞌ, which aren't found by 7, by an apostrophe or by each other.
+- Syllabics, where a dot makes another letter, as in ᐊ and ᐋ. Nor are they found by Latin spellings.
+- The Cyrillic й, the vowel signs of scripts such as Hindi's, and letters with a rare mark such as U+1DC4.
+
 ## Routes
 
 Bodies are JSON, and `?` marks what may be left out. Send the login's token as a bearer token. A list
@@ -167,6 +189,7 @@ returns `results` and `next`, and takes `from` and `limit`. A write may have an 
 | | `POST /lists/:id/send`, `/withdraw`, `GET /lists/:id/csv` | |
 | Readers, staff | `GET /collections?parent=`, `GET /collections/:id/items` | Browses the arrangement |
 | | `GET /catalog/:id`, `GET /catalog/:id/scan` | |
+| | `GET /search?q=` | Finds items by a name or an old reference |
 | Archives | `GET /corrections`, `/corrections/:id`, `/corrections/:id/csv` | The lists that were sent to the caller's archive |
 
 ## What's proved
@@ -207,6 +230,10 @@ caller, is only tested.
 - A reader gets an item's scan exactly when they may see the item, and are cleared for every restriction
   that was found in force on every item that shares the file. For a replaced item, those include its
   later versions', unless staff have set that guard aside on a later version that has its file.
+- A search finds no replaced item. For a reader it finds only placed, current items, and they're cleared
+  for each one's own restrictions and those of its later versions that haven't been replaced. A reader is
+  refused the words of an earlier version that has an own restriction they aren't cleared for. That the
+  search heeds that refusal and other guards, and finds all that it should, is only tested.
 - Nothing but its own restrictions and its guards hides a placed, current item. A guard here is an own
   restriction of another item that isn't replaced. That's either a later version, or one that was found
   to share a page with it, isn't an earlier version, and hasn't had that guard set aside. The proof takes
@@ -270,6 +297,7 @@ A change that would break one of these isn't saved.
 - That each role gets only its own routes, and that a listing's order and paging give away nothing
   that's hidden. A reader can tell one thing: the refusal `scan_restricted` means that some restricted
   item shares the file.
+- What a search finds, its order, its paging and its `total`. Random histories compare it with a plain one.
 - That older data gives the right answers, on samples that older builds saved (samples/).
 - Crashes, disk faults and simultaneous requests, in simulation.
 - The largest deliveries and lists, in test/. A delivery of 1,000 entries takes about two
@@ -277,3 +305,6 @@ A change that would break one of these isn't saved.
   wait for such a match. Correcting one with 100 runs, on a volume of 1,000 parts, takes under half a
   second. Guards take longest when 1,000 restricted items have the same pages: a list of them all, or a
   file that they share, then takes about a second and a half.
+- The largest searches, in test/. Each reads every text, which takes about half a second for 300,000 items.
+  A reader's also works out the guards of all that it finds: about eight seconds if that's all 300,000, and
+  just over one for 1,000 restricted items with the same pages. A search is stopped after 30 seconds of work.
