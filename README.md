@@ -196,71 +196,80 @@ returns `results` and `next`, and takes `from` and `limit`. A write may have an 
 
 The proofs trust the library's store. They say nothing of a request that panics, which saves nothing.
 
-These are proved of every route, and checked again before each change is saved:
+Two jobs that many of these rules rest on are only tested:
+- **Finding the other items that show an item's pages, and applying their guards** in the catalog, in searches
+  and in `despite`. What's proved in full is the item's *direct* restrictions: its own, and those of its later
+  versions that haven't been replaced.
+- **Getting our wording onto the right later items, and keeping it there.** The proofs cover single steps of that.
+
+### Of every route
+
+All but the last of these are checked again before each change is saved.
 - No saved wording is ever overwritten or deleted. Rewording saves a new text beside the old.
+- No scan, entry or record of a delivery is altered or removed.
 - A delivery changes no collection, no earlier match, and no existing item's descriptions, places or
-  own restrictions. It records no lift.
+  own restrictions. It records no lift. It can still replace an item, and in one case end a guard (see Guards).
 - An item arrives only in a delivery, and with all of the archive's restrictions.
-- When an item is linked to earlier ones, or a match is corrected, it gets all of their own
-  restrictions. So does each of its later versions, however many links away. That it also gets those of
-  their extracts is only tested.
-- An item loses one of its own restrictions only in a change that records a lift of that very restriction
-  from that item, in the caller's name. A lift of a guard won't do. No lift is altered or removed.
+- When an item is matched to earlier ones, or a match is corrected, it gets all of their own
+  restrictions, and so does each of its later versions. That it also gets their extracts' is only tested.
+- An item loses one of its own restrictions only when a lift of that restriction from that item is recorded,
+  in the caller's name. Setting a guard aside doesn't count. No lift is altered or removed.
 - A doubtful item stops waiting only when an answer is recorded, and never in a delivery.
 - A list has one correction for each choice, with that description's words and kind, and that item's
-  reference. It has the page numbers that were written, unless runs lead to the item or to an earlier
-  version. Which numbers it has then, and which volume name it gives, are only tested.
+  reference. Its page numbers are those that were written, unless runs lead to the item or to an earlier
+  version. The numbers after runs, and the volume name, are only tested.
 - Once a list is drafted, its archive, choices and corrections never change. Sending or withdrawing it
   is never undone.
-- An archive's copy of a list is saved only for a list that's marked as sent to that archive, and has
-  exactly the corrections that the list was prepared with. Withdrawing the list removes that copy.
-- No scan, entry or record of a delivery is altered or removed.
-
-This is proved of every route too, but isn't checked again:
+- An archive gets a copy of a list only if that list was sent to it. The copy has exactly the corrections
+  that were drafted, and withdrawing the list removes it.
 - When a list is drafted, and again when it's sent, each choice is a description on one of that
-  archive's current items. It names each of the item's own restrictions, and those of any later version
-  that hasn't been replaced.
+  archive's current items, and its `despite` names all of the item's direct restrictions.
 
-These are proved of the functions that decide them. That the routes call those, and pass them the real
-caller, is only tested.
-- A reader is shown an item exactly when it's current, it has a place, and they're cleared for every
-  restriction that was found in force on it. Those always include its own, and those of its later
-  versions that haven't been replaced. Its record has the texts of no other descriptions than its own.
-  Asking for a hidden item, or for its scan, is refused just as it is for one that doesn't exist.
-- A reader gets an item's scan exactly when they may see the item, and are cleared for every restriction
-  that was found in force on every item that shares the file. For a replaced item, those include its
-  later versions', unless staff have set that guard aside on a later version that has its file.
-- A search finds no replaced item. For a reader it finds only placed, current items, and they're cleared
-  for each one's own restrictions and those of its later versions that haven't been replaced. A reader is
-  refused the words of an earlier version that has an own restriction they aren't cleared for. That the
-  search heeds that refusal and other guards, and finds all that it should, is only tested.
-- Nothing but its own restrictions and its guards hides a placed, current item. A guard here is an own
-  restriction of another item that isn't replaced. That's either a later version, or one that was found
-  to share a page with it, isn't an earlier version, and hasn't had that guard set aside. The proof takes
-  it that an earlier version has a lower id.
-- Of the items that were found to share a page with one that isn't replaced, each restriction is listed
-  as a guard, unless that item is replaced or is an earlier version, or staff have lifted the guard from
-  this one. Every guard is another item's own restriction, and that item isn't replaced. **Finding those
-  items is only tested,** and so is that their guards go on to count in the catalog and in `despite`.
-- No reply or refusal from the `/corrections` routes depends on anything but the accounts' grants and
-  the archives' copies of lists. Those for one list don't depend on other archives' copies, and the
-  listing shows only the caller's.
+### Of the functions that decide
+
+That the routes call these functions, pass them the real caller and act on their answers is only tested.
+
+What readers see:
+- A reader is shown an item exactly when it's current, it has a place, and they're cleared for its direct
+  restrictions and for each guard that was found. Its record shows no wording of ours but the item's own.
+- Asking for a hidden item, or for its scan, is refused just as it is for one that doesn't exist.
+- A reader gets a scan exactly when they may see the item, and are cleared in the same way for every item that
+  shares its file. If one of those is replaced, its own restrictions don't count. Nor does a guard that staff
+  have set aside on a later version with the same file.
+- A search finds no replaced item. For a reader it finds only placed, current items whose direct restrictions
+  they're cleared for. That it finds all it should, and doesn't go back through a restricted earlier version,
+  is only tested.
+
+Restrictions and guards:
 - A restriction that staff add reaches each of the item's later versions.
-- The check of choices refuses a description on one of the archive's current items exactly when a
-  restriction was found in force on the item that `despite` doesn't name.
-- Inheriting keeps all of an item's own descriptions and places, and adds each description and
-  collection that's passed on. If links are enough to replace an item, by page numbers or by runs,
-  each of its descriptions qualifies to go along at least one of them.
-- A run fits exactly when both items have all of its pages. Of any range, it carries just the pages that
-  it has, each to the number that staff gave.
+- Once another item is found to share a page with a current one, each of its own restrictions is a guard, unless
+  it's replaced, it's an earlier version, or staff have set that guard aside. That a guard can come back
+  after being set aside is only tested.
+- Nothing but its direct restrictions and those guards hides a placed, current item. The proof assumes that an
+  earlier version has a lower id.
+
+What archives see:
+- What an archive is told depends on none of the office's items, wording, restrictions or drafts, but only on
+  the accounts and the lists that were sent. It can neither read nor list those of another archive.
+- A description on one of the archive's current items can be chosen for a list exactly when `despite` names the
+  item's direct restrictions and each guard that was found.
+
+Matching:
+- When an entry is compared with an earlier item, the same bytes always count as evidence. So do overlapping pages
+  or the same reference, within one archive. The same reference alone is never enough for a sure match.
+- If a candidate is less than sure, the entry is doubtful, and waits with no links. Some candidates are
+  explained away before that, even ones with the same bytes, and which ones is only tested.
+
+Single steps in carrying wording across:
+- An item that inherits keeps its own places, and joins each collection that's passed on. In a delivery, it also
+  gets each description that's passed on. When staff make the match, its descriptions are only tested.
+- If an item with page numbers is replaced, each of its descriptions qualifies to go to at least one later item.
+- A run fits exactly when both items have all of its pages. A saved run carries just the pages that it has, in
+  order, from its `at` on. That it's saved with the numbers that staff gave is only tested.
 - Across one renaming, a description of the item's pages keeps its page numbers and takes the new
-  volume name, and then qualifies for just the parts that have any of those pages. A match without runs
-  never moves pages to another volume if it's made with `wholly`, or they aren't known to be the earlier
-  item's.
-- An earlier item with the same bytes always counts as evidence, and so does one from the same archive
-  with overlapping pages or the same reference. Having the same reference is never enough for a sure
-  match. If a candidate that isn't explained away is less than sure, the entry is doubtful, and it then
-  waits with no links.
+  volume name. It then qualifies for just the parts that have any of those pages.
+- A match without runs leaves a description's pages under their old volume name if it's made with `wholly`, or if
+  they aren't known to be the earlier item's.
 
 ## What's only checked at run time
 
