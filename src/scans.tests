@@ -1,5 +1,6 @@
-import server/scenarios { power_loss, start }
-import ./office { add_account, created, signed_in, with_server }
+import json
+import server/scenarios { kill, power_loss, read_file, remove_file, start, stored_rows, write_file }
+import ./office { add_account, created, hash_of, open_library, paged, signed_in, with_server }
 
 const hash_of_abc = "ba7816bf8f01cfea414140de5dae2223b00361a396177a9cb410ff61f20015ad"
 
@@ -26,5 +27,38 @@ test "knowing a scan's hash doesn't let a reader have it" with scenarios {
     _ = created(add_account(admin, "rae", "reader"))
     expect admin.post("/scans", "abc", :text).status() == 201
     expect signed_in("rae").get("/scans/{hash_of_abc}").status() == 403
+  })
+}
+
+type Damage = cut_short | deleted | overwritten
+
+// Damages a stored scan while the server is stopped.
+fn damage(contents: Str, how: Damage) {
+  kill()
+  row = stored_rows("scans").first_where(each => each.key == hash_of(contents))
+    else panic("it has been uploaded")
+  path = "data/blobs/{json.parse(row.value).at("file").at("blob").at("blob$").text()}"
+  match how {
+    :cut_short => write_file(path, contents[..contents.size / 300])
+    :deleted => remove_file(path)
+    :overwritten => write_file(path, "#".repeat(100) + contents[100..])
+  }
+
+  start([])
+}
+
+test "uploading a good copy mends a damaged scan" with scenarios {
+  with_server(() => {
+    library = open_library()
+    (staff, original) = (library.desk.staff, "0123456789".repeat(30_000))
+    expect staff.post("/scans", original, :text).status() == 201
+    id = library.shelve([paged("V", original, 1, 200, "Vol 7")])[0]
+    damage(original, each(Damage.all))
+
+    expect staff.post("/scans", original, :text).status() == 200
+    expect library.reader.get("/catalog/{id}/scan").body == original
+    kill()
+    start([])
+    expect library.reader.get("/catalog/{id}/scan").body == original
   })
 }
