@@ -62,3 +62,37 @@ test "uploading a good copy mends a damaged scan" with scenarios {
     expect library.reader.get("/catalog/{id}/scan").body == original
   })
 }
+
+type Sheet = letter | map
+
+// An upload may have an idempotency key, which is the same each time for one file.
+type Step = upload(Sheet, Bool) | damage(Sheet, Damage) | lose_power
+
+fn Sheet.contents(self) -> Text { @name.repeat(100) }
+
+test "whatever has happened on the disk, an upload that's accepted can be read back" (
+  steps: [Step; 8],
+) with scenarios {
+  with_server(() => {
+    staff = signed_in("admin")
+    var held = Set<Sheet>()
+    for step in steps {
+      match step {
+        :upload(sheet, has_key) => {
+          sender = if has_key { staff.with_header("idempotency-key", sheet.name) } else { staff }
+          expect sender.post("/scans", sheet.contents(), :text).status() is 200 | 201
+          held.add(sheet)
+        }
+        :damage(sheet, how) => if held.swap_remove(sheet) { damage(sheet.contents(), how) }
+        :lose_power => {
+          power_loss()
+          start([])
+        }
+      }
+
+      for sheet in held {
+        expect staff.get("/scans/{hash_of(sheet.contents())}").body == sheet.contents()
+      }
+    }
+  })
+}
