@@ -36,6 +36,7 @@
     Rule 13 outranks this one.
 15. A search changes nothing, and reflects every change that was made before it.
 16. If nothing changes meanwhile, paging through a search gives each result once, and `total` of them in all.
+17. When an upload is accepted, we hold those bytes and can read them back.
 
 ## Other rules
 Matching

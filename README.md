@@ -167,6 +167,9 @@ other letters count as a plain one too, such as ə as e, ɔ as o, ŋ as n and ɣ
 Bodies are JSON, and `?` marks what may be left out. Send the login's token as a bearer token. A list
 returns `results` and `next`, and takes `from` and `limit`. A write may have an `idempotency-key`.
 
+**To mend a damaged or missing scan, upload it again.** Each upload takes the place of the stored copy, so it
+ignores that key. It gets 201 the first time and 200 after that, and the scan keeps its first media type.
+
 | Who | Route | Body or purpose |
 |-|-|-|
 | Anyone | `POST /login`, `GET /healthz` | `name`, `password` |
@@ -206,7 +209,8 @@ Two jobs that many of these rules rest on are only tested:
 
 All but the last of these are checked again before each change is saved.
 - No saved wording is ever overwritten or deleted. Rewording saves a new text beside the old.
-- No scan, entry or record of a delivery is altered or removed.
+- No scan, entry or record of a delivery is altered or removed, except that a scan's file may give way to an
+  upload with the same SHA-256.
 - A delivery changes no collection, no earlier match, and no existing item's descriptions, places or
   own restrictions. It records no lift. It can still replace an item, and in one case end a guard (see Guards).
 - An item arrives only in a delivery, and with all of the archive's restrictions.
@@ -308,6 +312,7 @@ A change that would break one of these isn't saved.
   item shares the file.
 - What a search finds, its order, its paging and its `total`. Random histories compare it with a plain one.
 - That older data gives the right answers, on samples that older builds saved (samples/).
+- That an accepted upload can be read back, in random histories that damage and delete the stored files.
 - Crashes, disk faults and simultaneous requests, in simulation.
 - The largest deliveries and lists, in test/. A delivery of 1,000 entries takes about two
   seconds at most there, and matching 1,000 items to a volume of 4,000 parts about three. Other writers

@@ -1,4 +1,5 @@
 import json
+import tasks
 import server/scenarios { kill, power_loss, read_file, remove_file, start, stored_rows, write_file }
 import ./office { add_account, created, hash_of, open_library, paged, signed_in, with_server }
 
@@ -94,5 +95,30 @@ test "whatever has happened on the disk, an upload that's accepted can be read b
         expect staff.get("/scans/{hash_of(sheet.contents())}").body == sheet.contents()
       }
     }
+  })
+}
+
+test "a scan can be read while it's uploaded again" with scenarios {
+  set_time_limit(5m)
+  with_server(() => {
+    staff = signed_in("admin")
+    expect staff.post("/scans", "abc", :text).status() == 201
+    replies = simulate(only: [], () => tasks.map_index(5, i => match i {
+      0 | 1 => staff.post("/scans", "abc", :text)
+      else => staff.get("/scans/{hash_of_abc}")
+    }))
+
+    expect replies.all(reply => reply.status() == 200)
+    for reply in replies[2..] + [staff.get("/scans/{hash_of_abc}")] { expect reply.body == "abc" }
+  })
+}
+
+test "whatever fails while a scan is uploaded again, a good copy is left" with scenarios {
+  set_time_limit(5m)
+  with_server(() => {
+    staff = signed_in("admin")
+    expect staff.post("/scans", "abc", :text).status() == 201
+    _ = simulate(() => staff.post("/scans", "abc", :text))
+    expect staff.get("/scans/{hash_of_abc}").body == "abc"
   })
 }

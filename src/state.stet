@@ -385,7 +385,13 @@ pub State is saved_state.Stored {
       tx.role >= admin_role or grants.all_changes(before.grants, (_, _, _) => false),
     )
 
-    as_it_came = scans.all_old_rows(before.scans, _ => false)
+    // A scan's file may give way to another copy of the same bytes.
+    same_scans = scans.all_changes(before.scans, (sha256, old_scan, new_scan) => {
+      was = old_scan else return true
+      new_scan is some(now) and now.file.sha256 == sha256 and now.media_type == was.media_type
+    })
+
+    as_it_came = same_scans
       and deliveries.all_old_rows(before.deliveries, _ => false)
       and items.all_changes(before.items, (_, old_item, new_item) => {
         was = old_item else return true

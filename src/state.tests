@@ -97,6 +97,22 @@ test "what was delivered is kept as it came" {
   }) == rule
 }
 
+test "a scan gives way only to another copy of the same bytes" {
+  scan = Scan { file: attachments.fake_file("damaged"), media_type: "image/tiff" }
+  good = attachments.fake_file("bytes")
+  var before = sample()
+  before.scans.insert(good.sha256, scan)
+  expect broken_from(before, state => state.scans.put(good.sha256, Scan { ..scan, file: good }))
+    is none
+
+  wrong = each(
+    Scan { ..scan, file: attachments.fake_file("other") },
+    Scan { file: good, media_type: "text/plain" },
+  )
+  expect broken_from(before, state => state.scans.put(good.sha256, wrong))
+    == "what was delivered is kept as it came"
+}
+
 test "an item arrives in a delivery, with the archive's restrictions" {
   (is_delivered, label) = (each(true, false), each("medical", "family"))
   broken = broken_rule(state => {
