@@ -154,6 +154,17 @@ pub fn Viewer.scan(self, state: State, edit guards: Guards, id: Str) -> Scan {
     }
   }
 
+  // No reader gets a file that a waiting item has, or a current one with no place.
+  claim if succeeds and not @is_staff {
+    every other: Text {
+      if state.items.row(other) is some(item)
+          and item.status is not :replaced
+          and item.entry.scan == state.items.row(id)?.entry.scan {
+        is_on_show(state, other)
+      }
+    }
+  }
+
   if not @may_read(state, edit guards, id) { fail error.not_found() }
   sha256 = state.item(id).entry.scan
   if not @is_staff {
