@@ -37,6 +37,7 @@
 15. A search changes nothing, and reflects every change that was made before it.
 16. If nothing changes meanwhile, paging through a search gives each result once, and `total` of them in all.
 17. When an upload is accepted, we hold those bytes and can read them back.
+18. No reader gets a file that a waiting item has, or a current one with no place.
 
 ## Other rules
 Matching
@@ -135,7 +136,9 @@ Guards
 Readers
 - A reader sees only items that have a place in a collection, so a new item is hidden until staff
   have looked at it. Every reader sees every collection's title. Collections can't be deleted.
-- The refusal `scan_restricted` may tell a reader that a restricted item shares an open item's file.
+- The refusal `scan_restricted` may tell a reader that a restricted, waiting or unplaced item shares an open
+  item's file. It doesn't say which.
+- Taking an item out of its last collection closes its file again.
 - A replaced item is hidden from readers, and its successor has a new id.
 
 Search

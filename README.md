@@ -140,6 +140,17 @@ apart. Nor do the parts of one split, which came in one delivery and were matche
 such parts have no page numbers in common and yet show the same page, restrict both.** An item that has no
 page numbers, and has never been matched, isn't known to share a page with any other.
 
+### Shared files
+
+Several items can have one file, which shows them all. So a reader who may see an item still gets 403
+`scan_restricted` for its scan while any item with that file:
+- is waiting, whatever they're cleared for.
+- has no place. One that's replaced stops closing the file once it, or all that replaced it, has a place. If
+  those have been replaced in turn, the same goes for them.
+- has a restriction or a guard that they aren't cleared for.
+
+Catalog records and staff's downloads don't depend on this.
+
 ## Searching
 
 `GET /search?q=siyam` lists the catalog record of each item that has all of `q` within one of its texts,
@@ -237,9 +248,11 @@ What readers see:
 - A reader is shown an item exactly when it's current, it has a place, and they're cleared for its direct
   restrictions and for each guard that was found. Its record shows no wording of ours but the item's own.
 - Asking for a hidden item, or for its scan, is refused just as it is for one that doesn't exist.
-- A reader gets a scan exactly when they may see the item, and are cleared in the same way for every item that
-  shares its file. If one of those is replaced, its own restrictions don't count. Nor does a guard that staff
-  have set aside on a later version with the same file.
+- A reader gets a scan exactly when they may see the item, and no item that shares its file is waiting, is without
+  a place as Shared files says, or has a direct restriction or a guard that was found that they aren't cleared for. If
+  one of those is replaced, its own restrictions don't count. Nor does a guard that staff have set aside on a later
+  version with the same file.
+- No reader gets a file that a waiting item has, or a current one with no place.
 - A search finds no replaced item. For a reader it finds only placed, current items whose direct restrictions
   they're cleared for. That it finds all it should, and doesn't go back through a restricted earlier version,
   is only tested.
@@ -308,8 +321,8 @@ A change that would break one of these isn't saved.
 - That staff's later descriptions and places reach an item's later versions, and that a collection
   keeps its order.
 - That each role gets only its own routes, and that a listing's order and paging give away nothing
-  that's hidden. A reader can tell one thing: the refusal `scan_restricted` means that some restricted
-  item shares the file.
+  that's hidden. A reader can tell one thing: the refusal `scan_restricted` means that some restricted,
+  waiting or unplaced item shares the file.
 - What a search finds, its order, its paging and its `total`. Random histories compare it with a plain one.
 - That older data gives the right answers, on samples that older builds saved (samples/).
 - That an accepted upload can be read back, in random histories that damage and delete the stored files.

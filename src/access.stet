@@ -2,6 +2,7 @@
 // caller is here.
 import error
 import server/http { SignedIn, Staff }
+import ./files
 import ./guards { Guards, are_all_named }
 import ./overlaps
 import ./state { Scan, State, admin_role, staff_role }
@@ -115,8 +116,7 @@ pub fn Viewer.may_search_through(self, state: State, edit guards: Guards, id: St
   })
 }
 
-// Several items can share one file, as when a volume is split by page numbers alone. The file shows
-// them all, so the viewer has to be cleared for them all.
+// The viewer has to be allowed the item, and each item that shares its file has to leave that open.
 pub fn Viewer.scan(self, state: State, edit guards: Guards, id: Str) -> Scan {
   proved require guards.is_for(state)
 
@@ -130,7 +130,7 @@ pub fn Viewer.scan(self, state: State, edit guards: Guards, id: Str) -> Scan {
     succeeds
       == (@is_allowed(state, guards, id) and every other: Text {
         if state.items.row(other)?.entry.scan == state.items.row(id)?.entry.scan {
-          not guards.has_found_more(other, @clearances)
+          not files.closes(state, guards, other, @clearances)
         }
       })
   }
@@ -167,18 +167,8 @@ pub fn Viewer.scan(self, state: State, edit guards: Guards, id: Str) -> Scan {
 
   if not @may_read(state, edit guards, id) { fail error.not_found() }
   sha256 = state.item(id).entry.scan
-  if not @is_staff {
-    sharing = state.items.all_with_key(it => it.scan, sha256).keys()
-    for done, each in sharing {
-      invariant guards.is_for(state) and guards.in_force.has(id) and @is_allowed(state, guards, id)
-      invariant every i in 0..done {
-        guards.in_force.has(sharing[i]) and not guards.has_found_more(sharing[i], @clearances)
-      }
-
-      if not guards.are_all_in(state, each, @clearances) {
-        fail error.forbidden("Ask the records office for this scan.", code: "scan_restricted")
-      }
-    }
+  if not @is_staff and not files.is_open(state, edit guards, sha256, @clearances) {
+    fail error.forbidden("Ask the records office for this scan.", code: "scan_restricted")
   }
 
   state.scans.get(sha256) else panic("an item's scan is kept")

@@ -29,6 +29,18 @@ fn continued_along(state: State, id: Str, follows: fn(Link) -> Bool) -> List<Tex
     .filter_map(row => if follows(row.value()) { some(row.key().1) } else { none })
 }
 
+pub spec fn replaces(state: State, id: Str, later: Str) -> Bool {
+  state.links.row((id, later)) is some(link) and link.replaces
+}
+
+// Returns the items that have taken the place of any of this one, which leaves out its extracts.
+pub fn replaced_by(state: State, id: Str) -> List<Text> {
+  claim every later: Text { result.has(later) == replaces(state, id, later) }
+
+  continued_by(state, id)
+    .filter(later => state.links.read((id, later), link => link.replaces) == true)
+}
+
 pub fn continues(state: State, id: Str) -> List<Text> {
   state.links.all_with_key(it => it.later, id).keys().map(((earlier, _)) => earlier)
 }

@@ -233,6 +233,10 @@ pub fn State.item_pages(self, id: Str) -> Pages? {
   @items.read(id, item => item.entry.pages) else panic("no item is ever removed")
 }
 
+pub fn State.has_place(self, id: Str) -> Bool {
+  @locals.read(id, local => not local.places.is_empty()) else panic("each item has a Local")
+}
+
 pub fn State.description(self, id: Str) -> Description {
   @descriptions.get(id) else panic("no description is ever removed")
 }

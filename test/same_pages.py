@@ -11,7 +11,8 @@ try:
     copied = upload(b"copied")
     entries = [entry(f"Copy/{n}", copied, 1, 10, "Vol 11", restrictions=["medical"]) for n in range(MOST)]
     items = deliver("copies", "new", entries)
-    call("PUT", f"/items/{items[0]}/places/{fishing}", {"position": 2})
+    for item in items:
+        call("PUT", f"/items/{item}/places/{fishing}", {"position": 2})
     assert read_as(rae, f"/catalog/{items[0]}/scan") == b"copied"
     listed = call("GET", f"/archives/{archive}/items?limit=200&reference=Copy/")["results"]
     assert {len(each["guarded_by"]) for each in listed} == {MOST - 1}
@@ -21,8 +22,6 @@ try:
     choices = [{"item": item, "description": name, "despite": ["medical"]} for item, name in zip(items, names)]
     sent = call("POST", f"/archives/{archive}/lists", {"choices": choices})["id"]
     call("POST", f"/lists/{sent}/send")
-    for item in items:
-        call("PUT", f"/items/{item}/places/{fishing}", {"position": 2})
     assert search("copy", rae)["total"] == MOST
 finally:
     server.kill()
