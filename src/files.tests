@@ -76,3 +76,50 @@ test "a first delivery's file is closed until all of its pages have been placed"
     expect library.is_refused(o)
   })
 }
+
+test "opening a redacted copy doesn't open the original's file" with scenarios {
+  with_server(() => {
+    library = open_library()
+    desk = library.desk
+    [a, b] =
+      library.shelve([paged("A", "a", 1, 10), paged("B", "a", 11, 12)]) else panic("two were sent")
+    desk.restrict(b, "family")
+
+    // The archive may first send it again with the same file.
+    original = if each(false, true) {
+      desk.deliver("matched", [paged("B2", "a", 11, 12)])[0]
+    } else {
+      b
+    }
+
+    redacted = desk.deliver("matched", [
+      paged(desk.item(original).text_at("delivered.reference"), "b", 11, 12),
+    ])[0]
+    expect desk.lift(redacted, "family").status() == 200
+    expect library.is_open(redacted) and library.is_refused(a)
+    expect Library { ..library, reader: desk.add_reader("kit", ["family"]) }.is_open(a)
+
+    expect desk.lift(original, "family").status() == 200
+    expect library.is_open(a)
+  })
+}
+
+test "a volume's file opens with its parts, only if they all have that file" with scenarios {
+  with_server(() => {
+    library = open_library()
+    desk = library.desk
+    v = library.shelve([restricted(paged("V", "a", 1, 200), "health")])[0]
+
+    // An extract's file makes no difference.
+    extract = desk.receive("new", "X", "Box 2", 1, 2)
+    expect desk.link(extract, [v], "nothing").status() == 200
+    expect desk.lift(extract, "health").status() == 200
+
+    file = each("a", "b")
+    [p, q] = desk.deliver("matched", [paged("P", "a", 1, 100), paged("Q", file, 101, 200)])
+      else panic("two were sent")
+    expect desk.lift(p, "health").status() == 200 and library.is_refused(p)
+    expect desk.lift(q, "health").status() == 200 and library.is_open(q)
+    expect if file == "a" { library.is_open(p) } else { library.is_refused(p) }
+  })
+}
