@@ -4,6 +4,7 @@ import error
 import server/http { SignedIn, Staff }
 import ./files
 import ./guards { Guards, are_all_named }
+import ./lineage
 import ./overlaps
 import ./state { Scan, State, admin_role, staff_role }
 import ./words { Name }
@@ -150,6 +151,17 @@ pub fn Viewer.scan(self, state: State, edit guards: Guards, id: Str) -> Scan {
           and item.entry.scan == state.items.row(id)?.entry.scan
           and state.locals.row(other) is some(local) {
         every label in local.restrictions { @clearances.has(label) }
+      }
+    }
+  }
+
+  // A restricted item's file isn't opened by a later version that has another.
+  claim if succeeds and not @is_staff {
+    every other: Text, later: Text {
+      if state.items.row(other)?.entry.scan == state.items.row(id)?.entry.scan
+          and lineage.replaces(state, other, later)
+          and state.items.row(later)?.entry.scan != state.items.row(id)?.entry.scan {
+        @is_cleared_for_own(state, other)
       }
     }
   }
