@@ -147,7 +147,9 @@ Several items can have one file, which shows them all. So a reader who may see a
 - is waiting, whatever they're cleared for.
 - has no place. One that's replaced stops closing the file once it, or all that replaced it, has a place. If
   those have been replaced in turn, the same goes for them.
-- has a restriction or a guard that they aren't cleared for.
+- has a restriction or a guard that they aren't cleared for. A replaced item's own restrictions count until staff
+  lift them from that very item, unless all the items that replaced it have that same file. So opening a redacted
+  rescan doesn't open the original.
 
 Catalog records and staff's downloads don't depend on this.
 
@@ -248,10 +250,10 @@ What readers see:
 - A reader is shown an item exactly when it's current, it has a place, and they're cleared for its direct
   restrictions and for each guard that was found. Its record shows no wording of ours but the item's own.
 - Asking for a hidden item, or for its scan, is refused just as it is for one that doesn't exist.
-- A reader gets a scan exactly when they may see the item, and no item that shares its file is waiting, is without
-  a place as Shared files says, or has a direct restriction or a guard that was found that they aren't cleared for. If
-  one of those is replaced, its own restrictions don't count. Nor does a guard that staff have set aside on a later
-  version with the same file.
+- A reader gets a scan exactly when they may see the item, and no item closes its file as Shared files says. Of
+  guards, that covers those that were found. On a replaced item, one doesn't count if staff have set it aside on
+  a later version with the same file.
+- If a restricted item has been replaced by one with another file, no reader gets the old file without clearance.
 - No reader gets a file that a waiting item has, or a current one with no place.
 - A search finds no replaced item. For a reader it finds only placed, current items whose direct restrictions
   they're cleared for. That it finds all it should, and doesn't go back through a restricted earlier version,

@@ -72,6 +72,8 @@ test "restricted pages can't be had through a file that an open item shares" wit
     better = desk.deliver("matched", [paged("V/2", "b", 5, 9)])[0]
     expect rae.get("/catalog/{parts[0]}/scan").status() == 403
     expect desk.lift(better, "ceremony").status() == 200
+    expect rae.get("/catalog/{parts[0]}/scan").status() == 403
+    expect desk.lift(parts[1], "ceremony").status() == 200
     expect rae.get("/catalog/{parts[0]}/scan").body == "a"
   })
 }

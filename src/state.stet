@@ -233,6 +233,10 @@ pub fn State.item_pages(self, id: Str) -> Pages? {
   @items.read(id, item => item.entry.pages) else panic("no item is ever removed")
 }
 
+pub fn State.item_scan(self, id: Str) -> Sha256 {
+  @items.read(id, item => item.entry.scan) else panic("no item is ever removed")
+}
+
 pub fn State.has_place(self, id: Str) -> Bool {
   @locals.read(id, local => not local.places.is_empty()) else panic("each item has a Local")
 }
