@@ -7,6 +7,7 @@ import ./pages { Page }
 
 const before_wholly = embed "../samples/before-wholly/"
 const before_guards = embed "../samples/before-guards/"
+const before_spellings = embed "../samples/before-spellings/"
 
 fn with_old_data(old_files: [(Str, [u8])] = before_wholly, scene: fn(Office)) {
   paths = old_files.map(((name, _)) => "data/{name}")
@@ -174,5 +175,28 @@ test "a part isn't taken to have lost an old name that an undo has made a stray"
     desk.answer(renamed, [run(volume, 1, 100, 101), run(volume, 101, 200, 1)])
     if is_back_undone { desk.answer(back, [run(renamed, 101, 200, 101)]) }
     expect desk.names(front) == "Kwel Box A 42" and desk.names(back) == "Siyam Box A 110"
+  })
+}
+
+test "items that were held under two spellings guard each other, and stay unmatched"
+    with scenarios {
+  with_old_data(before_spellings, desk => {
+    (rae, volume, extract) = (desk.add_reader("rae", []), desk.find("V"), desk.find("X"))
+    expect rae.get("/catalog/{extract}").status() == 404
+    expect desk.item(extract).text_at("guarded_by.0.item") == volume
+    expect desk.item(extract).int_at("continues.size") == 0 and desk.restrictions(extract) == ""
+
+    desk.restrict(extract, "family")
+    expect desk.item(volume).text_at("guarded_by.0.item") == extract
+  })
+}
+
+test "an old match between two spellings is still a renaming" with scenarios {
+  with_old_data(before_spellings, desk => {
+    (front, back) = (desk.find("P"), desk.find("Q"))
+    expect desk.names(desk.find("W2")) == "Siyam CÔTE 8 10, Kwel CÔTE 8 142"
+    expect desk.names(front) == "Siyam CÔTE 8 10" and desk.names(back) == "Kwel CÔTE 8 142"
+    desk.restrict(back, "family")
+    expect desk.item(front).int_at("guarded_by.size") == 0
   })
 }

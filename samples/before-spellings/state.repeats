@@ -1,0 +1,2 @@
+D}v` 2д%ХO╬knVЛ╣pj≤fпЪQNи5лче
+'2░
