@@ -1,5 +1,9 @@
 // Tests of names that an archive types in more than one way.
 import server/scenarios
+import ./candidates
+import ./guards { Guards }
+import ./local { Local }
+import ./state { Entry, Item, State }
 import ./office { entry, ids_in, open_library, open_office, paged, restricted, with_server }
 
 test "a volume's pages inherit its restriction, however its name is typed" with scenarios {
@@ -26,4 +30,64 @@ test "a reference is the same with another kind of space" with scenarios {
     expect desk.send([entry("É 1", "c"), entry("e\u{301}  1", "d")]).text_at("error")
       == "repeated_reference"
   })
+}
+
+// Each row is one letter, and has the ways to type it.
+const letters: List<List<Text>> = [
+  ["o", "O"],
+  ["ô", "Ô", "o\u{302}", "O\u{302}"],
+  ["ǫ́", "Ǫ́", "o\u{328}\u{301}", "O\u{301}\u{328}", "ó\u{328}"],
+  ["ł", "Ł"],
+  ["σ", "ς", "Σ"],
+  ["7"],
+]
+
+const spaces: List<Text> = [" ", "  ", "\t", "\u{a0}", " \u{202f}", "\u{3000}\u{2009} "]
+
+// A name is one or two letters, which may be two words. A u8 picks a letter, or how to type one.
+data Spelling { first: u8, second: (u8, Bool)? }
+data Typing { first: u8, space: u8, second: u8, is_padded: (Bool, Bool) }
+
+fn Spelling.meaning(self) -> (Int, (Int, Bool)?) {
+  (@first % letters.size, @second.map(((letter, is_apart)) => (letter % letters.size, is_apart)))
+}
+
+fn one_of(ways: [Text], pick: u8) -> Text { ways[pick % ways.size] }
+
+fn Spelling.typed(self, typing: Typing) -> Name {
+  var name = one_of(letters[@first % letters.size], typing.first)
+  if @second is some((letter, is_apart)) {
+    if is_apart { name += one_of(spaces, typing.space) }
+    name += one_of(letters[letter % letters.size], typing.second)
+  }
+
+  if typing.is_padded.0 { name = "\u{2003}{name}" }
+  if typing.is_padded.1 { name += " \u{a0}" }
+  name
+}
+
+// Holds an item under one name, and says whether the other leads to it: as a reference, as a
+// volume, and as a guard.
+fn leads_to(held: Name, other: Name) -> List<Bool> {
+  var state = State(), guards = Guards()
+  hold(edit state, "1", paged(held, "a", 1, 9, held), ["health"])
+  by_reference = candidates.find(state, "ours", paged(other, "b", 1, 2, "Elsewhere"))
+  by_volume = candidates.find(state, "ours", paged("Part", "b", 1, 2, other))
+  hold(edit state, "2", paged("Part", "b", 1, 2, other), [])
+  [not by_reference.is_empty(), not by_volume.is_empty(), not guards.on(state, "2").is_empty()]
+}
+
+fn hold(edit state: State, id: Str, take entry: Entry, take restrictions: List<Name>) {
+  state.items.insert(id, Item { archive: "ours", delivery: id, entry, status: :current })
+  state.locals.insert(id, Local { restrictions })
+}
+
+test "two names are the same just when their letters and words are, however they're typed" (
+  spelling: Spelling,
+  other: Spelling?,
+  typings: (Typing, Typing),
+) {
+  second = other else spelling
+  is_same = spelling.meaning() == second.meaning()
+  expect leads_to(spelling.typed(typings.0), second.typed(typings.1)) == List.filled(3, is_same)
 }
