@@ -42,8 +42,8 @@
 ## Other rules
 Matching
 - Only staff enter deliveries, since the outcomes would tell an archive what the office holds.
-- References and volume names are compared without regard to ASCII capitals. Restrictions' names are
-  compared exactly.
+- Restrictions' names are compared exactly. References and volume names are compared as README.md says, also
+  when items are listed by the start of one. A plain space or a tab at either end of a name is refused with 400.
 - A delivery is saved whole or not at all, and can't use one reference twice. Its entries are matched
   with earlier deliveries' items, and not with each other. An item that it leaves out is untouched.
 - A reused reference raises no question if the entry has a sure match, and the reference's old item is
@@ -72,6 +72,9 @@ Matching
 
 What's carried across
 - A link that was saved before `wholly` was recorded counts as a renaming, if its ranges are equal.
+- A match that an older build made between two spellings of one volume's name is a renaming, if its ranges are
+  equal. Otherwise, without runs, its pages aren't followed, and the later item's parts may guard each other.
+- A description may keep the spelling that it was written with, on an item that spells that volume another way.
 - A description with no pages, or with none that are known to be the item's, goes to every part. So an
   item that holds a stray description keeps it, and passes it on, until staff remove it.
 - Pages under an item's own volume name are taken to be that volume's, however they came to it.

@@ -68,6 +68,21 @@ new scans and new references all at once, an entry can be matched to whatever ha
 can one whose pages move within a file that several items share. Check the matches of such a delivery,
 and correct them with runs.
 
+### Names that count as the same
+
+Two references, or two volume names, are the same if they differ only in capitals, in how an accent is typed, in
+the kind or number of spaces between words, or in spaces at their ends. So `CÔTE  7` is `Côte 7`, but `Cote 7`
+and `Côte7` aren't. ß counts as ss. Each name is kept and shown as it came. Items that were already held under
+two such names guard each other, and their matches stay as they are.
+
+**It doesn't work for these letters.** Pages that come with the other form are `new`, so match them by hand.
+- The dotless ı isn't the same as I, nor İ as i. So `Tłı̨chǫ` and `TŁĮCHǪ` are two names.
+- A letter with a stroke, such as ł or ŧ, isn't the same as a plain letter with a combining stroke.
+- Marks that only look alike differ, such as the line under ḵ (U+0331) and a combining underline (U+0332).
+- So do the apostrophes ', ’ and ʼ and a comma above a letter, the glottal stop ʔ and the capital Ɂ (whose small
+  letter is ɂ), and look-alikes from two alphabets, such as the Greek χ and the Latin Ꭓ.
+- A zero-width space or a soft hyphen counts as a letter, and not as a space.
+
 ### Renamed volumes
 
 When an item continues one with the same first and last page under another volume name, each page is
@@ -300,6 +315,7 @@ A change that would break one of these isn't saved.
 ## What's only tested
 
 - Finding the candidates, and explaining some away. The search is compared with a plain one.
+- Which references and volume names count as the same, with names that are typed in random ways.
 - That a sure match is to the right item. In random histories an archive renumbers, rescans, reorders
   and binds its letters, and the test knows which is which.
 - That a new version gets the restrictions of the earlier one's extracts and other versions that show

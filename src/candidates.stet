@@ -1,25 +1,36 @@
 // Finds the earlier items that a new entry has anything in common with.
 import ./evidence { Evidence }
 import ./pages { Pages }
+import ./spans { Span }
 import ./state { Entry, Item, State }
 import ./words { reference_key }
 
 pub data Candidate { item: Text, evidence: Evidence }
 
-// Returns at least the items of one size class whose pages overlap `range`. None is longer than
-// `1 << class`, which says how far back one can start and still reach it.
-pub fn near_pages_in(state: State, archive: Str, range: Pages, class: Int) -> List<Text> {
-  volume = reference_key(range.volume)
+// Returns at least the items of one size class that have any of these pages, in the volume whose
+// key is `volume`. None is longer than `1 << class`, which says how far back one can start and
+// still reach them.
+pub fn near_pages_in(
+  state: State,
+  archive: Str,
+  volume: Str,
+  span: Span,
+  class: Int,
+) -> List<Text> {
   state.items
     .all_by(it => it.pages)
-    .after((archive, volume, class, range.first - (1 << class)))
-    .through((archive, volume, class, range.last))
+    .after((archive, volume, class, span.first - (1 << class)))
+    .through((archive, volume, class, span.last))
     .keys()
 }
 
 pub fn near_pages(state: State, archive: Str, range: Pages) -> List<Text> {
+  volume = reference_key(range.volume)
   var ids = List<Text>()
-  for class in 0..=pages.max_size_class { ids.append(near_pages_in(state, archive, range, class)) }
+  for class in 0..=pages.max_size_class {
+    ids.append(near_pages_in(state, archive, volume, Span(range), class))
+  }
+
   ids
 }
 

@@ -98,9 +98,14 @@ fn list(
 ) -> Listing<ItemView> {
   database.read(request, state => {
     _ = error.found(state.archives.get(id))
-    rows = state.items
-      .all_by(it => it.reference)
-      .with_prefix((id, words.reference_key(search.reference)))
+    key = words.reference_key(search.reference)
+    var rows = state.items.all_by(it => it.reference).with_prefix((id, key))
+
+    // A key has no space at its end, but "RG 1 " shouldn't find "RG 10". In order, "!" follows " ".
+    if search.reference.chars.last() is some(c) and c.is_space() {
+      rows = rows.before((id, "{key}!"))
+    }
+
     var names = Renamings(), guards = Guards()
     paging.listing(
       rows.page(

@@ -243,6 +243,7 @@ pub proof fn no_wording_is_stranded(whole: Pages, links: [Link], about: Pages?) 
     if link.pages is some(range) { pages.overlap(range, whole) }
   }
 
+  require every link in links { carries(link, whole, about) returns _ }
   claim if is_replaced(whole, links) {
     any link in links { carries(link, whole, about) }
   }

@@ -267,12 +267,13 @@ fn Overlaps.neighbours(
   edition: Edition?,
   span: Span,
 ) -> List<Tie> {
-  range = Pages { volume: numbering.volume, first: span.first, last: span.last }
   classes = @size_classes.get_or_insert_by(
     (numbering.archive, numbering.volume),
     () => size_classes(state, numbering),
   )
-  near = classes.flat_map(class => candidates.near_pages_in(state, numbering.archive, range, class))
+  near = classes.flat_map(
+    class => candidates.near_pages_in(state, numbering.archive, numbering.volume, span, class)
+  )
   near.filter_map(id => {
     own = Span(state.item_pages(id))
     is_beside =

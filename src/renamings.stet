@@ -15,7 +15,13 @@ pub fn is_renaming(link: Link, earlier: Pages?, later: Pages?) -> Bool {
     and later is some(y)
     and x.first == y.first
     and x.last == y.last
-    and not pages.in_one_volume(x, y)
+    and (not pages.in_one_volume(x, y) or is_respelling(link, x, y))
+}
+
+// Whether an older build made this link within one volume, and took its two spellings for two
+// names.
+fn is_respelling(link: Link, earlier: Pages, later: Pages) -> Bool {
+  link.pages is none and not earlier.volume.equals_no_case_ascii(later.volume)
 }
 
 // Returns what the pages `about` are called once they've passed along a link, from an item that has
@@ -23,8 +29,8 @@ pub fn is_renaming(link: Link, earlier: Pages?, later: Pages?) -> Bool {
 pub fn across(link: Link, earlier: Pages?, later: Pages?, about: Pages) -> Pages {
   claim result.first == about.first and result.last == about.last
 
-  // Pages that aren't known to be the earlier item's stay in their volume. Only its capitals may
-  // change.
+  // Pages that aren't known to be the earlier item's stay in their volume. Only how its name is
+  // typed may change.
   claim if link.wholly or not pages.overlap(about, earlier) { pages.in_one_volume(result, about) }
 
   whole = later else return about
@@ -75,7 +81,7 @@ pub fn Renamings.pages_on(
   written = try state.description(description).pages
   if not @known.has(id) { @work_out(state, id) }
   if @moved_on(id, description) is some(range) { return range }
-  if pages.in_one_volume(written, own) { return written }
+  if own is some(range) and range.volume.equals_no_case_ascii(written.volume) { return written }
   under_name(written, @known[id].get(description))
 }
 
@@ -155,12 +161,12 @@ fn Renamings.inherited_by(self, state: State, id: Str, links: [(Text, Link)]) ->
     for description in state.descriptions_among(earlier, held) {
       written = state.description(description).pages else continue
 
-      // If it came by several links, one that leads to this item's own volume settles it.
-      so_far = under_name(written, renamed.get(description))
-      if pages.in_one_volume(so_far, own) { continue }
-
       about = under_name(written, @known[earlier].get(description))
       now = across(link, earlier_pages, own, about)
+
+      // If it came by several links, one that leads to this item's own volume settles it.
+      so_far = under_name(written, renamed.get(description))
+      if pages.in_one_volume(so_far, own) and not pages.in_one_volume(now, own) { continue }
 
       // A link that leaves its name as written is no reason to forget what another has called it.
       if now != written { renamed[description] = now.volume }

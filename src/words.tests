@@ -91,3 +91,58 @@ test "two names are the same just when their letters and words are, however they
   is_same = spelling.meaning() == second.meaning()
   expect leads_to(spelling.typed(typings.0), second.typed(typings.1)) == List.filled(3, is_same)
 }
+
+test "a name's key may be empty, or longer than a name can be" {
+  name: Name = each("\u{a0}", "\u{958}".repeat(100))
+  expect leads_to(name, name) == [true, true, true]
+}
+
+test "the short way to a plain name's key gives the same as the long way" (picks: List<u8>) {
+  name = picks.map(pick => one_of(["a", "Z", "~", " ", "\t", "\u{b}", "\u{7f}"], pick)).join("")
+  expect reference_key(name) == unicode.name_key(unicode.words(name).join(" "))
+}
+
+test "no character adds a digit to a key, or takes one away" {
+  for code in 0..0x11_0000 {
+    name = "1{Char.of(u32(code)) else continue}2"
+    expect digit_hash(reference_key(name)) == digit_hash(name)
+  }
+}
+
+// README.md lists these.
+test "some letters and marks aren't the same as their other forms" {
+  for (a, b) in [
+    ("Tłı̨chǫ", "TŁĮCHǪ"),
+    ("İz", "iz"),
+    ("ł", "l\u{337}"),
+    ("ŧ", "t\u{335}"),
+    ("ḵ", "k\u{332}"),
+    ("ʔ", "Ɂ"),
+    ("χ", "Ꭓ"),
+    ("k\u{313}", "kʼ"),
+    ("kʼ", "k'"),
+    ("k’", "k'"),
+    ("a\u{200b}b", "a b"),
+    ("RG10", "RG 10"),
+  ] {
+    expect not is_same_reference(a, b)
+  }
+
+  expect is_same_reference("Straße", "STRASSE")
+    and is_same_reference("SENĆOŦEN ꞭꟜɁ", "senćoŧen ɬƛɂ")
+}
+
+test "items are listed by the start of a reference, however that's typed" with scenarios {
+  with_server(() => {
+    desk = open_office()
+    ids = desk.deliver("new", [
+      entry("Côte 1\u{a0}", "a"),
+      entry("CÔTE 1 b", "b"),
+      entry("côte  10", "c"),
+    ])
+    (typed, count) =
+      each(("co\u{302}te\u{a0}1", 3), ("Côte 1 ", 2), ("Côte 1\u{a0}", 2), ("Cote", 0))
+    path = "/archives/{desk.archive}/items?reference={typed.percent_encode()}"
+    expect ids_in(desk.staff.get(path)) == ids[..count]
+  })
+}
