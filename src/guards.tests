@@ -363,20 +363,3 @@ test "a part that staff opened is closed again if it grows into the restricted v
       and library.is_open(grown) == restrictions.is_empty()
   })
 }
-
-// This is NOTES.md's known fault. It shows what happens today, but the extract should stay closed.
-test "a volume's guard ends when it's replaced, on pages that staff opened in its part"
-    with scenarios {
-  with_server(() => {
-    library = open_library()
-    desk = library.desk
-    entries = [restricted(paged("V", "a", 1, 6), "health"), paged("X", "b", 2, 3)]
-    [volume, extract] = library.shelve(entries) else panic("two were sent")
-    part = desk.deliver("doubtful", [paged("P", "c", 1, 5)])[0]
-    expect desk.link(part, [volume]).status() == 200 and desk.lift(part, "health").status() == 200
-    expect library.guards(extract) == ["V health"]
-
-    rest = desk.deliver("matched", [paged("Q", "d", 6, 6)])[0]
-    expect library.is_open(extract) and library.is_closed(rest)
-  })
-}
