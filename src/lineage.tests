@@ -6,13 +6,16 @@ import ./candidates
 import ./collections
 import ./deliveries { Manifest }
 import ./descriptions { PageRange, Wording }
+import ./files
 import ./guards { Guards }
 import ./links { Match }
+import ./local { Place }
 import ./matching
 import ./office { entry, hash_of, run, span }
 import ./restrictions
 import ./spans { Span }
 import ./state { Archive, Collection, Entry, Scan, staff_role }
+import ./words { Name }
 
 type Few = Int where 0 <= it <= 3
 type SmallPage = Int where 1 <= it <= 6
@@ -282,6 +285,48 @@ fn expect_nothing_loosened(before: State, after: State, lifted: Set<Text>) {
   }
 }
 
+// A delivery ends no guard, and an answer none of an item that it replaces, unless a later version
+// of that item takes it over. If one does, the replaced item's is gone.
+fn expect_guards_stand(before: State, after: State, is_delivery: Bool) {
+  var then = Guards(), now = Guards()
+  for id in before.items.all().keys() {
+    guards = now.on(after, id)
+    for guard in then.on(before, id) {
+      is_ended = before.status(guard.item) is :current and after.status(guard.item) is :replaced
+      if not is_ended and not is_delivery { continue }
+      heirs = versions_of(after, guard.item)[1..]
+      is_taken_over = with_successors(after, id).any(each => heirs.has(each))
+        or guards.any(other => other.restriction == guard.restriction and heirs.has(other.item))
+      expect guards.has(guard) or is_taken_over
+      if is_ended { expect not (guards.has(guard) and is_taken_over) }
+    }
+  }
+}
+
+fn expect_no_file_opened(before: State, after: State) {
+  var then = Guards(), now = Guards()
+  for n in 0..=3 {
+    for clearances in [List<Name>(), ["label 0", "label 1"], ["label 1", "label 2", "label 3"]] {
+      expect files.is_open(before, edit then, hash_of("{n}"), clearances)
+        or not files.is_open(after, edit now, hash_of("{n}"), clearances)
+    }
+  }
+}
+
+// Most files in these histories are closed for want of a place, which would hide any other reason.
+fn all_placed(state: State) -> State {
+  var placed = copy state
+  for id in state.items.all().keys() {
+    placed.edit_local(id, local => local.put_place(Place {
+      collection: "fishing",
+      position: 1,
+      tiebreak: id,
+    }))
+  }
+
+  placed
+}
+
 // An item arrives with a place only if staff have placed all that it's made of.
 fn expect_nothing_unseen_placed(before: State, after: State) {
   for (id, item) in after.items.all().to_list() {
@@ -316,8 +361,14 @@ fn expect_no_harm(history: [Step]) {
       }
     }
 
+    if step is not :undo_match(_) {
+      expect_guards_stand(before, state, step is :deliver(_, _, _, _))
+    }
+
     if step is :deliver(_, _, _, _) {
       expect_nothing_loosened(before, state, taken.lifted)
+      expect_no_file_opened(before, state)
+      expect_no_file_opened(all_placed(before), all_placed(state))
       expect_archives_apart(before, state)
       expect_nothing_unseen_placed(before, state)
     }
@@ -332,4 +383,33 @@ test "no history loses wording or a place, or loosens a restriction" (history: H
 test "a long history does no harm either" (firsts: [(Sender, Line); 4], steps: [Step; 30]) {
   deliveries_first = firsts.map(((sender, line)) => Step.deliver(sender, line, none, none))
   expect_no_harm(deliveries_first + steps)
+}
+
+// An entry for two of the volume's pages. Staff match it to the volume unless the delivery has done
+// that. They may then open it, and do one other thing.
+data Return { scan: Few, is_opened: Bool, also: Step? }
+
+fn part_line(reference: Few, scan: Few, first: SmallPage, last: SmallPage) -> Line {
+  Line { reference, former: none, scan, pages: (first, last), label: none, is_renamed: false }
+}
+
+// The histories above seldom replace a restricted item once some of its parts have been opened.
+test "a restricted volume that comes back in parts does no harm" (
+  letter: (Few, SmallPage),
+  other: Line,
+  returns: [Return; 3],
+  steps: [Step; 10],
+) {
+  volume = Line { ..part_line(0, 0, 1, 6), label: 0 }
+  extract = part_line(1, letter.0, letter.1, letter.1)
+  var history: List<Step> = [:deliver(:mission, volume, extract, Line { ..other, reference: 2 })]
+  for at, part in returns {
+    newest = u8(3 + at)
+    history.push(:deliver(:mission, part_line(3, part.scan, 2 * at + 1, 2 * at + 2), none, none))
+    history.extend([:answer_that_it_is_new, :add_match(0, newest, :by_pages)])
+    if part.is_opened { history.push(:lift(newest)) }
+    if part.also is some(step) { history.push(step) }
+  }
+
+  expect_no_harm(history + steps)
 }
