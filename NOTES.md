@@ -1,21 +1,15 @@
 # Notes
 
 ## Open questions
-- **Should a restricted earlier version's reference, title and description lead a reader to an open item?**
-  The search ticket makes no exception, but a reader could then spell out those words by trying searches,
-  against rule 6. So for now they don't, and Search below says just when. To open a replaced version's
-  words, lift its own restriction too.
-
-## Known faults
-- **A delivery can end a guard, against rule 2.** The owner has settled that it shouldn't, and it's yet to
-  be mended. A restricted volume guards a separate extract, and staff open the volume's part that has those
-  pages. The extract stays closed until a delivery brings the rest of the volume, and then opens, since a
-  replaced item guards nothing. To keep it closed, a replaced item would have to go on guarding, or a
-  delivery would have to restrict an item that's already held. For now, restrict such an extract itself.
+- **Should a guard stand if the answer that replaces its item also shows that the two have other pages?**
+  Say that a restricted volume and an open one swap names, and staff answer for the open one first. The second
+  answer replaces the restricted one, and no later version takes over its guard on the other. The ticket makes no
+  exception, so that guard stands until staff set it aside. In the other order there's none.
 
 ## Rules that must always hold
 1. A delivery never overwrites or loses our wording, or changes how we've arranged things.
-2. A delivery never loosens a restriction or a guard. Only staff lift one, and their reason is kept.
+2. A delivery never loosens a restriction, ends a guard, or opens a file that an item was closing. Only staff
+   lift a restriction or a guard, and their reason is kept.
 3. An item that continues or combines earlier items inherits all of their restrictions, and so do its
    later versions.
 4. An outside archive sees only the corrections that we chose to send to it, as we sent them.
@@ -112,7 +106,13 @@ What's carried across
 
 Guards
 - An item's later versions guard it whatever their pages, unless they've been replaced.
-- Undoing a match ends the guards that came only by way of it. Those of shared page numbers stay.
+- A standing guard goes on to the guarded item's later versions that may show the replaced item's pages. It's on
+  no other item that comes later. One that was set aside before the item was replaced doesn't stand.
+- A standing guard doesn't come back if its restriction is lifted and put on again. If an undo or a correction makes
+  its item current again, that guards as any other does, and its guards are settled afresh when it's next replaced.
+- An item that an older build replaced has no standing guards. Restrict an extract that was opened in that way.
+- Undoing a match ends the guards that came only by way of it, even standing ones. Those of shared page numbers
+  stay, and so do those in the open question above.
 - A replaced item's page numbers still lead to what replaced it, even from an entry that staff have
   called new. They don't from an item that was itself renamed or renumbered to them afterwards.
 - A new version of a restricted volume guards a part that staff had opened, since it isn't one of that

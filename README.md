@@ -5,7 +5,7 @@ give items the community's own names, arrangement and restrictions. When an arch
 splits, combines or rescans its items, the service matches the new ones to the old, carries that work
 across, and asks staff where it's in doubt. Staff choose which corrections go back to the archive.
 
-NOTES.md has the open questions, the known faults, the rules that must always hold, and the finer points.
+NOTES.md has the open questions, the rules that must always hold, and the finer points.
 
 ## Running it
 
@@ -133,7 +133,7 @@ descriptions.
 ### Guards
 
 An item is *guarded* by the own restrictions of each other item that may show any of its pages and
-isn't replaced, even a waiting one. Its earlier versions are left out, since it inherits from those. A
+isn't replaced, even a waiting one. A replaced one may go on guarding it, as below. Its earlier versions are left out, since it inherits from those. A
 guard counts as a restriction does, in the catalog, for scans and for `despite`. It doesn't spread: an
 extract of pages 40 to 45 guards its volume, but not an extract of pages 100 to 110. Staff see each
 guard's `item` and `restriction` in the `guarded_by` of `GET /items/:id`, and readers never do.
@@ -142,9 +142,13 @@ Lifting the restriction from its own item ends the guard. To open just the guard
 on that, with `guard` as the other item's id. That's refused with 409 if there's no such guard, or if the
 other item is one of its later versions.
 
+When a delivery or an answer replaces an item, each of its guards *stands*, unless a later version takes it over at
+that moment, by guarding the same item with the same restriction. So if staff have opened the part of a volume that
+has an extract's pages, the replaced volume goes on guarding the extract. That ends when they lift the restriction
+from the volume itself, or set the guard aside.
+
 Pages are followed by their numbers within one archive's volume, and through renamings and runs, so that no
-delivery ends a guard. There's one exception, which NOTES.md lists as a known fault: a delivery replaces
-the last of an item, after staff have lifted its restriction from the part that has the guarded pages.
+delivery ends a guard.
 
 **Where pages can't be followed, the item stays closed.** That's across a match without runs that's made
 `wholly`, is between two archives, or whose page numbers are missing or don't line up. The later item and
@@ -240,7 +244,7 @@ All but the last of these are checked again before each change is saved.
 - No scan, entry or record of a delivery is altered or removed, except that a scan's file may give way to an
   upload with the same SHA-256.
 - A delivery changes no collection, no earlier match, and no existing item's descriptions, places or
-  own restrictions. It records no lift. It can still replace an item, and in one case end a guard (see Guards).
+  own restrictions. It records no lift. It can still replace an item. That it ends no guard is only tested.
 - An item arrives only in a delivery, and with all of the archive's restrictions.
 - When an item is matched to earlier ones, or a match is corrected, it gets all of their own
   restrictions, and so does each of its later versions. That it also gets their extracts' is only tested.
@@ -277,8 +281,8 @@ What readers see:
 Restrictions and guards:
 - A restriction that staff add reaches each of the item's later versions.
 - Once another item is found to share a page with a current one, each of its own restrictions is a guard, unless
-  it's replaced, it's an earlier version, or staff have set that guard aside. That a guard can come back
-  after being set aside is only tested.
+  it's an earlier version, staff have set that guard aside, or it's replaced and that guard wasn't left standing.
+  Which guards are left standing, and that one can come back after being set aside, is only tested.
 - Nothing but its direct restrictions and those guards hides a placed, current item. The proof assumes that an
   earlier version has a lower id.
 
@@ -310,6 +314,7 @@ Single steps in carrying wording across:
 A change that would break one of these isn't saved.
 - Only staff change the records, and only an admin changes what an account may see.
 - No archive or collection is removed.
+- The record of a standing guard is kept until its restriction is lifted, or its item is current again.
 - The record that staff took a description off an item is never changed.
 
 ## What's only tested
@@ -327,8 +332,8 @@ A change that would break one of these isn't saved.
   are split, shuffled and bound, and the test knows which is on each page.
 - That runs leave the earlier item's wording only where a match brings it, keep what staff did, and give
   the same descriptions if the match is undone first. Those random histories have untrue runs too.
-- That no delivery ends a guard, or gives a place to pages that staff haven't placed. A longer search than
-  the usual one finds the exception under Guards.
+- That no delivery ends a guard, opens a file, or gives a place to pages that staff haven't placed. And that when a
+  delivery or an answer replaces an item, each of its guards either stands or is taken over.
 - That no history loses wording or a place, leaves an item with the wrong status, or lets restricted
   pages come back in an open item. The random histories have two archives, and staff who answer, add,
   correct and undo matches, lift restrictions and remove descriptions.
@@ -349,7 +354,9 @@ A change that would break one of these isn't saved.
   seconds at most there, and matching 1,000 items to a volume of 4,000 parts about three. Other writers
   wait for such a match. Correcting one with 100 runs, on a volume of 1,000 parts, takes under half a
   second. Guards take longest when 1,000 restricted items have the same pages: a list of them all, or a
-  file that they share, then takes about a second and a half.
+  file that they share, then takes about a second and a half. Replacing a restricted item piecemeal, or by an answer
+  that doesn't keep its volume and page numbers, works out the guards of every item in its volumes. That takes under
+  half a second for 4,000.
 - The largest searches, in test/. Each reads every text, which takes about half a second for 300,000 items.
   A reader's also works out the guards of all that it finds: about eight seconds if that's all 300,000, and
   just over one for 1,000 restricted items with the same pages. A search is stopped after 30 seconds of work.

@@ -11,6 +11,7 @@ import ./local { Local }
 import ./matching { Verdict }
 import ./paging { Listing, Wanted }
 import ./renamings { Renamings }
+import ./standing
 import ./state { Delivery, Entry, Item, Link, Outcome, Receipt, Stamp, State, database }
 import ./words { Title }
 
@@ -181,7 +182,10 @@ pub fn receive(
     }
   }
 
+  before = copy state
   save(edit state, arrivals)
+  linked = arrivals.flat_map(arrival => arrival.links.map(((earlier, _)) => (earlier, arrival.id)))
+  standing.keep(edit state, before, linked)
   state.deliveries.insert(delivery, Delivery {
     archive,
     label: manifest.label,

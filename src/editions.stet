@@ -30,9 +30,9 @@ pub fn lines_up(state: State, earlier: Str, later: Str, link: Link) -> Bool {
 }
 
 // An archive's id, and the key of its name for a volume.
-type Volume = (Text, Text)
+pub type Volume = (Text, Text)
 
-fn volume_of(state: State, id: Str) -> Volume? {
+pub fn volume_of(state: State, id: Str) -> Volume? {
   state.items.read(id, item => {
     item.entry.pages.map(range => (item.archive, words.reference_key(range.volume)))
   }) else panic("no item is ever removed")

@@ -25,6 +25,15 @@ spec fn has_own(state: State, id: Str, label: Str) -> Bool {
     and local.restrictions.has(label)
 }
 
+// Whether `other` has this restriction, and either isn't replaced or has left it standing on the
+// item.
+spec fn can_guard(state: State, id: Str, other: Str, label: Str) -> Bool {
+  state.items.row(other) is some(item)
+    and (item.status is not :replaced or state.standing.row((id, other, label)) is not none)
+    and state.locals.row(other) is some(local)
+    and local.restrictions.has(label)
+}
+
 spec fn was_lifted(state: State, id: Str, other: Str, label: Str) -> Bool {
   any key: (Text, Text) {
     key.0 == id
@@ -51,7 +60,7 @@ spec fn is_in_force(state: State, id: Str, other: Str, label: Str) -> Bool {
 // Whether this restriction of `other` guards the item, if the two share a page.
 spec fn would_guard(state: State, id: Str, other: Str, label: Str) -> Bool {
   state.items.row(id)?.status != :replaced
-    and has_own(state, other, label)
+    and can_guard(state, id, other, label)
     and not lineage.is_version(state.links, other, id)
     and not was_lifted(state, id, other, label)
 }
@@ -80,7 +89,7 @@ spec fn is_set_aside(state: State, id: Str, other: Str, label: Str) -> Bool {
 // those in `sharing`. An earlier version always has a lower id.
 spec fn is_guard(state: State, id: Str, sharing: Set<Text>, other: Str, label: Str) -> Bool {
   other != id
-    and has_own(state, other, label)
+    and can_guard(state, id, other, label)
     and (lineage.is_version(state.links, id, other)
       or (sharing.has(other)
         and not (other < id and lineage.is_version(state.links, other, id))
@@ -107,6 +116,10 @@ pub type Guards {
   // For each item in `in_force`, those that `overlaps` found to share a page with it.
   sharing: ProofOnly<List<(Text, Set<Text>)>> = proof_only([]),
 }
+
+// It remembers a kilobyte or more for each item that it's asked about. So whatever may ask about
+// them all starts afresh after this many.
+pub const most_remembered = 2_000
 
 pub fn Guards.new() -> Guards { Guards {} }
 
@@ -151,7 +164,7 @@ pub spec fn Guards.extends(self, before: Guards) -> Bool {
 }
 
 // Whether any of `others` is the item `id`, or a later version of it.
-fn Guards.leads_to_any(edit self, state: State, id: Str, others: [Text]) -> Bool {
+pub fn Guards.leads_to_any(edit self, state: State, id: Str, others: [Text]) -> Bool {
   spec is_accurate = (old self).is_for(state)
   claim identical(@in_force, old @in_force) and if is_accurate { @is_for(state) }
   claim if is_accurate and result {
@@ -206,26 +219,30 @@ fn set_aside(state: State, id: Str) -> List<Guard> {
   found
 }
 
-fn guards_from(state: State, item: Text) -> List<Guard> {
+// Returns the restrictions of `item` that can guard the item `id`.
+fn guards_from(state: State, id: Str, item: Text) -> List<Guard> {
   claim every guard: Guard {
-    result.has(guard)
-      == (guard.item == item
-        and state.locals.row(item) is some(local)
-        and local.restrictions.has(guard.restriction))
+    result.has(guard) == (guard.item == item and can_guard(state, id, item, guard.restriction))
   }
 
-  state.local(item).restrictions.map(restriction => Guard { item, restriction })
+  is_replaced = state.status(item) is :replaced
+  labels =
+    state.locals.read(item, local => copy local.restrictions) else panic("each item has a Local")
+  labels
+    .filter(label => not is_replaced or state.standing.has((id, item, label)))
+    .map(restriction => Guard { item, restriction })
 }
 
 // Returns the restrictions of an item's later versions, and of these others that may show its
 // pages. It has inherited those of its earlier versions, and a replaced item has passed its own on.
-// Staff may have lifted them since, so neither counts. A replaced item matters only for its file,
-// so a lift from a successor that has the file counts for it too.
+// Staff may have lifted them since, so neither counts, apart from a guard that was left standing. A
+// replaced item is guarded only for its file, so a lift from a successor that has the file counts
+// for it too.
 fn Guards.among(edit self, state: State, id: Str, overlapping: Set<Text>) -> List<Guard> {
   spec is_accurate = (old self).is_for(state)
   claim identical(@in_force, old @in_force) and if is_accurate { @is_for(state) }
   claim every guard in result {
-    guard.item != id and has_own(state, guard.item, guard.restriction)
+    guard.item != id and can_guard(state, id, guard.item, guard.restriction)
   }
 
   claim if is_accurate {
@@ -268,9 +285,11 @@ fn Guards.among(edit self, state: State, id: Str, overlapping: Set<Text>) -> Lis
       }
     }
 
-    if item == id or state.status(item) is :replaced { continue }
+    if item == id { continue }
+    possible = guards_from(state, id, item)
+    if possible.is_empty() { continue }
     if not later.has(item) and @leads_to_any(state, item, successors) { continue }
-    counted = guards_from(state, item).filter(guard => {
+    counted = possible.filter(guard => {
       not lifted_later.has(guard) and (later.has(item) or not lifted_here.has(guard))
     })
 

@@ -12,6 +12,7 @@ import ./pages { Pages }
 import ./renamings { Renamings }
 import ./runs { Run }
 import ./spans { Span }
+import ./standing
 import ./state { Link, LinkIndexes, Stamp, State }
 import ./words { Name }
 
@@ -175,7 +176,7 @@ pub fn carried(
 }
 
 // Whether these links from an item leave none of its pages unaccounted for.
-fn is_replaced(item_pages: Pages?, links: [Link]) -> Bool {
+pub fn is_replaced(item_pages: Pages?, links: [Link]) -> Bool {
   if links.any(link => link.replaces and link.is_about_all()) { return true }
   whole = item_pages else return false
   pages.cover(links.flat_map(link => replaced_along(link, whole)), whole)
@@ -287,6 +288,7 @@ pub fn update_status(edit state: State, id: Str) {
   if item.status is :waiting { panic("nothing continues an item that's waiting") }
   links = state.links.all().under(id).values()
   item.status = if is_replaced(item.entry.pages, links) { :replaced } else { :current }
+  if item.status is :current { standing.end(edit state, id, state.local(id).restrictions) }
   state.items.put(id, item)
 }
 

@@ -15,6 +15,7 @@ import ./rematching
 import ./renamings { Renamings }
 import ./runs { GivenRun, Run }
 import ./spans { Span }
+import ./standing
 import ./state { Item, Stamp, State, database }
 import ./words { Name }
 
@@ -197,6 +198,7 @@ pub fn decide(edit state: State, tx: Tx, id: Str, decision: Match) {
 
   item = error.found(state.items.get(id))
   runs_of = decision.checked_runs(state, item.entry.pages)
+  before = copy state
   if item.status is :waiting {
     close_question(edit state, tx, id)
   } else if decision.earlier.is_empty() {
@@ -216,6 +218,7 @@ pub fn decide(edit state: State, tx: Tx, id: Str, decision: Match) {
   spec linked = state
   restrict_unguarded(edit state, id, unguarded, not runs_of.is_empty())
   rematching.settle(edit state, id, in_question, inherited)
+  standing.keep(edit state, before, decision.earlier.map(earlier => (earlier, id)))
   proof lineage.stays_handed_down(old state, linked, state, id)
 }
 

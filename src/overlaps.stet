@@ -10,7 +10,7 @@
 // believed both would go round and round the volume, so there's one search for each.
 import sorted { SortedMap }
 import ./candidates
-import ./editions { Edition, Editions }
+import ./editions { Edition, Editions, Volume }
 import ./lineage
 import ./pages { Pages }
 import ./renamings
@@ -103,7 +103,7 @@ data Node {
   jumps: List<Jump> = [],
 }
 
-// What page numbers lead to from an item: the items that are restricted and not replaced, those
+// What page numbers lead to from an item: the restricted items that may guard, those
 // that have jumped from others, and those that others have jumped from. It `is_contested` if
 // the search came to runs that contradict page numbers.
 data Region { restricted: List<Text>, heirs: List<Extent>, sources: List<Text>, is_contested: Bool }
@@ -329,7 +329,7 @@ fn Overlaps.spread(edit self, state: State, start: Str, from: [Span], trust: Tru
   ids = reached.keys()
   Region {
     restricted: ids.filter(id => {
-      state.status(id) is not :replaced
+      (state.status(id) is not :replaced or state.standing.count_by(it => it.guard, id) > 0)
         and state.locals.read(id, local => local.restrictions.is_empty()) == false
     }),
     heirs: ids.filter(id => not @nodes[id].sources.is_empty()).map(item => Extent { item })
@@ -396,8 +396,8 @@ fn Overlaps.gather(
   }
 }
 
-// Returns the items that are restricted and not replaced, and may show any of this one's pages.
-// Those may include the item itself and its earlier versions.
+// Returns the restricted items that may show any of this one's pages, apart from replaced ones that
+// have no standing guard. Those may include the item itself and its earlier versions.
 pub fn Overlaps.find(edit self, state: State, id: Str) -> Set<Text> {
   own = @region(state, Extent { item: id })
   var found = Set<Text>(), heirs = copy own.heirs, seen = Set.of(heirs)
@@ -416,10 +416,34 @@ pub fn Overlaps.find(edit self, state: State, id: Str) -> Set<Text> {
     }
   }
 
+  for (key, row) in state.standing.all().under(id).to_list() {
+    if not row.is_by_pages { found.add(key.1) }
+  }
+
   found
 }
 
-// Some items that are restricted and not replaced: those that are known to show certain pages, and
+// Returns at least the items that any of these guards. A search from one of those needn't be the
+// mirror of this one's own, so this takes all that links and volumes lead to.
+pub fn within_reach(state: State, take ids: List<Text>) -> List<Text> {
+  var found = Set.of(ids), volumes = Set<Volume>()
+  while ids.pop() is some(id) {
+    var next = lineage.continued_by(state, id) + lineage.continues(state, id)
+    if editions.volume_of(state, id) is some(volume) and not volumes.has(volume) {
+      volumes.add(volume)
+      next.extend(state.items.all_by(it => it.pages).under(volume).keys())
+    }
+
+    for each in next {
+      if not found.has(each) { ids.push(each) }
+      found.add(each)
+    }
+  }
+
+  found.keys()
+}
+
+// Some restricted items that may guard: those that are known to show certain pages, and
 // all that may.
 pub data Showing { surely: Set<Text>, maybe: Set<Text> }
 

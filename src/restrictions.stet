@@ -7,6 +7,7 @@ import server/verbs { Verbs }
 import ./guards { Guard, Guards }
 import ./items
 import ./lineage
+import ./standing
 import ./state { Lift, Stamp, State, database }
 import ./words { Name, Prose }
 
@@ -39,6 +40,7 @@ pub fn lift(edit state: State, edit tx: Tx, id: Str, label: Name, reason: Prose)
   }
 
   state.locals.put(id, local)
+  standing.end(edit state, id, [label])
   state.lifts.insert((id, tx.new_id()), Lift { restriction: label, reason, lifted: Stamp(tx) })
 }
 

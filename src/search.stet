@@ -3,7 +3,7 @@ import error
 import text_search
 import unicode
 import ./access { Viewer }
-import ./guards { Guards }
+import ./guards { Guards, most_remembered }
 import ./lineage
 import ./state { State }
 
@@ -34,10 +34,6 @@ fn Phrase.is_in_description(self, state: State, id: Str) -> Bool {
     @is_in(ours.text) or (ours.corrects is some(theirs) and @is_in(theirs))
   }) else panic("no description is ever removed")
 }
-
-// `Guards` remembers a kilobyte or more for each item that it's asked about, and a search may ask
-// about them all. So it's started afresh after this many.
-const most_remembered = 2_000
 
 // Returns the items that the phrase finds, of those that the viewer may read.
 pub fn find(state: State, viewer: Viewer, phrase: Phrase) -> Set<Text> {

@@ -165,3 +165,43 @@ test "an extract that's renamed while the volume is replaced stays guarded" with
     expect library.guards(replies[1].text_at("entries.0.item")) == ["V health"]
   })
 }
+
+test "a rescan whose guard was set aside while it waited doesn't take over the volume's"
+    with scenarios {
+  with_server(() => {
+    library = open_library()
+    desk = library.desk
+    [v, x] = library.shelve([
+      restricted(paged("V", "a", 1, 200), "health"),
+      paged("X", "b", 40, 45),
+    ]) else panic("two were sent")
+    rescan = desk.deliver("doubtful", [restricted(paged("V2", "c", 1, 200), "health")])[0]
+    is_set_aside = each(false, true)
+    if is_set_aside { expect desk.lift(x, "health", rescan).status() == 200 }
+    expect desk.link(rescan, [v]).status() == 200
+    expect library.guards(x) == [if is_set_aside { "V health" } else { "V2 health" }]
+  })
+}
+
+// NOTES.md asks about this. guards.tests has the other order.
+test "a guard stands even if the answer moves the volume away from the guarded item"
+    with scenarios {
+  with_server(() => {
+    library = open_library()
+    desk = library.desk
+    olds = library.shelve([
+      restricted(paged("V", "a", 1, 200, "Vol 7"), "family"),
+      paged("W", "b", 1, 200, "Vol 8"),
+    ])
+    news = desk.deliver("doubtful", [
+      paged("V2", "a", 1, 200, "Vol 8"),
+      paged("W2", "b", 1, 200, "Vol 7"),
+    ])
+    for i, id in reverse news { expect desk.link(id, [olds[i]]).status() == 200 }
+    expect library.guards(news[1]) == ["V family"]
+
+    renamed = desk.deliver("matched", [paged("W3", "b", 1, 200, "Box 2")])[0]
+    expect library.guards(renamed) == ["V family"]
+    expect desk.lift(renamed, "family", olds[0]).status() == 200 and library.is_open(renamed)
+  })
+}

@@ -154,6 +154,16 @@ pub LocalIndexes is store.Indexes<Text, Local> {
 pub data Lift { restriction: Name, reason: Prose, lifted: Stamp, guard: Text? = none }
 pub Lift is Json
 
+// Lets a replaced item go on guarding another. If it `is_by_pages`, it does so like any other
+// guard, while the two may show the same page. It isn't if the answer that replaced the item also
+// left no way to follow those pages.
+pub data Standing { is_by_pages: Bool }
+pub data StandingIndexes { guard: store.Index<Text> }
+
+pub StandingIndexes is store.Indexes<(Text, Text, Text), Standing> {
+  fn add_keys(edit self, key: (Text, Text, Text), _row: Standing) { @guard.add(key.1) }
+}
+
 // ## What's sent back
 
 // One description that staff choose to share. `despite` has to name each of the item's
@@ -208,6 +218,9 @@ pub type State {
   // By item, and the id of the description's first wording.
   pub losses: store.Table<(Text, Text), Loss> = store.Table(),
   pub lifts: store.Table<(Text, Text), Lift> = store.Table(),  // by item, and then in order
+  // By the guarded item, the replaced one and the restriction.
+  pub standing: store.Table<(Text, Text, Text), Standing, store.InMemory, StandingIndexes> =
+    store.Table(),
   pub lists: store.Table<Text, CorrectionList, store.InMemory, ListIndexes> = store.Table(),
   pub letters: store.Table<(Text, Text), Letter> = store.Table(),  // by archive and list
   // This goes up with each change to `items` or `links`, which are all that `matching.decide`
@@ -275,6 +288,7 @@ fn has_same_records(before: State, after: State) -> Bool {
     and after.descriptions.all_changes(before.descriptions, (_, _, _) => false)
     and after.losses.all_changes(before.losses, (_, _, _) => false)
     and after.lifts.all_changes(before.lifts, (_, _, _) => false)
+    and after.standing.all_changes(before.standing, (_, _, _) => false)
     and after.lists.all_changes(before.lists, (_, _, _) => false)
     and after.letters.all_changes(before.letters, (_, _, _) => false)
 }
@@ -368,6 +382,7 @@ pub State is saved_state.Stored {
       descriptions,
       losses,
       lifts,
+      standing,
       lists,
       letters,
       lineage_version: _,
@@ -453,6 +468,15 @@ pub State is saved_state.Stored {
     kept_lifted_openly =
       tx.keeps_rule("a restriction ends only by a lift that's kept", lifted_openly)
     proved require kept_lifted_openly
+
+    tx.guard_rule(
+      "a replaced item's guard stands until its restriction is lifted",
+      standing.all_changes(before.standing, ((_, id, label), _, row) => {
+        row is not none
+          or items.read(id, item => item.status is :replaced) == false
+          or locals.read(id, local => local.restrictions.any(each => each == label)) == false
+      }),
+    )
 
     inherits = links.all_changes(before.links, ((earlier, later), _, link) => {
       link is none

@@ -193,6 +193,26 @@ test "a lift ends only the restriction that it names, and says who made it" {
   ]) == rule
 }
 
+test "a replaced item's guard stands until its restriction is lifted" {
+  var before = sample()
+  before.items.put("a", Item { ..before.item("a"), status: :replaced })
+  key = ("b", "a", "ceremony")
+  before.standing.insert(key, Standing { is_by_pages: true })
+  expect broken_from(before, state => state.standing.remove(key))
+    == "a replaced item's guard stands until its restriction is lifted"
+
+  is_lifted = each(true, false)
+  expect broken_from(before, state => {
+    state.standing.remove(key)
+    if is_lifted {
+      state.locals.put("a", Local { restrictions: ["family"] })
+      state.lifts.insert(("a", "2"), sample_lift("ceremony"))
+    } else {
+      state.items.put("a", Item { ..state.item("a"), status: :current })
+    }
+  }) is none
+}
+
 test "the community's wording is never overwritten" {
   rule = "the community's wording is never overwritten"
   expect broken_rule(state => state.descriptions.remove("d")) == rule
