@@ -63,6 +63,11 @@ items has, or if one of those has no place. So a delivery opens no pages that no
 An earlier item is `replaced` once later ones cover all of it. It's kept, and its `continued_by` leads
 to them.
 
+**If half of a file with no pages comes alone, and names that file as a former reference, it replaces all of it.**
+Readers then no longer see the other half. So enter all of the parts in one delivery. Otherwise undo that match, and
+make it again with `replacing` as `nothing`. The file then stays current until another part replaces it, so do the
+same for each part but the last.
+
 Page numbers are trusted when nothing contradicts them. **If an archive gives a volume new page numbers,
 new scans and new references all at once, an entry can be matched to whatever had its pages before.** So
 can one whose pages move within a file that several items share. Check the matches of such a delivery,

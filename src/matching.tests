@@ -267,3 +267,22 @@ test "staff are asked before a placed item is combined with one that isn't" with
     _ = desk.deliver(if placed == 2 { "matched" } else { "doubtful" }, [combined])
   })
 }
+
+// README.md warns of this, and gives this remedy.
+test "half of a file with no pages replaces all of it, until staff match it as an extract"
+    with scenarios {
+  with_server(() => {
+    library = open_library()
+    desk = library.desk
+    file = library.shelve([entry("F", "a")])[0]
+    half = desk.deliver("matched", [formerly(entry("F/1", "b"), ["F"])])[0]
+    expect library.is_closed(file)
+
+    desk.unlink(half, file)
+    expect desk.link(half, [file], "nothing").status() == 200
+    expect library.is_open(file) and library.is_open(half)
+
+    rest = desk.deliver("matched", [formerly(entry("F/2", "c"), ["F"])])[0]
+    expect desk.status(file) == "replaced" and library.is_open(half) and library.is_open(rest)
+  })
+}
