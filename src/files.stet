@@ -39,12 +39,14 @@ pub fn is_open(state: State, edit guards: Guards, sha256: Str, clearances: [Name
     if state.items.row(id)?.entry.scan == sha256 { not closes(state, guards, id, clearances) }
   }
 
+  // `closes` says nothing of an item's guards unless they've been worked out.
   claim if result {
     every id: Text {
       if state.items.row(id)?.entry.scan == sha256 { guards.in_force.has(id) }
     }
   }
 
+  // This doesn't rest on `is_unplaced` or on `Guards`, so a slip in those can't make it true.
   claim if result {
     every id: Text {
       if state.items.row(id) is some(item)
