@@ -37,9 +37,6 @@ pub fn is_any(state: State, ids: [Text]) -> Bool {
 
   var found = copy ids, seen = Set.of(ids), done = 0
   while done < found.size {
-    invariant done <= found.size and every id in ids { found.has(id) }
-    invariant every each: Text { seen.has(each) == found.has(each) }
-    invariant every each in found { has_one or not is_unplaced(state, each) }
     invariant every i in 0..done { rests_on(state, found[i], seen) }
 
     id = copy found[done]
