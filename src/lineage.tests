@@ -295,7 +295,11 @@ fn expect_guards_stand(before: State, after: State, is_delivery: Bool) {
       is_ended = before.status(guard.item) is :current and after.status(guard.item) is :replaced
       if not is_ended and not is_delivery { continue }
       heirs = versions_of(after, guard.item)[1..]
-      is_taken_over = with_successors(after, id).any(each => heirs.has(each))
+
+      // An item isn't guarded by what it has inherited from, but always is by its later versions.
+      has_inherited = with_successors(after, id).any(each => heirs.has(each))
+        and not versions_of(after, id).has(guard.item)
+      is_taken_over = has_inherited
         or guards.any(other => other.restriction == guard.restriction and heirs.has(other.item))
       expect guards.has(guard) or is_taken_over
       if is_ended { expect not (guards.has(guard) and is_taken_over) }
