@@ -359,9 +359,9 @@ A change that would break one of these isn't saved.
   seconds at most there, and matching 1,000 items to a volume of 4,000 parts about three. Other writers
   wait for such a match. Correcting one with 100 runs, on a volume of 1,000 parts, takes under half a
   second. Guards take longest when 1,000 restricted items have the same pages: a list of them all, or a
-  file that they share, then takes about a second and a half. Replacing a restricted item piecemeal, or by an answer
-  that doesn't keep its volume and page numbers, works out the guards of every item in its volumes. That takes under
-  half a second for 4,000.
+  file that they share, then takes about a second and a half. Replacing a restricted item may mean working out
+  the guards of every item in its volumes, as when staff have opened one of its parts, or answer with runs or `wholly`.
+  That takes under half a second for 4,000 items, and about four seconds for a volume of 20,000 parts.
 - The largest searches, in test/. Each reads every text, which takes about half a second for 300,000 items.
   A reader's also works out the guards of all that it finds: about eight seconds if that's all 300,000, and
   just over one for 1,000 restricted items with the same pages. A search is stopped after 30 seconds of work.

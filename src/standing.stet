@@ -5,17 +5,19 @@ import ./guards { Guard, Guards, most_remembered }
 import ./lineage
 import ./overlaps { Overlaps }
 import ./state { Standing, State }
+import ./words { Name }
 
 // Call this at the end of a delivery or an answer. `linked` has the key of each link that it made.
 pub fn keep(edit state: State, before: State, linked: [(Text, Text)]) {
-  var replaced = Set<Text>()
-  for id, keys in linked.group_by(key => copy key.0) {
-    if before.status(id) is :current
-        and state.status(id) is :replaced
-        and not before.local(id).restrictions.is_empty()
-        and not is_handed_on(before, state, id, keys.map(key => key.1)) {
-      replaced.add(id)
-    }
+  var replaced = Set.of(linked.map(key => key.0)).filter(id => {
+    before.status(id) is :current
+      and state.status(id) is :replaced
+      and not before.local(id).restrictions.is_empty()
+  })
+
+  if not replaced.is_empty() {
+    set_aside = Set.of(state.lifts.all().values().filter_map(lift => lift.guard))
+    replaced.retain(id => not is_handed_on(before, state, id, set_aside))
   }
 
   if not replaced.is_empty() {
@@ -27,22 +29,27 @@ pub fn keep(edit state: State, before: State, linked: [(Text, Text)]) {
   for (earlier, later) in linked { pass_on(edit state, earlier, later) }
 }
 
-// Whether these later items, which have just inherited from the item, are sure to take over all of
-// its guards. They usually are, which saves looking for what it guards.
-fn is_handed_on(before: State, after: State, id: Str, heirs: [Text]) -> Bool {
-  links = after.links.get_all(heirs.map(later => (id, later))).map(((_, link)) => link)
-  lineage.is_replaced(after.item_pages(id), links)
-    and heirs.all(later => not before.items.has(later) or is_plain_heir(after, later))
+// Whether the item's later versions are sure to take over all of its guards. They usually are,
+// which saves looking for what it guards. `set_aside` has the items that staff have set aside a
+// guard of.
+fn is_handed_on(before: State, after: State, id: Str, set_aside: Set<Text>) -> Bool {
+  labels = before.local(id).restrictions
+  sure = after.links.all().under(id).to_list().filter((((_, later), _)) => {
+    not before.items.has(later)
+      or (not set_aside.has(later) and is_plain_heir(after, later, labels))
+  })
+
+  lineage.is_replaced(after.item_pages(id), sure.map(((_, link)) => link))
 }
 
-// Whether staff have matched the item only within its own volume, and set aside none of its guards.
-fn is_plain_heir(state: State, id: Text) -> Bool {
-  archive = state.item(id).archive
-  state.status(id) is :current
+// Whether the item is current, has these restrictions, and is matched only within its own volume.
+fn is_plain_heir(state: State, id: Str, labels: [Name]) -> Bool {
+  (item, own) = (state.item(id), state.local(id).restrictions)
+  item.status is :current
+    and labels.all(label => own.has(label))
     and lineage.links_to(state, id).all(((earlier, link)) => {
-      link.pages is not none and state.item(earlier).archive == archive
+      link.pages is not none and state.item(earlier).archive == item.archive
     })
-    and not state.lifts.all().values().any(lift => lift.guard == id)
 }
 
 // Returns the guards that the items in `replaced` had on these others, and that no later version

@@ -36,13 +36,14 @@ try:
     lift(volume)
     assert search("y/", rae)["total"] == MOST - 1
 
-    # The letters come back in halves, so the last delivery has to look at what each guards.
+    # The letters come back in halves, and staff open the first, so the last delivery has to look at what each guards.
     def letters(name, scan_of, first, last, **more):
         return [entry(f"{name}/{n}", scan_of(n), 10 * n + first, 10 * n + last, "Vol 2", **more) for n in range(MOST)]
 
     bound = upload(b"bound")
     deliver("letters", "new", letters("L", lambda n: bound, 1, 10, restrictions=["family"]))
-    deliver("first halves", "matched", letters("A", lambda n: scans[MOST + n], 1, 5))
+    for item in deliver("first halves", "matched", letters("A", lambda n: scans[MOST + n], 1, 5)):
+        lift(item)
     items = deliver("second halves", "matched", letters("B", lambda n: scans[2 * MOST + n], 6, 10))
     assert guards_on(items[-1]) == []
 finally:
